@@ -1,0 +1,3 @@
+# rainfall
+
+A Stet package that estimates each hour's rainfall over drainage basins from scattered gauges, by kriging.
