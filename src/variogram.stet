@@ -1,0 +1,104 @@
+// How readings differ with distance, and the vector code that turns that into tables.
+
+import parallel
+import ./matrix { Matrix, Panel, Row, lanes, zero_row }
+import ./point { Point }
+import ./problem { Problem }
+
+// With no nugget, two gauges at one site would make the kriging equations unsolvable, and two that
+// are nearly so would magnify any difference between them.
+pub const least_nugget = 0.001
+
+// An exponential variogram. Half the expected squared difference between two readings h km apart is
+//
+//     sill_mm2 * (nugget + (1 - nugget) * (1 - exp(-h / range_km)))
+//
+// The sill is that of a typical wet hour. Each hour's own is worked out from its readings.
+pub type Variogram {
+  pub readonly sill_mm2: F64,
+  pub readonly range_km: F64,
+  // The share of the sill that's each gauge's own noise, and says nothing about the land around it.
+  pub readonly nugget: F64,
+}
+
+pub Variogram is Equal
+
+// A nugget below `least_nugget` is raised to it.
+pub fn Variogram.new(sill_mm2: F64, range_km: F64, nugget: F64) -> Variogram fails Problem {
+  if not (is_positive(sill_mm2) and is_positive(range_km) and 0.0 <= nugget <= 1.0) {
+    fail :bad_variogram
+  }
+
+  Variogram { sill_mm2, range_km, nugget: max(nugget, least_nugget) }
+}
+
+fn is_positive(x: F64) -> Bool { x.is_finite() and x > 0.0 }
+
+// Returns the covariance between each pair of places, as a share of the sill and without the
+// nugget. The columns that pad the last panel repeat the last place.
+pub fn covariance_table(variogram: Variogram, rows: [Point], columns: [Point]) -> Matrix {
+  panels = parallel.filled_by(columns.size.ceil_div(lanes), number => {
+    var xs = zero_row, ys = zero_row
+    for lane in 0..lanes {
+      place = columns[min(number * lanes + lane, columns.size - 1)]
+      (xs[lane], ys[lane]) = (place.x_km, place.y_km)
+    }
+
+    covariance_panel(variogram, rows, xs, ys)
+  })
+
+  Matrix { panels }
+}
+
+simd fn covariance_panel(variogram: Variogram, rows: [Point], xs: Row, ys: Row) -> Panel {
+  var panel = List.filled(rows.size, zero_row)
+  for number, place in rows {
+    var row = zero_row
+    for lane in 0..lanes {
+      dx = xs[lane] - place.x_km
+      dy = ys[lane] - place.y_km
+      row[lane] = (1.0 - variogram.nugget) * decay((dx * dx + dy * dy).sqrt() / variogram.range_km)
+    }
+
+    panel[number] = row
+  }
+
+  panel
+}
+
+// Beyond this, exp(-x) is lost in rounding beside 1. Calling it 0 avoids slow subnormal numbers.
+const negligible_decay = 40.0
+
+const log2_e = 1.4426950408889634
+const ln_2 = 0.6931471805599453
+
+// Adding this rounds a small number to an integer, and leaves that in the float's low bits.
+const rounder = 6755399441055744.0
+
+// 1 / n!, from n = 12 down to 0.
+const taylor_terms = [
+  1.0 / 479001600.0,
+  1.0 / 39916800.0,
+  1.0 / 3628800.0,
+  1.0 / 362880.0,
+  1.0 / 40320.0,
+  1.0 / 5040.0,
+  1.0 / 720.0,
+  1.0 / 120.0,
+  1.0 / 24.0,
+  1.0 / 6.0,
+  0.5,
+  1.0,
+  1.0,
+]
+
+// exp(-x) for an x that isn't negative, with no branch or table, so that it can run in a vector.
+// It's split into a power of two and the exponential of a small remainder.
+inline fn decay(x: F64) -> F64 {
+  rounded = x.mul_add(log2_e, rounder)
+  remainder = (rounded - rounder).mul_add(ln_2, -x)
+  var series = 0.0
+  for i in 0..taylor_terms.size { series = series.mul_add(remainder, taylor_terms[i]) }
+  power_of_two = F64.from_bits((u64(1023) -% rounded.bits()) <<% 52)
+  if x < negligible_decay { series * power_of_two } else { 0.0 }
+}
