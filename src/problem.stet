@@ -1,12 +1,22 @@
 // Every way in which the package refuses its input. Gauges, basins and hours count from 0.
 
-pub type Problem = | bad_variogram
+pub type Problem =
+  | bad_variogram
+  | bad_cell_size
+  | bad_outline(Int)
+  | basin_has_no_cells(Int)
+  | too_many_cells
 
 Problem is Shown {
   fn text(self) -> Text {
     match self {
       :bad_variogram =>
         "a variogram needs a finite sill and range above 0, and a nugget from 0 to 1"
+      :bad_cell_size => "cell_km has to be finite and above 0"
+      :bad_outline(basin) =>
+        "basin {basin} needs a ring, with three or more corners in each, and all of them on Earth"
+      :basin_has_no_cells(basin) => "basin {basin} covers no cell's center: try a smaller cell_km"
+      :too_many_cells => "the map has more than max_cells cells: raise that or cell_km"
     }
   }
 }

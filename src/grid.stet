@@ -1,0 +1,122 @@
+// Cuts basins into the square cells of one map. A cell belongs to each basin that holds its center.
+
+import ./point { Point }
+import ./problem { Problem }
+
+// A place is in the basin if it's inside an odd number of the rings, so a further ring is either a
+// hole or a separate part. A ring may run either way, and needn't repeat its first corner.
+pub data Basin { rings: List<List<Point>> }
+
+pub fn Basin.new(outline: [Point]) -> Basin { Basin { rings: [copy outline] } }
+
+pub data MapOptions {
+  cell_km: F64 = 1.0,
+  // Limits the cells in all the basins together, and in the box around any one, so that a mistake
+  // in units is refused before it fills memory. Each cell takes 8 bytes for each gauge.
+  max_cells: Size = 1_000_000,
+}
+
+pub data Cell { center: Point, basins: List<Int> }
+
+// Neighboring cells in one row, from column `start` up to but not including `end`.
+pub data Run { row: Int, start: Int, end: Int }
+
+// The cells of one basin, and the size in cells of the box around them.
+pub data Shape { runs: List<Run>, cell_count: Int, width: Int, height: Int }
+
+// A cell is listed once, however many basins share it.
+pub data Grid { cell_km: F64, cells: List<Cell>, shapes: List<Shape> }
+
+pub fn Grid.new(basins: [Basin], options: MapOptions) -> Grid fails Problem {
+  cell_km = options.cell_km
+  if not (cell_km.is_finite() and cell_km > 0.0) { fail :bad_cell_size }
+
+  var cells = List<Cell>(), shapes = List<Shape>(), numbers = Map<(Int, Int), Int>()
+  for index, basin in basins {
+    if basin.rings.is_empty() or not basin.rings.all(is_ring) { fail :bad_outline(index) }
+    shape = shape_of(basin, options)
+    if shape.cell_count == 0 { fail :basin_has_no_cells(index) }
+
+    for run in shape.runs {
+      for column in run.start..run.end {
+        number = numbers.get_or_insert((run.row, column), cells.size)
+        if number == cells.size {
+          center = Point { x_km: center_km(column, cell_km), y_km: center_km(run.row, cell_km) }
+          cells.push(Cell { center, basins: [] })
+        }
+
+        cells[number].basins.push(index)
+      }
+    }
+
+    if cells.size > options.max_cells { fail :too_many_cells }
+    shapes.push(shape)
+  }
+
+  Grid { cell_km, cells, shapes }
+}
+
+fn is_ring(ring: List<Point>) -> Bool {
+  ring.size >= 3 and ring.all(corner => corner.is_on_earth())
+}
+
+fn shape_of(basin: Basin, options: MapOptions) -> Shape fails Problem {
+  cell_km = options.cell_km
+  (left, right) = span(basin.rings.flat_map(ring => ring.map(corner => corner.x_km)), cell_km)
+  (bottom, top) = span(basin.rings.flat_map(ring => ring.map(corner => corner.y_km)), cell_km)
+  (width, height) = (right - left, top - bottom)
+  if F64(width) * F64(height) > F64(options.max_cells) { fail :too_many_cells }
+
+  var runs = List<Run>()
+  for row in bottom..top {
+    for pair in crossings(basin, center_km(row, cell_km)).chunks(2) {
+      run = Run {
+        row,
+        start: first_cell_from(pair[0], cell_km),
+        end: first_cell_from(pair[1], cell_km),
+      }
+
+      if run.start < run.end { runs.push(run) }
+    }
+  }
+
+  Shape { runs, cell_count: runs.sum(run => run.end - run.start), width, height }
+}
+
+// Returns the range of cells that reaches these coordinates, with one to spare at each end for
+// rounding.
+fn span(kms: [F64], cell_km: F64) -> (Int, Int) fails Problem {
+  low = kms.min_by(km => km) else panic("a basin has corners")
+  high = kms.max_by(km => km) else panic("a basin has corners")
+  (first_cell_from(low, cell_km) - 1, first_cell_from(high, cell_km) + 1)
+}
+
+// Returns where the outline crosses a line of constant y, from west to east. Each edge is taken
+// from its lower end, so two basins that share it agree exactly, and no cell falls in both or
+// neither.
+fn crossings(basin: Basin, y_km: F64) -> List<F64> {
+  var xs = List<F64>()
+  for ring in basin.rings {
+    for i, from in ring {
+      to = ring[if i + 1 == ring.size { 0 } else { i + 1 }]
+      (low, high) = if from.y_km < to.y_km { (from, to) } else { (to, from) }
+      if low.y_km <= y_km < high.y_km {
+        xs.push(low.x_km + (y_km - low.y_km) / (high.y_km - low.y_km) * (high.x_km - low.x_km))
+      }
+    }
+  }
+
+  xs.sort_by(x => x)
+  xs
+}
+
+// Cells are counted from the map's origin, so adding a basin never moves another's cells.
+fn center_km(cell: Int, cell_km: F64) -> F64 { (F64(cell) + 0.5) * cell_km }
+
+// Past this, a float can't tell a cell's center from its edge.
+const last_cell = 1 << 51
+
+// Returns the first cell whose center is at or after `km`.
+fn first_cell_from(km: F64, cell_km: F64) -> Int fails Problem {
+  (km / cell_km - 0.5).ceil().to_int(-last_cell, last_cell) else fail :too_many_cells
+}

@@ -1,0 +1,71 @@
+import random
+
+fn ring(corners: [(F64, F64)]) -> List<Point> {
+  corners.map(((x_km, y_km)) => Point { x_km, y_km })
+}
+
+fn square(low: F64, high: F64) -> List<Point> {
+  ring([(low, low), (high, low), (high, high), (low, high)])
+}
+
+fn cell_counts(basins: [Basin]) -> List<Int> {
+  Grid(basins, MapOptions {}).shapes.map(shape => shape.cell_count)
+}
+
+test "a further ring is a hole or a separate part" {
+  expect cell_counts([Basin(square(-5.0, 5.0))]) == [100]
+  expect cell_counts([Basin { rings: [square(-5.0, 5.0), square(-1.0, 1.0)] }]) == [96]
+  expect cell_counts([Basin { rings: [square(-5.0, 5.0), square(20.0, 22.0)] }]) == [104]
+}
+
+test "a ring may run either way, and may be closed" {
+  outline = square(0.0, 3.0)
+  expect cell_counts([Basin(outline.reversed()), Basin(outline + [outline[0]])]) == [9, 9]
+}
+
+test "nested basins share their cells" {
+  grid = Grid([Basin(square(0.0, 4.0)), Basin(square(0.0, 1.0))], MapOptions {})
+  expect grid.cells.size == 16
+  expect grid.cells.filter(cell => cell.basins == [0, 1]).map(cell => cell.center)
+    == ring([(0.5, 0.5)])
+}
+
+test "basins that tile the land get each cell exactly once" (seed: u32) {
+  // Half kilometers put many corners and edges right on cells' centers.
+  var rng = random.new(seed)
+  hub = Point { x_km: F64(rng.between(1, 19)) / 2.0, y_km: F64(rng.between(1, 19)) / 2.0 }
+  corners = square(0.0, 10.0)
+  grid = Grid(List.filled_by(4, i => Basin([hub, corners[i], corners[(i + 1) % 4]])), MapOptions {
+    cell_km: 0.2,
+  })
+
+  expect grid.cells.size == 2500 and grid.cells.all(cell => cell.basins.size == 1)
+}
+
+test "a center on a shared edge goes to just one basin" {
+  below = ring([(0.0, 0.0), (4.0, 0.0), (4.0, 4.0)])
+  above = ring([(0.0, 0.0), (4.0, 4.0), (0.0, 4.0)])
+  expect cell_counts([Basin(below), Basin(above)]) == [10, 6]
+}
+
+test "a bad basin is refused by its number" {
+  good = Basin(square(0.0, 3.0))
+  bad = each(F64.nan(), F64.infinity(), 3.7e6)
+  expect cell_counts([good, Basin(square(0.0, bad))]) fails :bad_outline(1)
+  expect cell_counts([good, Basin { rings: [] }]) fails :bad_outline(1)
+  expect cell_counts([good, Basin(ring([(0.0, 0.0), (9.0, 9.0)]))]) fails :bad_outline(1)
+  expect cell_counts([good, Basin(square(0.0, 0.4))]) fails :basin_has_no_cells(1)
+}
+
+test "a cell has to have a size" {
+  cell_km = each(0.0, -1.0, F64.nan(), F64.infinity())
+  expect Grid([Basin(square(0.0, 3.0))], MapOptions { cell_km }) fails :bad_cell_size
+}
+
+test "a map that would fill memory is refused first" {
+  expect cell_counts([Basin(square(0.0, 90_000.0))]) fails :too_many_cells
+  expect Grid([Basin(square(1.0, 2.0))], MapOptions { cell_km: 1e-300 }) fails :too_many_cells
+  apart = [Basin(square(0.0, 10.0)), Basin(square(5000.0, 5010.0))]
+  expect Grid(apart, MapOptions { max_cells: 199 }) fails :too_many_cells
+  expect Grid(apart, MapOptions { max_cells: 200 }).cells.size == 200
+}
