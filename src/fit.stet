@@ -1,0 +1,128 @@
+// Kriges one hour from the gauges that reported in it.
+//
+// The equations aren't solved again. Removing a gauge from the network changes each row of Weights
+// by a multiple of one vector, so the hour starts from the whole network's solution, and removes
+// its missing gauges one at a time. The answer is the same as if they'd never been there.
+
+import math
+import ./tables { Depth, Surface }
+import ./weights { Weights }
+
+// A gauge's row of the precision matrix as it stood when the gauge was removed, divided by the
+// square root of its entry on the diagonal.
+type Removal { gauge: Int, row: List<F64> }
+
+pub type Fit {
+  pub readonly readings: List<F64?>,
+  pub readonly surface: Surface,
+  removals: List<Removal>,
+  // For each gauge that's left, 1 over the variance of predicting it from the others.
+  precisions: List<F64>,
+  // The sum of the squares of the readings' independent departures from their mean.
+  squares_mm2: F64,
+}
+
+pub fn Fit.new(weights: Weights, readings: [F64?]) -> Fit {
+  require readings.size == weights.mean.size, readings.any(reading => reading is not none)
+
+  claim identical(result.readings, readings)
+
+  var removals = List<Removal>()
+  var precisions = List.filled_by(readings.size, gauge => weights.precision[gauge][gauge])
+  for gauge, reading in readings {
+    if reading is none { add_removal(edit removals, edit precisions, weights, gauge) }
+  }
+
+  (surface, squares_mm2) = solve(weights, removals, readings)
+  Fit { readings: copy readings, surface, removals, precisions, squares_mm2 }
+}
+
+fn add_removal(edit removals: List<Removal>, edit precisions: [F64], weights: Weights, gauge: Int) {
+  var row = copy weights.precision[gauge]
+  _ = apply(removals, edit row)
+  scale = 1.0 / row[gauge].sqrt()
+  for i, edit entry in row {
+    entry *= scale
+    precisions[i] -= entry * entry
+  }
+
+  removals.push(Removal { gauge, row })
+}
+
+// Hands each removed gauge's weight on to the gauges that are left. Returns the variance that this
+// adds to whatever the weights estimate.
+simd fn apply(removals: [Removal], edit weights: [F64]) -> F64 {
+  var added = 0.0
+  for removal in removals {
+    share = weights[removal.gauge] / removal.row[removal.gauge]
+    add_multiple(edit weights, -share, removal.row)
+    weights[removal.gauge] = 0.0
+    added += share * share
+  }
+
+  added
+}
+
+simd fn solve(weights: Weights, removals: [Removal], readings: [F64?]) -> (Surface, F64) {
+  // Measuring from the lowest reading makes an even hour exact, and lets dry gauges be skipped.
+  lowest = readings.filter_map(reading => reading).min() else panic("some gauge is left")
+  var pulls = List.filled(readings.size, 0.0), mean = copy weights.mean
+  for gauge, reading in readings {
+    if reading is some(mm) and mm > lowest {
+      add_multiple(edit pulls, mm - lowest, weights.precision[gauge])
+    }
+  }
+
+  _ = apply(removals, edit pulls)
+  _ = apply(removals, edit mean)
+
+  var base_mm = lowest, squares_mm2 = 0.0
+  for gauge, reading in readings {
+    mm = reading else continue
+    base_mm += mean[gauge] * (mm - lowest)
+    squares_mm2 += pulls[gauge] * (mm - lowest)
+  }
+
+  (Surface { base_mm, pulls }, squares_mm2)
+}
+
+inline fn add_multiple(edit sums: [F64], times: F64, row: [F64]) {
+  require sums.size == row.size
+
+  for i in 0..sums.size { sums[i] = times.mul_add(row[i], sums[i]) }
+}
+
+// Returns the standard error of each basin's depth.
+//
+// Rain varies most where it's heaviest, so one sill for the whole hour would be too small for the
+// very basins that are under a storm. Each basin takes the larger of that and a local sill, which
+// comes from how badly its own gauges are predicted.
+pub fn Fit.standard_errors(self, weights: Weights) -> List<Depth> {
+  count = @readings.size - @removals.size
+  hour_sill = sill_from(weights, @squares_mm2, count)
+  squares = List.filled_by(@readings.size, gauge => {
+    if count > 1 and @readings[gauge] is not none { @own_square(gauge) } else { 0.0 }
+  })
+
+  var errors = List<Depth>(), own = List.filled(@readings.size, 0.0)
+  for basin in weights.basins {
+    own.copy_from(basin.weights)
+    variance = basin.variance + apply(@removals, edit own)
+    local_sill = math.sum_of_pairs(own, squares, (weight, square) => weight.abs() * square)
+      / math.sum_of(own, weight => weight.abs())
+    errors.push(variance.sqrt() * max(hour_sill, local_sill).sqrt())
+  }
+
+  errors
+}
+
+// The variogram's sill counts as one more reading, so that a few gauges that happen to agree don't
+// make an estimate look certain. One reading is used up by the mean.
+fn sill_from(weights: Weights, squares_mm2: F64, readings: Int) -> F64 {
+  (weights.sill_mm2 + squares_mm2) / F64(readings)
+}
+
+// The part of `squares_mm2` that would go if this gauge were removed.
+fn Fit.own_square(self, gauge: Int) -> F64 {
+  @surface.pulls[gauge] * @surface.pulls[gauge] / @precisions[gauge]
+}

@@ -1,0 +1,76 @@
+// Solves the ordinary kriging equations once, for an hour in which every gauge reports.
+//
+// Below, K is the gauges' covariance matrix, 1 is a column of ones, and c is a basin's column of
+// the gauge-to-basin table. Variances are shares of the sill.
+
+import ./cholesky { Factor }
+import ./matrix { Matrix, lanes, tile_product, transposed_times }
+import ./point { Point }
+import ./tables { Tables }
+import ./variogram { Variogram, covariance_table }
+
+// A basin's weight for each gauge, and the variance of the estimate that those give.
+pub data BasinWeights { weights: List<F64>, variance: F64 }
+
+pub data Weights {
+  // The rows of K⁻¹ - K⁻¹1 1ᵀK⁻¹ / 1ᵀK⁻¹1, which turns readings into a Surface's pulls.
+  precision: List<List<F64>>,
+  // The weights that estimate the hour's mean, which is a Surface's base.
+  mean: List<F64>,
+  basins: List<BasinWeights>,
+  sill_mm2: F64,
+}
+
+pub fn Weights.new(gauges: [Point], variogram: Variogram, tables: Tables) -> Weights {
+  count = gauges.size
+  padded = count.round_up(lanes)
+  between = covariance_table(variogram, gauges, gauges)
+
+  // The gauges that pad K to whole tiles are unrelated to all else, so they change nothing.
+  factor = Factor.of(Matrix.of(padded, padded, (i, j) => {
+    if i == j { 1.0 } else if i < count and j < count { between.at(i, j) } else { 0.0 }
+  }))
+
+  units = whitened(factor, count, count, (i, j) => if i == j { 1.0 } else { 0.0 })
+  ones = whitened(factor, count, 1, (_, _) => 1.0)
+  targets =
+    whitened(factor, count, tables.within_basin.size, (i, j) => tables.gauge_to_basin.at(i, j))
+
+  inverse = transposed_times(units, units)       // K⁻¹
+  row_sums = transposed_times(units, ones)       // K⁻¹1
+  total = transposed_times(ones, ones).at(0, 0)  // 1ᵀK⁻¹1
+  simple = transposed_times(units, targets)      // K⁻¹c
+  simple_sums = transposed_times(ones, targets)  // 1ᵀK⁻¹c
+
+  mean = List.filled_by(count, i => row_sums.at(i, 0) / total)
+  precision = List.filled_by(
+    count,
+    i => List.filled_by(count, j => inverse.at(i, j) - row_sums.at(i, 0) * mean[j]),
+  )
+
+  // A basin's weights have to add up to 1, and whatever K⁻¹c leaves over goes to the mean.
+  basins = List.filled_by(tables.within_basin.size, basin => {
+    left_over = 1.0 - simple_sums.at(0, basin)
+    panel = targets.panels[basin / lanes]
+    explained = tile_product(panel, panel)[basin % lanes][basin % lanes]  // cᵀK⁻¹c
+    BasinWeights {
+      weights: List.filled_by(count, i => simple.at(i, basin) + left_over * mean[i]),
+      variance: tables.within_basin[basin] - explained + left_over * left_over / total,
+    }
+  })
+
+  Weights { precision, mean, basins, sill_mm2: variogram.sill_mm2 }
+}
+
+inline fn whitened(
+  factor: Factor,
+  rows: Size,
+  columns: Size,
+  entry: pure fn(Int, Int) -> F64,
+) -> Matrix {
+  factor.whiten(Matrix.of(rows.round_up(lanes), columns, (i, j) => if i < rows {
+    entry(i, j)
+  } else {
+    0.0
+  }))
+}

@@ -1,0 +1,38 @@
+import math
+import random
+import ./grid { Basin, Grid, MapOptions }
+
+type Count = Int where 1 <= it <= 20
+
+fn box(x_km: F64, side: F64) -> Basin {
+  corners = [(x_km, 0.0), (x_km + side, 0.0), (x_km + side, side), (x_km, side)]
+  Basin(corners.map(((x, y_km)) => Point { x_km: x, y_km }))
+}
+
+test "a basin's weights solve the kriging equations" (seed: u32, count: Count) {
+  var rng = random.new(seed)
+  gauges = List.filled_by(count, _ => Point { x_km: 30.0 * rng.float(), y_km: 9.0 * rng.float() })
+  model = Variogram(1.0, 10.0, 0.1)
+  tables =
+    Tables(gauges, Grid(List.filled_by(9, i => box(3.0 * F64(i), 3.0)), MapOptions {}), model)
+  between = covariance_table(model, gauges, gauges)
+
+  for number, basin in Weights(gauges, model, tables).basins {
+    expect math.sum(basin.weights).is_near(1.0, 1e-12)
+
+    // K times the weights differs from c by the same amount, the Lagrange multiplier, in each row.
+    c = List.filled_by(count, i => tables.gauge_to_basin.at(i, number))
+    gaps = List.filled_by(count, i => {
+      c[i] - math.dot(
+        List.filled_by(count, j => if i == j { 1.0 } else { between.at(i, j) }),
+        basin.weights,
+      )
+    })
+
+    expect gaps.all(gap => gap.is_near(gaps[0], 1e-12))
+    expect basin.variance.is_near(
+      tables.within_basin[number] - math.dot(c, basin.weights) - gaps[0],
+      1e-12,
+    )
+  }
+}
