@@ -37,6 +37,16 @@ pub fn Fit.new(weights: Weights, readings: [F64?]) -> Fit {
   Fit { readings: copy readings, surface, removals, precisions, squares_mm2 }
 }
 
+// The gauges that this fit rests on.
+pub fn Fit.gauges(self) -> List<Int> {
+  var gauges = List<Int>()
+  for gauge, reading in @readings {
+    if reading is not none { gauges.push(gauge) }
+  }
+
+  gauges
+}
+
 fn add_removal(edit removals: List<Removal>, edit precisions: [F64], weights: Weights, gauge: Int) {
   var row = copy weights.precision[gauge]
   _ = apply(removals, edit row)

@@ -1,15 +1,21 @@
 // Every way in which the package refuses its input. Gauges, basins and hours count from 0.
 
 pub type Problem =
+  | no_gauges
+  | bad_gauge(Int)
   | bad_variogram
   | bad_cell_size
   | bad_outline(Int)
   | basin_has_no_cells(Int)
   | too_many_cells
+  | wrong_reading_count(hour: Int)
+  | bad_reading(hour: Int, gauge: Int)
 
 Problem is Shown {
   fn text(self) -> Text {
     match self {
+      :no_gauges => "there are no gauges"
+      :bad_gauge(gauge) => "gauge {gauge} isn't on Earth: its place has to be in kilometers"
       :bad_variogram =>
         "a variogram needs a finite sill and range above 0, and a nugget from 0 to 1"
       :bad_cell_size => "cell_km has to be finite and above 0"
@@ -17,6 +23,9 @@ Problem is Shown {
         "basin {basin} needs a ring, with three or more corners in each, and all of them on Earth"
       :basin_has_no_cells(basin) => "basin {basin} covers no cell's center: try a smaller cell_km"
       :too_many_cells => "the map has more than max_cells cells: raise that or cell_km"
+      :wrong_reading_count(hour) => "hour {hour} needs one reading, or none, for each gauge"
+      :bad_reading(hour, gauge) =>
+        "gauge {gauge}'s reading in hour {hour} isn't a depth: use none for a missing one"
     }
   }
 }

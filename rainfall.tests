@@ -1,0 +1,91 @@
+fn at(x_km: F64, y_km: F64) -> Point { Point { x_km, y_km } }
+
+fn square(x_km: F64, y_km: F64, side: F64) -> Basin {
+  Basin([
+    at(x_km, y_km),
+    at(x_km + side, y_km),
+    at(x_km + side, y_km + side),
+    at(x_km, y_km + side),
+  ])
+}
+
+// Gauges 5 km apart in six rows of six, so gauge 14 is at (10, 10). Basin 0 is the whole district,
+// and basin 1 is just the land around gauge 14.
+fn lattice() -> Estimator {
+  gauges = List.filled_by(36, gauge => at(5.0 * F64(gauge % 6), 5.0 * F64(gauge / 6)))
+  Estimator(gauges, [square(0.0, 0.0, 25.0), square(8.0, 8.0, 4.0)], Variogram(4.0, 15.0, 0.02))
+}
+
+fn even_rain(mm: F64?) -> List<F64?> { List.filled(36, mm) }
+
+fn estimated(readings: [F64?]) -> Estimate {
+  lattice().estimate(readings) else panic("no estimate")
+}
+
+test "two gauges, worked by hand" {
+  // The one cell is midway between them, so each has a weight of a half.
+  estimator =
+    Estimator([at(-2.5, 0.5), at(3.5, 0.5)], [square(0.0, 0.0, 1.0)], Variogram(4.0, 3.0, 0.2))
+  rain = (estimator.estimate([2.0, 8.0]) else panic("no estimate")).basins[0]
+  expect rain.depth_mm.is_near(5.0, 1e-12)
+
+  (to_cell, between) = (0.8 * F64.exp(-1.0), 0.8 * F64.exp(-2.0))
+  variance = 0.8 - 2.0 * to_cell + (1.0 + between) / 2.0
+  sill = 6.0 * 6.0 / (2.0 * (1.0 - between))
+  expect rain.error_mm.is_near((variance * sill).sqrt(), 1e-12)
+}
+
+test "even rain, or none at all, is estimated exactly" {
+  mm = each(0.0, 2.54)
+  expect estimated(even_rain(mm)).basins.all(rain => rain.depth_mm == mm and rain.error_mm > 0.0)
+}
+
+test "a missing reading isn't a dry one" {
+  var readings = even_rain(10.0)
+  complete = estimated(readings)
+  readings[14] = none
+  missing = estimated(readings)
+  expect missing.basins[1].depth_mm == 10.0
+  expect missing.basins[1].error_mm > complete.basins[1].error_mm
+  expect missing.used == complete.used.filter(gauge => gauge != 14)
+
+  readings[14] = 0.0
+  dry = estimated(readings)
+  expect dry.basins[1].depth_mm < 5.0 and dry.used == List.filled_by(36, gauge => gauge)
+}
+
+test "an hour with no readings has no estimate, and doesn't spoil the others" {
+  expect lattice().estimate(even_rain(none)) is none
+  estimates = lattice().estimate_hours([even_rain(1.0), even_rain(none), even_rain(3.0)])
+  expect estimates.map(estimate => estimate?.basins[0].depth_mm) == [1.0, none, 3.0]
+}
+
+test "a lone reading stands for everywhere, but not with confidence" {
+  var readings = even_rain(none)
+  readings[35] = 7.0
+  estimate = estimated(readings)
+  expect estimate.used == [35]
+  expect estimate.basins.all(rain => rain.depth_mm == 7.0 and rain.error_mm > 1.5)
+}
+
+test "land that dry gauges screen from a storm gets no rain, and not less than none" {
+  var readings = even_rain(0.0)
+  readings[16] = 80.0
+  expect estimated(readings).basins[1].depth_mm == 0.0
+}
+
+test "a reading that isn't a depth is refused" {
+  var readings = even_rain(1.0)
+  readings[7] = each(-999.0, -0.01, F64.nan(), F64.infinity(), 1e200)
+  expect lattice().estimate_hours([even_rain(1.0), readings]) fails :bad_reading(1, 7)
+}
+
+test "an hour needs an entry for each gauge" {
+  expect lattice().estimate(List<F64?>.filled(each(0, 35, 37), 1.0)) fails :wrong_reading_count(0)
+}
+
+test "gauges have to be somewhere" {
+  model = Variogram(1.0, 1.0, 0.1)
+  expect Estimator([], [], model) fails :no_gauges
+  expect Estimator([at(0.0, 0.0), at(1.0, each(F64.nan(), 3.7e6))], [], model) fails :bad_gauge(1)
+}
