@@ -1,0 +1,70 @@
+// Compares the package with the plain version on generated districts.
+
+import rainfall { Basin, Estimator, MapOptions, Point, Variogram }
+import random { Rng }
+import ./plain { Plain, difference_mm, tolerance_mm }
+import ./weather
+
+// That's up to three panels, so each blocked step has a first, a middle and a last.
+type Count = Int where 1 <= it <= 24
+
+const side_km = 30.0
+const cell_km = 1.5
+
+data District { gauges: List<Point>, basins: List<Basin>, model: Variogram }
+
+// Some gauges share a site. The variograms run from pure noise to nearly singular.
+fn any_district(edit rng: Rng, count: Count) -> District {
+  var gauges = List<Point>()
+  for _ in 0..count {
+    gauges.push(
+      if rng.chance(0.15) and rng.choice(gauges) is some(twin) {
+        twin
+      } else {
+        weather.anywhere(edit rng, side_km)
+      }
+    )
+  }
+
+  basins = List.filled_by(3, _ => {
+    center = weather.anywhere(edit rng, side_km)
+    weather.ragged_basin(edit rng, center, 3.0 + 3.0 * rng.float())
+  })
+
+  range_km = [0.01, 3.0, 15.0, 60.0, 1e5][rng.below(5)]
+  nugget = [0.0, 0.02, 0.3, 1.0][rng.below(4)]
+  District { gauges, basins, model: Variogram(0.1 + rng.float(), range_km, nugget) }
+}
+
+fn any_hour(edit rng: Rng, gauges: [Point]) -> List<F64?> {
+  storm = if rng.chance(0.5) {
+    weather.thunderstorm(edit rng, side_km)
+  } else {
+    weather.winter_front(edit rng, side_km)
+  }
+
+  missing_share = [0.0, 0.1, 0.5, 0.9][rng.below(4)]
+  var readings = storm.readings(edit rng, gauges, missing_share)
+  for _ in 0..rng.below(3) {
+    readings[rng.below(gauges.size)] = [0.0, 60.0, 9999.0][rng.below(3)] * (1.0 + rng.float())
+  }
+
+  readings
+}
+
+test "the package agrees with plain kriging" (seed: u32, count: Count) {
+  var rng = random.new(seed)
+  District { gauges, basins, model } = any_district(edit rng, count)
+  readings = any_hour(edit rng, gauges)
+  fast = Estimator(gauges, basins, model, MapOptions { cell_km }).estimate(readings)
+  slow = Plain(gauges, basins, model, cell_km).estimate(readings)
+  expect difference_mm(fast, slow) <= tolerance_mm(readings)
+}
+
+test "an hour comes out the same alone or among others" (seed: u32, count: Count) {
+  var rng = random.new(seed)
+  District { gauges, basins, model } = any_district(edit rng, count)
+  estimator = Estimator(gauges, basins, model, MapOptions { cell_km })
+  hours = List.filled_by(20, _ => any_hour(edit rng, gauges))
+  expect estimator.estimate_hours(hours) == hours.map(readings => estimator.estimate(readings))
+}

@@ -1,0 +1,187 @@
+// Textbook ordinary kriging, which the package is checked against. It calls none of the package's
+// code. It works with semivariances, drops missing gauges from the list, and solves new equations
+// by Gaussian elimination for every question.
+
+import rainfall { Basin, BasinRain, Estimate, Point, Variogram }
+
+data Sample { gauge: Int, place: Point, mm: F64 }
+
+// The variance is a share of the sill.
+data Prediction { mm: F64, variance: F64, weights: List<F64> }
+
+pub type Plain { gauges: List<Point>, cells: List<List<Point>>, model: Variogram }
+
+pub fn Plain.new(gauges: [Point], basins: [Basin], model: Variogram, cell_km: F64) -> Plain {
+  Plain { gauges: copy gauges, cells: basins.map(basin => cells_in(basin, cell_km)), model }
+}
+
+pub fn Plain.estimate(self, readings: [F64?]) -> Estimate? {
+  var samples = List<Sample>()
+  for gauge, reading in readings {
+    if reading is some(mm) { samples.push(Sample { gauge, place: @gauges[gauge], mm }) }
+  }
+
+  if samples.is_empty() { return none }
+  equations = Equations(@model, samples)
+  left_out = if samples.size > 1 { leave_each_out(@model, samples) } else { [] }
+  basins = @cells.map(cells => BasinRain {
+    depth_mm: mean(cells, cell => max(equations.predict([cell]).mm, 0.0)),
+    error_mm: standard_error(@model, samples, left_out, equations.predict(cells)),
+  })
+
+  Estimate { basins, used: samples.map(sample => sample.gauge) }
+}
+
+fn standard_error(
+  model: Variogram,
+  samples: [Sample],
+  left_out: [Prediction],
+  basin: Prediction,
+) -> F64 {
+  var local = 0.0
+  for i, prediction in left_out {
+    share = basin.weights[i].abs() / total(basin.weights, weight => weight.abs())
+    local += share * (samples[i].mm - prediction.mm).powi(2) / prediction.variance
+  }
+
+  sill = (model.sill_mm2 + squares(samples, left_out)) / F64(samples.size)
+  (basin.variance * max(sill, local)).sqrt()
+}
+
+// The generalized sum of squares about the mean.
+fn squares(samples: [Sample], left_out: [Prediction]) -> F64 {
+  average = mean(samples, sample => sample.mm)
+  var sum = 0.0
+  for i, prediction in left_out {
+    sum += (samples[i].mm - average) * (samples[i].mm - prediction.mm) / prediction.variance
+  }
+
+  sum
+}
+
+// Predicts each gauge's reading, which includes its own noise, from all the others.
+fn leave_each_out(model: Variogram, samples: [Sample]) -> List<Prediction> {
+  samples.map(sample => {
+    others = samples.filter(other => other.gauge != sample.gauge)
+    prediction = Equations(model, others).predict([sample.place])
+    Prediction { ..prediction, variance: prediction.variance + model.nugget }
+  })
+}
+
+fn distance(a: Point, b: Point) -> F64 { (a.x_km - b.x_km).hypot(a.y_km - b.y_km) }
+
+// This is for the rain itself. A reading's noise adds half the nugget.
+fn semivariance(model: Variogram, a: Point, b: Point) -> F64 {
+  (1.0 - model.nugget) * (1.0 - (-distance(a, b) / model.range_km).exp())
+}
+
+// The equations, with a last row that makes the weights add up to 1, after LU factoring.
+type Equations { model: Variogram, samples: List<Sample>, rows: List<List<F64>>, order: List<Int> }
+
+fn Equations.new(model: Variogram, samples: [Sample]) -> Equations {
+  n = samples.size
+  var rows = List.filled(n + 1, List.filled(n + 1, 1.0)), order = List.filled_by(n + 1, i => i)
+  for i in 0..n {
+    for j in 0..i {
+      rows[i][j] = model.nugget + semivariance(model, samples[i].place, samples[j].place)
+      rows[j][i] = rows[i][j]
+    }
+  }
+
+  for i in 0..=n { rows[i][i] = 0.0 }
+  for k in 0..=n {
+    best = k + (rows[k..].find_max_by(row => row[k].abs()) else panic("a row is left"))
+    rows.swap(k, best)
+    order.swap(k, best)
+    pivot = copy rows[k]
+    for edit row in rows[k + 1..] {
+      times = row[k] / pivot[k]
+      row[k] = times
+      for j in k + 1..=n { row[j] -= times * pivot[j] }
+    }
+  }
+
+  Equations { model, samples: copy samples, rows, order }
+}
+
+// Predicts the mean rain over some places.
+fn Equations.predict(self, places: [Point]) -> Prediction {
+  n = @samples.size
+  var right = @samples.map(
+    sample => @model.nugget / 2.0 + mean(places, place => semivariance(@model, sample.place, place))
+  )
+  right.push(1.0)
+
+  var x = @order.map(i => right[i])
+  for i in 0..=n {
+    for j in 0..i { x[i] -= @rows[i][j] * x[j] }
+  }
+
+  for i in reverse 0..=n {
+    for j in i + 1..=n { x[i] -= @rows[i][j] * x[j] }
+    x[i] /= @rows[i][i]
+  }
+
+  var mm = 0.0, variance = -mean(places, a => mean(places, b => semivariance(@model, a, b)))
+  for i in 0..n { mm += x[i] * @samples[i].mm }
+  for i in 0..=n { variance += x[i] * right[i] }
+  Prediction { mm, variance, weights: copy x[..n] }
+}
+
+// Tries the center of every cell that's near the basin.
+fn cells_in(basin: Basin, cell_km: F64) -> List<Point> {
+  corners = basin.rings.flatten()
+  var cells = List<Point>()
+  for y_km in centers(corners.map(corner => corner.y_km), cell_km) {
+    for x_km in centers(corners.map(corner => corner.x_km), cell_km) {
+      center = Point { x_km, y_km }
+      if basin.rings.count(ring => encloses(ring, center)) % 2 == 1 { cells.push(center) }
+    }
+  }
+
+  cells
+}
+
+fn centers(kms: [F64], cell_km: F64) -> List<F64> {
+  cells = kms.map(km => (km / cell_km).floor().to_int() else panic("a corner is finite")).sorted()
+  List.filled_by(cells[cells.size - 1] - cells[0] + 1, i => (F64(cells[0] + i) + 0.5) * cell_km)
+}
+
+fn encloses(ring: [Point], place: Point) -> Bool {
+  var inside = false
+  for i, a in ring {
+    b = ring[(i + 1) % ring.size]
+    if (a.y_km > place.y_km) == (b.y_km > place.y_km) { continue }
+    x_km = a.x_km + (b.x_km - a.x_km) * (place.y_km - a.y_km) / (b.y_km - a.y_km)
+    if place.x_km < x_km { inside = not inside }
+  }
+
+  inside
+}
+
+fn total<T>(xs: [T], f: fn(T) -> F64) -> F64 {
+  var sum = 0.0
+  for x in xs { sum += f(x) }
+  sum
+}
+
+fn mean<T>(xs: [T], f: fn(T) -> F64) -> F64 { total(xs, f) / F64(xs.size) }
+
+// The tolerance that README.md gives: a millionth of the hour's largest reading, or of 1 mm.
+pub fn tolerance_mm(readings: [F64?]) -> F64 {
+  1e-6 * max(readings.filter_map(reading => reading).max() else 0.0, 1.0)
+}
+
+// The largest difference between two estimates' figures. It's infinite if their lists differ.
+pub fn difference_mm(a: Estimate?, b: Estimate?) -> F64 {
+  (some(fast), some(slow)) = (a, b) else return if a == b { 0.0 } else { F64.infinity() }
+  if fast.used != slow.used or fast.basins.size != slow.basins.size { return F64.infinity() }
+
+  var worst = 0.0
+  for i, rain in fast.basins {
+    worst = max(worst, (rain.depth_mm - slow.basins[i].depth_mm).abs())
+    worst = max(worst, (rain.error_mm - slow.basins[i].error_mm).abs())
+  }
+
+  worst
+}

@@ -1,0 +1,61 @@
+// Made-up districts and storms, for which the true rain is known everywhere.
+
+import math { tau }
+import rainfall { Basin, Point }
+import random { Rng }
+
+pub fn anywhere(edit rng: Rng, side_km: F64) -> Point {
+  Point { x_km: side_km * rng.float(), y_km: side_km * rng.float() }
+}
+
+// A ragged outline that stays between half the radius and all of it.
+pub fn ragged_basin(edit rng: Rng, center: Point, radius_km: F64) -> Basin {
+  Basin(List.filled_by(12, corner => {
+    (angle, reach) = (tau * F64(corner) / 12.0, radius_km * (0.5 + 0.5 * rng.float()))
+    Point { x_km: center.x_km + reach * angle.cos(), y_km: center.y_km + reach * angle.sin() }
+  }))
+}
+
+pub data Shower { center: Point, radius_km: F64, peak_mm: F64 }
+pub data Storm { steady_mm: F64, showers: List<Shower> }
+
+// A few heavy showers, with dry land between them.
+pub fn thunderstorm(edit rng: Rng, side_km: F64) -> Storm {
+  showers = List.filled_by(rng.between(1, 5), _ => Shower {
+    center: anywhere(edit rng, side_km),
+    radius_km: 4.0 + 6.0 * rng.float(),
+    peak_mm: 5.0 + 35.0 * rng.float(),
+  })
+
+  Storm { steady_mm: 0.0, showers }
+}
+
+// Rain everywhere, with broad bands that are heavier.
+pub fn winter_front(edit rng: Rng, side_km: F64) -> Storm {
+  showers = List.filled_by(30, _ => Shower {
+    center: anywhere(edit rng, side_km),
+    radius_km: 5.0 + 15.0 * rng.float(),
+    peak_mm: 2.0 * rng.float(),
+  })
+
+  Storm { steady_mm: 3.0 + 3.0 * rng.float(), showers }
+}
+
+pub fn Storm.mm_at(self, place: Point) -> F64 {
+  var mm = @steady_mm
+  for shower in @showers {
+    radii =
+      (place.x_km - shower.center.x_km).hypot(place.y_km - shower.center.y_km) / shower.radius_km
+    mm += shower.peak_mm * (-0.5 * radii * radii).exp()
+  }
+
+  mm
+}
+
+// What tipping buckets would report: about 5% off, in steps of 0.25 mm, and sometimes nothing.
+pub fn Storm.readings(self, edit rng: Rng, gauges: [Point], missing_share: F64) -> List<F64?> {
+  List<F64?>.filled_by(gauges.size, gauge => {
+    caught = @mm_at(gauges[gauge]) * (0.05 * rng.normal()).exp()
+    if rng.chance(missing_share) { none } else { (4.0 * caught).round() / 4.0 }
+  })
+}
