@@ -11,6 +11,7 @@ import ./src/fit { Fit }
 import ./src/grid { Grid }
 import ./src/point
 import ./src/problem
+import ./src/suspects { Neighbors }
 import ./src/tables { Surface, Tables }
 import ./src/variogram
 import ./src/weights { Weights }
@@ -21,6 +22,14 @@ pub type MapOptions = grid.MapOptions
 pub type Variogram = variogram.Variogram
 pub type Problem = problem.Problem
 pub type Depth = tables.Depth
+pub type Suspect = suspects.Suspect
+pub type Thresholds = suspects.Thresholds
+
+pub data Options {
+  // Suspects are always listed, but their readings are used unless this is set.
+  exclude_suspects: Bool = false,
+  thresholds: Thresholds = Thresholds {},
+}
 
 // The mean depth over a basin, and the standard error of that.
 pub data BasinRain { depth_mm: Depth, error_mm: Depth }
@@ -29,10 +38,12 @@ pub data Estimate {
   basins: List<BasinRain>,
   // The gauges that the basins' figures were worked out from, in order.
   used: List<Int>,
+  // The gauges that are badly predicted by all the others, worst first.
+  suspects: List<Suspect>,
 }
 
 // The tables for one set of gauges, basins and variogram. Estimating doesn't change it.
-pub type Estimator { gauge_count: Size, tables: Tables, weights: Weights }
+pub type Estimator { gauge_count: Size, tables: Tables, weights: Weights, neighbors: Neighbors }
 
 pub fn Estimator.new(
   gauges: [Point],
@@ -42,18 +53,29 @@ pub fn Estimator.new(
 ) -> Estimator fails Problem {
   checks.check_gauges(gauges)
   tables = Tables(gauges, Grid(basins, map), model)
-  Estimator { gauge_count: gauges.size, weights: Weights(gauges, model, tables), tables }
+  Estimator {
+    gauge_count: gauges.size,
+    weights: Weights(gauges, model, tables),
+    neighbors: Neighbors(gauges),
+    tables,
+  }
 }
 
 // Estimates one hour. Returns none if no gauge reported, since nothing is then known.
-pub fn Estimator.estimate(self, readings: [F64?]) -> Estimate? fails Problem {
-  @estimate_hours([copy readings])[0]
+pub fn Estimator.estimate(self, readings: [F64?], options: Options = Options {}) -> Estimate?
+    fails Problem {
+  @estimate_hours([copy readings], options)[0]
 }
 
 // Gives exactly what `estimate` would for each hour, but is much faster for many.
-pub fn Estimator.estimate_hours(self, hours: [List<F64?>]) -> List<Estimate?> fails Problem {
+pub fn Estimator.estimate_hours(
+  self,
+  hours: [List<F64?>],
+  options: Options = Options {},
+) -> List<Estimate?> fails Problem {
+  checks.check_thresholds(options.thresholds)
   checks.check_hours(hours, @gauge_count)
-  drafts = parallel.map(hours, readings => @draft(readings))
+  drafts = parallel.map(hours, readings => @draft(readings, options))
   depths = @tables.depths(drafts.filter_map(draft => draft?.surface))
 
   var estimates = List<Estimate?>(), next = 0
@@ -70,12 +92,28 @@ pub fn Estimator.estimate_hours(self, hours: [List<F64?>]) -> List<Estimate?> fa
 }
 
 // An hour that has everything but its depths, which are worked out for many hours at once.
-type Draft { surface: Surface, errors: List<Depth>, used: List<Int> }
+type Draft { surface: Surface, errors: List<Depth>, used: List<Int>, suspects: List<Suspect> }
 
-fn Estimator.draft(self, readings: [F64?]) -> Draft? {
+fn Estimator.draft(self, readings: [F64?], options: Options) -> Draft? {
   if readings.all(reading => reading is none) { return none }
-  fit = Fit(@weights, readings)
-  Draft { errors: fit.standard_errors(@weights), used: fit.gauges(), surface: fit.surface }
+  var fit = Fit(@weights, readings)
+  found = suspects.find(fit, @weights, @neighbors, options.thresholds)
+  if options.exclude_suspects and not found.is_empty() {
+    fit = Fit(@weights, without(readings, found))
+  }
+
+  Draft {
+    errors: fit.standard_errors(@weights),
+    used: fit.gauges(),
+    surface: fit.surface,
+    suspects: found,
+  }
+}
+
+fn without(readings: [F64?], excluded: [Suspect]) -> List<F64?> {
+  var rest = copy readings
+  for suspect in excluded { rest[suspect.gauge] = none }
+  rest
 }
 
 fn Draft.finish(take self, depths: [Depth]) -> Estimate {
@@ -84,5 +122,5 @@ fn Draft.finish(take self, depths: [Depth]) -> Estimate {
     error_mm: @errors[basin],
   })
 
-  Estimate { basins, used: @used }
+  Estimate { basins, used: @used, suspects: @suspects }
 }

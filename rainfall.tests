@@ -89,3 +89,77 @@ test "gauges have to be somewhere" {
   expect Estimator([], [], model) fails :no_gauges
   expect Estimator([at(0.0, 0.0), at(1.0, each(F64.nan(), 3.7e6))], [], model) fails :bad_gauge(1)
 }
+
+fn cleaned(readings: [F64?]) -> Estimate {
+  lattice().estimate(readings, Options { exclude_suspects: true }) else panic("no estimate")
+}
+
+fn flagged(readings: [F64?]) -> List<Int> {
+  estimated(readings).suspects.map(suspect => suspect.gauge)
+}
+
+fn sloping_rain() -> List<F64?> {
+  List<F64?>.filled_by(36, gauge => 8.0 + 0.25 * F64(gauge % 6))
+}
+
+test "a bad gauge is flagged, and its neighbors aren't" {
+  var readings = sloping_rain()
+  expect flagged(readings) == []
+  gauge = each(0, 14, 35)
+  readings[gauge] = each(0.0, 25.0, 9999.0, 1e100)
+  expect flagged(readings) == [gauge]
+}
+
+test "a suspect is used unless the caller allows it to be excluded" {
+  var readings = sloping_rain()
+  readings[14] = 0.0
+  kept = estimated(readings)
+  expect kept.used.size == 36 and kept.basins[1].depth_mm < 5.0
+  expect kept.suspects[0].reading_mm == 0.0 and kept.suspects[0].expected_mm.is_near(8.5, 0.05)
+
+  excluded = cleaned(readings)
+  readings[14] = none
+  expect excluded == Estimate { ..estimated(readings), suspects: kept.suspects }
+}
+
+test "two bad gauges side by side are both flagged, and the worse comes first" {
+  var readings = sloping_rain()
+  readings[14] = 0.0
+  readings[15] = each(0.0, 500.0)
+  expect flagged(readings) == [15, 14]
+}
+
+test "one tip in a dry hour isn't suspect, unless the caller says so" {
+  var readings = even_rain(0.0)
+  readings[14] = 0.99
+  expect flagged(readings) == []
+  strict = Options { thresholds: Thresholds { mm: 0.5 } }
+  expect lattice().estimate(readings, strict)?.suspects.size == 1
+}
+
+test "excluding suspects doesn't erase a storm that several gauges saw" {
+  var readings = even_rain(0.0)
+  for (gauge, mm) in [(14, 40.0), (15, 22.0), (20, 18.0), (8, 12.0), (13, 9.0), (21, 6.0)] {
+    readings[gauge] = mm
+  }
+
+  expect cleaned(readings) == estimated(readings)
+}
+
+test "of just two gauges, neither is blamed" {
+  var readings = even_rain(none)
+  (readings[14], readings[15]) = (0.0, 9999.0)
+  expect cleaned(readings).used == [14, 15] and flagged(readings) == []
+}
+
+test "a threshold has to be above zero" {
+  bad = each(0.0, -1.0, F64.nan())
+  thresholds = each(Thresholds { mm: bad }, Thresholds { standard_errors: bad })
+  expect lattice().estimate(even_rain(1.0), Options { thresholds }) fails :bad_threshold
+}
+
+test "a miss that's exactly the threshold isn't suspect" {
+  var readings = even_rain(5.0)
+  readings[each(7..29)] = each(4.0, 6.0)
+  expect flagged(readings) == []
+}

@@ -1,7 +1,8 @@
-// Checks gauges and readings where they come in.
+// Checks gauges, thresholds and readings where they come in.
 
 import ./point { Point }
 import ./problem { Problem }
+import ./suspects { Thresholds }
 
 // This only keeps sums of squares from overflowing. A reading that's merely absurd, such as 9999,
 // is accepted, and is left to the check for suspects.
@@ -10,6 +11,10 @@ const largest_mm = 1e100
 pub fn check_gauges(gauges: [Point]) fails Problem {
   if gauges.is_empty() { fail :no_gauges }
   if gauges.find_where(gauge => not gauge.is_on_earth()) is some(gauge) { fail :bad_gauge(gauge) }
+}
+
+pub fn check_thresholds(thresholds: Thresholds) fails Problem {
+  if not (thresholds.standard_errors > 0.0 and thresholds.mm > 0.0) { fail :bad_threshold }
 }
 
 pub fn check_hours(hours: [List<F64?>], gauge_count: Size) fails Problem {

@@ -37,6 +37,19 @@ pub fn Fit.new(weights: Weights, readings: [F64?]) -> Fit {
   Fit { readings: copy readings, surface, removals, precisions, squares_mm2 }
 }
 
+// Carries on as if the gauge hadn't reported. Some other gauge has to be left.
+pub fn Fit.remove(edit self, weights: Weights, gauge: Int) {
+  require @readings[gauge] is not none
+
+  @readings[gauge] = none
+  add_removal(edit @removals, edit @precisions, weights, gauge)
+
+  // Adjusting the old surface instead would leave the rounding errors of a wild reading in it.
+  (@surface, @squares_mm2) = solve(weights, @removals, @readings)
+}
+
+pub fn Fit.gauge_count(self) -> Int { @readings.size - @removals.size }
+
 // The gauges that this fit rests on.
 pub fn Fit.gauges(self) -> List<Int> {
   var gauges = List<Int>()
@@ -108,7 +121,7 @@ inline fn add_multiple(edit sums: [F64], times: F64, row: [F64]) {
 // very basins that are under a storm. Each basin takes the larger of that and a local sill, which
 // comes from how badly its own gauges are predicted.
 pub fn Fit.standard_errors(self, weights: Weights) -> List<Depth> {
-  count = @readings.size - @removals.size
+  count = @gauge_count()
   hour_sill = sill_from(weights, @squares_mm2, count)
   squares = List.filled_by(@readings.size, gauge => {
     if count > 1 and @readings[gauge] is not none { @own_square(gauge) } else { 0.0 }
@@ -126,6 +139,17 @@ pub fn Fit.standard_errors(self, weights: Weights) -> List<Depth> {
   errors
 }
 
+// How far a gauge reads above what all the others predict for it.
+pub fn Fit.excess_mm(self, gauge: Int) -> F64 { @surface.pulls[gauge] / @precisions[gauge] }
+
+// The standard error of that prediction. The gauge has no say in the sill, or a wild reading would
+// widen its own allowance.
+pub fn Fit.prediction_error_mm(self, weights: Weights, gauge: Int) -> F64 {
+  // If the others all agree, rounding can take this just below zero.
+  others_mm2 = max(@squares_mm2 - @own_square(gauge), 0.0)
+  (sill_from(weights, others_mm2, @gauge_count() - 1) / @precisions[gauge]).sqrt()
+}
+
 // The variogram's sill counts as one more reading, so that a few gauges that happen to agree don't
 // make an estimate look certain. One reading is used up by the mean.
 fn sill_from(weights: Weights, squares_mm2: F64, readings: Int) -> F64 {
@@ -133,6 +157,4 @@ fn sill_from(weights: Weights, squares_mm2: F64, readings: Int) -> F64 {
 }
 
 // The part of `squares_mm2` that would go if this gauge were removed.
-fn Fit.own_square(self, gauge: Int) -> F64 {
-  @surface.pulls[gauge] * @surface.pulls[gauge] / @precisions[gauge]
-}
+fn Fit.own_square(self, gauge: Int) -> F64 { @surface.pulls[gauge] * @excess_mm(gauge) }

@@ -8,6 +8,7 @@ pub type Problem =
   | bad_outline(Int)
   | basin_has_no_cells(Int)
   | too_many_cells
+  | bad_threshold
   | wrong_reading_count(hour: Int)
   | bad_reading(hour: Int, gauge: Int)
 
@@ -23,6 +24,7 @@ Problem is Shown {
         "basin {basin} needs a ring, with three or more corners in each, and all of them on Earth"
       :basin_has_no_cells(basin) => "basin {basin} covers no cell's center: try a smaller cell_km"
       :too_many_cells => "the map has more than max_cells cells: raise that or cell_km"
+      :bad_threshold => "a threshold for suspects has to be above 0"
       :wrong_reading_count(hour) => "hour {hour} needs one reading, or none, for each gauge"
       :bad_reading(hour, gauge) =>
         "gauge {gauge}'s reading in hour {hour} isn't a depth: use none for a missing one"

@@ -1,6 +1,6 @@
 // Compares the package with the plain version on generated districts.
 
-import rainfall { Basin, Estimator, MapOptions, Point, Variogram }
+import rainfall { Basin, Estimator, MapOptions, Options, Point, Thresholds, Variogram }
 import random { Rng }
 import ./plain { Plain, difference_mm, tolerance_mm }
 import ./weather
@@ -52,19 +52,33 @@ fn any_hour(edit rng: Rng, gauges: [Point]) -> List<F64?> {
   readings
 }
 
-test "the package agrees with plain kriging" (seed: u32, count: Count) {
+test "the package agrees with plain kriging" (seed: u32, count: Count, exclude_suspects: Bool) {
+  expect_agreement(seed, count, exclude_suspects)
+}
+
+test "they agree where two suspects tie exactly" { expect_agreement(64, 22, false) }
+
+fn expect_agreement(seed: u32, count: Count, exclude_suspects: Bool) {
   var rng = random.new(seed)
   District { gauges, basins, model } = any_district(edit rng, count)
   readings = any_hour(edit rng, gauges)
-  fast = Estimator(gauges, basins, model, MapOptions { cell_km }).estimate(readings)
-  slow = Plain(gauges, basins, model, cell_km).estimate(readings)
+  thresholds = Thresholds { standard_errors: 1.0 + 4.0 * rng.float(), mm: 0.1 + rng.float() }
+  options = Options { exclude_suspects, thresholds }
+  fast = Estimator(gauges, basins, model, MapOptions { cell_km }).estimate(readings, options)
+  slow = Plain(gauges, basins, model, cell_km).estimate(readings, options)
   expect difference_mm(fast, slow) <= tolerance_mm(readings)
 }
 
-test "an hour comes out the same alone or among others" (seed: u32, count: Count) {
+test "an hour comes out the same alone or among others" (
+  seed: u32,
+  count: Count,
+  exclude_suspects: Bool,
+) {
   var rng = random.new(seed)
   District { gauges, basins, model } = any_district(edit rng, count)
   estimator = Estimator(gauges, basins, model, MapOptions { cell_km })
   hours = List.filled_by(20, _ => any_hour(edit rng, gauges))
-  expect estimator.estimate_hours(hours) == hours.map(readings => estimator.estimate(readings))
+  options = Options { exclude_suspects }
+  expect estimator.estimate_hours(hours, options)
+    == hours.map(readings => estimator.estimate(readings, options))
 }

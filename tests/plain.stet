@@ -2,7 +2,7 @@
 // code. It works with semivariances, drops missing gauges from the list, and solves new equations
 // by Gaussian elimination for every question.
 
-import rainfall { Basin, BasinRain, Estimate, Point, Variogram }
+import rainfall { Basin, BasinRain, Estimate, Options, Point, Suspect, Thresholds, Variogram }
 
 data Sample { gauge: Int, place: Point, mm: F64 }
 
@@ -15,13 +15,18 @@ pub fn Plain.new(gauges: [Point], basins: [Basin], model: Variogram, cell_km: F6
   Plain { gauges: copy gauges, cells: basins.map(basin => cells_in(basin, cell_km)), model }
 }
 
-pub fn Plain.estimate(self, readings: [F64?]) -> Estimate? {
+pub fn Plain.estimate(self, readings: [F64?], options: Options) -> Estimate? {
   var samples = List<Sample>()
   for gauge, reading in readings {
     if reading is some(mm) { samples.push(Sample { gauge, place: @gauges[gauge], mm }) }
   }
 
   if samples.is_empty() { return none }
+  suspects = find_suspects(@model, samples, options.thresholds)
+  if options.exclude_suspects {
+    samples.retain(sample => not suspects.any(suspect => suspect.gauge == sample.gauge))
+  }
+
   equations = Equations(@model, samples)
   left_out = if samples.size > 1 { leave_each_out(@model, samples) } else { [] }
   basins = @cells.map(cells => BasinRain {
@@ -29,7 +34,48 @@ pub fn Plain.estimate(self, readings: [F64?]) -> Estimate? {
     error_mm: standard_error(@model, samples, left_out, equations.predict(cells)),
   })
 
-  Estimate { basins, used: samples.map(sample => sample.gauge) }
+  Estimate { basins, used: samples.map(sample => sample.gauge), suspects }
+}
+
+// Numbers that are within this factor of each other count as equal.
+const tie = 1.000001
+
+fn find_suspects(model: Variogram, all: [Sample], thresholds: Thresholds) -> List<Suspect> {
+  var samples = copy all, suspects = List<Suspect>()
+  while samples.size >= 3 {
+    left_out = leave_each_out(model, samples)
+    var candidates = List<(F64, Suspect)>()
+    for i, sample in samples {
+      own_square = (sample.mm - left_out[i].mm).powi(2) / left_out[i].variance
+      sill = (model.sill_mm2 + squares(samples, left_out) - own_square) / F64(samples.size - 1)
+      expected_mm = max(left_out[i].mm, 0.0)
+      miss = (sample.mm - expected_mm).abs()
+      score = miss / (sill * left_out[i].variance).sqrt()
+      if score > tie * thresholds.standard_errors
+          and miss > tie * max(thresholds.mm, 2.0 * spread(samples, sample)) {
+        candidates.push(
+          (score, Suspect { gauge: sample.gauge, reading_mm: sample.mm, expected_mm })
+        )
+      }
+    }
+
+    highest = candidates.map(candidate => candidate.0).max() else break
+    (_, worst) = candidates.filter(candidate => tie * candidate.0 >= highest)[0]
+    suspects.push(worst)
+    samples.retain(sample => sample.gauge != worst.gauge)
+  }
+
+  suspects
+}
+
+// The range of the eight nearest readings, without the highest and the lowest.
+fn spread(samples: [Sample], around: Sample) -> F64 {
+  others = samples
+    .filter(other => other.gauge != around.gauge)
+    .sorted_by(other => distance(other.place, around.place))
+  nearest = others.first_items(8).map(other => other.mm).sorted_by(mm => mm)
+  middle = nearest[1..nearest.size - 1]
+  if middle.is_empty() { 0.0 } else { middle[middle.size - 1] - middle[0] }
 }
 
 fn standard_error(
@@ -176,8 +222,13 @@ pub fn tolerance_mm(readings: [F64?]) -> F64 {
 pub fn difference_mm(a: Estimate?, b: Estimate?) -> F64 {
   (some(fast), some(slow)) = (a, b) else return if a == b { 0.0 } else { F64.infinity() }
   if fast.used != slow.used or fast.basins.size != slow.basins.size { return F64.infinity() }
+  if fast.suspects.map(named) != slow.suspects.map(named) { return F64.infinity() }
 
   var worst = 0.0
+  for i, suspect in fast.suspects {
+    worst = max(worst, (suspect.expected_mm - slow.suspects[i].expected_mm).abs())
+  }
+
   for i, rain in fast.basins {
     worst = max(worst, (rain.depth_mm - slow.basins[i].depth_mm).abs())
     worst = max(worst, (rain.error_mm - slow.basins[i].error_mm).abs())
@@ -185,3 +236,5 @@ pub fn difference_mm(a: Estimate?, b: Estimate?) -> F64 {
 
   worst
 }
+
+fn named(suspect: Suspect) -> (Int, F64) { (suspect.gauge, suspect.reading_mm) }
