@@ -9,6 +9,7 @@ import parallel
 import ./src/checks
 import ./src/fit { Fit }
 import ./src/grid { Grid }
+import ./src/learning
 import ./src/point
 import ./src/problem
 import ./src/suspects { Neighbors }
@@ -40,6 +41,14 @@ pub data Estimate {
   used: List<Int>,
   // The gauges that are badly predicted by all the others, worst first.
   suspects: List<Suspect>,
+}
+
+// Learns how readings differ with distance, from all the pairs of gauges. The hours may be a long
+// record, or just the one that's about to be estimated.
+pub fn learn_variogram(gauges: [Point], hours: [List<F64?>]) -> Variogram fails Problem {
+  checks.check_gauges(gauges)
+  checks.check_hours(hours, gauges.size)
+  learning.learn(gauges, hours)
 }
 
 // The tables for one set of gauges, basins and variogram. Estimating doesn't change it.

@@ -3,6 +3,7 @@
 pub type Problem =
   | no_gauges
   | bad_gauge(Int)
+  | too_little_to_learn
   | bad_variogram
   | bad_cell_size
   | bad_outline(Int)
@@ -17,6 +18,7 @@ Problem is Shown {
     match self {
       :no_gauges => "there are no gauges"
       :bad_gauge(gauge) => "gauge {gauge} isn't on Earth: its place has to be in kilometers"
+      :too_little_to_learn => "learning needs uneven rain at three or more gauges that are apart"
       :bad_variogram =>
         "a variogram needs a finite sill and range above 0, and a nugget from 0 to 1"
       :bad_cell_size => "cell_km has to be finite and above 0"

@@ -1,0 +1,113 @@
+import random { Rng }
+
+type Count = Int where 1 <= it <= 20
+
+fn scatter(edit rng: Rng, count: Size) -> List<Point> {
+  List.filled_by(count, _ => Point { x_km: 100.0 * rng.float(), y_km: 100.0 * rng.float() })
+}
+
+// Hours whose true variogram has a sill of 4, a range of 10 km and a nugget of 0.2. The gauges are
+// 2 km apart on a line, where each one's rain is a fixed share of the last one's, plus a new part.
+fn known_rain(
+  edit rng: Rng,
+  gauge_count: Size,
+  hour_count: Size,
+) -> (List<Point>, List<List<F64?>>) {
+  kept = F64.exp(-2.0 / 10.0)
+  hours = List.filled_by(hour_count, _ => {
+    var rain = rng.normal()
+    List<F64?>.filled_by(gauge_count, _ => {
+      rain = kept * rain + (1.0 - kept * kept).sqrt() * rng.normal()
+      30.0 + F64.sqrt(3.2) * rain + F64.sqrt(0.8) * rng.normal()
+    })
+  })
+
+  (List.filled_by(gauge_count, gauge => Point { x_km: 2.0 * F64(gauge), y_km: 0.0 }), hours)
+}
+
+fn is_the_known_one(model: Variogram) -> Bool {
+  model.sill_mm2.is_near(4.0, 0.5)
+    and model.range_km.is_near(10.0, 2.0)
+    and model.nugget.is_near(0.2, 0.05)
+}
+
+test "a known variogram is learned, whatever else is in the record" {
+  var rng = random.new(1)
+  (gauges, clean) = known_rain(edit rng, 100, 200)
+  expect is_the_known_one(learn(gauges, clean))
+
+  // Read as zeros, these gaps would make the sill over 40 times as large.
+  gappy = clean.map(hour => hour.map(mm => if rng.chance(0.3) { none } else { mm }))
+  expect is_the_known_one(learn(gauges, gappy))
+
+  garbled = List<F64?>.filled_by(100, _ => 9999.0 * rng.float())
+  expect is_the_known_one(
+    learn(gauges, clean + [garbled, List<F64?>.filled(100, 0.0), List<F64?>.filled(100, none)])
+  )
+
+  var stuck = copy clean
+  for edit hour in stuck { hour[50] = 9999.0 }
+  expect is_the_known_one(learn(gauges, stuck))
+}
+
+test "each pair's semivariance matches a plain loop over the hours" (seed: u32, count: Count) {
+  var rng = random.new(seed)
+  gauges = scatter(edit rng, count)
+  hours = List.filled_by(5, _ => ScaledHour {
+    values: List<F64?>.filled_by(count, _ => if rng.chance(0.4) { none } else { rng.normal() }),
+    variance_mm2: 1.0,
+    weight: 0.1 + rng.float(),
+  })
+
+  var expected = List<Lag>()
+  for a in 0..count {
+    for b in a + 1..count {
+      var total = 0.0, weight = 0.0
+      for hour in hours {
+        (some(x), some(y)) = (hour.values[a], hour.values[b]) else continue
+        total += hour.weight * (x - y) * (x - y) / 2.0
+        weight += hour.weight
+      }
+
+      if weight > 0.0 {
+        expected.push(Lag {
+          distance_km: gauges[a].distance_km(gauges[b]),
+          semivariance: total / weight,
+          weight,
+        })
+      }
+    }
+  }
+
+  found = pairs(gauges, hours)
+  expect found.size == expected.size
+  for i, lag in expected.sorted_by(pair => pair.distance_km) {
+    expect found[i].distance_km == lag.distance_km and found[i].weight.is_near(lag.weight, 1e-12)
+    expect found[i].semivariance.is_near(lag.semivariance, 1e-12)
+  }
+}
+
+test "any record gives a variogram, or says that it's too little" (
+  record: List<[u8?; 5]>,
+  sites: [u8; 5],
+) {
+  gauges = sites.map(site => Point { x_km: F64(site), y_km: 0.0 })
+  model = learn(
+    gauges,
+    record.map(hour => hour.map(tips => tips.map(n => 0.25 * F64(n)))),
+  ) catch problem {
+    expect problem == :too_little_to_learn
+    return
+  }
+
+  expect model.sill_mm2 > 0.0 and model.range_km > 0.0 and 0.001 <= model.nugget <= 1.0
+}
+
+test "nothing is learned from even rain, two gauges or one site" {
+  var rng = random.new(1)
+  gauges = scatter(edit rng, 4)
+  expect learn(gauges, []) fails :too_little_to_learn
+  expect learn(gauges, [[0.0, 0.0, 0.0, 0.0], [0.1, 0.1, none, 0.1]]) fails :too_little_to_learn
+  expect learn(gauges, [[1.0, 2.0, none, none]]) fails :too_little_to_learn
+  expect learn(List.filled(4, gauges[0]), [[1.0, 2.0, 3.0, 4.0]]) fails :too_little_to_learn
+}
