@@ -56,7 +56,7 @@ pub simd fn tile_product(a: [Row], b: [Row]) -> Tile {
   // Half a tile is as much as stays in AVX2's registers.
   var tile = [zero_row; lanes]
   for first in 0..lanes by half_tile {
-    var sums = [zero_row; half_tile]
+    var sums = [[0.0; lanes]; half_tile]
     for k in 0..a.size {
       right = b[k]
       for i in 0..half_tile {
@@ -65,7 +65,10 @@ pub simd fn tile_product(a: [Row], b: [Row]) -> Tile {
       }
     }
 
-    for i in 0..half_tile { tile[first + i] = sums[i] }
+    // Copying whole rows here would keep `sums` in memory throughout the loop above.
+    for i in 0..half_tile {
+      for j in 0..lanes { tile[first + i][j] = sums[i][j] }
+    }
   }
 
   tile
