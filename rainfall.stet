@@ -6,7 +6,7 @@
 pub module
 
 import parallel
-import ./src/checks
+import ./src/checks { is_valid_hour }
 import ./src/fit { Fit }
 import ./src/grid { Grid }
 import ./src/learning
@@ -73,6 +73,9 @@ pub fn Estimator.new(
 // Estimates one hour. Returns none if no gauge reported, since nothing is then known.
 pub fn Estimator.estimate(self, readings: [F64?], options: Options = Options {}) -> Estimate?
     fails Problem {
+  claim succeeds == (options.thresholds.is_valid() and is_valid_hour(readings, @gauge_count))
+  claim if succeeds { accounts_for(result, readings, options) }
+
   @estimate_hours([copy readings], options)[0]
 }
 
@@ -82,13 +85,25 @@ pub fn Estimator.estimate_hours(
   hours: [List<F64?>],
   options: Options = Options {},
 ) -> List<Estimate?> fails Problem {
-  checks.check_thresholds(options.thresholds)
+  claim succeeds
+    == (options.thresholds.is_valid()
+      and every readings in hours { is_valid_hour(readings, @gauge_count) })
+
+  claim if succeeds {
+    result.size == hours.size
+      and every hour, readings in hours { accounts_for(result[hour], readings, options) }
+  }
+
+  if not options.thresholds.is_valid() { fail :bad_threshold }
   checks.check_hours(hours, @gauge_count)
   drafts = parallel.map(hours, readings => @draft(readings, options))
   depths = @tables.depths(drafts.filter_map(draft => draft?.surface))
 
   var estimates = List<Estimate?>(), next = 0
-  for draft in take drafts {
+  for hour, draft in take drafts {
+    invariant estimates.size == hour
+    invariant every done in 0..hour { accounts_for(estimates[done], hours[done], options) }
+
     if take draft is some(known) {
       estimates.push(known.finish(depths[next]))
       next += 1
@@ -104,6 +119,15 @@ pub fn Estimator.estimate_hours(
 type Draft { surface: Surface, errors: List<Depth>, used: List<Int>, suspects: List<Suspect> }
 
 fn Estimator.draft(self, readings: [F64?], options: Options) -> Draft? {
+  claim match result {
+    some(draft) => lists_used(draft.used, draft.suspects, readings, options)
+    none => every reading in readings { reading is none }
+  }
+
+  claim if result is not none {
+    any reading in readings { reading is not none }
+  }
+
   if readings.all(reading => reading is none) { return none }
   var fit = Fit(@weights, readings)
   found = suspects.find(fit, @weights, @neighbors, options.thresholds)
@@ -120,6 +144,11 @@ fn Estimator.draft(self, readings: [F64?], options: Options) -> Draft? {
 }
 
 fn without(readings: [F64?], excluded: [Suspect]) -> List<F64?> {
+  claim result.size == readings.size
+  claim every gauge, reading in readings {
+    (result[gauge] is none) == (reading is none or excluded.any(suspect => suspect.gauge == gauge))
+  }
+
   var rest = copy readings
   for suspect in excluded { rest[suspect.gauge] = none }
   rest
@@ -132,4 +161,24 @@ fn Draft.finish(take self, depths: [Depth]) -> Estimate {
   })
 
   Estimate { basins, used: @used, suspects: @suspects }
+}
+
+// The claims above are written in terms of these definitions.
+
+// There's an estimate exactly when some gauge reported, and it lists the right gauges.
+spec fn accounts_for(outcome: Estimate?, readings: [F64?], options: Options) -> Bool {
+  (outcome is not none) == (any reading in readings { reading is not none })
+    and if outcome is some(estimate) {
+      lists_used(estimate.used, estimate.suspects, readings, options)
+    }
+}
+
+spec fn lists_used(used: [Int], found: [Suspect], readings: [F64?], options: Options) -> Bool {
+  (every i in 1..used.size { used[i - 1] < used[i] })
+    and (every gauge in used { 0 <= gauge < readings.size })
+    and every gauge, reading in readings {
+      used.has(gauge)
+        == (reading is not none
+          and not (options.exclude_suspects and found.any(suspect => suspect.gauge == gauge)))
+    }
 }

@@ -1,8 +1,7 @@
-// Checks gauges, thresholds and readings where they come in.
+// Checks gauges and readings where they come in.
 
 import ./point { Point }
 import ./problem { Problem }
-import ./suspects { Thresholds }
 
 // This only keeps sums of squares from overflowing. A reading that's merely absurd, such as 9999,
 // is accepted, and is left to the check for suspects.
@@ -13,15 +12,19 @@ pub fn check_gauges(gauges: [Point]) fails Problem {
   if gauges.find_where(gauge => not gauge.is_on_earth()) is some(gauge) { fail :bad_gauge(gauge) }
 }
 
-pub fn check_thresholds(thresholds: Thresholds) fails Problem {
-  if not (thresholds.standard_errors > 0.0 and thresholds.mm > 0.0) { fail :bad_threshold }
-}
-
 pub fn check_hours(hours: [List<F64?>], gauge_count: Size) fails Problem {
+  claim succeeds == every readings in hours { is_valid_hour(readings, gauge_count) }
+
   for hour, readings in hours {
     if readings.size != gauge_count { fail :wrong_reading_count(hour) }
     for gauge, reading in readings {
       if reading is some(mm) and not (0.0 <= mm <= largest_mm) { fail :bad_reading(hour, gauge) }
     }
+  }
+}
+
+pub spec fn is_valid_hour(readings: [F64?], gauge_count: Int) -> Bool {
+  readings.size == gauge_count and every reading in readings {
+    if reading is some(mm) { 0.0 <= mm <= 1e100 }
   }
 }

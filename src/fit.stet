@@ -52,6 +52,10 @@ pub fn Fit.gauge_count(self) -> Int { @readings.size - @removals.size }
 
 // The gauges that this fit rests on.
 pub fn Fit.gauges(self) -> List<Int> {
+  claim every i in 1..result.size { result[i - 1] < result[i] }
+  claim every gauge in result { 0 <= gauge < @readings.size }
+  claim every gauge, reading in @readings { result.has(gauge) == (reading is not none) }
+
   var gauges = List<Int>()
   for gauge, reading in @readings {
     if reading is not none { gauges.push(gauge) }

@@ -15,6 +15,8 @@ pub data Thresholds {
   mm: F64 = 1.0,
 }
 
+pub fn Thresholds.is_valid(self) -> Bool { @standard_errors > 0.0 and @mm > 0.0 }
+
 // Of two gauges that disagree, there's no telling which is wrong.
 const fewest_gauges = 3
 
