@@ -171,3 +171,25 @@ test "a miss that's exactly the threshold isn't suspect" {
   readings[each(7..29)] = each(4.0, 6.0)
   expect flagged(readings) == []
 }
+
+test "with no basins, the gauges are still checked" {
+  gauges = List.filled_by(5, gauge => at(F64(gauge), 0.0))
+  estimate = Estimator(gauges, [], Variogram(1.0, 9.0, 0.1)).estimate([2.0, 2.0, 90.0, 2.0, 2.0])
+  expect estimate?.basins.size == 0 and estimate?.suspects[0].gauge == 2
+}
+
+test "any floats are either refused or estimated" (
+  places: [(i8, F64); 6],
+  readings: [F64?; 6],
+  sizes: [F64; 2],
+  nugget: u8,
+  exclude_suspects: Bool,
+) {
+  gauges = places.map(((x, y)) => at(F64(x), y % 1e6))
+  model = Variogram(sizes[0].abs(), sizes[1].abs(), F64(nugget) / 255.0) catch _ { return }
+  estimator = Estimator(gauges, [square(0.0, 0.0, 3.0)], model) catch _ { return }
+  hour = readings.map(reading => reading.map(mm => mm.abs()))
+  outcome = estimator.estimate(hour, Options { exclude_suspects }) catch _ { return }
+  estimate = outcome else return
+  expect estimate.basins.all(rain => rain.depth_mm.is_finite() and rain.error_mm.is_finite())
+}
