@@ -118,6 +118,12 @@ test "a bad gauge is flagged, and its neighbors aren't" {
   expect flagged(readings) == [gauge]
 }
 
+test "however wild a reading is, it has no say in what was expected" {
+  var readings = even_rain(8.0)
+  readings[14] = each(99.0, 3.4e38)
+  expect estimated(readings).suspects[0].expected_mm.is_near(8.0, 1e-9)
+}
+
 test "a suspect is used unless the caller allows it to be excluded" {
   var readings = sloping_rain()
   readings[14] = 0.0

@@ -38,14 +38,23 @@ pub fn Fit.new(weights: Weights, readings: [F64?]) -> Fit {
 }
 
 // Carries on as if the gauge hadn't reported. Some other gauge has to be left.
-pub fn Fit.remove(edit self, weights: Weights, gauge: Int) {
+// Returns what the others predict for it.
+pub fn Fit.remove(edit self, weights: Weights, gauge: Int) -> F64 {
   require @readings[gauge] is not none
 
   @readings[gauge] = none
   add_removal(edit @removals, edit @precisions, weights, gauge)
 
-  // Adjusting the old surface instead would leave the rounding errors of a wild reading in it.
+  // Both of these start afresh. Adjusting the old surface, or subtracting `excess_mm` from the
+  // reading, would keep the rounding errors of a wild one.
   (@surface, @squares_mm2) = solve(weights, @removals, @readings)
+  row = @removals[@removals.size - 1].row
+  var predicted_mm = 0.0
+  for other, reading in @readings {
+    if reading is some(mm) { predicted_mm -= mm * row[other] / row[gauge] }
+  }
+
+  predicted_mm
 }
 
 pub fn Fit.gauge_count(self) -> Int { @readings.size - @removals.size }

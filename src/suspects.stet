@@ -48,19 +48,23 @@ pub fn find(
   thresholds: Thresholds,
 ) -> List<Suspect> {
   var suspects = List<Suspect>()
-  var next = worst(fit, weights, neighbors, thresholds) else return suspects
+  var next = worst(fit, weights, neighbors, thresholds)
+  if next is none { return suspects }
+
   var rest = copy fit
-  loop {
-    suspects.push(next)
-    rest.remove(weights, next.gauge)
-    next = worst(rest, weights, neighbors, thresholds) else return suspects
+  while next is some(gauge) {
+    reading_mm = rest.readings[gauge] else panic("a suspect has a reading")
+    suspects.push(Suspect { gauge, reading_mm, expected_mm: max(rest.remove(weights, gauge), 0.0) })
+    next = worst(rest, weights, neighbors, thresholds)
   }
+
+  suspects
 }
 
-fn worst(fit: Fit, weights: Weights, neighbors: Neighbors, thresholds: Thresholds) -> Suspect? {
+fn worst(fit: Fit, weights: Weights, neighbors: Neighbors, thresholds: Thresholds) -> Int? {
   if fit.gauge_count() < fewest_gauges { return none }
 
-  var found: Suspect? = none, highest_score = thresholds.standard_errors
+  var found: Int? = none, highest_score = thresholds.standard_errors
   for gauge, reading in fit.readings {
     reading_mm = reading else continue
     expected_mm = max(reading_mm - fit.excess_mm(gauge), 0.0)
@@ -70,7 +74,7 @@ fn worst(fit: Fit, weights: Weights, neighbors: Neighbors, thresholds: Threshold
     score = miss_mm / fit.prediction_error_mm(weights, gauge)
     if exceeds(score, highest_score)
         and exceeds(miss_mm, spread_multiple * neighbors.spread_mm(gauge, fit.readings)) {
-      found = Suspect { gauge, reading_mm, expected_mm }
+      found = gauge
       highest_score = score
     }
   }
