@@ -82,3 +82,19 @@ test "an hour comes out the same alone or among others" (
   expect estimator.estimate_hours(hours, options)
     == hours.map(readings => estimator.estimate(readings, options))
 }
+
+// Each removal adds rounding error, so this is the worst case: 300 gauges whose equations are
+// nearly singular, with almost all of them removed.
+test "they agree when a full-size network is down to a few gauges" {
+  var rng = random.new(3)
+  gauges = List.filled_by(300, _ => weather.anywhere(edit rng, side_km))
+  basins = [weather.ragged_basin(edit rng, gauges[0], 5.0)]
+  model = Variogram(1.0, each(15.0, 1e5), 0.0)
+  estimator = Estimator(gauges, basins, model, MapOptions { cell_km })
+  for left in [1, 2, 12] {
+    readings =
+      List<F64?>.filled_by(300, gauge => if gauge < left { 20.0 * rng.float() } else { none })
+    slow = Plain(gauges, basins, model, cell_km).estimate(readings, Options {})
+    expect difference_mm(estimator.estimate(readings), slow) <= tolerance_mm(readings)
+  }
+}
