@@ -1,3 +1,88 @@
 # rainfall
 
-A Stet package that estimates each hour's rainfall over drainage basins from scattered gauges, by kriging.
+A Stet package that estimates each hour's rainfall over drainage basins from scattered gauges, by ordinary kriging. Each basin gets a depth and a standard error. Each hour lists the gauges that were used, and those that the others predict badly.
+
+Add it to a program with `stet add PATH district/rainfall`, where PATH is this folder.
+
+```stet
+import district/rainfall { Basin, Estimator, Point }
+
+fn at(x_km: F64, y_km: F64) -> Point { Point { x_km, y_km } }
+
+fn main() {
+  gauges = [at(0.0, 0.0), at(9.0, 1.0), at(4.0, 5.0), at(1.0, 9.0), at(10.0, 8.0)]
+  basins = [Basin([at(1.0, 1.0), at(8.0, 2.0), at(5.0, 8.0)])]
+
+  // An hour has an entry for each gauge: millimeters, or none if it didn't report.
+  record: List<List<F64?>> = [[1.0, 4.1, 2.8, 1.5, 4.6], [6.1, 5.3, 4.3, 2.0, 1.8]]
+  estimator = Estimator(gauges, basins, rainfall.learn_variogram(gauges, record))
+
+  estimate = estimator.estimate([5.1, none, 6.4, 5.8, 7.9]) else {
+    Console.print("no gauge reported")
+    return
+  }
+
+  rain = estimate.basins[0]
+  Console.print("{rain.depth_mm.to_fixed(1)} ± {rain.error_mm.to_fixed(1)} mm from {estimate.used}")
+  for suspect in estimate.suspects { Console.print("check gauge {suspect.gauge}") }
+}
+```
+
+| Call | What it does |
+|-|-|
+| `learn_variogram(gauges, hours)` | Learns how readings differ with distance, from all pairs of gauges, over one hour or a long record. |
+| `Variogram(sill_mm2, range_km, nugget)` | Makes an exponential variogram from numbers that you already have. |
+| `Estimator(gauges, basins, variogram)` | Builds the tables. Add `MapOptions { cell_km: 0.5 }` for cells other than 1 km. |
+| `estimator.estimate(readings)` | Estimates one hour, or returns none if no gauge reported. |
+| `estimator.estimate_hours(hours)` | Does the same for many hours, on all cores. |
+
+Places are kilometers on a flat map, such as a UTM zone, and not degrees. Gauges and basins are numbered from 0 in the order given. Basins may overlap, and may have holes or several parts. Bad input, such as a reading of -999, fails with a `Problem` that says where it is.
+
+## Suspect gauges
+A gauge is suspect if it misses what all the others predict by more than each of these:
+- 4 standard errors, which is `Options.thresholds.standard_errors`
+- 1 mm, which is `Options.thresholds.mm`
+- twice the spread of the eight nearest readings, without their highest and lowest. This protects the gauges under a thunderstorm.
+
+Suspects are always listed, but **their readings are used unless you pass `Options { exclude_suspects: true }`** to either estimating call. Allow that with care, since a real shower that hit just one gauge looks the same as a fault.
+
+demo/main.stet has one silent gauge and one that's clogged. Build it with `stet build demo/main.stet -o tmp/demo`, and tmp/demo prints:
+
+    With every reading:
+      Mill Creek: 6.6 ± 2.1 mm
+      Dry Wash: 12.0 ± 1.4 mm
+      gauges used: [0, 1, 2, 3, 4, 5, 6, 8, 9, 10, 11]
+      gauge 5 read 0.0 mm, where the others predict 10.7 mm
+    Without suspects:
+      Mill Creek: 10.5 ± 0.3 mm
+      Dry Wash: 12.2 ± 0.3 mm
+      gauges used: [0, 1, 2, 3, 4, 6, 8, 9, 10, 11]
+      gauge 5 read 0.0 mm, where the others predict 10.7 mm
+
+## Speed
+Vector code builds the gauge-to-map tables, and solves the kriging equations once by a blocked Cholesky factoring. Each hour then removes its missing gauges from that solution, and doesn't solve them again.
+
+bench/main.stet has 300 gauges, 10,000 cells and 50 basins, with rain in every hour and 5% of the readings missing. On four x86-64 cores it took about:
+
+| Job | Time |
+|-|-|
+| Learning from a year | 0.2 s |
+| Building the tables | 15 ms |
+| Estimating a year | 0.6 s |
+| Estimating one hour alone | 5 ms |
+
+The tables take 8 bytes for each gauge and cell, which is 24 MB there.
+
+## What's proved, and what isn't
+**Proved,** for every call of `estimate` or `estimate_hours` that returns:
+- `used` lists, in order and once each, exactly the gauges that had a reading, less the listed suspects if you allowed those to be excluded.
+- An hour has an estimate exactly when some gauge reported.
+- The call fails exactly when a threshold isn't above 0, an hour has the wrong number of entries, or a reading isn't a number from 0 to 1e100.
+
+**Checked on every call:** no depth, error or expected reading is negative or NaN. A cell that kriging puts below zero counts as dry, and if a bad figure got through anyway, the call would panic.
+
+**Only tested:**
+- All of the arithmetic, including that the figures come from just the gauges in `used`, and that a missing reading never acts as a zero. Depths, errors and suspects are compared with plain textbook kriging (tests/plain.stet), on generated districts and at full size. The tolerance is a millionth of the hour's largest reading, or of 1 mm if that's more.
+- Learning, which recovers a known variogram despite gaps, a garbled hour or a stuck gauge.
+- Cutting basins into cells, and that no input makes a call panic.
+- Accuracy on made-up thunderstorms and fronts, where over 90% of wet basins are within two standard errors of the truth. It hasn't been tried on real gauge records.
