@@ -60,6 +60,8 @@ pub fn Estimator.new(
   model: Variogram,
   map: MapOptions = MapOptions {},
 ) -> Estimator fails Problem {
+  claim if succeeds { result.gauge_count == gauges.size }
+
   checks.check_gauges(gauges)
   tables = Tables(gauges, Grid(basins, map), model)
   Estimator {
@@ -73,7 +75,7 @@ pub fn Estimator.new(
 // Estimates one hour. Returns none if no gauge reported, since nothing is then known.
 pub fn Estimator.estimate(self, readings: [F64?], options: Options = Options {}) -> Estimate?
     fails Problem {
-  claim succeeds == (options.thresholds.is_valid() and is_valid_hour(readings, @gauge_count))
+  claim succeeds == (are_above_zero(options.thresholds) and is_valid_hour(readings, @gauge_count))
   claim if succeeds { accounts_for(result, readings, options) }
 
   @estimate_hours([copy readings], options)[0]
@@ -86,7 +88,7 @@ pub fn Estimator.estimate_hours(
   options: Options = Options {},
 ) -> List<Estimate?> fails Problem {
   claim succeeds
-    == (options.thresholds.is_valid()
+    == (are_above_zero(options.thresholds)
       and every readings in hours { is_valid_hour(readings, @gauge_count) })
 
   claim if succeeds {
@@ -164,6 +166,10 @@ fn Draft.finish(take self, depths: [Depth]) -> Estimate {
 }
 
 // The claims above are written in terms of these definitions.
+
+spec fn are_above_zero(limits: Thresholds) -> Bool {
+  limits.standard_errors > 0.0 and limits.mm > 0.0
+}
 
 // There's an estimate exactly when some gauge reported, and it lists the right gauges.
 spec fn accounts_for(outcome: Estimate?, readings: [F64?], options: Options) -> Bool {
