@@ -1,67 +1,55 @@
-// Times a full-size district: 300 gauges, 10,000 square kilometers, 50 basins and a year of hours.
-// It then checks one hour against the plain version, and exits with 1 if they differ.
+// Times a full-size district: 300 gauges, 40,000 cells, 50 basins and ten years of hours.
+// It then checks some of the answers, and exits with 1 if any is wrong.
 
-import rainfall { Basin, Estimator, Options, Point }
-import random { Rng }
+import parallel
+import rainfall { Estimator, MapOptions, Options }
+import random
+import ./district { Record, side_km }
 import ../tests/plain { Plain }
 import ../tests/weather
 
-const side_km = 100.0
-const gauge_count = 300
-const hour_count = 365 * 24
+const cell_km = 0.5
+const excluding = Options { exclude_suspects: true }
 
 fn main() -> u8 {
   var rng = random.new(1)
-  gauges = List.filled_by(gauge_count, _ => weather.anywhere(edit rng, side_km))
-  basins = district_basins(edit rng)
+  gauges = district.gauges(edit rng)
+  basins = district.basins(edit rng)
+  Record { hours, wet_hours } = district.record(edit rng, gauges)
+  latest = wet_hours.last_items(500)
 
-  // It rains in every hour, which is the slowest case.
-  hours = List.filled_by(hour_count, hour => {
-    storm = if hour % 2 == 0 {
-      weather.winter_front(edit rng, side_km)
-    } else {
-      weather.thunderstorm(edit rng, side_km)
-    }
+  model = timed("learning from ten years", () => rainfall.learn_variogram(gauges, hours))
+  estimator =
+    timed("building the tables", () => Estimator(gauges, basins, model, MapOptions { cell_km }))
+  record = timed("estimating ten years", () => estimator.estimate_hours(hours, excluding))
+  live =
+    timed("500 wet hours, one by one", () => latest.map(hour => estimator.estimate(hours[hour])))
 
-    storm.readings(edit rng, gauges, 0.05)
-  })
-
-  var broken = copy hours[0]
-  (broken[10], broken[20]) = (0.0, 99.0)
-  options = Options { exclude_suspects: true }
-
-  model = timed("learning from a year", () => rainfall.learn_variogram(gauges, hours))
-  estimator = timed("building the tables", () => Estimator(gauges, basins, model))
-  year = timed("estimating a year", () => estimator.estimate_hours(hours, options))
-  fast = timed("estimating one hour", () => estimator.estimate(broken, options))
-  slow = timed(
-    "that hour, the plain way",
-    () => Plain(gauges, basins, model, 1.0).estimate(broken, options),
-  )
-
-  difference_mm = plain.difference_mm(fast, slow)
-  Console.print("they differ by {difference_mm} mm")
-  is_right = difference_mm <= plain.tolerance_mm(broken)
-    and [10, 20].all(gauge => fast?.used.has(gauge) == false)
-    and year[hour_count - 1] == estimator.estimate(hours[hour_count - 1], options)
-  if is_right { 0 } else { 1 }
-}
-
-// The whole district, and 49 basins within it.
-fn district_basins(edit rng: Rng) -> List<Basin> {
-  corners = [(0.0, 0.0), (side_km, 0.0), (side_km, side_km), (0.0, side_km)]
-  var basins: List<Basin> = [Basin(corners.map(((x_km, y_km)) => Point { x_km, y_km }))]
-  for i in 0..49 {
-    center = Point { x_km: 11.0 + 13.0 * F64(i % 7), y_km: 11.0 + 13.0 * F64(i / 7) }
-    basins.push(weather.ragged_basin(edit rng, center, 10.0))
+  var is_right = true
+  for i, hour in latest { is_right &= live[i]?.suspects == record[hour]?.suspects }
+  for hour in 0..hours.size by 97 {
+    is_right &= record[hour] == estimator.estimate(hours[hour], excluding)
   }
 
-  basins
+  // One hour has two bad gauges, and the other has dry land and a third of its gauges missing.
+  var broken = weather.winter_front(edit rng, side_km).readings(edit rng, gauges, 0.05)
+  (broken[10], broken[20]) = (0.0, 99.0)
+  is_right &= [10, 20].all(gauge => estimator.estimate(broken, excluding)?.used.has(gauge) == false)
+  checked = [broken, weather.thunderstorm(edit rng, side_km).readings(edit rng, gauges, 0.3)]
+
+  textbook = Plain(gauges, basins, model, cell_km)
+  for i, slow in parallel.map(checked, readings => textbook.estimate(readings, excluding)) {
+    difference_mm = plain.difference_mm(estimator.estimate(checked[i], excluding), slow)
+    Console.print("the plain version differs by {difference_mm} mm")
+    is_right &= difference_mm <= plain.tolerance_mm(checked[i])
+  }
+
+  if is_right { 0 } else { 1 }
 }
 
 fn timed<T: Owned, E>(job: Str, work: fn() -> T fails E) -> T fails E {
   start = Clock.monotonic()
   answer = work()
-  Console.print("{job.pad_end(26)}{Clock.monotonic() - start}")
+  Console.print("{job.pad_end(27)}{Clock.monotonic() - start}")
   answer
 }

@@ -16,6 +16,17 @@ pub fn ragged_basin(edit rng: Rng, center: Point, radius_km: F64) -> Basin {
   }))
 }
 
+// A winding outline of 200 corners, as a survey would give, that stays within the radius.
+pub fn surveyed_basin(edit rng: Rng, center: Point, radius_km: F64) -> Basin {
+  (lobes, bends) = (tau * rng.float(), tau * rng.float())
+  Basin(List.filled_by(200, corner => {
+    angle = tau * F64(corner) / 200.0
+    winding = 0.1 * (3.0 * angle + lobes).sin() + 0.05 * (7.0 * angle + bends).sin()
+    reach = radius_km * (0.8 + winding + 0.05 * rng.float())
+    Point { x_km: center.x_km + reach * angle.cos(), y_km: center.y_km + reach * angle.sin() }
+  }))
+}
+
 pub data Shower { center: Point, radius_km: F64, peak_mm: F64 }
 pub data Storm { steady_mm: F64, showers: List<Shower> }
 
