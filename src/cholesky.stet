@@ -1,77 +1,68 @@
-// Blocked Cholesky factoring and triangular solving, a tile at a time.
+// Blocked Cholesky factoring and triangular solving, a strip of eight rows at a time.
 
-import ./matrix { Matrix, Panel, Row, Tile, lanes, tile_product }
+import parallel
+import ./matrix { Matrix, add_multiple, add_product, lanes, tile_width }
 
-// An upper triangular matrix U. Each panel ends with its tile on the diagonal.
-pub type Factor { panels: List<Panel> }
+// An upper triangular matrix U.
+pub type Factor { upper: Matrix }
 
-// Finds the U for which U transposed, times U, is `square`. That has to be positive definite and to
-// fill whole tiles. Only its upper triangle is read.
-pub fn Factor.of(square: Matrix) -> Factor {
-  var factor = Factor { panels: [] }
-  for number, whole in square.panels {
-    above = number * lanes
-    var panel = copy whole[..above + lanes]
-    factor.solve_panel(edit panel[..above])
-    known = tile_product(panel[..above], panel[..above])
-    factor_tile(edit panel[above..], known)
-    factor.panels.push(panel)
+// Finds the U for which U transposed, times U, is `square`. That has to be positive definite.
+pub simd fn Factor.of(take square: Matrix) -> Factor {
+  size = square.height
+  var upper = Matrix.zeros(0, size)
+  for top in 0..size by lanes {
+    edit strip = square.rows(top, min(top + lanes, size))
+    add_product(edit strip, -1.0, upper, upper, first_row: top, first_column: top)
+    for i in top..min(top + lanes, size) {
+      edit row = strip.chunk(i - top, upper.width)
+      for k in top..i {
+        add_multiple(edit row[top..], -upper.at(k, i), upper.row(k)[top..])
+      }
+
+      if not (row[i] > 0.0) { panic("the matrix isn't positive definite") }
+      pivot = row[i].sqrt()
+      row[..i].fill(0.0)
+      for edit entry in row[i..] { entry /= pivot }
+      upper.push_row(row)
+    }
   }
 
-  factor
+  Factor { upper }
 }
+
+// Each core solves for this many columns at a time, which stay in its cache.
+const slab_width = 2 * tile_width
 
 // Returns the Y for which U transposed, times Y, is `right`. The dot product of two columns of Y is
 // then aᵀ K⁻¹ b, where a and b are those columns of `right`, and K is the matrix that was factored.
 pub fn Factor.whiten(self, take right: Matrix) -> Matrix {
-  right.panels.parallel_each((_, edit panel) => @solve_panel(edit panel))
+  slabs = parallel.filled_by(right.width.ceil_div(slab_width), slab => @solve_slab(right, slab))
+  for slab, solved in slabs {
+    for i in 0..solved.height {
+      right.row(i).chunk_up_to(slab, slab_width).copy_from(solved.row(i))
+    }
+  }
+
   right
 }
 
-// Forward substitution, in place, on eight right-hand sides at once.
-fn Factor.solve_panel(self, edit panel: [Row]) {
-  require panel.size == @panels.size * lanes
-
-  for number, columns in @panels {
-    above = number * lanes
-    known = tile_product(columns[..above], panel[..above])
-    solve_tile(edit panel[above..above + lanes], known, columns[above..])
-  }
-}
-
-// Solves one tile. `known` is what the rows above it have already accounted for.
-simd fn solve_tile(edit tile: [Row], known: Tile, diagonal: [Row]) {
-  require tile.size == lanes, diagonal.size == lanes
-
-  for i in 0..lanes {
-    rest = remainder(tile, i, known, diagonal)
-    for j in 0..lanes { tile[i][j] = rest[j] / diagonal[i][i] }
-  }
-}
-
-simd fn factor_tile(edit tile: [Row], known: Tile) {
-  require tile.size == lanes
-
-  for i in 0..lanes {
-    rest = remainder(tile, i, known, tile)
-    if not (rest[i] > 0.0) { panic("the matrix isn't positive definite") }
-    pivot = rest[i].sqrt()
-    for j in 0..lanes {
-      tile[i][j] = if j < i { 0.0 } else { rest[j] / pivot }
+// Forward substitution.
+simd fn Factor.solve_slab(self, right: Matrix, slab: Int) -> Matrix {
+  width = min(slab_width, right.width - slab * slab_width)
+  var solved = Matrix.zeros(0, width), strip = List<F64>()
+  for top in 0..right.height by lanes {
+    bottom = min(top + lanes, right.height)
+    strip.clear()
+    for i in top..bottom { strip.extend(right.row(i).chunk_up_to(slab, slab_width)) }
+    add_product(edit strip, -1.0, @upper, solved, first_row: top)
+    for i in top..bottom {
+      edit row = strip.chunk(i - top, width)
+      for k in top..i { add_multiple(edit row, -@upper.at(k, i), solved.row(k)) }
+      pivot = @upper.at(i, i)
+      for edit entry in row { entry /= pivot }
+      solved.push_row(row)
     }
   }
-}
 
-// Returns what's left of a tile's row i after all the rows above it have been eliminated.
-inline fn remainder(tile: [Row], i: Size, known: Tile, diagonal: [Row]) -> Row {
-  require tile.size == lanes, diagonal.size == lanes, i < lanes
-
-  var rest = tile[i]
-  for j in 0..lanes { rest[j] -= known[i][j] }
-  for k in 0..i {
-    times = -diagonal[k][i]
-    for j in 0..lanes { rest[j] = times.mul_add(tile[k][j], rest[j]) }
-  }
-
-  rest
+  solved
 }

@@ -1,75 +1,117 @@
-// Dense matrices, stored so that one vector kernel can do all of the heavy arithmetic.
+// Dense matrices, and the vector kernels that do the heavy arithmetic.
 //
-// A matrix is cut into panels of eight columns, and each panel is stored from top to bottom. Every
-// product is written as "a transposed, times b", so the kernel reads two panels straight through
-// and nothing has to be repacked.
-
-import parallel
+// Every product is written as "a transposed, times b", so the kernel reads a few neighboring
+// entries from each row of both, and nothing has to be repacked.
 
 pub const lanes = 8
-const half_tile = lanes / 2
+pub type Vector = [F64; lanes]
+pub const zero_vector: Vector = [0.0; lanes]
 
-pub type Row = [F64; lanes]
-pub type Tile = [Row; lanes]
-pub type Panel = List<Row>
+// The kernel works out `lanes` rows of this many columns at a time.
+pub const tile_width = 2 * lanes
 
-pub const zero_row: Row = [0.0; lanes]
+// The rows are stored one after another. `width` includes the zeros that pad them to whole tiles.
+pub type Matrix { pub readonly height: Size, pub readonly width: Size, entries: List<F64> }
 
-pub data Matrix { panels: List<Panel> }
-
-// Makes a matrix from its entries. The columns are padded with zeros to fill the last panel.
-pub inline fn Matrix.of(rows: Size, columns: Size, entry: pure fn(Int, Int) -> F64) -> Matrix {
-  panels = parallel.filled_by(columns.ceil_div(lanes), number => {
-    var panel = List.filled(rows, zero_row)
-    for row in 0..rows {
-      for lane in 0..min(lanes, columns - number * lanes) {
-        panel[row][lane] = entry(row, number * lanes + lane)
-      }
-    }
-
-    panel
-  })
-
-  Matrix { panels }
+pub fn Matrix.zeros(height: Size, columns: Size) -> Matrix {
+  width = columns.round_up(tile_width)
+  Matrix { height, width, entries: List.filled(height * width, 0.0) }
 }
 
-pub inline fn Matrix.at(self, row: Int, column: Int) -> F64 {
-  @panels[column / lanes][row][column % lanes]
-}
-
-// Returns the dot product of each column of a with each column of b. It has a row for each of a's
-// columns, including their padding.
-pub fn transposed_times(a: Matrix, b: Matrix) -> Matrix {
-  panels = parallel.map(b.panels, right => {
-    var panel = Panel()
-    for left in a.panels { panel.extend(tile_product(left, right)) }
-    panel
-  })
-
-  Matrix { panels }
-}
-
-// The kernel. result[i][j] is the dot product of a's column i and b's column j.
-pub simd fn tile_product(a: [Row], b: [Row]) -> Tile {
-  require a.size == b.size
-
-  // Half a tile is as much as stays in AVX2's registers.
-  var tile = [zero_row; lanes]
-  for first in 0..lanes by half_tile {
-    var sums = [[0.0; lanes]; half_tile]
-    for k in 0..a.size {
-      right = b[k]
-      for i in 0..half_tile {
-        left = a[k][first + i]
-        for j in 0..lanes { sums[i][j] = left.mul_add(right[j], sums[i][j]) }
-      }
-    }
-
-    // Copying whole rows here would keep `sums` in memory throughout the loop above.
-    for i in 0..half_tile {
-      for j in 0..lanes { tile[first + i][j] = sums[i][j] }
-    }
+pub inline fn Matrix.of(height: Size, columns: Size, entry: fn(Int, Int) -> F64) -> Matrix {
+  var made = Matrix.zeros(height, columns)
+  for i in 0..height {
+    for j, edit place in made.row(i)[..columns] { place = entry(i, j) }
   }
 
-  tile
+  made
+}
+
+pub inline fn Matrix.rows(self, start: Int, end: Int) -> edit [F64] {
+  @entries[start * @width..end * @width]
+}
+
+pub inline fn Matrix.row(self, number: Int) -> edit [F64] { @entries[number * @width..][..@width] }
+
+pub inline fn Matrix.at(self, row: Int, column: Int) -> F64 { @row(row)[column] }
+
+pub fn Matrix.push_row(edit self, row: [F64]) {
+  require row.size == @width
+
+  @entries.extend(row)
+  @height += 1
+}
+
+// Returns the dot product of each column of a with each column of b, on all cores. It has a row for
+// each of a's columns, including their padding.
+pub fn transposed_times(a: Matrix, b: Matrix) -> Matrix {
+  var product = Matrix.zeros(a.width, b.width)
+  if b.width == 0 { return product }
+  product.entries.parallel_chunks(4 * lanes * b.width, (start, edit rows) => {
+    add_product(edit rows, 1.0, a, b, first_row: start / b.width)
+  })
+
+  product
+}
+
+// The kernel. Adds a multiple of "a transposed, times b" to `sums`, which holds that product's rows
+// from `first_row` on. The tiles that lie wholly before `first_column` are skipped, and so are
+// any rows that a has beyond b's.
+//
+// Each entry is added up in the order of b's rows, so it doesn't depend on the entries around it.
+pub simd fn add_product(
+  edit sums: [F64],
+  times: F64,
+  a: Matrix,
+  b: Matrix,
+  first_row: Size = 0,
+  first_column: Size = 0,
+) {
+  require a.height >= b.height
+
+  for left in first_column / tile_width * tile_width..b.width by tile_width {
+    height = sums.size / b.width
+    for top in 0..height by lanes {
+      start = first_row + top
+      if start + lanes > a.width or left + tile_width > b.width { panic("a tile is out of range") }
+
+      // Walking down slices, after that test, leaves one guard in the loop. Indexes left five.
+      var tile = [[0.0; lanes]; 2 * lanes]
+      var rest_of_a = a.entries[..], rest_of_b = b.entries[..]
+      while rest_of_b.size >= b.width {
+        factors = rest_of_a[..a.width][start..start + lanes]
+        row = rest_of_b[left..left + tile_width]
+        for i in 0..lanes {
+          for j in 0..lanes { tile[2 * i][j] = factors[i].mul_add(row[j], tile[2 * i][j]) }
+          for j in 0..lanes {
+            tile[2 * i + 1][j] = factors[i].mul_add(row[lanes + j], tile[2 * i + 1][j])
+          }
+        }
+
+        rest_of_a = rest_of_a[a.width..]
+        rest_of_b = rest_of_b[b.width..]
+      }
+
+      for i in 0..lanes {
+        if top + i < height {
+          edit row = sums[(top + i) * b.width + left..][..tile_width]
+          for j in 0..lanes { row[j] = times.mul_add(tile[2 * i][j], row[j]) }
+          for j in 0..lanes {
+            row[lanes + j] = times.mul_add(tile[2 * i + 1][j], row[lanes + j])
+          }
+        }
+      }
+    }
+  }
+}
+
+// The rows have to fill whole vectors.
+pub inline fn add_multiple(edit sums: [F64], times: F64, row: [F64]) {
+  require sums.size == row.size, row.size % lanes == 0
+
+  for at in 0..row.size / lanes {
+    for j in 0..lanes {
+      sums[at * lanes + j] = times.mul_add(row[at * lanes + j], sums[at * lanes + j])
+    }
+  }
 }

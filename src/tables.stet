@@ -3,7 +3,7 @@
 
 import parallel
 import ./grid { Grid, Shape }
-import ./matrix { Matrix, Row, Tile, lanes, tile_product, zero_row }
+import ./matrix { Matrix, add_multiple, add_product, tile_width }
 import ./point { Point }
 import ./variogram { Variogram, covariance_table }
 
@@ -19,7 +19,8 @@ const hours_per_pass = 64
 
 pub type Tables {
   grid: Grid,
-  gauge_to_cell: Matrix,
+  // Each matrix has a tile's width of cells.
+  gauge_to_cell: List<Matrix>,
   // The mean covariance of each gauge with the cells of each basin.
   pub readonly gauge_to_basin: Matrix,
   // The mean covariance of all the pairs of cells in each basin.
@@ -27,13 +28,16 @@ pub type Tables {
 }
 
 pub fn Tables.new(gauges: [Point], take grid: Grid, variogram: Variogram) -> Tables {
-  gauge_to_cell = covariance_table(variogram, gauges, grid.cells.map(cell => cell.center))
+  gauge_to_cell = parallel.map(grid.cells.chunks(tile_width).list(), cells => {
+    covariance_table(variogram, gauges, cells.map(cell => cell.center))
+  })
 
   var sums = List.filled(grid.shapes.size, List.filled(gauges.size, 0.0))
   for number, cell in grid.cells {
     for basin in cell.basins {
       edit sum = sums[basin]
-      for gauge, row in gauge_to_cell.panels[number / lanes] { sum[gauge] += row[number % lanes] }
+      table = gauge_to_cell[number / tile_width]
+      for gauge in 0..gauges.size { sum[gauge] += table.at(gauge, number % tile_width) }
     }
   }
 
@@ -102,17 +106,12 @@ fn Surface.is_flat(self) -> Bool { @pulls.all(pull => pull == 0.0) }
 fn Tables.map_depths(self, hours: [Surface]) -> List<List<Depth>> {
   pulls = Matrix.of(hours[0].pulls.size, hours.size, (gauge, hour) => hours[hour].pulls[gauge])
   bases = Matrix.of(1, hours.size, (_, hour) => hours[hour].base_mm)
-  var totals = Matrix.of(@grid.shapes.size, hours.size, (_, _) => 0.0)
-  for number, covariances in @gauge_to_cell.panels {
-    cells = @grid.cells.chunk_up_to(number, lanes)
-    for group, edit total in totals.panels {
-      add_cells(
-        edit total,
-        cells,
-        tile_product(covariances, pulls.panels[group]),
-        bases.panels[group][0],
-      )
-    }
+  var totals = Matrix.zeros(@grid.shapes.size, hours.size)
+  for number, covariances in @gauge_to_cell {
+    cells = @grid.cells.chunk_up_to(number, tile_width)
+    var depths = bases.row(0).repeat(cells.size)
+    add_product(edit depths, 1.0, covariances, pulls)
+    add_cells(edit totals, cells, edit depths)
   }
 
   List.filled_by(hours.size, hour => {
@@ -123,15 +122,11 @@ fn Tables.map_depths(self, hours: [Surface]) -> List<List<Depth>> {
   })
 }
 
-// Adds eight hours of up to eight cells to the totals of the basins that those cells are in.
-simd fn add_cells(edit totals: [Row], cells: [grid.Cell], above_base: Tile, base: Row) {
-  require cells.size <= lanes
-
+// Adds each cell's row of depths to the totals of the basins that it's in.
+simd fn add_cells(edit totals: Matrix, cells: [grid.Cell], edit depths: [F64]) {
+  for edit mm in depths { mm = max(mm, 0.0) }
   for i, cell in cells {
-    var depth = zero_row
-    for hour in 0..lanes { depth[hour] = max(base[hour] + above_base[i][hour], 0.0) }
-    for basin in cell.basins {
-      for hour in 0..lanes { totals[basin][hour] += depth[hour] }
-    }
+    row = depths.chunk(i, totals.width)
+    for basin in cell.basins { add_multiple(edit totals.row(basin), 1.0, row) }
   }
 }

@@ -1,7 +1,6 @@
 // How readings differ with distance, and the vector code that turns that into tables.
 
-import parallel
-import ./matrix { Matrix, Panel, Row, lanes, zero_row }
+import ./matrix { Matrix }
 import ./point { Point }
 import ./problem { Problem }
 
@@ -35,35 +34,21 @@ pub fn Variogram.new(sill_mm2: F64, range_km: F64, nugget: F64) -> Variogram fai
 fn is_positive(x: F64) -> Bool { x.is_finite() and x > 0.0 }
 
 // Returns the covariance between each pair of places, as a share of the sill and without the
-// nugget. The columns that pad the last panel repeat the last place.
-pub fn covariance_table(variogram: Variogram, rows: [Point], columns: [Point]) -> Matrix {
-  panels = parallel.filled_by(columns.size.ceil_div(lanes), number => {
-    var xs = zero_row, ys = zero_row
-    for lane in 0..lanes {
-      place = columns[min(number * lanes + lane, columns.size - 1)]
-      (xs[lane], ys[lane]) = (place.x_km, place.y_km)
-    }
-
-    covariance_panel(variogram, rows, xs, ys)
-  })
-
-  Matrix { panels }
-}
-
-simd fn covariance_panel(variogram: Variogram, rows: [Point], xs: Row, ys: Row) -> Panel {
-  var panel = List.filled(rows.size, zero_row)
+// nugget.
+pub simd fn covariance_table(variogram: Variogram, rows: [Point], columns: [Point]) -> Matrix {
+  var table = Matrix.zeros(rows.size, columns.size)
+  xs = columns.map(place => place.x_km)
+  ys = columns.map(place => place.y_km)
   for number, place in rows {
-    var row = zero_row
-    for lane in 0..lanes {
-      dx = xs[lane] - place.x_km
-      dy = ys[lane] - place.y_km
-      row[lane] = (1.0 - variogram.nugget) * decay((dx * dx + dy * dy).sqrt() / variogram.range_km)
+    edit row = table.row(number)[..columns.size]
+    for j in 0..row.size {
+      dx = xs[j] - place.x_km
+      dy = ys[j] - place.y_km
+      row[j] = (1.0 - variogram.nugget) * decay((dx * dx + dy * dy).sqrt() / variogram.range_km)
     }
-
-    panel[number] = row
   }
 
-  panel
+  table
 }
 
 // Beyond this, exp(-x) is lost in rounding beside 1. Calling it 0 avoids slow subnormal numbers.

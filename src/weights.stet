@@ -3,8 +3,9 @@
 // Below, K is the gauges' covariance matrix, 1 is a column of ones, and c is a basin's column of
 // the gauge-to-basin table. Variances are shares of the sill.
 
+import math
 import ./cholesky { Factor }
-import ./matrix { Matrix, lanes, tile_product, transposed_times }
+import ./matrix { Matrix, transposed_times }
 import ./point { Point }
 import ./tables { Tables }
 import ./variogram { Variogram, covariance_table }
@@ -23,18 +24,13 @@ pub data Weights {
 
 pub fn Weights.new(gauges: [Point], variogram: Variogram, tables: Tables) -> Weights {
   count = gauges.size
-  padded = count.round_up(lanes)
-  between = covariance_table(variogram, gauges, gauges)
+  var between = covariance_table(variogram, gauges, gauges)
+  for i in 0..count { between.row(i)[i] = 1.0 }
+  factor = Factor.of(between)
 
-  // The gauges that pad K to whole tiles are unrelated to all else, so they change nothing.
-  factor = Factor.of(Matrix.of(padded, padded, (i, j) => {
-    if i == j { 1.0 } else if i < count and j < count { between.at(i, j) } else { 0.0 }
-  }))
-
-  units = whitened(factor, count, count, (i, j) => if i == j { 1.0 } else { 0.0 })
-  ones = whitened(factor, count, 1, (_, _) => 1.0)
-  targets =
-    whitened(factor, count, tables.within_basin.size, (i, j) => tables.gauge_to_basin.at(i, j))
+  units = factor.whiten(Matrix.of(count, count, (i, j) => if i == j { 1.0 } else { 0.0 }))
+  ones = factor.whiten(Matrix.of(count, 1, (_, _) => 1.0))
+  targets = factor.whiten(tables.gauge_to_basin)
 
   inverse = transposed_times(units, units)       // K⁻¹
   row_sums = transposed_times(units, ones)       // K⁻¹1
@@ -51,8 +47,7 @@ pub fn Weights.new(gauges: [Point], variogram: Variogram, tables: Tables) -> Wei
   // A basin's weights have to add up to 1, and whatever K⁻¹c leaves over goes to the mean.
   basins = List.filled_by(tables.within_basin.size, basin => {
     left_over = 1.0 - simple_sums.at(0, basin)
-    panel = targets.panels[basin / lanes]
-    explained = tile_product(panel, panel)[basin % lanes][basin % lanes]  // cᵀK⁻¹c
+    explained = math.sum(List.filled_by(count, i => targets.at(i, basin).powi(2)))  // cᵀK⁻¹c
     BasinWeights {
       weights: List.filled_by(count, i => simple.at(i, basin) + left_over * mean[i]),
       variance: tables.within_basin[basin] - explained + left_over * left_over / total,
@@ -60,17 +55,4 @@ pub fn Weights.new(gauges: [Point], variogram: Variogram, tables: Tables) -> Wei
   })
 
   Weights { precision, mean, basins, sill_mm2: variogram.sill_mm2 }
-}
-
-inline fn whitened(
-  factor: Factor,
-  rows: Size,
-  columns: Size,
-  entry: pure fn(Int, Int) -> F64,
-) -> Matrix {
-  factor.whiten(Matrix.of(rows.round_up(lanes), columns, (i, j) => if i < rows {
-    entry(i, j)
-  } else {
-    0.0
-  }))
 }
