@@ -42,6 +42,15 @@ pub fn Matrix.push_row(edit self, row: [F64]) {
   @height += 1
 }
 
+pub fn Matrix.transposed(self) -> Matrix { Matrix.of(@width, @height, (i, j) => @at(j, i)) }
+
+// Returns the first rows of "a transposed, times b", on one core.
+pub fn product_rows(a: Matrix, b: Matrix, height: Size) -> Matrix {
+  var product = Matrix.zeros(height, b.width)
+  add_product(edit product.entries, 1.0, a, b)
+  product
+}
+
 // Returns the dot product of each column of a with each column of b, on all cores. It has a row for
 // each of a's columns, including their padding.
 pub fn transposed_times(a: Matrix, b: Matrix) -> Matrix {
@@ -103,6 +112,63 @@ pub simd fn add_product(
       }
     }
   }
+}
+
+// Adds a multiple of each row to `sums`. This is `add_product` for a product of one row, and gives
+// exactly the same answer.
+pub simd fn Matrix.add_rows_to(self, edit sums: [F64], factors: [F64]) {
+  require sums.size == @width, factors.size == @height
+
+  var left: Size = 0
+  while left + 8 * lanes <= @width {
+    @add_columns_to<8>(edit sums, factors, left)
+    left += 8 * lanes
+  }
+
+  match (@width - left) / tile_width {
+    1 => @add_columns_to<2>(edit sums, factors, left)
+    2 => @add_columns_to<4>(edit sums, factors, left)
+    3 => @add_columns_to<6>(edit sums, factors, left)
+    else => {}
+  }
+}
+
+inline fn Matrix.add_columns_to<vectors>(self, edit sums: [F64], factors: [F64], left: Size) {
+  require left + vectors * lanes <= @width, sums.size == @width
+
+  var totals = [[0.0; lanes]; vectors], rest = @entries[..]
+  for factor in factors {
+    row = rest[..@width][left..left + vectors * lanes]
+    for v in 0..vectors {
+      for j in 0..lanes {
+        totals[v][j] = factor.mul_add(row[v * lanes + j], totals[v][j])
+      }
+    }
+
+    rest = rest[@width..]
+  }
+
+  for v in 0..vectors {
+    for j in 0..lanes { sums[left + v * lanes + j] += totals[v][j] }
+  }
+}
+
+// Adds up a term for each place in a row that fills whole tiles.
+pub inline fn row_sum(width: Size, term: fn(Int) -> F64) -> F64 {
+  var low = [0.0; lanes], high = [0.0; lanes]
+  for tile in 0..width / tile_width {
+    for j in 0..lanes { low[j] += term(tile * tile_width + j) }
+    for j in 0..lanes { high[j] += term(tile * tile_width + lanes + j) }
+  }
+
+  for j in 0..lanes { low[j] += high[j] }
+  ((low[0] + low[4]) + (low[2] + low[6])) + ((low[1] + low[5]) + (low[3] + low[7]))
+}
+
+pub inline fn dot(a: [F64], b: [F64]) -> F64 {
+  require a.size == b.size, a.size % tile_width == 0
+
+  row_sum(a.size, i => a[i] * b[i])
 }
 
 // The rows have to fill whole vectors.

@@ -24,3 +24,16 @@ test "a product matches three plain loops" (seed: u32, rows: Side, left: Side, r
     }
   }
 }
+
+test "one row of a product is the same when it's worked out alone" (
+  seed: u32,
+  rows: Side,
+  width: u8,
+) {
+  var rng = random.new(seed)
+  a = random_matrix(edit rng, rows, 3)
+  b = random_matrix(edit rng, rows, width)
+  var alone = List.filled(b.width, 0.0)
+  b.add_rows_to(edit alone, a.transposed().row(2)[..rows])
+  expect alone == product_rows(a, b, 3).row(2)
+}
