@@ -16,7 +16,16 @@ pub data MapOptions {
   max_cells: Size = 1_000_000,
 }
 
-pub data Cell { center: Point, basins: List<Int> }
+// The map is kept in square patches, whose cells are numbered by rows from the southwest. A set of
+// them is a mask, with a bit for each.
+const patch_side = 8
+pub const patch_cells = patch_side * patch_side
+
+// The cells that a basin has in a patch.
+pub data Share { basin: Int, cells: u64 }
+
+// `row` and `column` count patches, and `cells` are those that are in any basin.
+pub data Patch { row: Int, column: Int, cells: u64 = 0, shares: List<Share> = [] }
 
 // Neighboring cells in one row, from column `start` up to but not including `end`.
 pub data Run { row: Int, start: Int, end: Int }
@@ -24,36 +33,75 @@ pub data Run { row: Int, start: Int, end: Int }
 // The cells of one basin, and the size in cells of the box around them.
 pub data Shape { runs: List<Run>, cell_count: Int, width: Int, height: Int }
 
-// A cell is listed once, however many basins share it.
-pub data Grid { cell_km: F64, cells: List<Cell>, shapes: List<Shape> }
+pub data Grid { cell_km: F64, cell_count: Int, patches: List<Patch>, shapes: List<Shape> }
 
 pub fn Grid.new(basins: [Basin], options: MapOptions) -> Grid fails Problem {
   cell_km = options.cell_km
   if not (cell_km.is_finite() and cell_km > 0.0) { fail :bad_cell_size }
 
-  var cells = List<Cell>(), shapes = List<Shape>(), numbers = Map<(Int, Int), Int>()
+  var patches = Map<(Int, Int), Patch>(), shapes = List<Shape>(), cell_count = 0
   for index, basin in basins {
     if basin.rings.is_empty() or not basin.rings.all(is_ring) { fail :bad_outline(index) }
     shape = shape_of(basin, options)
     if shape.cell_count == 0 { fail :basin_has_no_cells(index) }
 
     for run in shape.runs {
-      for column in run.start..run.end {
-        number = numbers.get_or_insert((run.row, column), cells.size)
-        if number == cells.size {
-          center = Point { x_km: center_km(column, cell_km), y_km: center_km(run.row, cell_km) }
-          cells.push(Cell { center, basins: [] })
-        }
-
-        cells[number].basins.push(index)
+      row = run.row.floor_div(patch_side)
+      for column in run.start.floor_div(patch_side)..=(run.end - 1).floor_div(patch_side) {
+        cell_count += patches.get_or_insert((row, column), Patch { row, column }).add(index, run)
       }
     }
 
-    if cells.size > options.max_cells { fail :too_many_cells }
+    if cell_count > options.max_cells { fail :too_many_cells }
     shapes.push(shape)
   }
 
-  Grid { cell_km, cells, shapes }
+  Grid { cell_km, cell_count, patches: patches.values(), shapes }
+}
+
+// Adds the part of a run that's in the patch, and returns how many of those cells were in no basin.
+fn Patch.add(edit self, basin: Int, run: Run) -> Int {
+  start = max(run.start - @column * patch_side, 0)
+  end = min(run.end - @column * patch_side, patch_side)
+  cells = ((u64(1) << end) - (u64(1) << start)) << (run.row.floor_mod(patch_side) * patch_side)
+  if @shares.last()?.basin != basin { @shares.push(Share { basin, cells: 0 }) }
+  @shares[@shares.size - 1].cells |= cells
+
+  added = (cells & ~@cells).count_ones()
+  @cells |= cells
+  added
+}
+
+// The centers of the patch's cells, in order.
+pub fn Patch.centers(self, cell_km: F64) -> List<Point> {
+  var centers = List<Point>()
+  for cell in 0..patch_cells {
+    if (@cells >> cell) & 1 == 0 { continue }
+    centers.push(Point {
+      x_km: center_km(@column * patch_side + cell % patch_side, cell_km),
+      y_km: center_km(@row * patch_side + cell / patch_side, cell_km),
+    })
+  }
+
+  centers
+}
+
+pub data Cell { center: Point, basins: List<Int> }
+
+// Lists each cell once, however many basins share it.
+pub fn cells_of(grid: Grid) -> List<Cell> {
+  var cells = List<Cell>()
+  for patch in grid.patches {
+    var left = patch.cells
+    for center in patch.centers(grid.cell_km) {
+      bit = u64(1) << left.trailing_zeros()
+      left ^= bit
+      basins = patch.shares.filter(share => share.cells & bit != 0).map(share => share.basin)
+      cells.push(Cell { center, basins })
+    }
+  }
+
+  cells
 }
 
 fn is_ring(ring: List<Point>) -> Bool {

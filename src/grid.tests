@@ -25,8 +25,8 @@ test "a ring may run either way, and may be closed" {
 
 test "nested basins share their cells" {
   grid = Grid([Basin(square(0.0, 4.0)), Basin(square(0.0, 1.0))], MapOptions {})
-  expect grid.cells.size == 16
-  expect grid.cells.filter(cell => cell.basins == [0, 1]).map(cell => cell.center)
+  expect cells_of(grid).size == 16
+  expect cells_of(grid).filter(cell => cell.basins == [0, 1]).map(cell => cell.center)
     == ring([(0.5, 0.5)])
 }
 
@@ -39,7 +39,7 @@ test "basins that tile the land get each cell exactly once" (seed: u32) {
     cell_km: 0.2,
   })
 
-  expect grid.cells.size == 2500 and grid.cells.all(cell => cell.basins.size == 1)
+  expect cells_of(grid).size == 2500 and cells_of(grid).all(cell => cell.basins.size == 1)
 }
 
 test "a center on a shared edge goes to just one basin" {
@@ -67,5 +67,11 @@ test "a map that would fill memory is refused first" {
   expect Grid([Basin(square(1.0, 2.0))], MapOptions { cell_km: 1e-300 }) fails :too_many_cells
   apart = [Basin(square(0.0, 10.0)), Basin(square(5000.0, 5010.0))]
   expect Grid(apart, MapOptions { max_cells: 199 }) fails :too_many_cells
-  expect Grid(apart, MapOptions { max_cells: 200 }).cells.size == 200
+  expect Grid(apart, MapOptions { max_cells: 200 }).cell_count == 200
+}
+
+test "patches hold the right cells on both sides of the origin" {
+  grid = Grid([Basin(square(-9.0, 2.0))], MapOptions {})
+  found = cells_of(grid).map(cell => (cell.center.x_km, cell.center.y_km))
+  expect found.sorted() == List.filled_by(121, i => (F64(i / 11) - 8.5, F64(i % 11) - 8.5))
 }

@@ -2,7 +2,7 @@
 // readings, so they're built once and serve every hour.
 
 import parallel
-import ./grid { Grid, Shape }
+import ./grid { Grid, Shape, cells_of }
 import ./matrix { Matrix, add_multiple, add_product, tile_width }
 import ./point { Point }
 import ./variogram { Variogram, covariance_table }
@@ -19,6 +19,7 @@ const hours_per_pass = 64
 
 pub type Tables {
   grid: Grid,
+  cells: List<grid.Cell>,
   // Each matrix has a tile's width of cells.
   gauge_to_cell: List<Matrix>,
   // The mean covariance of each gauge with the cells of each basin.
@@ -28,12 +29,13 @@ pub type Tables {
 }
 
 pub fn Tables.new(gauges: [Point], take grid: Grid, variogram: Variogram) -> Tables {
-  gauge_to_cell = parallel.map(grid.cells.chunks(tile_width).list(), cells => {
+  all_cells = cells_of(grid)
+  gauge_to_cell = parallel.map(all_cells.chunks(tile_width).list(), cells => {
     covariance_table(variogram, gauges, cells.map(cell => cell.center))
   })
 
   var sums = List.filled(grid.shapes.size, List.filled(gauges.size, 0.0))
-  for number, cell in grid.cells {
+  for number, cell in all_cells {
     for basin in cell.basins {
       edit sum = sums[basin]
       table = gauge_to_cell[number / tile_width]
@@ -46,7 +48,7 @@ pub fn Tables.new(gauges: [Point], take grid: Grid, variogram: Variogram) -> Tab
   })
 
   within_basin = parallel.map(grid.shapes, shape => mean_covariance(shape, grid.cell_km, variogram))
-  Tables { grid, gauge_to_cell, gauge_to_basin, within_basin }
+  Tables { grid, cells: all_cells, gauge_to_cell, gauge_to_basin, within_basin }
 }
 
 // Averages over all pairs of cells without visiting them. Covariance depends only on the offset
@@ -108,7 +110,7 @@ fn Tables.map_depths(self, hours: [Surface]) -> List<List<Depth>> {
   bases = Matrix.of(1, hours.size, (_, hour) => hours[hour].base_mm)
   var totals = Matrix.zeros(@grid.shapes.size, hours.size)
   for number, covariances in @gauge_to_cell {
-    cells = @grid.cells.chunk_up_to(number, tile_width)
+    cells = @cells.chunk_up_to(number, tile_width)
     var depths = bases.row(0).repeat(cells.size)
     add_product(edit depths, 1.0, covariances, pulls)
     add_cells(edit totals, cells, edit depths)

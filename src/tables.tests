@@ -18,7 +18,7 @@ fn tangled_grid(edit rng: random.Rng) -> Grid {
 }
 
 fn centers(grid: Grid, basin: Int) -> List<Point> {
-  grid.cells.filter(cell => cell.basins.has(basin)).map(cell => cell.center)
+  cells_of(grid).filter(cell => cell.basins.has(basin)).map(cell => cell.center)
 }
 
 fn covariance(a: Point, b: Point) -> F64 {
