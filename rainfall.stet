@@ -5,17 +5,19 @@
 
 pub module
 
+import math
 import parallel
 import ./src/checks { is_valid_hour }
+import ./src/dips { Storm }
 import ./src/fit { Fit }
 import ./src/grid { Grid }
 import ./src/learning
 import ./src/point
 import ./src/problem
 import ./src/suspects { Neighbors }
-import ./src/tables { Surface, Tables }
+import ./src/tables { Tables }
 import ./src/variogram
-import ./src/weights { Weights }
+import ./src/weights { Equations, Weights }
 
 pub type Point = point.Point
 pub type Basin = grid.Basin
@@ -63,10 +65,12 @@ pub fn Estimator.new(
   claim if succeeds { result.gauge_count == gauges.size }
 
   checks.check_gauges(gauges)
-  tables = Tables(gauges, Grid(basins, map), model)
+  cells = Grid(basins, map)
+  equations = Equations(gauges, model)
+  tables = Tables(gauges, cells, model, equations.solution)
   Estimator {
     gauge_count: gauges.size,
-    weights: Weights(gauges, model, tables),
+    weights: Weights(equations, model, tables),
     neighbors: Neighbors(gauges),
     tables,
   }
@@ -99,7 +103,9 @@ pub fn Estimator.estimate_hours(
   if not options.thresholds.is_valid() { fail :bad_threshold }
   checks.check_hours(hours, @gauge_count)
   drafts = parallel.map(hours, readings => @draft(readings, options))
-  depths = @tables.depths(drafts.filter_map(draft => draft?.surface))
+  storms = drafts.filter_map(draft => draft?.storm)
+  found = parallel.map(storms.chunks(256).list(), pass => @tables.dips.find(pass)).flatten()
+  no_dips = List.filled(@weights.basins.size, 0.0)
 
   var estimates = List<Estimate?>(), next = 0
   for hour, draft in take drafts {
@@ -107,8 +113,9 @@ pub fn Estimator.estimate_hours(
     invariant every done in 0..hour { accounts_for(estimates[done], hours[done], options) }
 
     if take draft is some(known) {
-      estimates.push(known.finish(depths[next]))
-      next += 1
+      has_dips = known.storm is not none
+      estimates.push(known.finish(@tables, if has_dips { found[next] } else { no_dips }))
+      next += Int(has_dips)
     } else {
       estimates.push(none)
     }
@@ -117,8 +124,14 @@ pub fn Estimator.estimate_hours(
   estimates
 }
 
-// An hour that has everything but its depths, which are worked out for many hours at once.
-type Draft { surface: Surface, errors: List<Depth>, used: List<Int>, suspects: List<Suspect> }
+// An hour that has everything but its dips, which are worked out for many hours at once.
+type Draft {
+  storm: Storm?,
+  means_mm: List<F64>,
+  errors: List<Depth>,
+  used: List<Int>,
+  suspects: List<Suspect>,
+}
 
 fn Estimator.draft(self, readings: [F64?], options: Options) -> Draft? {
   claim match result {
@@ -137,10 +150,13 @@ fn Estimator.draft(self, readings: [F64?], options: Options) -> Draft? {
     fit = Fit(@weights, without(readings, found))
   }
 
+  filled_mm = fit.filled_mm()
+  above_first = filled_mm.map(mm => mm - filled_mm[0])
   Draft {
     errors: fit.standard_errors(@weights),
     used: fit.gauges(),
-    surface: fit.surface,
+    storm: @tables.dips.storm(filled_mm),
+    means_mm: @weights.basins.map(basin => filled_mm[0] + math.dot(basin.weights, above_first)),
     suspects: found,
   }
 }
@@ -156,9 +172,13 @@ fn without(readings: [F64?], excluded: [Suspect]) -> List<F64?> {
   rest
 }
 
-fn Draft.finish(take self, depths: [Depth]) -> Estimate {
-  basins = List.filled_by(depths.size, basin => BasinRain {
-    depth_mm: depths[basin],
+fn Draft.finish(take self, map: Tables, found: [F64]) -> Estimate {
+  basins = List.filled_by(found.size, basin => BasinRain {
+    depth_mm: if @storm is some(storm) {
+      map.depth(basin, @means_mm[basin], found[basin], storm)
+    } else {
+      max(@means_mm[basin], 0.0)
+    },
     error_mm: @errors[basin],
   })
 

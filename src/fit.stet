@@ -5,7 +5,7 @@
 // its missing gauges one at a time. The answer is the same as if they'd never been there.
 
 import math
-import ./tables { Depth, Surface }
+import ./tables { Depth }
 import ./weights { Weights }
 
 // A gauge's row of the precision matrix as it stood when the gauge was removed, divided by the
@@ -14,7 +14,8 @@ type Removal { gauge: Int, row: List<F64> }
 
 pub type Fit {
   pub readonly readings: List<F64?>,
-  pub readonly surface: Surface,
+  // How far each gauge reads above what the others predict, times its precision.
+  pulls: List<F64>,
   removals: List<Removal>,
   // For each gauge that's left, 1 over the variance of predicting it from the others.
   precisions: List<F64>,
@@ -23,7 +24,7 @@ pub type Fit {
 }
 
 pub fn Fit.new(weights: Weights, readings: [F64?]) -> Fit {
-  require readings.size == weights.mean.size, readings.any(reading => reading is not none)
+  require readings.size == weights.precision.size, readings.any(reading => reading is not none)
 
   claim identical(result.readings, readings)
 
@@ -33,8 +34,8 @@ pub fn Fit.new(weights: Weights, readings: [F64?]) -> Fit {
     if reading is none { add_removal(edit removals, edit precisions, weights, gauge) }
   }
 
-  (surface, squares_mm2) = solve(weights, removals, readings)
-  Fit { readings: copy readings, surface, removals, precisions, squares_mm2 }
+  (pulls, squares_mm2) = solve(weights, removals, readings)
+  Fit { readings: copy readings, pulls, removals, precisions, squares_mm2 }
 }
 
 // Carries on as if the gauge hadn't reported. Some other gauge has to be left.
@@ -45,9 +46,9 @@ pub fn Fit.remove(edit self, weights: Weights, gauge: Int) -> F64 {
   @readings[gauge] = none
   add_removal(edit @removals, edit @precisions, weights, gauge)
 
-  // Both of these start afresh. Adjusting the old surface, or subtracting `excess_mm` from the
+  // Both of these start afresh. Adjusting the old pulls, or subtracting `excess_mm` from the
   // reading, would keep the rounding errors of a wild one.
-  (@surface, @squares_mm2) = solve(weights, @removals, @readings)
+  (@pulls, @squares_mm2) = solve(weights, @removals, @readings)
   row = @removals[@removals.size - 1].row
   var predicted_mm = 0.0
   for other, reading in @readings {
@@ -99,10 +100,10 @@ simd fn apply(removals: [Removal], edit weights: [F64]) -> F64 {
   added
 }
 
-simd fn solve(weights: Weights, removals: [Removal], readings: [F64?]) -> (Surface, F64) {
+simd fn solve(weights: Weights, removals: [Removal], readings: [F64?]) -> (List<F64>, F64) {
   // Measuring from the lowest reading makes an even hour exact, and lets dry gauges be skipped.
   lowest = readings.filter_map(reading => reading).min() else panic("some gauge is left")
-  var pulls = List.filled(readings.size, 0.0), mean = copy weights.mean
+  var pulls = List.filled(readings.size, 0.0)
   for gauge, reading in readings {
     if reading is some(mm) and mm > lowest {
       add_multiple(edit pulls, mm - lowest, weights.precision[gauge])
@@ -110,22 +111,31 @@ simd fn solve(weights: Weights, removals: [Removal], readings: [F64?]) -> (Surfa
   }
 
   _ = apply(removals, edit pulls)
-  _ = apply(removals, edit mean)
 
-  var base_mm = lowest, squares_mm2 = 0.0
+  var squares_mm2 = 0.0
   for gauge, reading in readings {
     mm = reading else continue
-    base_mm += mean[gauge] * (mm - lowest)
     squares_mm2 += pulls[gauge] * (mm - lowest)
   }
 
-  (Surface { base_mm, pulls }, squares_mm2)
+  (pulls, squares_mm2)
 }
 
 inline fn add_multiple(edit sums: [F64], times: F64, row: [F64]) {
   require sums.size == row.size
 
   for i in 0..sums.size { sums[i] = times.mul_add(row[i], sums[i]) }
+}
+
+// The readings, with what the others predict for each gauge that was removed.
+pub fn Fit.filled_mm(self) -> List<F64> {
+  lowest = @readings.filter_map(reading => reading).min() else panic("some gauge is left")
+  var above = @readings.map(reading => (reading else lowest) - lowest)
+  for removal in reverse @removals {
+    above[removal.gauge] = -math.dot(above, removal.row) / removal.row[removal.gauge]
+  }
+
+  above.map(mm => lowest + mm)
 }
 
 // Returns the standard error of each basin's depth.
@@ -153,7 +163,7 @@ pub fn Fit.standard_errors(self, weights: Weights) -> List<Depth> {
 }
 
 // How far a gauge reads above what all the others predict for it.
-pub fn Fit.excess_mm(self, gauge: Int) -> F64 { @surface.pulls[gauge] / @precisions[gauge] }
+pub fn Fit.excess_mm(self, gauge: Int) -> F64 { @pulls[gauge] / @precisions[gauge] }
 
 // The standard error of that prediction. The gauge has no say in the sill, or a wild reading would
 // widen its own allowance.
@@ -170,4 +180,4 @@ fn sill_from(weights: Weights, squares_mm2: F64, readings: Int) -> F64 {
 }
 
 // The part of `squares_mm2` that would go if this gauge were removed.
-fn Fit.own_square(self, gauge: Int) -> F64 { @surface.pulls[gauge] * @excess_mm(gauge) }
+fn Fit.own_square(self, gauge: Int) -> F64 { @pulls[gauge] * @excess_mm(gauge) }

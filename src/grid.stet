@@ -12,7 +12,7 @@ pub fn Basin.new(outline: [Point]) -> Basin { Basin { rings: [copy outline] } }
 pub data MapOptions {
   cell_km: F64 = 1.0,
   // Limits the cells in all the basins together, and in the box around any one, so that a mistake
-  // in units is refused before it fills memory. Each cell takes 8 bytes for each gauge.
+  // in units is refused before it fills memory.
   max_cells: Size = 1_000_000,
 }
 
@@ -86,22 +86,12 @@ pub fn Patch.centers(self, cell_km: F64) -> List<Point> {
   centers
 }
 
-pub data Cell { center: Point, basins: List<Int> }
-
-// Lists each cell once, however many basins share it.
-pub fn cells_of(grid: Grid) -> List<Cell> {
-  var cells = List<Cell>()
-  for patch in grid.patches {
-    var left = patch.cells
-    for center in patch.centers(grid.cell_km) {
-      bit = u64(1) << left.trailing_zeros()
-      left ^= bit
-      basins = patch.shares.filter(share => share.cells & bit != 0).map(share => share.basin)
-      cells.push(Cell { center, basins })
-    }
-  }
-
-  cells
+// Groups the patches two by two, from south to north.
+pub fn Grid.squares(self) -> List<List<Patch>> {
+  @patches
+    .sorted_by(patch => (patch.row, patch.column))
+    .group_by(patch => (patch.row.floor_div(2), patch.column.floor_div(2)))
+    .values()
 }
 
 fn is_ring(ring: List<Point>) -> Bool {

@@ -1,4 +1,5 @@
 import random
+import ./helpers { cells_of }
 
 fn ring(corners: [(F64, F64)]) -> List<Point> {
   corners.map(((x_km, y_km)) => Point { x_km, y_km })

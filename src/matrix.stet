@@ -42,6 +42,12 @@ pub fn Matrix.push_row(edit self, row: [F64]) {
   @height += 1
 }
 
+pub fn Matrix.columns(self, start: Size, end: Size) -> Matrix {
+  var part = Matrix.zeros(@height, end - start)
+  for i in 0..@height { part.row(i)[..end - start].copy_from(@row(i)[start..end]) }
+  part
+}
+
 pub fn Matrix.transposed(self) -> Matrix { Matrix.of(@width, @height, (i, j) => @at(j, i)) }
 
 // Returns the first rows of "a transposed, times b", on one core.
@@ -169,6 +175,33 @@ pub inline fn dot(a: [F64], b: [F64]) -> F64 {
   require a.size == b.size, a.size % tile_width == 0
 
   row_sum(a.size, i => a[i] * b[i])
+}
+
+// Returns the lowest and the highest of the numbers, ignoring any NaN.
+pub inline fn extremes(numbers: [F64]) -> (F64, F64) {
+  var lows = [F64.infinity(); lanes], highs = [-F64.infinity(); lanes], rest = numbers
+  while rest.size >= lanes {
+    for j in 0..lanes { lows[j] = lesser(rest[j], lows[j]) }
+    for j in 0..lanes { highs[j] = greater(rest[j], highs[j]) }
+    rest = rest[lanes..]
+  }
+
+  var low = lows[0], high = highs[0]
+  for j in 1..lanes {
+    (low, high) = (lesser(lows[j], low), greater(highs[j], high))
+  }
+
+  for number in rest { (low, high) = (lesser(number, low), greater(number, high)) }
+  (low, high)
+}
+
+// Unlike min and max, these take one instruction. They return b if a is NaN.
+pub inline fn lesser(a: F64, b: F64) -> F64 {
+  if a < b { a } else { b }
+}
+
+pub inline fn greater(a: F64, b: F64) -> F64 {
+  if a > b { a } else { b }
 }
 
 // The rows have to fill whole vectors.

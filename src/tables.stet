@@ -1,54 +1,122 @@
-// The gauge-to-map tables: covariances between gauges, cells and basins. They don't depend on the
-// readings, so they're built once and serve every hour.
+// The gauge-to-map tables. They don't depend on the readings, so they're built once and serve every
+// hour.
 
 import parallel
-import ./grid { Grid, Shape, cells_of }
-import ./matrix { Matrix, add_multiple, add_product, tile_width }
+import ./dips { Dips, Part, Storm }
+import ./grid { Grid, Patch, Shape }
+import ./low_rank { LowRank }
+import ./matrix { Matrix, dot, row_sum }
 import ./point { Point }
+import ./square
 import ./variogram { Variogram, covariance_table }
 
 // A NaN doesn't pass this either.
 pub type Depth = F64 where it >= 0.0
 
-// One hour's rain everywhere. At any place it's `base_mm`, plus each gauge's pull times its
-// covariance with that place.
-pub data Surface { base_mm: F64, pulls: List<F64> }
+// Leaving out patterns moves a basin's depth by at most this share of the hour's largest reading,
+// which is half the tolerance that README.md gives.
+pub const map_tolerance = 5e-7
 
-// Reading the table takes longer than one hour's arithmetic, so this many hours share each pass.
-const hours_per_pass = 64
+// How that's divided among the three steps that leave patterns out. The errors of the last two are
+// at right angles, so they add up as the sides of a triangle do.
+const covariance_share = 0.15
+const weight_share = 0.6
+const hour_share = 0.6
 
 pub type Tables {
-  grid: Grid,
-  cells: List<grid.Cell>,
-  // Each matrix has a tile's width of cells.
-  gauge_to_cell: List<Matrix>,
+  pub readonly dips: Dips,
+  cell_counts: List<Int>,
   // The mean covariance of each gauge with the cells of each basin.
   pub readonly gauge_to_basin: Matrix,
   // The mean covariance of all the pairs of cells in each basin.
   pub readonly within_basin: List<F64>,
 }
 
-pub fn Tables.new(gauges: [Point], take grid: Grid, variogram: Variogram) -> Tables {
-  all_cells = cells_of(grid)
-  gauge_to_cell = parallel.map(all_cells.chunks(tile_width).list(), cells => {
-    covariance_table(variogram, gauges, cells.map(cell => cell.center))
+// A place's covariances with the gauges, followed by a 1, times `solution`, are its weights.
+pub fn Tables.new(gauges: [Point], grid: Grid, variogram: Variogram, solution: Matrix) -> Tables {
+  importance = List.filled_by(solution.height, i => solution.row(i).sum(entry => entry.abs()))
+  squares = grid.squares()
+  allowances = allowances_of(squares, grid.shapes)
+  built = parallel.filled_by(squares.size, number => {
+    patches = squares[number]
+    centers = patches.flat_map(patch => patch.centers(grid.cell_km))
+    var covariances = covariance_table(variogram, gauges, centers)
+    sums = sums_by_basin(covariances, patches)
+    covariances.push_row(Matrix.of(1, centers.size, (_, _) => 1.0).row(0))
+
+    allowance = allowances[number]
+    weights = LowRank.of(covariances, importance, covariance_share * allowance)
+      .blended(solution)
+      .reduced(weight_share * allowance)
+    (table, outline) = square.build(weights, patches, hour_share * allowance)
+    (Part { square: table, outline, patches }, sums)
   })
 
-  var sums = List.filled(grid.shapes.size, List.filled(gauges.size, 0.0))
-  for number, cell in all_cells {
-    for basin in cell.basins {
-      edit sum = sums[basin]
-      table = gauge_to_cell[number / tile_width]
-      for gauge in 0..gauges.size { sum[gauge] += table.at(gauge, number % tile_width) }
+  cell_counts = grid.shapes.map(shape => shape.cell_count)
+  var gauge_to_basin = Matrix.zeros(gauges.size, cell_counts.size), parts = List<Part>()
+  for (part, sums) in take built {
+    parts.push(part)
+    for basin, by_gauge in sums {
+      for gauge, sum in by_gauge {
+        gauge_to_basin.row(gauge)[basin] += sum / F64(cell_counts[basin])
+      }
     }
   }
 
-  gauge_to_basin = Matrix.of(gauges.size, sums.size, (gauge, basin) => {
-    sums[basin][gauge] / F64(grid.shapes[basin].cell_count)
+  within_basin = parallel.map(grid.shapes, shape => mean_covariance(shape, grid.cell_km, variogram))
+  Tables { dips: Dips(parts, cell_counts.size), cell_counts, gauge_to_basin, within_basin }
+}
+
+// Returns the length that the error over each square's cells may have. An error of length e adds at
+// most e√n to a total over n cells, so a small or scattered basin needs a tighter allowance.
+fn allowances_of(squares: [List<Patch>], shapes: [Shape]) -> List<F64> {
+  counts = squares.map(patches => {
+    var by_basin = Map<Int, Int>()
+    for patch in patches {
+      for share in patch.shares {
+        by_basin.get_or_insert(share.basin, 0) += share.cells.count_ones()
+      }
+    }
+
+    by_basin
   })
 
-  within_basin = parallel.map(grid.shapes, shape => mean_covariance(shape, grid.cell_km, variogram))
-  Tables { grid, cells: all_cells, gauge_to_cell, gauge_to_basin, within_basin }
+  var roots = List.filled(shapes.size, 0.0)
+  for by_basin in counts {
+    for basin, count in by_basin { roots[basin] += F64(count).sqrt() }
+  }
+
+  counts.map(by_basin => {
+    limits =
+      by_basin.map((basin, _) => map_tolerance * F64(shapes[basin].cell_count) / roots[basin])
+    limits.min() else panic("a square is in some basin")
+  })
+}
+
+// Adds up each gauge's covariances over the cells that each basin has in the patches.
+simd fn sums_by_basin(covariances: Matrix, patches: [Patch]) -> Map<Int, List<F64>> {
+  var members = Map<Int, List<F64>>(), column = 0
+  for patch in patches {
+    for cell in 0..grid.patch_cells {
+      if (patch.cells >> cell) & 1 == 0 { continue }
+      for share in patch.shares {
+        if (share.cells >> cell) & 1 == 0 { continue }
+        members.get_or_insert_by(share.basin, () => List.filled(covariances.width, 0.0))[column] =
+          1.0
+      }
+
+      column += 1
+    }
+  }
+
+  var sums = Map<Int, List<F64>>()
+  for basin, ones in members {
+    var by_gauge = List.filled(covariances.height, 0.0)
+    for gauge, edit sum in by_gauge { sum = dot(covariances.row(gauge), ones) }
+    sums[basin] = by_gauge
+  }
+
+  sums
 }
 
 // Averages over all pairs of cells without visiting them. Covariance depends only on the offset
@@ -81,54 +149,13 @@ fn mean_covariance(shape: Shape, cell_km: F64, variogram: Variogram) -> F64 {
   total / (F64(shape.cell_count) * F64(shape.cell_count))
 }
 
-// Returns each surface's mean depth over each basin. Kriging can dip below zero beside a storm.
-// Such a cell counts as dry, so that it can't cancel rain that fell elsewhere in the basin.
-pub fn Tables.depths(self, surfaces: [Surface]) -> List<List<Depth>> {
-  // Most hours are dry everywhere, and needn't visit the map.
-  uneven = surfaces.filter(surface => not surface.is_flat())
-  var mapped =
-    parallel.map(uneven.chunks(hours_per_pass).list(), pass => @map_depths(pass)).flatten()
+// If all of a basin's cells are dry, its dip cancels its mean, and leaves just the map's error. So
+// a depth below this share of the hour's largest reading is taken to be none.
+const trace_share = 1e-7
 
-  var depths = List<List<Depth>>(), next = 0
-  for surface in surfaces {
-    if surface.is_flat() {
-      depths.push(List<Depth>.filled(@grid.shapes.size, surface.base_mm))
-    } else {
-      depths.push(replace(edit mapped[next], []))
-      next += 1
-    }
-  }
-
-  depths
-}
-
-fn Surface.is_flat(self) -> Bool { @pulls.all(pull => pull == 0.0) }
-
-// Each hour has a lane to itself, so its answer doesn't depend on the others in the pass.
-fn Tables.map_depths(self, hours: [Surface]) -> List<List<Depth>> {
-  pulls = Matrix.of(hours[0].pulls.size, hours.size, (gauge, hour) => hours[hour].pulls[gauge])
-  bases = Matrix.of(1, hours.size, (_, hour) => hours[hour].base_mm)
-  var totals = Matrix.zeros(@grid.shapes.size, hours.size)
-  for number, covariances in @gauge_to_cell {
-    cells = @cells.chunk_up_to(number, tile_width)
-    var depths = bases.row(0).repeat(cells.size)
-    add_product(edit depths, 1.0, covariances, pulls)
-    add_cells(edit totals, cells, edit depths)
-  }
-
-  List.filled_by(hours.size, hour => {
-    List<Depth>.filled_by(
-      @grid.shapes.size,
-      basin => totals.at(basin, hour) / F64(@grid.shapes[basin].cell_count),
-    )
-  })
-}
-
-// Adds each cell's row of depths to the totals of the basins that it's in.
-simd fn add_cells(edit totals: Matrix, cells: [grid.Cell], edit depths: [F64]) {
-  for edit mm in depths { mm = max(mm, 0.0) }
-  for i, cell in cells {
-    row = depths.chunk(i, totals.width)
-    for basin in cell.basins { add_multiple(edit totals.row(basin), 1.0, row) }
-  }
+// Returns a basin's depth with its dip counted as dry, given the mean of its cells as they stand.
+pub fn Tables.depth(self, basin: Int, mean_mm: F64, dip_mm: F64, storm: Storm) -> Depth {
+  depth_mm = mean_mm + dip_mm / F64(@cell_counts[basin])
+  least_mm = if dip_mm > 0.0 { trace_share * storm.largest_mm } else { 0.0 }
+  if depth_mm < least_mm { 0.0 } else { depth_mm }
 }

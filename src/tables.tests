@@ -1,5 +1,8 @@
+import math
 import random
 import ./grid { Basin, MapOptions }
+import ./helpers { cells_of, solved }
+import ./weights { Equations }
 
 fn place(edit rng: random.Rng) -> Point {
   Point { x_km: 12.0 * rng.float(), y_km: 12.0 * rng.float() }
@@ -34,9 +37,10 @@ fn mean<T>(xs: [T], f: fn(T) -> F64) -> F64 {
 test "the basin tables are plain averages over cells" (seed: u32) {
   var rng = random.new(seed)
   gauges = List.filled_by(3, _ => place(edit rng))
-  tables = Tables(gauges, tangled_grid(edit rng), Variogram(1.0, 5.0, 0.25))
+  map = tangled_grid(edit rng)
+  (tables, _) = solved(gauges, map, Variogram(1.0, 5.0, 0.25))
   for basin in 0..3 {
-    cells = centers(tables.grid, basin)
+    cells = centers(map, basin)
     expect tables.within_basin[basin].is_near(
       mean(cells, a => mean(cells, b => covariance(a, b))),
       1e-12,
@@ -48,24 +52,66 @@ test "the basin tables are plain averages over cells" (seed: u32) {
   }
 }
 
-test "a basin's depth is the mean of its cells, with none below zero" (seed: u32) {
-  var rng = random.new(seed)
-  gauge = place(edit rng)
-  tables = Tables([gauge], tangled_grid(edit rng), Variogram(1.0, 5.0, 0.25))
+// That's enough gauges to need trailing patterns.
+type Count = Int where 1 <= it <= 60
 
-  // That's more than one pass, with flat hours among the others.
-  surfaces = List.filled_by(100, _ => Surface {
-    base_mm: rng.float(),
-    pulls: [if rng.chance(0.2) { 0.0 } else { 4.0 * rng.normal() }],
+test "a basin's depth is the mean of its cells, with none below zero" (seed: u32, count: Count) {
+  var rng = random.new(seed)
+  expect_plain_depths(edit rng, count, tangled_grid(edit rng))
+}
+
+test "that holds over several bands, and for basins of one cell" {
+  var rng = random.new(1), basins: List<Basin> = [box(0.0, 0.0, 12.0)]
+  for _ in 0..6 {
+    basins.push(box(0.2 * F64(rng.below(60)), 0.2 * F64(rng.below(60)), 0.2))
+  }
+
+  expect_plain_depths(edit rng, 120, Grid(basins, MapOptions { cell_km: 0.2 }))
+}
+
+fn box(x: F64, y: F64, side: F64) -> Basin {
+  corners = [(x, y), (x + side, y), (x + side, y + side), (x, y + side)]
+  Basin(corners.map(((x_km, y_km)) => Point { x_km, y_km }))
+}
+
+fn expect_plain_depths(edit rng: random.Rng, gauge_count: Size, map: Grid) {
+  gauges = List.filled_by(gauge_count, _ => place(edit rng))
+  model = Variogram(1.0, 5.0, 0.25)
+  solution = Equations(gauges, model).solution
+  tables = Tables(gauges, map, model, solution)
+  cells = cells_of(map)
+  covariances = Matrix.of(gauge_count + 1, cells.size, (gauge, cell) => {
+    if gauge < gauge_count { covariance(gauges[gauge], cells[cell].center) } else { 1.0 }
   })
 
-  depths = tables.depths(surfaces)
-  for basin in 0..3 {
-    cells = centers(tables.grid, basin)
-    for hour, surface in surfaces {
-      expected =
-        mean(cells, cell => max(surface.base_mm + surface.pulls[0] * covariance(gauge, cell), 0.0))
-      expect depths[hour][basin].is_near(expected, 1e-12)
+  // The hours run from dry, through showers, to rain that's too even to have dips.
+  for (wet_share, steady_mm) in [
+    (0.0, 0.0),
+    (0.1, 0.0),
+    (0.5, 0.0),
+    (0.2, 0.3),
+    (1.0, 0.0),
+    (1.0, 9.0),
+  ] {
+    readings =
+      gauges.map(_ => steady_mm + if rng.chance(wet_share) { 9.0 * rng.float() } else { 0.0 })
+    pulls = List.filled_by(gauge_count + 1, i => math.dot(solution.row(i)[..gauge_count], readings))
+    var depths = List.filled(covariances.width, 0.0)
+    covariances.add_rows_to(edit depths, pulls)
+    var by_basin = List.filled(map.shapes.size, List<F64>())
+    for number, cell in cells {
+      for basin in cell.basins { by_basin[basin].push(depths[number]) }
+    }
+
+    storms = [tables.dips.storm(readings)].filter_map(storm => storm)
+    found = tables.dips.find(storms)
+    for basin, own in by_basin {
+      var depth = mean(own, mm => mm)
+      for i, storm in storms { depth = tables.depth(basin, depth, found[i][basin], storm) }
+      largest = readings.max() else 0.0
+      expect depth.is_near(mean(own, mm => max(mm, 0.0)), map_tolerance * largest)
+      if own.all(mm => mm < -1e-4) { expect depth == 0.0 }
+      if own.all(mm => mm > 1e-4) { expect depth == mean(own, mm => mm) }
     }
   }
 }

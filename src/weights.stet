@@ -14,15 +14,23 @@ import ./variogram { Variogram, covariance_table }
 pub data BasinWeights { weights: List<F64>, variance: F64 }
 
 pub data Weights {
-  // The rows of K⁻¹ - K⁻¹1 1ᵀK⁻¹ / 1ᵀK⁻¹1, which turns readings into a Surface's pulls.
+  // The rows of K⁻¹ - K⁻¹1 1ᵀK⁻¹ / 1ᵀK⁻¹1, which turns readings into pulls.
   precision: List<List<F64>>,
-  // The weights that estimate the hour's mean, which is a Surface's base.
-  mean: List<F64>,
   basins: List<BasinWeights>,
   sill_mm2: F64,
 }
 
-pub fn Weights.new(gauges: [Point], variogram: Variogram, tables: Tables) -> Weights {
+// The part of the work that doesn't depend on the basins. `units` and `ones` are whitened.
+pub type Equations {
+  factor: Factor,
+  units: Matrix,
+  ones: Matrix,
+  total: F64,
+  // The rows of the precision matrix, and then the weights that estimate the mean.
+  pub readonly solution: Matrix,
+}
+
+pub fn Equations.new(gauges: [Point], variogram: Variogram) -> Equations {
   count = gauges.size
   var between = covariance_table(variogram, gauges, gauges)
   for i in 0..count { between.row(i)[i] = 1.0 }
@@ -30,19 +38,25 @@ pub fn Weights.new(gauges: [Point], variogram: Variogram, tables: Tables) -> Wei
 
   units = factor.whiten(Matrix.of(count, count, (i, j) => if i == j { 1.0 } else { 0.0 }))
   ones = factor.whiten(Matrix.of(count, 1, (_, _) => 1.0))
-  targets = factor.whiten(tables.gauge_to_basin)
-
   inverse = transposed_times(units, units)       // K⁻¹
-  row_sums = transposed_times(units, ones)       // K⁻¹1
+  row_sums = transposed_times(ones, units)       // 1ᵀK⁻¹
   total = transposed_times(ones, ones).at(0, 0)  // 1ᵀK⁻¹1
+
+  mean = row_sums.row(0).map(sum => sum / total)
+  var solution = Matrix.of(count, count, (i, j) => inverse.at(i, j) - row_sums.at(0, i) * mean[j])
+  solution.push_row(mean)
+  Equations { factor, units, ones, total, solution }
+}
+
+pub fn Weights.new(equations: Equations, variogram: Variogram, tables: Tables) -> Weights {
+  Equations { factor, units, ones, total, solution } = equations
+  count = units.height
+  targets = factor.whiten(tables.gauge_to_basin)
   simple = transposed_times(units, targets)      // K⁻¹c
   simple_sums = transposed_times(ones, targets)  // 1ᵀK⁻¹c
 
-  mean = List.filled_by(count, i => row_sums.at(i, 0) / total)
-  precision = List.filled_by(
-    count,
-    i => List.filled_by(count, j => inverse.at(i, j) - row_sums.at(i, 0) * mean[j]),
-  )
+  mean = solution.row(count)
+  precision = List.filled_by(count, i => copy solution.row(i)[..count])
 
   // A basin's weights have to add up to 1, and whatever K⁻¹c leaves over goes to the mean.
   basins = List.filled_by(tables.within_basin.size, basin => {
@@ -54,5 +68,5 @@ pub fn Weights.new(gauges: [Point], variogram: Variogram, tables: Tables) -> Wei
     }
   })
 
-  Weights { precision, mean, basins, sill_mm2: variogram.sill_mm2 }
+  Weights { precision, basins, sill_mm2: variogram.sill_mm2 }
 }

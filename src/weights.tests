@@ -1,6 +1,7 @@
 import math
 import random
 import ./grid { Basin, Grid, MapOptions }
+import ./helpers { solved }
 
 type Count = Int where 1 <= it <= 20
 
@@ -13,11 +14,11 @@ test "a basin's weights solve the kriging equations" (seed: u32, count: Count) {
   var rng = random.new(seed)
   gauges = List.filled_by(count, _ => Point { x_km: 30.0 * rng.float(), y_km: 9.0 * rng.float() })
   model = Variogram(1.0, 10.0, 0.1)
-  tables =
-    Tables(gauges, Grid(List.filled_by(9, i => box(3.0 * F64(i), 3.0)), MapOptions {}), model)
+  (tables, weights) =
+    solved(gauges, Grid(List.filled_by(9, i => box(3.0 * F64(i), 3.0)), MapOptions {}), model)
   between = covariance_table(model, gauges, gauges)
 
-  for number, basin in Weights(gauges, model, tables).basins {
+  for number, basin in weights.basins {
     expect math.sum(basin.weights).is_near(1.0, 1e-12)
 
     // K times the weights differs from c by the same amount, the Lagrange multiplier, in each row.
