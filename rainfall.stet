@@ -7,10 +7,11 @@ pub module
 
 import math
 import parallel
-import ./src/checks { is_valid_hour }
+import ./src/checks
 import ./src/dips { Storm }
 import ./src/fit { Fit }
 import ./src/grid { Grid }
+import ./src/hour { is_valid_hour }
 import ./src/learning
 import ./src/point
 import ./src/problem
@@ -49,7 +50,6 @@ pub data Estimate {
 // record, or just the one that's about to be estimated.
 pub fn learn_variogram(gauges: [Point], hours: [List<F64?>]) -> Variogram fails Problem {
   checks.check_gauges(gauges)
-  checks.check_hours(hours, gauges.size)
   learning.learn(gauges, hours)
 }
 

@@ -1,5 +1,6 @@
 // Checks gauges and readings where they come in.
 
+import ./hour { is_valid_hour }
 import ./point { Point }
 import ./problem { Problem }
 
@@ -20,11 +21,5 @@ pub fn check_hours(hours: [List<F64?>], gauge_count: Size) fails Problem {
     for gauge, reading in readings {
       if reading is some(mm) and not (0.0 <= mm <= largest_mm) { fail :bad_reading(hour, gauge) }
     }
-  }
-}
-
-pub spec fn is_valid_hour(readings: [F64?], gauge_count: Int) -> Bool {
-  readings.size == gauge_count and every reading in readings {
-    if reading is some(mm) { 0.0 <= mm <= 1e100 }
   }
 }

@@ -2,14 +2,11 @@
 
 import math
 import parallel
-import ./matrix { Matrix, transposed_times }
+import ./hour { read_hours }
+import ./pair_sums { PairSums, ScaledHour }
 import ./point { Point }
 import ./problem { Problem }
 import ./variogram { Variogram }
-
-// One hour, scaled to a mean of 0 and a variance of 1, so that no one hour can swamp the rest. Its
-// weight is the share of the gauges that were wet, since a few stray tips say little about rain.
-data ScaledHour { values: List<F64?>, variance_mm2: F64, weight: F64 }
 
 // A pair of gauges, or a group of pairs. `weight` counts the hours in which both reported.
 data Lag { distance_km: F64, semivariance: F64, weight: F64 }
@@ -21,66 +18,57 @@ data Curve { noise: F64, rise: F64, range_km: F64 }
 const fewest_lags = 3
 
 pub fn learn(gauges: [Point], hours: [List<F64?>]) -> Variogram fails Problem {
-  wet = parallel.map(hours, readings => scaled(readings)).filter_map(hour => hour)
-  lags = grouped(pairs(gauges, wet))
+  sums = add_up(hours, gauges.size)
+  (lags, variance_mm2) =
+    parallel.both_complete(() => grouped(pairs(gauges, sums)), () => sums.median_variance_mm2())
   if lags.size < fewest_lags or lags[lags.size - 1].distance_km == 0.0 { fail :too_little_to_learn }
 
   curve = best_curve(lags)
   sill = curve.noise + curve.rise
-  Variogram(sill * median_variance(wet), curve.range_km, curve.noise / sill)
+  Variogram(
+    sill * (variance_mm2 else panic("a pair has an hour")),
+    curve.range_km,
+    curve.noise / sill,
+  )
 }
 
-// Returns none if the hour's readings don't differ.
-fn scaled(readings: [F64?]) -> ScaledHour? {
-  // The top one in a hundred are capped, or a gauge that's stuck at 9999 would be all we learned.
-  var depths = readings.filter_map(reading => reading)
-  if depths.is_empty() { return none }
-  depths.sort_by(mm => mm)
-  cap = depths[depths.size - 1 - (depths.size + 90) / 100]
-  for edit mm in depths { mm = min(mm, cap) }
+// The record is divided by its size alone, so that the answer doesn't depend on the cores. Each
+// part has its own table of all the pairs.
+const most_parts = 8
+const hours_per_group = 256
 
-  mean = math.sum(depths) / F64(depths.size)
-  variance_mm2 = math.sum_of(depths, mm => (mm - mean) * (mm - mean)) / F64(depths.size)
-  if cap == depths[0] or variance_mm2 == 0.0 { return none }
+fn add_up(hours: [List<F64?>], gauge_count: Size) -> PairSums fails Problem {
+  part_count = (hours.size / max(gauge_count, hours_per_group)).clamp(1, most_parts)
+  var parts = parallel.filled_by(part_count, part => {
+    var sums = PairSums(gauge_count)
+    end = hours.size * (part + 1) / part_count
+    for start in hours.size * part / part_count..end by hours_per_group {
+      group = read_hours(hours, start, min(start + hours_per_group, end), gauge_count)
+      sums.add(group.filter_map(hour => ScaledHour.of(hour)))
+    }
 
-  scale = 1.0 / variance_mm2.sqrt()
-  ScaledHour {
-    values: readings.map(reading => reading.map(mm => (min(mm, cap) - mean) * scale)),
-    variance_mm2,
-    weight: F64(depths.count(mm => mm > 0.0)) / F64(readings.size),
-  }
+    sums
+  })
+
+  var total = parts.remove(0)
+  for part in parts { total.merge(part) }
+  total
 }
 
-// Returns every pair that has reported together, nearest first. Half of (a - b)² is a²/2 + b²/2 -
-// ab, so three matrix products add that up for all pairs and hours.
-fn pairs(gauges: [Point], hours: [ScaledHour]) -> List<Lag> {
-  reported = hour_table(hours, gauges.size, _ => 1.0)
-  values = hour_table(hours, gauges.size, value => value)
-  weights = transposed_times(reported, reported)
-  products = transposed_times(values, values)
-  squares = transposed_times(hour_table(hours, gauges.size, value => value * value), reported)
-
+// Returns every pair that has reported together, nearest first.
+fn pairs(gauges: [Point], sums: PairSums) -> List<Lag> {
   var lags = List<Lag>()
   for a, place in gauges {
     for b in 0..a {
-      weight = weights.at(a, b)
+      weight = sums.weight(a, b)
       if weight == 0.0 { continue }
-      semivariance = ((squares.at(a, b) + squares.at(b, a)) / 2.0 - products.at(a, b)) / weight
+      semivariance = sums.squared_differences(a, b) / 2.0 / weight
       lags.push(Lag { distance_km: place.distance_km(gauges[b]), semivariance, weight })
     }
   }
 
-  lags.sort_by(lag => lag.distance_km)
+  parallel.sort_by(edit lags, lag => lag.distance_km)
   lags
-}
-
-// A missing reading gets a factor of 0 in every table, which drops that hour from the gauge's
-// pairs.
-inline fn hour_table(hours: [ScaledHour], gauge_count: Size, f: pure fn(F64) -> F64) -> Matrix {
-  roots = hours.map(hour => hour.weight.sqrt())
-  Matrix.of(hours.size, gauge_count, (hour, gauge) => {
-    if hours[hour].values[gauge] is some(value) { roots[hour] * f(value) } else { 0.0 }
-  })
 }
 
 // Averages the pairs in groups that grow with distance. Each group has the same say in the curve,
@@ -149,16 +137,4 @@ fn lag_mean(lags: [Lag], f: fn(Lag) -> F64) -> F64 {
   }
 
   total / weights
-}
-
-fn median_variance(hours: [ScaledHour]) -> F64 {
-  var left = math.sum_of(hours, hour => hour.weight) / 2.0
-  for (variance_mm2, weight) in hours
-      .map(hour => (hour.variance_mm2, hour.weight))
-      .sorted_by(hour => hour.0) {
-    left -= weight
-    if left <= 0.0 { return variance_mm2 }
-  }
-
-  panic("the weights add up to more than half their total")
 }

@@ -50,23 +50,45 @@ test "a known variogram is learned, whatever else is in the record" {
   expect is_the_known_one(learn(gauges, stuck))
 }
 
+// Scales an hour the plain way, and returns it with the number of wet gauges.
+fn plainly_scaled(readings: [F64?]) -> (List<F64?>, F64)? {
+  depths = readings.filter_map(reading => reading).sorted_by(mm => mm)
+  cap = try depths.get(depths.size - 1 - (depths.size + 90) / 100)
+  if cap == depths[0] { return none }
+
+  capped = depths.map(mm => min(mm, cap))
+  mean = capped.sum() / F64(capped.size)
+  deviation = (capped.sum(mm => (mm - mean).powi(2)) / F64(capped.size)).sqrt()
+  values = readings.map(reading => reading.map(mm => (min(mm, cap) - mean) / deviation))
+  (values, F64(depths.count(mm => mm > 0.0)))
+}
+
 test "each pair's semivariance matches a plain loop over the hours" (seed: u32, count: Count) {
+  expect_plain_pairs(seed, count, 5)
+}
+
+test "that holds for a record in several parts, and for many gauges" {
+  expect_plain_pairs(1, 12, 3000)
+  expect_plain_pairs(1, 215, 7)
+}
+
+fn expect_plain_pairs(seed: u32, count: Size, hour_count: Size) {
   var rng = random.new(seed)
   gauges = scatter(edit rng, count)
-  hours = List.filled_by(5, _ => ScaledHour {
-    values: List<F64?>.filled_by(count, _ => if rng.chance(0.4) { none } else { rng.normal() }),
-    variance_mm2: 1.0,
-    weight: 0.1 + rng.float(),
-  })
+  missing_shares = gauges.map(_ => [0.0, 0.4, 0.4, 0.9][rng.below(4)])
+  record = List.filled_by(hour_count, _ => List<F64?>.filled_by(count, gauge => {
+    if rng.chance(missing_shares[gauge]) { none } else { 0.25 * F64(rng.below(2 * count)) }
+  }))
 
+  hours = record.filter_map(readings => plainly_scaled(readings))
   var expected = List<Lag>()
   for a in 0..count {
     for b in a + 1..count {
       var total = 0.0, weight = 0.0
-      for hour in hours {
-        (some(x), some(y)) = (hour.values[a], hour.values[b]) else continue
-        total += hour.weight * (x - y) * (x - y) / 2.0
-        weight += hour.weight
+      for (values, wet_count) in hours {
+        (some(x), some(y)) = (values[a], values[b]) else continue
+        total += wet_count * (x - y) * (x - y) / 2.0
+        weight += wet_count
       }
 
       if weight > 0.0 {
@@ -79,7 +101,7 @@ test "each pair's semivariance matches a plain loop over the hours" (seed: u32, 
     }
   }
 
-  found = pairs(gauges, hours)
+  found = pairs(gauges, add_up(record, count))
   expect found.size == expected.size
   for i, lag in expected.sorted_by(pair => pair.distance_km) {
     expect found[i].distance_km == lag.distance_km and found[i].weight.is_near(lag.weight, 1e-12)

@@ -42,6 +42,8 @@ pub fn Matrix.push_row(edit self, row: [F64]) {
   @height += 1
 }
 
+pub simd fn Matrix.add(edit self, other: Matrix) { add_multiple(edit @entries, 1.0, other.entries) }
+
 pub fn Matrix.columns(self, start: Size, end: Size) -> Matrix {
   var part = Matrix.zeros(@height, end - start)
   for i in 0..@height { part.row(i)[..end - start].copy_from(@row(i)[start..end]) }
@@ -177,12 +179,12 @@ pub inline fn dot(a: [F64], b: [F64]) -> F64 {
   row_sum(a.size, i => a[i] * b[i])
 }
 
-// Returns the lowest and the highest of the numbers, ignoring any NaN.
-pub inline fn extremes(numbers: [F64]) -> (F64, F64) {
+// Returns the lowest and the highest that `f` gives for the numbers, ignoring any NaN.
+pub inline fn extremes(numbers: [F64], f: fn(F64) -> F64) -> (F64, F64) {
   var lows = [F64.infinity(); lanes], highs = [-F64.infinity(); lanes], rest = numbers
   while rest.size >= lanes {
-    for j in 0..lanes { lows[j] = lesser(rest[j], lows[j]) }
-    for j in 0..lanes { highs[j] = greater(rest[j], highs[j]) }
+    for j in 0..lanes { lows[j] = lesser(f(rest[j]), lows[j]) }
+    for j in 0..lanes { highs[j] = greater(f(rest[j]), highs[j]) }
     rest = rest[lanes..]
   }
 
@@ -191,7 +193,10 @@ pub inline fn extremes(numbers: [F64]) -> (F64, F64) {
     (low, high) = (lesser(lows[j], low), greater(highs[j], high))
   }
 
-  for number in rest { (low, high) = (lesser(number, low), greater(number, high)) }
+  for number in rest {
+    (low, high) = (lesser(f(number), low), greater(f(number), high))
+  }
+
   (low, high)
 }
 

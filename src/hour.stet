@@ -1,0 +1,69 @@
+// Checks an hour's readings where they come in, and puts them in a form that vector code can use.
+//
+// A long record is far larger than any cache, so reading it is much of a call's time. It's read
+// just once, and a dry hour leaves nothing behind but which gauges were missing.
+
+import ./gauge_set { GaugeSet, word_bits }
+import ./matrix { extremes, tile_width }
+import ./problem { Problem }
+
+// This only keeps sums of squares from overflowing. A reading that's merely absurd, such as 9999,
+// is accepted, and is left to the check for suspects.
+const largest_mm = 1e100
+
+pub data Hour {
+  missing: GaugeSet,
+  reading_count: Int,
+  lowest_mm: F64 = 0.0,
+  highest_mm: F64 = 0.0,
+  // The readings, with NaN for each missing one and as padding to whole tiles. It's empty if all of
+  // them are zero.
+  readings_mm: List<F64> = [],
+}
+
+// `next` is the hour that will be read after this one, and is fetched from memory meanwhile.
+pub simd fn Hour.of(readings: [F64?], number: Int, gauge_count: Size, next: [F64?] = []) -> Hour
+    fails Problem {
+  tested claim succeeds == is_valid_hour(readings, gauge_count)
+
+  if readings.size != gauge_count { fail :wrong_reading_count(number) }
+  var missing = GaugeSet.empty(gauge_count), is_wet = false
+  for word, some_readings in readings.chunks(word_bits) {
+    var bits: u64 = 0
+    for i, reading in some_readings {
+      next.prefetch(word * word_bits + i)
+      bits |= u64(reading is none) << i
+      is_wet |= (reading else 0.0) != 0.0
+    }
+
+    missing.words[word] = bits
+  }
+
+  reading_count = gauge_count - missing.count()
+  if not is_wet { return Hour { missing, reading_count } }
+
+  var readings_mm = List.filled(gauge_count.round_up(tile_width), F64.nan())
+  for gauge, reading in readings {
+    if not (0.0 <= (reading else 0.0) <= largest_mm) { fail :bad_reading(number, gauge) }
+    readings_mm[gauge] = reading else F64.nan()
+  }
+
+  (lowest_mm, highest_mm) = extremes(readings_mm, mm => mm)
+  Hour { missing, reading_count, lowest_mm, highest_mm, readings_mm }
+}
+
+// Returns the hours of a record from `start` up to `end`.
+pub fn read_hours(record: [List<F64?>], start: Size, end: Size, gauge_count: Size) -> List<Hour>
+    fails Problem {
+  List.filled_by(end - start, i => {
+    Hour.of(record[start + i], start + i, gauge_count, record[min(start + i + 1, record.size - 1)])
+  })
+}
+
+pub fn Hour.is_even(self) -> Bool { @lowest_mm == @highest_mm }
+
+pub spec fn is_valid_hour(readings: [F64?], gauge_count: Int) -> Bool {
+  readings.size == gauge_count and every reading in readings {
+    if reading is some(mm) { 0.0 <= mm <= 1e100 }
+  }
+}

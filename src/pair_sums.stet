@@ -1,0 +1,142 @@
+// Adds up how every pair of gauges has differed, over the hours in which both reported.
+
+import math
+import ./gauge_set { GaugeSet }
+import ./hour { Hour }
+import ./matrix { Matrix, add_multiple, add_product, extremes, lesser, row_sum, tile_width }
+
+// One hour, scaled to a mean of 0 and a variance of 1, so that no one hour can swamp the rest. Its
+// weight is the number of gauges that were wet, since a few stray tips say little about rain.
+pub type ScaledHour { values: List<F64>, missing: GaugeSet, variance_mm2: F64, weight: F64 }
+
+// Returns none if the hour's readings don't differ. A missing reading's value is NaN.
+pub simd fn ScaledHour.of(hour: Hour) -> ScaledHour? {
+  if hour.is_even() { return none }
+  cap = cap_mm(hour)
+  if cap == hour.lowest_mm { return none }
+
+  var values = copy hour.readings_mm
+  for edit mm in values { mm = lesser(cap, mm) }
+  weight = row_sum(values.size, i => if values[i] > 0.0 { 1.0 } else { 0.0 })
+  mean = row_sum(values.size, i => or_zero(values[i])) / F64(hour.reading_count)
+  for edit value in values { value -= mean }
+  variance_mm2 = row_sum(values.size, i => or_zero(values[i] * values[i])) / F64(hour.reading_count)
+  if variance_mm2 == 0.0 { return none }
+
+  scale = 1.0 / variance_mm2.sqrt()
+  for edit value in values { value *= scale }
+  ScaledHour { values, missing: hour.missing, variance_mm2, weight }
+}
+
+inline fn or_zero(value: F64) -> F64 {
+  if value.is_nan() { 0.0 } else { value }
+}
+
+// The top one in a hundred are capped, or a gauge that's stuck at 9999 would be all we learned.
+inline fn cap_mm(hour: Hour) -> F64 {
+  readings = hour.readings_mm
+  most_above = F64((hour.reading_count + 90) / 100)
+  var cap = hour.highest_mm
+  while row_sum(readings.size, i => if readings[i] >= cap { 1.0 } else { 0.0 }) <= most_above {
+    cap = extremes(readings, mm => if mm < cap { mm } else { 0.0 }).1
+  }
+
+  cap
+}
+
+data HourVariance { mm2: F64, weight: F64 }
+
+// (a - b)² is a² + b² - 2ab. Row b and column a of each table has a weighted sum over the hours in
+// which both gauges reported: of a², of ab, and of 1. Only the upper triangle of `products` is
+// kept.
+pub type PairSums {
+  squares: Matrix,
+  products: Matrix,
+  weights: Matrix,
+  variances: List<HourVariance>,
+}
+
+pub fn PairSums.new(gauge_count: Size) -> PairSums {
+  PairSums {
+    squares: Matrix.zeros(gauge_count, gauge_count),
+    products: Matrix.zeros(gauge_count, gauge_count),
+    weights: Matrix.zeros(gauge_count, gauge_count),
+    variances: [],
+  }
+}
+
+pub simd fn PairSums.add(edit self, hours: [ScaledHour]) {
+  if hours.is_empty() { return }
+  (count, width) = (@weights.height, @weights.width)
+
+  // A missing reading has 0 in every table, which drops that hour from its gauge's column. A row of
+  // `terms` has the hour's squares, and then its weights.
+  var values = Matrix.zeros(hours.size, width), terms = Matrix.zeros(hours.size, 2 * width)
+  var gaps = List.filled(count, List<Int>())
+  nobody = GaugeSet.empty(count)
+  for number, hour in hours {
+    @variances.push(HourVariance { mm2: hour.variance_mm2, weight: hour.weight })
+    for gauge in hour.missing.beyond(nobody) { gaps[gauge].push(number) }
+    edit row = terms.row(number)
+    hour.tabulate(edit values.row(number), edit row[..width], edit row[width..])
+  }
+
+  for top in 0..count by tile_width {
+    edit strip = @products.rows(top, min(top + tile_width, count))
+    add_product(edit strip, 1.0, values, values, first_row: top, first_column: top)
+  }
+
+  @add_terms(terms, gaps)
+}
+
+inline fn ScaledHour.tabulate(self, edit values: [F64], edit squares: [F64], edit weights: [F64]) {
+  require values.size == @values.size, squares.size == @values.size, weights.size == @values.size
+
+  root = @weight.sqrt()
+  for gauge, value in @values {
+    values[gauge] = or_zero(root * value)
+    squares[gauge] = values[gauge] * values[gauge]
+    weights[gauge] = if value.is_nan() { 0.0 } else { @weight }
+  }
+}
+
+// Adds to each gauge's row the terms of all the hours, apart from its gaps. Most gauges miss either
+// few hours or all of them, so that takes only a few rows. The weights are whole numbers, so a pair
+// that never reported together is left with exactly 0.
+simd fn PairSums.add_terms(edit self, terms: Matrix, gaps: [List<Int>]) {
+  var all = List.filled(terms.width, 0.0), own = List.filled(terms.width, 0.0)
+  terms.add_rows_to(edit all, List.filled(terms.height, 1.0))
+  for gauge, missed in gaps {
+    if missed.size == terms.height { continue }
+    own.copy_from(all)
+    for hour in missed { add_multiple(edit own, -1.0, terms.row(hour)) }
+    add_multiple(edit @squares.row(gauge), 1.0, own[..@squares.width])
+    add_multiple(edit @weights.row(gauge), 1.0, own[@squares.width..])
+  }
+}
+
+pub fn PairSums.merge(edit self, later: PairSums) {
+  @squares.add(later.squares)
+  @products.add(later.products)
+  @weights.add(later.weights)
+  @variances.extend(later.variances)
+}
+
+pub fn PairSums.weight(self, a: Int, b: Int) -> F64 { @weights.at(a, b) }
+
+pub fn PairSums.squared_differences(self, a: Int, b: Int) -> F64 {
+  @squares.at(a, b) + @squares.at(b, a) - 2.0 * @products.at(min(a, b), max(a, b))
+}
+
+// Returns none if there are no hours.
+pub fn PairSums.median_variance_mm2(self) -> F64? {
+  // Where two hours tie for the middle, the rounding of these shares chooses between them.
+  gauge_count = F64(@weights.height)
+  var left = math.sum_of(@variances, hour => hour.weight / gauge_count) / 2.0
+  for hour in @variances.sorted_by(hour => hour.mm2) {
+    left -= hour.weight / gauge_count
+    if left <= 0.0 { return hour.mm2 }
+  }
+
+  none
+}
