@@ -5,20 +5,19 @@
 
 pub module
 
-import math
 import parallel
-import ./src/checks
 import ./src/dips { Storm }
-import ./src/fit { Fit }
+import ./src/equations { Equations }
+import ./src/fit { Figures, Fit }
 import ./src/grid { Grid }
-import ./src/hour { is_valid_hour }
+import ./src/hour { Hour, is_valid_hour, read_hours }
 import ./src/learning
+import ./src/network { Network }
 import ./src/point
 import ./src/problem
 import ./src/suspects { Neighbors }
 import ./src/tables { Tables }
 import ./src/variogram
-import ./src/weights { Equations, Weights }
 
 pub type Point = point.Point
 pub type Basin = grid.Basin
@@ -49,12 +48,17 @@ pub data Estimate {
 // Learns how readings differ with distance, from all the pairs of gauges. The hours may be a long
 // record, or just the one that's about to be estimated.
 pub fn learn_variogram(gauges: [Point], hours: [List<F64?>]) -> Variogram fails Problem {
-  checks.check_gauges(gauges)
+  check_gauges(gauges)
   learning.learn(gauges, hours)
 }
 
+fn check_gauges(gauges: [Point]) fails Problem {
+  if gauges.is_empty() { fail :no_gauges }
+  if gauges.find_where(gauge => not gauge.is_on_earth()) is some(gauge) { fail :bad_gauge(gauge) }
+}
+
 // The tables for one set of gauges, basins and variogram. Estimating doesn't change it.
-pub type Estimator { gauge_count: Size, tables: Tables, weights: Weights, neighbors: Neighbors }
+pub type Estimator { gauge_count: Size, tables: Tables, network: Network, neighbors: Neighbors }
 
 pub fn Estimator.new(
   gauges: [Point],
@@ -64,13 +68,13 @@ pub fn Estimator.new(
 ) -> Estimator fails Problem {
   claim if succeeds { result.gauge_count == gauges.size }
 
-  checks.check_gauges(gauges)
+  check_gauges(gauges)
   cells = Grid(basins, map)
   equations = Equations(gauges, model)
   tables = Tables(gauges, cells, model, equations.solution)
   Estimator {
     gauge_count: gauges.size,
-    weights: Weights(equations, model, tables),
+    network: equations.network(model, tables),
     neighbors: Neighbors(gauges),
     tables,
   }
@@ -101,88 +105,104 @@ pub fn Estimator.estimate_hours(
   }
 
   if not options.thresholds.is_valid() { fail :bad_threshold }
-  checks.check_hours(hours, @gauge_count)
-  drafts = parallel.map(hours, readings => @draft(readings, options))
-  storms = drafts.filter_map(draft => draft?.storm)
-  found = parallel.map(storms.chunks(256).list(), pass => @tables.dips.find(pass)).flatten()
-  no_dips = List.filled(@weights.basins.size, 0.0)
+  run_size = hours.size.ceil_div(run_count).clamp(shortest_run, longest_run)
+  runs = parallel.filled_by(hours.size.ceil_div(run_size), run => {
+    @estimate_run(hours, run * run_size, min((run + 1) * run_size, hours.size), options)
+  })
 
-  var estimates = List<Estimate?>(), next = 0
-  for hour, draft in take drafts {
-    invariant estimates.size == hour
-    invariant every done in 0..hour { accounts_for(estimates[done], hours[done], options) }
+  var estimates = List<Estimate?>()
+  estimates.reserve_exact(hours.size)
+  for run in take runs { estimates.append(run) }
+  estimates
+}
 
-    if take draft is some(known) {
-      has_dips = known.storm is not none
-      estimates.push(known.finish(@tables, if has_dips { found[next] } else { no_dips }))
-      next += Int(has_dips)
-    } else {
-      estimates.push(none)
+// A record is cut into enough runs to keep the cores busy. A run's storms share one pass over the
+// map, and a group of its hours, which fits in a core's cache, shares one pass over the network.
+const run_count = 48
+const shortest_run = 16
+const longest_run = 2048
+const group_size = 64
+
+// An hour that still needs its dips.
+type Waiting { position: Int, means_mm: List<F64> }
+
+fn Estimator.estimate_run(
+  self,
+  record: [List<F64?>],
+  start: Size,
+  end: Size,
+  options: Options,
+) -> List<Estimate?> fails Problem {
+  var estimates = List<Estimate?>(), storms = List<Storm>(), waiting = List<Waiting>()
+  estimates.reserve_exact(end - start)
+  for first in start..end by group_size {
+    hours = read_hours(record, first, min(first + group_size, end), @gauge_count)
+    var all_sums = @network.sums_of_all(hours)
+    for i, hour in take hours {
+      if hour.reading_count == 0 {
+        estimates.push(none)
+        continue
+      }
+
+      (figures, found) = @work_out(hour, all_sums[i].take(), options)
+      basins = List.filled_by(@network.basin_count, basin => BasinRain {
+        depth_mm: max(figures.means_mm[basin], 0.0),
+        error_mm: figures.errors_mm[basin],
+      })
+
+      if @tables.dips.storm(figures.filled_mm) is some(storm) {
+        storms.push(storm)
+        waiting.push(Waiting { position: estimates.size, means_mm: figures.means_mm })
+      }
+
+      used = gauges_used(record[first + i], if options.exclude_suspects { found } else { [] })
+      estimates.push(Estimate { basins, used, suspects: found })
+    }
+  }
+
+  for i, dips_mm in @tables.dips.find(storms) {
+    edit estimate = estimates[waiting[i].position] else panic("a storm has an estimate")
+    for basin, edit rain in estimate.basins {
+      rain.depth_mm = @tables.depth(basin, waiting[i].means_mm[basin], dips_mm[basin], storms[i])
     }
   }
 
   estimates
 }
 
-// An hour that has everything but its dips, which are worked out for many hours at once.
-type Draft {
-  storm: Storm?,
-  means_mm: List<F64>,
-  errors: List<Depth>,
-  used: List<Int>,
-  suspects: List<Suspect>,
-}
+fn Estimator.work_out(
+  self,
+  take hour: Hour,
+  take sums: List<F64>,
+  options: Options,
+) -> (Figures, List<Suspect>) {
+  if hour.is_even() { return (Figures.of_even(@network, hour), []) }
 
-fn Estimator.draft(self, readings: [F64?], options: Options) -> Draft? {
-  claim match result {
-    some(draft) => lists_used(draft.used, draft.suspects, readings, options)
-    none => every reading in readings { reading is none }
-  }
-
-  claim if result is not none {
-    any reading in readings { reading is not none }
-  }
-
-  if readings.all(reading => reading is none) { return none }
-  var fit = Fit(@weights, readings)
-  found = suspects.find(fit, @weights, @neighbors, options.thresholds)
+  var fit = Fit(@network, hour, sums)
+  kept = if options.exclude_suspects { none } else { some(fit.figures()) }
+  found = suspects.remove_all(edit fit, @neighbors, options.thresholds)
   if options.exclude_suspects and not found.is_empty() {
-    fit = Fit(@weights, without(readings, found))
+    fit = Fit(@network, fit.hour, @network.sums(fit.hour))
   }
 
-  filled_mm = fit.filled_mm()
-  above_first = filled_mm.map(mm => mm - filled_mm[0])
-  Draft {
-    errors: fit.standard_errors(@weights),
-    used: fit.gauges(),
-    storm: @tables.dips.storm(filled_mm),
-    means_mm: @weights.basins.map(basin => filled_mm[0] + math.dot(basin.weights, above_first)),
-    suspects: found,
-  }
+  (kept else fit.figures(), found)
 }
 
-fn without(readings: [F64?], excluded: [Suspect]) -> List<F64?> {
-  claim result.size == readings.size
-  claim every gauge, reading in readings {
-    (result[gauge] is none) == (reading is none or excluded.any(suspect => suspect.gauge == gauge))
+fn gauges_used(readings: [F64?], excluded: [Suspect]) -> List<Int> {
+  // Every gauge is written, and only those that reported are kept, which saves a branch.
+  var all = List.filled(readings.size, 0), count = 0
+  for gauge, reading in readings {
+    all[count] = gauge
+    count += Int(reading is not none)
   }
 
-  var rest = copy readings
-  for suspect in excluded { rest[suspect.gauge] = none }
-  rest
-}
+  all.truncate(count)
+  for suspect in excluded {
+    if all.find(suspect.gauge) is some(at) { all.remove(at) }
+  }
 
-fn Draft.finish(take self, map: Tables, found: [F64]) -> Estimate {
-  basins = List.filled_by(found.size, basin => BasinRain {
-    depth_mm: if @storm is some(storm) {
-      map.depth(basin, @means_mm[basin], found[basin], storm)
-    } else {
-      max(@means_mm[basin], 0.0)
-    },
-    error_mm: @errors[basin],
-  })
-
-  Estimate { basins, used: @used, suspects: @suspects }
+  all.shrink_to_fit()
+  all
 }
 
 // The claims above are written in terms of these definitions.

@@ -76,6 +76,7 @@ fn empty_band(parts: [Part]) -> Band {
 // Returns none if no cell can be below zero. A gauge that wasn't used has to be given what the
 // others predict for it, which leaves the map as it would be without that gauge.
 pub simd fn Dips.storm(self, readings_mm: [F64]) -> Storm? {
+  if readings_mm.is_empty() { return none }
   (lowest, highest) = matrix.extremes(readings_mm, mm => mm)
   if lowest >= @undershoot * (highest - lowest) { return none }
   largest_mm = max(highest, -lowest)

@@ -1,141 +1,78 @@
 // Kriges one hour from the gauges that reported in it.
-//
-// The equations aren't solved again. Removing a gauge from the network changes each row of Weights
-// by a multiple of one vector, so the hour starts from the whole network's solution, and removes
-// its missing gauges one at a time. The answer is the same as if they'd never been there.
 
-import math
-import ./tables { Depth }
-import ./weights { Weights }
+import masks
+import ./hour { Hour }
+import ./matrix { greater, row_sum }
+import ./network { Network, Removals }
 
-// A gauge's row of the precision matrix as it stood when the gauge was removed, divided by the
-// square root of its entry on the diagonal.
-type Removal { gauge: Int, row: List<F64> }
-
-pub type Fit {
-  pub readonly readings: List<F64?>,
-  // How far each gauge reads above what the others predict, times its precision.
-  pulls: List<F64>,
-  removals: List<Removal>,
-  // For each gauge that's left, 1 over the variance of predicting it from the others.
-  precisions: List<F64>,
-  // The sum of the squares of the readings' independent departures from their mean.
-  squares_mm2: F64,
+// An hour's results, before its dips are counted as dry. The basins' lists include their padding.
+pub data Figures {
+  means_mm: List<F64>,
+  errors_mm: List<F64>,
+  // The readings, with what the others predict for each gauge that wasn't used. An even hour has no
+  // dips, so it leaves this empty.
+  filled_mm: List<F64>,
 }
 
-pub fn Fit.new(weights: Weights, readings: [F64?]) -> Fit {
-  require readings.size == weights.precision.size, readings.any(reading => reading is not none)
+// Most hours are dry everywhere, and need no fit.
+pub simd fn Figures.of_even(network: Network, hour: Hour) -> Figures {
+  root = sill_from(network, 0.0, hour.reading_count).sqrt()
+  var errors_mm = network.basin_diagonal(hour.missing)
+  for edit error in errors_mm { error = (-error).sqrt() * root }
+  Figures { means_mm: List.filled(errors_mm.size, hour.lowest_mm), errors_mm, filled_mm: [] }
+}
 
-  claim identical(result.readings, readings)
+pub type Fit {
+  network: read Network,
+  pub readonly hour: Hour,
+  removals: Removals,
+  // The sum of the network's rows, with the missing gauges taken out.
+  sums: List<F64>,
+  // The sum of the squares of the readings' independent departures from their mean.
+  squares_mm2: F64 = 0.0,
+}
 
-  var removals = List<Removal>()
-  var precisions = List.filled_by(readings.size, gauge => weights.precision[gauge][gauge])
-  for gauge, reading in readings {
-    if reading is none { add_removal(edit removals, edit precisions, weights, gauge) }
-  }
+// `sums` is what `network.sums` gives for the hour.
+pub fn Fit.new(network: Network, take hour: Hour, take sums: List<F64>) -> Fit {
+  removals = network.removals_for(hour.missing)
+  removals.apply(edit sums, 0)
+  var fit = Fit { network, hour, removals, sums }
+  fit.add_up_squares()
+  fit
+}
 
-  (pulls, squares_mm2) = solve(weights, removals, readings)
-  Fit { readings: copy readings, pulls, removals, precisions, squares_mm2 }
+simd fn Fit.add_up_squares(edit self) {
+  readings = @hour.readings_mm
+  pulls = @sums[..readings.size]
+  @squares_mm2 = row_sum(readings.size, gauge => pulls[gauge] * @hour.above_lowest(readings[gauge]))
 }
 
 // Carries on as if the gauge hadn't reported. Some other gauge has to be left.
 // Returns what the others predict for it.
-pub fn Fit.remove(edit self, weights: Weights, gauge: Int) -> F64 {
-  require @readings[gauge] is not none
+pub fn Fit.remove(edit self, gauge: Int) -> F64 {
+  @hour.remove(gauge)
+  @removals.add(gauge, @network.rows.row(gauge))
 
-  @readings[gauge] = none
-  add_removal(edit @removals, edit @precisions, weights, gauge)
-
-  // Both of these start afresh. Adjusting the old pulls, or subtracting `excess_mm` from the
-  // reading, would keep the rounding errors of a wild one.
-  (@pulls, @squares_mm2) = solve(weights, @removals, @readings)
-  row = @removals[@removals.size - 1].row
-  var predicted_mm = 0.0
-  for other, reading in @readings {
-    if reading is some(mm) { predicted_mm -= mm * row[other] / row[gauge] }
-  }
-
-  predicted_mm
+  // This starts afresh. Adjusting the old sums would keep the rounding errors of a wild reading.
+  @sums = @network.sums(@hour)
+  @removals.apply(edit @sums, 0)
+  @add_up_squares()
+  @hour.lowest_mm + @sums[gauge]
 }
 
-pub fn Fit.gauge_count(self) -> Int { @readings.size - @removals.size }
-
-// The gauges that this fit rests on.
-pub fn Fit.gauges(self) -> List<Int> {
-  claim every i in 1..result.size { result[i - 1] < result[i] }
-  claim every gauge in result { 0 <= gauge < @readings.size }
-  claim every gauge, reading in @readings { result.has(gauge) == (reading is not none) }
-
-  var gauges = List<Int>()
-  for gauge, reading in @readings {
-    if reading is not none { gauges.push(gauge) }
+pub simd fn Fit.figures(self) -> Figures {
+  lowest = @hour.lowest_mm
+  var filled_mm = copy @hour.readings_mm[..@network.rows.height]
+  predictions = @sums[..filled_mm.size]
+  for gauge, edit mm in filled_mm {
+    mm = if mm.is_nan() { lowest + predictions[gauge] } else { mm }
   }
 
-  gauges
-}
-
-fn add_removal(edit removals: List<Removal>, edit precisions: [F64], weights: Weights, gauge: Int) {
-  var row = copy weights.precision[gauge]
-  _ = apply(removals, edit row)
-  scale = 1.0 / row[gauge].sqrt()
-  for i, edit entry in row {
-    entry *= scale
-    precisions[i] -= entry * entry
+  Figures {
+    means_mm: @sums[@network.first_basin..].map(mm => lowest + mm),
+    errors_mm: @standard_errors(),
+    filled_mm,
   }
-
-  removals.push(Removal { gauge, row })
-}
-
-// Hands each removed gauge's weight on to the gauges that are left. Returns the variance that this
-// adds to whatever the weights estimate.
-simd fn apply(removals: [Removal], edit weights: [F64]) -> F64 {
-  var added = 0.0
-  for removal in removals {
-    share = weights[removal.gauge] / removal.row[removal.gauge]
-    add_multiple(edit weights, -share, removal.row)
-    weights[removal.gauge] = 0.0
-    added += share * share
-  }
-
-  added
-}
-
-simd fn solve(weights: Weights, removals: [Removal], readings: [F64?]) -> (List<F64>, F64) {
-  // Measuring from the lowest reading makes an even hour exact, and lets dry gauges be skipped.
-  lowest = readings.filter_map(reading => reading).min() else panic("some gauge is left")
-  var pulls = List.filled(readings.size, 0.0)
-  for gauge, reading in readings {
-    if reading is some(mm) and mm > lowest {
-      add_multiple(edit pulls, mm - lowest, weights.precision[gauge])
-    }
-  }
-
-  _ = apply(removals, edit pulls)
-
-  var squares_mm2 = 0.0
-  for gauge, reading in readings {
-    mm = reading else continue
-    squares_mm2 += pulls[gauge] * (mm - lowest)
-  }
-
-  (pulls, squares_mm2)
-}
-
-inline fn add_multiple(edit sums: [F64], times: F64, row: [F64]) {
-  require sums.size == row.size
-
-  for i in 0..sums.size { sums[i] = times.mul_add(row[i], sums[i]) }
-}
-
-// The readings, with what the others predict for each gauge that was removed.
-pub fn Fit.filled_mm(self) -> List<F64> {
-  lowest = @readings.filter_map(reading => reading).min() else panic("some gauge is left")
-  var above = @readings.map(reading => (reading else lowest) - lowest)
-  for removal in reverse @removals {
-    above[removal.gauge] = -math.dot(above, removal.row) / removal.row[removal.gauge]
-  }
-
-  above.map(mm => lowest + mm)
 }
 
 // Returns the standard error of each basin's depth.
@@ -143,41 +80,64 @@ pub fn Fit.filled_mm(self) -> List<F64> {
 // Rain varies most where it's heaviest, so one sill for the whole hour would be too small for the
 // very basins that are under a storm. Each basin takes the larger of that and a local sill, which
 // comes from how badly its own gauges are predicted.
-pub fn Fit.standard_errors(self, weights: Weights) -> List<Depth> {
-  count = @gauge_count()
-  hour_sill = sill_from(weights, @squares_mm2, count)
-  squares = List.filled_by(@readings.size, gauge => {
-    if count > 1 and @readings[gauge] is not none { @own_square(gauge) } else { 0.0 }
-  })
+simd fn Fit.standard_errors(self) -> List<F64> {
+  counts = @hour.readings_mm.map(mm => if mm.is_nan() { 0.0 } else { 1.0 })
+  (pulls, precisions) = (@sums[..counts.size], @removals.diagonal[..counts.size])
+  has_others = @hour.reading_count > 1
+  var squares = List.filled(counts.size, 0.0)
+  for gauge, count in counts {
+    square = pulls[gauge] * (pulls[gauge] / precisions[gauge])
+    squares[gauge] = if count > 0.0 and has_others { square } else { 0.0 }
+  }
 
-  var errors = List<Depth>(), own = List.filled(@readings.size, 0.0)
-  for basin in weights.basins {
-    own.copy_from(basin.weights)
-    variance = basin.variance + apply(@removals, edit own)
-    local_sill = math.sum_of_pairs(own, squares, (weight, square) => weight.abs() * square)
-      / math.sum_of(own, weight => weight.abs())
-    errors.push(variance.sqrt() * max(hour_sill, local_sill).sqrt())
+  hour_sill = sill_from(@network, @squares_mm2, @hour.reading_count)
+  var errors = @network.local_means(@removals, squares, counts)
+  diagonal = @removals.diagonal[@network.first_basin..][..errors.size]
+  for basin, edit error in errors {
+    error = (-diagonal[basin]).sqrt() * max(hour_sill, error).sqrt()
   }
 
   errors
 }
 
 // How far a gauge reads above what all the others predict for it.
-pub fn Fit.excess_mm(self, gauge: Int) -> F64 { @pulls[gauge] / @precisions[gauge] }
+pub fn Fit.excess_mm(self, gauge: Int) -> F64 { @sums[gauge] / @removals.diagonal[gauge] }
 
 // The standard error of that prediction. The gauge has no say in the sill, or a wild reading would
 // widen its own allowance.
-pub fn Fit.prediction_error_mm(self, weights: Weights, gauge: Int) -> F64 {
+pub fn Fit.prediction_error_mm(self, gauge: Int) -> F64 {
   // If the others all agree, rounding can take this just below zero.
-  others_mm2 = max(@squares_mm2 - @own_square(gauge), 0.0)
-  (sill_from(weights, others_mm2, @gauge_count() - 1) / @precisions[gauge]).sqrt()
+  others_mm2 = max(@squares_mm2 - @sums[gauge] * @excess_mm(gauge), 0.0)
+  (sill_from(@network, others_mm2, @hour.reading_count - 1) / @removals.diagonal[gauge]).sqrt()
+}
+
+// Lists the gauges whose excess is at least so many millimeters and standard errors, either way.
+// Both sides are multiplied out, as dividing would take most of the time.
+pub simd fn Fit.outliers(self, mm: F64, standard_errors: F64) -> List<Int> {
+  share = standard_errors * standard_errors / F64(@hour.reading_count - 1)
+  total_mm2 = @network.sill_mm2 + @squares_mm2
+
+  // The margin keeps rounding from hiding a gauge that accounts for all of the squares.
+  least_mm2 = 0.999 * total_mm2 / (1.0 + 1.0 / share)
+  var gauges = List<Int>()
+  for first in 0..@hour.readings_mm.size by 16 {
+    readings = @hour.readings_mm[first..first + 16]
+    pulls = @sums[first..first + 16]
+    precisions = @removals.diagonal[first..first + 16]
+    var found = masks.bitmask_x16(j => readings[j] >= 0.0)
+      & masks.bitmask_x16(j => pulls[j].abs() >= mm * precisions[j])
+      & masks.bitmask_x16(j => pulls[j] * pulls[j] >= least_mm2 * precisions[j])
+    while found != 0 {
+      gauges.push(first + found.trailing_zeros())
+      found &= found - 1
+    }
+  }
+
+  gauges
 }
 
 // The variogram's sill counts as one more reading, so that a few gauges that happen to agree don't
 // make an estimate look certain. One reading is used up by the mean.
-fn sill_from(weights: Weights, squares_mm2: F64, readings: Int) -> F64 {
-  (weights.sill_mm2 + squares_mm2) / F64(readings)
+fn sill_from(network: Network, squares_mm2: F64, readings: Int) -> F64 {
+  (network.sill_mm2 + squares_mm2) / F64(readings)
 }
-
-// The part of `squares_mm2` that would go if this gauge were removed.
-fn Fit.own_square(self, gauge: Int) -> F64 { @pulls[gauge] * @excess_mm(gauge) }

@@ -6,7 +6,7 @@ import ./variogram { Variogram }
 
 type Count = Int where 1 <= it <= 20
 
-fn weights_for(gauges: [Point]) -> Weights {
+fn network_for(gauges: [Point]) -> Network {
   model = Variogram(2.0, 10.0, 0.05)
   basin = Basin([(0.0, 0.0), (9.0, 0.0), (0.0, 9.0)].map(((x_km, y_km)) => Point { x_km, y_km }))
   solved(gauges, Grid([basin], MapOptions {}), model).1
@@ -19,18 +19,29 @@ test "a missing gauge might as well not be in the network" (seed: u32, count: Co
   readings =
     List<F64?>.filled_by(count, gauge => if kept.has(gauge) { 9.0 * rng.float() } else { none })
 
-  whole = weights_for(gauges)
-  part = weights_for(kept.map(gauge => gauges[gauge]))
-  with_gaps = Fit(whole, readings)
-  without = Fit(part, kept.map(gauge => readings[gauge]))
-  expect math.dot(whole.basins[0].weights, with_gaps.filled_mm())
-    .is_near(math.dot(part.basins[0].weights, without.filled_mm()), 1e-10)
-  expect with_gaps.standard_errors(whole)[0].is_near(without.standard_errors(part)[0], 1e-10)
-  for gauge, pull in with_gaps.pulls {
-    if kept.find(gauge) is some(at) {
-      expect pull.is_near(without.pulls[at], 1e-10)
-    } else {
-      expect pull == 0.0
-    }
+  whole = network_for(gauges)
+  part = network_for(kept.map(gauge => gauges[gauge]))
+  with_gaps = fit_to(whole, readings)
+  without = fit_to(part, kept.map(gauge => readings[gauge]))
+  expect with_gaps.figures().means_mm[0].is_near(without.figures().means_mm[0], 1e-10)
+  expect with_gaps.standard_errors()[0].is_near(without.standard_errors()[0], 1e-10)
+  for at, gauge in kept {
+    expect with_gaps.sums[gauge].is_near(without.sums[at], 1e-10)
   }
+
+  // With its prediction for a reading, a missing gauge has no pull on the map. Adding the same rain
+  // everywhere changes no pull, and keeps the predictions above zero.
+  filled = fit_to(whole, with_gaps.figures().filled_mm.map(mm => some(mm + 9.0)))
+  for gauge in 0..count {
+    expect filled.sums[gauge].is_near(
+      if kept.has(gauge) { with_gaps.sums[gauge] } else { 0.0 },
+      1e-10,
+    )
+  }
+}
+
+fn fit_to(network: Network, readings: [F64?]) -> Fit {
+  hour = Hour.of(readings, 0, readings.size)
+  sums = network.sums(hour)
+  Fit(network, hour, sums)
 }

@@ -1,8 +1,9 @@
+import ./equations { Equations }
 import ./grid { Grid }
+import ./network { Network }
 import ./point { Point }
 import ./tables { Tables }
 import ./variogram { Variogram }
-import ./weights { Equations, Weights }
 
 pub data Cell { center: Point, basins: List<Int> }
 
@@ -22,9 +23,9 @@ pub fn cells_of(grid: Grid) -> List<Cell> {
   cells
 }
 
-pub fn solved(gauges: [Point], grid: Grid, model: Variogram) -> (Tables, Weights) {
+pub fn solved(gauges: [Point], grid: Grid, model: Variogram) -> (Tables, Network) {
   equations = Equations(gauges, model)
   tables = Tables(gauges, grid, model, equations.solution)
-  weights = Weights(equations, model, tables)
-  (tables, weights)
+  network = equations.network(model, tables)
+  (tables, network)
 }

@@ -4,7 +4,7 @@
 // just once, and a dry hour leaves nothing behind but which gauges were missing.
 
 import ./gauge_set { GaugeSet, word_bits }
-import ./matrix { extremes, tile_width }
+import ./matrix { extremes, greater, tile_width }
 import ./problem { Problem }
 
 // This only keeps sums of squares from overflowing. A reading that's merely absurd, such as 9999,
@@ -61,6 +61,19 @@ pub fn read_hours(record: [List<F64?>], start: Size, end: Size, gauge_count: Siz
 }
 
 pub fn Hour.is_even(self) -> Bool { @lowest_mm == @highest_mm }
+
+// Carries on as if a gauge hadn't reported. The hour has to be wet, and to have another reading.
+pub simd fn Hour.remove(edit self, gauge: Int) {
+  @missing.add(gauge)
+  @reading_count -= 1
+  @readings_mm[gauge] = F64.nan()
+  (@lowest_mm, @highest_mm) = extremes(@readings_mm, mm => mm)
+}
+
+// How far a gauge read above the lowest. A missing one has 0, and Network takes out its effect.
+pub inline fn Hour.above_lowest(self, reading_mm: F64) -> F64 {
+  greater(reading_mm - @lowest_mm, 0.0)
+}
 
 pub spec fn is_valid_hour(readings: [F64?], gauge_count: Int) -> Bool {
   readings.size == gauge_count and every reading in readings {

@@ -4,8 +4,6 @@
 // entries from each row of both, and nothing has to be repacked.
 
 pub const lanes = 8
-pub type Vector = [F64; lanes]
-pub const zero_vector: Vector = [0.0; lanes]
 
 // The kernel works out `lanes` rows of this many columns at a time.
 pub const tile_width = 2 * lanes
@@ -40,6 +38,21 @@ pub fn Matrix.push_row(edit self, row: [F64]) {
 
   @entries.extend(row)
   @height += 1
+}
+
+// Pushes the sum of a row and a multiple of each of the matrix's own.
+pub fn Matrix.push_combination(edit self, row: [F64], factors: [F64]) {
+  end = @entries.size
+  @push_row(row)
+  add_rows(edit @entries[end..], factors, @entries[..end])
+}
+
+pub fn Matrix.reserve(edit self, rows: Size) { @entries.reserve(rows * @width) }
+
+pub fn Matrix.set_column(edit self, column: Size, entries: [F64]) {
+  require column < @width, entries.size == @height
+
+  for i, entry in entries { @entries[i * @width + column] = entry }
 }
 
 pub simd fn Matrix.add(edit self, other: Matrix) { add_multiple(edit @entries, 1.0, other.entries) }
@@ -124,36 +137,41 @@ pub simd fn add_product(
 
 // Adds a multiple of each row to `sums`. This is `add_product` for a product of one row, and gives
 // exactly the same answer.
-pub simd fn Matrix.add_rows_to(self, edit sums: [F64], factors: [F64]) {
+pub fn Matrix.add_rows_to(self, edit sums: [F64], factors: [F64]) {
   require sums.size == @width, factors.size == @height
 
+  add_rows(edit sums, factors, @entries)
+}
+
+// `rows` has a row as wide as `sums` for each factor.
+simd fn add_rows(edit sums: [F64], factors: [F64], rows: [F64]) {
   var left: Size = 0
-  while left + 8 * lanes <= @width {
-    @add_columns_to<8>(edit sums, factors, left)
+  while left + 8 * lanes <= sums.size {
+    add_columns<8>(edit sums, factors, rows, left)
     left += 8 * lanes
   }
 
-  match (@width - left) / tile_width {
-    1 => @add_columns_to<2>(edit sums, factors, left)
-    2 => @add_columns_to<4>(edit sums, factors, left)
-    3 => @add_columns_to<6>(edit sums, factors, left)
+  match (sums.size - left) / tile_width {
+    1 => add_columns<2>(edit sums, factors, rows, left)
+    2 => add_columns<4>(edit sums, factors, rows, left)
+    3 => add_columns<6>(edit sums, factors, rows, left)
     else => {}
   }
 }
 
-inline fn Matrix.add_columns_to<vectors>(self, edit sums: [F64], factors: [F64], left: Size) {
-  require left + vectors * lanes <= @width, sums.size == @width
+inline fn add_columns<vectors>(edit sums: [F64], factors: [F64], rows: [F64], left: Size) {
+  require left + vectors * lanes <= sums.size
 
-  var totals = [[0.0; lanes]; vectors], rest = @entries[..]
+  var totals = [[0.0; lanes]; vectors], rest = rows
   for factor in factors {
-    row = rest[..@width][left..left + vectors * lanes]
+    row = rest[..sums.size][left..left + vectors * lanes]
     for v in 0..vectors {
       for j in 0..lanes {
         totals[v][j] = factor.mul_add(row[v * lanes + j], totals[v][j])
       }
     }
 
-    rest = rest[@width..]
+    rest = rest[sums.size..]
   }
 
   for v in 0..vectors {

@@ -1,9 +1,10 @@
 // Finds the gauges that are badly predicted by all the others.
 
+import parallel
 import ./fit { Fit }
+import ./matrix { greater, lesser }
 import ./point { Point }
 import ./tables { Depth }
-import ./weights { Weights }
 
 // `expected_mm` is what the other gauges predict, leaving out any worse suspects.
 pub data Suspect { gauge: Int, reading_mm: F64, expected_mm: Depth }
@@ -27,13 +28,15 @@ const spread_multiple = 2.0
 const neighbor_count = 8
 
 // For each gauge, all the others, nearest first.
-pub type Neighbors { by_gauge: List<List<Int>> }
+pub type Neighbors { by_gauge: List<List<u32>> }
 
 pub fn Neighbors.new(gauges: [Point]) -> Neighbors {
-  all = List.filled_by(gauges.size, gauge => gauge)
-  by_gauge = all.map(gauge => {
-    distances = gauges.map(other => other.distance_km(gauges[gauge]))
-    all.filter(other => other != gauge).sorted_by(other => distances[other])
+  by_gauge = parallel.filled_by(gauges.size, gauge => {
+    // Floats that aren't negative are in the same order as their bits.
+    distances = gauges.map(other => Int(other.distance_km(gauges[gauge]).bits()))
+    var others = List.filled_by(gauges.size - 1, i => u32(i + Int(i >= gauge)))
+    others.sort_by_int(other => distances[other])
+    others
   })
 
   Neighbors { by_gauge }
@@ -41,39 +44,30 @@ pub fn Neighbors.new(gauges: [Point]) -> Neighbors {
 
 // Returns the suspects, worst first. A bad gauge spoils its neighbors' predictions too, so each
 // suspect is set aside before the next is looked for.
-pub fn find(
-  fit: Fit,
-  weights: Weights,
-  neighbors: Neighbors,
-  thresholds: Thresholds,
-) -> List<Suspect> {
+// They're all left out of the fit.
+pub fn remove_all(edit fit: Fit, neighbors: Neighbors, thresholds: Thresholds) -> List<Suspect> {
   var suspects = List<Suspect>()
-  var next = worst(fit, weights, neighbors, thresholds)
-  if next is none { return suspects }
-
-  var rest = copy fit
-  while next is some(gauge) {
-    reading_mm = rest.readings[gauge] else panic("a suspect has a reading")
-    suspects.push(Suspect { gauge, reading_mm, expected_mm: max(rest.remove(weights, gauge), 0.0) })
-    next = worst(rest, weights, neighbors, thresholds)
+  while worst(fit, neighbors, thresholds) is some(gauge) {
+    reading_mm = fit.hour.readings_mm[gauge]
+    suspects.push(Suspect { gauge, reading_mm, expected_mm: max(fit.remove(gauge), 0.0) })
   }
 
   suspects
 }
 
-fn worst(fit: Fit, weights: Weights, neighbors: Neighbors, thresholds: Thresholds) -> Int? {
-  if fit.gauge_count() < fewest_gauges { return none }
+fn worst(fit: Fit, neighbors: Neighbors, thresholds: Thresholds) -> Int? {
+  if fit.hour.reading_count < fewest_gauges { return none }
 
   var found: Int? = none, highest_score = thresholds.standard_errors
-  for gauge, reading in fit.readings {
-    reading_mm = reading else continue
+  for gauge in fit.outliers(thresholds.mm, thresholds.standard_errors) {
+    reading_mm = fit.hour.readings_mm[gauge]
     expected_mm = max(reading_mm - fit.excess_mm(gauge), 0.0)
     miss_mm = (reading_mm - expected_mm).abs()
     if not exceeds(miss_mm, thresholds.mm) { continue }
 
-    score = miss_mm / fit.prediction_error_mm(weights, gauge)
+    score = miss_mm / fit.prediction_error_mm(gauge)
     if exceeds(score, highest_score)
-        and exceeds(miss_mm, spread_multiple * neighbors.spread_mm(gauge, fit.readings)) {
+        and exceeds(miss_mm, spread_multiple * neighbors.spread_mm(gauge, fit.hour.readings_mm)) {
       found = gauge
       highest_score = score
     }
@@ -88,13 +82,16 @@ fn exceeds(a: F64, b: F64) -> Bool { a > b * (1.0 + 1e-6) }
 
 // The range of the nearest readings. The highest and the lowest are left out, so that two bad
 // gauges side by side don't excuse each other.
-fn Neighbors.spread_mm(self, gauge: Int, readings: [F64?]) -> F64 {
-  var nearest = List<F64>()
+fn Neighbors.spread_mm(self, gauge: Int, readings_mm: [F64]) -> F64 {
+  var lowest = F64.infinity(), next_lowest = lowest, highest = 0.0, next_highest = 0.0, count = 0
   for other in @by_gauge[gauge] {
-    if readings[other] is some(mm) { nearest.push(mm) }
-    if nearest.size == neighbor_count { break }
+    mm = readings_mm[other]
+    if mm.is_nan() { continue }
+    (lowest, next_lowest) = (lesser(mm, lowest), lesser(greater(mm, lowest), next_lowest))
+    (highest, next_highest) = (greater(mm, highest), greater(lesser(mm, highest), next_highest))
+    count += 1
+    if count == neighbor_count { break }
   }
 
-  nearest.sort_by(mm => mm)
-  if nearest.size < 3 { 0.0 } else { nearest[nearest.size - 2] - nearest[1] }
+  if count < 3 { 0.0 } else { next_highest - next_lowest }
 }

@@ -1,8 +1,8 @@
 import math
 import random
+import ./equations { Equations }
 import ./grid { Basin, MapOptions }
 import ./helpers { cells_of, solved }
-import ./weights { Equations }
 
 fn place(edit rng: random.Rng) -> Point {
   Point { x_km: 12.0 * rng.float(), y_km: 12.0 * rng.float() }

@@ -3,22 +3,13 @@
 // Below, K is the gauges' covariance matrix, 1 is a column of ones, and c is a basin's column of
 // the gauge-to-basin table. Variances are shares of the sill.
 
-import math
 import ./cholesky { Factor }
+import ./gauge_set { GaugeSet }
 import ./matrix { Matrix, transposed_times }
+import ./network { Network }
 import ./point { Point }
 import ./tables { Tables }
 import ./variogram { Variogram, covariance_table }
-
-// A basin's weight for each gauge, and the variance of the estimate that those give.
-pub data BasinWeights { weights: List<F64>, variance: F64 }
-
-pub data Weights {
-  // The rows of K⁻¹ - K⁻¹1 1ᵀK⁻¹ / 1ᵀK⁻¹1, which turns readings into pulls.
-  precision: List<List<F64>>,
-  basins: List<BasinWeights>,
-  sill_mm2: F64,
-}
 
 // The part of the work that doesn't depend on the basins. `units` and `ones` are whitened.
 pub type Equations {
@@ -26,7 +17,7 @@ pub type Equations {
   units: Matrix,
   ones: Matrix,
   total: F64,
-  // The rows of the precision matrix, and then the weights that estimate the mean.
+  // The rows of K⁻¹ - K⁻¹1 1ᵀK⁻¹ / 1ᵀK⁻¹1, and then the weights that estimate the mean.
   pub readonly solution: Matrix,
 }
 
@@ -48,25 +39,39 @@ pub fn Equations.new(gauges: [Point], variogram: Variogram) -> Equations {
   Equations { factor, units, ones, total, solution }
 }
 
-pub fn Weights.new(equations: Equations, variogram: Variogram, tables: Tables) -> Weights {
-  Equations { factor, units, ones, total, solution } = equations
-  count = units.height
-  targets = factor.whiten(tables.gauge_to_basin)
-  simple = transposed_times(units, targets)      // K⁻¹c
-  simple_sums = transposed_times(ones, targets)  // 1ᵀK⁻¹c
+pub fn Equations.network(self, variogram: Variogram, tables: Tables) -> Network {
+  (count, basin_count) = (@units.height, tables.within_basin.size)
+  targets = @factor.whiten(tables.gauge_to_basin)
+  simple = transposed_times(@units, targets)      // K⁻¹c
+  simple_sums = transposed_times(@ones, targets)  // 1ᵀK⁻¹c
 
-  mean = solution.row(count)
-  precision = List.filled_by(count, i => copy solution.row(i)[..count])
+  first_basin = @solution.width
+  var rows = Matrix.zeros(count, first_basin + basin_count), diagonal = List.filled(rows.width, 0.0)
+  var explained = List.filled(basin_count, 0.0)  // cᵀK⁻¹c
 
   // A basin's weights have to add up to 1, and whatever K⁻¹c leaves over goes to the mean.
-  basins = List.filled_by(tables.within_basin.size, basin => {
-    left_over = 1.0 - simple_sums.at(0, basin)
-    explained = math.sum(List.filled_by(count, i => targets.at(i, basin).powi(2)))  // cᵀK⁻¹c
-    BasinWeights {
-      weights: List.filled_by(count, i => simple.at(i, basin) + left_over * mean[i]),
-      variance: tables.within_basin[basin] - explained + left_over * left_over / total,
+  left_over = simple_sums.row(0)[..basin_count].map(sum => 1.0 - sum)
+  for i in 0..count {
+    edit row = rows.row(i)
+    row[..first_basin].copy_from(@solution.row(i))
+    diagonal[i] = row[i]
+    for basin, share in left_over {
+      row[first_basin + basin] = simple.at(i, basin) + share * @solution.at(count, i)
+      explained[basin] += targets.at(i, basin).powi(2)
     }
-  })
+  }
 
-  Weights { precision, basins, sill_mm2: variogram.sill_mm2 }
+  for basin, share in left_over {
+    variance = tables.within_basin[basin] - explained[basin] + share * share / @total
+    diagonal[first_basin + basin] = -variance
+  }
+
+  Network {
+    rows,
+    first_basin,
+    diagonal,
+    removed: GaugeSet.empty(count),
+    basin_count,
+    sill_mm2: variogram.sill_mm2,
+  }
 }

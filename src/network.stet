@@ -1,0 +1,185 @@
+// The solved kriging equations for a network of gauges, and the way to take gauges out of them.
+//
+// The equations aren't solved again. Removing a gauge changes each row of the solution by a
+// multiple of one vector, and the answer is the same as if the gauge had never been there.
+
+import ./gauge_set { GaugeSet }
+import ./hour { Hour }
+import ./matrix { Matrix, add_multiple, lanes, product_rows, tile_width }
+
+pub data Network {
+  // A row for each gauge, which its reading multiplies. Added up, those give:
+  // - In the column of a gauge that's left, its pull. That's how far it reads above what the others
+  //   predict, times its precision, which is 1 over the variance of that prediction.
+  // - In the column of a gauge that's been removed, what the others predict.
+  // - In a basin's column, the mean of its cells.
+  rows: Matrix,
+  // The basins' columns start here, after the gauges' and their padding.
+  first_basin: Size,
+  // Each gauge's precision, and minus each basin's variance. Variances are shares of the sill.
+  diagonal: List<F64>,
+  removed: GaugeSet,
+  basin_count: Size,
+  sill_mm2: F64,
+}
+
+// Adds up the rows for an uneven hour. Measuring from the lowest reading keeps rounding errors in
+// proportion to the readings' range.
+pub simd fn Network.sums(self, hour: Hour) -> List<F64> {
+  var sums = List.filled(@rows.width, 0.0)
+  @rows.add_rows_to(edit sums, hour.readings_mm[..@rows.height].map(mm => hour.above_lowest(mm)))
+  sums
+}
+
+// Returns exactly what `sums` would for each uneven hour, but reads the rows just once. An even
+// hour gets an empty list.
+pub simd fn Network.sums_of_all(self, hours: [Hour]) -> List<List<F64>> {
+  count = hours.count(hour => not hour.is_even())
+  if count <= 1 {
+    return hours.map(hour => if hour.is_even() { List<F64>() } else { @sums(hour) })
+  }
+
+  var factors = Matrix.zeros(@rows.height, count), uneven = List<Int>()
+  for number, hour in hours {
+    if hour.is_even() { continue }
+    factors.set_column(
+      uneven.size,
+      hour.readings_mm[..@rows.height].map(mm => hour.above_lowest(mm)),
+    )
+    uneven.push(number)
+  }
+
+  product = product_rows(factors, @rows, count)
+  var all = List.filled(hours.size, List<F64>())
+  for row, number in uneven { all[number] = copy product.row(row) }
+  all
+}
+
+// Gauges that have been taken out of a network, one after another. What's left of the network's
+// rows is those, less these rows transposed, times themselves.
+pub type Removals {
+  pub readonly rows: Matrix,
+  // What's left of the network's diagonal.
+  pub readonly diagonal: List<F64>,
+  steps: List<Step>,
+  factors: List<F64>,
+}
+
+// `scale` is 1 over the square root of the gauge's precision when it was removed.
+data Step { gauge: Int, scale: F64 }
+
+pub fn Removals.new(take diagonal: List<F64>, expected_count: Size) -> Removals {
+  var made = Removals { rows: Matrix.zeros(0, diagonal.size), diagonal, steps: [], factors: [] }
+  made.rows.reserve(expected_count)
+  made.steps.reserve(expected_count)
+  made.factors.reserve(expected_count)
+  made
+}
+
+// Removes a gauge, given its row of the network. Some other gauge has to be left.
+pub simd fn Removals.add(edit self, gauge: Int, network_row: [F64]) {
+  @factors.clear()
+  for k in 0..@rows.height { @factors.push(-@rows.at(k, gauge)) }
+  root = @diagonal[gauge].sqrt()
+  scale = 1.0 / root
+  @rows.push_combination(network_row, @factors)
+
+  edit row = @rows.row(@rows.height - 1)
+  edit diagonal = @diagonal[..row.size]
+  for i, edit entry in row {
+    entry *= scale
+    diagonal[i] -= entry * entry
+  }
+
+  // With just the root here, the gauge's column would become zero. This makes it the prediction.
+  row[gauge] = root + scale
+  @steps.push(Step { gauge, scale })
+}
+
+// Takes the removed gauges, from the given one on, out of a sum of the network's rows. Each one's
+// column ends up with its prediction, less any reading that was counted for it.
+pub simd fn Removals.apply(self, edit sums: [F64], first: Size) {
+  for k in first..@steps.size {
+    add_multiple(edit sums, -sums[@steps[k].gauge] * @steps[k].scale, @rows.row(k))
+  }
+}
+
+// Suspects will need a little more room.
+const spare_removals = 4
+
+pub fn Network.removals_for(self, missing: GaugeSet) -> Removals {
+  gauges = missing.beyond(@removed)
+  var removals = Removals(@diagonal, gauges.size + spare_removals)
+  for gauge in gauges { removals.add(gauge, @rows.row(gauge)) }
+  removals
+}
+
+// Returns the basins' part of the diagonal once some gauges are removed. An even hour needs no
+// more than that, so this leaves out the columns of all the other gauges.
+pub fn Network.basin_diagonal(self, missing: GaugeSet) -> List<F64> {
+  gauges = missing.beyond(@removed)
+  first_basin = gauges.size.round_up(tile_width)
+  var row = List.filled(first_basin + @rows.width - @first_basin, 0.0)
+  @narrow(edit row, @diagonal, gauges)
+  var removals = Removals(row, gauges.size)
+  for i, gauge in gauges {
+    @narrow(edit row, @rows.row(gauge), gauges)
+    removals.add(i, row)
+  }
+
+  copy removals.diagonal[first_basin..]
+}
+
+// Copies the columns of some gauges, and of all the basins.
+inline fn Network.narrow(self, edit short: [F64], long: [F64], gauges: [Int]) {
+  for i, gauge in gauges { short[i] = long[gauge] }
+  short[gauges.size.round_up(tile_width)..].copy_from(long[@first_basin..])
+}
+
+// For each basin, averages a value for each gauge by the size of its weight there, after the
+// removals. `counts` has 1 for each gauge that's left, and both lists have 0 for the others.
+pub simd fn Network.local_means(
+  self,
+  removals: Removals,
+  values: [F64],
+  counts: [F64],
+) -> List<F64> {
+  var means = List.filled(@rows.width - @first_basin, 0.0)
+  (width, updates) = (@rows.width, removals.rows.rows(0, removals.rows.height))
+  for basin in 0..@basin_count by lanes {
+    left = @first_basin + basin
+    var totals = [0.0; lanes], weights = [0.0; lanes]
+    for top in 0..@rows.height by tile_width {
+      if top + tile_width > width or left + lanes > width { panic("a tile is out of range") }
+
+      var changes = [[0.0; lanes]; tile_width], rest = updates
+      while rest.size >= width {
+        for i in 0..tile_width {
+          for j in 0..lanes {
+            changes[i][j] = rest[top + i].mul_add(rest[left + j], changes[i][j])
+          }
+        }
+
+        rest = rest[width..]
+      }
+
+      rest = @rows.rows(top, @rows.height)
+      (own_values, own_counts) = (values[top..top + tile_width], counts[top..top + tile_width])
+      for i in 0..tile_width {
+        if rest.size >= width {
+          for j in 0..lanes {
+            weight = (rest[left + j] - changes[i][j]).abs()
+            totals[j] = weight.mul_add(own_values[i], totals[j])
+            weights[j] = weight.mul_add(own_counts[i], weights[j])
+          }
+
+          rest = rest[width..]
+        }
+      }
+    }
+
+    for j in 0..lanes { means[basin + j] = totals[j] / weights[j] }
+  }
+
+  means
+}
