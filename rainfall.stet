@@ -8,9 +8,9 @@ pub module
 import parallel
 import ./src/dips { Storm }
 import ./src/equations { Equations }
-import ./src/fit { Figures, Fit }
 import ./src/grid { Grid }
 import ./src/hour { Hour, is_valid_hour, read_hours }
+import ./src/kriging { Kriging, Outcome }
 import ./src/learning
 import ./src/network { Network }
 import ./src/point
@@ -27,12 +27,7 @@ pub type Problem = problem.Problem
 pub type Depth = tables.Depth
 pub type Suspect = suspects.Suspect
 pub type Thresholds = suspects.Thresholds
-
-pub data Options {
-  // Suspects are always listed, but their readings are used unless this is set.
-  exclude_suspects: Bool = false,
-  thresholds: Thresholds = Thresholds {},
-}
+pub type Options = kriging.Options
 
 // The mean depth over a basin, and the standard error of that.
 pub data BasinRain { depth_mm: Depth, error_mm: Depth }
@@ -58,7 +53,7 @@ fn check_gauges(gauges: [Point]) fails Problem {
 }
 
 // The tables for one set of gauges, basins and variogram. Estimating doesn't change it.
-pub type Estimator { gauge_count: Size, tables: Tables, network: Network, neighbors: Neighbors }
+pub type Estimator { gauge_count: Size, tables: Tables, kriging: Kriging }
 
 pub fn Estimator.new(
   gauges: [Point],
@@ -72,12 +67,8 @@ pub fn Estimator.new(
   cells = Grid(basins, map)
   equations = Equations(gauges, model)
   tables = Tables(gauges, cells, model, equations.solution)
-  Estimator {
-    gauge_count: gauges.size,
-    network: equations.network(model, tables),
-    neighbors: Neighbors(gauges),
-    tables,
-  }
+  kriging = Kriging { whole: equations.network(model, tables), neighbors: Neighbors(gauges) }
+  Estimator { gauge_count: gauges.size, tables, kriging }
 }
 
 // Estimates one hour. Returns none if no gauge reported, since nothing is then known.
@@ -119,7 +110,7 @@ pub fn Estimator.estimate_hours(
 // A record is cut into enough runs to keep the cores busy. A run's storms share one pass over the
 // map, and a group of its hours, which fits in a core's cache, shares one pass over the network.
 const run_count = 48
-const shortest_run = 16
+const shortest_run = 32
 const longest_run = 2048
 const group_size = 64
 
@@ -134,18 +125,22 @@ fn Estimator.estimate_run(
   options: Options,
 ) -> List<Estimate?> fails Problem {
   var estimates = List<Estimate?>(), storms = List<Storm>(), waiting = List<Waiting>()
+  var shared: Network? = none
   estimates.reserve_exact(end - start)
   for first in start..end by group_size {
     hours = read_hours(record, first, min(first + group_size, end), @gauge_count)
-    var all_sums = @network.sums_of_all(hours)
-    for i, hour in take hours {
+    @kriging.share(edit shared, hours)
+    network = shared else @kriging.whole
+    var all_sums = network.sums_of_all(hours)
+    for i, hour in hours {
       if hour.reading_count == 0 {
         estimates.push(none)
         continue
       }
 
-      (figures, found) = @work_out(hour, all_sums[i].take(), options)
-      basins = List.filled_by(@network.basin_count, basin => BasinRain {
+      Outcome { figures, suspects: found } =
+        @kriging.work_out(network, hour, all_sums[i].take(), options)
+      basins = List.filled_by(network.basin_count, basin => BasinRain {
         depth_mm: max(figures.means_mm[basin], 0.0),
         error_mm: figures.errors_mm[basin],
       })
@@ -168,24 +163,6 @@ fn Estimator.estimate_run(
   }
 
   estimates
-}
-
-fn Estimator.work_out(
-  self,
-  take hour: Hour,
-  take sums: List<F64>,
-  options: Options,
-) -> (Figures, List<Suspect>) {
-  if hour.is_even() { return (Figures.of_even(@network, hour), []) }
-
-  var fit = Fit(@network, hour, sums)
-  kept = if options.exclude_suspects { none } else { some(fit.figures()) }
-  found = suspects.remove_all(edit fit, @neighbors, options.thresholds)
-  if options.exclude_suspects and not found.is_empty() {
-    fit = Fit(@network, fit.hour, @network.sums(fit.hour))
-  }
-
-  (kept else fit.figures(), found)
 }
 
 fn gauges_used(readings: [F64?], excluded: [Suspect]) -> List<Int> {

@@ -199,3 +199,15 @@ test "any floats are either refused or estimated" (
   estimate = outcome else return
   expect estimate.basins.all(rain => rain.depth_mm.is_finite() and rain.error_mm.is_finite())
 }
+
+test "a long run follows gauges that go silent, all fail and come back" {
+  var hours = List.filled(5 * group_size, sloping_rain())
+  for number, edit readings in hours {
+    readings[number % 36] = 0.0
+    readings[..[3, 9, 36, 9, 2][number / group_size]].fill(none)
+  }
+
+  (estimator, options) = (lattice(), Options { exclude_suspects: each(false, true) })
+  expect estimator.estimate_run(hours, 0, hours.size, options)
+    == hours.map(readings => estimator.estimate(readings, options))
+}

@@ -66,6 +66,10 @@ pub fn Equations.network(self, variogram: Variogram, tables: Tables) -> Network 
     diagonal[first_basin + basin] = -variance
   }
 
+  // A removal magnifies rounding errors by the gauge's precision, times a variance that's at most
+  // about 1. This is an estimate and not a proved bound, and kriging.tests checks that it's ample.
+  highest = diagonal[..count].max() else panic("there are gauges")
+  noise = F64.epsilon() * (1000.0 + 2.0 * diagonal[..count].sum() + 200.0 * highest)
   Network {
     rows,
     first_basin,
@@ -73,5 +77,6 @@ pub fn Equations.network(self, variogram: Variogram, tables: Tables) -> Network 
     removed: GaugeSet.empty(count),
     basin_count,
     sill_mm2: variogram.sill_mm2,
+    noise,
   }
 }

@@ -4,8 +4,9 @@ import masks
 import ./hour { Hour }
 import ./matrix { greater, row_sum }
 import ./network { Network, Removals }
+import ./rounding { Rounding }
 
-// An hour's results, before its dips are counted as dry. The basins' lists include their padding.
+// An hour's results, before its dips are counted as dry.
 pub data Figures {
   means_mm: List<F64>,
   errors_mm: List<F64>,
@@ -15,12 +16,16 @@ pub data Figures {
 }
 
 // Most hours are dry everywhere, and need no fit.
-pub simd fn Figures.of_even(network: Network, hour: Hour) -> Figures {
+pub simd fn Figures.of_even(network: Network, hour: Hour, edit rounding: Rounding) -> Figures {
   root = sill_from(network, 0.0, hour.reading_count).sqrt()
   var errors_mm = network.basin_diagonal(hour.missing)
   for edit error in errors_mm { error = (-error).sqrt() * root }
+  if has_gaps(network, hour) { rounding.round_errors(edit errors_mm, 0.0, 0.0) }
   Figures { means_mm: List.filled(errors_mm.size, hour.lowest_mm), errors_mm, filled_mm: [] }
 }
+
+// There's only one way to work out an hour that uses every gauge, so that isn't rounded.
+fn has_gaps(network: Network, hour: Hour) -> Bool { hour.reading_count < network.rows.height }
 
 pub type Fit {
   network: read Network,
@@ -28,6 +33,8 @@ pub type Fit {
   removals: Removals,
   // The sum of the network's rows, with the missing gauges taken out.
   sums: List<F64>,
+  // The range of the readings that went into those, which sets the size of their rounding errors.
+  pub readonly source_mm: F64,
   // The sum of the squares of the readings' independent departures from their mean.
   squares_mm2: F64 = 0.0,
 }
@@ -36,7 +43,7 @@ pub type Fit {
 pub fn Fit.new(network: Network, take hour: Hour, take sums: List<F64>) -> Fit {
   removals = network.removals_for(hour.missing)
   removals.apply(edit sums, 0)
-  var fit = Fit { network, hour, removals, sums }
+  var fit = Fit { network, source_mm: hour.range_mm(), hour, removals, sums }
   fit.add_up_squares()
   fit
 }
@@ -47,32 +54,73 @@ simd fn Fit.add_up_squares(edit self) {
   @squares_mm2 = row_sum(readings.size, gauge => pulls[gauge] * @hour.above_lowest(readings[gauge]))
 }
 
+// Adjusting the sums would keep the rounding errors of a wild reading, so they're added up afresh
+// once the readings' range has shrunk by this factor.
+const wild_factor = 8.0
+
 // Carries on as if the gauge hadn't reported. Some other gauge has to be left.
 // Returns what the others predict for it.
-pub fn Fit.remove(edit self, gauge: Int) -> F64 {
+pub simd fn Fit.remove(edit self, gauge: Int, edit rounding: Rounding) -> F64 {
+  (counted_mm, old_lowest_mm) = (@hour.above_lowest(@hour.readings_mm[gauge]), @hour.lowest_mm)
   @hour.remove(gauge)
   @removals.add(gauge, @network.rows.row(gauge))
 
-  // This starts afresh. Adjusting the old sums would keep the rounding errors of a wild reading.
-  @sums = @network.sums(@hour)
-  @removals.apply(edit @sums, 0)
+  if wild_factor * @hour.range_mm() < @source_mm {
+    (@sums, @source_mm) = (@network.sums(@hour), @hour.range_mm())
+    @removals.apply(edit @sums, 0)
+  } else {
+    @removals.apply(edit @sums, @removals.rows.height - 1)
+    @sums[gauge] += counted_mm
+    if @hour.lowest_mm > old_lowest_mm { @lower_depths(@hour.lowest_mm - old_lowest_mm) }
+  }
+
   @add_up_squares()
-  @hour.lowest_mm + @sums[gauge]
+  var predicted = [@sums[gauge]]
+  rounding.round_depths(edit predicted, @hour.range_mm(), @source_mm)
+  @hour.lowest_mm + predicted[0]
 }
 
-pub simd fn Fit.figures(self) -> Figures {
-  lowest = @hour.lowest_mm
-  var filled_mm = copy @hour.readings_mm[..@network.rows.height]
-  predictions = @sums[..filled_mm.size]
+// The sums that are depths, which is all but the pulls, are measured from the lowest reading.
+inline fn Fit.lower_depths(edit self, mm: F64) {
+  edit by_gauge = @sums[..@hour.readings_mm.size]
+  for gauge, reading in @hour.readings_mm {
+    by_gauge[gauge] -= if reading.is_nan() { mm } else { 0.0 }
+  }
+
+  for edit mean in @sums[@network.first_basin..] { mean -= mm }
+}
+
+// Here depths are measured from the lowest reading, and `filled_mm` has just the predictions.
+pub simd fn Fit.unrounded(self) -> Figures {
+  readings = @hour.readings_mm[..@network.rows.height]
+  var filled_mm = copy @sums[..readings.size]
   for gauge, edit mm in filled_mm {
-    mm = if mm.is_nan() { lowest + predictions[gauge] } else { mm }
+    mm = if readings[gauge].is_nan() { mm } else { 0.0 }
   }
 
   Figures {
-    means_mm: @sums[@network.first_basin..].map(mm => lowest + mm),
+    means_mm: copy @sums[@network.first_basin..][..@network.basin_count],
     errors_mm: @standard_errors(),
     filled_mm,
   }
+}
+
+pub simd fn Fit.figures(self, edit rounding: Rounding) -> Figures {
+  (readings, lowest, range_mm) =
+    (@hour.readings_mm[..@network.rows.height], @hour.lowest_mm, @hour.range_mm())
+  var figures = @unrounded()
+  if has_gaps(@network, @hour) {
+    rounding.round_depths(edit figures.means_mm, range_mm, @source_mm)
+    rounding.round_depths(edit figures.filled_mm, range_mm, @source_mm)
+    rounding.round_errors(edit figures.errors_mm, range_mm, @source_mm)
+  }
+
+  for edit mm in figures.means_mm { mm += lowest }
+  for gauge, edit mm in figures.filled_mm[..readings.size] {
+    mm = if readings[gauge].is_nan() { lowest + mm } else { readings[gauge] }
+  }
+
+  figures
 }
 
 // Returns the standard error of each basin's depth.
@@ -99,6 +147,9 @@ simd fn Fit.standard_errors(self) -> List<F64> {
 
   errors
 }
+
+// How many times larger the rounding errors of `prediction_error_mm` can be than those of the sums.
+pub fn Fit.magnification(self) -> F64 { 1.0 + @squares_mm2 / @network.sill_mm2 }
 
 // How far a gauge reads above what all the others predict for it.
 pub fn Fit.excess_mm(self, gauge: Int) -> F64 { @sums[gauge] / @removals.diagonal[gauge] }

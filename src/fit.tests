@@ -23,7 +23,7 @@ test "a missing gauge might as well not be in the network" (seed: u32, count: Co
   part = network_for(kept.map(gauge => gauges[gauge]))
   with_gaps = fit_to(whole, readings)
   without = fit_to(part, kept.map(gauge => readings[gauge]))
-  expect with_gaps.figures().means_mm[0].is_near(without.figures().means_mm[0], 1e-10)
+  expect with_gaps.unrounded().means_mm[0].is_near(without.unrounded().means_mm[0], 1e-10)
   expect with_gaps.standard_errors()[0].is_near(without.standard_errors()[0], 1e-10)
   for at, gauge in kept {
     expect with_gaps.sums[gauge].is_near(without.sums[at], 1e-10)
@@ -31,7 +31,11 @@ test "a missing gauge might as well not be in the network" (seed: u32, count: Co
 
   // With its prediction for a reading, a missing gauge has no pull on the map. Adding the same rain
   // everywhere changes no pull, and keeps the predictions above zero.
-  filled = fit_to(whole, with_gaps.figures().filled_mm.map(mm => some(mm + 9.0)))
+  predicted = with_gaps.unrounded().filled_mm.map(mm => with_gaps.hour.lowest_mm + mm)
+  filled = fit_to(
+    whole,
+    List<F64?>.filled_by(count, gauge => (readings[gauge] else predicted[gauge]) + 9.0),
+  )
   for gauge in 0..count {
     expect filled.sums[gauge].is_near(
       if kept.has(gauge) { with_gaps.sums[gauge] } else { 0.0 },

@@ -12,6 +12,10 @@ pub fn GaugeSet.add(edit self, gauge: Int) {
   @words[gauge / word_bits] |= u64(1) << (gauge % word_bits)
 }
 
+pub fn GaugeSet.keep_only(edit self, other: GaugeSet) {
+  for number, edit word in @words { word &= other.words[number] }
+}
+
 pub inline fn GaugeSet.count(self) -> Int { @words.sum(word => Int(word.count_ones())) }
 
 // Lists the gauges that are in this set and not in the other, in order.

@@ -60,6 +60,8 @@ pub fn read_hours(record: [List<F64?>], start: Size, end: Size, gauge_count: Siz
   })
 }
 
+pub fn Hour.range_mm(self) -> F64 { @highest_mm - @lowest_mm }
+
 pub fn Hour.is_even(self) -> Bool { @lowest_mm == @highest_mm }
 
 // Carries on as if a gauge hadn't reported. The hour has to be wet, and to have another reading.

@@ -5,7 +5,7 @@
 
 import ./gauge_set { GaugeSet }
 import ./hour { Hour }
-import ./matrix { Matrix, add_multiple, lanes, product_rows, tile_width }
+import ./matrix { Matrix, add_multiple, add_product, lanes, product_rows, tile_width }
 
 pub data Network {
   // A row for each gauge, which its reading multiplies. Added up, those give:
@@ -21,6 +21,8 @@ pub data Network {
   removed: GaugeSet,
   basin_count: Size,
   sill_mm2: F64,
+  // The most that the order of removals can change a figure, as a share of its scale.
+  noise: F64,
 }
 
 // Adds up the rows for an uneven hour. Measuring from the lowest reading keeps rounding errors in
@@ -114,6 +116,14 @@ pub fn Network.removals_for(self, missing: GaugeSet) -> Removals {
   removals
 }
 
+// `absent` has to include the gauges that are already removed. Their own rows mean nothing after.
+pub fn Network.without(take self, absent: GaugeSet) -> Network {
+  removals = @removals_for(absent)
+  add_product(edit @rows.rows(0, @rows.height), -1.0, removals.rows, removals.rows)
+  (@diagonal, @removed) = (removals.diagonal, absent)
+  self
+}
+
 // Returns the basins' part of the diagonal once some gauges are removed. An even hour needs no
 // more than that, so this leaves out the columns of all the other gauges.
 pub fn Network.basin_diagonal(self, missing: GaugeSet) -> List<F64> {
@@ -127,7 +137,7 @@ pub fn Network.basin_diagonal(self, missing: GaugeSet) -> List<F64> {
     removals.add(i, row)
   }
 
-  copy removals.diagonal[first_basin..]
+  copy removals.diagonal[first_basin..][..@basin_count]
 }
 
 // Copies the columns of some gauges, and of all the basins.
@@ -181,5 +191,6 @@ pub simd fn Network.local_means(
     for j in 0..lanes { means[basin + j] = totals[j] / weights[j] }
   }
 
+  means.truncate(@basin_count)
   means
 }

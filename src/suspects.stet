@@ -4,6 +4,7 @@ import parallel
 import ./fit { Fit }
 import ./matrix { greater, lesser }
 import ./point { Point }
+import ./rounding { Rounding }
 import ./tables { Depth }
 
 // `expected_mm` is what the other gauges predict, leaving out any worse suspects.
@@ -45,29 +46,43 @@ pub fn Neighbors.new(gauges: [Point]) -> Neighbors {
 // Returns the suspects, worst first. A bad gauge spoils its neighbors' predictions too, so each
 // suspect is set aside before the next is looked for.
 // They're all left out of the fit.
-pub fn remove_all(edit fit: Fit, neighbors: Neighbors, thresholds: Thresholds) -> List<Suspect> {
+pub fn remove_all(
+  edit fit: Fit,
+  neighbors: Neighbors,
+  thresholds: Thresholds,
+  edit rounding: Rounding,
+) -> List<Suspect> {
   var suspects = List<Suspect>()
-  while worst(fit, neighbors, thresholds) is some(gauge) {
+  while worst(fit, neighbors, thresholds, edit rounding) is some(gauge) {
     reading_mm = fit.hour.readings_mm[gauge]
-    suspects.push(Suspect { gauge, reading_mm, expected_mm: max(fit.remove(gauge), 0.0) })
+    suspects.push(Suspect {
+      gauge,
+      reading_mm,
+      expected_mm: max(fit.remove(gauge, edit rounding), 0.0),
+    })
   }
 
   suspects
 }
 
-fn worst(fit: Fit, neighbors: Neighbors, thresholds: Thresholds) -> Int? {
+fn worst(fit: Fit, neighbors: Neighbors, thresholds: Thresholds, edit rounding: Rounding) -> Int? {
   if fit.hour.reading_count < fewest_gauges { return none }
 
+  rounding.allow_for(fit.source_mm / thresholds.mm + fit.magnification())
   var found: Int? = none, highest_score = thresholds.standard_errors
   for gauge in fit.outliers(thresholds.mm, thresholds.standard_errors) {
     reading_mm = fit.hour.readings_mm[gauge]
     expected_mm = max(reading_mm - fit.excess_mm(gauge), 0.0)
     miss_mm = (reading_mm - expected_mm).abs()
-    if not exceeds(miss_mm, thresholds.mm) { continue }
+    if not exceeds(edit rounding, miss_mm, thresholds.mm) { continue }
 
     score = miss_mm / fit.prediction_error_mm(gauge)
-    if exceeds(score, highest_score)
-        and exceeds(miss_mm, spread_multiple * neighbors.spread_mm(gauge, fit.hour.readings_mm)) {
+    if exceeds(edit rounding, score, highest_score)
+        and exceeds(
+          edit rounding,
+          miss_mm,
+          spread_multiple * neighbors.spread_mm(gauge, fit.hour.readings_mm),
+        ) {
       found = gauge
       highest_score = score
     }
@@ -78,7 +93,9 @@ fn worst(fit: Fit, neighbors: Neighbors, thresholds: Thresholds) -> Int? {
 
 // Readings come in steps, so exact ties are common, and rounding mustn't decide them. A miss that
 // ties with a threshold isn't suspect, and of two gauges that tie, the first is taken.
-fn exceeds(a: F64, b: F64) -> Bool { a > b * (1.0 + 1e-6) }
+fn exceeds(edit rounding: Rounding, a: F64, b: F64) -> Bool {
+  rounding.is_greater(a, b * (1.0 + 1e-6))
+}
 
 // The range of the nearest readings. The highest and the lowest are left out, so that two bad
 // gauges side by side don't excuse each other.

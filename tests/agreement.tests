@@ -83,6 +83,29 @@ test "an hour comes out the same alone or among others" (
     == hours.map(readings => estimator.estimate(readings, options))
 }
 
+test "that holds when gauges come and go for days at a time" (
+  seed: u32,
+  count: Count,
+  exclude_suspects: Bool,
+) {
+  var rng = random.new(seed)
+  District { gauges, basins, model } = any_district(edit rng, count)
+  var hours = List.filled_by(200, _ => {
+    readings = any_hour(edit rng, gauges)
+    if rng.chance(0.7) { readings.map(reading => reading.map(_ => 0.0)) } else { readings }
+  })
+
+  for gauge in 0..count {
+    start = max(rng.between(-200, 200), 0)
+    for edit readings in hours[start..].first_items(rng.below(300)) { readings[gauge] = none }
+  }
+
+  estimator = Estimator(gauges, basins, model, MapOptions { cell_km })
+  options = Options { exclude_suspects }
+  expect estimator.estimate_hours(hours, options)
+    == hours.map(readings => estimator.estimate(readings, options))
+}
+
 // Each removal adds rounding error, so this is the worst case: 300 gauges whose equations are
 // nearly singular, with almost all of them removed.
 test "they agree when a full-size network is down to a few gauges" {

@@ -1,0 +1,100 @@
+import random { Rng }
+import ./gauge_set { GaugeSet }
+import ./grid { Grid, MapOptions }
+import ./helpers { solved }
+import ./point { Point }
+import ./variogram { Variogram }
+import ../tests/weather
+
+type Count = Int where 4 <= it <= 40
+
+const side_km = 30.0
+
+// Some gauges share a site, and the variograms run from pure noise to nearly singular.
+fn any_kriging(edit rng: Rng, count: Size) -> (Kriging, List<Point>) {
+  var gauges = List.filled_by(count, _ => weather.anywhere(edit rng, side_km))
+  for _ in 0..rng.below(4) { gauges[rng.below(count)] = gauges[rng.below(count)] }
+  basins = List.filled_by(3, i => weather.ragged_basin(edit rng, gauges[i], 4.0))
+  model =
+    Variogram(1.0, [0.01, 3.0, 15.0, 60.0, 1e5][rng.below(5)], [0.0, 0.02, 0.3, 1.0][rng.below(4)])
+  (_, whole) = solved(gauges, Grid(basins, MapOptions { cell_km: 2.0 }), model)
+  (Kriging { whole, neighbors: Neighbors(gauges) }, gauges)
+}
+
+// Gauge 0 always reports. One gauge is clogged, and one reads far too much.
+fn any_hour(edit rng: Rng, gauges: [Point], absent: [Int]) -> Hour {
+  storm = if rng.chance(0.5) {
+    weather.thunderstorm(edit rng, side_km)
+  } else {
+    weather.winter_front(edit rng, side_km)
+  }
+
+  var readings = storm.readings(edit rng, gauges, 0.1)
+  for mm in [0.0, 50.0 * rng.float()] { readings[rng.below(gauges.size)] = mm }
+  for gauge in absent { readings[gauge] = none }
+  readings[0] = storm.mm_at(gauges[0]) + 0.25
+  Hour.of(readings, 0, gauges.size)
+}
+
+fn any_absent(edit rng: Rng, count: Size) -> (List<Int>, GaugeSet) {
+  gauges = rng.sample(List.filled_by(count - 1, i => i + 1), rng.below(count))
+  var set = GaugeSet.empty(count)
+  for gauge in gauges { set.add(gauge) }
+  (gauges, set)
+}
+
+fn expect_little_noise(seed: u32, count: Size) {
+  var rng = random.new(seed)
+  (kriging, gauges) = any_kriging(edit rng, count)
+  (absent, set) = any_absent(edit rng, count)
+  (whole, shared) = (kriging.whole, kriging.whole.without(set))
+  reported = any_hour(edit rng, gauges, absent)
+
+  // Taking out the lowest or the highest reading changes the most.
+  var fit = Fit(shared, reported, shared.sums(reported)), ignored = Rounding(0.0)
+  end_mm = if rng.chance(0.5) { reported.lowest_mm } else { reported.highest_mm }
+  if reported.reading_count > 1
+      and rng.chance(0.7)
+      and reported.readings_mm.find(end_mm) is some(gauge) {
+    _ = fit.remove(gauge, edit ignored)
+  }
+
+  (hour, quick) = (fit.hour, fit.unrounded())
+  standard = Fit(whole, hour, whole.sums(hour)).unrounded()
+
+  allowed = whole.noise / 10.0 * if hour.is_even() { 1.0 } else { fit.source_mm / hour.range_mm() }
+  for gauge, mm in standard.filled_mm {
+    expect quick.filled_mm[gauge].is_near(mm, allowed * hour.range_mm())
+  }
+
+  for basin in 0..3 {
+    expect quick.means_mm[basin].is_near(standard.means_mm[basin], allowed * hour.range_mm())
+    expect (quick.errors_mm[basin] / standard.errors_mm[basin]).is_near(1.0, allowed)
+  }
+}
+
+test "the order of removals changes a figure by under a tenth of the noise allowed for" (
+  seed: u32,
+  count: Count,
+) {
+  expect_little_noise(seed, count)
+}
+
+test "that holds at full size" { expect_little_noise(u32(each(0..4)), 300) }
+
+test "the quick way gives exactly what the standard order does" (
+  seed: u32,
+  count: Count,
+  exclude_suspects: Bool,
+) {
+  var rng = random.new(seed)
+  (kriging, gauges) = any_kriging(edit rng, count)
+  (absent, set) = any_absent(edit rng, count)
+  shared = kriging.whole.without(set)
+  options = Options { exclude_suspects, thresholds: Thresholds { standard_errors: 2.0 } }
+  for _ in 0..10 {
+    hour = any_hour(edit rng, gauges, absent)
+    expect kriging.work_out(shared, hour, shared.sums(hour), options)
+      == kriging.in_standard_order(hour, options)
+  }
+}

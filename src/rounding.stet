@@ -1,0 +1,72 @@
+// Makes an hour's figures the same to the last bit, however they were worked out.
+//
+// The quick ways to remove gauges take them out in different orders, depending on the hours that
+// are nearby, and so make different rounding errors. Figures are therefore rounded to steps that
+// are far larger than those errors. If one comes so near to halfway between two steps that its
+// error could decide which it gets, that raises a doubt, and the hour is done again in the standard
+// order.
+
+import ./matrix { greater, lesser }
+
+// A step is this share of a figure's scale, which keeps about seven digits.
+const step_share = 1.0 / 16_777_216.0
+
+// This keeps a step, and 1 over it, within the range of ordinary floats.
+const least_scale = 1e-200
+
+pub type Rounding {
+  // How far two ways of working out a figure can differ, as a share of its scale.
+  noise: F64,
+  pub readonly has_doubt: Bool = false,
+}
+
+pub fn Rounding.new(noise: F64) -> Rounding { Rounding { noise } }
+
+// Rounds depths in an hour whose readings have a range of `range_mm`. They were worked out from
+// readings with a range of `source_mm`, which is wider if suspects have been taken out since.
+pub simd fn Rounding.round_depths(edit self, edit depths_mm: [F64], range_mm: F64, source_mm: F64) {
+  step = step_share * greater(range_mm, least_scale)
+  steps_per_mm = 1.0 / step
+  safe = 0.5 - @noise * source_mm * steps_per_mm
+  var doubts: u64 = 0
+  for edit mm in depths_mm {
+    steps = (mm * steps_per_mm).round_half_even()
+    doubts |= u64(not ((mm * steps_per_mm - steps).abs() < safe))
+    mm = steps * step
+  }
+
+  @has_doubt |= doubts != 0
+}
+
+const exponent_bits: u64 = 0x7ff << 52
+
+// A standard error is its own scale, unless that's more than both the hour's range and 1 mm.
+pub simd fn Rounding.round_errors(edit self, edit errors_mm: [F64], range_mm: F64, source_mm: F64) {
+  largest_scale = greater(range_mm, 1.0)
+  noise = if source_mm > range_mm { @noise * source_mm / range_mm } else { @noise }
+  var doubts: u64 = 0
+  for edit mm in errors_mm {
+    // Each power of two is a step on both sides of itself, so it can't matter which side this is
+    // on.
+    exponent = (step_share * greater(lesser(mm, largest_scale), least_scale)).bits() & exponent_bits
+    exact = mm * F64.from_bits((u64(2046) << 52) -% exponent)
+    steps = exact.round_half_even()
+    doubts |= u64(not ((exact - steps).abs() < 0.5 - noise * exact))
+    mm = steps * F64.from_bits(exponent)
+  }
+
+  @has_doubt |= doubts != 0
+}
+
+// Comparisons are trusted to this share of the numbers compared.
+const comparison_margin = 1e-7
+
+// Notes that the numbers about to be compared have their rounding errors magnified this much.
+pub fn Rounding.allow_for(edit self, magnification: F64) {
+  @has_doubt |= not (@noise * magnification < comparison_margin / 2.0)
+}
+
+pub fn Rounding.is_greater(edit self, a: F64, b: F64) -> Bool {
+  @has_doubt |= (a - b).abs() < comparison_margin * b
+  a > b
+}
