@@ -6,7 +6,6 @@
 pub module
 
 import parallel
-import ./src/dips { Storm }
 import ./src/equations { Equations }
 import ./src/grid { Grid }
 import ./src/hour { Hour, is_valid_hour, read_hours }
@@ -15,6 +14,7 @@ import ./src/learning
 import ./src/network { Network }
 import ./src/point
 import ./src/problem
+import ./src/square { Storm }
 import ./src/suspects { Neighbors }
 import ./src/tables { Tables }
 import ./src/variogram

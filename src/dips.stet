@@ -4,16 +4,14 @@
 // the only reason to visit the map, since a basin's plain mean comes straight from its weights. So
 // an hour, or a patch, is skipped if it can be shown to have no such cell.
 
+import hint
 import masks
 import parallel
 import ./grid { Patch, Share }
 import ./matrix
 import ./square {
-  Cells, Lanes, Outline, Square, Term, lanes, narrowed, patch_vectors, terms_of, weighted_sum,
+  Amounts, Cells, Lanes, Outline, Square, Storm, lanes, narrowed, patch_vectors, weighted_sum,
 }
-
-// An hour that may have dips.
-pub type Storm { pub readonly largest_mm: F64, terms: List<Term> }
 
 // A band's bounds have a lane for each patch, and then a vector with a lane for each square's tail.
 const patches_per_square = 4
@@ -25,7 +23,7 @@ type Bounds = [Lanes; tail_vector + 1]
 type Band {
   squares: List<Square>,
   // Each gauge has two rows, for when its share is positive and negative. Their sum for an hour is
-  // negative for every patch that has a dip, and is at least each square's tail.
+  // negative for every patch that has a dip, and over 1 for every square whose tail matters.
   bounds: List<Bounds>,
   // The basins that the band touches, and each patch's shares, which go by position in that list.
   basins: List<Int>,
@@ -79,8 +77,7 @@ pub simd fn Dips.storm(self, readings_mm: [F64]) -> Storm? {
   if readings_mm.is_empty() { return none }
   (lowest, highest) = matrix.extremes(readings_mm, mm => mm)
   if lowest >= @undershoot * (highest - lowest) { return none }
-  largest_mm = max(highest, -lowest)
-  Storm { largest_mm, terms: terms_of(readings_mm, largest_mm) }
+  Storm(readings_mm, max(highest, -lowest))
 }
 
 // Returns each storm's dip in each basin, which is how far its cells are below zero, added up.
@@ -99,73 +96,132 @@ pub fn Dips.find(self, storms: [Storm]) -> List<List<F64>> {
   all
 }
 
-// `patches` has a bit for each one that has to be visited.
-data Forecast { patches: u64, tails: Lanes }
+// A bit for each patch that has to be visited, and for each square that needs all its patterns.
+data Forecast { patches: u64, detailed: u64 }
 
 simd fn Band.forecast(self, storm: Storm) -> Forecast {
-  bounds = weighted_sum(@bounds, storm.terms, term => 2 * Int(term.gauge) + Int(term.share < 0.0))
-  var patches: u64 = 0, tails = [F32(0); lanes]
+  bounds = weighted_sum(@bounds, storm.terms, term => Int(term.row))
+  var patches: u64 = 0
   for v in 0..tail_vector {
     patches |= u64(masks.bitmask_x16(j => bounds[v][j] < 0.0)) << (v * lanes)
   }
 
-  for j in 0..lanes { tails[j] = bounds[tail_vector][j] }
-  Forecast { patches, tails }
+  Forecast { patches, detailed: masks.bitmask_x16(j => bounds[tail_vector][j] > 1.0) }
+}
+
+// Lists the storms that pass a test. Which ones will is too random for a branch.
+inline fn choose(edit chosen: List<Int>, storms: [Int], passes: fn(Int) -> Bool) {
+  chosen.grow_to(storms.size, 0)
+  var count = 0
+  for storm in storms {
+    chosen[count] = storm
+    count += Int(passes(storm))
+  }
+
+  chosen.truncate(count)
 }
 
 // Returns each storm's dip in each of the band's basins. Every storm is taken through one small
 // table before the next, so that the table stays in the nearest cache.
 simd fn Band.find(self, storms: [Storm]) -> List<F64> {
   forecasts = storms.map(storm => @forecast(storm))
-  room = @squares.map(square => square.amount_count()).max() else panic("a band has squares")
-  var amounts = List.filled(storms.size * room, F32(0)), counts = List<Size>.filled(storms.size, 0)
-  var totals = List.filled(storms.size * @basins.size, [F32(0); lanes])
+  all = List.filled_by(storms.size, storm => storm)
+  var amounts = Amounts(@squares, storms.size)
+  var totals = List.filled(@basins.size * storms.size, [F32(0); lanes])
+  var visitors = List<Int>(), simple = List<Int>(), detailed = List<Int>(), chosen = List<Int>()
 
   for number, square in @squares {
     first = number * patches_per_square
-    for storm, forecast in forecasts {
-      if (forecast.patches >> first) % (1 << patches_per_square) == 0 { continue }
-      counts[storm] =
-        square.mix(storms[storm].terms, forecast.tails[number], edit amounts.chunk(storm, room))
-    }
+    (own_patches, own_bit) = (u64((1 << patches_per_square) - 1) << first, u64(1) << number)
+    choose(edit visitors, all, storm => forecasts[storm].patches & own_patches != 0)
+    if visitors.is_empty() { continue }
+    choose(edit simple, visitors, storm => forecasts[storm].detailed & own_bit == 0)
+    choose(edit detailed, visitors, storm => forecasts[storm].detailed & own_bit != 0)
+    square.mix(storms, visitors, detailed, edit amounts)
 
-    for patch in 0..patches_per_square {
-      for storm, forecast in forecasts {
-        if (forecast.patches >> (first + patch)) & 1 == 0 { continue }
-        depths = square.depths(patch, amounts.chunk(storm, room)[..counts[storm]])
-        add_dips(edit totals.chunk(storm, @basins.size), depths, @shares[first + patch])
+    for patch in 0..square.patch_count() {
+      bit = u64(1) << (first + patch)
+      for is_detailed in [false, true] {
+        choose(
+          edit chosen,
+          if is_detailed { detailed } else { simple },
+          storm => forecasts[storm].patches & bit != 0,
+        )
+        patterns = square.patterns_in(patch, is_detailed)
+        add_patch(edit totals, storms.size, chosen, amounts, patterns, @shares[first + patch])
       }
     }
   }
 
   var dips = List.filled(totals.size, 0.0)
-  for number, storm in storms {
-    for i in number * @basins.size..(number + 1) * @basins.size {
-      dips[i] = -storm.largest_mm * matrix.row_sum(lanes, j => F64(totals[i][j]))
+  for basin in 0..@basins.size {
+    for number, total in totals.chunk(basin, storms.size) {
+      dips[number * @basins.size + basin] =
+        -storms[number].largest_mm * matrix.row_sum(lanes, j => F64(total[j]))
     }
   }
 
   dips
 }
 
-// Adds a patch's negative depths to the totals of the basins that they're in.
-inline fn add_dips(edit totals: [Lanes], depths: Cells, shares: [Share]) {
-  var below = [[F32(0); lanes]; patch_vectors]
-  for v in 0..patch_vectors {
-    for j in 0..lanes {
-      below[v][j] = if depths[v][j] < 0.0 { depths[v][j] } else { 0.0 }
+const patch_group = 4
+
+// Adds a patch's negative depths to the totals of the basins that they're in. `totals` has a row
+// for each basin, with a place for each storm.
+simd fn add_patch(
+  edit totals: [Lanes],
+  storm_count: Size,
+  chosen: [Int],
+  amounts: Amounts,
+  patterns: [Cells],
+  shares: [Share],
+) {
+  hint.no_inline()
+  var rest = chosen
+  while rest.size >= patch_group {
+    add_dips(edit totals, storm_count, rest, amounts.depths<patch_group>(patterns, rest), shares)
+    rest = rest[patch_group..]
+  }
+
+  while rest.size >= 1 {
+    add_dips(edit totals, storm_count, rest, amounts.depths<1>(patterns, rest), shares)
+    rest = rest[1..]
+  }
+}
+
+inline fn add_dips<group>(
+  edit totals: [Lanes],
+  storm_count: Size,
+  storms: [Int],
+  depths: [Cells; group],
+  shares: [Share],
+) {
+  require storms.size >= group
+
+  var below = [[[F32(0); lanes]; patch_vectors]; group]
+  for i in 0..group {
+    for v in 0..patch_vectors {
+      for j in 0..lanes {
+        below[i][v][j] = if depths[i][v][j] < 0.0 { depths[i][v][j] } else { 0.0 }
+      }
     }
   }
 
   for share in shares {
-    var sums = [F32(0); lanes]
+    edit row = totals.chunk(share.basin, storm_count)
+    var sums = [[F32(0); lanes]; group]
     for v in 0..patch_vectors {
       mask = u32(u16.wrap(share.cells >> (v * lanes)))
-      for j in 0..lanes {
-        sums[j] = if (mask >> j) & 1 != 0 { sums[j] + below[v][j] } else { sums[j] }
+      for i in 0..group {
+        for j in 0..lanes {
+          sums[i][j] = if (mask >> j) & 1 != 0 { sums[i][j] + below[i][v][j] } else { sums[i][j] }
+        }
       }
     }
 
-    for j in 0..lanes { totals[share.basin][j] += sums[j] }
+    for i in 0..group {
+      edit total = row[storms[i]]
+      for j in 0..lanes { total[j] += sums[i][j] }
+    }
   }
 }

@@ -5,6 +5,8 @@
 // each pattern, and then adds the patterns up. Weights are small, and don't cancel as covariances
 // would, so 32-bit floats are enough for both steps.
 
+import arrays
+import hint
 import ./grid { Patch, patch_cells }
 import ./low_rank { LowRank }
 import ./matrix { Matrix, greater, lesser, product_rows, row_sum }
@@ -16,8 +18,29 @@ pub type Lanes = [F32; lanes]
 pub const patch_vectors = patch_cells / lanes
 pub type Cells = [Lanes; patch_vectors]
 
-// A gauge's reading, as a share of the hour's largest. Dry gauges have no term.
-pub data Term { gauge: u32, share: F32 }
+// An hour that may have dips.
+pub type Storm {
+  pub readonly largest_mm: F64,
+  // Each gauge's reading, as a share of the largest, and the same without the dry gauges.
+  shares: List<F32>,
+  pub readonly terms: List<Term>,
+}
+
+// `row` is twice the gauge's number, plus 1 if its share is negative.
+pub data Term { row: u32, share: F32 }
+
+pub simd fn Storm.new(readings_mm: [F64], largest_mm: F64) -> Storm {
+  shares = readings_mm.map(mm => narrowed(mm / largest_mm))
+  var terms = List.filled(shares.count(share => share != 0.0) + 1, Term { row: 0, share: 0.0 })
+  var count = 0
+  for gauge, share in shares {
+    terms[count] = Term { row: u32(2 * gauge + Int(share < 0.0)), share }
+    count += Int(share != 0.0)
+  }
+
+  terms.truncate(count)
+  Storm { largest_mm, shares, terms }
+}
 
 // Most hours need no more than the first patterns.
 const leading_vectors = 2
@@ -27,11 +50,8 @@ pub type Square {
   // Each gauge's mix of the first patterns, and then of each further vector of them.
   leading: List<[Lanes; leading_vectors]>,
   trailing: List<List<[Lanes; 1]>>,
-  pattern_count: Size,
   // Each patch's part of each pattern.
   patterns: List<List<Cells>>,
-  // An hour may leave out patterns, so long as the length of what they add up to is within this.
-  allowance: F32,
 }
 
 // For each gauge, the limits of its weights over a patch, after each cell's have been divided by
@@ -41,7 +61,8 @@ pub data Limits { lowest: List<F64>, highest: List<F64> }
 // What can be known about a square without visiting it.
 pub data Outline {
   limits: List<Limits>,
-  // The length of the part of each gauge's weights that isn't in the leading patterns.
+  // The length of the part of each gauge's weights that isn't in the leading patterns, as a share
+  // of the error that an hour may make by leaving that part out.
   tails: List<F64>,
   // The most that any cell's negative weights add up to.
   undershoot: F64,
@@ -72,12 +93,17 @@ pub simd fn build(weights: LowRank, patches: [Patch], allowance: F64) -> (Square
       max(mixes.height - leading_count, 0).ceil_div(lanes),
       vector => mixes_by_gauge<1>(mixes, leading_count + vector * lanes),
     ),
-    pattern_count: mixes.height,
     patterns,
-    allowance: F32(allowance),
   }
 
-  (square, Outline { limits, tails: column_lengths(mixes, leading_count), undershoot })
+  (
+    square,
+    Outline {
+      limits,
+      tails: column_lengths(mixes, leading_count).map(length => length / allowance),
+      undershoot,
+    },
+  )
 }
 
 inline fn column_lengths(table: Matrix, first_row: Size) -> List<F64> {
@@ -135,43 +161,78 @@ pub inline fn narrowed(number: F64) -> F32 {
   F32(if number.abs() < 1e-15 { 0.0 } else { number })
 }
 
-// The room that `mix` needs for its amounts.
-pub fn Square.amount_count(self) -> Int { leading_count + @trailing.size * lanes }
+// How much of each of a square's patterns each storm has.
+pub type Amounts { per_storm: Size, values: List<F32> }
 
-// Works out how much of each pattern an hour has, and returns how many of the amounts matter.
-// `tail` is at least the length of those after the leading ones.
-pub inline fn Square.mix(self, terms: [Term], tail: F32, edit amounts: [F32]) -> Size {
-  store(edit amounts, weighted_sum(@leading, terms, term => Int(term.gauge)))
-  var count = @pattern_count, room = @allowance * @allowance
-  if tail <= @allowance {
-    count = min(count, leading_count)
-    room -= tail * tail
-  } else {
-    for vector, table in @trailing {
-      sums = weighted_sum(table, terms, term => Int(term.gauge))
-      store(edit amounts[leading_count + vector * lanes..], sums)
+pub fn Amounts.new(squares: [Square], storm_count: Size) -> Amounts {
+  vectors = leading_vectors + (squares.map(square => square.trailing.size).max() else 0)
+  Amounts { per_storm: vectors * lanes, values: List.filled(storm_count * vectors * lanes, F32(0)) }
+}
+
+inline fn Amounts.of(self, storm: Int) -> edit [F32] { @values[storm * @per_storm..][..@per_storm] }
+
+// Works out the amounts for the chosen storms. Only those that are also in `detailed` get any of
+// the trailing patterns.
+pub simd fn Square.mix(
+  self,
+  storms: [Storm],
+  chosen: [Int],
+  detailed: [Int],
+  edit amounts: Amounts,
+) {
+  mix_table(@leading, storms, chosen, edit amounts, 0)
+  for vector, table in @trailing {
+    mix_table(table, storms, detailed, edit amounts, leading_count + vector * lanes)
+  }
+}
+
+const mix_group = 8
+
+// Storms go through the table in groups. The last few go alone, and skip the rows of dry gauges,
+// which add nothing, so both ways give the same answer.
+simd fn mix_table<vectors>(
+  table: [[Lanes; vectors]],
+  storms: [Storm],
+  chosen: [Int],
+  edit amounts: Amounts,
+  first: Size,
+) {
+  hint.no_inline()
+  var rest = chosen
+  while rest.size >= mix_group {
+    count = storms[rest[0]].shares.size
+    rows = table[..count]
+    shares: [[F32]; mix_group] = arrays.filled_by(i => storms[rest[i]].shares[..count])
+    var sums = [[F32(0); lanes]; mix_group * vectors]
+    for gauge in 0..count {
+      for i in 0..mix_group {
+        share = shares[i][gauge]
+        for v in 0..vectors {
+          for j in 0..lanes {
+            sums[i * vectors + v][j] = share.mul_add(rows[gauge][v][j], sums[i * vectors + v][j])
+          }
+        }
+      }
+    }
+
+    for i in 0..mix_group {
+      edit own = amounts.of(rest[i])[first..first + vectors * lanes]
+      for v in 0..vectors {
+        for j in 0..lanes { own[v * lanes + j] = sums[i * vectors + v][j] }
+      }
+    }
+
+    rest = rest[mix_group..]
+  }
+
+  for storm in rest {
+    sums = weighted_sum(table, storms[storm].terms, term => Int(term.row / 2))
+    edit own = amounts.of(storm)[first..first + vectors * lanes]
+    for v in 0..vectors {
+      for j in 0..lanes { own[v * lanes + j] = sums[v][j] }
     }
   }
-
-  while count > 0 {
-    room -= amounts[count - 1] * amounts[count - 1]
-    if room < 0.0 { break }
-    count -= 1
-  }
-
-  count
 }
-
-inline fn store<vectors>(edit amounts: [F32], sums: [Lanes; vectors]) {
-  require amounts.size >= vectors * lanes
-
-  for v in 0..vectors {
-    for j in 0..lanes { amounts[v * lanes + j] = sums[v][j] }
-  }
-}
-
-// Separate sums are kept for this many terms in turn, so that each needn't wait for the last.
-const stride = 4
 
 // Adds up one of the table's rows for each term, times its share.
 pub inline fn weighted_sum<vectors>(
@@ -179,49 +240,41 @@ pub inline fn weighted_sum<vectors>(
   terms: [Term],
   row_of: fn(Term) -> Int,
 ) -> [Lanes; vectors] {
-  var sums = [[F32(0); lanes]; stride * vectors], rest = terms
-  while rest.size >= stride {
-    for i in 0..stride {
-      (share, row) = (rest[i].share, row_of(rest[i]))
-      for v in 0..vectors {
-        for j in 0..lanes {
-          sums[i * vectors + v][j] = share.mul_add(table[row][v][j], sums[i * vectors + v][j])
-        }
+  var sums = [[F32(0); lanes]; vectors]
+  for term in terms {
+    row = row_of(term)
+    for v in 0..vectors {
+      for j in 0..lanes {
+        sums[v][j] = term.share.mul_add(table[row][v][j], sums[v][j])
       }
     }
-
-    rest = rest[stride..]
   }
 
-  var total = [[F32(0); lanes]; vectors]
-  for v in 0..vectors {
-    for i in 0..stride {
-      for j in 0..lanes { total[v][j] += sums[i * vectors + v][j] }
-    }
-  }
-
-  total
+  sums
 }
 
-// Returns the terms for an hour, with empty ones added to fill the last stride.
-pub fn terms_of(readings_mm: [F64], largest_mm: F64) -> List<Term> {
-  var terms = List.filled(readings_mm.size + stride, Term { gauge: 0, share: 0.0 }), count = 0
-  for gauge, mm in readings_mm {
-    terms[count] = Term { gauge: u32(gauge), share: narrowed(mm / largest_mm) }
-    count += Int(mm != 0.0)
-  }
-
-  copy terms[..count.round_up(stride)]
+// One patch's part of all the patterns, or of just the leading ones.
+pub fn Square.patterns_in(self, patch: Int, is_detailed: Bool) -> [Cells] {
+  if is_detailed { @patterns[patch] } else { @patterns[patch].first_items(leading_count) }
 }
 
-// Returns the depths in one of the square's patches, as shares of the hour's largest reading.
-pub inline fn Square.depths(self, patch: Int, amounts: [F32]) -> Cells {
-  patterns = @patterns[patch][..amounts.size]
-  var depths = [[F32(0); lanes]; patch_vectors]
-  for k, amount in amounts {
-    for v in 0..patch_vectors {
-      for j in 0..lanes {
-        depths[v][j] = amount.mul_add(patterns[k][v][j], depths[v][j])
+pub fn Square.patch_count(self) -> Int { @patterns.size }
+
+// Returns the depths in a patch for the first few storms, as shares of their largest readings.
+pub inline fn Amounts.depths<group>(self, patterns: [Cells], storms: [Int]) -> [Cells; group] {
+  require storms.size >= group
+
+  count = patterns.size
+  own: [[F32]; group] = arrays.filled_by(i => @of(storms[i])[..count])
+
+  var depths = [[[F32(0); lanes]; patch_vectors]; group]
+  for k in 0..count {
+    for i in 0..group {
+      amount = own[i][k]
+      for v in 0..patch_vectors {
+        for j in 0..lanes {
+          depths[i][v][j] = amount.mul_add(patterns[k][v][j], depths[i][v][j])
+        }
       }
     }
   }

@@ -2,12 +2,12 @@
 // hour.
 
 import parallel
-import ./dips { Dips, Part, Storm }
+import ./dips { Dips, Part }
 import ./grid { Grid, Patch, Shape }
 import ./low_rank { LowRank }
 import ./matrix { Matrix, dot, row_sum }
 import ./point { Point }
-import ./square
+import ./square { Storm }
 import ./variogram { Variogram, covariance_table }
 
 // A NaN doesn't pass this either.

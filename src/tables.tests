@@ -115,3 +115,18 @@ fn expect_plain_depths(edit rng: random.Rng, gauge_count: Size, map: Grid) {
     }
   }
 }
+
+test "a storm's dips are the same alone or in a group" {
+  var rng = random.new(2)
+  gauges = List.filled_by(120, _ => place(edit rng))
+  map = Grid([box(0.0, 0.0, 12.0), box(2.0, 3.0, 5.0)], MapOptions { cell_km: 0.2 })
+  (tables, _) = solved(gauges, map, Variogram(1.0, 5.0, 0.25))
+  storms = List.filled_by(40, _ => {
+    center = place(edit rng)
+    Storm(gauges.map(gauge => max(3.0 - gauge.distance_km(center), 0.0)), 3.0)
+  })
+
+  together = tables.dips.find(storms)
+  expect together.all(dips => dips[0] > 0.0)
+  expect together == storms.map(storm => tables.dips.find([storm])[0])
+}
