@@ -150,7 +150,7 @@ fn Estimator.estimate_run(
         waiting.push(Waiting { position: estimates.size, means_mm: figures.means_mm })
       }
 
-      used = gauges_used(record[first + i], if options.exclude_suspects { found } else { [] })
+      used = @gauges_used(hour, if options.exclude_suspects { found } else { [] })
       estimates.push(Estimate { basins, used, suspects: found })
     }
   }
@@ -165,21 +165,11 @@ fn Estimator.estimate_run(
   estimates
 }
 
-fn gauges_used(readings: [F64?], excluded: [Suspect]) -> List<Int> {
-  // Every gauge is written, and only those that reported are kept, which saves a branch.
-  var all = List.filled(readings.size, 0), count = 0
-  for gauge, reading in readings {
-    all[count] = gauge
-    count += Int(reading is not none)
-  }
-
-  all.truncate(count)
-  for suspect in excluded {
-    if all.find(suspect.gauge) is some(at) { all.remove(at) }
-  }
-
-  all.shrink_to_fit()
-  all
+fn Estimator.gauges_used(self, hour: Hour, excluded: [Suspect]) -> List<Int> {
+  if excluded.is_empty() { return hour.missing.others(@gauge_count) }
+  var unused = copy hour.missing
+  for suspect in excluded { unused.add(suspect.gauge) }
+  unused.others(@gauge_count)
 }
 
 // The claims above are written in terms of these definitions.

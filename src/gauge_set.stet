@@ -31,3 +31,37 @@ pub fn GaugeSet.beyond(self, other: GaugeSet) -> List<Int> {
 
   gauges
 }
+
+// For each byte, the positions of its bits that are clear, and then zeros.
+const clear_bits: List<[u8; 8]> = List.filled_by(256, byte => clear_bits_of(byte))
+
+fn clear_bits_of(byte: Int) -> [u8; 8] {
+  var positions = [u8(0); 8], count = 0
+  for bit in 0..8 {
+    if (byte >> bit) & 1 == 1 { continue }
+    positions[count] = u8(bit)
+    count += 1
+  }
+
+  positions
+}
+
+// Lists the gauges that aren't in the set, in order. It writes eight at a time, and the next eight
+// overwrite any of those that were too many.
+pub simd fn GaugeSet.others(self, gauge_count: Size) -> List<Int> {
+  var gauges = List.filled(gauge_count - @count(), 0), first: Size = 0, listed: Size = 0
+  while listed + 8 <= gauges.size {
+    byte = u8.wrap(@words[first / word_bits] >> (first % word_bits))
+    for j in 0..8 { gauges[listed + j] = first + Int(clear_bits[byte][j]) }
+    listed += 8 - byte.count_ones()
+    first += 8
+  }
+
+  for gauge in first..gauge_count {
+    if (@words[gauge / word_bits] >> (gauge % word_bits)) & 1 == 1 { continue }
+    gauges[listed] = gauge
+    listed += 1
+  }
+
+  gauges
+}

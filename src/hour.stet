@@ -27,29 +27,58 @@ pub simd fn Hour.of(readings: [F64?], number: Int, gauge_count: Size, next: [F64
   tested claim succeeds == is_valid_hour(readings, gauge_count)
 
   if readings.size != gauge_count { fail :wrong_reading_count(number) }
-  var missing = GaugeSet.empty(gauge_count), is_wet = false
-  for word, some_readings in readings.chunks(word_bits) {
-    var bits: u64 = 0
-    for i, reading in some_readings {
-      next.prefetch(word * word_bits + i)
-      bits |= u64(reading is none) << i
-      is_wet |= (reading else 0.0) != 0.0
-    }
-
-    missing.words[word] = bits
+  var missing = GaugeSet.empty(gauge_count)
+  if visit(readings, next, edit missing, (_, mm) => mm == 0.0) is none {
+    return Hour { reading_count: gauge_count - missing.count(), missing }
   }
-
-  reading_count = gauge_count - missing.count()
-  if not is_wet { return Hour { missing, reading_count } }
 
   var readings_mm = List.filled(gauge_count.round_up(tile_width), F64.nan())
-  for gauge, reading in readings {
-    if not (0.0 <= (reading else 0.0) <= largest_mm) { fail :bad_reading(number, gauge) }
-    readings_mm[gauge] = reading else F64.nan()
+  bad_gauge = visit(readings, next, edit missing, (gauge, mm) => {
+    readings_mm[gauge] = mm
+    0.0 <= mm <= largest_mm
+  })
+
+  if bad_gauge is some(gauge) { fail :bad_reading(number, gauge) }
+  (lowest_mm, highest_mm) = extremes(readings_mm, mm => mm)
+  Hour { reading_count: gauge_count - missing.count(), missing, lowest_mm, highest_mm, readings_mm }
+}
+
+const block_size = 16
+const readings_per_cache_line = 7
+
+// Passes each reading to `accepts`, and adds the gauges that have none to `missing`. Stops at the
+// first reading that isn't accepted, and returns its gauge. Unrolled blocks take half the time.
+inline fn visit(
+  readings: [F64?],
+  next: [F64?],
+  edit missing: GaugeSet,
+  accepts: fn(Int, F64) -> Bool,
+) -> Int? {
+  var first: Size = 0
+  while first + block_size <= readings.size {
+    for ahead in 0..block_size by readings_per_cache_line { next.prefetch(first + ahead) }
+    var gaps: u64 = 0
+    for i in 0..block_size {
+      if readings[first + i] is some(mm) {
+        if not accepts(first + i, mm) { return first + i }
+      } else {
+        gaps |= u64(1) << i
+      }
+    }
+
+    missing.words[first / word_bits] |= gaps << (first % word_bits)
+    first += block_size
   }
 
-  (lowest_mm, highest_mm) = extremes(readings_mm, mm => mm)
-  Hour { missing, reading_count, lowest_mm, highest_mm, readings_mm }
+  for gauge in first..readings.size {
+    if readings[gauge] is some(mm) {
+      if not accepts(gauge, mm) { return gauge }
+    } else {
+      missing.add(gauge)
+    }
+  }
+
+  none
 }
 
 // Returns the hours of a record from `start` up to `end`.

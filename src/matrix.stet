@@ -84,6 +84,9 @@ pub fn transposed_times(a: Matrix, b: Matrix) -> Matrix {
   product
 }
 
+// The processor doesn't foresee a walk down a column, so the kernel asks for rows this far ahead.
+const rows_ahead = 12
+
 // The kernel. Adds a multiple of "a transposed, times b" to `sums`, which holds that product's rows
 // from `first_row` on. The tiles that lie wholly before `first_column` are skipped, and so are
 // any rows that a has beyond b's.
@@ -105,12 +108,16 @@ pub simd fn add_product(
       start = first_row + top
       if start + lanes > a.width or left + tile_width > b.width { panic("a tile is out of range") }
 
+      ahead = left + rows_ahead * b.width
+
       // Walking down slices, after that test, leaves one guard in the loop. Indexes left five.
       var tile = [[0.0; lanes]; 2 * lanes]
       var rest_of_a = a.entries[..], rest_of_b = b.entries[..]
       while rest_of_b.size >= b.width {
         factors = rest_of_a[..a.width][start..start + lanes]
         row = rest_of_b[left..left + tile_width]
+        rest_of_b.prefetch(ahead)
+        rest_of_b.prefetch(ahead + lanes)
         for i in 0..lanes {
           for j in 0..lanes { tile[2 * i][j] = factors[i].mul_add(row[j], tile[2 * i][j]) }
           for j in 0..lanes {
@@ -177,6 +184,36 @@ inline fn add_columns<vectors>(edit sums: [F64], factors: [F64], rows: [F64], le
   for v in 0..vectors {
     for j in 0..lanes { sums[left + v * lanes + j] += totals[v][j] }
   }
+}
+
+// Returns exactly what `add_rows_to` would add. It skips the rows whose factors are zero, and reads
+// the rest straight through, which suits a matrix that isn't in the cache.
+pub simd fn Matrix.sum_of_rows(self, factors: [F64]) -> List<F64> {
+  require factors.size == @height
+
+  var rows = List<Size>.filled(factors.size + 1, 0), count = 0
+  for row, factor in factors {
+    rows[count] = row
+    count += Int(factor != 0.0)
+  }
+
+  var totals = List.filled(@width, 0.0), rest = rows[..count]
+  while rest.size >= 4 {
+    (a, b, c, d) = (@row(rest[0]), @row(rest[1]), @row(rest[2]), @row(rest[3]))
+    times = [factors[rest[0]], factors[rest[1]], factors[rest[2]], factors[rest[3]]]
+    for at in 0..@width / lanes {
+      for lane in 0..lanes {
+        j = at * lanes + lane
+        half = times[1].mul_add(b[j], times[0].mul_add(a[j], totals[j]))
+        totals[j] = times[3].mul_add(d[j], times[2].mul_add(c[j], half))
+      }
+    }
+
+    rest = rest[4..]
+  }
+
+  for row in rest { add_multiple(edit totals, factors[row], @row(row)) }
+  totals
 }
 
 // Adds up a term for each place in a row that fills whole tiles.

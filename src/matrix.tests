@@ -36,4 +36,7 @@ test "one row of a product is the same when it's worked out alone" (
   var alone = List.filled(b.width, 0.0)
   b.add_rows_to(edit alone, a.transposed().row(2)[..rows])
   expect alone == product_rows(a, b, 3).row(2)
+
+  sparse = Matrix.of(rows, 1, (row, _) => if rng.chance(0.5) { 0.0 } else { a.at(row, 0) })
+  expect b.sum_of_rows(sparse.transposed().row(0)[..rows]) == product_rows(sparse, b, 1).row(0)
 }

@@ -3,6 +3,7 @@
 // The equations aren't solved again. Removing a gauge changes each row of the solution by a
 // multiple of one vector, and the answer is the same as if the gauge had never been there.
 
+import hint
 import ./gauge_set { GaugeSet }
 import ./hour { Hour }
 import ./matrix { Matrix, add_multiple, add_product, lanes, product_rows, tile_width }
@@ -27,33 +28,34 @@ pub data Network {
 
 // Adds up the rows for an uneven hour. Measuring from the lowest reading keeps rounding errors in
 // proportion to the readings' range.
-pub simd fn Network.sums(self, hour: Hour) -> List<F64> {
-  var sums = List.filled(@rows.width, 0.0)
-  @rows.add_rows_to(edit sums, hour.readings_mm[..@rows.height].map(mm => hour.above_lowest(mm)))
-  sums
+pub simd fn Network.sums(self, hour: Hour) -> List<F64> { @rows.sum_of_rows(@factors(hour)) }
+
+inline fn Network.factors(self, hour: Hour) -> List<F64> {
+  hour.readings_mm[..@rows.height].map(mm => hour.above_lowest(mm))
 }
 
-// Returns exactly what `sums` would for each uneven hour, but reads the rows just once. An even
-// hour gets an empty list.
+// Returns exactly what `sums` would for each uneven hour. An even hour gets an empty list.
+// Hours that need most of the rows read them together, unless they'd leave a tile nearly empty.
 pub simd fn Network.sums_of_all(self, hours: [Hour]) -> List<List<F64>> {
-  count = hours.count(hour => not hour.is_even())
-  if count <= 1 {
-    return hours.map(hour => if hour.is_even() { List<F64>() } else { @sums(hour) })
-  }
-
-  var factors = Matrix.zeros(@rows.height, count), uneven = List<Int>()
+  var together = List<Int>(), all = List.filled(hours.size, List<F64>())
   for number, hour in hours {
-    if hour.is_even() { continue }
-    factors.set_column(
-      uneven.size,
-      hour.readings_mm[..@rows.height].map(mm => hour.above_lowest(mm)),
-    )
-    uneven.push(number)
+    if 3 * hour.readings_mm.count(mm => mm > hour.lowest_mm) > @rows.height {
+      together.push(number)
+    }
   }
 
-  product = product_rows(factors, @rows, count)
-  var all = List.filled(hours.size, List<F64>())
-  for row, number in uneven { all[number] = copy product.row(row) }
+  if together.size % lanes < 3 { together.truncate(together.size / lanes * lanes) }
+  if not together.is_empty() {
+    var factors = Matrix.zeros(@rows.height, together.size)
+    for column, number in together { factors.set_column(column, @factors(hours[number])) }
+    product = product_rows(factors, @rows, together.size)
+    for row, number in together { all[number] = copy product.row(row) }
+  }
+
+  for number, hour in hours {
+    if all[number].is_empty() and not hour.is_even() { all[number] = @sums(hour) }
+  }
+
   all
 }
 
@@ -154,43 +156,76 @@ pub simd fn Network.local_means(
   values: [F64],
   counts: [F64],
 ) -> List<F64> {
-  var means = List.filled(@rows.width - @first_basin, 0.0)
-  (width, updates) = (@rows.width, removals.rows.rows(0, removals.rows.height))
-  for basin in 0..@basin_count by lanes {
-    left = @first_basin + basin
-    var totals = [0.0; lanes], weights = [0.0; lanes]
-    for top in 0..@rows.height by tile_width {
-      if top + tile_width > width or left + lanes > width { panic("a tile is out of range") }
-
-      var changes = [[0.0; lanes]; tile_width], rest = updates
-      while rest.size >= width {
-        for i in 0..tile_width {
-          for j in 0..lanes {
-            changes[i][j] = rest[top + i].mul_add(rest[left + j], changes[i][j])
-          }
-        }
-
-        rest = rest[width..]
-      }
-
-      rest = @rows.rows(top, @rows.height)
-      (own_values, own_counts) = (values[top..top + tile_width], counts[top..top + tile_width])
-      for i in 0..tile_width {
-        if rest.size >= width {
-          for j in 0..lanes {
-            weight = (rest[left + j] - changes[i][j]).abs()
-            totals[j] = weight.mul_add(own_values[i], totals[j])
-            weights[j] = weight.mul_add(own_counts[i], weights[j])
-          }
-
-          rest = rest[width..]
-        }
-      }
+  var means = List.filled(@basin_count.round_up(lanes), 0.0)
+  for basin in 0..means.size by 4 * lanes {
+    edit part = means[basin..]
+    match part.size / lanes {
+      1 => @local_means_from<1>(basin, edit part, removals, values, counts)
+      2 => @local_means_from<2>(basin, edit part, removals, values, counts)
+      3 => @local_means_from<3>(basin, edit part, removals, values, counts)
+      else => @local_means_from<4>(basin, edit part, removals, values, counts)
     }
-
-    for j in 0..lanes { means[basin + j] = totals[j] / weights[j] }
   }
 
   means.truncate(@basin_count)
   means
+}
+
+// The weights are worked out in registers, for this many gauges at a time, and never stored.
+const block = 4
+
+simd fn Network.local_means_from<vectors>(
+  self,
+  basin: Size,
+  edit means: [F64],
+  removals: Removals,
+  values: [F64],
+  counts: [F64],
+) {
+  require means.size >= vectors * lanes, values.size == counts.size, values.size <= @rows.width
+  require @first_basin + basin + vectors * lanes <= @rows.width
+
+  hint.no_inline()
+  (width, left) = (@rows.width, @first_basin + basin)
+  updates = removals.rows.rows(0, removals.rows.height)
+  var totals = [[0.0; lanes]; vectors], sizes = [[0.0; lanes]; vectors]
+  var rows = @rows.rows(0, @rows.height), top: Size = 0
+  while rows.size >= width and top + block <= values.size {
+    var changes = [[0.0; lanes]; block * vectors], rest = updates
+    while rest.size >= width {
+      (by_gauge, by_basin) = (rest[top..top + block], rest[left..left + vectors * lanes])
+      for i in 0..block {
+        for v in 0..vectors {
+          for j in 0..lanes {
+            changes[i * vectors + v][j] =
+              by_gauge[i].mul_add(by_basin[v * lanes + j], changes[i * vectors + v][j])
+          }
+        }
+      }
+
+      rest = rest[width..]
+    }
+
+    for i in 0..block {
+      if rows.size >= width {
+        (before, value, count) =
+          (rows[left..left + vectors * lanes], values[top + i], counts[top + i])
+        for v in 0..vectors {
+          for j in 0..lanes {
+            size = (changes[i * vectors + v][j] - before[v * lanes + j]).abs()
+            totals[v][j] = size.mul_add(value, totals[v][j])
+            sizes[v][j] = size.mul_add(count, sizes[v][j])
+          }
+        }
+
+        rows = rows[width..]
+      }
+    }
+
+    top += block
+  }
+
+  for v in 0..vectors {
+    for j in 0..lanes { means[v * lanes + j] = totals[v][j] / sizes[v][j] }
+  }
 }
