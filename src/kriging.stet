@@ -27,7 +27,11 @@ pub fn Kriging.work_out(
 ) -> Outcome {
   var rounding = Rounding(@whole.noise)
   outcome = @quickly(network, hour, sums, options, edit rounding)
-  if rounding.has_doubt { @in_standard_order(hour, options) } else { outcome }
+  if not rounding.has_doubt { return outcome }
+
+  took_shortcut =
+    network.removed.count() > 0 or (options.exclude_suspects and not outcome.suspects.is_empty())
+  if took_shortcut { @in_standard_order(hour, options) } else { outcome }
 }
 
 fn Kriging.quickly(

@@ -84,66 +84,101 @@ pub fn transposed_times(a: Matrix, b: Matrix) -> Matrix {
   product
 }
 
+// Adds the upper triangle of "a transposed, times a", with the help of any idle cores.
+pub fn Matrix.add_upper_product(edit self, a: Matrix) {
+  require a.width == @width, a.width > 0
+
+  @entries.parallel_chunks(tile_width * a.width, (start, edit rows) => {
+    add_product(edit rows, 1.0, a, a, first_row: start / a.width, first_column: start / a.width)
+  })
+}
+
 // The processor doesn't foresee a walk down a column, so the kernel asks for rows this far ahead.
 const rows_ahead = 12
 
-// The kernel. Adds a multiple of "a transposed, times b" to `sums`, which holds that product's rows
-// from `first_row` on. The tiles that lie wholly before `first_column` are skipped, and so are
-// any rows that a has beyond b's.
+// It also takes this many rows at a time, so that the columns it's using stay in the cache.
+const rows_per_block = 160
+
+// The kernel. Adds "a transposed, times b" to `sums`, or subtracts it if `sign` is -1. `sums` holds
+// that product's rows from `first_row` on. The tiles that lie wholly before `first_column` are
+// skipped, and so are any rows that a has beyond b's.
 //
 // Each entry is added up in the order of b's rows, so it doesn't depend on the entries around it.
 pub simd fn add_product(
   edit sums: [F64],
-  times: F64,
+  sign: F64,
   a: Matrix,
   b: Matrix,
   first_row: Size = 0,
   first_column: Size = 0,
 ) {
-  require a.height >= b.height
+  require a.height >= b.height, sign.abs() == 1.0
 
-  for left in first_column / tile_width * tile_width..b.width by tile_width {
-    height = sums.size / b.width
-    for top in 0..height by lanes {
-      start = first_row + top
-      if start + lanes > a.width or left + tile_width > b.width { panic("a tile is out of range") }
-
-      ahead = left + rows_ahead * b.width
-
-      // Walking down slices, after that test, leaves one guard in the loop. Indexes left five.
-      var tile = [[0.0; lanes]; 2 * lanes]
-      var rest_of_a = a.entries[..], rest_of_b = b.entries[..]
-      while rest_of_b.size >= b.width {
-        factors = rest_of_a[..a.width][start..start + lanes]
-        row = rest_of_b[left..left + tile_width]
-        rest_of_b.prefetch(ahead)
-        rest_of_b.prefetch(ahead + lanes)
-        for i in 0..lanes {
-          for j in 0..lanes { tile[2 * i][j] = factors[i].mul_add(row[j], tile[2 * i][j]) }
-          for j in 0..lanes {
-            tile[2 * i + 1][j] = factors[i].mul_add(row[lanes + j], tile[2 * i + 1][j])
-          }
-        }
-
-        rest_of_a = rest_of_a[a.width..]
-        rest_of_b = rest_of_b[b.width..]
-      }
-
-      for i in 0..lanes {
-        if top + i < height {
-          edit row = sums[(top + i) * b.width + left..][..tile_width]
-          for j in 0..lanes { row[j] = times.mul_add(tile[2 * i][j], row[j]) }
-          for j in 0..lanes {
-            row[lanes + j] = times.mul_add(tile[2 * i + 1][j], row[lanes + j])
-          }
-        }
+  if b.width == 0 { return }
+  height = sums.size / b.width
+  for block in 0..b.height by rows_per_block {
+    end = min(block + rows_per_block, b.height)
+    (block_of_a, block_of_b) = (a.rows(block, end), b.rows(block, end))
+    for left in first_column / tile_width * tile_width..b.width by tile_width {
+      for top in 0..height by lanes {
+        add_tile(
+          edit sums[top * b.width..],
+          sign,
+          Strip { rows: block_of_a, width: a.width, left: first_row + top },
+          Strip { rows: block_of_b, width: b.width, left },
+        )
       }
     }
   }
 }
 
-// Adds a multiple of each row to `sums`. This is `add_product` for a product of one row, and gives
-// exactly the same answer.
+// Some rows of a matrix, and the first of the columns that a tile needs from them.
+type Strip { rows: [F64], width: Size, left: Size }
+
+// The tile is in b's columns of the first rows of `sums`, and is cut short if those run out.
+inline fn add_tile(edit sums: [F64], sign: F64, a: Strip, b: Strip) {
+  require a.left + lanes <= a.width, b.left + tile_width <= b.width
+
+  var tile = [[0.0; lanes]; 2 * lanes]
+  for i in 0..lanes {
+    at = i * b.width + b.left
+    if at + tile_width <= sums.size {
+      for half in 0..2 {
+        for j in 0..lanes { tile[2 * i + half][j] = sign * sums[at + half * lanes + j] }
+      }
+    }
+  }
+
+  // Walking down slices leaves one guard in this loop. Indexes left five.
+  var rest_of_a = a.rows, rest_of_b = b.rows
+  ahead = b.left + rows_ahead * b.width
+  while rest_of_b.size >= b.width {
+    factors = rest_of_a[..a.width][a.left..a.left + lanes]
+    row = rest_of_b[b.left..b.left + tile_width]
+    for half in 0..2 { rest_of_b.prefetch(ahead + half * lanes) }
+    for i in 0..lanes {
+      for half in 0..2 {
+        for j in 0..lanes {
+          tile[2 * i + half][j] = factors[i].mul_add(row[half * lanes + j], tile[2 * i + half][j])
+        }
+      }
+    }
+
+    rest_of_a = rest_of_a[a.width..]
+    rest_of_b = rest_of_b[b.width..]
+  }
+
+  for i in 0..lanes {
+    at = i * b.width + b.left
+    if at + tile_width <= sums.size {
+      for half in 0..2 {
+        for j in 0..lanes { sums[at + half * lanes + j] = sign * tile[2 * i + half][j] }
+      }
+    }
+  }
+}
+
+// Adds a multiple of each row to `sums`.
 pub fn Matrix.add_rows_to(self, edit sums: [F64], factors: [F64]) {
   require sums.size == @width, factors.size == @height
 
@@ -186,8 +221,8 @@ inline fn add_columns<vectors>(edit sums: [F64], factors: [F64], rows: [F64], le
   }
 }
 
-// Returns exactly what `add_rows_to` would add. It skips the rows whose factors are zero, and reads
-// the rest straight through, which suits a matrix that isn't in the cache.
+// Returns exactly what `product_rows` would for a product of one row. It skips the rows whose
+// factors are zero, and reads the rest straight through, which suits a matrix that isn't cached.
 pub simd fn Matrix.sum_of_rows(self, factors: [F64]) -> List<F64> {
   require factors.size == @height
 

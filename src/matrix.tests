@@ -40,3 +40,10 @@ test "one row of a product is the same when it's worked out alone" (
   sparse = Matrix.of(rows, 1, (row, _) => if rng.chance(0.5) { 0.0 } else { a.at(row, 0) })
   expect b.sum_of_rows(sparse.transposed().row(0)[..rows]) == product_rows(sparse, b, 1).row(0)
 }
+
+test "that holds for a matrix of several blocks" {
+  var rng = random.new(1)
+  rows = 2 * rows_per_block + 7
+  (a, b) = (random_matrix(edit rng, rows, 9), random_matrix(edit rng, rows, 20))
+  expect b.sum_of_rows(a.transposed().row(8)[..rows]) == product_rows(a, b, 9).row(8)
+}

@@ -90,9 +90,12 @@ pub simd fn Removals.add(edit self, gauge: Int, network_row: [F64]) {
 
   edit row = @rows.row(@rows.height - 1)
   edit diagonal = @diagonal[..row.size]
-  for i, edit entry in row {
-    entry *= scale
-    diagonal[i] -= entry * entry
+  for vector in 0..row.size / lanes {
+    for lane in 0..lanes {
+      i = vector * lanes + lane
+      row[i] *= scale
+      diagonal[i] -= row[i] * row[i]
+    }
   }
 
   // With just the root here, the gauge's column would become zero. This makes it the prediction.

@@ -3,7 +3,7 @@
 import math
 import ./gauge_set { GaugeSet }
 import ./hour { Hour }
-import ./matrix { Matrix, add_multiple, add_product, extremes, lesser, row_sum, tile_width }
+import ./matrix { Matrix, add_multiple, extremes, lesser, row_sum }
 
 // One hour, scaled to a mean of 0 and a variance of 1, so that no one hour can swamp the rest. Its
 // weight is the number of gauges that were wet, since a few stray tips say little about rain.
@@ -46,47 +46,38 @@ inline fn cap_mm(hour: Hour) -> F64 {
 
 data HourVariance { mm2: F64, weight: F64 }
 
-// (a - b)² is a² + b² - 2ab. Row b and column a of each table has a weighted sum over the hours in
-// which both gauges reported: of a², of ab, and of 1. Only the upper triangle of `products` is
-// kept.
+// (a - b)² is a² + b² - 2ab, and all of these sums are weighted by the hour.
 pub type PairSums {
-  squares: Matrix,
+  // The sum of ab for each pair. Only the upper triangle is kept.
   products: Matrix,
-  weights: Matrix,
+  // Each gauge's sum of squares, and then each one's sum of weights.
+  totals: List<F64>,
+  // For each gauge, the part of those totals that's from the hours in which it was missing.
+  missed: Matrix,
   variances: List<HourVariance>,
 }
 
 pub fn PairSums.new(gauge_count: Size) -> PairSums {
-  PairSums {
-    squares: Matrix.zeros(gauge_count, gauge_count),
-    products: Matrix.zeros(gauge_count, gauge_count),
-    weights: Matrix.zeros(gauge_count, gauge_count),
-    variances: [],
-  }
+  products = Matrix.zeros(gauge_count, gauge_count)
+  missed = Matrix.zeros(gauge_count, 2 * products.width)
+  PairSums { products, totals: List.filled(missed.width, 0.0), missed, variances: [] }
 }
 
 pub simd fn PairSums.add(edit self, hours: [ScaledHour]) {
   if hours.is_empty() { return }
-  (count, width) = (@weights.height, @weights.width)
+  width = @products.width
 
   // A missing reading has 0 in every table, which drops that hour from its gauge's column. A row of
   // `terms` has the hour's squares, and then its weights.
   var values = Matrix.zeros(hours.size, width), terms = Matrix.zeros(hours.size, 2 * width)
-  var gaps = List.filled(count, List<Int>())
-  nobody = GaugeSet.empty(count)
   for number, hour in hours {
     @variances.push(HourVariance { mm2: hour.variance_mm2, weight: hour.weight })
-    for gauge in hour.missing.beyond(nobody) { gaps[gauge].push(number) }
     edit row = terms.row(number)
     hour.tabulate(edit values.row(number), edit row[..width], edit row[width..])
   }
 
-  for top in 0..count by tile_width {
-    edit strip = @products.rows(top, min(top + tile_width, count))
-    add_product(edit strip, 1.0, values, values, first_row: top, first_column: top)
-  }
-
-  @add_terms(terms, gaps)
+  @products.add_upper_product(values)
+  @add_terms(terms, hours)
 }
 
 inline fn ScaledHour.tabulate(self, edit values: [F64], edit squares: [F64], edit weights: [F64]) {
@@ -100,38 +91,47 @@ inline fn ScaledHour.tabulate(self, edit values: [F64], edit squares: [F64], edi
   }
 }
 
-// Adds to each gauge's row the terms of all the hours, apart from its gaps. Most gauges miss either
-// few hours or all of them, so that takes only a few rows. The weights are whole numbers, so a pair
-// that never reported together is left with exactly 0.
-simd fn PairSums.add_terms(edit self, terms: Matrix, gaps: [List<Int>]) {
-  var all = List.filled(terms.width, 0.0), own = List.filled(terms.width, 0.0)
-  terms.add_rows_to(edit all, List.filled(terms.height, 1.0))
-  for gauge, missed in gaps {
-    if missed.size == terms.height { continue }
-    own.copy_from(all)
-    for hour in missed { add_multiple(edit own, -1.0, terms.row(hour)) }
-    add_multiple(edit @squares.row(gauge), 1.0, own[..@squares.width])
-    add_multiple(edit @weights.row(gauge), 1.0, own[@squares.width..])
+// Most gauges miss either few of the hours or all of them, so each takes only a row or two.
+simd fn PairSums.add_terms(edit self, terms: Matrix, hours: [ScaledHour]) {
+  all = terms.sum_of_rows(List.filled(terms.height, 1.0))
+  add_multiple(edit @totals, 1.0, all)
+
+  var absent = copy hours[0].missing
+  for hour in hours { absent.keep_only(hour.missing) }
+  for gauge in absent.beyond(GaugeSet.empty(@missed.height)) {
+    add_multiple(edit @missed.row(gauge), 1.0, all)
+  }
+
+  for number, hour in hours {
+    for gauge in hour.missing.beyond(absent) {
+      add_multiple(edit @missed.row(gauge), 1.0, terms.row(number))
+    }
   }
 }
 
 pub fn PairSums.merge(edit self, later: PairSums) {
-  @squares.add(later.squares)
   @products.add(later.products)
-  @weights.add(later.weights)
+  add_multiple(edit @totals, 1.0, later.totals)
+  @missed.add(later.missed)
   @variances.extend(later.variances)
 }
 
-pub fn PairSums.weight(self, a: Int, b: Int) -> F64 { @weights.at(a, b) }
+// One of the totals, over just the hours in which the gauge reported.
+fn PairSums.while_reporting(self, gauge: Int, column: Int) -> F64 {
+  @totals[column] - @missed.at(gauge, column)
+}
+
+// The weights are whole numbers, so a pair that never reported together has exactly 0.
+pub fn PairSums.weight(self, a: Int, b: Int) -> F64 { @while_reporting(a, @products.width + b) }
 
 pub fn PairSums.squared_differences(self, a: Int, b: Int) -> F64 {
-  @squares.at(a, b) + @squares.at(b, a) - 2.0 * @products.at(min(a, b), max(a, b))
+  @while_reporting(a, b) + @while_reporting(b, a) - 2.0 * @products.at(min(a, b), max(a, b))
 }
 
 // Returns none if there are no hours.
 pub fn PairSums.median_variance_mm2(self) -> F64? {
   // Where two hours tie for the middle, the rounding of these shares chooses between them.
-  gauge_count = F64(@weights.height)
+  gauge_count = F64(@products.height)
   var left = math.sum_of(@variances, hour => hour.weight / gauge_count) / 2.0
   for hour in @variances.sorted_by(hour => hour.mm2) {
     left -= hour.weight / gauge_count

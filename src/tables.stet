@@ -37,12 +37,15 @@ pub fn Tables.new(gauges: [Point], grid: Grid, variogram: Variogram, solution: M
   importance = List.filled_by(solution.height, i => solution.row(i).sum(entry => entry.abs()))
   squares = grid.squares()
   allowances = allowances_of(squares, grid.shapes)
+
+  // The spare row is for the ones. Pushing it afterward would copy each table.
+  gauges_and_spare = gauges + gauges[..1]
   built = parallel.filled_by(squares.size, number => {
     patches = squares[number]
     centers = patches.flat_map(patch => patch.centers(grid.cell_km))
-    var covariances = covariance_table(variogram, gauges, centers)
-    sums = sums_by_basin(covariances, patches)
-    covariances.push_row(Matrix.of(1, centers.size, (_, _) => 1.0).row(0))
+    var covariances = covariance_table(variogram, gauges_and_spare, centers)
+    covariances.row(gauges.size)[..centers.size].fill(1.0)
+    sums = sums_by_basin(covariances, gauges.size, patches)
 
     allowance = allowances[number]
     weights = LowRank.of(covariances, importance, covariance_share * allowance)
@@ -94,7 +97,11 @@ fn allowances_of(squares: [List<Patch>], shapes: [Shape]) -> List<F64> {
 }
 
 // Adds up each gauge's covariances over the cells that each basin has in the patches.
-simd fn sums_by_basin(covariances: Matrix, patches: [Patch]) -> Map<Int, List<F64>> {
+simd fn sums_by_basin(
+  covariances: Matrix,
+  gauge_count: Size,
+  patches: [Patch],
+) -> Map<Int, List<F64>> {
   var members = Map<Int, List<F64>>(), column = 0
   for patch in patches {
     for cell in 0..grid.patch_cells {
@@ -111,7 +118,7 @@ simd fn sums_by_basin(covariances: Matrix, patches: [Patch]) -> Map<Int, List<F6
 
   var sums = Map<Int, List<F64>>()
   for basin, ones in members {
-    var by_gauge = List.filled(covariances.height, 0.0)
+    var by_gauge = List.filled(gauge_count, 0.0)
     for gauge, edit sum in by_gauge { sum = dot(covariances.row(gauge), ones) }
     sums[basin] = by_gauge
   }

@@ -1,6 +1,6 @@
 // How readings differ with distance, and the vector code that turns that into tables.
 
-import ./matrix { Matrix }
+import ./matrix { Matrix, lanes }
 import ./point { Point }
 import ./problem { Problem }
 
@@ -37,14 +37,22 @@ fn is_positive(x: F64) -> Bool { x.is_finite() and x > 0.0 }
 // nugget.
 pub simd fn covariance_table(variogram: Variogram, rows: [Point], columns: [Point]) -> Matrix {
   var table = Matrix.zeros(rows.size, columns.size)
-  xs = columns.map(place => place.x_km)
-  ys = columns.map(place => place.y_km)
+  var xs = columns.map(place => place.x_km), ys = columns.map(place => place.y_km)
+
+  // The padding is infinitely far away, so its covariances are 0.
+  xs.grow_to(table.width, F64.infinity())
+  ys.grow_to(table.width, 0.0)
+
+  // If this were infinite, a distance of 0 would give NaN.
+  per_km = min(1.0 / variogram.range_km, F64.max_value())
   for number, place in rows {
-    edit row = table.row(number)[..columns.size]
-    for j in 0..row.size {
-      dx = xs[j] - place.x_km
-      dy = ys[j] - place.y_km
-      row[j] = (1.0 - variogram.nugget) * decay((dx * dx + dy * dy).sqrt() / variogram.range_km)
+    edit row = table.row(number)[..xs.size]
+    for vector in 0..row.size / lanes {
+      for lane in 0..lanes {
+        j = vector * lanes + lane
+        (dx, dy) = (xs[j] - place.x_km, ys[j] - place.y_km)
+        row[j] = (1.0 - variogram.nugget) * decay((dx * dx + dy * dy).sqrt() * per_km)
+      }
     }
   }
 
