@@ -5,7 +5,6 @@
 
 pub module
 
-import parallel
 import ./src/equations { Equations }
 import ./src/grid { Grid }
 import ./src/hour { Hour, is_valid_hour, read_hours }
@@ -97,13 +96,11 @@ pub fn Estimator.estimate_hours(
 
   if not options.thresholds.is_valid() { fail :bad_threshold }
   run_size = hours.size.ceil_div(run_count).clamp(shortest_run, longest_run)
-  runs = parallel.filled_by(hours.size.ceil_div(run_size), run => {
-    @estimate_run(hours, run * run_size, min((run + 1) * run_size, hours.size), options)
-  })
-
-  var estimates = List<Estimate?>()
-  estimates.reserve_exact(hours.size)
-  for run in take runs { estimates.append(run) }
+  var estimates = List<Estimate?>.filled(hours.size, none)
+  estimates.parallel_chunks(
+    run_size,
+    (start, edit run) => @estimate_run(hours, start, options, edit run),
+  )
   estimates
 }
 
@@ -117,26 +114,24 @@ const group_size = 64
 // An hour that still needs its dips.
 type Waiting { position: Int, means_mm: List<F64> }
 
+// Fills in the estimates for the record's hours from `start` on. They have to begin as none.
 fn Estimator.estimate_run(
   self,
   record: [List<F64?>],
   start: Size,
-  end: Size,
   options: Options,
-) -> List<Estimate?> fails Problem {
-  var estimates = List<Estimate?>(), storms = List<Storm>(), waiting = List<Waiting>()
-  var shared: Network? = none
-  estimates.reserve_exact(end - start)
+  edit estimates: [Estimate?],
+) fails Problem {
+  end = start + estimates.size
+  var storms = List<Storm>(), waiting = List<Waiting>(), shared: Network? = none
   for first in start..end by group_size {
     hours = read_hours(record, first, min(first + group_size, end), @gauge_count)
     @kriging.share(edit shared, hours)
     network = shared else @kriging.whole
     var all_sums = network.sums_of_all(hours)
     for i, hour in hours {
-      if hour.reading_count == 0 {
-        estimates.push(none)
-        continue
-      }
+      if hour.reading_count == 0 { continue }
+      position = first + i - start
 
       Outcome { figures, suspects: found } =
         @kriging.work_out(network, hour, all_sums[i].take(), options)
@@ -147,11 +142,11 @@ fn Estimator.estimate_run(
 
       if @tables.dips.storm(figures.filled_mm) is some(storm) {
         storms.push(storm)
-        waiting.push(Waiting { position: estimates.size, means_mm: figures.means_mm })
+        waiting.push(Waiting { position, means_mm: figures.means_mm })
       }
 
       used = @gauges_used(hour, if options.exclude_suspects { found } else { [] })
-      estimates.push(Estimate { basins, used, suspects: found })
+      estimates[position] = Estimate { basins, used, suspects: found }
     }
   }
 
@@ -161,8 +156,6 @@ fn Estimator.estimate_run(
       rain.depth_mm = @tables.depth(basin, waiting[i].means_mm[basin], dips_mm[basin], storms[i])
     }
   }
-
-  estimates
 }
 
 fn Estimator.gauges_used(self, hour: Hour, excluded: [Suspect]) -> List<Int> {

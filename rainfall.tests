@@ -208,6 +208,7 @@ test "a long run follows gauges that go silent, all fail and come back" {
   }
 
   (estimator, options) = (lattice(), Options { exclude_suspects: each(false, true) })
-  expect estimator.estimate_run(hours, 0, hours.size, options)
-    == hours.map(readings => estimator.estimate(readings, options))
+  var run = List<Estimate?>.filled(hours.size, none)
+  estimator.estimate_run(hours, 0, options, edit run)
+  expect run == hours.map(readings => estimator.estimate(readings, options))
 }

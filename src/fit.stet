@@ -131,11 +131,12 @@ pub simd fn Fit.figures(self, edit rounding: Rounding) -> Figures {
 simd fn Fit.standard_errors(self) -> List<F64> {
   counts = @hour.readings_mm.map(mm => if mm.is_nan() { 0.0 } else { 1.0 })
   (pulls, precisions) = (@sums[..counts.size], @removals.diagonal[..counts.size])
-  has_others = @hour.reading_count > 1
   var squares = List.filled(counts.size, 0.0)
-  for gauge, count in counts {
-    square = pulls[gauge] * (pulls[gauge] / precisions[gauge])
-    squares[gauge] = if count > 0.0 and has_others { square } else { 0.0 }
+  if @hour.reading_count > 1 {
+    for gauge, count in counts {
+      square = pulls[gauge] * (pulls[gauge] / precisions[gauge])
+      squares[gauge] = if count > 0.0 { square } else { 0.0 }
+    }
   }
 
   hour_sill = sill_from(@network, @squares_mm2, @hour.reading_count)

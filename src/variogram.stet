@@ -1,6 +1,7 @@
 // How readings differ with distance, and the vector code that turns that into tables.
 
-import ./matrix { Matrix, lanes }
+import cpu/simd512
+import ./matrix { Matrix }
 import ./point { Point }
 import ./problem { Problem }
 
@@ -36,6 +37,7 @@ fn is_positive(x: F64) -> Bool { x.is_finite() and x > 0.0 }
 // Returns the covariance between each pair of places, as a share of the sill and without the
 // nugget.
 pub simd fn covariance_table(variogram: Variogram, rows: [Point], columns: [Point]) -> Matrix {
+  simd512.enable()
   var table = Matrix.zeros(rows.size, columns.size)
   var xs = columns.map(place => place.x_km), ys = columns.map(place => place.y_km)
 
@@ -47,12 +49,9 @@ pub simd fn covariance_table(variogram: Variogram, rows: [Point], columns: [Poin
   per_km = min(1.0 / variogram.range_km, F64.max_value())
   for number, place in rows {
     edit row = table.row(number)[..xs.size]
-    for vector in 0..row.size / lanes {
-      for lane in 0..lanes {
-        j = vector * lanes + lane
-        (dx, dy) = (xs[j] - place.x_km, ys[j] - place.y_km)
-        row[j] = (1.0 - variogram.nugget) * decay((dx * dx + dy * dy).sqrt() * per_km)
-      }
+    for j in 0..row.size {
+      (dx, dy) = (xs[j] - place.x_km, ys[j] - place.y_km)
+      row[j] = (1.0 - variogram.nugget) * decay((dx * dx + dy * dy).sqrt() * per_km)
     }
   }
 
