@@ -5,6 +5,7 @@
 
 pub module
 
+import parallel
 import ./src/equations { Equations }
 import ./src/grid { Grid }
 import ./src/hour { Hour, is_valid_hour, read_hours }
@@ -74,7 +75,7 @@ pub fn Estimator.new(
 pub fn Estimator.estimate(self, readings: [F64?], options: Options = Options {}) -> Estimate?
     fails Problem {
   claim succeeds == (are_above_zero(options.thresholds) and is_valid_hour(readings, @gauge_count))
-  claim if succeeds { accounts_for(result, readings, options) }
+  tested claim if succeeds { accounts_for(result, readings, options) }
 
   @estimate_hours([copy readings], options)[0]
 }
@@ -89,18 +90,33 @@ pub fn Estimator.estimate_hours(
     == (are_above_zero(options.thresholds)
       and every readings in hours { is_valid_hour(readings, @gauge_count) })
 
-  claim if succeeds {
-    result.size == hours.size
-      and every hour, readings in hours { accounts_for(result[hour], readings, options) }
+  claim if succeeds { result.size == hours.size }
+  tested claim if succeeds {
+    every hour, readings in hours { accounts_for(result[hour], readings, options) }
   }
 
   if not options.thresholds.is_valid() { fail :bad_threshold }
   run_size = hours.size.ceil_div(run_count).clamp(shortest_run, longest_run)
   var estimates = List<Estimate?>.filled(hours.size, none)
-  estimates.parallel_chunks(
-    run_size,
-    (start, edit run) => @estimate_run(hours, start, options, edit run),
-  )
+  var problems = List<Problem?>.filled(hours.size.ceil_div(run_size), none)
+  parallel.each_index(problems.size, run => {
+    invariant (every done in 0..run { problems[done] is none })
+      == every done in 0..min(run * run_size, hours.size) {
+        is_valid_hour(hours[done], @gauge_count)
+      }
+
+    problems[run] = {
+      @estimate_run(hours, run * run_size, options, edit estimates.chunk_up_to(run, run_size))
+      none
+    } catch found {
+      found
+    }
+  })
+
+  for found in problems {
+    if found is some(first) { fail first }
+  }
+
   estimates
 }
 
@@ -122,6 +138,11 @@ fn Estimator.estimate_run(
   options: Options,
   edit estimates: [Estimate?],
 ) fails Problem {
+  require start + estimates.size <= record.size
+
+  claim succeeds
+    == every number in start..start + estimates.size { is_valid_hour(record[number], @gauge_count) }
+
   end = start + estimates.size
   var storms = List<Storm>(), waiting = List<Waiting>(), shared: Network? = none
   for first in start..end by group_size {

@@ -24,19 +24,17 @@ pub data Hour {
 // `next` is the hour that will be read after this one, and is fetched from memory meanwhile.
 pub simd fn Hour.of(readings: [F64?], number: Int, gauge_count: Size, next: [F64?] = []) -> Hour
     fails Problem {
-  tested claim succeeds == is_valid_hour(readings, gauge_count)
+  claim succeeds == is_valid_hour(readings, gauge_count)
 
   if readings.size != gauge_count { fail :wrong_reading_count(number) }
   var missing = GaugeSet.empty(gauge_count)
-  if visit(readings, next, edit missing, (_, mm) => mm == 0.0) is none {
+  if visit(readings, next, edit missing, 0.0, (_, _) => {}) is none {
     return Hour { reading_count: gauge_count - missing.count(), missing }
   }
 
   var readings_mm = List.filled(gauge_count.round_up(tile_width), F64.nan())
-  bad_gauge = visit(readings, next, edit missing, (gauge, mm) => {
-    readings_mm[gauge] = mm
-    0.0 <= mm <= largest_mm
-  })
+  bad_gauge =
+    visit(readings, next, edit missing, largest_mm, (gauge, mm) => { readings_mm[gauge] = mm })
 
   if bad_gauge is some(gauge) { fail :bad_reading(number, gauge) }
   (lowest_mm, highest_mm) = extremes(readings_mm, mm => mm)
@@ -46,21 +44,31 @@ pub simd fn Hour.of(readings: [F64?], number: Int, gauge_count: Size, next: [F64
 const block_size = 16
 const readings_per_cache_line = 7
 
-// Passes each reading to `accepts`, and adds the gauges that have none to `missing`. Stops at the
-// first reading that isn't accepted, and returns its gauge. Unrolled blocks take half the time.
+// Passes each reading to `keep`, and adds the gauges that have none to `missing`. Stops at the
+// first reading that isn't from 0 to the limit, and returns its gauge. Going by unrolled blocks
+// halves the time.
 inline fn visit(
   readings: [F64?],
   next: [F64?],
   edit missing: GaugeSet,
-  accepts: fn(Int, F64) -> Bool,
+  limit_mm: F64,
+  keep: fn(Int, F64),
 ) -> Int? {
+  claim (result is none) == every reading in readings { is_within(reading, limit_mm) }
+
   var first: Size = 0
   while first + block_size <= readings.size {
+    invariant first <= readings.size
+    invariant every done in 0..first { is_within(readings[done], limit_mm) }
+
     for ahead in 0..block_size by readings_per_cache_line { next.prefetch(first + ahead) }
     var gaps: u64 = 0
     for i in 0..block_size {
+      invariant every done in 0..first + i { is_within(readings[done], limit_mm) }
+
       if readings[first + i] is some(mm) {
-        if not accepts(first + i, mm) { return first + i }
+        if not (0.0 <= mm <= limit_mm) { return first + i }
+        keep(first + i, mm)
       } else {
         gaps |= u64(1) << i
       }
@@ -71,8 +79,11 @@ inline fn visit(
   }
 
   for gauge in first..readings.size {
+    invariant every done in 0..gauge { is_within(readings[done], limit_mm) }
+
     if readings[gauge] is some(mm) {
-      if not accepts(gauge, mm) { return gauge }
+      if not (0.0 <= mm <= limit_mm) { return gauge }
+      keep(gauge, mm)
     } else {
       missing.add(gauge)
     }
@@ -84,6 +95,10 @@ inline fn visit(
 // Returns the hours of a record from `start` up to `end`.
 pub fn read_hours(record: [List<F64?>], start: Size, end: Size, gauge_count: Size) -> List<Hour>
     fails Problem {
+  require start <= end <= record.size
+
+  claim succeeds == every number in start..end { is_valid_hour(record[number], gauge_count) }
+
   List.filled_by(end - start, i => {
     Hour.of(record[start + i], start + i, gauge_count, record[min(start + i + 1, record.size - 1)])
   })
@@ -104,6 +119,10 @@ pub simd fn Hour.remove(edit self, gauge: Int) {
 // How far a gauge read above the lowest. A missing one has 0, and Network takes out its effect.
 pub inline fn Hour.above_lowest(self, reading_mm: F64) -> F64 {
   greater(reading_mm - @lowest_mm, 0.0)
+}
+
+spec fn is_within(reading: F64?, limit_mm: F64) -> Bool {
+  if reading is some(mm) { 0.0 <= mm <= limit_mm }
 }
 
 pub spec fn is_valid_hour(readings: [F64?], gauge_count: Int) -> Bool {
