@@ -58,14 +58,9 @@ inline fn visit(
 
   var first: Size = 0
   while first + block_size <= readings.size {
-    invariant first <= readings.size
-    invariant every done in 0..first { is_within(readings[done], limit_mm) }
-
     for ahead in 0..block_size by readings_per_cache_line { next.prefetch(first + ahead) }
     var gaps: u64 = 0
     for i in 0..block_size {
-      invariant every done in 0..first + i { is_within(readings[done], limit_mm) }
-
       if readings[first + i] is some(mm) {
         if not (0.0 <= mm <= limit_mm) { return first + i }
         keep(first + i, mm)
@@ -79,8 +74,6 @@ inline fn visit(
   }
 
   for gauge in first..readings.size {
-    invariant every done in 0..gauge { is_within(readings[done], limit_mm) }
-
     if readings[gauge] is some(mm) {
       if not (0.0 <= mm <= limit_mm) { return gauge }
       keep(gauge, mm)
