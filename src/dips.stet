@@ -4,7 +4,6 @@
 // the only reason to visit the map, since a basin's plain mean comes straight from its weights. So
 // an hour, or a patch, is skipped if it can be shown to have no such cell.
 
-import hint
 import masks
 import parallel
 import ./grid { Patch, Share }
@@ -176,7 +175,6 @@ simd fn add_patch(
   patterns: [Cells],
   shares: [Share],
 ) {
-  hint.no_inline()
   var rest = chosen
   while rest.size >= patch_group {
     add_dips(edit totals, storm_count, rest, amounts.depths<patch_group>(patterns, rest), shares)

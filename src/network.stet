@@ -3,7 +3,6 @@
 // The equations aren't solved again. Removing a gauge changes each row of the solution by a
 // multiple of one vector, and the answer is the same as if the gauge had never been there.
 
-import hint
 import ./gauge_set { GaugeSet }
 import ./hour { Hour }
 import ./matrix { Matrix, add_multiple, add_product, lanes, product_rows, tile_width }
@@ -188,7 +187,6 @@ simd fn Network.local_means_from<vectors>(
   require means.size >= vectors * lanes, values.size == counts.size, values.size <= @rows.width
   require @first_basin + basin + vectors * lanes <= @rows.width
 
-  hint.no_inline()
   (width, left) = (@rows.width, @first_basin + basin)
   updates = removals.rows.rows(0, removals.rows.height)
   var totals = [[0.0; lanes]; vectors], sizes = [[0.0; lanes]; vectors]

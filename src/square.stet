@@ -5,8 +5,6 @@
 // each pattern, and then adds the patterns up. Weights are small, and don't cancel as covariances
 // would, so 32-bit floats are enough for both steps.
 
-import arrays
-import hint
 import ./grid { Patch, patch_cells }
 import ./low_rank { LowRank }
 import ./matrix { Matrix, greater, lesser, product_rows, row_sum }
@@ -197,12 +195,13 @@ simd fn mix_table<vectors>(
   edit amounts: Amounts,
   first: Size,
 ) {
-  hint.no_inline()
   var rest = chosen
   while rest.size >= mix_group {
     count = storms[rest[0]].shares.size
     rows = table[..count]
-    shares: [[F32]; mix_group] = arrays.filled_by(i => storms[rest[i]].shares[..count])
+    var shares = [storms[rest[0]].shares[..count]; mix_group]
+    for i in 1..mix_group { shares[i] = storms[rest[i]].shares[..count] }
+
     var sums = [[F32(0); lanes]; mix_group * vectors]
     for gauge in 0..count {
       for i in 0..mix_group {
@@ -265,7 +264,8 @@ pub inline fn Amounts.depths<group>(self, patterns: [Cells], storms: [Int]) -> [
   require storms.size >= group
 
   count = patterns.size
-  own: [[F32]; group] = arrays.filled_by(i => @of(storms[i])[..count])
+  var own = [@of(storms[0])[..count]; group]
+  for i in 1..group { own[i] = @of(storms[i])[..count] }
 
   var depths = [[[F32(0); lanes]; patch_vectors]; group]
   for k in 0..count {

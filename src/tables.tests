@@ -69,6 +69,11 @@ test "that holds over several bands, and for basins of one cell" {
   expect_plain_depths(edit rng, 120, Grid(basins, MapOptions { cell_km: 0.2 }))
 }
 
+test "that holds where gauges outnumber cells, and nothing can be left out" {
+  var rng = random.new(1)
+  expect_plain_depths(edit rng, 120, Grid([box(0.0, 0.0, 12.0)], MapOptions { cell_km: 1.5 }))
+}
+
 fn box(x: F64, y: F64, side: F64) -> Basin {
   corners = [(x, y), (x + side, y), (x + side, y + side), (x, y + side)]
   Basin(corners.map(((x_km, y_km)) => Point { x_km, y_km }))
