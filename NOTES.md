@@ -18,6 +18,8 @@
 - A coordinate beyond a million kilometers is refused.
 - One bad reading fails the whole call, with its hour and gauge.
 - A basin's error is kriging's standard error, widened if the gauges around the basin disagree more than the hour's gauges do as a whole.
+- If any gauge is missing or excluded, the hour's figures are rounded to about seven digits. An hour of even rain still gives exactly that depth.
+- A basin that has cells below zero gets a depth of exactly 0 if the rest come to less than a ten-millionth of the hour's largest reading.
 - The variogram's sill counts as one more reading, so a dry hour or a lone gauge still has an error above zero.
 - A nugget below 0.001 is raised to that, so gauges may share a site.
 - Suspects are found worst first, and each is set aside before the next is looked for, whether or not it will be excluded. So both choices list the same suspects.

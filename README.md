@@ -60,29 +60,36 @@ demo/main.stet has one silent gauge and one that's clogged. Build it with `stet 
       gauge 5 read 0.0 mm, where the others predict 10.7 mm
 
 ## Speed
-Vector code builds the gauge-to-map tables, and solves the kriging equations once by a blocked Cholesky factoring. Each hour then removes its missing gauges from that solution, and doesn't solve them again.
+Vector code solves the kriging equations once, by a blocked Cholesky factoring, and builds the gauge-to-map tables.
+- An hour removes its missing gauges from that solution, and doesn't solve the equations again. A gauge that's missing for days is removed once for all those hours.
+- A basin's mean comes straight from its weights. The map is visited only where a cell might be below zero, and its tables hold a few dozen patterns in place of all the gauges.
 
-bench/main.stet has 300 gauges, 10,000 cells and 50 basins, with rain in every hour and 5% of the readings missing. On four x86-64 cores it took about:
+bench/main.stet has 300 gauges, 40,000 cells, 50 basins and ten years of readings, with rain in one hour in five. On four shared x86-64 cores with AVX-512 it took about:
 
 | Job | Time |
 |-|-|
-| Learning from a year | 0.2 s |
-| Building the tables | 15 ms |
-| Estimating a year | 0.6 s |
-| Estimating one hour alone | 5 ms |
+| Learning from ten years | 50 ms |
+| Building the tables | 60 ms |
+| Estimating ten years | 0.3 s |
+| Estimating one wet hour alone | 0.1 ms |
 
-The tables take 8 bytes for each gauge and cell, which is 24 MB there.
+It takes about 1.5 times as long with just AVX2, and 3.5 times on one core. The tables take about 400 bytes a cell there, or 17 MB. They take more where cells are large beside the gaps between gauges. The ten years' results take 280 MB, most of it in their lists of gauges.
+
+## Accuracy
+Figures are within a millionth of the hour's largest reading, or of 1 mm if that's more, of what plain kriging gives. The speed uses some of that tolerance: the largest difference seen is about an eighth of it. So don't rely on more than six digits.
 
 ## What's proved, and what isn't
 **Proved,** for every call of `estimate` or `estimate_hours` that returns:
-- `used` lists, in order and once each, exactly the gauges that had a reading, less the listed suspects if you allowed those to be excluded.
-- An hour has an estimate exactly when some gauge reported.
 - The call fails exactly when a threshold isn't above 0, an hour has the wrong number of entries, or a reading isn't a number from 0 to 1e100.
+- `estimate_hours` returns one entry for each hour.
 
 **Checked on every call:** no depth, error or expected reading is negative or NaN. A cell that kriging puts below zero counts as dry, and if a bad figure got through anyway, the call would panic.
 
 **Only tested:**
-- All of the arithmetic, including that the figures come from just the gauges in `used`, and that a missing reading never acts as a zero. Depths, errors and suspects are compared with plain textbook kriging (tests/plain.stet), on generated districts and at full size. The tolerance is a millionth of the hour's largest reading, or of 1 mm if that's more.
+- `used` lists, in order and once each, exactly the gauges that had a reading, less the listed suspects if you allowed those to be excluded.
+- An hour has an estimate exactly when some gauge reported.
+- All of the arithmetic, including that the figures come from just the gauges in `used`, and that a missing reading never acts as a zero. Depths, errors and suspects are compared with plain textbook kriging (tests/plain.stet), on generated districts and at full size.
+- An hour comes out the same to the last bit, alone or among others. That rests on an estimate of the rounding errors (src/rounding.stet), which tests find to be at least ten times too large.
 - Learning, which recovers a known variogram despite gaps, a garbled hour or a stuck gauge.
 - Cutting basins into cells, and that no input makes a call panic.
 - Accuracy on made-up thunderstorms and fronts, where over 90% of wet basins are within two standard errors of the truth. It hasn't been tried on real gauge records.
