@@ -39,9 +39,9 @@ fn main() -> u8 {
 
   textbook = Plain(gauges, basins, model, cell_km)
   for i, slow in parallel.map(checked, readings => textbook.estimate(readings, excluding)) {
-    difference_mm = plain.difference_mm(estimator.estimate(checked[i], excluding), slow)
-    Console.print("the plain version differs by {difference_mm} mm")
-    is_right &= difference_mm <= plain.tolerance_mm(checked[i])
+    share = plain.disagreement(estimator.estimate(checked[i], excluding), slow, checked[i])
+    Console.print("the plain version differs by {share.to_fixed(2)} of the tolerance")
+    is_right &= share <= 1.0
   }
 
   if is_right { 0 } else { 1 }

@@ -1,8 +1,8 @@
 // Compares the package with the plain version on generated districts.
 
-import rainfall { Basin, Estimator, MapOptions, Options, Point, Thresholds, Variogram }
+import rainfall { Basin, Estimate, Estimator, MapOptions, Options, Point, Thresholds, Variogram }
 import random { Rng }
-import ./plain { Plain, difference_mm, tolerance_mm }
+import ./plain { Plain, disagreement }
 import ./weather
 
 // That's up to three panels, so each blocked step has a first, a middle and a last.
@@ -66,7 +66,55 @@ fn expect_agreement(seed: u32, count: Count, exclude_suspects: Bool) {
   options = Options { exclude_suspects, thresholds }
   fast = Estimator(gauges, basins, model, MapOptions { cell_km }).estimate(readings, options)
   slow = Plain(gauges, basins, model, cell_km).estimate(readings, options)
-  expect difference_mm(fast, slow) <= tolerance_mm(readings)
+  expect disagreement(fast, slow, readings) <= 1.0
+}
+
+const excluding = Options { exclude_suspects: true }
+
+test "an excluded 9999 doesn't hide a slip of a ten-thousandth of a millimeter" {
+  var rng = random.new(1)
+  District { gauges, basins, model } = any_district(edit rng, 12)
+  readings = List<F64?>.filled_by(12, gauge => if gauge == 5 { 9999.0 } else { 2.0 + rng.float() })
+  right = Plain(gauges, basins, model, cell_km).estimate(readings, excluding) else panic("it's wet")
+
+  var wrong = copy right
+  match each(0..3) {
+    0 => wrong.basins[2].depth_mm += 1e-4
+    1 => wrong.basins[2].error_mm += 1e-4
+    else => wrong.suspects[0].expected_mm += 1e-4
+  }
+
+  expect disagreement(wrong, right, readings) > 1.0
+}
+
+test "an hour comes out as if its unused gauges had never been installed" (
+  seed: u32,
+  count: Count,
+  exclude_suspects: Bool,
+) {
+  var rng = random.new(seed)
+  District { gauges, basins, model } = any_district(edit rng, count)
+  var readings = any_hour(edit rng, gauges)
+  readings[rng.below(count)] = [0.0, 30.0, 9999.0, 1e100][rng.below(4)]
+  estimator = Estimator(gauges, basins, model, MapOptions { cell_km })
+  estimate = estimator.estimate(readings, Options { exclude_suspects }) else panic("one reported")
+
+  smaller =
+    Estimator(estimate.used.map(gauge => gauges[gauge]), basins, model, MapOptions { cell_km })
+  own = smaller.estimate(estimate.used.map(gauge => readings[gauge])) else panic("one is used")
+  expect own.used.size == estimate.used.size
+  expect disagreement(estimate, Estimate { ..estimate, basins: own.basins }, readings) <= 1.0
+}
+
+test "both choices list the same suspects" (seed: u32, count: Count) {
+  var rng = random.new(seed)
+  District { gauges, basins, model } = any_district(edit rng, count)
+  estimator = Estimator(gauges, basins, model, MapOptions { cell_km })
+  hours = List.filled_by(10, _ => any_hour(edit rng, gauges))
+  excluded = estimator.estimate_hours(hours, excluding)
+  for hour, kept in estimator.estimate_hours(hours) {
+    expect kept?.suspects == excluded[hour]?.suspects
+  }
 }
 
 test "an hour comes out the same alone or among others" (
@@ -118,6 +166,6 @@ test "they agree when a full-size network is down to a few gauges" {
     readings =
       List<F64?>.filled_by(300, gauge => if gauge < left { 20.0 * rng.float() } else { none })
     slow = Plain(gauges, basins, model, cell_km).estimate(readings, Options {})
-    expect difference_mm(estimator.estimate(readings), slow) <= tolerance_mm(readings)
+    expect disagreement(estimator.estimate(readings), slow, readings) <= 1.0
   }
 }

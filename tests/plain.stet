@@ -213,25 +213,30 @@ fn total<T>(xs: [T], f: fn(T) -> F64) -> F64 {
 
 fn mean<T>(xs: [T], f: fn(T) -> F64) -> F64 { total(xs, f) / F64(xs.size) }
 
-// The tolerance that README.md gives: a millionth of the hour's largest reading, or of 1 mm.
-pub fn tolerance_mm(readings: [F64?]) -> F64 {
-  1e-6 * max(readings.filter_map(reading => reading).max() else 0.0, 1.0)
+// The tolerance that README.md gives for a figure that comes from these gauges: a millionth of
+// their largest reading, or of 1 mm.
+fn tolerance_mm(readings: [F64?], gauges: [Int]) -> F64 {
+  1e-6 * max(gauges.filter_map(gauge => readings[gauge]).max() else 0.0, 1.0)
 }
 
-// The largest difference between two estimates' figures. It's infinite if their lists differ.
-pub fn difference_mm(a: Estimate?, b: Estimate?) -> F64 {
+// The largest difference between two estimates' figures, as a share of its tolerance, so they agree
+// if it's at most 1. It's infinite if their lists differ.
+pub fn disagreement(a: Estimate?, b: Estimate?, readings: [F64?]) -> F64 {
   (some(fast), some(slow)) = (a, b) else return if a == b { 0.0 } else { F64.infinity() }
   if fast.used != slow.used or fast.basins.size != slow.basins.size { return F64.infinity() }
   if fast.suspects.map(named) != slow.suspects.map(named) { return F64.infinity() }
 
-  var worst = 0.0
-  for i, suspect in fast.suspects {
-    worst = max(worst, (suspect.expected_mm - slow.suspects[i].expected_mm).abs())
+  var worst = 0.0, others = List.filled_by(readings.size, gauge => gauge)
+  for i, suspect in slow.suspects {
+    others.retain(gauge => gauge != suspect.gauge)
+    miss_mm = (fast.suspects[i].expected_mm - suspect.expected_mm).abs()
+    worst = max(worst, miss_mm / tolerance_mm(readings, others))
   }
 
-  for i, rain in fast.basins {
-    worst = max(worst, (rain.depth_mm - slow.basins[i].depth_mm).abs())
-    worst = max(worst, (rain.error_mm - slow.basins[i].error_mm).abs())
+  allowed_mm = tolerance_mm(readings, slow.used)
+  for i, rain in slow.basins {
+    worst = max(worst, (fast.basins[i].depth_mm - rain.depth_mm).abs() / allowed_mm)
+    worst = max(worst, (fast.basins[i].error_mm - rain.error_mm).abs() / allowed_mm)
   }
 
   worst
