@@ -212,3 +212,13 @@ test "a long run follows gauges that go silent, all fail and come back" {
   estimator.estimate_run(hours, 0, options, edit run)
   expect run == hours.map(readings => estimator.estimate(readings, options))
 }
+
+test "of suspects that tie with the worst, the lowest number is taken first" {
+  // With a nugget of 1, places don't matter. Gauge 35 ties with 5, and 5 with 0, but not 35 with 0.
+  gauges = List.filled_by(36, gauge => at(5.0 * F64(gauge % 6), 5.0 * F64(gauge / 6)))
+  var readings = even_rain(0.0)
+  (readings[0], readings[5], readings[35]) = (100.0, 100.00005, 100.0001)
+  estimate = Estimator(gauges, [], Variogram(1.0, 1.0, 1.0))
+    .estimate(readings, Options { thresholds: Thresholds { standard_errors: 2.0 } })
+  expect estimate?.suspects[0].gauge == 5
+}

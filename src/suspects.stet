@@ -69,22 +69,25 @@ fn worst(fit: Fit, neighbors: Neighbors, thresholds: Thresholds, edit rounding: 
   if fit.hour.reading_count < fewest_gauges { return none }
 
   rounding.allow_for(fit.source_mm / thresholds.mm + fit.magnification())
-  var found: Int? = none, highest_score = thresholds.standard_errors
-  for gauge in fit.outliers(thresholds.mm, thresholds.standard_errors) {
+
+  // Going backward ends on the first gauge that ties with the highest score.
+  var found: Int? = none, highest_score = 0.0
+  for gauge in reverse fit.outliers(thresholds.mm, thresholds.standard_errors) {
     reading_mm = fit.hour.readings_mm[gauge]
     expected_mm = max(reading_mm - fit.excess_mm(gauge), 0.0)
     miss_mm = (reading_mm - expected_mm).abs()
     if not exceeds(edit rounding, miss_mm, thresholds.mm) { continue }
 
     score = miss_mm / fit.prediction_error_mm(gauge)
-    if exceeds(edit rounding, score, highest_score)
+    if exceeds(edit rounding, score, thresholds.standard_errors)
+        and not exceeds(edit rounding, highest_score, score)
         and exceeds(
           edit rounding,
           miss_mm,
           spread_multiple * neighbors.spread_mm(gauge, fit.hour.readings_mm),
         ) {
       found = gauge
-      highest_score = score
+      highest_score = max(highest_score, score)
     }
   }
 

@@ -87,6 +87,16 @@ test "an excluded 9999 doesn't hide a slip of a ten-thousandth of a millimeter" 
   expect disagreement(wrong, right, readings) > 1.0
 }
 
+test "they agree on one wild reading among others that are all the same" {
+  var rng = random.new(u32(each(0..8)))
+  District { gauges, basins, model } = any_district(edit rng, 12)
+  var readings = List<F64?>.filled(12, 5.0)
+  readings[7] = 1e12
+  fast = Estimator(gauges, basins, model, MapOptions { cell_km }).estimate(readings, excluding)
+  slow = Plain(gauges, basins, model, cell_km).estimate(readings, excluding)
+  expect disagreement(fast, slow, readings) <= 1.0
+}
+
 test "an hour comes out as if its unused gauges had never been installed" (
   seed: u32,
   count: Count,

@@ -47,7 +47,10 @@ fn find_suspects(model: Variogram, all: [Sample], thresholds: Thresholds) -> Lis
     var candidates = List<(F64, Suspect)>()
     for i, sample in samples {
       own_square = (sample.mm - left_out[i].mm).powi(2) / left_out[i].variance
-      sill = (model.sill_mm2 + squares(samples, left_out) - own_square) / F64(samples.size - 1)
+
+      // If the others all agree, rounding can take this below zero.
+      others = max(squares(samples, left_out) - own_square, 0.0)
+      sill = (model.sill_mm2 + others) / F64(samples.size - 1)
       expected_mm = max(left_out[i].mm, 0.0)
       miss = (sample.mm - expected_mm).abs()
       score = miss / (sill * left_out[i].variance).sqrt()
