@@ -14,6 +14,10 @@ const step_share = 1.0 / 16_777_216.0
 // This keeps a step, and 1 over it, within the range of ordinary floats.
 const least_scale = 1e-200
 
+// Differences that are far below this have squares too small for a float to keep all their digits,
+// so their rounding errors are no longer a share of their scale.
+const least_range_mm = 1e-100
+
 pub type Rounding {
   // How far two ways of working out a figure can differ, as a share of its scale.
   noise: F64,
@@ -35,7 +39,7 @@ pub simd fn Rounding.round_depths(edit self, edit depths_mm: [F64], range_mm: F6
     mm = steps * step
   }
 
-  @has_doubt |= doubts != 0
+  @has_doubt |= doubts != 0 or 0.0 < range_mm < least_range_mm
 }
 
 const exponent_bits: u64 = 0x7ff << 52

@@ -164,6 +164,25 @@ test "that holds when gauges come and go for days at a time" (
     == hours.map(readings => estimator.estimate(readings, options))
 }
 
+test "that holds for readings so small that their squares lose digits" {
+  var rng = random.new(u32(each(0..4)))
+  District { gauges, basins, .. } = any_district(edit rng, 20)
+  estimator = Estimator(gauges, basins, Variogram(5e-324, 15.0, 0.02), MapOptions { cell_km })
+  scale = each(5e-324, 1e-160, 1e-159)
+  hours = List.filled_by(32, _ => {
+    List<F64?>.filled_by(20, gauge => if gauge == 2 + rng.below(9) or gauge > 15 {
+      none
+    } else {
+      scale * F64(rng.below(3))
+    })
+  })
+
+  thresholds = Thresholds { standard_errors: 1.0, mm: 5e-324 }
+  options = Options { exclude_suspects: each(false, true), thresholds }
+  expect estimator.estimate_hours(hours, options)
+    == hours.map(readings => estimator.estimate(readings, options))
+}
+
 // Each removal adds rounding error, so this is the worst case: 300 gauges whose equations are
 // nearly singular, with almost all of them removed.
 test "they agree when a full-size network is down to a few gauges" {
