@@ -3,7 +3,7 @@
 
 import parallel
 import ./dips { Dips, Part }
-import ./grid { Grid, Patch, Shape }
+import ./grid { Grid, Patch, Run, Shape }
 import ./low_rank { LowRank }
 import ./matrix { Matrix, dot, row_sum }
 import ./point { Point }
@@ -147,13 +147,39 @@ fn mean_covariance(shape: Shape, cell_km: F64, variogram: Variogram) -> F64 {
   var total = 0.0
   for a in shape.runs {
     for b in shape.runs {
-      sums = half_sums[(a.row - b.row).abs()]
+      rows = (a.row - b.row).abs()
+      if are_far_apart(a, b) {
+        total += sum_by_offsets(by_offset.row(rows), a, b)
+        continue
+      }
+
+      sums = half_sums[rows]
       total += sums[(a.end - b.start).abs()] + sums[(a.start - b.end).abs()]
       total -= sums[(a.start - b.start).abs()] + sums[(a.end - b.end).abs()]
     }
   }
 
   total / (F64(shape.cell_count) * F64(shape.cell_count))
+}
+
+// The table's entries grow as the square of the distance, and so do their rounding errors. Those
+// would swamp the sum over two runs that are this many times farther apart than they're long.
+const far_factor = 100.0
+
+fn are_far_apart(a: Run, b: Run) -> Bool {
+  distance = F64(a.start - b.start)
+  distance * distance > far_factor * far_factor * F64(a.end - a.start) * F64(b.end - b.start)
+}
+
+// Adds up the covariance at each offset, times the number of pairs of cells that have it.
+fn sum_by_offsets(covariances: [F64], a: Run, b: Run) -> F64 {
+  var total = 0.0
+  for offset in a.start - b.end + 1..a.end - b.start {
+    pairs = min(a.end, b.end + offset) - max(a.start, b.start + offset)
+    total += F64(pairs) * covariances[offset.abs()]
+  }
+
+  total
 }
 
 // If all of a basin's cells are dry, its dip cancels its mean, and leaves just the map's error. So

@@ -97,6 +97,18 @@ test "they agree on one wild reading among others that are all the same" {
   expect disagreement(fast, slow, readings) <= 1.0
 }
 
+test "they agree on a basin whose parts are tiny and far apart" {
+  var rng = random.new(1)
+  corners = [0.0, each(300.0, 3e4, 4.5e5)].map(x_km => Point { x_km, y_km: 0.0 })
+  basins = [Basin { rings: corners.map(corner => weather.square(corner, cell_km)) }]
+  gauges = List.filled_by(24, _ => weather.anywhere(edit rng, side_km))
+  readings = List<F64?>.filled_by(24, _ => rng.float())
+  model = Variogram(1.0, 1e9, 0.0)
+  fast = Estimator(gauges, basins, model, MapOptions { cell_km }).estimate(readings)
+  slow = Plain(gauges, basins, model, cell_km).estimate(readings, Options {})
+  expect disagreement(fast, slow, readings) <= 1.0
+}
+
 test "an hour comes out as if its unused gauges had never been installed" (
   seed: u32,
   count: Count,

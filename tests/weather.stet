@@ -8,6 +8,13 @@ pub fn anywhere(edit rng: Rng, side_km: F64) -> Point {
   Point { x_km: side_km * rng.float(), y_km: side_km * rng.float() }
 }
 
+pub fn square(corner: Point, side_km: F64) -> List<Point> {
+  [(0.0, 0.0), (side_km, 0.0), (side_km, side_km), (0.0, side_km)].map(((east, north)) => Point {
+    x_km: corner.x_km + east,
+    y_km: corner.y_km + north,
+  })
+}
+
 // A ragged outline that stays between half the radius and all of it.
 pub fn ragged_basin(edit rng: Rng, center: Point, radius_km: F64) -> Basin {
   Basin(List.filled_by(12, corner => {
