@@ -1,4 +1,4 @@
-// The hardest district known for the tolerance. Its basins of one cell can't average out the map's
+// A hard district for the tolerance. Its basins of one cell can't average out the map's
 // errors, and its readings jump between 0 and 100 mm from gauge to gauge.
 //
 // Compares as many hours as its argument says with the plain version, and exits with 1 if any
@@ -26,7 +26,7 @@ fn disagreement(seed: u32) -> F64 {
   var rng = random.new(seed)
   gauges = district.gauges(edit rng)
   places = gauges[..150] + List.filled_by(150, _ => weather.anywhere(edit rng, side_km))
-  cells = places.map(cell_around)
+  cells = places.map(place => weather.cell_around(place, cell_km))
   whole = Basin(weather.square(Point { x_km: 0.0, y_km: 0.0 }, side_km))
   model = Variogram(2.0, 30.0, 0.0)
   readings = List<F64?>.filled_by(gauges.size, _ => choices[rng.below(4)])
@@ -38,9 +38,4 @@ fn disagreement(seed: u32) -> F64 {
   fast.basins.truncate(cells.size)
   slow = Plain(gauges, cells, model, cell_km).estimate(readings, Options {})
   plain.disagreement(fast, slow, readings)
-}
-
-fn cell_around(place: Point) -> Basin {
-  (column, row) = ((place.x_km / cell_km).floor(), (place.y_km / cell_km).floor())
-  Basin(weather.square(Point { x_km: column * cell_km, y_km: row * cell_km }, cell_km))
 }

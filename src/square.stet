@@ -22,6 +22,8 @@ pub type Storm {
   // Each gauge's reading, as a share of the largest, and the same without the dry gauges.
   shares: List<F32>,
   pub readonly terms: List<Term>,
+  // Where the terms of each subtotal end.
+  subtotal_ends: List<Size>,
 }
 
 // `row` is twice the gauge's number, plus 1 if its share is negative.
@@ -30,14 +32,15 @@ pub data Term { row: u32, share: F32 }
 pub simd fn Storm.new(readings_mm: [F64], largest_mm: F64) -> Storm {
   shares = readings_mm.map(mm => narrowed(mm / largest_mm))
   var terms = List.filled(shares.count(share => share != 0.0) + 1, Term { row: 0, share: 0.0 })
-  var count = 0
+  var subtotal_ends = List<Size>.filled(shares.size.ceil_div(gauges_per_subtotal), 0), count = 0
   for gauge, share in shares {
     terms[count] = Term { row: u32(2 * gauge + Int(share < 0.0)), share }
     count += Int(share != 0.0)
+    subtotal_ends[gauge / gauges_per_subtotal] = count
   }
 
   terms.truncate(count)
-  Storm { largest_mm, shares, terms }
+  Storm { largest_mm, shares, terms, subtotal_ends }
 }
 
 // Most hours need no more than the first patterns.
@@ -186,6 +189,10 @@ pub simd fn Square.mix(
 
 const mix_group = 8
 
+// One running sum would be rounded once for every gauge, which in a large network adds up to more
+// than the tolerance.
+const gauges_per_subtotal = 32
+
 // Storms go through the table in groups. The last few go alone, and skip the rows of dry gauges,
 // which add nothing, so both ways give the same answer.
 simd fn mix_table<vectors>(
@@ -202,22 +209,28 @@ simd fn mix_table<vectors>(
     var shares = [storms[rest[0]].shares[..count]; mix_group]
     for i in 1..mix_group { shares[i] = storms[rest[i]].shares[..count] }
 
-    var sums = [[F32(0); lanes]; mix_group * vectors]
-    for gauge in 0..count {
-      for i in 0..mix_group {
-        share = shares[i][gauge]
-        for v in 0..vectors {
-          for j in 0..lanes {
-            sums[i * vectors + v][j] = share.mul_add(rows[gauge][v][j], sums[i * vectors + v][j])
+    for i in 0..mix_group {
+      amounts.of(rest[i])[first..first + vectors * lanes].fill(0.0)
+    }
+
+    for top in 0..count by gauges_per_subtotal {
+      var sums = [[F32(0); lanes]; mix_group * vectors]
+      for gauge in top..min(top + gauges_per_subtotal, count) {
+        for i in 0..mix_group {
+          share = shares[i][gauge]
+          for v in 0..vectors {
+            for j in 0..lanes {
+              sums[i * vectors + v][j] = share.mul_add(rows[gauge][v][j], sums[i * vectors + v][j])
+            }
           }
         }
       }
-    }
 
-    for i in 0..mix_group {
-      edit own = amounts.of(rest[i])[first..first + vectors * lanes]
-      for v in 0..vectors {
-        for j in 0..lanes { own[v * lanes + j] = sums[i * vectors + v][j] }
+      for i in 0..mix_group {
+        edit own = amounts.of(rest[i])[first..first + vectors * lanes]
+        for v in 0..vectors {
+          for j in 0..lanes { own[v * lanes + j] += sums[i * vectors + v][j] }
+        }
       }
     }
 
@@ -225,10 +238,15 @@ simd fn mix_table<vectors>(
   }
 
   for storm in rest {
-    sums = weighted_sum(table, storms[storm].terms, term => Int(term.row / 2))
     edit own = amounts.of(storm)[first..first + vectors * lanes]
-    for v in 0..vectors {
-      for j in 0..lanes { own[v * lanes + j] = sums[v][j] }
+    own.fill(0.0)
+    var start: Size = 0
+    for end in storms[storm].subtotal_ends {
+      sums = weighted_sum(table, storms[storm].terms[start..end], term => Int(term.row / 2))
+      start = end
+      for v in 0..vectors {
+        for j in 0..lanes { own[v * lanes + j] += sums[v][j] }
+      }
     }
   }
 }

@@ -1,5 +1,5 @@
 #!/bin/sh
-# Checks the district that comes nearest to the tolerance against the plain version.
+# Checks patchy rain on basins of one cell against the plain version.
 set -e
 folder=$(mktemp -d)
 trap 'rm -rf "$folder"' EXIT

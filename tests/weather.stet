@@ -15,6 +15,12 @@ pub fn square(corner: Point, side_km: F64) -> List<Point> {
   })
 }
 
+// A basin of just the cell that a place is in.
+pub fn cell_around(place: Point, cell_km: F64) -> Basin {
+  (column, row) = ((place.x_km / cell_km).floor(), (place.y_km / cell_km).floor())
+  Basin(square(Point { x_km: column * cell_km, y_km: row * cell_km }, cell_km))
+}
+
 // A ragged outline that stays between half the radius and all of it.
 pub fn ragged_basin(edit rng: Rng, center: Point, radius_km: F64) -> Basin {
   Basin(List.filled_by(12, corner => {
