@@ -180,10 +180,10 @@ fn Estimator.estimate_run(
 }
 
 fn Estimator.gauges_used(self, hour: Hour, excluded: [Suspect]) -> List<Int> {
-  if excluded.is_empty() { return hour.missing.others(@gauge_count) }
+  if excluded.is_empty() { return hour.missing.others() }
   var unused = copy hour.missing
   for suspect in excluded { unused.add(suspect.gauge) }
-  unused.others(@gauge_count)
+  unused.others()
 }
 
 // The claims above are written in terms of these definitions.

@@ -3,7 +3,7 @@
 // A long record is far larger than any cache, so reading it is much of a call's time. It's read
 // just once, and a dry hour leaves nothing behind but which gauges were missing.
 
-import ./gauge_set { GaugeSet, word_bits }
+import ./gauge_set { GaugeSet, block_size }
 import ./matrix { extremes, greater, tile_width }
 import ./problem { Problem }
 
@@ -41,7 +41,6 @@ pub simd fn Hour.of(readings: [F64?], number: Int, gauge_count: Size, next: [F64
   Hour { reading_count: gauge_count - missing.count(), missing, lowest_mm, highest_mm, readings_mm }
 }
 
-const block_size = 16
 const readings_per_cache_line = 7
 
 // Passes each reading to `keep`, and adds the gauges that have none to `missing`. Stops at the
@@ -59,17 +58,17 @@ inline fn visit(
   var first: Size = 0
   while first + block_size <= readings.size {
     for ahead in 0..block_size by readings_per_cache_line { next.prefetch(first + ahead) }
-    var gaps: u64 = 0
+    var gaps: u16 = 0
     for i in 0..block_size {
       if readings[first + i] is some(mm) {
         if not (0.0 <= mm <= limit_mm) { return first + i }
         keep(first + i, mm)
       } else {
-        gaps |= u64(1) << i
+        gaps |= u16(1) << i
       }
     }
 
-    missing.words[first / word_bits] |= gaps << (first % word_bits)
+    missing.add_block(first, gaps)
     first += block_size
   }
 

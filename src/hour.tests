@@ -10,7 +10,7 @@ test "an hour knows its missing gauges and its range" (size: u8, seed: u32, is_w
   depths = readings.filter_map(reading => reading)
   all = List.filled_by(size, gauge => gauge)
   expect hour.missing.beyond(GaugeSet.empty(size)) == all.filter(gauge => readings[gauge] is none)
-  expect hour.missing.others(size) == all.filter(gauge => readings[gauge] is not none)
+  expect hour.missing.others() == all.filter(gauge => readings[gauge] is not none)
   expect hour.reading_count == depths.size
   expect (hour.lowest_mm, hour.highest_mm) == (depths.min() else 0.0, depths.max() else 0.0)
 }
