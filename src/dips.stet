@@ -74,7 +74,7 @@ fn empty_band(parts: [Part]) -> Band {
 // others predict for it, which leaves the map as it would be without that gauge.
 pub simd fn Dips.storm(self, readings_mm: [F64]) -> Storm? {
   if readings_mm.is_empty() { return none }
-  (lowest, highest) = matrix.extremes(readings_mm, mm => mm)
+  (lowest, highest) = matrix.extremes(readings_mm)
   if lowest >= @undershoot * (highest - lowest) { return none }
   Storm(readings_mm, max(highest, -lowest))
 }

@@ -30,6 +30,8 @@ pub spec fn GaugeSet.is_within(self, other: GaugeSet) -> Bool {
 pub spec fn GaugeSet.count_below(self, end: Int) -> Int {
   decreases end
   claim 0 <= result <= max(end, 0)
+  claim (result == 0) == every gauge in 0..end { not @has(gauge) }
+  claim (result >= end) == every gauge in 0..end { @has(gauge) }
 
   if end <= 0 { 0 } else { @count_below(end - 1) + Int(@has(end - 1)) }
 }
@@ -51,9 +53,12 @@ pub fn GaugeSet.add(edit self, gauge: Int) {
   require 0 <= gauge < @gauge_count
 
   claim every each in 0..@gauge_count { @has(each) == (each == gauge or (old self).has(each)) }
+  claim @count_below(@gauge_count)
+    == (old self).count_below(@gauge_count) + Int(not (old self).has(gauge))
 
   proof bits_of_shifted(@words[gauge / word_bits], 1, gauge % word_bits)
   @words[gauge / word_bits] |= u64(1) << (gauge % word_bits)
+  proof one_more_counts(old self, self, gauge, @gauge_count)
 }
 
 pub const block_size = 16

@@ -4,65 +4,113 @@
 // just once, and a dry hour leaves nothing behind but which gauges were missing.
 
 import ./gauge_set { GaugeSet, block_size }
-import ./matrix { extremes, greater, tile_width }
+import ./matrix { are_extremes, extremes, greater, tile_width }
 import ./problem { Problem }
 
 // This only keeps sums of squares from overflowing. A reading that's merely absurd, such as 9999,
 // is accepted, and is left to the check for suspects.
 const largest_mm = 1e100
 
-pub data Hour {
-  missing: GaugeSet,
-  reading_count: Int,
-  lowest_mm: F64 = 0.0,
-  highest_mm: F64 = 0.0,
+pub type Hour {
+  pub readonly missing: GaugeSet,
+  pub readonly reading_count: Size,
+  pub readonly lowest_mm: F64 = 0.0,
+  pub readonly highest_mm: F64 = 0.0,
   // The readings, with NaN for each missing one and as padding to whole tiles. It's empty if all of
   // them are zero.
-  readings_mm: List<F64> = [],
+  pub readonly readings_mm: List<F64> = [],
+}
+  claim @reading_count == @missing.gauge_count - @missing.count_below(@missing.gauge_count)
+  claim if @readings_mm.is_empty() {
+    @lowest_mm == 0.0 and @highest_mm == 0.0
+  } else {
+    @readings_mm.size == @missing.gauge_count.round_up(tile_width)
+  }
+  claim every gauge, mm in @readings_mm {
+    if gauge >= @missing.gauge_count or @missing.has(gauge) {
+      mm.is_nan()
+    } else {
+      0.0 <= mm <= largest_mm
+    }
+  }
+  claim if not @readings_mm.is_empty() { are_extremes(@lowest_mm, @highest_mm, @readings_mm) }
+
+pub spec fn Hour.has(self, gauge: Int) -> Bool {
+  0 <= gauge < @missing.gauge_count and not @missing.has(gauge)
+}
+
+// The hour has just the gauges that reported, each with its own reading.
+pub spec fn Hour.is_of(self, readings: [F64?]) -> Bool {
+  @missing.gauge_count == readings.size and every gauge, reading in readings {
+    if reading is some(mm) {
+      @has(gauge) and (@readings_mm.get(gauge) else 0.0) == mm
+    } else {
+      not @has(gauge)
+    }
+  }
 }
 
 // `next` is the hour that will be read after this one, and is fetched from memory meanwhile.
 pub simd fn Hour.of(readings: [F64?], number: Int, gauge_count: Size, next: [F64?] = []) -> Hour
     fails Problem {
   claim succeeds == is_valid_hour(readings, gauge_count)
+  claim if succeeds { result.is_of(readings) }
 
   if readings.size != gauge_count { fail :wrong_reading_count(number) }
   var missing = GaugeSet.empty(gauge_count)
-  if visit(readings, next, edit missing, 0.0, (_, _) => {}) is none {
+  var readings_mm = List<F64>()
+  if visit(readings, next, edit missing, 0.0, edit readings_mm[..0]) is none {
     return Hour { reading_count: gauge_count - missing.count(), missing }
   }
 
-  var readings_mm = List.filled(gauge_count.round_up(tile_width), F64.nan())
-  bad_gauge =
-    visit(readings, next, edit missing, largest_mm, (gauge, mm) => { readings_mm[gauge] = mm })
+  readings_mm = List.filled(gauge_count.round_up(tile_width), F64.nan())
+  bad_gauge = visit(readings, next, edit missing, largest_mm, edit readings_mm[..gauge_count])
 
   if bad_gauge is some(gauge) { fail :bad_reading(number, gauge) }
-  (lowest_mm, highest_mm) = extremes(readings_mm, mm => mm)
+  (lowest_mm, highest_mm) = extremes(readings_mm)
   Hour { reading_count: gauge_count - missing.count(), missing, lowest_mm, highest_mm, readings_mm }
 }
 
 const readings_per_cache_line = 7
 
-// Passes each reading to `keep`, and adds the gauges that have none to `missing`. Stops at the
-// first reading that isn't from 0 to the limit, and returns its gauge. Going by unrolled blocks
-// halves the time.
+// Copies each reading to `kept`, unless that's empty, and adds the gauges that have none to
+// `missing`. Stops at the first reading that isn't from 0 to the limit, and returns its gauge.
+// Going by unrolled blocks halves the time.
 inline fn visit(
   readings: [F64?],
   next: [F64?],
   edit missing: GaugeSet,
   limit_mm: F64,
-  keep: fn(Int, F64),
+  edit kept: [F64],
 ) -> Int? {
+  require missing.gauge_count == readings.size, kept.is_empty() or kept.size == readings.size
+  proved require has_gaps_up_to(missing, readings, 0)
+
   claim (result is none) == every reading in readings { is_within(reading, limit_mm) }
+  claim has_gaps_up_to(missing, readings, 0)
+  claim if result is none { has_gaps_up_to(missing, readings, readings.size) }
+  claim if result is none { is_copied_up_to(kept, old kept, readings, readings.size) }
 
   var first: Size = 0
   while first + block_size <= readings.size {
+    invariant first % block_size == 0 and first <= readings.size
+    invariant has_gaps_up_to(missing, readings, first)
+    invariant every done in 0..first { is_within(readings[done], limit_mm) }
+    invariant is_copied_up_to(kept, old kept, readings, first)
+
     for ahead in 0..block_size by readings_per_cache_line { next.prefetch(first + ahead) }
     var gaps: u16 = 0
     for i in 0..block_size {
+      invariant every bit in 0..64 {
+        has_bit(gaps, bit) == (bit < i and readings[first + bit] is none)
+      }
+
+      invariant is_copied_up_to(kept, old kept, readings, first + i)
+      invariant every done in 0..first + i { is_within(readings[done], limit_mm) }
+
       if readings[first + i] is some(mm) {
         if not (0.0 <= mm <= limit_mm) { return first + i }
-        keep(first + i, mm)
+        if not kept.is_empty() { kept[first + i] = mm }
       } else {
         gaps |= u16(1) << i
       }
@@ -73,9 +121,13 @@ inline fn visit(
   }
 
   for gauge in first..readings.size {
+    invariant has_gaps_up_to(missing, readings, gauge)
+    invariant every done in 0..gauge { is_within(readings[done], limit_mm) }
+    invariant is_copied_up_to(kept, old kept, readings, gauge)
+
     if readings[gauge] is some(mm) {
       if not (0.0 <= mm <= limit_mm) { return gauge }
-      keep(gauge, mm)
+      if not kept.is_empty() { kept[gauge] = mm }
     } else {
       missing.add(gauge)
     }
@@ -84,12 +136,29 @@ inline fn visit(
   none
 }
 
+// The set has all the gauges before `end` that didn't report, and no gauge that did.
+spec fn has_gaps_up_to(missing: GaugeSet, readings: [F64?], end: Int) -> Bool {
+  every gauge, reading in readings {
+    if reading is none { gauge >= end or missing.has(gauge) } else { not missing.has(gauge) }
+  }
+}
+
+spec fn is_copied_up_to(kept: [F64], before: [F64], readings: [F64?], end: Int) -> Bool {
+  before.size == kept.size <= readings.size and every gauge, kept_mm in kept {
+    identical(kept_mm, if gauge < end and readings[gauge] is some(mm) { mm } else { before[gauge] })
+  }
+}
+
 // Returns the hours of a record from `start` up to `end`.
 pub fn read_hours(record: [List<F64?>], start: Size, end: Size, gauge_count: Size) -> List<Hour>
     fails Problem {
   require start <= end <= record.size
 
   claim succeeds == every number in start..end { is_valid_hour(record[number], gauge_count) }
+  claim if succeeds { result.size == end - start }
+  claim if succeeds {
+    every i, hour in result { hour.is_of(record[start + i]) }
+  }
 
   List.filled_by(end - start, i => {
     Hour.of(record[start + i], start + i, gauge_count, record[min(start + i + 1, record.size - 1)])
@@ -102,10 +171,21 @@ pub fn Hour.is_even(self) -> Bool { @lowest_mm == @highest_mm }
 
 // Carries on as if a gauge hadn't reported. The hour has to be wet, and to have another reading.
 pub simd fn Hour.remove(edit self, gauge: Int) {
+  require 0 <= gauge < @missing.gauge_count, gauge < @readings_mm.size, @readings_mm[gauge] >= 0.0
+
+  claim @reading_count == old @reading_count - 1
+  claim every other in 0..@missing.gauge_count {
+    @has(other) == (other != gauge and (old self).has(other))
+  }
+
+  claim every other, mm in @readings_mm {
+    other == gauge or identical(mm, (old @readings_mm)[other])
+  }
+
   @missing.add(gauge)
   @reading_count -= 1
   @readings_mm[gauge] = F64.nan()
-  (@lowest_mm, @highest_mm) = extremes(@readings_mm, mm => mm)
+  (@lowest_mm, @highest_mm) = extremes(@readings_mm)
 }
 
 // How far a gauge read above the lowest. A missing one has 0, and Network takes out its effect.

@@ -269,25 +269,50 @@ pub inline fn dot(a: [F64], b: [F64]) -> F64 {
   row_sum(a.size, i => a[i] * b[i])
 }
 
-// Returns the lowest and the highest that `f` gives for the numbers, ignoring any NaN.
-pub inline fn extremes(numbers: [F64], f: fn(F64) -> F64) -> (F64, F64) {
-  var lows = [F64.infinity(); lanes], highs = [-F64.infinity(); lanes], rest = numbers
-  while rest.size >= lanes {
-    for j in 0..lanes { lows[j] = lesser(f(rest[j]), lows[j]) }
-    for j in 0..lanes { highs[j] = greater(f(rest[j]), highs[j]) }
-    rest = rest[lanes..]
+// Returns the lowest and the highest of the numbers, ignoring any NaN.
+pub inline fn extremes(numbers: [F64]) -> (F64, F64) {
+  claim are_extremes(result.0, result.1, numbers)
+
+  var lows = [F64.infinity(); lanes], highs = [-F64.infinity(); lanes]
+  for vector in 0..numbers.size / lanes {
+    invariant every j in 0..lanes { are_among(lows[j], highs[j], numbers) }
+    invariant every i in 0..vector * lanes {
+      is_between(lows[i % lanes], highs[i % lanes], numbers[i])
+    }
+
+    for j in 0..lanes { lows[j] = lesser(numbers[vector * lanes + j], lows[j]) }
+    for j in 0..lanes { highs[j] = greater(numbers[vector * lanes + j], highs[j]) }
   }
 
   var low = lows[0], high = highs[0]
   for j in 1..lanes {
+    invariant are_among(low, high, numbers)
+    invariant every done in 0..j { low <= lows[done] and highs[done] <= high }
+
     (low, high) = (lesser(lows[j], low), greater(highs[j], high))
   }
 
-  for number in rest {
-    (low, high) = (lesser(f(number), low), greater(f(number), high))
+  for i in numbers.size / lanes * lanes..numbers.size {
+    invariant are_among(low, high, numbers)
+    invariant every done in 0..i { is_between(low, high, numbers[done]) }
+
+    (low, high) = (lesser(numbers[i], low), greater(numbers[i], high))
   }
 
   (low, high)
+}
+
+pub spec fn are_extremes(low: F64, high: F64, numbers: [F64]) -> Bool {
+  are_among(low, high, numbers) and every number in numbers { is_between(low, high, number) }
+}
+
+spec fn are_among(low: F64, high: F64, numbers: [F64]) -> Bool {
+  (low == F64.infinity() or any number in numbers { number == low })
+    and (high == -F64.infinity() or any number in numbers { number == high })
+}
+
+spec fn is_between(low: F64, high: F64, number: F64) -> Bool {
+  number.is_nan() or low <= number <= high
 }
 
 // Unlike min and max, these take one instruction. They return b if a is NaN.

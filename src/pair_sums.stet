@@ -35,10 +35,13 @@ inline fn or_zero(value: F64) -> F64 {
 // The top one in a hundred are capped, or a gauge that's stuck at 9999 would be all we learned.
 inline fn cap_mm(hour: Hour) -> F64 {
   readings = hour.readings_mm
-  most_above = F64((hour.reading_count + 90) / 100)
+  most_above = (hour.reading_count + 90) / 100
+
+  // Each pass leaves at least one more reading above the cap.
   var cap = hour.highest_mm
-  while row_sum(readings.size, i => if readings[i] >= cap { 1.0 } else { 0.0 }) <= most_above {
-    cap = extremes(readings, mm => if mm < cap { mm } else { 0.0 }).1
+  for _ in 0..most_above {
+    if readings.count(mm => mm >= cap) > most_above { break }
+    cap = extremes(readings.map(mm => if mm < cap { mm } else { 0.0 })).1
   }
 
   cap

@@ -63,6 +63,15 @@ proof fn none_between(set: GaugeSet, start: Int, end: Int) {
   claim set.count_below(end) == set.count_below(start)
 }
 
+proof fn one_more_counts(before: GaugeSet, after: GaugeSet, gauge: Int, end: Int) {
+  require gauge >= 0,
+    every each in 0..end { after.has(each) == (each == gauge or before.has(each)) }
+  claim after.count_below(end)
+    == before.count_below(end) + Int(gauge < end and not before.has(gauge))
+
+  if end > 0 { one_more_counts(before, after, gauge, end - 1) }
+}
+
 proof fn counts_grow(set: GaugeSet, start: Int, end: Int) {
   require 0 <= start <= end
   claim 0 <= set.count_below(end) - set.count_below(start) <= end - start
