@@ -5,6 +5,8 @@
 
 pub module
 
+part src/rules, src/runs
+
 import parallel
 import ./src/equations { Equations }
 import ./src/grid { Grid }
@@ -15,8 +17,8 @@ import ./src/network { Network }
 import ./src/point
 import ./src/problem
 import ./src/square { Storm }
-import ./src/suspects { Neighbors }
-import ./src/tables { Tables }
+import ./src/suspects
+import ./src/tables { Tables, depth_of }
 import ./src/variogram
 
 pub type Point = point.Point
@@ -54,6 +56,7 @@ fn check_gauges(gauges: [Point]) fails Problem {
 
 // The tables for one set of gauges, basins and variogram. Estimating doesn't change it.
 pub type Estimator { gauge_count: Size, tables: Tables, kriging: Kriging }
+  where kriging.whole.rows.height == gauge_count
 
 pub fn Estimator.new(
   gauges: [Point],
@@ -61,13 +64,15 @@ pub fn Estimator.new(
   model: Variogram,
   map: MapOptions = MapOptions {},
 ) -> Estimator fails Problem {
-  claim if succeeds { result.gauge_count == gauges.size }
+  claim if succeeds {
+    result.gauge_count == gauges.size and result.basin_count() == basins.size
+  }
 
   check_gauges(gauges)
   cells = Grid(basins, map)
   equations = Equations(gauges, model)
   tables = Tables(gauges, cells, model, equations.solution)
-  kriging = Kriging { whole: equations.network(model, tables), neighbors: Neighbors(gauges) }
+  kriging = Kriging(equations.network(model, tables), gauges)
   Estimator { gauge_count: gauges.size, tables, kriging }
 }
 
@@ -75,7 +80,7 @@ pub fn Estimator.new(
 pub fn Estimator.estimate(self, readings: [F64?], options: Options = Options {}) -> Estimate?
     fails Problem {
   claim succeeds == (are_above_zero(options.thresholds) and is_valid_hour(readings, @gauge_count))
-  tested claim if succeeds { accounts_for(result, readings, options) }
+  claim if succeeds { keeps_rules(result, readings, options, @basin_count()) }
 
   @estimate_hours([copy readings], options)[0]
 }
@@ -91,8 +96,8 @@ pub fn Estimator.estimate_hours(
       and every readings in hours { is_valid_hour(readings, @gauge_count) })
 
   claim if succeeds { result.size == hours.size }
-  tested claim if succeeds {
-    every hour, readings in hours { accounts_for(result[hour], readings, options) }
+  claim if succeeds {
+    every hour, readings in hours { keeps_rules(result[hour], readings, options, @basin_count()) }
   }
 
   if not options.thresholds.is_valid() { fail :bad_threshold }
@@ -104,6 +109,12 @@ pub fn Estimator.estimate_hours(
       == every done in 0..min(run * run_size, hours.size) {
         is_valid_hour(hours[done], @gauge_count)
       }
+
+    invariant if every done in 0..run { problems[done] is none } {
+      every done in 0..min(run * run_size, hours.size) {
+        keeps_rules(estimates[done], hours[done], options, @basin_count())
+      }
+    }
 
     problems[run] = {
       @estimate_run(hours, run * run_size, options, edit estimates.chunk_up_to(run, run_size))
@@ -126,86 +137,3 @@ const run_count = 48
 const shortest_run = 32
 const longest_run = 2048
 const group_size = 64
-
-// An hour that still needs its dips.
-type Waiting { position: Int, means_mm: List<F64> }
-
-// Fills in the estimates for the record's hours from `start` on. They have to begin as none.
-fn Estimator.estimate_run(
-  self,
-  record: [List<F64?>],
-  start: Size,
-  options: Options,
-  edit estimates: [Estimate?],
-) fails Problem {
-  require start + estimates.size <= record.size
-
-  claim succeeds
-    == every number in start..start + estimates.size { is_valid_hour(record[number], @gauge_count) }
-
-  end = start + estimates.size
-  var storms = List<Storm>(), waiting = List<Waiting>(), shared: Network? = none
-  for first in start..end by group_size {
-    hours = read_hours(record, first, min(first + group_size, end), @gauge_count)
-    @kriging.share(edit shared, hours)
-    network = shared else @kriging.whole
-    var all_sums = network.sums_of_all(hours)
-    for i, hour in hours {
-      if hour.reading_count == 0 { continue }
-      position = first + i - start
-
-      Outcome { figures, suspects: found } =
-        @kriging.work_out(network, hour, all_sums[i].take(), options)
-      basins = List.filled_by(network.basin_count, basin => BasinRain {
-        depth_mm: max(figures.means_mm[basin], 0.0),
-        error_mm: figures.errors_mm[basin],
-      })
-
-      if @tables.dips.storm(figures.filled_mm) is some(storm) {
-        storms.push(storm)
-        waiting.push(Waiting { position, means_mm: figures.means_mm })
-      }
-
-      used = @gauges_used(hour, if options.exclude_suspects { found } else { [] })
-      estimates[position] = Estimate { basins, used, suspects: found }
-    }
-  }
-
-  for i, dips_mm in @tables.dips.find(storms) {
-    edit estimate = estimates[waiting[i].position] else panic("a storm has an estimate")
-    for basin, edit rain in estimate.basins {
-      rain.depth_mm = @tables.depth(basin, waiting[i].means_mm[basin], dips_mm[basin], storms[i])
-    }
-  }
-}
-
-fn Estimator.gauges_used(self, hour: Hour, excluded: [Suspect]) -> List<Int> {
-  if excluded.is_empty() { return hour.missing.others() }
-  var unused = copy hour.missing
-  for suspect in excluded { unused.add(suspect.gauge) }
-  unused.others()
-}
-
-// The claims above are written in terms of these definitions.
-
-spec fn are_above_zero(limits: Thresholds) -> Bool {
-  limits.standard_errors > 0.0 and limits.mm > 0.0
-}
-
-// There's an estimate exactly when some gauge reported, and it lists the right gauges.
-spec fn accounts_for(outcome: Estimate?, readings: [F64?], options: Options) -> Bool {
-  (outcome is not none) == (any reading in readings { reading is not none })
-    and if outcome is some(estimate) {
-      lists_used(estimate.used, estimate.suspects, readings, options)
-    }
-}
-
-spec fn lists_used(used: [Int], found: [Suspect], readings: [F64?], options: Options) -> Bool {
-  (every i in 1..used.size { used[i - 1] < used[i] })
-    and (every gauge in used { 0 <= gauge < readings.size })
-    and every gauge, reading in readings {
-      used.has(gauge)
-        == (reading is not none
-          and not (options.exclude_suspects and found.any(suspect => suspect.gauge == gauge)))
-    }
-}

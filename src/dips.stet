@@ -73,6 +73,8 @@ fn empty_band(parts: [Part]) -> Band {
 // Returns none if no cell can be below zero. A gauge that wasn't used has to be given what the
 // others predict for it, which leaves the map as it would be without that gauge.
 pub simd fn Dips.storm(self, readings_mm: [F64]) -> Storm? {
+  claim if readings_mm.is_empty() { result is none }
+
   if readings_mm.is_empty() { return none }
   (lowest, highest) = matrix.extremes(readings_mm)
   if lowest >= @undershoot * (highest - lowest) { return none }

@@ -4,7 +4,6 @@
 // the gauge-to-basin table. Variances are shares of the sill.
 
 import ./cholesky { Factor }
-import ./gauge_set { GaugeSet }
 import ./matrix { Matrix, transposed_times }
 import ./network { Network }
 import ./point { Point }
@@ -40,6 +39,8 @@ pub fn Equations.new(gauges: [Point], variogram: Variogram) -> Equations {
 }
 
 pub fn Equations.network(self, variogram: Variogram, tables: Tables) -> Network {
+  claim result.is_whole() and result.basin_count == tables.within_basin.size
+
   (count, basin_count) = (@units.height, tables.within_basin.size)
   targets = @factor.whiten(tables.gauge_to_basin)
   simple = transposed_times(@units, targets)      // K⁻¹c
@@ -70,13 +71,5 @@ pub fn Equations.network(self, variogram: Variogram, tables: Tables) -> Network 
   // about 1. This is an estimate and not a proved bound, and kriging.tests checks that it's ample.
   highest = diagonal[..count].max() else panic("there are gauges")
   noise = F64.epsilon() * (1000.0 + 2.0 * diagonal[..count].sum() + 200.0 * highest)
-  Network {
-    rows,
-    first_basin,
-    diagonal,
-    removed: GaugeSet.empty(count),
-    basin_count,
-    sill_mm2: variogram.sill_mm2,
-    noise,
-  }
+  Network(rows, diagonal, basin_count, variogram.sill_mm2, noise)
 }

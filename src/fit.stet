@@ -13,22 +13,43 @@ pub data Figures {
   // The readings, with what the others predict for each gauge that wasn't used. An even hour has no
   // dips, so it leaves this empty.
   filled_mm: List<F64>,
+  // The gauges that were left in the equations, in order.
+  used: List<Int>,
+}
+
+pub spec fn Figures.are_from(self, hour: Hour, basin_count: Int) -> Bool {
+  hour.missing.lists_others(@used)
+    and @means_mm.size == basin_count
+    and @errors_mm.size == basin_count
+}
+
+pub spec fn Figures.are_even(self, mm: F64) -> Bool {
+  @filled_mm.is_empty() and every mean in @means_mm { mean == mm }
 }
 
 // Most hours are dry everywhere, and need no fit.
 pub simd fn Figures.of_even(network: Network, hour: Hour, edit rounding: Rounding) -> Figures {
+  proved require network.serves(hour), hour.is_even()
+
+  claim result.are_from(hour, network.basin_count) and result.are_even(hour.lowest_mm)
+
   root = sill_from(network, 0.0, hour.reading_count).sqrt()
   var errors_mm = network.basin_diagonal(hour.missing)
   for edit error in errors_mm { error = (-error).sqrt() * root }
   if has_gaps(network, hour) { rounding.round_errors(edit errors_mm, 0.0, 0.0) }
-  Figures { means_mm: List.filled(errors_mm.size, hour.lowest_mm), errors_mm, filled_mm: [] }
+  Figures {
+    means_mm: List.filled(errors_mm.size, hour.lowest_mm),
+    errors_mm,
+    filled_mm: [],
+    used: hour.missing.others(),
+  }
 }
 
 // There's only one way to work out an hour that uses every gauge, so that isn't rounded.
 fn has_gaps(network: Network, hour: Hour) -> Bool { hour.reading_count < network.rows.height }
 
 pub type Fit {
-  network: read Network,
+  pub readonly network: read Network,
   pub readonly hour: Hour,
   removals: Removals,
   // The sum of the network's rows, with the missing gauges taken out.
@@ -38,9 +59,17 @@ pub type Fit {
   // The sum of the squares of the readings' independent departures from their mean.
   squares_mm2: F64 = 0.0,
 }
+  // A gauge that stayed in the equations without a reading would count as the hour's driest.
+  claim @network.leaves_out(@removals, @hour.missing)
+  claim not @hour.readings_mm.is_empty() and @hour.reading_count > 0
+  claim @removals.diagonal.size == @network.rows.width
 
 // `sums` is what `network.sums` gives for the hour.
 pub fn Fit.new(network: Network, take hour: Hour, take sums: List<F64>) -> Fit {
+  proved require network.serves(hour), not hour.readings_mm.is_empty(), hour.reading_count > 0
+
+  claim identical(result.hour, old hour) and identical(result.network, network)
+
   removals = network.removals_for(hour.missing)
   removals.apply(edit sums, 0)
   var fit = Fit { network, source_mm: hour.range_mm(), hour, removals, sums }
@@ -58,9 +87,12 @@ simd fn Fit.add_up_squares(edit self) {
 // once the readings' range has shrunk by this factor.
 const wild_factor = 8.0
 
-// Carries on as if the gauge hadn't reported. Some other gauge has to be left.
-// Returns what the others predict for it.
+// Carries on as if the gauge hadn't reported. Returns what the others predict for it.
 pub simd fn Fit.remove(edit self, gauge: Int, edit rounding: Rounding) -> F64 {
+  proved require @hour.has(gauge), @hour.reading_count > 1
+
+  claim @hour.is_without(gauge, old @hour)
+
   (counted_mm, old_lowest_mm) = (@hour.above_lowest(@hour.readings_mm[gauge]), @hour.lowest_mm)
   @hour.remove(gauge)
   @removals.add(gauge, @network.rows.row(gauge))
@@ -92,6 +124,8 @@ inline fn Fit.lower_depths(edit self, mm: F64) {
 
 // Here depths are measured from the lowest reading, and `filled_mm` has just the predictions.
 pub simd fn Fit.unrounded(self) -> Figures {
+  claim result.are_from(@hour, @network.basin_count)
+
   readings = @hour.readings_mm[..@network.rows.height]
   var filled_mm = copy @sums[..readings.size]
   for gauge, edit mm in filled_mm {
@@ -102,10 +136,16 @@ pub simd fn Fit.unrounded(self) -> Figures {
     means_mm: copy @sums[@network.first_basin..][..@network.basin_count],
     errors_mm: @standard_errors(),
     filled_mm,
+    used: @hour.missing.others(),
   }
 }
 
 pub simd fn Fit.figures(self, edit rounding: Rounding) -> Figures {
+  claim result.are_from(@hour, @network.basin_count)
+  claim every gauge in 0..@network.rows.height {
+    result.used.has(gauge) == not (@network.removed.has(gauge) or @removals.has(gauge))
+  }
+
   (readings, lowest, range_mm) =
     (@hour.readings_mm[..@network.rows.height], @hour.lowest_mm, @hour.range_mm())
   var figures = @unrounded()
@@ -129,6 +169,8 @@ pub simd fn Fit.figures(self, edit rounding: Rounding) -> Figures {
 // very basins that are under a storm. Each basin takes the larger of that and a local sill, which
 // comes from how badly its own gauges are predicted.
 simd fn Fit.standard_errors(self) -> List<F64> {
+  claim result.size == @network.basin_count
+
   counts = @hour.readings_mm.map(mm => if mm.is_nan() { 0.0 } else { 1.0 })
   (pulls, precisions) = (@sums[..counts.size], @removals.diagonal[..counts.size])
   var squares = List.filled(counts.size, 0.0)
@@ -166,6 +208,8 @@ pub fn Fit.prediction_error_mm(self, gauge: Int) -> F64 {
 // Lists the gauges whose excess is at least so many millimeters and standard errors, either way.
 // Both sides are multiplied out, as dividing would take most of the time.
 pub simd fn Fit.outliers(self, mm: F64, standard_errors: F64) -> List<Int> {
+  claim every gauge in result { @hour.has(gauge) }
+
   share = standard_errors * standard_errors / F64(@hour.reading_count - 1)
   total_mm2 = @network.sill_mm2 + @squares_mm2
 
@@ -173,6 +217,8 @@ pub simd fn Fit.outliers(self, mm: F64, standard_errors: F64) -> List<Int> {
   least_mm2 = 0.999 * total_mm2 / (1.0 + 1.0 / share)
   var gauges = List<Int>()
   for first in 0..@hour.readings_mm.size by 16 {
+    invariant every gauge in gauges { @hour.has(gauge) }
+
     readings = @hour.readings_mm[first..first + 16]
     pulls = @sums[first..first + 16]
     precisions = @removals.diagonal[first..first + 16]
@@ -180,6 +226,12 @@ pub simd fn Fit.outliers(self, mm: F64, standard_errors: F64) -> List<Int> {
       & masks.bitmask_x16(j => pulls[j].abs() >= mm * precisions[j])
       & masks.bitmask_x16(j => pulls[j] * pulls[j] >= least_mm2 * precisions[j])
     while found != 0 {
+      invariant every gauge in gauges { @hour.has(gauge) }
+      invariant every j in 0..16 {
+        if has_bit(found, j) { readings[j] >= 0.0 }
+      }
+
+      prove has_bit(found, found.trailing_zeros()) and found.trailing_zeros() < 16
       gauges.push(first + found.trailing_zeros())
       found &= found - 1
     }

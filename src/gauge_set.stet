@@ -21,7 +21,7 @@ pub spec fn GaugeSet.has(self, gauge: Int) -> Bool {
 }
 
 pub spec fn GaugeSet.is_within(self, other: GaugeSet) -> Bool {
-  every gauge in 0..@gauge_count {
+  @gauge_count == other.gauge_count and every gauge in 0..@gauge_count {
     if @has(gauge) { other.has(gauge) }
   }
 }

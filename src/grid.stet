@@ -36,6 +36,8 @@ pub data Shape { runs: List<Run>, cell_count: Int, width: Int, height: Int }
 pub data Grid { cell_km: F64, cell_count: Int, patches: List<Patch>, shapes: List<Shape> }
 
 pub fn Grid.new(basins: [Basin], options: MapOptions) -> Grid fails Problem {
+  claim if succeeds { result.shapes.size == basins.size }
+
   cell_km = options.cell_km
   if not (cell_km.is_finite() and cell_km > 0.0) { fail :bad_cell_size }
 

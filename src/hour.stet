@@ -169,23 +169,33 @@ pub fn Hour.range_mm(self) -> F64 { @highest_mm - @lowest_mm }
 
 pub fn Hour.is_even(self) -> Bool { @lowest_mm == @highest_mm }
 
-// Carries on as if a gauge hadn't reported. The hour has to be wet, and to have another reading.
+// Carries on as if a gauge hadn't reported.
 pub simd fn Hour.remove(edit self, gauge: Int) {
-  require 0 <= gauge < @missing.gauge_count, gauge < @readings_mm.size, @readings_mm[gauge] >= 0.0
+  proved require @has(gauge), not @readings_mm.is_empty()
 
-  claim @reading_count == old @reading_count - 1
-  claim every other in 0..@missing.gauge_count {
-    @has(other) == (other != gauge and (old self).has(other))
-  }
-
-  claim every other, mm in @readings_mm {
-    other == gauge or identical(mm, (old @readings_mm)[other])
-  }
+  claim @is_without(gauge, old self)
 
   @missing.add(gauge)
   @reading_count -= 1
   @readings_mm[gauge] = F64.nan()
   (@lowest_mm, @highest_mm) = extremes(@readings_mm)
+}
+
+pub spec fn Hour.is_without(self, gauge: Int, before: Hour) -> Bool {
+  @reading_count == before.reading_count - 1
+    and @is_part_of(before)
+    and every other in 0..@missing.gauge_count {
+      @has(other) == (other != gauge and before.has(other))
+    }
+}
+
+// Each of its readings is the same as in the whole hour.
+pub spec fn Hour.is_part_of(self, whole: Hour) -> Bool {
+  @missing.gauge_count == whole.missing.gauge_count
+    and @readings_mm.size == whole.readings_mm.size
+    and every gauge, mm in @readings_mm {
+      if @has(gauge) { identical(mm, whole.readings_mm[gauge]) }
+    }
 }
 
 // How far a gauge read above the lowest. A missing one has 0, and Network takes out its effect.

@@ -1,8 +1,10 @@
 // Chooses how to work out an hour: a quick way first, and the standard way if that leaves a doubt.
 
 import ./fit { Figures, Fit }
+import ./gauge_set { is_rising }
 import ./hour { Hour }
 import ./network { Network }
+import ./point { Point }
 import ./rounding { Rounding }
 import ./suspects { Neighbors, Suspect, Thresholds }
 
@@ -14,7 +16,30 @@ pub data Options {
 
 pub data Outcome { figures: Figures, suspects: List<Suspect> = [] }
 
-pub data Kriging { whole: Network, neighbors: Neighbors }
+// The figures are from all the gauges that reported, less the suspects if those may be excluded.
+pub spec fn Outcome.is_for(self, hour: Hour, options: Options, basin_count: Int) -> Bool {
+  used = @figures.used
+  suspects.are_from(@suspects, hour)
+    and @figures.means_mm.size == basin_count
+    and @figures.errors_mm.size == basin_count
+    and (if hour.is_even() { @figures.are_even(hour.lowest_mm) and @suspects.is_empty() })
+    and is_rising(used)
+    and not used.is_empty()
+    and (every gauge in used { 0 <= gauge < hour.missing.gauge_count })
+    and every gauge in 0..hour.missing.gauge_count {
+      used.has(gauge)
+        == (hour.has(gauge) and not (options.exclude_suspects and suspects.names(@suspects, gauge)))
+    }
+}
+
+pub type Kriging { pub readonly whole: Network, neighbors: Neighbors }
+  claim @whole.is_whole()
+
+pub fn Kriging.new(take whole: Network, gauges: [Point]) -> Kriging {
+  proved require whole.is_whole()
+
+  Kriging { whole, neighbors: Neighbors(gauges) }
+}
 
 // `network` may already be without some of the hour's missing gauges, and `sums` are its sums for
 // the hour. The outcome doesn't depend on which network that is.
@@ -25,56 +50,88 @@ pub fn Kriging.work_out(
   take sums: List<F64>,
   options: Options,
 ) -> Outcome {
-  var rounding = Rounding(@whole.noise)
-  outcome = @quickly(network, hour, sums, options, edit rounding)
-  if not rounding.has_doubt { return outcome }
+  proved require @is_source_of(network), network.serves(hour), hour.reading_count > 0
 
-  took_shortcut =
-    network.removed.count() > 0 or (options.exclude_suspects and not outcome.suspects.is_empty())
-  if took_shortcut { @in_standard_order(hour, options) } else { outcome }
-}
+  claim result.is_for(hour, options, @whole.basin_count)
 
-fn Kriging.quickly(
-  self,
-  network: Network,
-  hour: Hour,
-  take sums: List<F64>,
-  options: Options,
-  edit rounding: Rounding,
-) -> Outcome {
-  if hour.is_even() {
-    return Outcome { figures: Figures.of_even(network, hour, edit rounding) }
-  }
+  // The suspects don't depend on whether they may be excluded.
+  claim hour.is_even()
+    or identical(
+      result.suspects,
+      @screen(Fit(network, hour, old sums), hour, options.thresholds).found,
+    )
 
-  var fit = Fit(network, hour, sums)
+  if hour.is_even() { return Outcome { figures: @even_figures(network, hour) } }
+
+  is_shared = network.removed.count() > 0
+  fit = Fit(network, hour, sums)
   if options.exclude_suspects {
-    found = suspects.remove_all(edit fit, @neighbors, options.thresholds, edit rounding)
-    Outcome { figures: fit.figures(edit rounding), suspects: found }
+    Screened { found, rest } = @screen(fit, hour, options.thresholds)
+    Outcome { figures: @figures(rest, is_shared or not found.is_empty()), suspects: found }
   } else {
-    figures = fit.figures(edit rounding)
-    found = suspects.remove_all(edit fit, @neighbors, options.thresholds, edit rounding)
-    Outcome { figures, suspects: found }
+    figures = @figures(fit, is_shared)
+    Outcome { figures, suspects: @screen(fit, hour, options.thresholds).found }
   }
 }
 
-// The figures come from the whole network, with the gauges that aren't used removed by number. That
+pub spec fn Kriging.is_source_of(self, network: Network) -> Bool {
+  network.rows.height == @whole.rows.height and network.basin_count == @whole.basin_count
+}
+
+// The standard way starts from the whole network, and removes the missing gauges by number. That
 // defines the answer, so its own doubts don't count.
-fn Kriging.in_standard_order(self, hour: Hour, options: Options) -> Outcome {
+inline fn Kriging.standard_fit(self, hour: Hour) -> Fit {
+  proved require @whole.serves(hour), not hour.readings_mm.is_empty(), hour.reading_count > 0
+
+  Fit(@whole, hour, @whole.sums(hour))
+}
+
+fn Kriging.even_figures(self, network: Network, hour: Hour) -> Figures {
+  proved require @is_source_of(network), network.serves(hour), hour.is_even()
+
+  claim result.are_from(hour, @whole.basin_count) and result.are_even(hour.lowest_mm)
+
   var rounding = Rounding(@whole.noise)
-  if hour.is_even() {
-    return Outcome { figures: Figures.of_even(@whole, hour, edit rounding) }
-  }
-
-  all = Fit(@whole, hour, @whole.sums(hour))
-  var rest = copy all
-  found = suspects.remove_all(edit rest, @neighbors, options.thresholds, edit rounding)
-  figures = if options.exclude_suspects and not found.is_empty() {
-    Fit(@whole, rest.hour, @whole.sums(rest.hour)).figures(edit rounding)
+  quick = Figures.of_even(network, hour, edit rounding)
+  if rounding.has_doubt and network.removed.count() > 0 {
+    Figures.of_even(@whole, hour, edit rounding)
   } else {
-    all.figures(edit rounding)
+    quick
+  }
+}
+
+fn Kriging.figures(self, fit: Fit, took_shortcut: Bool) -> Figures {
+  proved require @is_source_of(fit.network)
+
+  claim result.are_from(fit.hour, @whole.basin_count)
+
+  var rounding = Rounding(@whole.noise)
+  quick = fit.figures(edit rounding)
+  if rounding.has_doubt and took_shortcut {
+    @standard_fit(fit.hour).figures(edit rounding)
+  } else {
+    quick
+  }
+}
+
+type Screened { found: List<Suspect>, rest: Fit }
+
+// Sets aside the suspects in a fit of the whole hour.
+fn Kriging.screen(self, take fit: Fit, hour: Hour, thresholds: Thresholds) -> Screened {
+  proved require @is_source_of(fit.network), identical(fit.hour, hour)
+
+  claim suspects.are_set_aside(result.found, hour, result.rest.hour)
+  claim @is_source_of(result.rest.network)
+
+  var rounding = Rounding(@whole.noise)
+  quick = suspects.remove_all(edit fit, @neighbors, thresholds, edit rounding)
+  if not rounding.has_doubt or fit.network.removed.count() == 0 {
+    return Screened { found: quick, rest: fit }
   }
 
-  Outcome { figures, suspects: found }
+  var rest = @standard_fit(hour)
+  found = suspects.remove_all(edit rest, @neighbors, thresholds, edit rounding)
+  Screened { found, rest }
 }
 
 // Taking gauges out of a network costs about as much as a few dozen wet hours do.
@@ -84,11 +141,26 @@ const fewest_gauges_to_share = 2
 // A gauge that's missing usually stays so for weeks, so it's taken out once for all those hours.
 // Brings `shared` up to date for the next few. If it's left as none, they use the whole network.
 pub fn Kriging.share(self, edit shared: Network?, hours: [Hour]) {
+  proved require every hour in hours { hour.missing.gauge_count == @whole.rows.height }
+  proved require if shared is some(network) { @is_source_of(network) }
+
+  claim if shared is some(network) { @is_source_of(network) }
+
+  // A gauge that comes back is never left out.
+  claim if shared is some(network) {
+    every hour in hours { hour.reading_count == 0 or network.serves(hour) }
+  }
+
   // With no readings at all, every gauge would be taken out.
   if hours.all(hour => hour.reading_count == 0) { return }
 
   var absent = copy hours[0].missing
-  for hour in hours { absent.keep_only(hour.missing) }
+  for i, hour in hours {
+    invariant every done in 0..i { absent.is_within(hours[done].missing) }
+
+    absent.keep_only(hour.missing)
+  }
+
   if shared is some(network) and not network.removed.beyond(absent).is_empty() { shared = none }
 
   newly_absent = absent.beyond(shared?.removed else @whole.removed)

@@ -2,7 +2,6 @@ import random { Rng }
 import ./gauge_set { GaugeSet }
 import ./grid { Grid, MapOptions }
 import ./helpers { solved }
-import ./point { Point }
 import ./variogram { Variogram }
 import ../tests/weather
 
@@ -18,7 +17,7 @@ fn any_kriging(edit rng: Rng, count: Size) -> (Kriging, List<Point>) {
   model =
     Variogram(1.0, [0.01, 3.0, 15.0, 60.0, 1e5][rng.below(5)], [0.0, 0.02, 0.3, 1.0][rng.below(4)])
   (_, whole) = solved(gauges, Grid(basins, MapOptions { cell_km: 2.0 }), model)
-  (Kriging { whole, neighbors: Neighbors(gauges) }, gauges)
+  (Kriging(whole, gauges), gauges)
 }
 
 // Gauge 0 always reports. One gauge is clogged, and one reads far too much.
@@ -81,6 +80,26 @@ test "the order of removals changes a figure by under a tenth of the noise allow
 }
 
 test "that holds at full size" { expect_little_noise(u32(each(0..4)), 300) }
+
+// The figures come from the whole network, with the gauges that aren't used removed by number. That
+// defines the answer, so its own doubts don't count.
+fn Kriging.in_standard_order(self, hour: Hour, options: Options) -> Outcome {
+  var rounding = Rounding(@whole.noise)
+  if hour.is_even() {
+    return Outcome { figures: Figures.of_even(@whole, hour, edit rounding) }
+  }
+
+  all = Fit(@whole, hour, @whole.sums(hour))
+  var rest = copy all
+  found = suspects.remove_all(edit rest, @neighbors, options.thresholds, edit rounding)
+  figures = if options.exclude_suspects and not found.is_empty() {
+    Fit(@whole, rest.hour, @whole.sums(rest.hour)).figures(edit rounding)
+  } else {
+    all.figures(edit rounding)
+  }
+
+  Outcome { figures, suspects: found }
+}
 
 test "the quick way gives exactly what the standard order does" (
   seed: u32,

@@ -10,8 +10,11 @@ pub const tile_width = 2 * lanes
 
 // The rows are stored one after another. `width` includes the zeros that pad them to whole tiles.
 pub type Matrix { pub readonly height: Size, pub readonly width: Size, entries: List<F64> }
+  where entries.size == height * width, width % tile_width == 0
 
 pub fn Matrix.zeros(height: Size, columns: Size) -> Matrix {
+  claim result.height == height and result.width == columns.round_up(tile_width)
+
   width = columns.round_up(tile_width)
   Matrix { height, width, entries: List.filled(height * width, 0.0) }
 }

@@ -7,23 +7,48 @@ import ./gauge_set { GaugeSet }
 import ./hour { Hour }
 import ./matrix { Matrix, add_multiple, add_product, lanes, product_rows, tile_width }
 
-pub data Network {
+pub type Network {
   // A row for each gauge, which its reading multiplies. Added up, those give:
   // - In the column of a gauge that's left, its pull. That's how far it reads above what the others
   //   predict, times its precision, which is 1 over the variance of that prediction.
   // - In the column of a gauge that's been removed, what the others predict.
   // - In a basin's column, the mean of its cells.
-  rows: Matrix,
+  pub readonly rows: Matrix,
   // The basins' columns start here, after the gauges' and their padding.
-  first_basin: Size,
+  pub readonly first_basin: Size,
   // Each gauge's precision, and minus each basin's variance. Variances are shares of the sill.
-  diagonal: List<F64>,
-  removed: GaugeSet,
+  pub readonly diagonal: List<F64>,
+  pub readonly removed: GaugeSet,
+  pub readonly basin_count: Size,
+  pub readonly sill_mm2: F64,
+  // The most that the order of removals can change a figure, as a share of its scale.
+  pub readonly noise: F64,
+}
+  where removed.gauge_count == rows.height,
+    diagonal.size == rows.width,
+    first_basin == rows.height.round_up(tile_width),
+    first_basin + basin_count <= rows.width
+
+pub fn Network.new(
+  take rows: Matrix,
+  take diagonal: List<F64>,
   basin_count: Size,
   sill_mm2: F64,
-  // The most that the order of removals can change a figure, as a share of its scale.
   noise: F64,
+) -> Network {
+  claim result.is_whole() and result.basin_count == basin_count
+  claim result.rows.height == (old rows).height
+
+  (first_basin, removed) = (rows.height.round_up(tile_width), GaugeSet.empty(rows.height))
+  Network { rows, first_basin, diagonal, removed, basin_count, sill_mm2, noise }
 }
+
+pub spec fn Network.is_whole(self) -> Bool {
+  every gauge in 0..@rows.height { not @removed.has(gauge) }
+}
+
+// Every gauge that reported in the hour is still in the network.
+pub spec fn Network.serves(self, hour: Hour) -> Bool { @removed.is_within(hour.missing) }
 
 // Adds up the rows for an uneven hour. Measuring from the lowest reading keeps rounding errors in
 // proportion to the readings' range.
@@ -66,6 +91,22 @@ pub type Removals {
   pub readonly diagonal: List<F64>,
   steps: List<Step>,
   factors: List<F64>,
+} where rows.height == steps.size, rows.width == diagonal.size
+  // Taking a gauge out twice would spoil every figure.
+  claim every j in 0..@steps.size {
+    every i in 0..j { @steps[i].gauge != @steps[j].gauge }
+  }
+  claim every step in @steps { 0 <= step.gauge < @diagonal.size }
+
+pub spec fn Removals.has(self, gauge: Int) -> Bool {
+  any step in @steps { step.gauge == gauge }
+}
+
+// Between them, the network and the removals have taken out each missing gauge once, and no other.
+pub spec fn Network.leaves_out(self, removals: Removals, missing: GaugeSet) -> Bool {
+  missing.gauge_count == @rows.height and every gauge in 0..@rows.height {
+    Int(@removed.has(gauge)) + Int(removals.has(gauge)) == Int(missing.has(gauge))
+  }
 }
 
 // `scale` is 1 over the square root of the gauge's precision when it was removed.
@@ -81,6 +122,12 @@ pub fn Removals.new(take diagonal: List<F64>, expected_count: Size) -> Removals 
 
 // Removes a gauge, given its row of the network. Some other gauge has to be left.
 pub simd fn Removals.add(edit self, gauge: Int, network_row: [F64]) {
+  require 0 <= gauge < @diagonal.size, network_row.size == @diagonal.size
+  proved require not @has(gauge)
+
+  claim @diagonal.size == old @diagonal.size and @rows.height == old @rows.height + 1
+  claim every each in 0..@diagonal.size { @has(each) == (each == gauge or (old self).has(each)) }
+
   @factors.clear()
   for k in 0..@rows.height { @factors.push(-@rows.at(k, gauge)) }
   root = @diagonal[gauge].sqrt()
@@ -114,14 +161,29 @@ pub simd fn Removals.apply(self, edit sums: [F64], first: Size) {
 const spare_removals = 4
 
 pub fn Network.removals_for(self, missing: GaugeSet) -> Removals {
+  proved require @removed.is_within(missing)
+
+  claim @leaves_out(result, missing)
+  claim result.diagonal.size == @rows.width
+
   gauges = missing.beyond(@removed)
   var removals = Removals(@diagonal, gauges.size + spare_removals)
-  for gauge in gauges { removals.add(gauge, @rows.row(gauge)) }
+  for i, gauge in gauges {
+    invariant removals.diagonal.size == @rows.width
+    invariant every each in 0..@rows.height { removals.has(each) == gauges[..i].has(each) }
+
+    removals.add(gauge, @rows.row(gauge))
+  }
+
   removals
 }
 
-// `absent` has to include the gauges that are already removed. Their own rows mean nothing after.
+// The absent gauges' own rows mean nothing afterward.
 pub fn Network.without(take self, absent: GaugeSet) -> Network {
+  proved require @removed.is_within(absent)
+
+  claim identical(result.removed, absent) and result.basin_count == old @basin_count
+
   removals = @removals_for(absent)
   add_product(edit @rows.rows(0, @rows.height), -1.0, removals.rows, removals.rows)
   (@diagonal, @removed) = (removals.diagonal, absent)
@@ -131,12 +193,19 @@ pub fn Network.without(take self, absent: GaugeSet) -> Network {
 // Returns the basins' part of the diagonal once some gauges are removed. An even hour needs no
 // more than that, so this leaves out the columns of all the other gauges.
 pub fn Network.basin_diagonal(self, missing: GaugeSet) -> List<F64> {
+  proved require @removed.is_within(missing)
+
+  claim result.size == @basin_count
+
   gauges = missing.beyond(@removed)
   first_basin = gauges.size.round_up(tile_width)
   var row = List.filled(first_basin + @rows.width - @first_basin, 0.0)
   @narrow(edit row, @diagonal, gauges)
   var removals = Removals(row, gauges.size)
   for i, gauge in gauges {
+    invariant removals.diagonal.size == row.size
+    invariant every each in 0..row.size { removals.has(each) == (each < i) }
+
     @narrow(edit row, @rows.row(gauge), gauges)
     removals.add(i, row)
   }
@@ -158,6 +227,8 @@ pub simd fn Network.local_means(
   values: [F64],
   counts: [F64],
 ) -> List<F64> {
+  claim result.size == @basin_count
+
   var means = List.filled(@basin_count.round_up(lanes), 0.0)
   for basin in 0..means.size by 4 * lanes {
     edit part = means[basin..]

@@ -18,6 +18,8 @@ const least_scale = 1e-200
 // so their rounding errors are no longer a share of their scale.
 const least_range_mm = 1e-100
 
+fn is_too_narrow(range_mm: F64) -> Bool { 0.0 < range_mm < least_range_mm }
+
 pub type Rounding {
   // How far two ways of working out a figure can differ, as a share of its scale.
   noise: F64,
@@ -39,7 +41,7 @@ pub simd fn Rounding.round_depths(edit self, edit depths_mm: [F64], range_mm: F6
     mm = steps * step
   }
 
-  @has_doubt |= doubts != 0 or 0.0 < range_mm < least_range_mm
+  @has_doubt |= doubts != 0 or is_too_narrow(range_mm)
 }
 
 const exponent_bits: u64 = 0x7ff << 52
@@ -65,9 +67,10 @@ pub simd fn Rounding.round_errors(edit self, edit errors_mm: [F64], range_mm: F6
 // Comparisons are trusted to this share of the numbers compared.
 const comparison_margin = 1e-7
 
-// Notes that the numbers about to be compared have their rounding errors magnified this much.
-pub fn Rounding.allow_for(edit self, magnification: F64) {
-  @has_doubt |= not (@noise * magnification < comparison_margin / 2.0)
+// Notes that the numbers about to be compared have their rounding errors magnified this much, and
+// come from readings with a range of `range_mm`.
+pub fn Rounding.allow_for(edit self, magnification: F64, range_mm: F64) {
+  @has_doubt |= not (@noise * magnification < comparison_margin / 2.0) or is_too_narrow(range_mm)
 }
 
 pub fn Rounding.is_greater(edit self, a: F64, b: F64) -> Bool {

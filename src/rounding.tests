@@ -26,7 +26,7 @@ test "only a close call raises a doubt" {
   var rounding = Rounding(noise), figures = [0.0, 0.25, 0.3, 1.0]
   rounding.round_depths(edit figures, 1.0, 1.0)
   rounding.round_errors(edit figures, 1.0, 1.0)
-  rounding.allow_for(10.0)
+  rounding.allow_for(10.0, 1.0)
   expect rounding.is_greater(1.000001, 1.0) and not rounding.has_doubt
   expect rounding.is_greater(1.0 + noise, 1.0) and rounding.has_doubt
 }

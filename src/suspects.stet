@@ -2,10 +2,11 @@
 
 import parallel
 import ./fit { Fit }
+import ./hour { Hour }
 import ./matrix { greater, lesser }
 import ./point { Point }
 import ./rounding { Rounding }
-import ./tables { Depth }
+import ./tables { Depth, depth_of }
 
 // `expected_mm` is what the other gauges predict, leaving out any worse suspects.
 pub data Suspect { gauge: Int, reading_mm: F64, expected_mm: Depth }
@@ -52,27 +53,60 @@ pub fn remove_all(
   thresholds: Thresholds,
   edit rounding: Rounding,
 ) -> List<Suspect> {
+  claim are_set_aside(result, (old fit).hour, fit.hour)
+
   var suspects = List<Suspect>()
   while worst(fit, neighbors, thresholds, edit rounding) is some(gauge) {
+    invariant are_set_aside(suspects, (old fit).hour, fit.hour)
+    decreases fit.hour.reading_count
+
     reading_mm = fit.hour.readings_mm[gauge]
     suspects.push(Suspect {
       gauge,
       reading_mm,
-      expected_mm: max(fit.remove(gauge, edit rounding), 0.0),
+      expected_mm: depth_of(fit.remove(gauge, edit rounding)),
     })
   }
 
   suspects
 }
 
+// Each suspect is listed once, with its reading in the hour, and `rest` has all the other readings.
+pub spec fn are_set_aside(suspects: [Suspect], hour: Hour, rest: Hour) -> Bool {
+  are_from(suspects, hour)
+    and rest.is_part_of(hour)
+    and every gauge in 0..hour.missing.gauge_count {
+      rest.has(gauge) == (hour.has(gauge) and not names(suspects, gauge))
+    }
+}
+
+pub spec fn are_from(suspects: [Suspect], hour: Hour) -> Bool {
+  (every suspect in suspects {
+    hour.has(suspect.gauge) and hour.readings_mm.get(suspect.gauge) == suspect.reading_mm
+  })
+    and every j in 0..suspects.size {
+      every i in 0..j { suspects[i].gauge != suspects[j].gauge }
+    }
+}
+
+pub spec fn names(suspects: [Suspect], gauge: Int) -> Bool {
+  suspects.any(suspect => suspect.gauge == gauge)
+}
+
 fn worst(fit: Fit, neighbors: Neighbors, thresholds: Thresholds, edit rounding: Rounding) -> Int? {
+  claim if result is some(gauge) {
+    fit.hour.has(gauge) and fit.hour.reading_count >= fewest_gauges
+  }
+
   if fit.hour.reading_count < fewest_gauges { return none }
 
-  rounding.allow_for(fit.source_mm / thresholds.mm + fit.magnification())
+  rounding.allow_for(fit.source_mm / thresholds.mm + fit.magnification(), fit.hour.range_mm())
 
   // Going backward ends on the first gauge that ties with the highest score.
   var found: Int? = none, highest_score = 0.0
   for gauge in reverse fit.outliers(thresholds.mm, thresholds.standard_errors) {
+    invariant if found is some(chosen) { fit.hour.has(chosen) }
+
     reading_mm = fit.hour.readings_mm[gauge]
     expected_mm = max(reading_mm - fit.excess_mm(gauge), 0.0)
     miss_mm = (reading_mm - expected_mm).abs()

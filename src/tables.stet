@@ -13,6 +13,15 @@ import ./variogram { Variogram, covariance_table }
 // A NaN doesn't pass this either.
 pub type Depth = F64 where it >= 0.0
 
+// Kriging can put a figure below zero, and that counts as dry. A NaN could only come from a bug,
+// and mustn't pass for dry.
+pub inline fn depth_of(mm: F64) -> Depth {
+  claim result == if mm >= 0.0 { mm } else { 0.0 }
+
+  if mm.is_nan() { panic("a figure is a number") }
+  if mm > 0.0 { mm } else { 0.0 }
+}
+
 // Leaving out patterns moves a basin's depth by at most this share of the hour's largest reading,
 // which is half the tolerance that README.md gives.
 pub const map_tolerance = 5e-7
@@ -34,6 +43,8 @@ pub type Tables {
 
 // A place's covariances with the gauges, followed by a 1, times `solution`, are its weights.
 pub fn Tables.new(gauges: [Point], grid: Grid, variogram: Variogram, solution: Matrix) -> Tables {
+  claim result.within_basin.size == grid.shapes.size
+
   importance = List.filled_by(solution.height, i => solution.row(i).sum(entry => entry.abs()))
   squares = grid.squares()
   allowances = allowances_of(squares, grid.shapes)
@@ -190,5 +201,5 @@ const trace_share = 1e-7
 pub fn Tables.depth(self, basin: Int, mean_mm: F64, dip_mm: F64, storm: Storm) -> Depth {
   depth_mm = mean_mm + dip_mm / F64(@cell_counts[basin])
   least_mm = if dip_mm > 0.0 { trace_share * storm.largest_mm } else { 0.0 }
-  if depth_mm < least_mm { 0.0 } else { depth_mm }
+  if depth_mm < least_mm { 0.0 } else { depth_of(depth_mm) }
 }

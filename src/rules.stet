@@ -1,0 +1,67 @@
+// The rules that every estimate is proved to keep, in terms of just what the caller passed and got.
+
+part of rainfall
+
+spec fn Estimator.basin_count(self) -> Int { @kriging.whole.basin_count }
+
+spec fn are_above_zero(limits: Thresholds) -> Bool {
+  limits.standard_errors > 0.0 and limits.mm > 0.0
+}
+
+spec fn keeps_rules(
+  outcome: Estimate?,
+  readings: [F64?],
+  options: Options,
+  basin_count: Int,
+) -> Bool {
+  opaque
+
+  // There's an estimate exactly when some gauge reported.
+  (outcome is not none) == (any reading in readings { reading is not none })
+    and if outcome is some(estimate) {
+      estimate.basins.size == basin_count
+        and lists_used(estimate.used, estimate.suspects, readings, options)
+        and lists_suspects(estimate.suspects, readings)
+        and if is_even(readings) { is_exact(estimate, readings) }
+    }
+}
+
+// `used` has, in order and once each, the gauges that reported, less the listed suspects if the
+// caller allowed that. It's never empty.
+spec fn lists_used(used: [Int], found: [Suspect], readings: [F64?], options: Options) -> Bool {
+  not used.is_empty()
+    and (every i in 1..used.size { used[i - 1] < used[i] })
+    and (every gauge in used { 0 <= gauge < readings.size })
+    and every gauge, reading in readings {
+      used.has(gauge)
+        == (reading is not none
+          and not (options.exclude_suspects and found.any(suspect => suspect.gauge == gauge)))
+    }
+}
+
+// Each suspect reported, and is listed once, with its own reading.
+spec fn lists_suspects(found: [Suspect], readings: [F64?]) -> Bool {
+  every j, suspect in found {
+    0 <= suspect.gauge < readings.size
+      and readings[suspect.gauge] == suspect.reading_mm
+      and every i in 0..j { found[i].gauge != suspect.gauge }
+  }
+}
+
+// All the gauges that reported read the same.
+spec fn is_even(readings: [F64?]) -> Bool {
+  every one in readings {
+    every other in readings {
+      if one is some(a) and other is some(b) { a == b }
+    }
+  }
+}
+
+// Then every basin gets just that depth, however many gauges are missing, and nobody is suspect.
+spec fn is_exact(estimate: Estimate, readings: [F64?]) -> Bool {
+  estimate.suspects.is_empty() and every reading in readings {
+    if reading is some(mm) {
+      every rain in estimate.basins { rain.depth_mm == mm }
+    }
+  }
+}
