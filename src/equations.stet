@@ -3,6 +3,8 @@
 // Below, K is the gauges' covariance matrix, 1 is a column of ones, and c is a basin's column of
 // the gauge-to-basin table. Variances are shares of the sill.
 
+must only panic explicitly
+
 import ./cholesky { Factor }
 import ./matrix { Matrix, transposed_times }
 import ./network { Network }
@@ -19,8 +21,19 @@ pub type Equations {
   // The rows of K⁻¹ - K⁻¹1 1ᵀK⁻¹ / 1ᵀK⁻¹1, and then the weights that estimate the mean.
   pub readonly solution: Matrix,
 }
+  where units.height > 0,
+    factor.upper.height == units.height,
+    ones.height == units.height,
+    ones.width > 0,
+    units.width == units.height.round_up(matrix.tile_width),
+    solution.height == units.height + 1,
+    solution.width == units.width
 
 pub fn Equations.new(gauges: [Point], variogram: Variogram) -> Equations {
+  require not gauges.is_empty()
+  claim result.solution.height == gauges.size + 1
+    and result.solution.width == gauges.size.round_up(matrix.tile_width)
+
   count = gauges.size
   var between = covariance_table(variogram, gauges, gauges)
   for i in 0..count { between.row(i)[i] = 1.0 }
@@ -33,12 +46,21 @@ pub fn Equations.new(gauges: [Point], variogram: Variogram) -> Equations {
   total = transposed_times(ones, ones).at(0, 0)  // 1ᵀK⁻¹1
 
   mean = row_sums.row(0).map(sum => sum / total)
-  var solution = Matrix.of(count, count, (i, j) => inverse.at(i, j) - row_sums.at(0, i) * mean[j])
+  var solution = Matrix.zeros(count, count)
+  for i in 0..count {
+    for j in 0..count {
+      solution.row(i)[j] = inverse.at(i, j) - row_sums.at(0, i) * mean[j]
+    }
+  }
+
   solution.push_row(mean)
   Equations { factor, units, ones, total, solution }
 }
 
 pub fn Equations.network(self, variogram: Variogram, tables: Tables) -> Network {
+  require tables.gauge_to_basin.height == @solution.height - 1,
+    tables.within_basin.size <= tables.gauge_to_basin.width
+  claim result.rows.height == tables.gauge_to_basin.height
   claim result.is_whole() and result.basin_count == tables.within_basin.size
 
   (count, basin_count) = (@units.height, tables.within_basin.size)

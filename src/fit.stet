@@ -1,5 +1,7 @@
 // Kriges one hour from the gauges that reported in it.
 
+must only panic explicitly
+
 import masks
 import ./hour { Hour }
 import ./matrix { greater, row_sum }
@@ -59,13 +61,16 @@ pub type Fit {
   // The sum of the squares of the readings' independent departures from their mean.
   squares_mm2: F64 = 0.0,
 }
+  where sums.size == network.rows.width,
+    removals.diagonal.size == sums.size,
+    hour.readings_mm.size == network.first_basin
   // A gauge that stayed in the equations without a reading would count as the hour's driest.
   claim @network.leaves_out(@removals, @hour.missing)
   claim not @hour.readings_mm.is_empty() and @hour.reading_count > 0
-  claim @removals.diagonal.size == @network.rows.width
 
 // `sums` is what `network.sums` gives for the hour.
 pub fn Fit.new(network: Network, take hour: Hour, take sums: List<F64>) -> Fit {
+  require sums.size == network.rows.width
   proved require network.serves(hour), not hour.readings_mm.is_empty(), hour.reading_count > 0
 
   claim identical(result.hour, old hour) and identical(result.network, network)
@@ -89,6 +94,7 @@ const wild_factor = 8.0
 
 // Carries on as if the gauge hadn't reported. Returns what the others predict for it.
 pub simd fn Fit.remove(edit self, gauge: Int, edit rounding: Rounding) -> F64 {
+  require 0 <= gauge < @hour.readings_mm.size
   proved require @hour.has(gauge), @hour.reading_count > 1
 
   claim @hour.is_without(gauge, old @hour)
@@ -195,11 +201,17 @@ simd fn Fit.standard_errors(self) -> List<F64> {
 pub fn Fit.magnification(self) -> F64 { 1.0 + @squares_mm2 / @network.sill_mm2 }
 
 // How far a gauge reads above what all the others predict for it.
-pub fn Fit.excess_mm(self, gauge: Int) -> F64 { @sums[gauge] / @removals.diagonal[gauge] }
+pub fn Fit.excess_mm(self, gauge: Int) -> F64 {
+  require 0 <= gauge < @hour.readings_mm.size
+
+  @sums[gauge] / @removals.diagonal[gauge]
+}
 
 // The standard error of that prediction. The gauge has no say in the sill, or a wild reading would
 // widen its own allowance.
 pub fn Fit.prediction_error_mm(self, gauge: Int) -> F64 {
+  require 0 <= gauge < @hour.readings_mm.size
+
   // If the others all agree, rounding can take this just below zero.
   others_mm2 = max(@squares_mm2 - @sums[gauge] * @excess_mm(gauge), 0.0)
   (sill_from(@network, others_mm2, @hour.reading_count - 1) / @removals.diagonal[gauge]).sqrt()

@@ -1,5 +1,7 @@
 // A set of gauges, with a bit for each.
 
+must only panic explicitly
+
 part proofs/gauge_set
 
 const word_bits = 64
@@ -181,6 +183,7 @@ pub simd fn GaugeSet.others(self) -> List<Int> {
     invariant every i in 0..listed { @is_other_at(gauges[i], i) }
 
     if (@words[gauge / word_bits] >> (gauge % word_bits)) & 1 == 1 { continue }
+    proof places_rise(self, gauge, @gauge_count)
     gauges[listed] = gauge
     listed += 1
   }

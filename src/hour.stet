@@ -3,6 +3,8 @@
 // A long record is far larger than any cache, so reading it is much of a call's time. It's read
 // just once, and a dry hour leaves nothing behind but which gauges were missing.
 
+must only panic explicitly
+
 import ./gauge_set { GaugeSet, block_size }
 import ./matrix { are_extremes, extremes, greater, tile_width }
 import ./problem { Problem }

@@ -1,5 +1,7 @@
 // Chooses how to work out an hour: a quick way first, and the standard way if that leaves a doubt.
 
+must only panic explicitly
+
 import ./fit { Figures, Fit }
 import ./gauge_set { is_rising }
 import ./hour { Hour }
@@ -33,9 +35,10 @@ pub spec fn Outcome.is_for(self, hour: Hour, options: Options, basin_count: Int)
 }
 
 pub type Kriging { pub readonly whole: Network, neighbors: Neighbors }
-  claim @whole.is_whole()
+  claim @whole.is_whole() and @neighbors.by_gauge.size == @whole.rows.height
 
 pub fn Kriging.new(take whole: Network, gauges: [Point]) -> Kriging {
+  require gauges.size == whole.rows.height
   proved require whole.is_whole()
 
   Kriging { whole, neighbors: Neighbors(gauges) }
@@ -50,6 +53,7 @@ pub fn Kriging.work_out(
   take sums: List<F64>,
   options: Options,
 ) -> Outcome {
+  proved require hour.is_even() or sums.size == network.rows.width
   proved require @is_source_of(network), network.serves(hour), hour.reading_count > 0
 
   claim result.is_for(hour, options, @whole.basin_count)

@@ -3,6 +3,8 @@
 // Every product is written as "a transposed, times b", so the kernel reads a few neighboring
 // entries from each row of both, and nothing has to be repacked.
 
+must only panic explicitly
+
 pub const lanes = 8
 
 // The kernel works out `lanes` rows of this many columns at a time.
@@ -16,10 +18,19 @@ pub fn Matrix.zeros(height: Size, columns: Size) -> Matrix {
   claim result.height == height and result.width == columns.round_up(tile_width)
 
   width = columns.round_up(tile_width)
-  Matrix { height, width, entries: List.filled(height * width, 0.0) }
+  Matrix { height, width, entries: List.filled(area(height, width), 0.0) }
+}
+
+pub inline fn area(height: Size, width: Size) -> Size {
+  claim result == height * width
+
+  if height.checked_mul(width) is some(product) and Size.of(product) is some(size) { return size }
+  panic("a table fits in memory")
 }
 
 pub inline fn Matrix.of(height: Size, columns: Size, entry: fn(Int, Int) -> F64) -> Matrix {
+  claim result.height == height and result.width == columns.round_up(tile_width)
+
   var made = Matrix.zeros(height, columns)
   for i in 0..height {
     for j, edit place in made.row(i)[..columns] { place = entry(i, j) }
@@ -29,15 +40,26 @@ pub inline fn Matrix.of(height: Size, columns: Size, entry: fn(Int, Int) -> F64)
 }
 
 pub inline fn Matrix.rows(self, start: Int, end: Int) -> edit [F64] {
+  require 0 <= start <= end <= @height
+
   @entries[start * @width..end * @width]
 }
 
-pub inline fn Matrix.row(self, number: Int) -> edit [F64] { @entries[number * @width..][..@width] }
+pub inline fn Matrix.row(self, number: Int) -> edit [F64] {
+  require 0 <= number < @height
 
-pub inline fn Matrix.at(self, row: Int, column: Int) -> F64 { @row(row)[column] }
+  @entries[number * @width..][..@width]
+}
+
+pub inline fn Matrix.at(self, row: Int, column: Int) -> F64 {
+  require 0 <= row < @height, 0 <= column < @width
+
+  @row(row)[column]
+}
 
 pub fn Matrix.push_row(edit self, row: [F64]) {
   require row.size == @width
+  claim @height == old @height + 1
 
   @entries.extend(row)
   @height += 1
@@ -45,12 +67,15 @@ pub fn Matrix.push_row(edit self, row: [F64]) {
 
 // Pushes the sum of a row and a multiple of each of the matrix's own.
 pub fn Matrix.push_combination(edit self, row: [F64], factors: [F64]) {
+  require row.size == @width, factors.size == @height
+  claim @height == old @height + 1
+
   end = @entries.size
   @push_row(row)
   add_rows(edit @entries[end..], factors, @entries[..end])
 }
 
-pub fn Matrix.reserve(edit self, rows: Size) { @entries.reserve(rows * @width) }
+pub fn Matrix.reserve(edit self, rows: Size) { @entries.reserve(area(rows, @width)) }
 
 pub fn Matrix.set_column(edit self, column: Size, entries: [F64]) {
   require column < @width, entries.size == @height
@@ -58,18 +83,32 @@ pub fn Matrix.set_column(edit self, column: Size, entries: [F64]) {
   for i, entry in entries { @entries[i * @width + column] = entry }
 }
 
-pub simd fn Matrix.add(edit self, other: Matrix) { add_multiple(edit @entries, 1.0, other.entries) }
+pub simd fn Matrix.add(edit self, other: Matrix) {
+  require other.height == @height, other.width == @width
+
+  add_multiple(edit @entries, 1.0, other.entries)
+}
 
 pub fn Matrix.columns(self, start: Size, end: Size) -> Matrix {
+  require start <= end <= @width
+  claim result.height == @height and result.width == (end - start).round_up(tile_width)
+
   var part = Matrix.zeros(@height, end - start)
   for i in 0..@height { part.row(i)[..end - start].copy_from(@row(i)[start..end]) }
   part
 }
 
-pub fn Matrix.transposed(self) -> Matrix { Matrix.of(@width, @height, (i, j) => @at(j, i)) }
+pub fn Matrix.transposed(self) -> Matrix {
+  claim result.height == @width and result.width == @height.round_up(tile_width)
+
+  Matrix.of(@width, @height, (i, j) => @at(j, i))
+}
 
 // Returns the first rows of "a transposed, times b", on one core.
 pub fn product_rows(a: Matrix, b: Matrix, height: Size) -> Matrix {
+  require a.height >= b.height, height <= a.width
+  claim result.height == height and result.width == b.width
+
   var product = Matrix.zeros(height, b.width)
   add_product(edit product.entries, 1.0, a, b)
   product
@@ -78,6 +117,9 @@ pub fn product_rows(a: Matrix, b: Matrix, height: Size) -> Matrix {
 // Returns the dot product of each column of a with each column of b, on all cores. It has a row for
 // each of a's columns, including their padding.
 pub fn transposed_times(a: Matrix, b: Matrix) -> Matrix {
+  require a.height >= b.height
+  claim result.height == a.width and result.width == b.width
+
   var product = Matrix.zeros(a.width, b.width)
   if b.width == 0 { return product }
   product.entries.parallel_chunks(4 * lanes * b.width, (start, edit rows) => {
@@ -92,7 +134,8 @@ pub fn Matrix.add_upper_product(edit self, a: Matrix) {
   require a.width == @width, a.width > 0
 
   @entries.parallel_chunks(tile_width * a.width, (start, edit rows) => {
-    add_product(edit rows, 1.0, a, a, first_row: start / a.width, first_column: start / a.width)
+    corner = start / (tile_width * a.width) * tile_width
+    add_product(edit rows, 1.0, a, a, first_row: corner, first_column: corner)
   })
 }
 
@@ -115,6 +158,7 @@ pub simd fn add_product(
   first_row: Size = 0,
   first_column: Size = 0,
 ) {
+  require first_row % lanes == 0, b.width == 0 or first_row + sums.size / b.width <= a.width
   require a.height >= b.height, sign.abs() == 1.0
 
   if b.width == 0 { return }
@@ -127,8 +171,8 @@ pub simd fn add_product(
         add_tile(
           edit sums[top * b.width..],
           sign,
-          Strip { rows: block_of_a, width: a.width, left: first_row + top },
-          Strip { rows: block_of_b, width: b.width, left },
+          Strip { rows: block_of_a, height: end - block, width: a.width, left: first_row + top },
+          Strip { rows: block_of_b, height: end - block, width: b.width, left },
         )
       }
     }
@@ -136,11 +180,12 @@ pub simd fn add_product(
 }
 
 // Some rows of a matrix, and the first of the columns that a tile needs from them.
-type Strip { rows: [F64], width: Size, left: Size }
+type Strip { rows: [F64], height: Size, width: Size, left: Size }
+  claim @rows.size == @height * @width
 
 // The tile is in b's columns of the first rows of `sums`, and is cut short if those run out.
 inline fn add_tile(edit sums: [F64], sign: F64, a: Strip, b: Strip) {
-  require a.left + lanes <= a.width, b.left + tile_width <= b.width
+  require a.left + lanes <= a.width, b.left + tile_width <= b.width, a.height == b.height
 
   var tile = [[0.0; lanes]; 2 * lanes]
   for i in 0..lanes {
@@ -154,8 +199,11 @@ inline fn add_tile(edit sums: [F64], sign: F64, a: Strip, b: Strip) {
 
   // Walking down slices leaves one guard in this loop. Indexes left five.
   var rest_of_a = a.rows, rest_of_b = b.rows
+  spec var left_over = Int(b.height)
   ahead = b.left + rows_ahead * b.width
   while rest_of_b.size >= b.width {
+    invariant rest_of_a.size == left_over * a.width and rest_of_b.size == left_over * b.width
+
     factors = rest_of_a[..a.width][a.left..a.left + lanes]
     row = rest_of_b[b.left..b.left + tile_width]
     for half in 0..2 { rest_of_b.prefetch(ahead + half * lanes) }
@@ -169,6 +217,7 @@ inline fn add_tile(edit sums: [F64], sign: F64, a: Strip, b: Strip) {
 
     rest_of_a = rest_of_a[a.width..]
     rest_of_b = rest_of_b[b.width..]
+    spec left_over -= 1
   }
 
   for i in 0..lanes {
@@ -190,6 +239,8 @@ pub fn Matrix.add_rows_to(self, edit sums: [F64], factors: [F64]) {
 
 // `rows` has a row as wide as `sums` for each factor.
 simd fn add_rows(edit sums: [F64], factors: [F64], rows: [F64]) {
+  require rows.size == factors.size * sums.size
+
   var left: Size = 0
   while left + 8 * lanes <= sums.size {
     add_columns<8>(edit sums, factors, rows, left)
@@ -205,10 +256,13 @@ simd fn add_rows(edit sums: [F64], factors: [F64], rows: [F64]) {
 }
 
 inline fn add_columns<vectors>(edit sums: [F64], factors: [F64], rows: [F64], left: Size) {
+  require rows.size == factors.size * sums.size
   require left + vectors * lanes <= sums.size
 
   var totals = [[0.0; lanes]; vectors], rest = rows
-  for factor in factors {
+  for done, factor in factors {
+    invariant rest.size == (factors.size - done) * sums.size
+
     row = rest[..sums.size][left..left + vectors * lanes]
     for v in 0..vectors {
       for j in 0..lanes {
@@ -228,6 +282,7 @@ inline fn add_columns<vectors>(edit sums: [F64], factors: [F64], rows: [F64], le
 // factors are zero, and reads the rest straight through, which suits a matrix that isn't cached.
 pub simd fn Matrix.sum_of_rows(self, factors: [F64]) -> List<F64> {
   require factors.size == @height
+  claim result.size == @width
 
   var rows = List<Size>.filled(factors.size + 1, 0), count = 0
   for row, factor in factors {

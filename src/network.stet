@@ -3,6 +3,8 @@
 // The equations aren't solved again. Removing a gauge changes each row of the solution by a
 // multiple of one vector, and the answer is the same as if the gauge had never been there.
 
+must only panic explicitly
+
 import ./gauge_set { GaugeSet }
 import ./hour { Hour }
 import ./matrix { Matrix, add_multiple, add_product, lanes, product_rows, tile_width }
@@ -36,6 +38,7 @@ pub fn Network.new(
   sill_mm2: F64,
   noise: F64,
 ) -> Network {
+  require diagonal.size == rows.width, rows.height.round_up(tile_width) + basin_count <= rows.width
   claim result.is_whole() and result.basin_count == basin_count
   claim result.rows.height == (old rows).height
 
@@ -52,7 +55,12 @@ pub spec fn Network.serves(self, hour: Hour) -> Bool { @removed.is_within(hour.m
 
 // Adds up the rows for an uneven hour. Measuring from the lowest reading keeps rounding errors in
 // proportion to the readings' range.
-pub simd fn Network.sums(self, hour: Hour) -> List<F64> { @rows.sum_of_rows(@factors(hour)) }
+pub simd fn Network.sums(self, hour: Hour) -> List<F64> {
+  require hour.readings_mm.size >= @rows.height
+  claim result.size == @rows.width
+
+  @rows.sum_of_rows(@factors(hour))
+}
 
 inline fn Network.factors(self, hour: Hour) -> List<F64> {
   hour.readings_mm[..@rows.height].map(mm => hour.above_lowest(mm))
@@ -61,6 +69,10 @@ inline fn Network.factors(self, hour: Hour) -> List<F64> {
 // Returns exactly what `sums` would for each uneven hour. An even hour gets an empty list.
 // Hours that need most of the rows read them together, unless they'd leave a tile nearly empty.
 pub simd fn Network.sums_of_all(self, hours: [Hour]) -> List<List<F64>> {
+  proved require every hour in hours { hour.missing.gauge_count == @rows.height }
+  claim result.size == hours.size
+  claim every number, hour in hours { hour.is_even() or result[number].size == @rows.width }
+
   var together = List<Int>(), all = List.filled(hours.size, List<F64>())
   for number, hour in hours {
     if 3 * hour.readings_mm.count(mm => mm > hour.lowest_mm) > @rows.height {
@@ -113,6 +125,8 @@ pub spec fn Network.leaves_out(self, removals: Removals, missing: GaugeSet) -> B
 data Step { gauge: Int, scale: F64 }
 
 pub fn Removals.new(take diagonal: List<F64>, expected_count: Size) -> Removals {
+  require diagonal.size % tile_width == 0
+
   var made = Removals { rows: Matrix.zeros(0, diagonal.size), diagonal, steps: [], factors: [] }
   made.rows.reserve(expected_count)
   made.steps.reserve(expected_count)
@@ -152,6 +166,8 @@ pub simd fn Removals.add(edit self, gauge: Int, network_row: [F64]) {
 // Takes the removed gauges, from the given one on, out of a sum of the network's rows. Each one's
 // column ends up with its prediction, less any reading that was counted for it.
 pub simd fn Removals.apply(self, edit sums: [F64], first: Size) {
+  require sums.size == @rows.width
+
   for k in first..@steps.size {
     add_multiple(edit sums, -sums[@steps[k].gauge] * @steps[k].scale, @rows.row(k))
   }
@@ -227,6 +243,7 @@ pub simd fn Network.local_means(
   values: [F64],
   counts: [F64],
 ) -> List<F64> {
+  require values.size == counts.size, values.size <= @rows.width
   claim result.size == @basin_count
 
   var means = List.filled(@basin_count.round_up(lanes), 0.0)

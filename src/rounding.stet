@@ -6,6 +6,8 @@
 // error could decide which it gets, that raises a doubt, and the hour is done again in the standard
 // order.
 
+must only panic explicitly
+
 import ./matrix { greater, lesser }
 
 // A step is this share of a figure's scale, which keeps about seven digits.

@@ -1,5 +1,7 @@
 // Finds the gauges that are badly predicted by all the others.
 
+must only panic explicitly
+
 import parallel
 import ./fit { Fit }
 import ./hour { Hour }
@@ -30,12 +32,18 @@ const spread_multiple = 2.0
 const neighbor_count = 8
 
 // For each gauge, all the others, nearest first.
-pub type Neighbors { by_gauge: List<List<u32>> }
+pub type Neighbors { pub readonly by_gauge: List<List<u32>> }
+  claim every others in @by_gauge {
+    every other in others { other < @by_gauge.size }
+  }
 
 pub fn Neighbors.new(gauges: [Point]) -> Neighbors {
+  claim result.by_gauge.size == gauges.size
+
+  if gauges.size > u32.max_value() { panic("a table fits in memory") }
   by_gauge = parallel.filled_by(gauges.size, gauge => {
     // Floats that aren't negative are in the same order as their bits.
-    distances = gauges.map(other => Int(other.distance_km(gauges[gauge]).bits()))
+    distances = gauges.map(other => Int.wrap(other.distance_km(gauges[gauge]).bits()))
     var others = List.filled_by(gauges.size - 1, i => u32(i + Int(i >= gauge)))
     others.sort_by_int(other => distances[other])
     others
@@ -53,6 +61,7 @@ pub fn remove_all(
   thresholds: Thresholds,
   edit rounding: Rounding,
 ) -> List<Suspect> {
+  proved require neighbors.by_gauge.size == fit.hour.missing.gauge_count
   claim are_set_aside(result, (old fit).hour, fit.hour)
 
   var suspects = List<Suspect>()
@@ -94,6 +103,7 @@ pub spec fn names(suspects: [Suspect], gauge: Int) -> Bool {
 }
 
 fn worst(fit: Fit, neighbors: Neighbors, thresholds: Thresholds, edit rounding: Rounding) -> Int? {
+  proved require neighbors.by_gauge.size == fit.hour.missing.gauge_count
   claim if result is some(gauge) {
     fit.hour.has(gauge) and fit.hour.reading_count >= fewest_gauges
   }
@@ -137,6 +147,8 @@ fn exceeds(edit rounding: Rounding, a: F64, b: F64) -> Bool {
 // The range of the nearest readings. The highest and the lowest are left out, so that two bad
 // gauges side by side don't excuse each other.
 fn Neighbors.spread_mm(self, gauge: Int, readings_mm: [F64]) -> F64 {
+  require 0 <= gauge < @by_gauge.size <= readings_mm.size
+
   var lowest = F64.infinity(), next_lowest = lowest, highest = 0.0, next_highest = 0.0, count = 0
   for other in @by_gauge[gauge] {
     mm = readings_mm[other]

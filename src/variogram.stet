@@ -1,5 +1,7 @@
 // How readings differ with distance, and the vector code that turns that into tables.
 
+must only panic explicitly
+
 import cpu/simd512
 import ./matrix { Matrix }
 import ./point { Point }
@@ -37,6 +39,8 @@ fn is_positive(x: F64) -> Bool { x.is_finite() and x > 0.0 }
 // Returns the covariance between each pair of places, as a share of the sill and without the
 // nugget.
 pub simd fn covariance_table(variogram: Variogram, rows: [Point], columns: [Point]) -> Matrix {
+  claim result.height == rows.size and result.width == columns.size.round_up(matrix.tile_width)
+
   simd512.enable()
   var table = Matrix.zeros(rows.size, columns.size)
   var xs = columns.map(place => place.x_km), ys = columns.map(place => place.y_km)
