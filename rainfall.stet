@@ -5,6 +5,8 @@
 
 pub module
 
+must terminate
+
 part src/rules, src/runs
 
 import parallel

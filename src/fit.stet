@@ -97,6 +97,7 @@ pub simd fn Fit.remove(edit self, gauge: Int, edit rounding: Rounding) -> F64 {
   require 0 <= gauge < @hour.readings_mm.size
   proved require @hour.has(gauge), @hour.reading_count > 1
 
+  claim @hour.reading_count == old @hour.reading_count - 1
   claim @hour.is_without(gauge, old @hour)
 
   (counted_mm, old_lowest_mm) = (@hour.above_lowest(@hour.readings_mm[gauge]), @hour.lowest_mm)

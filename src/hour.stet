@@ -175,6 +175,7 @@ pub fn Hour.is_even(self) -> Bool { @lowest_mm == @highest_mm }
 pub simd fn Hour.remove(edit self, gauge: Int) {
   proved require @has(gauge), not @readings_mm.is_empty()
 
+  claim @reading_count == old @reading_count - 1
   claim @is_without(gauge, old self)
 
   @missing.add(gauge)
@@ -184,11 +185,9 @@ pub simd fn Hour.remove(edit self, gauge: Int) {
 }
 
 pub spec fn Hour.is_without(self, gauge: Int, before: Hour) -> Bool {
-  @reading_count == before.reading_count - 1
-    and @is_part_of(before)
-    and every other in 0..@missing.gauge_count {
-      @has(other) == (other != gauge and before.has(other))
-    }
+  @is_part_of(before) and every other in 0..@missing.gauge_count {
+    @has(other) == (other != gauge and before.has(other))
+  }
 }
 
 // Each of its readings is the same as in the whole hour.

@@ -1,5 +1,7 @@
 // Learns a variogram from how every pair of gauges has differed, over one hour or many.
 
+must only panic explicitly
+
 import math
 import parallel
 import ./hour { read_hours }
@@ -18,6 +20,8 @@ data Curve { noise: F64, rise: F64, range_km: F64 }
 const fewest_lags = 3
 
 pub fn learn(gauges: [Point], hours: [List<F64?>]) -> Variogram fails Problem {
+  require not gauges.is_empty()
+
   sums = add_up(hours, gauges.size)
   (lags, variance_mm2) =
     parallel.both_complete(() => grouped(pairs(gauges, sums)), () => sums.median_variance_mm2())
@@ -38,25 +42,46 @@ const most_parts = 8
 const hours_per_group = 256
 
 fn add_up(hours: [List<F64?>], gauge_count: Size) -> PairSums fails Problem {
+  require gauge_count > 0
+  claim if succeeds { result.gauge_count == gauge_count }
+
   part_count = (hours.size / max(gauge_count, hours_per_group)).clamp(1, most_parts)
   var parts = parallel.filled_by(part_count, part => {
-    var sums = PairSums(gauge_count)
-    end = hours.size * (part + 1) / part_count
-    for start in hours.size * part / part_count..end by hours_per_group {
-      group = read_hours(hours, start, min(start + hours_per_group, end), gauge_count)
-      sums.add(group.filter_map(hour => ScaledHour.of(hour)))
-    }
-
-    sums
+    add_up_part(
+      hours,
+      hours.size * part / part_count,
+      hours.size * (part + 1) / part_count,
+      gauge_count,
+    )
   })
 
+  prove every part in parts { part.gauge_count == gauge_count }
   var total = parts.remove(0)
   for part in parts { total.merge(part) }
   total
 }
 
+fn add_up_part(hours: [List<F64?>], start: Size, end: Size, gauge_count: Size) -> PairSums
+    fails Problem {
+  require gauge_count > 0
+  require end <= hours.size
+  claim if succeeds { result.gauge_count == gauge_count }
+
+  var sums = PairSums(gauge_count)
+  for first in start..end by hours_per_group {
+    invariant sums.gauge_count == gauge_count
+
+    group = read_hours(hours, first, min(first + hours_per_group, end), gauge_count)
+    sums.add(group.filter_map(hour => ScaledHour.of(hour)))
+  }
+
+  sums
+}
+
 // Returns every pair that has reported together, nearest first.
 fn pairs(gauges: [Point], sums: PairSums) -> List<Lag> {
+  require sums.gauge_count == gauges.size
+
   var lags = List<Lag>()
   for a, place in gauges {
     for b in 0..a {
@@ -94,6 +119,8 @@ fn grouped(pairs: [Lag]) -> List<Lag> {
 
 // Tries ranges about 4% apart, from twice the longest lag down to a tiny part of it.
 fn best_curve(lags: [Lag]) -> Curve {
+  require not lags.is_empty()
+
   longest_km = lags[lags.size - 1].distance_km
   curves = List
     .filled_by(256, step => 2.0 * longest_km * (-F64(step) / 16.0).exp2())

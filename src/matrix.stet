@@ -131,10 +131,12 @@ pub fn transposed_times(a: Matrix, b: Matrix) -> Matrix {
 
 // Adds the upper triangle of "a transposed, times a", with the help of any idle cores.
 pub fn Matrix.add_upper_product(edit self, a: Matrix) {
-  require a.width == @width, a.width > 0
+  require a.width == @width, a.width > 0, @height <= @width
 
   @entries.parallel_chunks(tile_width * a.width, (start, edit rows) => {
     corner = start / (tile_width * a.width) * tile_width
+    prove corner * a.width <= start and rows.size / a.width * a.width <= rows.size
+    prove (corner + rows.size / a.width) * a.width <= @height * a.width
     add_product(edit rows, 1.0, a, a, first_row: corner, first_column: corner)
   })
 }

@@ -1,16 +1,25 @@
 // Adds up how every pair of gauges has differed, over the hours in which both reported.
 
+must only panic explicitly
+
 import math
 import ./gauge_set { GaugeSet }
 import ./hour { Hour }
-import ./matrix { Matrix, add_multiple, extremes, lesser, row_sum }
+import ./matrix { Matrix, add_multiple, extremes, lesser, row_sum, tile_width }
 
 // One hour, scaled to a mean of 0 and a variance of 1, so that no one hour can swamp the rest. Its
 // weight is the number of gauges that were wet, since a few stray tips say little about rain.
-pub type ScaledHour { values: List<F64>, missing: GaugeSet, variance_mm2: F64, weight: F64 }
+pub type ScaledHour {
+  values: List<F64>,
+  pub readonly missing: GaugeSet,
+  variance_mm2: F64,
+  weight: F64,
+} where values.size == missing.gauge_count.round_up(tile_width)
 
 // Returns none if the hour's readings don't differ. A missing reading's value is NaN.
 pub simd fn ScaledHour.of(hour: Hour) -> ScaledHour? {
+  claim if result is some(scaled) { scaled.missing.gauge_count == hour.missing.gauge_count }
+
   if hour.is_even() { return none }
   cap = cap_mm(hour)
   if cap == hour.lowest_mm { return none }
@@ -51,6 +60,7 @@ data HourVariance { mm2: F64, weight: F64 }
 
 // (a - b)² is a² + b² - 2ab, and all of these sums are weighted by the hour.
 pub type PairSums {
+  pub readonly gauge_count: Size,
   // The sum of ab for each pair. Only the upper triangle is kept.
   products: Matrix,
   // Each gauge's sum of squares, and then each one's sum of weights.
@@ -59,14 +69,25 @@ pub type PairSums {
   missed: Matrix,
   variances: List<HourVariance>,
 }
+  where gauge_count > 0,
+    products.height == gauge_count,
+    products.width == gauge_count.round_up(tile_width),
+    missed.height == gauge_count,
+    missed.width == 2 * products.width,
+    totals.size == missed.width
 
 pub fn PairSums.new(gauge_count: Size) -> PairSums {
+  require gauge_count > 0
+  claim result.gauge_count == gauge_count
+
   products = Matrix.zeros(gauge_count, gauge_count)
   missed = Matrix.zeros(gauge_count, 2 * products.width)
-  PairSums { products, totals: List.filled(missed.width, 0.0), missed, variances: [] }
+  PairSums { gauge_count, products, totals: List.filled(missed.width, 0.0), missed, variances: [] }
 }
 
 pub simd fn PairSums.add(edit self, hours: [ScaledHour]) {
+  proved require every hour in hours { hour.missing.gauge_count == @gauge_count }
+
   if hours.is_empty() { return }
   width = @products.width
 
@@ -96,6 +117,9 @@ inline fn ScaledHour.tabulate(self, edit values: [F64], edit squares: [F64], edi
 
 // Most gauges miss either few of the hours or all of them, so each takes only a row or two.
 simd fn PairSums.add_terms(edit self, terms: Matrix, hours: [ScaledHour]) {
+  require not hours.is_empty(), terms.height == hours.size, terms.width == @totals.size
+  proved require every hour in hours { hour.missing.gauge_count == @gauge_count }
+
   all = terms.sum_of_rows(List.filled(terms.height, 1.0))
   add_multiple(edit @totals, 1.0, all)
 
@@ -113,6 +137,8 @@ simd fn PairSums.add_terms(edit self, terms: Matrix, hours: [ScaledHour]) {
 }
 
 pub fn PairSums.merge(edit self, later: PairSums) {
+  require later.gauge_count == @gauge_count
+
   @products.add(later.products)
   add_multiple(edit @totals, 1.0, later.totals)
   @missed.add(later.missed)
@@ -121,20 +147,28 @@ pub fn PairSums.merge(edit self, later: PairSums) {
 
 // One of the totals, over just the hours in which the gauge reported.
 fn PairSums.while_reporting(self, gauge: Int, column: Int) -> F64 {
+  require 0 <= gauge < @gauge_count, 0 <= column < @totals.size
+
   @totals[column] - @missed.at(gauge, column)
 }
 
 // The weights are whole numbers, so a pair that never reported together has exactly 0.
-pub fn PairSums.weight(self, a: Int, b: Int) -> F64 { @while_reporting(a, @products.width + b) }
+pub fn PairSums.weight(self, a: Int, b: Int) -> F64 {
+  require 0 <= a < @gauge_count, 0 <= b < @gauge_count
+
+  @while_reporting(a, @products.width + b)
+}
 
 pub fn PairSums.squared_differences(self, a: Int, b: Int) -> F64 {
+  require 0 <= a < @gauge_count, 0 <= b < @gauge_count
+
   @while_reporting(a, b) + @while_reporting(b, a) - 2.0 * @products.at(min(a, b), max(a, b))
 }
 
 // Returns none if there are no hours.
 pub fn PairSums.median_variance_mm2(self) -> F64? {
   // Where two hours tie for the middle, the rounding of these shares chooses between them.
-  gauge_count = F64(@products.height)
+  gauge_count = F64(@gauge_count)
   var left = math.sum_of(@variances, hour => hour.weight / gauge_count) / 2.0
   for hour in @variances.sorted_by(hour => hour.mm2) {
     left -= hour.weight / gauge_count
