@@ -18,7 +18,7 @@ import ./src/learning
 import ./src/network { Network }
 import ./src/point
 import ./src/problem
-import ./src/square { Storm }
+import ./src/square { Storm, are_for }
 import ./src/suspects
 import ./src/tables { Tables, depth_of }
 import ./src/variogram
@@ -58,7 +58,9 @@ fn check_gauges(gauges: [Point]) fails Problem {
 
 // The tables for one set of gauges, basins and variogram. Estimating doesn't change it.
 pub type Estimator { gauge_count: Size, tables: Tables, kriging: Kriging }
-  where kriging.whole.rows.height == gauge_count
+  where kriging.whole.rows.height == gauge_count,
+    tables.dips.gauge_count == gauge_count,
+    tables.dips.basin_count == kriging.whole.basin_count
 
 pub fn Estimator.new(
   gauges: [Point],

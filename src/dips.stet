@@ -9,11 +9,11 @@ import parallel
 import ./grid { Patch, Share }
 import ./matrix
 import ./square {
-  Amounts, Cells, Lanes, Outline, Square, Storm, lanes, narrowed, patch_vectors, weighted_sum,
+  Amounts, Cells, Lanes, Outline, Square, Storm, are_below, are_for, lanes, narrowed, patch_vectors,
+  patches_per_square, weighted_sum,
 }
 
 // A band's bounds have a lane for each patch, and then a vector with a lane for each square's tail.
-const patches_per_square = 4
 const tail_vector = 3
 const squares_per_band = tail_vector * lanes / patches_per_square
 type Bounds = [Lanes; tail_vector + 1]
@@ -31,14 +31,33 @@ type Band {
 
 pub data Part { square: Square, outline: Outline, patches: List<Patch> }
 
-pub type Dips { bands: List<Band>, basin_count: Size, undershoot: F64 }
+pub type Dips {
+  bands: List<Band>,
+  pub readonly gauge_count: Size,
+  pub readonly basin_count: Size,
+  undershoot: F64,
+}
+  where 2 * gauge_count <= u32.max_value(),
+    bands.all(band => band.is_laid_out_for(gauge_count, basin_count))
 
-pub fn Dips.new(take parts: List<Part>, basin_count: Size) -> Dips {
+// This is checked once, when the tables are built. It's then proved that no storm strays off them.
+fn Band.is_laid_out_for(self, gauge_count: Size, basin_count: Size) -> Bool {
+  @squares.size <= squares_per_band
+    and @squares.all(square => square.width() >= gauge_count)
+    and @bounds.size >= 2 * gauge_count
+    and @basins.all(basin => 0 <= basin < basin_count)
+    and @shares.size == squares_per_band * patches_per_square
+    and @shares.all(own => own.all(share => 0 <= share.basin < @basins.size))
+}
+
+pub fn Dips.new(take parts: List<Part>, gauge_count: Size, basin_count: Size) -> Dips {
+  claim result.gauge_count == gauge_count and result.basin_count == basin_count
+
   undershoot = parts.map(part => part.outline.undershoot).max() else 0.0
   var bands =
     parallel.map(parts.chunks(squares_per_band).list(), some_parts => empty_band(some_parts))
   for number, part in take parts { bands[number / squares_per_band].squares.push(part.square) }
-  Dips { bands, basin_count, undershoot }
+  Dips { bands, gauge_count, basin_count, undershoot }
 }
 
 // Returns a band that has everything but its squares.
@@ -73,6 +92,8 @@ fn empty_band(parts: [Part]) -> Band {
 // Returns none if no cell can be below zero. A gauge that wasn't used has to be given what the
 // others predict for it, which leaves the map as it would be without that gauge.
 pub simd fn Dips.storm(self, readings_mm: [F64]) -> Storm? {
+  require readings_mm.is_empty() or readings_mm.size == @gauge_count
+  claim if result is some(storm) { storm.shares.size == @gauge_count }
   claim if readings_mm.is_empty() { result is none }
 
   if readings_mm.is_empty() { return none }
@@ -85,9 +106,12 @@ pub simd fn Dips.storm(self, readings_mm: [F64]) -> Storm? {
 // Reading the tables takes longer than one storm's arithmetic, so it's much faster to pass many.
 // That doesn't change any answer.
 pub fn Dips.find(self, storms: [Storm]) -> List<List<F64>> {
+  proved require are_for(storms, @gauge_count)
+  claim result.size == storms.size and every dips in result { dips.size == @basin_count }
+
   if storms.is_empty() { return [] }
   var all = List.filled(storms.size, List.filled(@basin_count, 0.0))
-  for number, found in parallel.map(@bands, band => band.find(storms)) {
+  for number, found in parallel.map(@bands, band => @find_in(band, storms)) {
     basins = @bands[number].basins
     for storm, edit dips in all {
       for position, dip in found.chunk(storm, basins.size) { dips[basins[position]] += dip }
@@ -101,7 +125,9 @@ pub fn Dips.find(self, storms: [Storm]) -> List<List<F64>> {
 data Forecast { patches: u64, detailed: u64 }
 
 simd fn Band.forecast(self, storm: Storm) -> Forecast {
-  bounds = weighted_sum(@bounds, storm.terms, term => Int(term.row))
+  require 2 * storm.shares.size <= @bounds.size
+
+  bounds = weighted_sum(@bounds, storm.terms, rows_per_gauge: 2)
   var patches: u64 = 0
   for v in 0..tail_vector {
     patches |= u64(masks.bitmask_x16(j => bounds[v][j] < 0.0)) << (v * lanes)
@@ -112,9 +138,13 @@ simd fn Band.forecast(self, storm: Storm) -> Forecast {
 
 // Lists the storms that pass a test. Which ones will is too random for a branch.
 inline fn choose(edit chosen: List<Int>, storms: [Int], passes: fn(Int) -> Bool) {
+  claim every storm in chosen { storms.has(storm) }
+
   chosen.grow_to(storms.size, 0)
   var count = 0
-  for storm in storms {
+  for i, storm in storms {
+    invariant 0 <= count <= i and every k in 0..count { storms.has(chosen[k]) }
+
     chosen[count] = storm
     count += Int(passes(storm))
   }
@@ -124,14 +154,17 @@ inline fn choose(edit chosen: List<Int>, storms: [Int], passes: fn(Int) -> Bool)
 
 // Returns each storm's dip in each of the band's basins. Every storm is taken through one small
 // table before the next, so that the table stays in the nearest cache.
-simd fn Band.find(self, storms: [Storm]) -> List<F64> {
-  forecasts = storms.map(storm => @forecast(storm))
+simd fn Dips.find_in(self, band: Band, storms: [Storm]) -> List<F64> {
+  proved require band.is_laid_out_for(@gauge_count, @basin_count), are_for(storms, @gauge_count)
+  claim result.size == storms.size * band.basins.size
+
+  forecasts = storms.map(storm => band.forecast(storm))
   all = List.filled_by(storms.size, storm => storm)
-  var amounts = Amounts(@squares, storms.size)
-  var totals = List.filled(@basins.size * storms.size, [F32(0); lanes])
+  var amounts = Amounts(band.squares, storms.size)
+  var totals = List.filled(matrix.area(band.basins.size, storms.size), [F32(0); lanes])
   var visitors = List<Int>(), simple = List<Int>(), detailed = List<Int>(), chosen = List<Int>()
 
-  for number, square in @squares {
+  for number, square in band.squares {
     first = number * patches_per_square
     (own_patches, own_bit) = (u64((1 << patches_per_square) - 1) << first, u64(1) << number)
     choose(edit visitors, all, storm => forecasts[storm].patches & own_patches != 0)
@@ -149,15 +182,15 @@ simd fn Band.find(self, storms: [Storm]) -> List<F64> {
           storm => forecasts[storm].patches & bit != 0,
         )
         patterns = square.patterns_in(patch, is_detailed)
-        add_patch(edit totals, storms.size, chosen, amounts, patterns, @shares[first + patch])
+        add_patch(edit totals, storms.size, chosen, amounts, patterns, band.shares[first + patch])
       }
     }
   }
 
   var dips = List.filled(totals.size, 0.0)
-  for basin in 0..@basins.size {
+  for basin in 0..band.basins.size {
     for number, total in totals.chunk(basin, storms.size) {
-      dips[number * @basins.size + basin] =
+      dips[number * band.basins.size + basin] =
         -storms[number].largest_mm * matrix.row_sum(lanes, j => F64(total[j]))
     }
   }
@@ -177,13 +210,23 @@ simd fn add_patch(
   patterns: [Cells],
   shares: [Share],
 ) {
+  require storm_count == amounts.storm_count, patterns.size <= amounts.per_storm
+  proved require are_below(chosen, storm_count)
+  proved require every share in shares {
+    share.basin >= 0 and (share.basin + 1) * storm_count <= totals.size
+  }
+
   var rest = chosen
   while rest.size >= patch_group {
+    invariant are_below(rest, storm_count)
+
     add_dips(edit totals, storm_count, rest, amounts.depths<patch_group>(patterns, rest), shares)
     rest = rest[patch_group..]
   }
 
   while rest.size >= 1 {
+    invariant are_below(rest, storm_count)
+
     add_dips(edit totals, storm_count, rest, amounts.depths<1>(patterns, rest), shares)
     rest = rest[1..]
   }

@@ -21,6 +21,7 @@ pub data Figures {
 
 pub spec fn Figures.are_from(self, hour: Hour, basin_count: Int) -> Bool {
   hour.missing.lists_others(@used)
+    and (@filled_mm.is_empty() or @filled_mm.size == hour.missing.gauge_count)
     and @means_mm.size == basin_count
     and @errors_mm.size == basin_count
 }

@@ -22,6 +22,7 @@ pub data Outcome { figures: Figures, suspects: List<Suspect> = [] }
 pub spec fn Outcome.is_for(self, hour: Hour, options: Options, basin_count: Int) -> Bool {
   used = @figures.used
   suspects.are_from(@suspects, hour)
+    and (@figures.filled_mm.is_empty() or @figures.filled_mm.size == hour.missing.gauge_count)
     and @figures.means_mm.size == basin_count
     and @figures.errors_mm.size == basin_count
     and (if hour.is_even() { @figures.are_even(hour.lowest_mm) and @suspects.is_empty() })

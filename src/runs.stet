@@ -28,7 +28,9 @@ fn Estimator.estimate_run(
     invariant if shared is some(network) { @kriging.is_source_of(network) }
     invariant every number in start..first { is_valid_hour(record[number], @gauge_count) }
     invariant @keep_rules(estimates, record, start, first - start, options)
-    invariant storms.size == waiting.size and @are_uneven(waiting, record, start, estimates.size)
+    invariant storms.size == waiting.size
+      and are_for(storms, @gauge_count)
+      and @are_uneven(waiting, record, start, estimates.size)
 
     hours = read_hours(record, first, min(first + group_size, end), @gauge_count)
     @kriging.share(edit shared, hours)
@@ -36,7 +38,9 @@ fn Estimator.estimate_run(
     var all_sums = network.sums_of_all(hours)
     for i, hour in hours {
       invariant @keep_rules(estimates, record, start, first + i - start, options)
-      invariant storms.size == waiting.size and @are_uneven(waiting, record, start, estimates.size)
+      invariant storms.size == waiting.size
+        and are_for(storms, @gauge_count)
+        and @are_uneven(waiting, record, start, estimates.size)
 
       position = first + i - start
       proof hour_is_like(hour, record[start + position])
@@ -85,6 +89,7 @@ fn Estimator.estimate_run(
 }
 
 inline fn estimate_of(take outcome: Outcome) -> Estimate {
+  require outcome.figures.errors_mm.size == outcome.figures.means_mm.size
   claim is_made_from(result, old outcome)
 
   Outcome { figures, suspects: found } = take outcome
@@ -103,9 +108,11 @@ fn Estimator.add_dips(
   dips_mm: [F64],
   storm: Storm,
 ) {
+  proved require outcome is some(made) and made.basins.size == @basin_count()
+  proved require means_mm.size == @basin_count(), dips_mm.size == @basin_count()
   claim differ_in_depths(old outcome, outcome)
 
-  edit estimate = outcome else panic("a storm has an estimate")
+  edit estimate = outcome else never
   for basin, edit rain in estimate.basins {
     rain.depth_mm = @tables.depth(basin, means_mm[basin], dips_mm[basin], storm)
   }

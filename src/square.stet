@@ -7,7 +7,7 @@
 
 import ./grid { Patch, patch_cells }
 import ./low_rank { LowRank }
-import ./matrix { Matrix, greater, lesser, product_rows, row_sum }
+import ./matrix { Matrix, area, greater, lesser, product_rows, row_sum }
 
 pub const lanes = 16
 pub type Lanes = [F32; lanes]
@@ -20,20 +20,33 @@ pub type Cells = [Lanes; patch_vectors]
 pub type Storm {
   pub readonly largest_mm: F64,
   // Each gauge's reading, as a share of the largest, and the same without the dry gauges.
-  shares: List<F32>,
+  pub readonly shares: List<F32>,
   pub readonly terms: List<Term>,
   // Where the terms of each subtotal end.
   subtotal_ends: List<Size>,
 }
+  claim every term in @terms { term.row < 2 * @shares.size }
+  claim every end in @subtotal_ends { end <= @terms.size }
+  claim every i in 1..@subtotal_ends.size { @subtotal_ends[i - 1] <= @subtotal_ends[i] }
 
 // `row` is twice the gauge's number, plus 1 if its share is negative.
 pub data Term { row: u32, share: F32 }
 
 pub simd fn Storm.new(readings_mm: [F64], largest_mm: F64) -> Storm {
+  require 2 * readings_mm.size <= u32.max_value()
+  claim result.shares.size == readings_mm.size
+
   shares = readings_mm.map(mm => narrowed(mm / largest_mm))
   var terms = List.filled(shares.count(share => share != 0.0) + 1, Term { row: 0, share: 0.0 })
   var subtotal_ends = List<Size>.filled(shares.size.ceil_div(gauges_per_subtotal), 0), count = 0
   for gauge, share in shares {
+    invariant count == shares[..gauge].count(each => each != 0.0)
+    invariant every i in 0..count { terms[i].row < 2 * shares.size }
+    invariant every end in subtotal_ends { end <= count }
+    invariant every i in 1..gauge.ceil_div(gauges_per_subtotal) {
+      subtotal_ends[i - 1] <= subtotal_ends[i]
+    }
+
     terms[count] = Term { row: u32(2 * gauge + Int(share < 0.0)), share }
     count += Int(share != 0.0)
     subtotal_ends[gauge / gauges_per_subtotal] = count
@@ -54,6 +67,14 @@ pub type Square {
   // Each patch's part of each pattern.
   patterns: List<List<Cells>>,
 }
+  where patterns.size <= patches_per_square,
+    trailing.all(table => table.size == leading.size),
+    patterns.all(own => own.size <= leading_count + trailing.size * lanes)
+
+pub const patches_per_square = 4
+
+// How many gauges it has a row for, including padding.
+pub fn Square.width(self) -> Int { @leading.size }
 
 // For each gauge, the limits of its weights over a patch, after each cell's have been divided by
 // some positive number. If the worst case for an hour isn't below zero, no cell of the patch is.
@@ -163,14 +184,42 @@ pub inline fn narrowed(number: F64) -> F32 {
 }
 
 // How much of each of a square's patterns each storm has.
-pub type Amounts { per_storm: Size, values: List<F32> }
+pub type Amounts { pub readonly storm_count: Size, pub readonly per_storm: Size, values: List<F32> }
+  where values.size == storm_count * per_storm
 
-pub fn Amounts.new(squares: [Square], storm_count: Size) -> Amounts {
-  vectors = leading_vectors + (squares.map(square => square.trailing.size).max() else 0)
-  Amounts { per_storm: vectors * lanes, values: List.filled(storm_count * vectors * lanes, F32(0)) }
+pub spec fn Amounts.has_room_for(self, square: Square) -> Bool {
+  leading_count + square.trailing.size * lanes <= @per_storm
 }
 
-inline fn Amounts.of(self, storm: Int) -> edit [F32] { @values[storm * @per_storm..][..@per_storm] }
+pub spec fn are_below(numbers: [Int], limit: Int) -> Bool {
+  every number in numbers { 0 <= number < limit }
+}
+
+pub spec fn are_for(storms: [Storm], gauge_count: Int) -> Bool {
+  every storm in storms { storm.shares.size == gauge_count }
+}
+
+spec fn fit_in(storms: [Storm], width: Int) -> Bool {
+  storms.is_empty() or (storms[0].shares.size <= width and are_for(storms, storms[0].shares.size))
+}
+
+pub fn Amounts.new(squares: [Square], storm_count: Size) -> Amounts {
+  claim result.storm_count == storm_count
+  claim every square in squares { result.has_room_for(square) }
+
+  vectors = leading_vectors + (squares.map(square => square.trailing.size).max() else 0)
+  Amounts {
+    storm_count,
+    per_storm: vectors * lanes,
+    values: List.filled(area(storm_count, vectors * lanes), F32(0)),
+  }
+}
+
+inline fn Amounts.of(self, storm: Int) -> edit [F32] {
+  require 0 <= storm < @storm_count
+
+  @values[storm * @per_storm..][..@per_storm]
+}
 
 // Works out the amounts for the chosen storms. Only those that are also in `detailed` get any of
 // the trailing patterns.
@@ -181,6 +230,11 @@ pub simd fn Square.mix(
   detailed: [Int],
   edit amounts: Amounts,
 ) {
+  proved require amounts.storm_count == storms.size,
+    amounts.has_room_for(self),
+    fit_in(storms, @width())
+  proved require are_below(chosen, storms.size), are_below(detailed, storms.size)
+
   mix_table(@leading, storms, chosen, edit amounts, 0)
   for vector, table in @trailing {
     mix_table(table, storms, detailed, edit amounts, leading_count + vector * lanes)
@@ -202,8 +256,13 @@ simd fn mix_table<vectors>(
   edit amounts: Amounts,
   first: Size,
 ) {
+  require amounts.storm_count == storms.size, first + vectors * lanes <= amounts.per_storm
+  proved require fit_in(storms, table.size), are_below(chosen, storms.size)
+
   var rest = chosen
   while rest.size >= mix_group {
+    invariant are_below(rest, storms.size)
+
     count = storms[rest[0]].shares.size
     rows = table[..count]
     var shares = [storms[rest[0]].shares[..count]; mix_group]
@@ -241,8 +300,10 @@ simd fn mix_table<vectors>(
     edit own = amounts.of(storm)[first..first + vectors * lanes]
     own.fill(0.0)
     var start: Size = 0
-    for end in storms[storm].subtotal_ends {
-      sums = weighted_sum(table, storms[storm].terms[start..end], term => Int(term.row / 2))
+    for subtotal, end in storms[storm].subtotal_ends {
+      invariant start == if subtotal == 0 { 0 } else { storms[storm].subtotal_ends[subtotal - 1] }
+
+      sums = weighted_sum(table, storms[storm].terms[start..end], rows_per_gauge: 1)
       start = end
       for v in 0..vectors {
         for j in 0..lanes { own[v * lanes + j] += sums[v][j] }
@@ -255,11 +316,13 @@ simd fn mix_table<vectors>(
 pub inline fn weighted_sum<vectors>(
   table: [[Lanes; vectors]],
   terms: [Term],
-  row_of: fn(Term) -> Int,
+  rows_per_gauge: Int,
 ) -> [Lanes; vectors] {
+  proved require every term in terms { 0 <= Int(term.row) * rows_per_gauge / 2 < table.size }
+
   var sums = [[F32(0); lanes]; vectors]
   for term in terms {
-    row = row_of(term)
+    row = Int(term.row) * rows_per_gauge / 2
     for v in 0..vectors {
       for j in 0..lanes {
         sums[v][j] = term.share.mul_add(table[row][v][j], sums[v][j])
@@ -272,6 +335,8 @@ pub inline fn weighted_sum<vectors>(
 
 // One patch's part of all the patterns, or of just the leading ones.
 pub fn Square.patterns_in(self, patch: Int, is_detailed: Bool) -> [Cells] {
+  require 0 <= patch < @patch_count()
+
   if is_detailed { @patterns[patch] } else { @patterns[patch].first_items(leading_count) }
 }
 
@@ -279,7 +344,8 @@ pub fn Square.patch_count(self) -> Int { @patterns.size }
 
 // Returns the depths in a patch for the first few storms, as shares of their largest readings.
 pub inline fn Amounts.depths<group>(self, patterns: [Cells], storms: [Int]) -> [Cells; group] {
-  require storms.size >= group
+  require storms.size >= group, patterns.size <= @per_storm
+  proved require are_below(storms, @storm_count)
 
   count = patterns.size
   var own = [@of(storms[0])[..count]; group]

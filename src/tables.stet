@@ -39,10 +39,13 @@ pub type Tables {
   pub readonly gauge_to_basin: Matrix,
   // The mean covariance of all the pairs of cells in each basin.
   pub readonly within_basin: List<F64>,
-}
+} where cell_counts.size == dips.basin_count, within_basin.size == dips.basin_count
 
 // A place's covariances with the gauges, followed by a 1, times `solution`, are its weights.
 pub fn Tables.new(gauges: [Point], grid: Grid, variogram: Variogram, solution: Matrix) -> Tables {
+  require not gauges.is_empty(), solution.height == gauges.size + 1, solution.width >= gauges.size
+  claim result.dips.gauge_count == gauges.size and result.gauge_to_basin.height == gauges.size
+  claim result.gauge_to_basin.width >= grid.shapes.size
   claim result.within_basin.size == grid.shapes.size
 
   importance = List.filled_by(solution.height, i => solution.row(i).sum(entry => entry.abs()))
@@ -78,7 +81,12 @@ pub fn Tables.new(gauges: [Point], grid: Grid, variogram: Variogram, solution: M
   }
 
   within_basin = parallel.map(grid.shapes, shape => mean_covariance(shape, grid.cell_km, variogram))
-  Tables { dips: Dips(parts, cell_counts.size), cell_counts, gauge_to_basin, within_basin }
+  Tables {
+    dips: Dips(parts, gauges.size, cell_counts.size),
+    cell_counts,
+    gauge_to_basin,
+    within_basin,
+  }
 }
 
 // Returns the length that the error over each square's cells may have. An error of length e adds at
@@ -199,6 +207,8 @@ const trace_share = 1e-7
 
 // Returns a basin's depth with its dip counted as dry, given the mean of its cells as they stand.
 pub fn Tables.depth(self, basin: Int, mean_mm: F64, dip_mm: F64, storm: Storm) -> Depth {
+  require 0 <= basin < @dips.basin_count
+
   depth_mm = mean_mm + dip_mm / F64(@cell_counts[basin])
   least_mm = if dip_mm > 0.0 { trace_share * storm.largest_mm } else { 0.0 }
   if depth_mm < least_mm { 0.0 } else { depth_of(depth_mm) }
