@@ -5,6 +5,7 @@
 
 pub module
 
+must only panic explicitly
 must terminate
 
 part src/rules, src/runs

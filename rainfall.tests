@@ -222,3 +222,20 @@ test "of suspects that tie with the worst, the lowest number is taken first" {
     .estimate(readings, Options { thresholds: Thresholds { standard_errors: 2.0 } })
   expect estimate?.suspects[0].gauge == 5
 }
+
+test "any outline and cell size are either refused or estimated" (
+  corners: [(F64, F64); 5],
+  cell_km: F64,
+) {
+  outline = corners.map(((x, y)) => at(x % 1e6, y % 1e6))
+  map = MapOptions { cell_km: cell_km.abs(), max_cells: 2000 }
+  estimator = Estimator(outline, [Basin(outline)], Variogram(1.0, 9.0, 0.0), map) catch _ { return }
+  estimate = estimator.estimate([0.0, 9.0, none, 0.0, 1.0]) else panic("no estimate")
+  expect estimate.basins[0].depth_mm.is_finite() and estimate.basins[0].error_mm.is_finite()
+}
+
+test "any floats are either refused or learned from" (xs: [F64; 12], hours: [[F64?; 12]; 2]) {
+  record = hours.map(readings => readings.map(reading => reading.map(mm => mm.abs() % 1e100)))
+  model = learn_variogram(xs.map(x => at(x % 1e6, 0.0)), record) catch _ { return }
+  expect Variogram(model.sill_mm2, model.range_km, model.nugget) == model
+}

@@ -31,14 +31,19 @@ type Band {
 
 pub data Part { square: Square, outline: Outline, patches: List<Patch> }
 
+pub spec fn Part.is_for(self, gauge_count: Int) -> Bool {
+  @outline.limits.size == @patches.size <= patches_per_square
+    and @outline.tails.size >= gauge_count
+    and every limits in @outline.limits { limits.lowest.size >= gauge_count }
+}
+
 pub type Dips {
   bands: List<Band>,
   pub readonly gauge_count: Size,
   pub readonly basin_count: Size,
   undershoot: F64,
-}
-  where 2 * gauge_count <= u32.max_value(),
-    bands.all(band => band.is_laid_out_for(gauge_count, basin_count))
+} where 2 * gauge_count <= u32.max_value()
+  claim every band in @bands { band.is_laid_out_for(@gauge_count, @basin_count) }
 
 // This is checked once, when the tables are built. It's then proved that no storm strays off them.
 fn Band.is_laid_out_for(self, gauge_count: Size, basin_count: Size) -> Bool {
@@ -51,28 +56,39 @@ fn Band.is_laid_out_for(self, gauge_count: Size, basin_count: Size) -> Bool {
 }
 
 pub fn Dips.new(take parts: List<Part>, gauge_count: Size, basin_count: Size) -> Dips {
+  proved require every part in parts { part.is_for(gauge_count) }
   claim result.gauge_count == gauge_count and result.basin_count == basin_count
 
   undershoot = parts.map(part => part.outline.undershoot).max() else 0.0
-  var bands =
-    parallel.map(parts.chunks(squares_per_band).list(), some_parts => empty_band(some_parts))
+  if 2 * gauge_count > u32.max_value() { panic("a table fits in memory") }
+  var bands = parallel.map(
+    parts.chunks(squares_per_band).list(),
+    some_parts => empty_band(some_parts, gauge_count),
+  )
   for number, part in take parts { bands[number / squares_per_band].squares.push(part.square) }
+  if not bands.all(band => band.is_laid_out_for(gauge_count, basin_count)) {
+    panic("the tables have room for every gauge and basin")
+  }
+
   Dips { bands, gauge_count, basin_count, undershoot }
 }
 
 // Returns a band that has everything but its squares.
-fn empty_band(parts: [Part]) -> Band {
-  var bounds = List.filled(2 * parts[0].outline.tails.size, [[F32(0); lanes]; tail_vector + 1])
+fn empty_band(parts: [Part], gauge_count: Size) -> Band {
+  require parts.size <= squares_per_band
+  proved require every part in parts { part.is_for(gauge_count) }
+
+  var bounds = List.filled(2 * gauge_count, [[F32(0); lanes]; tail_vector + 1])
   var shares = List.filled(tail_vector * lanes, List<Share>()), positions = Map<Int, Int>()
   for number, part in parts {
-    for gauge, tail in part.outline.tails {
+    for gauge, tail in part.outline.tails[..gauge_count] {
       bounds[2 * gauge][tail_vector][number] = narrowed(tail)
       bounds[2 * gauge + 1][tail_vector][number] = narrowed(-tail)
     }
 
     for i, limits in part.outline.limits {
       patch = number * patches_per_square + i
-      for gauge, lowest in limits.lowest {
+      for gauge, lowest in limits.lowest[..gauge_count] {
         bounds[2 * gauge][patch / lanes][patch % lanes] = narrowed(lowest)
         bounds[2 * gauge + 1][patch / lanes][patch % lanes] = narrowed(limits.highest[gauge])
       }

@@ -67,9 +67,9 @@ pub type Square {
   // Each patch's part of each pattern.
   patterns: List<List<Cells>>,
 }
-  where patterns.size <= patches_per_square,
-    trailing.all(table => table.size == leading.size),
-    patterns.all(own => own.size <= leading_count + trailing.size * lanes)
+  claim @patterns.size <= patches_per_square
+  claim every table in @trailing { table.size == @leading.size }
+  claim every own in @patterns { own.size <= leading_count + @trailing.size * lanes }
 
 pub const patches_per_square = 4
 
@@ -78,7 +78,7 @@ pub fn Square.width(self) -> Int { @leading.size }
 
 // For each gauge, the limits of its weights over a patch, after each cell's have been divided by
 // some positive number. If the worst case for an hour isn't below zero, no cell of the patch is.
-pub data Limits { lowest: List<F64>, highest: List<F64> }
+pub data Limits { lowest: List<F64>, highest: List<F64> } where lowest.size == highest.size
 
 // What can be known about a square without visiting it.
 pub data Outline {
@@ -92,11 +92,20 @@ pub data Outline {
 
 // `weights` has a row for each gauge, and a column for each cell that the patches use.
 pub simd fn build(weights: LowRank, patches: [Patch], allowance: F64) -> (Square, Outline) {
+  require patches.size <= patches_per_square
+  claim result.1.tails.size == weights.mixes.width and result.1.limits.size == patches.size
+  claim every own in result.1.limits { own.lowest.size == weights.mixes.width }
+
   mixes = weights.mixes
   lengths = column_lengths(mixes, 0)
   var patterns = List<List<Cells>>(), limits = List<Limits>(), undershoot = 0.0, first = 0
-  for patch in patches {
+  for done, patch in patches {
+    invariant 0 <= first <= done * patch_cells and patterns.size == done and limits.size == done
+    invariant every each in patterns { each.size == mixes.height }
+    invariant every each in limits { each.lowest.size == mixes.width }
+
     count = patch.cells.count_ones()
+    if first + count > weights.patterns.width { panic("each cell has a column") }
     own = weights.patterns.columns(first, first + count)
     by_cell = product_rows(own, mixes, count)
     for cell in 0..count {
@@ -141,6 +150,7 @@ inline fn column_lengths(table: Matrix, first_row: Size) -> List<F64> {
 // size takes that out, and leaves narrow limits.
 simd fn limits_of(by_cell: Matrix, lengths: [F64]) -> Limits {
   require lengths.size == by_cell.width
+  claim result.lowest.size == lengths.size
 
   scales = lengths.map(length => if length > 1e-100 { 1.0 / length } else { 0.0 })
   var lowest = List.filled(lengths.size, F64.max_value())
@@ -160,7 +170,8 @@ simd fn limits_of(by_cell: Matrix, lengths: [F64]) -> Limits {
 // Puts the values at the cells of a mask, in order.
 inline fn spread_out(values: [F64], mask: u64) -> Cells {
   var cells = [[F32(0); lanes]; patch_vectors], left = mask
-  for value in values[..mask.count_ones()] {
+  for value in values {
+    if left == 0 { break }
     cell = left.trailing_zeros()
     cells[cell / lanes][cell % lanes] = narrowed(value)
     left &= left - 1
@@ -170,6 +181,8 @@ inline fn spread_out(values: [F64], mask: u64) -> Cells {
 }
 
 fn mixes_by_gauge<vectors>(mixes: Matrix, first: Size) -> List<[Lanes; vectors]> {
+  claim result.size == mixes.width
+
   var table = List.filled(mixes.width, [[F32(0); lanes]; vectors])
   for k in 0..min(vectors * lanes, mixes.height - first) {
     for gauge, mix in mixes.row(first + k) { table[gauge][k / lanes][k % lanes] = narrowed(mix) }

@@ -3,7 +3,7 @@
 
 import parallel
 import ./dips { Dips, Part }
-import ./grid { Grid, Patch, Run, Shape }
+import ./grid { Grid, Patch, Run, Shape, are_of_basins }
 import ./low_rank { LowRank }
 import ./matrix { Matrix, dot, row_sum }
 import ./point { Point }
@@ -52,26 +52,22 @@ pub fn Tables.new(gauges: [Point], grid: Grid, variogram: Variogram, solution: M
   squares = grid.squares()
   allowances = allowances_of(squares, grid.shapes)
 
-  // The spare row is for the ones. Pushing it afterward would copy each table.
-  gauges_and_spare = gauges + gauges[..1]
   built = parallel.filled_by(squares.size, number => {
     patches = squares[number]
-    centers = patches.flat_map(patch => patch.centers(grid.cell_km))
-    var covariances = covariance_table(variogram, gauges_and_spare, centers)
-    covariances.row(gauges.size)[..centers.size].fill(1.0)
+    covariances = covariances_of(gauges, patches, grid.cell_km, variogram)
     sums = sums_by_basin(covariances, gauges.size, patches)
-
-    allowance = allowances[number]
-    weights = LowRank.of(covariances, importance, covariance_share * allowance)
-      .blended(solution)
-      .reduced(weight_share * allowance)
-    (table, outline) = square.build(weights, patches, hour_share * allowance)
-    (Part { square: table, outline, patches }, sums)
+    (part_of(covariances, importance, solution, patches, allowances[number]), sums)
   })
+
+  prove every each in built {
+    each.0.is_for(gauges.size) and are_sums_for(each.1, grid.shapes.size, gauges.size)
+  }
 
   cell_counts = grid.shapes.map(shape => shape.cell_count)
   var gauge_to_basin = Matrix.zeros(gauges.size, cell_counts.size), parts = List<Part>()
   for (part, sums) in take built {
+    invariant every done in parts { done.is_for(gauges.size) }
+
     parts.push(part)
     for basin, by_gauge in sums {
       for gauge, sum in by_gauge {
@@ -89,23 +85,52 @@ pub fn Tables.new(gauges: [Point], grid: Grid, variogram: Variogram, solution: M
   }
 }
 
+// Has a column for each of the patches' cells: its covariances with the gauges, and then a 1.
+fn covariances_of(gauges: [Point], patches: [Patch], cell_km: F64, variogram: Variogram) -> Matrix {
+  require not gauges.is_empty()
+  claim result.height == gauges.size + 1
+
+  // The spare row is for the ones. Pushing it afterward would copy the table.
+  centers = patches.flat_map(patch => patch.centers(cell_km))
+  var covariances = covariance_table(variogram, gauges + gauges[..1], centers)
+  covariances.row(gauges.size)[..centers.size].fill(1.0)
+  covariances
+}
+
+fn part_of(
+  take covariances: Matrix,
+  importance: [F64],
+  solution: Matrix,
+  patches: [Patch],
+  allowance: F64,
+) -> Part {
+  require importance.size == covariances.height,
+    solution.height == covariances.height,
+    solution.width > 0
+  claim result.is_for(solution.width)
+
+  if patches.size > square.patches_per_square { panic("a square is two patches by two") }
+  weights = LowRank.of(covariances, importance, covariance_share * allowance)
+    .blended(solution)
+    .reduced(weight_share * allowance)
+  (table, outline) = square.build(weights, patches, hour_share * allowance)
+  Part { square: table, outline, patches }
+}
+
 // Returns the length that the error over each square's cells may have. An error of length e adds at
 // most e√n to a total over n cells, so a small or scattered basin needs a tighter allowance.
 fn allowances_of(squares: [List<Patch>], shapes: [Shape]) -> List<F64> {
-  counts = squares.map(patches => {
-    var by_basin = Map<Int, Int>()
-    for patch in patches {
-      for share in patch.shares {
-        by_basin.get_or_insert(share.basin, 0) += share.cells.count_ones()
-      }
-    }
+  proved require every patches in squares { are_of_basins(patches, shapes.size) }
+  claim result.size == squares.size
 
-    by_basin
-  })
+  counts = squares.map(patches => cells_by_basin(patches))
+  prove every by_basin in counts {
+    every basin, _ in by_basin { 0 <= basin < shapes.size }
+  }
 
   var roots = List.filled(shapes.size, 0.0)
   for by_basin in counts {
-    for basin, count in by_basin { roots[basin] += F64(count).sqrt() }
+    for basin, count in by_basin { roots[basin] += count.sqrt() }
   }
 
   counts.map(by_basin => {
@@ -115,17 +140,58 @@ fn allowances_of(squares: [List<Patch>], shapes: [Shape]) -> List<F64> {
   })
 }
 
+fn cells_by_basin(patches: [Patch]) -> Map<Int, F64> {
+  claim every basin, _ in result { is_in_any(basin, patches) }
+
+  var counts = Map<Int, F64>()
+  for patch in patches {
+    for share in patch.shares {
+      counts.get_or_insert(share.basin, 0.0) += F64(share.cells.count_ones())
+    }
+  }
+
+  counts
+}
+
+spec fn is_in_any(basin: Int, patches: [Patch]) -> Bool {
+  any patch in patches {
+    any share in patch.shares { share.basin == basin }
+  }
+}
+
+spec fn are_sums_for(sums: Map<Int, List<F64>>, basin_count: Int, gauge_count: Int) -> Bool {
+  every basin, by_gauge in sums { 0 <= basin < basin_count and by_gauge.size == gauge_count }
+}
+
 // Adds up each gauge's covariances over the cells that each basin has in the patches.
 simd fn sums_by_basin(
   covariances: Matrix,
   gauge_count: Size,
   patches: [Patch],
 ) -> Map<Int, List<F64>> {
-  var members = Map<Int, List<F64>>(), column = 0
+  require gauge_count <= covariances.height
+  claim every basin, by_gauge in result {
+    is_in_any(basin, patches) and by_gauge.size == gauge_count
+  }
+
+  var members = Map<Int, List<F64>>(), column: Size = 0
   for patch in patches {
+    invariant every basin, ones in members {
+      is_in_any(basin, patches) and ones.size == covariances.width
+    }
+
     for cell in 0..grid.patch_cells {
+      invariant every basin, ones in members {
+        is_in_any(basin, patches) and ones.size == covariances.width
+      }
+
       if (patch.cells >> cell) & 1 == 0 { continue }
+      if column >= covariances.width { panic("each cell has a column") }
       for share in patch.shares {
+        invariant every basin, ones in members {
+          is_in_any(basin, patches) and ones.size == covariances.width
+        }
+
         if (share.cells >> cell) & 1 == 0 { continue }
         members.get_or_insert_by(share.basin, () => List.filled(covariances.width, 0.0))[column] =
           1.0
@@ -156,6 +222,8 @@ fn mean_covariance(shape: Shape, cell_km: F64, variogram: Variogram) -> F64 {
   half_sums = List.filled_by(shape.height, rows => {
     var sums: List<F64> = [0.0], step = -0.5 * by_offset.at(rows, 0)
     for columns in 0..shape.width {
+      invariant sums.size == columns + 1
+
       step += by_offset.at(rows, columns)
       sums.push(sums[columns] + step)
     }
@@ -163,6 +231,7 @@ fn mean_covariance(shape: Shape, cell_km: F64, variogram: Variogram) -> F64 {
     sums
   })
 
+  prove every sums in half_sums { sums.size == shape.width + 1 }
   var total = 0.0
   for a in shape.runs {
     for b in shape.runs {
@@ -192,6 +261,8 @@ fn are_far_apart(a: Run, b: Run) -> Bool {
 
 // Adds up the covariance at each offset, times the number of pairs of cells that have it.
 fn sum_by_offsets(covariances: [F64], a: Run, b: Run) -> F64 {
+  require a.end - b.start <= covariances.size, b.end - a.start <= covariances.size
+
   var total = 0.0
   for offset in a.start - b.end + 1..a.end - b.start {
     pairs = min(a.end, b.end + offset) - max(a.start, b.start + offset)
