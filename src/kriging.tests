@@ -37,9 +37,13 @@ fn any_hour(edit rng: Rng, gauges: [Point], absent: [Int]) -> Hour {
 
 fn any_absent(edit rng: Rng, count: Size) -> (List<Int>, GaugeSet) {
   gauges = rng.sample(List.filled_by(count - 1, i => i + 1), rng.below(count))
+  (gauges, set_of(gauges, count))
+}
+
+fn set_of(gauges: [Int], count: Size) -> GaugeSet {
   var set = GaugeSet.empty(count)
   for gauge in gauges { set.add(gauge) }
-  (gauges, set)
+  set
 }
 
 fn expect_little_noise(seed: u32, count: Size) {
@@ -81,6 +85,45 @@ test "the order of removals changes a figure by under a tenth of the noise allow
 
 test "that holds at full size" { expect_little_noise(u32(each(0..4)), 300) }
 
+test "that holds for dry hours and for suspects, after gauges have gone a few at a time" (
+  seed: u32,
+  count: Count,
+) {
+  var rng = random.new(seed)
+  (kriging, gauges) = any_kriging(edit rng, count)
+  (absent, _) = any_absent(edit rng, count)
+  whole = kriging.whole
+  var shared = copy whole, gone = GaugeSet.empty(count)
+  for few in absent.chunks(2) {
+    for gauge in few { gone.add(gauge) }
+    shared = shared.without(gone)
+  }
+
+  hour = any_hour(edit rng, gauges, absent)
+  allowed = whole.noise / 10.0
+  variances = whole.basin_diagonal(hour.missing)
+  for basin, variance in shared.basin_diagonal(hour.missing) {
+    expect (variance / variances[basin]).sqrt().is_near(1.0, allowed)
+  }
+
+  var quick = Fit(shared, hour, shared.sums(hour)), standard = Fit(whole, hour, whole.sums(hour))
+  var ignored = Rounding(0.0)
+  while quick.hour.reading_count >= 3 {
+    left = quick.hour.missing.others()
+    for gauge in left {
+      expect quick.excess_mm(gauge).is_near(standard.excess_mm(gauge), allowed * quick.source_mm)
+      expect (quick.prediction_error_mm(gauge) / standard.prediction_error_mm(gauge)).is_near(
+        1.0,
+        allowed * quick.magnification(),
+      )
+    }
+
+    next = left[rng.below(left.size)]
+    _ = quick.remove(next, edit ignored)
+    _ = standard.remove(next, edit ignored)
+  }
+}
+
 // The figures come from the whole network, with the gauges that aren't used removed by number. That
 // defines the answer, so its own doubts don't count.
 fn Kriging.in_standard_order(self, hour: Hour, options: Options) -> Outcome {
@@ -115,5 +158,35 @@ test "the quick way gives exactly what the standard order does" (
     hour = any_hour(edit rng, gauges, absent)
     expect kriging.work_out(shared, hour, shared.sums(hour), options)
       == kriging.in_standard_order(hour, options)
+  }
+}
+
+// Real rounding errors almost never decide a figure, so the test above would pass with no doubts at
+// all. Here the sums are spoiled on purpose, by less than a noise that's been raised to allow for
+// it.
+test "a close call is done again in the standard order" {
+  var rng = random.new(u32(each(0..4)))
+  (exact, gauges) = any_kriging(edit rng, 20)
+  absent = [3, 11]
+  noise = each(1e-8, 1e-3)
+  kriging = Kriging(Network(exact.whole.rows, exact.whole.diagonal, 3, 1.0, noise), gauges)
+  spoiled = Network(exact.whole.rows, exact.whole.diagonal, 3, 1.0 + noise / 10.0, noise)
+    .without(set_of(absent, 20))
+  options = Options {
+    exclude_suspects: each(false, true),
+    thresholds: Thresholds { standard_errors: 2.0 },
+  }
+
+  for _ in 0..100 {
+    wet = any_hour(edit rng, gauges, absent)
+    sums = spoiled.sums(wet).map(sum => sum * (1.0 + noise / 10.0))
+    expect kriging.work_out(spoiled, wet, sums, options) == kriging.in_standard_order(wet, options)
+
+    dry = Hour.of(
+      List<F64?>.filled_by(20, gauge => if wet.readings_mm[gauge].is_nan() { none } else { 0.0 }),
+      0,
+      20,
+    )
+    expect kriging.work_out(spoiled, dry, [], options) == kriging.in_standard_order(dry, options)
   }
 }

@@ -30,16 +30,31 @@ pub type Rounding {
 
 pub fn Rounding.new(noise: F64) -> Rounding { Rounding { noise } }
 
+// Rounds a number of steps, and says whether that's sure to be the same if it's off by the noise.
+inline fn nearest_step(exact: F64, noise: F64) -> (F64, Bool) {
+  claim every other: F64 {
+    if result.1
+        and exact.abs() <= 1e12
+        and 1e-9 <= noise <= 1.0
+        and (other - exact).abs() <= 0.99 * noise {
+      (other - result.0).abs() < 0.5
+    }
+  }
+
+  steps = exact.round_half_even()
+  (steps, (exact - steps).abs() < 0.5 - noise)
+}
+
 // Rounds depths in an hour whose readings have a range of `range_mm`. They were worked out from
 // readings with a range of `source_mm`, which is wider if suspects have been taken out since.
 pub simd fn Rounding.round_depths(edit self, edit depths_mm: [F64], range_mm: F64, source_mm: F64) {
   step = step_share * greater(range_mm, least_scale)
   steps_per_mm = 1.0 / step
-  safe = 0.5 - @noise * source_mm * steps_per_mm
+  noise = @noise * source_mm * steps_per_mm
   var doubts: u64 = 0
   for edit mm in depths_mm {
-    steps = (mm * steps_per_mm).round_half_even()
-    doubts |= u64(not ((mm * steps_per_mm - steps).abs() < safe))
+    (steps, is_sure) = nearest_step(mm * steps_per_mm, noise)
+    doubts |= u64(not is_sure)
     mm = steps * step
   }
 
@@ -58,8 +73,8 @@ pub simd fn Rounding.round_errors(edit self, edit errors_mm: [F64], range_mm: F6
     // on.
     exponent = (step_share * greater(lesser(mm, largest_scale), least_scale)).bits() & exponent_bits
     exact = mm * F64.from_bits((u64(2046) << 52) -% exponent)
-    steps = exact.round_half_even()
-    doubts |= u64(not ((exact - steps).abs() < 0.5 - noise * exact))
+    (steps, is_sure) = nearest_step(exact, noise * exact)
+    doubts |= u64(not is_sure)
     mm = steps * F64.from_bits(exponent)
   }
 
