@@ -200,7 +200,10 @@ simd fn Fit.standard_errors(self) -> List<F64> {
 }
 
 // How many times larger the rounding errors of `prediction_error_mm` can be than those of the sums.
-pub fn Fit.magnification(self) -> F64 { 1.0 + @squares_mm2 / @network.sill_mm2 }
+// A suspect takes its share of the squares with it, but leaves its rounding errors behind.
+pub fn Fit.magnification(self) -> F64 {
+  1.0 + (@squares_mm2 + @source_mm * @source_mm) / @network.sill_mm2
+}
 
 // How far a gauge reads above what all the others predict for it.
 pub fn Fit.excess_mm(self, gauge: Int) -> F64 {

@@ -89,6 +89,14 @@ test "that holds for dry hours and for suspects, after gauges have gone a few at
   seed: u32,
   count: Count,
 ) {
+  expect_little_noise_throughout(seed, count)
+}
+
+test "that holds where suspects leave far smaller squares behind" {
+  expect_little_noise_throughout(3170356604, 32)
+}
+
+fn expect_little_noise_throughout(seed: u32, count: Size) {
   var rng = random.new(seed)
   (kriging, gauges) = any_kriging(edit rng, count)
   (absent, _) = any_absent(edit rng, count)
@@ -189,4 +197,33 @@ test "a close call is done again in the standard order" {
     )
     expect kriging.work_out(spoiled, dry, [], options) == kriging.in_standard_order(dry, options)
   }
+}
+
+test "so is one that's left by taking a suspect out of the whole network" {
+  var rng = random.new(u32(each(0..4)))
+  (exact, gauges) = any_kriging(edit rng, 20)
+  kriging = Kriging(Network(exact.whole.rows, exact.whole.diagonal, 3, 1.0, 1e-3), gauges)
+  readings = List<F64?>.filled_by(20, gauge => if gauge == 0 {
+    0.0
+  } else {
+    60.0 + gauges[gauge].x_km / 2.0
+  })
+
+  hour = Hour.of(readings, 0, 20)
+
+  options = Options { exclude_suspects: true }
+  sums = kriging.whole.sums(hour).map(sum => sum * 1.0001)
+  outcome = kriging.work_out(kriging.whole, hour, sums, options)
+  expect outcome.suspects[0].gauge == 0
+  expect outcome.figures == kriging.in_standard_order(hour, options).figures
+}
+
+test "finding no suspects is in doubt too, if the noise could have hidden one" {
+  var rng = random.new(1)
+  (kriging, gauges) = any_kriging(edit rng, 20)
+  hour = Hour.of(List<F64?>.filled_by(20, _ => 0.1 * rng.float()), 0, 20)
+  noise = each(1e-12, 1e-6)
+  var fit = kriging.standard_fit(hour), rounding = Rounding(noise)
+  expect suspects.remove_all(edit fit, Neighbors(gauges), Thresholds {}, edit rounding).is_empty()
+  expect rounding.has_doubt == (noise == 1e-6)
 }
