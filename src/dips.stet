@@ -234,15 +234,11 @@ simd fn add_patch(
 
   var rest = chosen
   while rest.size >= patch_group {
-    invariant are_below(rest, storm_count)
-
     add_dips(edit totals, storm_count, rest, amounts.depths<patch_group>(patterns, rest), shares)
     rest = rest[patch_group..]
   }
 
   while rest.size >= 1 {
-    invariant are_below(rest, storm_count)
-
     add_dips(edit totals, storm_count, rest, amounts.depths<1>(patterns, rest), shares)
     rest = rest[1..]
   }

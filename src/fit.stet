@@ -243,12 +243,10 @@ pub simd fn Fit.outliers(self, mm: F64, standard_errors: F64) -> List<Int> {
       & masks.bitmask_x16(j => pulls[j].abs() >= mm * precisions[j])
       & masks.bitmask_x16(j => pulls[j] * pulls[j] >= least_mm2 * precisions[j])
     while found != 0 {
-      invariant every gauge in gauges { @hour.has(gauge) }
       invariant every j in 0..16 {
         if has_bit(found, j) { readings[j] >= 0.0 }
       }
 
-      prove has_bit(found, found.trailing_zeros()) and found.trailing_zeros() < 16
       gauges.push(first + found.trailing_zeros())
       found &= found - 1
     }

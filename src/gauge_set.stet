@@ -58,7 +58,6 @@ pub fn GaugeSet.add(edit self, gauge: Int) {
   claim @count_below(@gauge_count)
     == (old self).count_below(@gauge_count) + Int(not (old self).has(gauge))
 
-  proof bits_of_shifted(@words[gauge / word_bits], 1, gauge % word_bits)
   @words[gauge / word_bits] |= u64(1) << (gauge % word_bits)
   proof one_more_counts(old self, self, gauge, @gauge_count)
 }
@@ -73,7 +72,6 @@ pub inline fn GaugeSet.add_block(edit self, first: Size, bits: u16) {
     @has(gauge) == (has_bit(bits, gauge - first) or (old self).has(gauge))
   }
 
-  proof bits_of_shifted(@words[first / word_bits], bits, first % word_bits)
   @words[first / word_bits] |= u64(bits) << (first % word_bits)
 }
 
@@ -104,8 +102,6 @@ pub fn GaugeSet.beyond(self, other: GaugeSet) -> List<Int> {
 
   var gauges = List<Int>()
   for number, word in @words {
-    invariant @lists_beyond(other, gauges, number * word_bits)
-
     var left = word & ~other.words[number]
     spec all = left
     spec var done = 0
@@ -118,7 +114,6 @@ pub fn GaugeSet.beyond(self, other: GaugeSet) -> List<Int> {
       invariant every bit in 0..64 { has_bit(left, bit) == (bit >= done and has_bit(all, bit)) }
       invariant @lists_beyond(other, gauges, number * word_bits + done)
 
-      proof lowest_bit(left)
       gauges.push(number * word_bits + left.trailing_zeros())
       spec done = left.trailing_zeros() + 1
       left &= left - 1
@@ -160,19 +155,14 @@ pub simd fn GaugeSet.others(self) -> List<Int> {
   while listed + 8 <= gauges.size {
     invariant first % 8 == 0 and first <= @gauge_count and listed == @place_of(first)
     invariant listed <= gauges.size
+
+    // The places before `listed` are final, whatever has been written beyond them.
     invariant every i in 0..listed { @is_other_at(gauges[i], i) }
 
     proof counts_grow(self, first, @gauge_count)
     byte = u8.wrap(@words[first / word_bits] >> (first % word_bits))
     proof byte_lists_others(self, first, byte)
-    spec before = gauges
-    for j in 0..8 {
-      invariant every i in 0..listed + j {
-        gauges[i] == if i < listed { before[i] } else { first + Int(clear_bits[byte][i - listed]) }
-      }
-
-      gauges[listed + j] = first + Int(clear_bits[byte][j])
-    }
+    for j in 0..8 { gauges[listed + j] = first + Int(clear_bits[byte][j]) }
 
     listed += 8 - byte.count_ones()
     first += 8

@@ -74,8 +74,6 @@ pub fn Grid.new(basins: [Basin], options: MapOptions) -> Grid fails Problem {
 
   var patches = Map<(Int, Int), Patch>(), shapes = List<Shape>(), cell_count = 0
   for index, basin in basins {
-    invariant 0 <= cell_count <= options.max_cells and are_filed(patches, index)
-
     if basin.rings.is_empty() or not basin.rings.all(is_ring) { fail :bad_outline(index) }
     shape = shape_of(basin, options) else fail :basin_has_no_cells(index)
 
@@ -84,8 +82,6 @@ pub fn Grid.new(basins: [Basin], options: MapOptions) -> Grid fails Problem {
 
       row = run.row.floor_div(patch_side)
       for column in run.start.floor_div(patch_side)..(run.end - 1).floor_div(patch_side) + 1 {
-        invariant 0 <= cell_count <= options.max_cells and are_filed(patches, index + 1)
-
         cell_count += patches.get_or_insert((row, column), Patch { row, column }).add(index, run)
         if cell_count > options.max_cells { fail :too_many_cells }
       }

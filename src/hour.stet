@@ -95,7 +95,6 @@ inline fn visit(
 
   var first: Size = 0
   while first + block_size <= readings.size {
-    invariant first % block_size == 0 and first <= readings.size
     invariant has_gaps_up_to(missing, readings, first)
     invariant every done in 0..first { is_within(readings[done], limit_mm) }
     invariant is_copied_up_to(kept, old kept, readings, first)

@@ -69,8 +69,6 @@ fn add_up_part(hours: [List<F64?>], start: Size, end: Size, gauge_count: Size) -
 
   var sums = PairSums(gauge_count)
   for first in start..end by hours_per_group {
-    invariant sums.gauge_count == gauge_count
-
     group = read_hours(hours, first, min(first + hours_per_group, end), gauge_count)
     sums.add(group.filter_map(hour => ScaledHour.of(hour)))
   }

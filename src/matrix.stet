@@ -346,7 +346,6 @@ pub inline fn extremes(numbers: [F64]) -> (F64, F64) {
 
   var low = lows[0], high = highs[0]
   for j in 1..lanes {
-    invariant are_among(low, high, numbers)
     invariant every done in 0..j { low <= lows[done] and highs[done] <= high }
 
     (low, high) = (lesser(lows[j], low), greater(highs[j], high))
@@ -354,7 +353,6 @@ pub inline fn extremes(numbers: [F64]) -> (F64, F64) {
 
   for i in numbers.size / lanes * lanes..numbers.size {
     invariant are_among(low, high, numbers)
-    invariant every done in 0..i { is_between(low, high, numbers[done]) }
 
     (low, high) = (lesser(numbers[i], low), greater(numbers[i], high))
   }

@@ -185,7 +185,6 @@ pub fn Network.removals_for(self, missing: GaugeSet) -> Removals {
   gauges = missing.beyond(@removed)
   var removals = Removals(@diagonal, gauges.size + spare_removals)
   for i, gauge in gauges {
-    invariant removals.diagonal.size == @rows.width
     invariant every each in 0..@rows.height { removals.has(each) == gauges[..i].has(each) }
 
     removals.add(gauge, @rows.row(gauge))
@@ -219,7 +218,6 @@ pub fn Network.basin_diagonal(self, missing: GaugeSet) -> List<F64> {
   @narrow(edit row, @diagonal, gauges)
   var removals = Removals(row, gauges.size)
   for i, gauge in gauges {
-    invariant removals.diagonal.size == row.size
     invariant every each in 0..row.size { removals.has(each) == (each < i) }
 
     @narrow(edit row, @rows.row(gauge), gauges)

@@ -24,10 +24,9 @@ fn Estimator.estimate_run(
   end = start + estimates.size
   var storms = List<Storm>(), waiting = List<Waiting>(), shared: Network? = none, first = start
   while first < end {
-    invariant start <= first <= end
-    invariant if shared is some(network) { @kriging.is_source_of(network) }
-    invariant every number in start..first { is_valid_hour(record[number], @gauge_count) }
+    // An hour keeps the rules even before it gets its dips.
     invariant @keep_rules(estimates, record, start, first - start, options)
+    invariant every number in start..first { is_valid_hour(record[number], @gauge_count) }
     invariant storms.size == waiting.size
       and are_for(storms, @gauge_count)
       and @are_uneven(waiting, record, start, estimates.size)
@@ -45,7 +44,6 @@ fn Estimator.estimate_run(
       position = first + i - start
       proof hour_is_like(hour, record[start + position])
       if hour.reading_count == 0 {
-        prove keeps_rules(none, record[start + position], options, @basin_count())
         estimates[position] = none
         continue
       }
@@ -185,11 +183,6 @@ proof fn outcome_keeps_rules(
   require hour.is_of(readings), hour.reading_count > 0
   require outcome.is_for(hour, options, basin_count), is_made_from(estimate, outcome)
   claim keeps_rules(estimate, readings, options, basin_count)
-
-  hour_is_like(hour, readings)
-  prove lists_used(estimate.used, estimate.suspects, readings, options)
-  prove lists_suspects(estimate.suspects, readings)
-  prove if is_even(readings) { is_exact(estimate, readings) }
 }
 
 proof fn dips_keep_rules(

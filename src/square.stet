@@ -40,8 +40,6 @@ pub simd fn Storm.new(readings_mm: [F64], largest_mm: F64) -> Storm {
   var terms = List.filled(shares.count(share => share != 0.0) + 1, Term { row: 0, share: 0.0 })
   var subtotal_ends = List<Size>.filled(shares.size.ceil_div(gauges_per_subtotal), 0), count = 0
   for gauge, share in shares {
-    invariant count == shares[..gauge].count(each => each != 0.0)
-    invariant every i in 0..count { terms[i].row < 2 * shares.size }
     invariant every end in subtotal_ends { end <= count }
     invariant every i in 1..gauge.ceil_div(gauges_per_subtotal) {
       subtotal_ends[i - 1] <= subtotal_ends[i]
@@ -99,10 +97,8 @@ pub simd fn build(weights: LowRank, patches: [Patch], allowance: F64) -> (Square
   mixes = weights.mixes
   lengths = column_lengths(mixes, 0)
   var patterns = List<List<Cells>>(), limits = List<Limits>(), undershoot = 0.0, first = 0
-  for done, patch in patches {
-    invariant 0 <= first <= done * patch_cells and patterns.size == done and limits.size == done
+  for patch in patches {
     invariant every each in patterns { each.size == mixes.height }
-    invariant every each in limits { each.lowest.size == mixes.width }
 
     count = patch.cells.count_ones()
     if first + count > weights.patterns.width { panic("each cell has a column") }
@@ -274,8 +270,6 @@ simd fn mix_table<vectors>(
 
   var rest = chosen
   while rest.size >= mix_group {
-    invariant are_below(rest, storms.size)
-
     count = storms[rest[0]].shares.size
     rows = table[..count]
     var shares = [storms[rest[0]].shares[..count]; mix_group]
@@ -313,9 +307,7 @@ simd fn mix_table<vectors>(
     edit own = amounts.of(storm)[first..first + vectors * lanes]
     own.fill(0.0)
     var start: Size = 0
-    for subtotal, end in storms[storm].subtotal_ends {
-      invariant start == if subtotal == 0 { 0 } else { storms[storm].subtotal_ends[subtotal - 1] }
-
+    for end in storms[storm].subtotal_ends {
       sums = weighted_sum(table, storms[storm].terms[start..end], rows_per_gauge: 1)
       start = end
       for v in 0..vectors {

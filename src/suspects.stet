@@ -115,8 +115,6 @@ fn worst(fit: Fit, neighbors: Neighbors, thresholds: Thresholds, edit rounding: 
   // Going backward ends on the first gauge that ties with the highest score.
   var found: Int? = none, highest_score = 0.0
   for gauge in reverse fit.outliers(thresholds.mm, thresholds.standard_errors) {
-    invariant if found is some(chosen) { fit.hour.has(chosen) }
-
     reading_mm = fit.hour.readings_mm[gauge]
     expected_mm = max(reading_mm - fit.excess_mm(gauge), 0.0)
     miss_mm = (reading_mm - expected_mm).abs()

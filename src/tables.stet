@@ -66,8 +66,6 @@ pub fn Tables.new(gauges: [Point], grid: Grid, variogram: Variogram, solution: M
   cell_counts = grid.shapes.map(shape => shape.cell_count)
   var gauge_to_basin = Matrix.zeros(gauges.size, cell_counts.size), parts = List<Part>()
   for (part, sums) in take built {
-    invariant every done in parts { done.is_for(gauges.size) }
-
     parts.push(part)
     for basin, by_gauge in sums {
       for gauge, sum in by_gauge {
@@ -124,9 +122,6 @@ fn allowances_of(squares: [List<Patch>], shapes: [Shape]) -> List<F64> {
   claim result.size == squares.size
 
   counts = squares.map(patches => cells_by_basin(patches))
-  prove every by_basin in counts {
-    every basin, _ in by_basin { 0 <= basin < shapes.size }
-  }
 
   var roots = List.filled(shapes.size, 0.0)
   for by_basin in counts {
@@ -181,17 +176,9 @@ simd fn sums_by_basin(
     }
 
     for cell in 0..grid.patch_cells {
-      invariant every basin, ones in members {
-        is_in_any(basin, patches) and ones.size == covariances.width
-      }
-
       if (patch.cells >> cell) & 1 == 0 { continue }
       if column >= covariances.width { panic("each cell has a column") }
       for share in patch.shares {
-        invariant every basin, ones in members {
-          is_in_any(basin, patches) and ones.size == covariances.width
-        }
-
         if (share.cells >> cell) & 1 == 0 { continue }
         members.get_or_insert_by(share.basin, () => List.filled(covariances.width, 0.0))[column] =
           1.0

@@ -2,27 +2,6 @@
 
 part of gauge_set
 
-proof fn bits_of_shifted(word: u64, bits: u16, shift: Int) {
-  require 0 <= shift < 64
-  claim every k in 0..64 {
-    has_bit(word | (u64(bits) <<% shift), k) == (has_bit(word, k) or has_bit(bits, k - shift))
-  }
-
-  claim every k in 16..64 { not has_bit(bits, k) }
-}
-
-proof fn lowest_bit(word: u64) {
-  require word != 0
-  claim has_bit(word, word.trailing_zeros())
-  claim every k in 0..64 {
-    if k < word.trailing_zeros() { not has_bit(word, k) }
-  }
-
-  claim every k in 0..64 {
-    has_bit(word & (word -% 1), k) == (has_bit(word, k) and k != word.trailing_zeros())
-  }
-}
-
 fn ones_below(word: u64, end: Int) -> Int {
   require 0 <= end < 64
 
@@ -31,7 +10,7 @@ fn ones_below(word: u64, end: Int) -> Int {
 
 proof fn one_more_bit(word: u64, k: Int) {
   require 0 <= k < 63
-  claim ones_below(word, k + 1) == ones_below(word, k) + Int(has_bit(word, k)) by { cases k }
+  claim ones_below(word, k + 1) == ones_below(word, k) + Int(has_bit(word, k))
 }
 
 // If a word's low bits stand for the gauges from `first` on, counting the bits counts the gauges.
@@ -105,21 +84,12 @@ proof fn byte_lists_others(set: GaugeSet, first: Int, byte: u8) {
     set.is_other_at(first + Int(clear_bits[byte][j]), set.place_of(first) + j)
   }
 
-  bits_of_byte(set.words[first / word_bits], first % word_bits)
   prove every k in 0..8 { has_bit(byte, k) == set.has(first + k) }
-  bits_count(set, first, byte, 8)
   prove every j in 0..8 - byte.count_ones() {
     set.is_other_at(first + Int(clear_bits[byte][j]), set.place_of(first) + j)
   } by {
     table_is_right(byte, j)
     bits_count(set, first, byte, Int(clear_bits[byte][j]))
-  }
-}
-
-proof fn bits_of_byte(word: u64, shift: Int) {
-  require 0 <= shift <= 56
-  claim every k in 0..8 {
-    has_bit(u8.wrap(word >> shift), k) == has_bit(word, shift + k)
   }
 }
 
@@ -147,6 +117,4 @@ proof fn places_list_others(set: GaugeSet, gauges: [Int]) {
 proof fn places_rise(set: GaugeSet, gauge: Int, later: Int) {
   require gauge >= 0, not set.has(gauge)
   claim if gauge < later { set.place_of(gauge) < set.place_of(later) }
-
-  if gauge < later { counts_grow(set, gauge + 1, later) }
 }
