@@ -24,6 +24,6 @@
 - A nugget below 0.001 is raised to that, so gauges may share a site.
 - Suspects are found worst first, and each is set aside before the next is looked for, whether or not it will be excluded. So both choices list the same suspects.
 - Nobody is suspect once fewer than three gauges are left. Three or more bad gauges side by side look like a storm, and may not be flagged.
-- A miss within a millionth of a threshold isn't suspect. Of two suspects that tie, the lower number is taken first.
+- A miss within a millionth of a threshold isn't suspect. Of the suspects that are within a millionth of the worst, the lowest number is taken first.
 - Learning skips hours whose readings are all the same, and weights the rest by the share of gauges that were wet. It caps each hour's highest readings, about one in a hundred, if ten or more gauges reported.
 - Learning fails unless three or more pairs of gauges have reported together in uneven rain, and some of them are apart.

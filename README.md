@@ -76,20 +76,43 @@ bench/main.stet has 300 gauges, 40,000 cells, 50 basins and ten years of reading
 It takes about 1.5 times as long with just AVX2, and 3.5 times on one core. The tables take about 400 bytes a cell there, or 17 MB. They take more where cells are large beside the gaps between gauges. The ten years' results take 280 MB, most of it in their lists of gauges.
 
 ## Accuracy
-Figures are within a millionth of the hour's largest reading, or of 1 mm if that's more, of what plain kriging gives. The speed uses some of that tolerance: the largest difference seen is about an eighth of it. So don't rely on more than six digits.
+A figure is within a millionth of the largest reading that it comes from, or of 1 mm if that's more, of what plain kriging gives. A basin's figures come from the gauges in `used`, so an excluded 9999 doesn't widen their tolerance. A suspect's expected depth comes from the other gauges, less any worse suspects.
+
+The speed uses some of that tolerance, most of all for a basin of one cell in patchy rain. So don't rely on more than six digits. These are the largest differences seen, and aren't bounds:
+
+| Basins of one cell, with no nugget | Share of the tolerance |
+|-|-|
+| 300 gauges that read 0, 100 or nothing, in 500 districts (bench/patchy.stet) | 0.22 |
+| 300 gauges that are either dry or wet, over thousands of hours, with cells of 0.2 to 5 km | 0.38 |
+| 1,500 such gauges (bench/crowded.stet) | 0.50 |
+
+The difference grows with the number of gauges, and more than 1,500 haven't been tried.
 
 ## What's proved, and what isn't
-**Proved,** for every call of `estimate` or `estimate_hours` that returns:
+**Proved,** for every call of `estimate` or `estimate_hours` that doesn't panic (src/rules.stet):
 - The call fails exactly when a threshold isn't above 0, an hour has the wrong number of entries, or a reading isn't a number from 0 to 1e100.
-- `estimate_hours` returns one entry for each hour.
+- `estimate_hours` returns one entry for each hour, and an hour has an estimate exactly when some gauge reported.
+- An estimate has one depth and one error for each basin.
+- `used` lists, in order and once each, exactly the gauges that had a reading, less the listed suspects if you allowed those to be excluded. It's never empty.
+- Each suspect reported, and is listed once, with its own reading.
+- If all the gauges that reported read the same, every basin gets exactly that depth, however many are missing, and nobody is suspect.
+- No depth, error or expected reading is negative. A figure that kriging puts below zero becomes 0, and can't cause a panic.
 
-**Checked on every call:** no depth, error or expected reading is negative or NaN. A cell that kriging puts below zero counts as dry, and if a bad figure got through anyway, the call would panic.
+**Proved of the steps inside,** where the proofs stop short of the arithmetic:
+- An uneven hour is fitted to just the readings that came in. Each gauge that isn't in `used` is taken out of its equations exactly once, and no other is (src/fit.stet).
+- A gauge that was taken out for a long gap is back in for any hour in which it reports (src/kriging.stet).
+- Given the same equations for an hour, its suspects are the same whether or not they may be excluded (src/kriging.stet).
+
+**Proved of the whole package,** including learning and building the tables: every loop ends, and no index, slice, conversion or integer arithmetic goes out of range, apart from a count of a table's rows, which would fill memory first. `stet add` doesn't run the proofs, and counts 3 guards as unproved.
+
+**Checked as it runs.** The package's code can only panic where it calls `panic`, which it does in 17 places. No input is known to reach one, short of tables that couldn't fit in memory.
+- Estimating checks that no figure is NaN, so that a bug can't pass for a dry hour.
+- Learning and building check what they assume about outlines, the tables' layout and the arithmetic, such as that the equations can be solved. Two loops in src/low_rank.stet are only known to end because they panic if they make no progress.
 
 **Only tested:**
-- `used` lists, in order and once each, exactly the gauges that had a reading, less the listed suspects if you allowed those to be excluded.
-- An hour has an estimate exactly when some gauge reported.
-- All of the arithmetic, including that the figures come from just the gauges in `used`, and that a missing reading never acts as a zero. Depths, errors and suspects are compared with plain textbook kriging (tests/plain.stet), on generated districts and at full size.
-- An hour comes out the same to the last bit, alone or among others. That rests on an estimate of the rounding errors (src/rounding.stet), which tests find to be at least ten times too large.
+- All of the arithmetic, and so which gauges are suspect. Depths, errors and suspects are compared with plain textbook kriging (tests/plain.stet), on generated districts and at full size.
+- That taking a gauge out of the equations leaves no trace of it, so that a missing reading never acts as a zero. An hour is compared with a district in which its unused gauges were never installed.
+- An hour comes out the same to the last bit, alone or among others. Its figures are rounded to steps, and it's done again in a standard order if a rounding error could have decided a step or a suspect (src/rounding.stet). The size of those errors is an estimate, and not a proved bound. Tests find it at least ten times too large, and force each kind of close call.
 - Learning, which recovers a known variogram despite gaps, a garbled hour or a stuck gauge.
-- Cutting basins into cells, and that no input makes a call panic.
+- Cutting basins into cells.
 - Accuracy on made-up thunderstorms and fronts, where over 90% of wet basins are within two standard errors of the truth. It hasn't been tried on real gauge records.

@@ -137,7 +137,7 @@ fn worst(fit: Fit, neighbors: Neighbors, thresholds: Thresholds, edit rounding: 
 }
 
 // Readings come in steps, so exact ties are common, and rounding mustn't decide them. A miss that
-// ties with a threshold isn't suspect, and of two gauges that tie, the first is taken.
+// ties with a threshold isn't suspect, and of gauges that tie, the first is taken.
 fn exceeds(edit rounding: Rounding, a: F64, b: F64) -> Bool {
   rounding.is_greater(a, b * (1.0 + 1e-6))
 }
