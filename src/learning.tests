@@ -133,3 +133,26 @@ test "nothing is learned from even rain, two gauges or one site" {
   expect learn(gauges, [[1.0, 2.0, none, none]]) fails :too_little_to_learn
   expect learn(List.filled(4, gauges[0]), [[1.0, 2.0, 3.0, 4.0]]) fails :too_little_to_learn
 }
+
+fn on_a_line(kms: [F64]) -> List<Point> { kms.map(x_km => Point { x_km, y_km: 0.0 }) }
+
+// They differ by no more than rounding could explain.
+fn are_alike(a: Variogram, b: Variogram) -> Bool {
+  (a.sill_mm2 / b.sill_mm2).is_near(1.0, 1e-6)
+    and (a.range_km / b.range_km).is_near(1.0, 1e-6)
+    and a.nugget.is_near(b.nugget, 1e-6)
+}
+
+test "silent gauges don't choose between two hours that tie for the middle" {
+  gauges = on_a_line([0.0, 1.0, 4.0, 9.0, 16.0, 25.0])
+  record: List<List<F64?>> = List.filled(4, [1.0, 2.0, 3.0, 4.0, none, none])
+    + List.filled(4, [10.0, 20.0, 30.0, 40.0, none, none])
+  expect are_alike(learn(gauges, record), learn(gauges[..4], record.map(hour => copy hour[..4])))
+}
+
+test "a silent gauge doesn't choose between two curves that fit equally well" {
+  expect are_alike(
+    learn(on_a_line([2.0, 30.0, 9.0, 11.0, 27.0, 28.0]), [[1.0, none, 4.0, 7.0, 0.0, 7.0]]),
+    learn(on_a_line([2.0, 9.0, 11.0, 27.0, 28.0]), [[1.0, 4.0, 7.0, 0.0, 7.0]]),
+  )
+}
