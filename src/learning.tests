@@ -156,3 +156,45 @@ test "a silent gauge doesn't choose between two curves that fit equally well" {
     learn(on_a_line([2.0, 9.0, 11.0, 27.0, 28.0]), [[1.0, 4.0, 7.0, 0.0, 7.0]]),
   )
 }
+
+data History { gauges: List<Point>, record: List<List<F64?>> }
+
+// Few hours, coarse readings and gauges on a lattice make ties of every kind common.
+fn any_history(edit rng: Rng, count: Count) -> History {
+  gauges = if rng.chance(0.5) {
+    scatter(edit rng, count)
+  } else {
+    List.filled_by(count, _ => Point { x_km: F64(rng.below(5)), y_km: F64(rng.below(5)) })
+  }
+
+  (missing_share, least_tips) = ([0.0, 0.2][rng.below(2)], rng.below(2))
+  record = List.filled_by(rng.between(1, 10), _ => List<F64?>.filled_by(count, _ => {
+    if rng.chance(missing_share) { none } else { 0.25 * F64(rng.between(least_tips, 9)) }
+  }))
+
+  History { gauges, record }
+}
+
+fn expect_same_lesson(a: History, b: History) {
+  model = learn(a.gauges, a.record) catch _ {
+    expect learn(b.gauges, b.record) fails :too_little_to_learn
+    return
+  }
+
+  expect are_alike(learn(b.gauges, b.record), model)
+}
+
+test "learning goes as if gauges that never reported had never been installed" (
+  seed: u32,
+  count: Count,
+) {
+  var rng = random.new(seed)
+  history = any_history(edit rng, count)
+  var wider = copy history
+  for place in scatter(edit rng, 4) {
+    gauge = rng.below(wider.gauges.size + 1)
+    wider.gauges.insert(gauge, place)
+    for edit readings in wider.record { readings.insert(gauge, none) }
+    expect_same_lesson(history, wider)
+  }
+}
