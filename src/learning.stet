@@ -115,7 +115,12 @@ fn grouped(pairs: [Lag]) -> List<Lag> {
   groups
 }
 
-// Tries ranges about 4% apart, from twice the longest lag down to a tiny part of it.
+// Very different curves can fit equally well, such as a flat one and one that has finished rising
+// by the first lag. So misfits are compared in steps that are far above their rounding errors.
+const misfit_step = 1e-9
+
+// Tries ranges about 4% apart, from twice the longest lag down to a tiny part of it. Of the curves
+// that tie, the first is taken.
 fn best_curve(lags: [Lag]) -> Curve {
   require not lags.is_empty()
 
@@ -123,9 +128,12 @@ fn best_curve(lags: [Lag]) -> Curve {
   curves = List
     .filled_by(256, step => 2.0 * longest_km * (-F64(step) / 16.0).exp2())
     .flat_map(range_km => curves_for(lags, range_km))
-  curves.min_by(
-    curve => lag_mean(lags, lag => (curve.at(lag.distance_km) - lag.semivariance).powi(2))
-  ) else panic("a flat curve is always possible")
+  curves.min_by(curve => (curve.misfit(lags) / misfit_step).round())
+    else panic("a flat curve is always possible")
+}
+
+fn Curve.misfit(self, lags: [Lag]) -> F64 {
+  lag_mean(lags, lag => (@at(lag.distance_km) - lag.semivariance).powi(2))
 }
 
 // The least-squares curves for one range: flat, with no noise, and with both parts. Those with a

@@ -165,13 +165,12 @@ pub fn PairSums.squared_differences(self, a: Int, b: Int) -> F64 {
   @while_reporting(a, b) + @while_reporting(b, a) - 2.0 * @products.at(min(a, b), max(a, b))
 }
 
-// Returns none if there are no hours.
+// Returns none if there are no hours. The weights are whole numbers, so nothing here is rounded,
+// and of two hours that tie for the middle, it's always the lower.
 pub fn PairSums.median_variance_mm2(self) -> F64? {
-  // Where two hours tie for the middle, the rounding of these shares chooses between them.
-  gauge_count = F64(@gauge_count)
-  var left = math.sum_of(@variances, hour => hour.weight / gauge_count) / 2.0
+  var left = math.sum_of(@variances, hour => hour.weight) / 2.0
   for hour in @variances.sorted_by(hour => hour.mm2) {
-    left -= hour.weight / gauge_count
+    left -= hour.weight
     if left <= 0.0 { return hour.mm2 }
   }
 
