@@ -76,3 +76,7 @@ test "patches hold the right cells on both sides of the origin" {
   found = cells_of(grid).map(cell => (cell.center.x_km, cell.center.y_km))
   expect found.sorted() == List.filled_by(121, i => (F64(i / 11) - 8.5, F64(i % 11) - 8.5))
 }
+
+test "a basin of exactly max_cells cells is accepted" {
+  expect cell_counts([Basin(square(0.0, 1000.0))]) == [1_000_000]
+}
