@@ -80,3 +80,24 @@ test "patches hold the right cells on both sides of the origin" {
 test "a basin of exactly max_cells cells is accepted" {
   expect cell_counts([Basin(square(0.0, 1000.0))]) == [1_000_000]
 }
+
+type Side = Int where 1 <= it <= 20
+
+test "a map is refused just when its cells, or those in one basin's box, are too many" (
+  corner: (i8, i8),
+  width: Side,
+  height: Side,
+  gap: Side,
+  is_one_basin: Bool,
+) {
+  (left, bottom, top) = (F64(corner.0), F64(corner.1), F64(corner.1 + height))
+  parts = [left, left + F64(width + gap)].map(west => {
+    east = west + F64(width)
+    ring([(west, bottom), (east, bottom), (east, top), (west, top)])
+  })
+
+  basins = if is_one_basin { [Basin { rings: parts }] } else { parts.map(part => Basin(part)) }
+  needed = (2 * width + if is_one_basin { gap } else { 0 }) * height
+  expect Grid(basins, MapOptions { max_cells: needed }).cell_count == 2 * width * height
+  expect Grid(basins, MapOptions { max_cells: needed - 1 }) fails :too_many_cells
+}
