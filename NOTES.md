@@ -14,7 +14,7 @@
 
 ## Other rules
 - A basin is the cells whose centers it holds. Cells are counted from the map's origin, and basins that share a border never share or skip a cell.
-- A basin that holds no cell's center is refused. So is a map of more than `max_cells` cells, which is a million unless the caller changes it.
+- A basin that holds no cell's center is refused. So is a map of more than `max_cells` cells, which is a million unless the caller changes it, and a basin with more than that in the box around all its parts.
 - A coordinate beyond a million kilometers is refused.
 - One bad reading fails the whole call, with its hour and gauge.
 - A basin's error is kriging's standard error, widened if the gauges around the basin disagree more than the hour's gauges do as a whole.

@@ -148,7 +148,10 @@ fn shape_of(basin: Basin, options: MapOptions) -> Shape? fails Problem {
   (left, right) = span(basin.rings.flat_map(ring => ring.map(corner => corner.x_km)), cell_km)
   (bottom, top) = span(basin.rings.flat_map(ring => ring.map(corner => corner.y_km)), cell_km)
   (width, height) = (right - left, top - bottom)
-  if F64(width) * F64(height) > F64(options.max_cells) { fail :too_many_cells }
+
+  // A box that's too thin to hold a center still takes time to search.
+  box_cells = F64(max(width - 2 * spare_cells, 1)) * F64(max(height - 2 * spare_cells, 1))
+  if box_cells > F64(options.max_cells) { fail :too_many_cells }
 
   var runs = List<Run>(), cell_count = 0
   for row in bottom..top {
@@ -167,12 +170,14 @@ fn shape_of(basin: Basin, options: MapOptions) -> Shape? fails Problem {
   Shape { runs, cell_count, left, bottom, width, height }
 }
 
-// Returns the range of cells that reaches these coordinates, with one to spare at each end for
-// rounding.
+// Rounding can put a crossing just outside its edge's ends.
+const spare_cells = 1
+
+// Returns the range of cells that reaches these coordinates, with the spare ones at each end.
 fn span(kms: [F64], cell_km: F64) -> (Line, Line) fails Problem {
   low = kms.min_by(km => km) else panic("a basin has corners")
   high = kms.max_by(km => km) else panic("a basin has corners")
-  (first_cell_from(low, cell_km) - 1, first_cell_from(high, cell_km) + 1)
+  (first_cell_from(low, cell_km) - spare_cells, first_cell_from(high, cell_km) + spare_cells)
 }
 
 // Returns where the outline crosses a line of constant y, from west to east. Each edge is taken

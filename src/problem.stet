@@ -25,7 +25,8 @@ Problem is Shown {
       :bad_outline(basin) =>
         "basin {basin} needs a ring, with three or more corners in each, and all of them on Earth"
       :basin_has_no_cells(basin) => "basin {basin} covers no cell's center: try a smaller cell_km"
-      :too_many_cells => "the map has more than max_cells cells: raise that or cell_km"
+      :too_many_cells =>
+        "the map, or the box around a basin, has more than max_cells cells: raise that or cell_km"
       :bad_threshold => "a threshold for suspects has to be above 0"
       :wrong_reading_count(hour) => "hour {hour} needs one reading, or none, for each gauge"
       :bad_reading(hour, gauge) =>
