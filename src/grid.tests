@@ -101,3 +101,9 @@ test "a map is refused just when its cells, or those in one basin's box, are too
   expect Grid(basins, MapOptions { max_cells: needed }).cell_count == 2 * width * height
   expect Grid(basins, MapOptions { max_cells: needed - 1 }) fails :too_many_cells
 }
+
+test "a border is shared even if only one side has a corner on it" {
+  below = ring([(0.0, 0.0), (22.0, 0.0), (22.0, 22.0)])
+  above = ring([(0.0, 0.0), (7.0, 7.0), (22.0, 22.0), (0.0, 22.0)])
+  expect cell_counts([Basin(below), Basin(above)]).sum() == 22 * 22
+}
