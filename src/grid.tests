@@ -107,3 +107,20 @@ test "a border is shared even if only one side has a corner on it" {
   above = ring([(0.0, 0.0), (7.0, 7.0), (22.0, 22.0), (0.0, 22.0)])
   expect cell_counts([Basin(below), Basin(above)]).sum() == 22 * 22
 }
+
+test "basins tile the land wherever each has its corners along their border" (seed: u32) {
+  var rng = random.new(seed)
+  cell_km = [1.0, 0.5, 0.1, 0.03][rng.below(4)]
+  origin = [0, -40, 500_000][rng.below(3)]
+
+  // The border is a rectangle's diagonal. Odd steps take it through cells' centers.
+  (east, north, steps) = (1 + 2 * rng.below(3), 1 + 2 * rng.below(3), rng.between(2, 30))
+  basins = [(steps * east, 0), (0, steps * north)].map(far_corner => {
+    stops = [0] + List.filled_by(rng.below(4), _ => rng.below(steps)).sorted() + [steps]
+    corners = stops.map(step => (step * east, step * north)) + [far_corner]
+    Basin(ring(corners.map(((x, y)) => (F64(origin + x) * cell_km, F64(origin + y) * cell_km))))
+  })
+
+  cells = cells_of(Grid(basins, MapOptions { cell_km }))
+  expect cells.size == steps * east * steps * north and cells.all(cell => cell.basins.size == 1)
+}
