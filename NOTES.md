@@ -13,7 +13,7 @@
 5. A suspect gauge is left out only if I've allowed it, and I'm told of it either way.
 
 ## Other rules
-- A basin is the cells whose centers it holds. Cells are counted from the map's origin, and basins that share a border never share or skip a cell.
+- A basin is the cells whose centers it holds. Cells are counted from the map's origin, and each cell on a shared border goes to just one side: the east, or the north if the border runs due east. A center that's up to a millionth of a cell west of a border counts as on it.
 - A basin that holds no cell's center is refused. So is a map of more than `max_cells` cells, which is a million unless the caller changes it, and a basin with more than that in the box around all its parts.
 - A coordinate beyond a million kilometers is refused.
 - One bad reading fails the whole call, with its hour and gauge.

@@ -202,7 +202,11 @@ fn crossings(basin: Basin, y_km: F64) -> List<F64> {
 // Cells are counted from the map's origin, so adding a basin never moves another's cells.
 fn center_km(cell: Int, cell_km: F64) -> F64 { (F64(cell) + 0.5) * cell_km }
 
+// Borders with round corners often run right through centers, and rounding mustn't decide which
+// side those are on. So a center that's within this share of a cell of a border is on it.
+const border_share = 1e-6
+
 // Returns the first cell whose center is at or after `km`.
 fn first_cell_from(km: F64, cell_km: F64) -> Int fails Problem {
-  (km / cell_km - 0.5).ceil().to_int(-last_cell, last_cell) else fail :too_many_cells
+  (km / cell_km - 0.5 - border_share).ceil().to_int(-last_cell, last_cell) else fail :too_many_cells
 }

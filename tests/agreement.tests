@@ -109,6 +109,17 @@ test "they agree on a basin whose parts are tiny and far apart" {
   expect disagreement(fast, slow, readings) <= 1.0
 }
 
+test "they agree on a basin whose edges run through cells' centers" (seed: u32) {
+  var rng = random.new(seed)
+  District { gauges, model, .. } = any_district(edit rng, 8)
+  corners = [(0, 0), (rng.between(5, 25), rng.below(5)), (rng.below(5), rng.between(5, 25))]
+  basins = [Basin(corners.map(((x, y)) => Point { x_km: F64(x), y_km: F64(y) }))]
+  readings = List<F64?>.filled_by(8, _ => rng.float())
+  fast = Estimator(gauges, basins, model).estimate(readings)
+  slow = Plain(gauges, basins, model, 1.0).estimate(readings, Options {})
+  expect disagreement(fast, slow, readings) <= 1.0
+}
+
 test "an hour comes out as if its unused gauges had never been installed" (
   seed: u32,
   count: Count,

@@ -183,8 +183,11 @@ fn cells_in(basin: Basin, cell_km: F64) -> List<Point> {
   var cells = List<Point>()
   for y_km in centers(corners.map(corner => corner.y_km), cell_km) {
     for x_km in centers(corners.map(corner => corner.x_km), cell_km) {
-      center = Point { x_km, y_km }
-      if basin.rings.count(ring => encloses(ring, center)) % 2 == 1 { cells.push(center) }
+      // A center that's on a border belongs to the land just east of it.
+      beside = Point { x_km: x_km + 1e-6 * cell_km, y_km }
+      if basin.rings.count(ring => encloses(ring, beside)) % 2 == 1 {
+        cells.push(Point { x_km, y_km })
+      }
     }
   }
 
