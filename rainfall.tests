@@ -239,3 +239,14 @@ test "any floats are either refused or learned from" (xs: [F64; 12], hours: [[F6
   model = learn_variogram(xs.map(x => at(x % 1e6, 0.0)), record) catch _ { return }
   expect Variogram(model.sill_mm2, model.range_km, model.nugget) == model
 }
+
+test "gauges so close that the squares of their distances vanish are still estimated" {
+  gauges = [at(0.0, 0.0), at(1e-162, 0.0), at(2e-162, 0.0)]
+  estimator = Estimator(gauges, [square(0.0, 0.0, 2.0)], Variogram(1.0, 1e-165, 0.0))
+  expect (estimator.estimate([1.0, 2.0, 3.0])?.basins[0].depth_mm else 0.0).is_near(2.0, 1e-9)
+}
+
+test "readings so close that their variance vanishes are too little to learn from" {
+  gauges = [at(0.0, 0.0), at(1.0, 0.0), at(2.0, 0.0), at(0.0, 0.0)]
+  expect learn_variogram(gauges, [[0.0, 0.0, 5e-162, 0.0]]) fails :too_little_to_learn
+}
