@@ -1,3 +1,5 @@
+import random
+
 fn at(x_km: F64, y_km: F64) -> Point { Point { x_km, y_km } }
 
 fn square(x_km: F64, y_km: F64, side: F64) -> Basin {
@@ -236,7 +238,11 @@ test "any outline and cell size are either refused or estimated" (
 
 test "any floats are either refused or learned from" (xs: [F64; 12], hours: [[F64?; 12]; 2]) {
   record = hours.map(readings => readings.map(reading => reading.map(mm => mm.abs() % 1e100)))
-  model = learn_variogram(xs.map(x => at(x % 1e6, 0.0)), record) catch _ { return }
+  model = learn_variogram(xs.map(x => at(x % 1e6, 0.0)), record) catch problem {
+    expect problem is :too_little_to_learn | :bad_gauge(_) | :bad_reading(_, _)
+    return
+  }
+
   expect Variogram(model.sill_mm2, model.range_km, model.nugget) == model
 }
 
@@ -249,4 +255,39 @@ test "gauges so close that the squares of their distances vanish are still estim
 test "readings so close that their variance vanishes are too little to learn from" {
   gauges = [at(0.0, 0.0), at(1.0, 0.0), at(2.0, 0.0), at(0.0, 0.0)]
   expect learn_variogram(gauges, [[0.0, 0.0, 5e-162, 0.0]]) fails :too_little_to_learn
+}
+
+// Numbers go wrong where they, or their squares, are at the end of what a float can hold.
+fn any_tiny(edit rng: random.Rng) -> F64 {
+  F64.ldexp(1.0, [-1074, -545, -100][rng.below(3)] + rng.below(20))
+}
+
+test "distances matter only as shares of the range" (seed: u32) {
+  var rng = random.new(seed)
+  kms = List.filled_by(8, _ => (F64(rng.below(9)), F64(rng.below(9))))
+  readings = List<F64?>.filled_by(8, _ => rng.float())
+  range_km = F64(rng.between(1, 9))
+
+  // At both scales, the basin's cells are far beyond the range.
+  estimates = [1e-9, any_tiny(edit rng)].map(scale => {
+    gauges = kms.map(((x, y)) => at(scale * x, scale * y))
+    model = Variogram(1.0, scale * range_km, 0.0)
+    Estimator(gauges, [square(0.0, 0.0, 2.0)], model).estimate(readings) else panic("no estimate")
+  })
+
+  expect estimates[1].basins[0].depth_mm.is_near(estimates[0].basins[0].depth_mm, 1e-6)
+  expect estimates[1].basins[0].error_mm.is_near(estimates[0].basins[0].error_mm, 1e-6)
+}
+
+test "at any scale, learning gives a variogram or says that it's too little" (seed: u32) {
+  var rng = random.new(seed)
+  (km, mm) = (any_tiny(edit rng), any_tiny(edit rng))
+  gauges = List.filled_by(4, _ => at(km * F64(rng.below(3)), 0.0))
+  for halvings in 0..20 {
+    readings = List<F64?>.filled_by(4, _ => mm.ldexp(-halvings) * F64(rng.below(2)))
+    _ = learn_variogram(gauges, [readings]) catch problem {
+      expect problem == :too_little_to_learn
+      continue
+    }
+  }
 }
