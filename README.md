@@ -105,7 +105,7 @@ The difference grows with the number of gauges, and more than 1,500 haven't been
 
 **Proved of the whole package,** including learning and building the tables: every loop ends, and no index, slice, conversion or integer arithmetic goes out of range, apart from a count of a table's rows, which would fill memory first. `stet add` doesn't run the proofs, and counts 3 guards as unproved.
 
-**Checked as it runs.** The package's code can only panic where it calls `panic`, which it does in 17 places. No input is known to reach one, short of tables that couldn't fit in memory.
+**Checked as it runs.** The package's code can only panic where it calls `panic`, which it does in 18 places. No input is known to reach one, short of tables that couldn't fit in memory.
 - Estimating checks that no figure is NaN, so that a bug can't pass for a dry hour.
 - Learning and building check what they assume about outlines, the tables' layout and the arithmetic, such as that the equations can be solved. Two loops in src/low_rank.stet are only known to end because they panic if they make no progress.
 

@@ -25,15 +25,17 @@ pub fn learn(gauges: [Point], hours: [List<F64?>]) -> Variogram fails Problem {
   sums = add_up(hours, gauges.size)
   (lags, variance_mm2) =
     parallel.both_complete(() => grouped(pairs(gauges, sums)), () => sums.median_variance_mm2())
-  if lags.size < fewest_lags or lags[lags.size - 1].distance_km == 0.0 { fail :too_little_to_learn }
+  if lags.size < fewest_lags { fail :too_little_to_learn }
+
+  // Gauges that are any closer might as well share a site, and could leave the range as 0.
+  if lags[lags.size - 1].distance_km < F64.smallest_normal() { fail :too_little_to_learn }
 
   curve = best_curve(lags)
   sill = curve.noise + curve.rise
-  Variogram(
-    sill * (variance_mm2 else panic("a pair has an hour")),
-    curve.range_km,
-    curve.noise / sill,
-  )
+  sill_mm2 = sill * (variance_mm2 else panic("a pair has an hour"))
+  Variogram(sill_mm2, curve.range_km, curve.noise / sill) catch _ {
+    panic("a fitted curve is a variogram")
+  }
 }
 
 // The record is divided by its size alone, so that the answer doesn't depend on the cores. Each

@@ -30,7 +30,9 @@ pub simd fn ScaledHour.of(hour: Hour) -> ScaledHour? {
   mean = row_sum(values.size, i => or_zero(values[i])) / F64(hour.reading_count)
   for edit value in values { value -= mean }
   variance_mm2 = row_sum(values.size, i => or_zero(values[i] * values[i])) / F64(hour.reading_count)
-  if variance_mm2 == 0.0 { return none }
+
+  // A variance that has lost digits could leave the sill as 0.
+  if variance_mm2 < F64.smallest_normal() { return none }
 
   scale = 1.0 / variance_mm2.sqrt()
   for edit value in values { value *= scale }

@@ -49,13 +49,14 @@ pub simd fn covariance_table(variogram: Variogram, rows: [Point], columns: [Poin
   xs.grow_to(table.width, F64.infinity())
   ys.grow_to(table.width, 0.0)
 
-  // If this were infinite, a distance of 0 would give NaN.
-  per_km = min(1.0 / variogram.range_km, F64.max_value())
+  // Offsets are counted in ranges before they're squared, so only one that's nothing beside the
+  // range can vanish. That takes two steps, since 1 over the range could be infinite.
+  root = 1.0 / variogram.range_km.sqrt()
   for number, place in rows {
     edit row = table.row(number)[..xs.size]
     for j in 0..row.size {
-      (dx, dy) = (xs[j] - place.x_km, ys[j] - place.y_km)
-      row[j] = (1.0 - variogram.nugget) * decay((dx * dx + dy * dy).sqrt() * per_km)
+      (dx, dy) = ((xs[j] - place.x_km) * root * root, (ys[j] - place.y_km) * root * root)
+      row[j] = (1.0 - variogram.nugget) * decay((dx * dx + dy * dy).sqrt())
     }
   }
 
