@@ -82,6 +82,18 @@ test "a reading that isn't a depth is refused" {
   expect lattice().estimate_hours([even_rain(1.0), readings]) fails :bad_reading(1, 7)
 }
 
+test "wherever the first bad reading of a long record is, it's the one that's named" (seed: u32) {
+  var rng = random.new(seed)
+  var hours = List.filled(600, even_rain(F64(rng.below(2))))
+  (hour, gauge) = (rng.below(600), rng.below(36))
+  hours[hour][gauge] = -999.0
+  hours[599][35] = -999.0
+  gauges = List.filled_by(36, i => at(F64(i), 0.0))
+  estimator = Estimator(gauges, [], Variogram(1.0, 9.0, 0.1))
+  expect estimator.estimate_hours(hours) fails :bad_reading(hour, gauge)
+  expect learn_variogram(gauges, hours) fails :bad_reading(hour, gauge)
+}
+
 test "an hour needs an entry for each gauge" {
   expect lattice().estimate(List<F64?>.filled(each(0, 35, 37), 1.0)) fails :wrong_reading_count(0)
 }

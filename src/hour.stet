@@ -57,6 +57,8 @@ pub simd fn Hour.of(readings: [F64?], number: Int, gauge_count: Size, next: [F64
     fails Problem {
   claim succeeds == is_valid_hour(readings, gauge_count)
   claim if succeeds { result.is_of(readings) }
+  claim if fails :wrong_reading_count(hour) { hour == number and readings.size != gauge_count }
+  claim if fails :bad_reading(hour, gauge) { hour == number and is_bad_at(readings, gauge, 1e100) }
 
   if readings.size != gauge_count { fail :wrong_reading_count(number) }
   var missing = GaugeSet.empty(gauge_count)
@@ -89,6 +91,7 @@ inline fn visit(
   proved require has_gaps_up_to(missing, readings, 0)
 
   claim (result is none) == every reading in readings { is_within(reading, limit_mm) }
+  claim if result is some(gauge) { is_bad_at(readings, gauge, limit_mm) }
   claim has_gaps_up_to(missing, readings, 0)
   claim if result is none { has_gaps_up_to(missing, readings, readings.size) }
   claim if result is none { is_copied_up_to(kept, old kept, readings, readings.size) }
@@ -205,6 +208,10 @@ pub inline fn Hour.above_lowest(self, reading_mm: F64) -> F64 {
 
 spec fn is_within(reading: F64?, limit_mm: F64) -> Bool {
   if reading is some(mm) { 0.0 <= mm <= limit_mm }
+}
+
+spec fn is_bad_at(readings: [F64?], gauge: Int, limit_mm: F64) -> Bool {
+  0 <= gauge < readings.size and not is_within(readings[gauge], limit_mm)
 }
 
 pub spec fn is_valid_hour(readings: [F64?], gauge_count: Int) -> Bool {
