@@ -53,6 +53,10 @@ pub fn learn_variogram(gauges: [Point], hours: [List<F64?>]) -> Variogram fails 
 }
 
 fn check_gauges(gauges: [Point]) fails Problem {
+  claim succeeds
+    == (not gauges.is_empty()
+      and every gauge in gauges { gauge.x_km.abs() <= 1e6 and gauge.y_km.abs() <= 1e6 })
+
   if gauges.is_empty() { fail :no_gauges }
   if gauges.find_where(gauge => not gauge.is_on_earth()) is some(gauge) { fail :bad_gauge(gauge) }
 }

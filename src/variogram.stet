@@ -22,11 +22,23 @@ pub type Variogram {
   // The share of the sill that's each gauge's own noise, and says nothing about the land around it.
   pub readonly nugget: F64,
 }
+  // The equations can't be solved without this.
+  claim @sill_mm2 > 0.0 and @range_km > 0.0 and 0.001 <= @nugget <= 1.0
 
 pub Variogram is Equal
 
 // A nugget below `least_nugget` is raised to it.
 pub fn Variogram.new(sill_mm2: F64, range_km: F64, nugget: F64) -> Variogram fails Problem {
+  claim succeeds
+    == (0.0 < sill_mm2 < F64.infinity()
+      and 0.0 < range_km < F64.infinity()
+      and 0.0 <= nugget <= 1.0)
+  claim if succeeds {
+    result.sill_mm2 == sill_mm2
+      and result.range_km == range_km
+      and result.nugget == if nugget < 0.001 { 0.001 } else { nugget }
+  }
+
   if not (is_positive(sill_mm2) and is_positive(range_km) and 0.0 <= nugget <= 1.0) {
     fail :bad_variogram
   }

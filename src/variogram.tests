@@ -32,6 +32,7 @@ test "a variogram that means nothing is refused" {
   expect Variogram(bad, 1.0, 0.1) fails :bad_variogram
   expect Variogram(1.0, bad, 0.1) fails :bad_variogram
   expect Variogram(1.0, 1.0, bad) fails :bad_variogram
+  expect Variogram(1.0, 1.0, 1.01) fails :bad_variogram
   expect Variogram(0.0, 1.0, 0.1) fails :bad_variogram
   expect Variogram(1.0, 0.0, 0.1) fails :bad_variogram
 }
