@@ -46,6 +46,8 @@ A gauge is suspect if it misses what all the others predict by more than each of
 
 Suspects are always listed, but **their readings are used unless you pass `Options { exclude_suspects: true }`** to either estimating call. Allow that with care, since a real shower that hit just one gauge looks the same as a fault.
 
+Bad gauges can hide each other, since each one widens the others' standard errors. Two of a dozen, or 45 of 300, may go unflagged even if they read 9999, and so may three that are side by side. Learning is spoiled too if more than about one gauge in a hundred is stuck. So pass none for any value that your loggers use to mean a fault.
+
 demo/main.stet has one silent gauge and one that's clogged. Build it with `stet build demo/main.stet -o tmp/demo`, and tmp/demo prints:
 
     With every reading:
@@ -75,6 +77,8 @@ bench/main.stet has 300 gauges, 40,000 cells, 50 basins and ten years of reading
 
 It takes about 1.5 times as long with just AVX2, and 3.5 times on one core. The tables take about 400 bytes a cell there, or 17 MB. They take more where cells are large beside the gaps between gauges. The ten years' results take 280 MB, most of it in their lists of gauges.
 
+Building takes time as the square of the number of strips that the map's rows cut one basin into. A compact basin has one or two in a row, which costs little. A comb of 80 teeth and 900 rows took 50 s.
+
 ## Accuracy
 A figure is within a millionth of the largest reading that it comes from, or of 1 mm if that's more, of what plain kriging gives. A basin's figures come from the gauges in `used`, so an excluded 9999 doesn't widen their tolerance. A suspect's expected depth comes from the other gauges, less any worse suspects.
 
@@ -85,8 +89,9 @@ The speed uses some of that tolerance, most of all for a basin of one cell in pa
 | 300 gauges that read 0, 100 or nothing, in 500 districts (bench/patchy.stet) | 0.22 |
 | 300 gauges that are either dry or wet, over thousands of hours, with cells of 0.2 to 5 km | 0.38 |
 | 1,500 such gauges (bench/crowded.stet) | 0.50 |
+| 3,000 to 10,000 such gauges | 0.69 |
 
-The difference grows with the number of gauges, and more than 1,500 haven't been tried.
+The difference grows with the number of gauges, and more than 10,000 haven't been tried. An absurd sill, such as 1e20 mm², gives errors too large to be worked out to within the tolerance.
 
 ## What's proved, and what isn't
 **Proved,** for every call of `estimate` or `estimate_hours` that doesn't panic (src/rules.stet):
@@ -99,8 +104,10 @@ The difference grows with the number of gauges, and more than 1,500 haven't been
 - No depth, error or expected reading is negative. A figure that kriging puts below zero becomes 0, and can't cause a panic.
 
 **Proved of the steps inside,** where the proofs stop short of the arithmetic:
-- An uneven hour is fitted to just the readings that came in. Each gauge that isn't in `used` is taken out of its equations exactly once, and no other is (src/fit.stet).
-- A gauge that was taken out for a long gap is back in for any hour in which it reports (src/kriging.stet).
+- `Variogram` refuses just the numbers that are out of range, and keeps the rest, apart from raising a tiny nugget. The check on gauges refuses just an empty list or a place that isn't on Earth. That a good district is accepted as a whole is only tested.
+- When an hour's reading is refused, the gauge that's named has a bad one (src/hour.stet). That it's the record's first, and has the right hour, is only tested.
+- An uneven hour's equations list each gauge that isn't in `used` as taken out, exactly once, and no other (src/fit.stet).
+- A gauge that's listed as taken out for a long gap is off that list for any hour in which it reports (src/kriging.stet).
 - Given the same equations for an hour, its suspects are the same whether or not they may be excluded (src/kriging.stet).
 
 **Proved of the whole package,** including learning and building the tables: every loop ends, and no index, slice, conversion or integer arithmetic goes out of range, apart from a count of a table's rows, which would fill memory first. `stet add` doesn't run the proofs, and counts 3 guards as unproved.
@@ -111,8 +118,8 @@ The difference grows with the number of gauges, and more than 1,500 haven't been
 
 **Only tested:**
 - All of the arithmetic, and so which gauges are suspect. Depths, errors and suspects are compared with plain textbook kriging (tests/plain.stet), on generated districts and at full size.
-- That taking a gauge out of the equations leaves no trace of it, so that a missing reading never acts as a zero. An hour is compared with a district in which its unused gauges were never installed.
+- That an uneven hour's figures come from its own readings, and that a gauge that's listed as taken out leaves no trace, so that a missing reading never acts as a zero. The same goes for an even hour's errors. An hour is compared with a district in which its unused gauges were never installed.
 - An hour comes out the same to the last bit, alone or among others. Its figures are rounded to steps, and it's done again in a standard order if a rounding error could have decided a step or a suspect (src/rounding.stet). The size of those errors is an estimate, and not a proved bound. Tests find it at least ten times too large, and force each kind of close call.
-- Learning, which recovers a known variogram despite gaps, a garbled hour or a stuck gauge.
+- Learning, which recovers a known variogram despite gaps, a garbled hour or one stuck gauge in a hundred, and isn't swayed by gauges that never reported.
 - Cutting basins into cells.
 - Accuracy on made-up thunderstorms and fronts, where over 90% of wet basins are within two standard errors of the truth. It hasn't been tried on real gauge records.
