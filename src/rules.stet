@@ -22,6 +22,7 @@ spec fn keeps_rules(
       estimate.basins.size == basin_count
         and lists_used(estimate.used, estimate.suspects, readings, options)
         and lists_suspects(estimate.suspects, readings)
+        and lists_impossible(estimate.suspects, readings, 500.0)
         and if is_even(readings) { is_exact(estimate, readings) }
     }
 }
@@ -46,6 +47,21 @@ spec fn lists_suspects(found: [Suspect], readings: [F64?]) -> Bool {
       and readings[suspect.gauge] == suspect.reading_mm
       and every i in 0..j { found[i].gauge != suspect.gauge }
   }
+}
+
+// Every reading above the ceiling is suspect. Those come first, by depth and then by number.
+spec fn lists_impossible(found: [Suspect], readings: [F64?], ceiling_mm: F64) -> Bool {
+  (every gauge, reading in readings {
+    if reading is some(mm) and mm > ceiling_mm { found.any(suspect => suspect.gauge == gauge) }
+  })
+    and every j, later in found {
+      every i in 0..j {
+        if later.reading_mm > ceiling_mm {
+          found[i].reading_mm > later.reading_mm
+            or (found[i].reading_mm == later.reading_mm and found[i].gauge < later.gauge)
+        }
+      }
+    }
 }
 
 // All the gauges that reported read the same.

@@ -139,6 +139,35 @@ test "an hour comes out as if its unused gauges had never been installed" (
   expect disagreement(estimate, Estimate { ..estimate, basins: own.basins }, readings) <= 1.0
 }
 
+test "however many readings are above the ceiling, they're listed first and have no say" (
+  seed: u32,
+  count: Count,
+) {
+  var rng = random.new(seed)
+  District { gauges, basins, model } = any_district(edit rng, count)
+  ceiling_mm = 500.0
+  var readings = any_hour(edit rng, gauges)
+  if rng.chance(0.2) { readings.fill(0.0) }
+  for _ in 0..rng.below(2 * count) {
+    readings[rng.below(count)] = [F64.from_bits(ceiling_mm.bits() + 1), 9999.0, 1e100][rng.below(3)]
+  }
+
+  readings[rng.below(count)] = [0.0, ceiling_mm][rng.below(2)]
+  silenced =
+    readings.map(reading => if reading is some(mm) and mm > ceiling_mm { none } else { reading })
+  impossible = List
+    .filled_by(count, gauge => gauge)
+    .filter(gauge => readings[gauge] != silenced[gauge])
+    .sorted_by(gauge => -(readings[gauge] else panic("it was silenced")))
+
+  estimator = Estimator(gauges, basins, model, MapOptions { cell_km })
+  estimate = estimator.estimate(readings, excluding) else panic("one reported")
+  first = estimate.suspects.first_items(impossible.size)
+  expect first.map(suspect => suspect.gauge) == impossible
+  expect estimator.estimate(silenced, excluding)
+    == Estimate { ..estimate, suspects: copy estimate.suspects[first.size..] }
+}
+
 test "both choices list the same suspects" (seed: u32, count: Count) {
   var rng = random.new(seed)
   District { gauges, basins, model } = any_district(edit rng, count)
