@@ -39,14 +39,16 @@ fn main() {
 Places are kilometers on a flat map, such as a UTM zone, and not degrees. Gauges and basins are numbered from 0 in the order given. Basins may overlap, and may have holes or several parts. Bad input, such as a reading of -999, fails with a `Problem` that says where it is.
 
 ## Suspect gauges
-A gauge is suspect if it misses what all the others predict by more than each of these:
+A reading above the ceiling is always suspect. The ceiling is 500 mm unless you set `Options.thresholds.ceiling_mm`, which has to be above 0, and infinity means none. These suspects are listed first, from the highest reading down and then by number. Each one's expected depth is what all the readings at or under the ceiling predict. If an hour has readings and they're all above it, the call fails with `all_above_ceiling`, which names the hour and the first such gauge.
+
+The other gauges are judged as if those had been silent. One is suspect if it misses what all the others predict by more than each of these:
 - 4 standard errors, which is `Options.thresholds.standard_errors`
 - 1 mm, which is `Options.thresholds.mm`
 - twice the spread of the eight nearest readings, without their highest and lowest. This protects the gauges under a thunderstorm.
 
-Suspects are always listed, but **their readings are used unless you pass `Options { exclude_suspects: true }`** to either estimating call. Allow that with care, since a real shower that hit just one gauge looks the same as a fault.
+Suspects are always listed, but **their readings are used unless you pass `Options { exclude_suspects: true }`** to either estimating call. That goes for a reading above the ceiling too. Allow it with care, since a real shower that hit just one gauge looks the same as a fault.
 
-Bad gauges can hide each other, since each one widens the others' standard errors. Two of a dozen, or 45 of 300, may go unflagged even if they read 9999, and so may three that are side by side. Learning is spoiled too if more than about one gauge in a hundred is stuck. So pass none for any value that your loggers use to mean a fault.
+Under the ceiling, bad gauges can hide each other, since each one widens the others' standard errors. Two of a dozen, or 45 of 300, may go unflagged even if they read 499, and so may three that are side by side. Learning is spoiled too if more than about one gauge in a hundred is stuck. So pass none for any value that your loggers use to mean a fault.
 
 demo/main.stet has one silent gauge and one that's clogged. Build it with `stet build demo/main.stet -o tmp/demo`, and tmp/demo prints:
 
@@ -80,7 +82,7 @@ It takes about 1.5 times as long with just AVX2, and 3.5 times on one core. The 
 Building takes time as the square of the number of strips that the map's rows cut one basin into. A compact basin has one or two in a row, which costs little. A comb of 80 teeth and 900 rows took 50 s.
 
 ## Accuracy
-A figure is within a millionth of the largest reading that it comes from, or of 1 mm if that's more, of what plain kriging gives. A basin's figures come from the gauges in `used`, so an excluded 9999 doesn't widen their tolerance. A suspect's expected depth comes from the other gauges, less any worse suspects.
+A figure is within a millionth of the largest reading that it comes from, or of 1 mm if that's more, of what plain kriging gives. A basin's figures come from the gauges in `used`, so an excluded 9999 doesn't widen their tolerance. A suspect's expected depth comes from the other gauges that are at or under the ceiling, less any suspects among them that are listed before it.
 
 The speed uses some of that tolerance, most of all for a basin of one cell in patchy rain. So don't rely on more than six digits. These are the largest differences seen, and aren't bounds:
 
@@ -95,17 +97,18 @@ The difference grows with the number of gauges, and more than 10,000 haven't bee
 
 ## What's proved, and what isn't
 **Proved,** for every call of `estimate` or `estimate_hours` that doesn't panic (src/rules.stet):
-- The call fails exactly when a threshold isn't above 0, an hour has the wrong number of entries, or a reading isn't a number from 0 to 1e100.
+- The call fails exactly when a threshold or the ceiling isn't above 0, an hour has the wrong number of entries, a reading isn't a number from 0 to 1e100, or an hour has readings and they're all above the ceiling.
 - `estimate_hours` returns one entry for each hour, and an hour has an estimate exactly when some gauge reported.
 - An estimate has one depth and one error for each basin.
 - `used` lists, in order and once each, exactly the gauges that had a reading, less the listed suspects if you allowed those to be excluded. It's never empty.
 - Each suspect reported, and is listed once, with its own reading.
+- Every reading above the ceiling is listed as suspect, so it isn't in `used` if you allowed exclusion. Those suspects come first, from the highest reading down and then by number.
 - If all the gauges that reported read the same, every basin gets exactly that depth, however many are missing, and nobody is suspect.
 - No depth, error or expected reading is negative. A figure that kriging puts below zero becomes 0, and can't cause a panic.
 
 **Proved of the steps inside,** where the proofs stop short of the arithmetic:
 - `Variogram` refuses just the numbers that are out of range, and keeps the rest, apart from raising a tiny nugget. The check on gauges refuses just an empty list or a place that isn't on Earth. That a good district is accepted as a whole is only tested.
-- When an hour's reading is refused, the gauge that's named has a bad one (src/hour.stet). That it's the record's first, and has the right hour, is only tested.
+- When an hour's reading is refused, the gauge that's named has a bad one (src/hour.stet). That it's the record's first, and has the right hour, is only tested. So is what `all_above_ceiling` names.
 - An uneven hour's equations list each gauge that isn't in `used` as taken out, exactly once, and no other (src/fit.stet).
 - A gauge that's listed as taken out for a long gap is off that list for any hour in which it reports (src/kriging.stet).
 - Given the same equations for an hour, its suspects are the same whether or not they may be excluded (src/kriging.stet).
@@ -117,8 +120,9 @@ The difference grows with the number of gauges, and more than 10,000 haven't bee
 - Learning and building check what they assume about outlines, the tables' layout and the arithmetic, such as that the equations can be solved. Two loops in src/low_rank.stet are only known to end because they panic if they make no progress.
 
 **Only tested:**
-- All of the arithmetic, and so which gauges are suspect. Depths, errors and suspects are compared with plain textbook kriging (tests/plain.stet), on generated districts and at full size.
+- All of the arithmetic, and so which gauges under the ceiling are suspect. Depths, errors and suspects are compared with plain textbook kriging (tests/plain.stet), on generated districts and at full size.
 - That an uneven hour's figures come from its own readings, and that a gauge that's listed as taken out leaves no trace, so that a missing reading never acts as a zero. The same goes for an even hour's errors. An hour is compared with a district in which its unused gauges were never installed.
+- That an excluded reading above the ceiling has no say in a basin's figures or the other suspects. They're the same to the last bit as if its gauge had been silent.
 - An hour comes out the same to the last bit, alone or among others. Its figures are rounded to steps, and it's done again in a standard order if a rounding error could have decided a step or a suspect (src/rounding.stet). The size of those errors is an estimate, and not a proved bound. Tests find it at least ten times too large, and force each kind of close call.
 - Learning, which recovers a known variogram despite gaps, a garbled hour or one stuck gauge in a hundred, and isn't swayed by gauges that never reported.
 - Cutting basins into cells.

@@ -13,7 +13,7 @@ part src/rules, src/runs
 import parallel
 import ./src/equations { Equations }
 import ./src/grid { Grid }
-import ./src/hour { Hour, is_valid_hour, read_hours }
+import ./src/hour { Hour, is_usable_hour, read_hours }
 import ./src/kriging { Kriging, Outcome }
 import ./src/learning
 import ./src/network { Network }
@@ -41,7 +41,8 @@ pub data Estimate {
   basins: List<BasinRain>,
   // The gauges that the basins' figures were worked out from, in order.
   used: List<Int>,
-  // The gauges that are badly predicted by all the others, worst first.
+  // The gauges that read above the ceiling, highest first, and then those that are badly predicted
+  // by the rest, worst first.
   suspects: List<Suspect>,
 }
 
@@ -88,7 +89,7 @@ pub fn Estimator.new(
 // Estimates one hour. Returns none if no gauge reported, since nothing is then known.
 pub fn Estimator.estimate(self, readings: [F64?], options: Options = Options {}) -> Estimate?
     fails Problem {
-  claim succeeds == (are_above_zero(options.thresholds) and is_valid_hour(readings, @gauge_count))
+  claim succeeds == (are_above_zero(options.thresholds) and @accepts(readings, options))
   claim if succeeds { keeps_rules(result, readings, options, @basin_count()) }
 
   @estimate_hours([copy readings], options)[0]
@@ -102,7 +103,7 @@ pub fn Estimator.estimate_hours(
 ) -> List<Estimate?> fails Problem {
   claim succeeds
     == (are_above_zero(options.thresholds)
-      and every readings in hours { is_valid_hour(readings, @gauge_count) })
+      and every readings in hours { @accepts(readings, options) })
 
   claim if succeeds { result.size == hours.size }
   claim if succeeds {
@@ -115,9 +116,7 @@ pub fn Estimator.estimate_hours(
   var problems = List<Problem?>.filled(hours.size.ceil_div(run_size), none)
   parallel.each_index(problems.size, run => {
     invariant (every done in 0..run { problems[done] is none })
-      == every done in 0..min(run * run_size, hours.size) {
-        is_valid_hour(hours[done], @gauge_count)
-      }
+      == every done in 0..min(run * run_size, hours.size) { @accepts(hours[done], options) }
 
     invariant if every done in 0..run { problems[done] is none } {
       every done in 0..min(run * run_size, hours.size) {

@@ -20,8 +20,11 @@ fn lattice() -> Estimator {
 
 fn even_rain(mm: F64?) -> List<F64?> { List.filled(36, mm) }
 
-fn estimated(readings: [F64?]) -> Estimate {
-  lattice().estimate(readings) else panic("no estimate")
+// With this, a wild reading is left to the test against the other gauges.
+const no_ceiling = Thresholds { ceiling_mm: F64.infinity() }
+
+fn estimated(readings: [F64?], thresholds: Thresholds = Thresholds {}) -> Estimate {
+  lattice().estimate(readings, Options { thresholds }) else panic("no estimate")
 }
 
 test "two gauges, worked by hand" {
@@ -112,12 +115,13 @@ test "gauges have to be somewhere" {
   expect Estimator([at(0.0, 0.0), at(1.0, each(F64.nan(), 3.7e6))], [], model) fails :bad_gauge(1)
 }
 
-fn cleaned(readings: [F64?]) -> Estimate {
-  lattice().estimate(readings, Options { exclude_suspects: true }) else panic("no estimate")
+fn cleaned(readings: [F64?], thresholds: Thresholds = Thresholds {}) -> Estimate {
+  lattice().estimate(readings, Options { exclude_suspects: true, thresholds })
+    else panic("no estimate")
 }
 
-fn flagged(readings: [F64?]) -> List<Int> {
-  estimated(readings).suspects.map(suspect => suspect.gauge)
+fn flagged(readings: [F64?], thresholds: Thresholds = Thresholds {}) -> List<Int> {
+  estimated(readings, thresholds).suspects.map(suspect => suspect.gauge)
 }
 
 fn sloping_rain() -> List<F64?> {
@@ -129,13 +133,14 @@ test "a bad gauge is flagged, and its neighbors aren't" {
   expect flagged(readings) == []
   gauge = each(0, 14, 35)
   readings[gauge] = each(0.0, 25.0, 9999.0, 1e100)
-  expect flagged(readings) == [gauge]
+  expect flagged(readings, each(Thresholds {}, no_ceiling)) == [gauge]
 }
 
 test "however wild a reading is, it has no say in what was expected" {
   var readings = even_rain(8.0)
   readings[14] = each(99.0, 3.4e38)
-  expect estimated(readings).suspects[0].expected_mm.is_near(8.0, 1e-9)
+  thresholds = each(Thresholds {}, no_ceiling)
+  expect estimated(readings, thresholds).suspects[0].expected_mm.is_near(8.0, 1e-9)
 }
 
 test "a suspect is used unless the caller allows it to be excluded" {
@@ -177,12 +182,16 @@ test "excluding suspects doesn't erase a storm that several gauges saw" {
 test "of just two gauges, neither is blamed" {
   var readings = even_rain(none)
   (readings[14], readings[15]) = (0.0, 9999.0)
-  expect cleaned(readings).used == [14, 15] and flagged(readings) == []
+  expect cleaned(readings, no_ceiling).used == [14, 15] and flagged(readings, no_ceiling) == []
 }
 
 test "a threshold has to be above zero" {
   bad = each(0.0, -1.0, F64.nan())
-  thresholds = each(Thresholds { mm: bad }, Thresholds { standard_errors: bad })
+  thresholds = each(
+    Thresholds { mm: bad },
+    Thresholds { standard_errors: bad },
+    Thresholds { ceiling_mm: bad },
+  )
   expect lattice().estimate(even_rain(1.0), Options { thresholds }) fails :bad_threshold
 }
 
@@ -204,12 +213,14 @@ test "any floats are either refused or estimated" (
   sizes: [F64; 2],
   nugget: u8,
   exclude_suspects: Bool,
+  has_ceiling: Bool,
 ) {
   gauges = places.map(((x, y)) => at(F64(x), y % 1e6))
   model = Variogram(sizes[0].abs(), sizes[1].abs(), F64(nugget) / 255.0) catch _ { return }
   estimator = Estimator(gauges, [square(0.0, 0.0, 3.0)], model) catch _ { return }
   hour = readings.map(reading => reading.map(mm => mm.abs()))
-  outcome = estimator.estimate(hour, Options { exclude_suspects }) catch _ { return }
+  thresholds = if has_ceiling { Thresholds {} } else { no_ceiling }
+  outcome = estimator.estimate(hour, Options { exclude_suspects, thresholds }) catch _ { return }
   estimate = outcome else return
   expect estimate.basins.all(rain => rain.depth_mm.is_finite() and rain.error_mm.is_finite())
 }

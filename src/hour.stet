@@ -153,25 +153,74 @@ spec fn is_copied_up_to(kept: [F64], before: [F64], readings: [F64?], end: Int) 
   }
 }
 
-// Returns the hours of a record from `start` up to `end`.
-pub fn read_hours(record: [List<F64?>], start: Size, end: Size, gauge_count: Size) -> List<Hour>
-    fails Problem {
-  require start <= end <= record.size
+// Returns the hours of a record from `start` up to `end`. Given a ceiling, it also refuses an hour
+// whose readings are all above that, since nothing is left to judge them by.
+pub fn read_hours(
+  record: [List<F64?>],
+  start: Size,
+  end: Size,
+  gauge_count: Size,
+  ceiling_mm: F64 = F64.infinity(),
+) -> List<Hour> fails Problem {
+  require start <= end <= record.size, ceiling_mm > 0.0
 
-  claim succeeds == every number in start..end { is_valid_hour(record[number], gauge_count) }
+  claim succeeds
+    == every number in start..end { is_usable_hour(record[number], gauge_count, ceiling_mm) }
   claim if succeeds { result.size == end - start }
   claim if succeeds {
-    every i, hour in result { hour.is_of(record[start + i]) }
+    every i, hour in result {
+      hour.is_of(record[start + i]) and not hour.is_above(ceiling_mm)
+    }
   }
 
   List.filled_by(end - start, i => {
-    Hour.of(record[start + i], start + i, gauge_count, record[min(start + i + 1, record.size - 1)])
+    number = start + i
+    hour = Hour.of(record[number], number, gauge_count, record[min(number + 1, record.size - 1)])
+    if hour.is_above(ceiling_mm) {
+      fail Problem.all_above_ceiling(number, hour.missing.others()[0])
+    }
+
+    hour
   })
 }
 
 pub fn Hour.range_mm(self) -> F64 { @highest_mm - @lowest_mm }
 
 pub fn Hour.is_even(self) -> Bool { @lowest_mm == @highest_mm }
+
+// Whether all of its readings are above the ceiling.
+pub fn Hour.is_above(self, ceiling_mm: F64) -> Bool { @lowest_mm > ceiling_mm }
+
+// Returns the hour as it would be if the gauges that read above the ceiling hadn't reported.
+pub simd fn Hour.up_to(take self, ceiling_mm: F64) -> Hour {
+  proved require ceiling_mm > 0.0, not @is_above(ceiling_mm)
+
+  claim result.is_up_to(ceiling_mm, old self) and result.highest_mm <= ceiling_mm
+  claim if old @reading_count > 0 { result.reading_count > 0 }
+
+  if @highest_mm <= ceiling_mm { return self }
+  for gauge in 0..@missing.gauge_count {
+    if @readings_mm[gauge] > ceiling_mm {
+      @missing.add(gauge)
+      @reading_count -= 1
+      @readings_mm[gauge] = F64.nan()
+    }
+  }
+
+  (@lowest_mm, @highest_mm) = extremes(@readings_mm)
+  self
+}
+
+pub spec fn Hour.has_above(self, gauge: Int, ceiling_mm: F64) -> Bool {
+  @has(gauge) and (@readings_mm.get(gauge) else 0.0) > ceiling_mm
+}
+
+// It has just those readings of the whole hour that are at or under the ceiling.
+pub spec fn Hour.is_up_to(self, ceiling_mm: F64, whole: Hour) -> Bool {
+  @is_part_of(whole) and every gauge in 0..@missing.gauge_count {
+    @has(gauge) == (whole.has(gauge) and not whole.has_above(gauge, ceiling_mm))
+  }
+}
 
 // Carries on as if a gauge hadn't reported.
 pub simd fn Hour.remove(edit self, gauge: Int) {
@@ -218,4 +267,11 @@ pub spec fn is_valid_hour(readings: [F64?], gauge_count: Int) -> Bool {
   readings.size == gauge_count and every reading in readings {
     if reading is some(mm) { 0.0 <= mm <= 1e100 }
   }
+}
+
+// It's valid, and unless no gauge reported, some reading is at or under the ceiling.
+pub spec fn is_usable_hour(readings: [F64?], gauge_count: Int, ceiling_mm: F64) -> Bool {
+  is_valid_hour(readings, gauge_count)
+    and ((every reading in readings { reading is none })
+      or any reading in readings { reading is some(mm) and mm <= ceiling_mm })
 }

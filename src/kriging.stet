@@ -22,6 +22,7 @@ pub data Outcome { figures: Figures, suspects: List<Suspect> = [] }
 pub spec fn Outcome.is_for(self, hour: Hour, options: Options, basin_count: Int) -> Bool {
   used = @figures.used
   suspects.are_from(@suspects, hour)
+    and suspects.are_led_by_impossible(@suspects, hour, options.thresholds.ceiling_mm)
     and (@figures.filled_mm.is_empty() or @figures.filled_mm.size == hour.missing.gauge_count)
     and @figures.means_mm.size == basin_count
     and @figures.errors_mm.size == basin_count
@@ -56,6 +57,67 @@ pub fn Kriging.work_out(
 ) -> Outcome {
   proved require hour.is_even() or sums.size == network.rows.width
   proved require @is_source_of(network), network.serves(hour), hour.reading_count > 0
+  proved require options.thresholds.is_valid(), not hour.is_above(options.thresholds.ceiling_mm)
+
+  claim result.is_for(hour, options, @whole.basin_count)
+
+  // The suspects don't depend on whether they may be excluded.
+  spec limits = options.thresholds
+  spec under = hour.up_to(limits.ceiling_mm)
+  claim if hour.highest_mm > limits.ceiling_mm {
+    under_sums = network.sums(under)
+    first =
+      suspects.above_ceiling(hour, limits.ceiling_mm, @predictions(network, under, under_sums))
+    if under.is_even() {
+      identical(result.suspects, first)
+    } else {
+      identical(
+        result.suspects,
+        first + @screen(Fit(network, under, under_sums), under, limits).found,
+      )
+    }
+  } else if not hour.is_even() {
+    identical(result.suspects, @screen(Fit(network, hour, old sums), hour, limits).found)
+  }
+
+  ceiling_mm = options.thresholds.ceiling_mm
+  if hour.highest_mm <= ceiling_mm { return @work_out_possible(network, hour, sums, options) }
+
+  // The sums are added up afresh, or the rounding errors of a wild reading would still have a say.
+  rest = hour.up_to(ceiling_mm)
+  rest_sums = network.sums(rest)
+  impossible = suspects.above_ceiling(hour, ceiling_mm, @predictions(network, rest, rest_sums))
+  var outcome = @work_out_possible(network, rest, rest_sums, options)
+  outcome.suspects = impossible + outcome.suspects
+  if not options.exclude_suspects {
+    outcome.figures = @figures(Fit(network, hour, sums), network.removed.count() > 0)
+  }
+
+  outcome
+}
+
+// Returns each gauge's reading, or what the hour's readings predict for it if it has none.
+fn Kriging.predictions(self, network: Network, hour: Hour, take sums: List<F64>) -> List<F64> {
+  proved require sums.size == network.rows.width
+  proved require @is_source_of(network), network.serves(hour), hour.reading_count > 0
+
+  claim result.size == hour.missing.gauge_count
+
+  if hour.is_even() { return List.filled(hour.missing.gauge_count, hour.lowest_mm) }
+  @figures(Fit(network, hour, sums), network.removed.count() > 0).filled_mm
+}
+
+// Works out an hour that has no reading above the ceiling.
+fn Kriging.work_out_possible(
+  self,
+  network: Network,
+  hour: Hour,
+  take sums: List<F64>,
+  options: Options,
+) -> Outcome {
+  proved require hour.is_even() or sums.size == network.rows.width
+  proved require @is_source_of(network), network.serves(hour), hour.reading_count > 0
+  proved require hour.highest_mm <= options.thresholds.ceiling_mm
 
   claim result.is_for(hour, options, @whole.basin_count)
 

@@ -2,6 +2,7 @@ import random { Rng }
 import ./gauge_set { GaugeSet }
 import ./grid { Grid, MapOptions }
 import ./helpers { solved }
+import ./matrix { Matrix }
 import ./variogram { Variogram }
 import ../tests/weather
 
@@ -197,6 +198,22 @@ test "a close call is done again in the standard order" {
     )
     expect kriging.work_out(spoiled, dry, [], options) == kriging.in_standard_order(dry, options)
   }
+}
+
+test "so is one in an hour with readings above the ceiling" {
+  var rng = random.new(u32(each(0..4)))
+  (exact, gauges) = any_kriging(edit rng, 20)
+  (rows, diagonal, absent) = (exact.whole.rows, exact.whole.diagonal, [3, 11])
+  kriging = Kriging(Network(rows, diagonal, 3, 1.0, 1e-3), gauges)
+  spoiled_rows = Matrix.of(rows.height, rows.width, (i, j) => rows.at(i, j) * (1.0 - 1e-5))
+  spoiled = Network(spoiled_rows, diagonal, 3, 1.0, 1e-3).without(set_of(absent, 20))
+  options = Options { exclude_suspects: each(false, true) }
+
+  var readings = weather.winter_front(edit rng, side_km).readings(edit rng, gauges, 0.0)
+  (readings[3], readings[11], readings[5], readings[17]) = (none, none, 9999.0, 999.9)
+  hour = Hour.of(readings, 0, 20)
+  expect kriging.work_out(spoiled, hour, spoiled.sums(hour), options)
+    == kriging.work_out(kriging.whole, hour, kriging.whole.sums(hour), options)
 }
 
 test "so is one that's left by taking a suspect out of the whole network" {

@@ -5,7 +5,11 @@ part of rainfall
 spec fn Estimator.basin_count(self) -> Int { @kriging.whole.basin_count }
 
 spec fn are_above_zero(limits: Thresholds) -> Bool {
-  limits.standard_errors > 0.0 and limits.mm > 0.0
+  limits.standard_errors > 0.0 and limits.mm > 0.0 and limits.ceiling_mm > 0.0
+}
+
+spec fn Estimator.accepts(self, readings: [F64?], options: Options) -> Bool {
+  is_usable_hour(readings, @gauge_count, options.thresholds.ceiling_mm)
 }
 
 spec fn keeps_rules(
@@ -22,7 +26,7 @@ spec fn keeps_rules(
       estimate.basins.size == basin_count
         and lists_used(estimate.used, estimate.suspects, readings, options)
         and lists_suspects(estimate.suspects, readings)
-        and lists_impossible(estimate.suspects, readings, 500.0)
+        and lists_impossible(estimate.suspects, readings, options.thresholds.ceiling_mm)
         and if is_even(readings) { is_exact(estimate, readings) }
     }
 }

@@ -13,25 +13,25 @@ fn Estimator.estimate_run(
   options: Options,
   edit estimates: [Estimate?],
 ) fails Problem {
-  require start + estimates.size <= record.size
+  require start + estimates.size <= record.size, options.thresholds.is_valid()
 
   claim succeeds
-    == every number in start..start + estimates.size { is_valid_hour(record[number], @gauge_count) }
+    == every number in start..start + estimates.size { @accepts(record[number], options) }
   claim if succeeds {
     @keep_rules(estimates, record, start, estimates.size, options)
   }
 
-  end = start + estimates.size
+  (end, ceiling_mm) = (start + estimates.size, options.thresholds.ceiling_mm)
   var storms = List<Storm>(), waiting = List<Waiting>(), shared: Network? = none, first = start
   while first < end {
     // An hour keeps the rules even before it gets its dips.
     invariant @keep_rules(estimates, record, start, first - start, options)
-    invariant every number in start..first { is_valid_hour(record[number], @gauge_count) }
+    invariant every number in start..first { @accepts(record[number], options) }
     invariant storms.size == waiting.size
       and are_for(storms, @gauge_count)
       and @are_uneven(waiting, record, start, estimates.size)
 
-    hours = read_hours(record, first, min(first + group_size, end), @gauge_count)
+    hours = read_hours(record, first, min(first + group_size, end), @gauge_count, ceiling_mm)
     @kriging.share(edit shared, hours)
     network = shared else @kriging.whole
     var all_sums = network.sums_of_all(hours)

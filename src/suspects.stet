@@ -10,17 +10,72 @@ import ./point { Point }
 import ./rounding { Rounding }
 import ./tables { Depth, depth_of }
 
-// `expected_mm` is what the other gauges predict, leaving out any worse suspects.
+// `expected_mm` is what the other gauges predict. That leaves out every reading above the ceiling,
+// and for a suspect that isn't above it, any worse suspects too.
 pub data Suspect { gauge: Int, reading_mm: F64, expected_mm: Depth }
 
-// A gauge is suspect only if it misses its prediction by more than both of these.
+// No hour's rain is deeper than this.
+pub const usual_ceiling_mm = 500.0
+
+// A gauge is suspect if it misses its prediction by more than both of the first two, or if it reads
+// above the ceiling.
 pub data Thresholds {
   standard_errors: F64 = 4.0,
   // This keeps a tip or two of a bucket from being flagged in an hour that's nearly dry.
   mm: F64 = 1.0,
+  // Infinity means that there's no ceiling.
+  ceiling_mm: F64 = usual_ceiling_mm,
 }
 
-pub fn Thresholds.is_valid(self) -> Bool { @standard_errors > 0.0 and @mm > 0.0 }
+pub fn Thresholds.is_valid(self) -> Bool {
+  @standard_errors > 0.0 and @mm > 0.0 and @ceiling_mm > 0.0
+}
+
+// Returns the gauges that read above the ceiling, highest first and then by number. `expected_mm`
+// has a prediction for each of them.
+pub fn above_ceiling(hour: Hour, ceiling_mm: F64, expected_mm: [F64]) -> List<Suspect> {
+  proved require not hour.readings_mm.is_empty(), expected_mm.size == hour.missing.gauge_count
+
+  claim are_from(result, hour) and are_led_by_impossible(result, hour, ceiling_mm)
+  claim every suspect in result { suspect.reading_mm > ceiling_mm }
+
+  var found = List<Suspect>()
+  for gauge, mm in expected_mm {
+    invariant are_from(found, hour)
+    invariant every suspect in found { suspect.gauge < gauge and suspect.reading_mm > ceiling_mm }
+    invariant every done in 0..gauge {
+      if hour.has_above(done, ceiling_mm) { names(found, done) }
+    }
+
+    invariant every j in 0..found.size {
+      every i in 0..j { is_higher(found[i], found[j]) }
+    }
+
+    reading_mm = hour.readings_mm[gauge]
+    if reading_mm > ceiling_mm {
+      place = found.find_where(other => other.reading_mm < reading_mm) else found.size
+      found.insert(place, Suspect { gauge, reading_mm, expected_mm: depth_of(mm) })
+    }
+  }
+
+  found
+}
+
+// Every reading above the ceiling is listed. Those come first, by depth and then by number.
+pub spec fn are_led_by_impossible(suspects: [Suspect], hour: Hour, ceiling_mm: F64) -> Bool {
+  (every gauge in 0..hour.missing.gauge_count {
+    if hour.has_above(gauge, ceiling_mm) { names(suspects, gauge) }
+  })
+    and every j, later in suspects {
+      every i in 0..j {
+        if later.reading_mm > ceiling_mm { is_higher(suspects[i], later) }
+      }
+    }
+}
+
+spec fn is_higher(a: Suspect, b: Suspect) -> Bool {
+  a.reading_mm > b.reading_mm or (a.reading_mm == b.reading_mm and a.gauge < b.gauge)
+}
 
 // Of two gauges that disagree, there's no telling which is wrong.
 const fewest_gauges = 3

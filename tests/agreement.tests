@@ -52,21 +52,53 @@ fn any_hour(edit rng: Rng, gauges: [Point]) -> List<F64?> {
   readings
 }
 
-test "the package agrees with plain kriging" (seed: u32, count: Count, exclude_suspects: Bool) {
-  expect_agreement(seed, count, exclude_suspects)
+// A low ceiling cuts through ordinary storms.
+type Ceiling = off | usual | low
+
+table depth_mm(ceiling: Ceiling) -> F64 {
+  :off   => F64.infinity()
+  :usual => 500.0
+  :low   => 6.0
 }
 
-test "they agree where two suspects tie exactly" { expect_agreement(64, 22, false) }
+fn options_with(ceiling: Ceiling, exclude_suspects: Bool) -> Options {
+  Options { exclude_suspects, thresholds: Thresholds { ceiling_mm: depth_mm(ceiling) } }
+}
 
-fn expect_agreement(seed: u32, count: Count, exclude_suspects: Bool) {
+// An hour whose readings are all above the ceiling is refused, so this gives it a dry gauge.
+fn usable(take readings: List<F64?>, ceiling: Ceiling) -> List<F64?> {
+  if readings.filter_map(reading => reading).min() is some(mm) and mm > depth_mm(ceiling) {
+    readings[0] = 0.0
+  }
+
+  readings
+}
+
+test "the package agrees with plain kriging" (
+  seed: u32,
+  count: Count,
+  exclude_suspects: Bool,
+  ceiling: Ceiling,
+) {
+  expect_agreement(seed, count, exclude_suspects, ceiling)
+}
+
+test "they agree where two suspects tie exactly" { expect_agreement(64, 22, false, :off) }
+
+fn expect_agreement(seed: u32, count: Count, exclude_suspects: Bool, ceiling: Ceiling) {
   var rng = random.new(seed)
   District { gauges, basins, model } = any_district(edit rng, count)
-  readings = any_hour(edit rng, gauges)
-  thresholds = Thresholds { standard_errors: 1.0 + 4.0 * rng.float(), mm: 0.1 + rng.float() }
+  readings = usable(any_hour(edit rng, gauges), ceiling)
+  thresholds = Thresholds {
+    standard_errors: 1.0 + 4.0 * rng.float(),
+    mm: 0.1 + rng.float(),
+    ceiling_mm: depth_mm(ceiling),
+  }
+
   options = Options { exclude_suspects, thresholds }
   fast = Estimator(gauges, basins, model, MapOptions { cell_km }).estimate(readings, options)
   slow = Plain(gauges, basins, model, cell_km).estimate(readings, options)
-  expect disagreement(fast, slow, readings) <= 1.0
+  expect disagreement(fast, slow, readings, thresholds.ceiling_mm) <= 1.0
 }
 
 const excluding = Options { exclude_suspects: true }
@@ -92,8 +124,9 @@ test "they agree on one wild reading among others that are all the same" {
   District { gauges, basins, model } = any_district(edit rng, 12)
   var readings = List<F64?>.filled(12, 5.0)
   readings[7] = 1e12
-  fast = Estimator(gauges, basins, model, MapOptions { cell_km }).estimate(readings, excluding)
-  slow = Plain(gauges, basins, model, cell_km).estimate(readings, excluding)
+  options = options_with(each(Ceiling.all), true)
+  fast = Estimator(gauges, basins, model, MapOptions { cell_km }).estimate(readings, options)
+  slow = Plain(gauges, basins, model, cell_km).estimate(readings, options)
   expect disagreement(fast, slow, readings) <= 1.0
 }
 
@@ -124,17 +157,21 @@ test "an hour comes out as if its unused gauges had never been installed" (
   seed: u32,
   count: Count,
   exclude_suspects: Bool,
+  ceiling: Ceiling,
 ) {
   var rng = random.new(seed)
   District { gauges, basins, model } = any_district(edit rng, count)
   var readings = any_hour(edit rng, gauges)
   readings[rng.below(count)] = [0.0, 30.0, 9999.0, 1e100][rng.below(4)]
+  readings = usable(readings, ceiling)
   estimator = Estimator(gauges, basins, model, MapOptions { cell_km })
-  estimate = estimator.estimate(readings, Options { exclude_suspects }) else panic("one reported")
+  estimate =
+    estimator.estimate(readings, options_with(ceiling, exclude_suspects)) else panic("one reported")
 
   smaller =
     Estimator(estimate.used.map(gauge => gauges[gauge]), basins, model, MapOptions { cell_km })
-  own = smaller.estimate(estimate.used.map(gauge => readings[gauge])) else panic("one is used")
+  own = smaller.estimate(estimate.used.map(gauge => readings[gauge]), options_with(ceiling, false))
+    else panic("one is used")
   expect own.used.size == estimate.used.size
   expect disagreement(estimate, Estimate { ..estimate, basins: own.basins }, readings) <= 1.0
 }
@@ -145,7 +182,8 @@ test "however many readings are above the ceiling, they're listed first and have
 ) {
   var rng = random.new(seed)
   District { gauges, basins, model } = any_district(edit rng, count)
-  ceiling_mm = 500.0
+  ceiling = [Ceiling.usual, Ceiling.low][rng.below(2)]
+  (ceiling_mm, options) = (depth_mm(ceiling), options_with(ceiling, true))
   var readings = any_hour(edit rng, gauges)
   if rng.chance(0.2) { readings.fill(0.0) }
   for _ in 0..rng.below(2 * count) {
@@ -161,20 +199,20 @@ test "however many readings are above the ceiling, they're listed first and have
     .sorted_by(gauge => -(readings[gauge] else panic("it was silenced")))
 
   estimator = Estimator(gauges, basins, model, MapOptions { cell_km })
-  estimate = estimator.estimate(readings, excluding) else panic("one reported")
+  estimate = estimator.estimate(readings, options) else panic("one reported")
   first = estimate.suspects.first_items(impossible.size)
   expect first.map(suspect => suspect.gauge) == impossible
-  expect estimator.estimate(silenced, excluding)
+  expect estimator.estimate(silenced, options)
     == Estimate { ..estimate, suspects: copy estimate.suspects[first.size..] }
 }
 
-test "both choices list the same suspects" (seed: u32, count: Count) {
+test "both choices list the same suspects" (seed: u32, count: Count, ceiling: Ceiling) {
   var rng = random.new(seed)
   District { gauges, basins, model } = any_district(edit rng, count)
   estimator = Estimator(gauges, basins, model, MapOptions { cell_km })
-  hours = List.filled_by(10, _ => any_hour(edit rng, gauges))
-  excluded = estimator.estimate_hours(hours, excluding)
-  for hour, kept in estimator.estimate_hours(hours) {
+  hours = List.filled_by(10, _ => usable(any_hour(edit rng, gauges), ceiling))
+  excluded = estimator.estimate_hours(hours, options_with(ceiling, true))
+  for hour, kept in estimator.estimate_hours(hours, options_with(ceiling, false)) {
     expect kept?.suspects == excluded[hour]?.suspects
   }
 }
@@ -183,12 +221,13 @@ test "an hour comes out the same alone or among others" (
   seed: u32,
   count: Count,
   exclude_suspects: Bool,
+  ceiling: Ceiling,
 ) {
   var rng = random.new(seed)
   District { gauges, basins, model } = any_district(edit rng, count)
   estimator = Estimator(gauges, basins, model, MapOptions { cell_km })
-  hours = List.filled_by(20, _ => any_hour(edit rng, gauges))
-  options = Options { exclude_suspects }
+  hours = List.filled_by(20, _ => usable(any_hour(edit rng, gauges), ceiling))
+  options = options_with(ceiling, exclude_suspects)
   expect estimator.estimate_hours(hours, options)
     == hours.map(readings => estimator.estimate(readings, options))
 }
@@ -197,6 +236,7 @@ test "that holds when gauges come and go for days at a time" (
   seed: u32,
   count: Count,
   exclude_suspects: Bool,
+  ceiling: Ceiling,
 ) {
   var rng = random.new(seed)
   District { gauges, basins, model } = any_district(edit rng, count)
@@ -210,8 +250,9 @@ test "that holds when gauges come and go for days at a time" (
     for edit readings in hours[start..].first_items(rng.below(300)) { readings[gauge] = none }
   }
 
+  hours = hours.map(readings => usable(readings, ceiling))
   estimator = Estimator(gauges, basins, model, MapOptions { cell_km })
-  options = Options { exclude_suspects }
+  options = options_with(ceiling, exclude_suspects)
   expect estimator.estimate_hours(hours, options)
     == hours.map(readings => estimator.estimate(readings, options))
 }

@@ -1,6 +1,7 @@
 // Readings that are too high to be rain. The worked cases are in the demo's district.
 
-import rainfall { Basin, Estimate, Estimator, Options, Point, Variogram }
+import rainfall { Basin, Estimate, Estimator, Options, Point, Thresholds, Variogram }
+import random
 
 fn points(kms: [(F64, F64)]) -> List<Point> { kms.map(((x_km, y_km)) => Point { x_km, y_km }) }
 
@@ -57,4 +58,66 @@ test "two stuck gauges don't pass for a flood" {
   kept = estimated(readings, Options {})
   expect kept.suspects == excluded.suspects and kept.used.size == 11
   expect_basins(kept, [(3560.38, 2144.01), (1263.13, 1914.73)])
+}
+
+fn under(ceiling_mm: F64, exclude_suspects: Bool) -> Options {
+  Options { exclude_suspects, thresholds: Thresholds { ceiling_mm } }
+}
+
+test "with no ceiling, they hide each other" {
+  readings = changed(wet, [(5, 9999.0), (10, 9999.0)])
+  estimate = estimated(readings, under(F64.infinity(), each(false, true)))
+  expect_suspects(estimate, [])
+  expect_basins(estimate, [(3560.38, 2144.01), (1263.13, 1914.73)])
+}
+
+test "the highest reading comes first, and a clogged gauge is still found" {
+  estimate = estimated(changed(wet, [(2, 999.9), (10, 9999.0), (5, 0.0)]), excluding)
+  expect_suspects(estimate, [(10, 12.00), (2, 11.09), (5, 10.72)])
+  expect_basins(estimate, [(10.50, 0.32), (12.23, 0.32)])
+  expect estimate.used == [0, 1, 3, 4, 6, 8, 9, 11]
+}
+
+test "the caller may set another ceiling" {
+  (ceiling_mm, expected_mm) = each((50.0, 10.72), (500.0, 7.45))
+  estimate = estimated(changed(wet, [(5, 99.9), (10, 99.9)]), under(ceiling_mm, true))
+  expect_suspects(estimate, [(5, expected_mm), (10, 11.37)])
+  expect_basins(estimate, [(10.50, 0.29), (12.23, 0.27)])
+}
+
+const silent = List<F64?>.filled(12, none)
+
+test "a reading equal to the ceiling is ordinary, and one above it is suspect even among two" {
+  equal = estimated(changed(silent, [(0, 5.0), (1, 500.0)]), excluding)
+  expect_suspects(equal, [])
+  expect_basins(equal, [(283.55, 384.64), (391.18, 586.43)])
+
+  above = estimated(changed(silent, [(0, 5.0), (1, 500.1)]), excluding)
+  expect_suspects(above, [(1, 5.00)])
+  expect_basins(above, [(5.00, 0.67), (5.00, 0.99)])
+  expect above.used == [0]
+}
+
+test "an hour that's all above the ceiling is refused, unless it has a bad reading too" {
+  options = Options { exclude_suspects: each(false, true) }
+  stuck = changed(silent, [(3, 9999.0), (4, 9999.0)])
+  later = changed(wet, [(0, -999.0)])
+  expect demo().estimate_hours([wet, stuck, later], options) fails :all_above_ceiling(1, 3)
+
+  garbled = changed(stuck, [(6, each(-999.0, F64.infinity()))])
+  expect demo().estimate_hours([wet, garbled, later], options) fails :bad_reading(1, 6)
+}
+
+test "of a long record's problems, the earliest is given" (seed: u32) {
+  var rng = random.new(seed)
+  var hours = List.filled(200, wet)
+  (stuck, garbled, first) = (rng.below(200), rng.below(200), rng.below(12))
+  hours[stuck] =
+    List<F64?>.filled_by(12, gauge => if gauge < first { none } else { 600.0 + F64(gauge) })
+  hours[garbled][11] = -999.0
+  if garbled <= stuck {
+    expect demo().estimate_hours(hours) fails :bad_reading(garbled, 11)
+  } else {
+    expect demo().estimate_hours(hours) fails :all_above_ceiling(stuck, first)
+  }
 }

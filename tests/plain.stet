@@ -22,7 +22,19 @@ pub fn Plain.estimate(self, readings: [F64?], options: Options) -> Estimate? {
   }
 
   if samples.is_empty() { return none }
-  suspects = find_suspects(@model, samples, options.thresholds)
+  ceiling_mm = options.thresholds.ceiling_mm
+  possible = samples.filter(sample => sample.mm <= ceiling_mm)
+  if possible.is_empty() { panic("the package refuses such an hour") }
+  impossible = samples
+    .filter(sample => sample.mm > ceiling_mm)
+    .sorted_by(sample => (-sample.mm, sample.gauge))
+    .map(sample => Suspect {
+      gauge: sample.gauge,
+      reading_mm: sample.mm,
+      expected_mm: max(Equations(@model, possible).predict([sample.place]).mm, 0.0),
+    })
+
+  suspects = impossible + find_suspects(@model, possible, options.thresholds)
   if options.exclude_suspects {
     samples.retain(sample => not suspects.any(suspect => suspect.gauge == sample.gauge))
   }
@@ -227,12 +239,13 @@ fn tolerance_mm(readings: [F64?], gauges: [Int]) -> F64 {
 
 // The largest difference between two estimates' figures, as a share of its tolerance, so they agree
 // if it's at most 1. It's infinite if their lists differ.
-pub fn disagreement(a: Estimate?, b: Estimate?, readings: [F64?]) -> F64 {
+pub fn disagreement(a: Estimate?, b: Estimate?, readings: [F64?], ceiling_mm: F64 = 500.0) -> F64 {
   (some(fast), some(slow)) = (a, b) else return if a == b { 0.0 } else { F64.infinity() }
   if fast.used != slow.used or fast.basins.size != slow.basins.size { return F64.infinity() }
   if fast.suspects.map(named) != slow.suspects.map(named) { return F64.infinity() }
 
   var worst = 0.0, others = List.filled_by(readings.size, gauge => gauge)
+  others.retain(gauge => readings[gauge] is some(mm) and mm <= ceiling_mm)
   for i, suspect in slow.suspects {
     others.retain(gauge => gauge != suspect.gauge)
     miss_mm = (fast.suspects[i].expected_mm - suspect.expected_mm).abs()
