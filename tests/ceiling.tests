@@ -121,3 +121,22 @@ test "of a long record's problems, the earliest is given" (seed: u32) {
     expect demo().estimate_hours(hours) fails :all_above_ceiling(stuck, first)
   }
 }
+
+const record: List<List<F64?>> = [
+  [3.0, 2.0, 0.5, 0.0, 3.5, 2.3, 0.8, 0.0, 2.8, 1.3, 0.3, 0.0],
+  [8.1, 7.4, 4.8, 3.0, 8.9, 7.6, 5.6, 3.3, 7.9, 6.4, 4.3, 2.5],
+  [6.1, 7.9, 8.6, 7.4, 6.6, 8.1, 9.4, 8.1, 5.1, 7.6, 8.4, 6.9],
+]
+
+fn record_with(reading: F64?) -> List<List<F64?>> {
+  record.map(readings => changed(readings, [(5, reading), (10, reading)]))
+}
+
+test "stuck gauges aren't learned from" {
+  model = rainfall.learn_variogram(demo_gauges(), record_with(none))
+  var stuck = record_with(9999.0)
+  expect rainfall.learn_variogram(demo_gauges(), stuck) == model
+
+  stuck.push(List<F64?>.filled(12, 9999.0))
+  expect rainfall.learn_variogram(demo_gauges(), stuck) == model
+}
