@@ -198,3 +198,25 @@ test "learning goes as if gauges that never reported had never been installed" (
     expect_same_lesson(history, wider)
   }
 }
+
+test "learning goes as if readings above the ceiling were missing" (seed: u32, count: Count) {
+  var rng = random.new(seed)
+  History { gauges, record } = any_history(edit rng, count)
+  ceiling_mm = 500.0
+  var stuck = copy record, silenced = copy record
+  for hour in 0..record.size {
+    share = [0.0, 0.1, 0.5, 1.0][rng.below(4)]
+    for gauge in 0..count {
+      if not rng.chance(share) { continue }
+      stuck[hour][gauge] = [F64.from_bits(ceiling_mm.bits() + 1), 9999.0, 1e100][rng.below(3)]
+      silenced[hour][gauge] = none
+    }
+  }
+
+  model = learn(gauges, silenced) catch _ {
+    expect learn(gauges, stuck) fails :too_little_to_learn
+    return
+  }
+
+  expect learn(gauges, stuck) == model
+}
