@@ -1,7 +1,6 @@
 # Notes
 
 ## Open questions
-- Is there a depth that no hour's rain can reach? Learning assumes none, so four gauges of 300 that are stuck at 9999 make the learned sill 1.9 million mm² in place of 3.4.
 - May the order of the gauges sway learning? It does where many pairs are exactly as far apart, as on a lattice. One hour at six evenly spaced gauges gave a nugget of 0.001 or 0.83, depending on which end came first. Averaging such pairs ends that, but lets one stuck gauge in 100 raise a nugget of 0.2 to 0.25, where it's now 0.20 to 0.25 by the order.
 
 ## Rules that must always hold
@@ -11,13 +10,13 @@
 4. The fast code gives the depths, uncertainties and suspects that plain textbook kriging gives, to within a tolerance.
 5. A suspect gauge is left out only if I've allowed it, and I'm told of it either way.
 6. In every estimate, each reading above the ceiling is listed as suspect, however many there are.
-7. A reading above the ceiling has no say in a basin's figures when I've allowed exclusion.
+7. A reading above the ceiling has no say in what's learned, or in a basin's figures when I've allowed exclusion.
 
 ## Other rules
 - A basin is the cells whose centers it holds. Cells are counted from the map's origin, and each cell on a shared border goes to just one side: the east, or the north if the border runs due east. A center that's up to a millionth of a cell west of a border counts as on it.
 - A basin that holds no cell's center is refused. So is a map of more than `max_cells` cells, which is a million unless the caller changes it, and a basin with more than that in the box around all its parts.
 - A coordinate beyond a million kilometers is refused.
-- One bad reading fails the whole call, with its hour and gauge. A reading that's infinite or over 1e100 is a bad one, whatever the ceiling.
+- One bad reading fails the whole call, with its hour and gauge. A reading that's infinite or over 1e100 is a bad one, whatever the ceiling, and in learning too.
 - Of a record's problems, the earliest hour's is given. Within an hour, a wrong count or a bad reading comes before `all_above_ceiling`.
 - A basin's error is kriging's standard error, widened if the gauges around the basin disagree more than the hour's gauges do as a whole.
 - If any gauge is missing or excluded, the hour's figures are rounded to about seven digits. An hour of even rain still gives exactly that depth.
@@ -27,6 +26,6 @@
 - Suspects under the ceiling are found worst first, and each is set aside before the next is looked for, whether or not it will be excluded. So both choices list the same suspects.
 - No reading at or under the ceiling is suspect once fewer than three of those are left.
 - The comparison with the ceiling is exact, but a miss within a millionth of another threshold isn't suspect. Of the suspects under the ceiling that are within a millionth of the worst, the lowest number is taken first.
-- Learning skips hours whose readings are all the same, and weights the rest by the share of gauges that were wet. It caps each hour's highest readings, about one in a hundred, if ten or more gauges reported. So it also skips an hour in which only those few were wet.
+- Learning skips hours whose readings are all the same, and weights the rest by the share of gauges that were wet. Of each hour's readings at or under the ceiling, it caps the highest, about one in a hundred, if there are ten or more. So it also skips an hour in which only those few were wet.
 - Of two hours that tie for the middle of a record, learning takes its sill from the calmer. Of curves that fit equally well, it takes a flat one, or else the one with the longest range.
 - Learning fails unless three or more pairs of gauges have reported together in uneven rain, and some of them are apart.

@@ -30,7 +30,7 @@ fn main() {
 
 | Call | What it does |
 |-|-|
-| `learn_variogram(gauges, hours)` | Learns how readings differ with distance, from all pairs of gauges, over one hour or a long record. |
+| `learn_variogram(gauges, hours)` | Learns how readings differ with distance, from all pairs of gauges, over one hour or a long record. A reading above 500 mm counts as missing. Add `ceiling_mm: 300.0` for another ceiling. |
 | `Variogram(sill_mm2, range_km, nugget)` | Makes an exponential variogram from numbers that you already have. |
 | `Estimator(gauges, basins, variogram)` | Builds the tables. Add `MapOptions { cell_km: 0.5 }` for cells other than 1 km. |
 | `estimator.estimate(readings)` | Estimates one hour, or returns none if no gauge reported. |
@@ -48,7 +48,7 @@ The other gauges are judged as if those had been silent. One is suspect if it mi
 
 Suspects are always listed, but **their readings are used unless you pass `Options { exclude_suspects: true }`** to either estimating call. That goes for a reading above the ceiling too. Allow it with care, since a real shower that hit just one gauge looks the same as a fault.
 
-Under the ceiling, bad gauges can hide each other, since each one widens the others' standard errors. Two of a dozen, or 45 of 300, may go unflagged even if they read 499, and so may three that are side by side. Learning is spoiled too if more than about one gauge in a hundred is stuck. So pass none for any value that your loggers use to mean a fault.
+Under the ceiling, bad gauges can hide each other, since each one widens the others' standard errors. Two of a dozen, or 45 of 300, may go unflagged even if they read 499, and so may three that are side by side. Learning is spoiled too if more than about one gauge in a hundred is stuck under the ceiling. So set the ceiling as low as your climate allows, in both learning and estimating, and pass none for any lower value that your loggers use to mean a fault.
 
 demo/main.stet has one silent gauge and one that's clogged. Build it with `stet build demo/main.stet -o tmp/demo`, and tmp/demo prints:
 
@@ -124,6 +124,6 @@ The difference grows with the number of gauges, and more than 10,000 haven't bee
 - That an uneven hour's figures come from its own readings, and that a gauge that's listed as taken out leaves no trace, so that a missing reading never acts as a zero. The same goes for an even hour's errors. An hour is compared with a district in which its unused gauges were never installed.
 - That an excluded reading above the ceiling has no say in a basin's figures or the other suspects. They're the same to the last bit as if its gauge had been silent.
 - An hour comes out the same to the last bit, alone or among others. Its figures are rounded to steps, and it's done again in a standard order if a rounding error could have decided a step or a suspect (src/rounding.stet). The size of those errors is an estimate, and not a proved bound. Tests find it at least ten times too large, and force each kind of close call.
-- Learning, which recovers a known variogram despite gaps, a garbled hour or one stuck gauge in a hundred, and isn't swayed by gauges that never reported.
+- Learning, which recovers a known variogram despite gaps, a garbled hour or one stuck gauge in a hundred, and isn't swayed by gauges that never reported or by readings above the ceiling.
 - Cutting basins into cells.
 - Accuracy on made-up thunderstorms and fronts, where over 90% of wet basins are within two standard errors of the truth. It hasn't been tried on real gauge records.

@@ -47,10 +47,16 @@ pub data Estimate {
 }
 
 // Learns how readings differ with distance, from all the pairs of gauges. The hours may be a long
-// record, or just the one that's about to be estimated.
-pub fn learn_variogram(gauges: [Point], hours: [List<F64?>]) -> Variogram fails Problem {
+// record, or just the one that's about to be estimated. A reading above the ceiling counts as
+// missing.
+pub fn learn_variogram(
+  gauges: [Point],
+  hours: [List<F64?>],
+  ceiling_mm: F64 = suspects.usual_ceiling_mm,
+) -> Variogram fails Problem {
   check_gauges(gauges)
-  learning.learn(gauges, hours)
+  if not (ceiling_mm > 0.0) { fail :bad_threshold }
+  learning.learn(gauges, hours, ceiling_mm)
 }
 
 fn check_gauges(gauges: [Point]) fails Problem {

@@ -105,6 +105,8 @@ test "learning checks its input too" {
   gauges = [at(0.0, 0.0), at(1.0, 0.0), at(0.0, 3.0)]
   expect learn_variogram(gauges, [[1.0, 2.0, 4.0]]) succeeds
   expect learn_variogram(gauges, [[1.0, -999.0, 4.0]]) fails :bad_reading(0, 1)
+  expect learn_variogram(gauges, [[1.0, F64.infinity(), 4.0]]) fails :bad_reading(0, 1)
+  expect learn_variogram(gauges, [[1.0, 2.0, 4.0]], each(0.0, -1.0, F64.nan())) fails :bad_threshold
   expect learn_variogram(gauges, [[1.0, 2.0]]) fails :wrong_reading_count(0)
   expect learn_variogram([at(F64.nan(), 0.0)], []) fails :bad_gauge(0)
 }
@@ -259,9 +261,14 @@ test "any outline and cell size are either refused or estimated" (
   expect estimate.basins[0].depth_mm.is_finite() and estimate.basins[0].error_mm.is_finite()
 }
 
-test "any floats are either refused or learned from" (xs: [F64; 12], hours: [[F64?; 12]; 2]) {
+test "any floats are either refused or learned from" (
+  xs: [F64; 12],
+  hours: [[F64?; 12]; 2],
+  has_ceiling: Bool,
+) {
   record = hours.map(readings => readings.map(reading => reading.map(mm => mm.abs() % 1e100)))
-  model = learn_variogram(xs.map(x => at(x % 1e6, 0.0)), record) catch problem {
+  ceiling_mm = if has_ceiling { 500.0 } else { F64.infinity() }
+  model = learn_variogram(xs.map(x => at(x % 1e6, 0.0)), record, ceiling_mm) catch problem {
     expect problem is :too_little_to_learn | :bad_gauge(_) | :bad_reading(_, _)
     return
   }

@@ -8,6 +8,7 @@ import ./hour { read_hours }
 import ./pair_sums { PairSums, ScaledHour }
 import ./point { Point }
 import ./problem { Problem }
+import ./suspects { usual_ceiling_mm }
 import ./variogram { Variogram }
 
 // A pair of gauges, or a group of pairs. `weight` counts the hours in which both reported.
@@ -19,10 +20,11 @@ data Curve { noise: F64, rise: F64, range_km: F64 }
 // A curve has three numbers to find.
 const fewest_lags = 3
 
-pub fn learn(gauges: [Point], hours: [List<F64?>]) -> Variogram fails Problem {
-  require not gauges.is_empty()
+pub fn learn(gauges: [Point], hours: [List<F64?>], ceiling_mm: F64 = usual_ceiling_mm) -> Variogram
+    fails Problem {
+  require not gauges.is_empty(), ceiling_mm > 0.0
 
-  sums = add_up(hours, gauges.size)
+  sums = add_up(hours, gauges.size, ceiling_mm)
   (lags, variance_mm2) =
     parallel.both_complete(() => grouped(pairs(gauges, sums)), () => sums.median_variance_mm2())
   if lags.size < fewest_lags { fail :too_little_to_learn }
@@ -43,8 +45,8 @@ pub fn learn(gauges: [Point], hours: [List<F64?>]) -> Variogram fails Problem {
 const most_parts = 8
 const hours_per_group = 256
 
-fn add_up(hours: [List<F64?>], gauge_count: Size) -> PairSums fails Problem {
-  require gauge_count > 0
+fn add_up(hours: [List<F64?>], gauge_count: Size, ceiling_mm: F64) -> PairSums fails Problem {
+  require gauge_count > 0, ceiling_mm > 0.0
   claim if succeeds { result.gauge_count == gauge_count }
 
   part_count = (hours.size / max(gauge_count, hours_per_group)).clamp(1, most_parts)
@@ -54,6 +56,7 @@ fn add_up(hours: [List<F64?>], gauge_count: Size) -> PairSums fails Problem {
       hours.size * part / part_count,
       hours.size * (part + 1) / part_count,
       gauge_count,
+      ceiling_mm,
     )
   })
 
@@ -63,16 +66,27 @@ fn add_up(hours: [List<F64?>], gauge_count: Size) -> PairSums fails Problem {
   total
 }
 
-fn add_up_part(hours: [List<F64?>], start: Size, end: Size, gauge_count: Size) -> PairSums
-    fails Problem {
-  require gauge_count > 0
+fn add_up_part(
+  hours: [List<F64?>],
+  start: Size,
+  end: Size,
+  gauge_count: Size,
+  ceiling_mm: F64,
+) -> PairSums fails Problem {
+  require gauge_count > 0, ceiling_mm > 0.0
   require end <= hours.size
   claim if succeeds { result.gauge_count == gauge_count }
 
   var sums = PairSums(gauge_count)
   for first in start..end by hours_per_group {
     group = read_hours(hours, first, min(first + hours_per_group, end), gauge_count)
-    sums.add(group.filter_map(hour => ScaledHour.of(hour)))
+    var scaled = List<ScaledHour>()
+    for hour in take group {
+      if hour.is_above(ceiling_mm) { continue }
+      if ScaledHour.of(hour.up_to(ceiling_mm)) is some(values) { scaled.push(values) }
+    }
+
+    sums.add(scaled)
   }
 
   sums

@@ -41,13 +41,17 @@ test "a known variogram is learned, whatever else is in the record" {
   expect is_the_known_one(learn(gauges, gappy))
 
   garbled = List<F64?>.filled_by(100, _ => 9999.0 * rng.float())
-  expect is_the_known_one(
-    learn(gauges, clean + [garbled, List<F64?>.filled(100, 0.0), List<F64?>.filled(100, none)])
-  )
+  odd = clean + [garbled, List<F64?>.filled(100, 0.0), List<F64?>.filled(100, none)]
+  for ceiling_mm in [500.0, F64.infinity()] {
+    expect is_the_known_one(learn(gauges, odd, ceiling_mm))
+  }
 
-  var stuck = copy clean
-  for edit hour in stuck { hour[50] = 9999.0 }
-  expect is_the_known_one(learn(gauges, stuck))
+  // The ceiling catches neither of these.
+  for (mm, ceiling_mm) in [(499.0, 500.0), (9999.0, F64.infinity())] {
+    var stuck = copy clean
+    for edit hour in stuck { hour[50] = mm }
+    expect is_the_known_one(learn(gauges, stuck, ceiling_mm))
+  }
 }
 
 // Scales an hour the plain way, and returns it with the number of wet gauges.
@@ -101,7 +105,7 @@ fn expect_plain_pairs(seed: u32, count: Size, hour_count: Size) {
     }
   }
 
-  found = pairs(gauges, add_up(record, count))
+  found = pairs(gauges, add_up(record, count, usual_ceiling_mm))
   expect found.size == expected.size
   for i, lag in expected.sorted_by(pair => pair.distance_km) {
     expect found[i].distance_km == lag.distance_km and found[i].weight.is_near(lag.weight, 1e-12)
@@ -202,7 +206,9 @@ test "learning goes as if gauges that never reported had never been installed" (
 test "learning goes as if readings above the ceiling were missing" (seed: u32, count: Count) {
   var rng = random.new(seed)
   History { gauges, record } = any_history(edit rng, count)
-  ceiling_mm = 500.0
+
+  // The low ceiling is equal to the record's highest readings.
+  ceiling_mm = [2.25, 500.0][rng.below(2)]
   var stuck = copy record, silenced = copy record
   for hour in 0..record.size {
     share = [0.0, 0.1, 0.5, 1.0][rng.below(4)]
@@ -213,10 +219,10 @@ test "learning goes as if readings above the ceiling were missing" (seed: u32, c
     }
   }
 
-  model = learn(gauges, silenced) catch _ {
-    expect learn(gauges, stuck) fails :too_little_to_learn
+  model = learn(gauges, silenced, F64.infinity()) catch _ {
+    expect learn(gauges, stuck, ceiling_mm) fails :too_little_to_learn
     return
   }
 
-  expect learn(gauges, stuck) == model
+  expect learn(gauges, stuck, ceiling_mm) == model
 }

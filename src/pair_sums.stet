@@ -43,7 +43,7 @@ inline fn or_zero(value: F64) -> F64 {
   if value.is_nan() { 0.0 } else { value }
 }
 
-// The top one in a hundred are capped, or a gauge that's stuck at 9999 would be all we learned.
+// The top one in a hundred are capped, or a gauge that's stuck at 499 would be all we learned.
 inline fn cap_mm(hour: Hour) -> F64 {
   readings = hour.readings_mm
   most_above = (hour.reading_count + 90) / 100

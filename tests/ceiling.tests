@@ -140,3 +140,11 @@ test "stuck gauges aren't learned from" {
   stuck.push(List<F64?>.filled(12, 9999.0))
   expect rainfall.learn_variogram(demo_gauges(), stuck) == model
 }
+
+test "learning takes the caller's ceiling, and learns from a reading that's equal to it" {
+  without = rainfall.learn_variogram(demo_gauges(), record_with(none))
+  expect rainfall.learn_variogram(demo_gauges(), record_with(99.9), 50.0) == without
+  expect rainfall.learn_variogram(demo_gauges(), record_with(500.1)) == without
+  expect rainfall.learn_variogram(demo_gauges(), record_with(500.0)).sill_mm2 > 100.0
+  expect rainfall.learn_variogram(demo_gauges(), record_with(9999.0), F64.infinity()).sill_mm2 > 1e5
+}
