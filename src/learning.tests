@@ -226,3 +226,38 @@ test "learning goes as if readings above the ceiling were missing" (seed: u32, c
 
   expect learn(gauges, stuck, ceiling_mm) == model
 }
+
+// Gauge i of the result is gauge `order[i]` of the history.
+fn History.reordered(self, order: [Int]) -> History {
+  History {
+    gauges: order.map(gauge => @gauges[gauge]),
+    record: @record.map(readings => order.map(gauge => readings[gauge])),
+  }
+}
+
+fn expect_same_lesson_in_every_order(history: History) {
+  var orders: List<List<Int>> = [[]]
+  for gauge in 0..history.gauges.size {
+    orders = orders.flat_map(order => {
+      List.filled_by(gauge + 1, at => order[..at] + [gauge] + order[at..])
+    })
+  }
+
+  expect learn(history.gauges, history.record) succeeds
+  for order in orders { expect_same_lesson(history, history.reordered(order)) }
+}
+
+test "six gauges in a row learn the same in all 720 orders" {
+  gauges = on_a_line([0.0, 1.0, 2.0, 3.0, 4.0, 5.0])
+  expect_same_lesson_in_every_order(History { gauges, record: [[9.0, 4.0, 2.0, 0.0, 8.0, 0.0]] })
+}
+
+test "so do gauges whose readings differ only in their last bits" {
+  // No two pairs are as far apart. Each hour's depth is the rise in a logger's running total.
+  gauges = on_a_line([0.0, 1.0, 4.0, 9.0, 15.0])
+  readings: List<F64?> = [0.1, 0.2, 0.3, 0.4, 0.5].map(total => some(total + 0.2 - total))
+  expect_same_lesson_in_every_order(History {
+    gauges,
+    record: [[1.0, 2.0, 4.0, 3.0, 6.0], readings],
+  })
+}
