@@ -144,7 +144,7 @@ fn on_a_line(kms: [F64]) -> List<Point> { kms.map(x_km => Point { x_km, y_km: 0.
 fn are_alike(a: Variogram, b: Variogram) -> Bool {
   (a.sill_mm2 / b.sill_mm2).is_near(1.0, 1e-6)
     and (a.range_km / b.range_km).is_near(1.0, 1e-6)
-    and a.nugget.is_near(b.nugget, 1e-6)
+    and (a.nugget / b.nugget).is_near(1.0, 1e-6)
 }
 
 test "silent gauges don't choose between two hours that tie for the middle" {
@@ -164,7 +164,7 @@ test "a silent gauge doesn't choose between two curves that fit equally well" {
 data History { gauges: List<Point>, record: List<List<F64?>> }
 
 // Few hours, coarse readings and gauges on a lattice make ties of every kind common.
-fn any_history(edit rng: Rng, count: Count) -> History {
+fn any_history(edit rng: Rng, count: Size) -> History {
   gauges = if rng.chance(0.5) {
     scatter(edit rng, count)
   } else {
@@ -261,3 +261,28 @@ test "so do gauges whose readings differ only in their last bits" {
     record: [[1.0, 2.0, 4.0, 3.0, 6.0], readings],
   })
 }
+
+// Some hours are even but for their last bits, and some readings are above the ceiling.
+fn expect_order_is_ignored(seed: u32, count: Size) {
+  var rng = random.new(seed)
+  var history = any_history(edit rng, count)
+  for edit readings in history.record {
+    if rng.chance(0.2) {
+      readings = readings.map(reading => reading.map(mm => mm + 0.2 - mm))
+    }
+
+    if rng.chance(0.2) { readings[rng.below(count)] = 9999.0 }
+  }
+
+  var order = List.filled_by(count, gauge => gauge)
+  for _ in 0..4 {
+    rng.shuffle(edit order)
+    expect_same_lesson(history, history.reordered(order))
+  }
+}
+
+test "the same gauges learn the same in any order" (seed: u32, count: Count) {
+  expect_order_is_ignored(seed, count)
+}
+
+test "that holds at full size" { expect_order_is_ignored(u32(each(0..4)), 300) }
