@@ -1,7 +1,7 @@
 # Notes
 
 ## Open questions
-- May the order of the gauges sway learning? It does where many pairs are exactly as far apart, as on a lattice. One hour at six evenly spaced gauges gave a nugget of 0.001 or 0.83, depending on which end came first. Averaging such pairs ends that, but lets one stuck gauge in 100 raise a nugget of 0.2 to 0.25, where it's now 0.20 to 0.25 by the order.
+None.
 
 ## Rules that must always hold
 1. A gauge that didn't report is never counted as dry. The hour comes out as if that gauge had never been installed, and so does a variogram that's learned from a record in which it never reported.
@@ -11,6 +11,7 @@
 5. A suspect gauge is left out only if I've allowed it, and I'm told of it either way.
 6. In every estimate, each reading above the ceiling is listed as suspect, however many there are.
 7. A reading above the ceiling has no say in what's learned, or in a basin's figures when I've allowed exclusion.
+8. The order in which I list my gauges doesn't change what's learned.
 
 ## Other rules
 - A basin is the cells whose centers it holds. Cells are counted from the map's origin, and each cell on a shared border goes to just one side: the east, or the north if the border runs due east. A center that's up to a millionth of a cell west of a border counts as on it.
@@ -27,5 +28,6 @@
 - No reading at or under the ceiling is suspect once fewer than three of those are left.
 - The comparison with the ceiling is exact, but a miss within a millionth of another threshold isn't suspect. Of the suspects under the ceiling that are within a millionth of the worst, the lowest number is taken first.
 - Learning skips hours whose readings are all the same, and weights the rest by the share of gauges that were wet. Of each hour's readings at or under the ceiling, it caps the highest, about one in a hundred, if there are ten or more. So it also skips an hour in which only those few were wet.
+- In learning, pairs of gauges that are exactly as far apart each count as their average.
 - Of two hours that tie for the middle of a record, learning takes its sill from the calmer. Of curves that fit equally well, it takes a flat one, or else the one with the longest range.
 - Learning fails unless three or more pairs of gauges have reported together in uneven rain, and some of them are apart.

@@ -107,7 +107,25 @@ fn pairs(gauges: [Point], sums: PairSums) -> List<Lag> {
   }
 
   parallel.sort_by(edit lags, lag => lag.distance_km)
+  average_ties(edit lags)
   lags
+}
+
+// Pairs that are exactly as far apart are in the order of their gauges, and a group may end among
+// them. So each is replaced by their average, from sums that are exact in any order.
+fn average_ties(edit pairs: [Lag]) {
+  var start = 0
+  for end in 1..=pairs.size {
+    if end < pairs.size and pairs[end].distance_km == pairs[start].distance_km { continue }
+    edit tied = pairs[start..end]
+    start = end
+    if tied.size == 1 { continue }
+
+    weight = math.exact_sum(tied.map(pair => pair.weight))
+    semivariance = math.exact_sum(tied.map(pair => pair.weight * pair.semivariance)) / weight
+    share = weight / F64(tied.size)
+    for edit pair in tied { (pair.semivariance, pair.weight) = (semivariance, share) }
+  }
 }
 
 // Averages the pairs in groups that grow with distance. Each group has the same say in the curve,

@@ -27,9 +27,11 @@ pub simd fn ScaledHour.of(hour: Hour) -> ScaledHour? {
   var values = copy hour.readings_mm
   for edit mm in values { mm = lesser(cap, mm) }
   weight = row_sum(values.size, i => if values[i] > 0.0 { 1.0 } else { 0.0 })
-  mean = row_sum(values.size, i => or_zero(values[i])) / F64(hour.reading_count)
+
+  // These sums are exact, so that the order of the gauges can't show in their rounding.
+  mean = math.exact_sum(values.map(mm => or_zero(mm))) / F64(hour.reading_count)
   for edit value in values { value -= mean }
-  variance_mm2 = row_sum(values.size, i => or_zero(values[i] * values[i])) / F64(hour.reading_count)
+  variance_mm2 = math.exact_sum(values.map(mm => or_zero(mm * mm))) / F64(hour.reading_count)
 
   // A variance that has lost digits could leave the sill as 0.
   if variance_mm2 < F64.smallest_normal() { return none }
