@@ -79,6 +79,8 @@ bench/main.stet has 300 gauges, 40,000 cells, 50 basins and ten years of reading
 
 It takes about 1.5 times as long with just AVX2, and 3.5 times on one core. The tables take about 400 bytes a cell there, or 17 MB. They take more where cells are large beside the gaps between gauges. The ten years' results take 280 MB, most of it in their lists of gauges.
 
+A gauge that's above the ceiling is removed afresh in each hour. With exclusion allowed, the ten years took 0.3 s with two gauges stuck throughout, 1 s with 45, and 21 s with 250.
+
 Building takes time as the square of the number of strips that the map's rows cut one basin into. A compact basin has one or two in a row, which costs little. A comb of 80 teeth and 900 rows took 50 s.
 
 ## Accuracy

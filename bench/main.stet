@@ -31,11 +31,17 @@ fn main() -> u8 {
     is_right &= record[hour] == estimator.estimate(hours[hour], excluding)
   }
 
-  // One hour has two bad gauges, and the other has dry land and a third of its gauges missing.
+  // One hour has two bad gauges, and another has dry land and a third of its gauges missing.
   var broken = weather.winter_front(edit rng, side_km).readings(edit rng, gauges, 0.05)
   (broken[10], broken[20]) = (0.0, 99.0)
   is_right &= [10, 20].all(gauge => estimator.estimate(broken, excluding)?.used.has(gauge) == false)
-  checked = [broken, weather.thunderstorm(edit rng, side_km).readings(edit rng, gauges, 0.3)]
+  patchy = weather.thunderstorm(edit rng, side_km).readings(edit rng, gauges, 0.3)
+
+  // A third has so many stuck gauges that they'd hide each other, but for the ceiling.
+  var stuck = weather.winter_front(edit rng, side_km).readings(edit rng, gauges, 0.05)
+  stuck[..45].fill(9999.0)
+  is_right &= estimator.estimate(stuck, excluding)?.used.all(gauge => gauge >= 45) == true
+  checked = [broken, patchy, stuck]
 
   textbook = Plain(gauges, basins, model, cell_km)
   for i, slow in parallel.map(checked, readings => textbook.estimate(readings, excluding)) {
