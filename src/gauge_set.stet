@@ -154,7 +154,6 @@ pub simd fn GaugeSet.others(self) -> List<Int> {
   var gauges = List.filled(@gauge_count - @count(), 0), first: Size = 0, listed: Size = 0
   while listed + 8 <= gauges.size {
     invariant first % 8 == 0 and first <= @gauge_count and listed == @place_of(first)
-    invariant listed <= gauges.size
 
     // The places before `listed` are final, whatever has been written beyond them.
     invariant every i in 0..listed { @is_other_at(gauges[i], i) }

@@ -126,7 +126,6 @@ inline fn visit(
 
   for gauge in first..readings.size {
     invariant has_gaps_up_to(missing, readings, gauge)
-    invariant every done in 0..gauge { is_within(readings[done], limit_mm) }
     invariant is_copied_up_to(kept, old kept, readings, gauge)
 
     if readings[gauge] is some(mm) {

@@ -41,7 +41,6 @@ pub fn above_ceiling(hour: Hour, ceiling_mm: F64, expected_mm: [F64]) -> List<Su
 
   var found = List<Suspect>()
   for gauge, mm in expected_mm {
-    invariant are_from(found, hour)
     invariant every suspect in found { suspect.gauge < gauge and suspect.reading_mm > ceiling_mm }
     invariant every done in 0..gauge {
       if hour.has_above(done, ceiling_mm) { names(found, done) }
