@@ -12,6 +12,8 @@ None.
 6. In every estimate, each reading above the ceiling is listed as suspect, however many there are.
 7. A reading above the ceiling has no say in what's learned, or in a basin's figures when I've allowed exclusion.
 8. The order in which I list my gauges doesn't change what's learned.
+9. Every total and spell is the sum of the report's own hours and names each blank one, so a gap never passes for dry weather.
+10. A clogged gauge is left out only if I've allowed it, and I'm told of it either way.
 
 ## Other rules
 - A basin is the cells whose centers it holds. Cells are counted from the map's origin, and each cell on a shared border goes to just one side: the east, or the north if the border runs due east. A center that's up to a millionth of a cell west of a border counts as on it.
@@ -31,3 +33,8 @@ None.
 - In learning, pairs of gauges that are exactly as far apart each count as their average.
 - Of two hours that tie for the middle of a record, learning takes its sill from the calmer. Of curves that fit equally well, it takes a flat one, or else the one with the longest range.
 - Learning fails unless three or more pairs of gauges have reported together in uneven rain, and some of them are apart.
+- In a report, "within a millionth" of a threshold for clogging means a millionth of that threshold. The 0.001 mm by which spells tie gets the same allowance, so 5 ties with 5.001.
+- Estimating ignores the two thresholds for clogging, even if they're bad.
+- A total's first hour is 0, even if that hour is blank.
+- A suspect in an hour that exclusion leaves blank shows only in its gauge's count of suspect hours.
+- Of several durations under 1, the first is named, by its place in the list.
