@@ -1,32 +1,10 @@
 // Readings that are too high to be rain. The worked cases are in the demo's district.
 
-import rainfall { Basin, Estimate, Estimator, Options, Point, Thresholds, Variogram }
+import rainfall { Estimate, Options, Thresholds }
 import random
-
-fn points(kms: [(F64, F64)]) -> List<Point> { kms.map(((x_km, y_km)) => Point { x_km, y_km }) }
-
-fn demo_gauges() -> List<Point> {
-  points([(1.0, 11.0), (6.0, 12.0), (12.0, 10.0), (17.0, 11.0)])
-    + points([(2.0, 6.0), (6.0, 7.0), (11.0, 5.0), (16.0, 6.0)])
-    + points([(0.0, 1.0), (7.0, 2.0), (12.0, 0.0), (18.0, 2.0)])
-}
-
-fn demo() -> Estimator {
-  basins = [
-    Basin(points([(1.0, 2.0), (9.0, 3.0), (10.0, 9.0), (3.0, 11.0)])),
-    Basin(points([(9.0, 3.0), (17.0, 1.0), (16.0, 10.0), (10.0, 9.0)])),
-  ]
-
-  Estimator(demo_gauges(), basins, Variogram(2.0, 40.0, 0.001))
-}
+import ./helpers { changed, demo, demo_gauges }
 
 const wet: List<F64?> = [9.9, 11.2, 12.4, 13.5, 9.7, 10.6, 11.9, none, 8.6, 10.4, 11.4, 12.4]
-
-fn changed(readings: [F64?], changes: [(Int, F64?)]) -> List<F64?> {
-  var hour = copy readings
-  for (gauge, reading) in changes { hour[gauge] = reading }
-  hour
-}
 
 fn estimated(readings: [F64?], options: Options) -> Estimate {
   demo().estimate(readings, options) else panic("some gauge reported")
