@@ -8,10 +8,11 @@ pub module
 must only panic explicitly
 must terminate
 
-part src/rules, src/runs
+part src/rules, src/runs, src/spells
 
 import parallel
 import ./src/equations { Equations }
+import ./src/gauge_set { GaugeSet }
 import ./src/grid { Grid }
 import ./src/hour { Hour, is_usable_hour, read_hours }
 import ./src/kriging { Kriging, Outcome }
@@ -44,6 +45,32 @@ pub data Estimate {
   // The gauges that read above the ceiling, highest first, and then those that are badly predicted
   // by the rest, worst first.
   suspects: List<Suspect>,
+}
+
+// A basin's rain over some consecutive hours.
+pub data Spell {
+  first_hour: Int,
+  // With any blank hours, this means "at least".
+  depth_mm: Depth,
+  // The root of the sum of the hours' squared errors.
+  error_mm: Depth,
+  // The plain sum of those errors, for when the hours all miss the same way.
+  greatest_error_mm: Depth,
+  // The gauges that were used in any of its hours, in order.
+  used: List<Int>,
+  // Its hours that have no estimate, in order, and numbered as in the record.
+  blank_hours: List<Int>,
+}
+
+pub data BasinReport {
+  // The whole record, unless that's empty or wholly blank.
+  total: Spell?,
+}
+
+pub data Report {
+  // An hour with no estimate is blank.
+  hours: List<Estimate?>,
+  basins: List<BasinReport>,
 }
 
 // Learns how readings differ with distance, from all the pairs of gauges. The hours may be a long
@@ -143,6 +170,14 @@ pub fn Estimator.estimate_hours(
   }
 
   estimates
+}
+
+// Reports on a storm, or on any record of consecutive hours.
+pub fn Estimator.report(self, record: [List<F64?>], options: Options = Options {}) -> Report
+    fails Problem {
+  hours = @estimate_hours(record, options)
+  basins = @report_basins(hours)
+  Report { hours, basins }
 }
 
 // A record is cut into enough runs to keep the cores busy. A run's storms share one pass over the

@@ -75,6 +75,12 @@ pub inline fn GaugeSet.add_block(edit self, first: Size, bits: u16) {
   @words[first / word_bits] |= u64(bits) << (first % word_bits)
 }
 
+pub fn GaugeSet.add_all(edit self, other: GaugeSet) {
+  require other.gauge_count == @gauge_count
+
+  for number, edit word in @words { word |= other.words[number] }
+}
+
 pub fn GaugeSet.keep_only(edit self, other: GaugeSet) {
   require other.gauge_count == @gauge_count
 

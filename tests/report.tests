@@ -1,0 +1,63 @@
+// Storm reports, worked in the demo's district. Basin 0 is Mill Creek, and basin 1 is Dry Wash.
+
+import rainfall { Basin, Estimator, Options, Report, Spell, Variogram }
+import ./helpers { changed, demo, demo_gauges }
+import ./weather
+
+const storm: List<List<F64?>> = [
+  [22.0, 14.0, 3.0, 0.0, 26.0, 18.0, 4.0, 0.0, 12.0, 9.0, 1.0, 0.0],
+  [9.0, 21.0, 17.0, 4.0, 11.0, 27.0, 19.0, 5.0, 3.0, 14.0, 10.0, 2.0],
+  [1.0, 6.0, 20.0, 24.0, 2.0, 8.0, 23.0, 28.0, 0.0, 4.0, 13.0, 15.0],
+  [0.0, 0.0, 4.0, 11.0, 0.0, 1.0, 5.0, 13.0, 0.0, 0.0, 2.0, 7.0],
+]
+
+const everyone = List.filled_by(12, gauge => gauge)
+const silent = even(none)
+
+fn even(reading: F64?) -> List<F64?> { List.filled(12, reading) }
+
+fn found(spell: Spell?) -> Spell { spell else panic("there's no spell") }
+
+fn totals(report: Report) -> List<Spell> { report.basins.map(basin => found(basin.total)) }
+
+// The figures are the depth, the error and the greatest error.
+fn expect_spell(spell: Spell?, first_hour: Int, mm: (F64, F64, F64), blank_hours: [Int] = []) {
+  made = found(spell)
+  expect made.first_hour == first_hour and made.blank_hours == blank_hours
+  expect made.depth_mm.is_near(mm.0, 0.01)
+  expect made.error_mm.is_near(mm.1, 0.01)
+  expect made.greatest_error_mm.is_near(mm.2, 0.01)
+}
+
+test "a storm's totals add up today's estimates" {
+  report = demo().report(storm)
+  expect report.hours == demo().estimate_hours(storm)
+  expect_spell(report.basins[0].total, 0, (42.75, 2.87, 5.43))
+  expect_spell(report.basins[1].total, 0, (43.41, 3.00, 5.84))
+  expect totals(report).all(total => total.used == everyone)
+}
+
+test "an hour in which nobody reported is named, and adds nothing" {
+  report = demo().report([storm[0], silent, storm[2], storm[3]])
+  expect_spell(report.basins[0].total, 0, (24.03, 2.05, 3.43), [1])
+  expect_spell(report.basins[1].total, 0, (31.05, 2.49, 4.17), [1])
+}
+
+test "an empty or wholly blank record has no totals" {
+  report = demo().report(List.filled(each(0, 2), silent))
+  expect report.basins.size == 2 and report.basins.all(basin => basin.total is none)
+}
+
+test "a total lists the gauges of any of its hours" {
+  record = [silent, changed(silent, [(9, 1.0), (4, 2.0)]), changed(silent, [(4, 0.0), (2, 0.0)])]
+  total = totals(demo().report(record))[0]
+  expect total.used == [2, 4, 9] and total.first_hour == 0 and total.blank_hours == [0]
+}
+
+test "errors add up even if their squares are too large or too small for a float" {
+  basin = Basin(weather.square(demo_gauges()[0], 2.0))
+  estimator = Estimator(demo_gauges(), [basin], Variogram(each(1e-322, 1.7e308), 40.0, 0.001))
+  report = estimator.report(List.filled(100, changed(silent, [(11, 1.0)])))
+  hour_mm = report.hours[0]?.basins[0].error_mm else panic("it's wet")
+  expect (totals(report)[0].error_mm / hour_mm).is_near(10.0, 1e-9)
+}
