@@ -24,6 +24,7 @@ import ./src/square { Storm, are_for }
 import ./src/suspects
 import ./src/tables { Tables, depth_of }
 import ./src/variogram
+import ./src/wettest { RunningTotals }
 
 pub type Point = point.Point
 pub type Basin = grid.Basin
@@ -65,6 +66,8 @@ pub data Spell {
 pub data BasinReport {
   // The whole record, unless that's empty or wholly blank.
   total: Spell?,
+  // The wettest spell of each duration, in the caller's order, or none if there's no such spell.
+  wettest: List<Spell?>,
 }
 
 pub data Report {
@@ -172,11 +175,17 @@ pub fn Estimator.estimate_hours(
   estimates
 }
 
-// Reports on a storm, or on any record of consecutive hours.
-pub fn Estimator.report(self, record: [List<F64?>], options: Options = Options {}) -> Report
-    fails Problem {
+// Reports on a storm, or on any record of consecutive hours. The durations are in hours.
+pub fn Estimator.report(
+  self,
+  record: [List<F64?>],
+  durations: [Int],
+  options: Options = Options {},
+) -> Report fails Problem {
+  if not options.thresholds.is_valid() { fail :bad_threshold }
+  if durations.find_where(duration => duration < 1) is some(place) { fail :bad_duration(place) }
   hours = @estimate_hours(record, options)
-  basins = @report_basins(hours)
+  basins = @report_basins(hours, durations)
   Report { hours, basins }
 }
 

@@ -1,4 +1,5 @@
-// Every way in which the package refuses its input. Gauges, basins and hours count from 0.
+// Every way in which the package refuses its input. Gauges, basins, hours and a duration's place in
+// its list count from 0.
 
 pub type Problem =
   | no_gauges
@@ -13,6 +14,7 @@ pub type Problem =
   | wrong_reading_count(hour: Int)
   | bad_reading(hour: Int, gauge: Int)
   | all_above_ceiling(hour: Int, gauge: Int)
+  | bad_duration(place: Int)
 
 Problem is Shown {
   fn text(self) -> Text {
@@ -34,6 +36,7 @@ Problem is Shown {
         "gauge {gauge}'s reading in hour {hour} isn't a depth: use none for a missing one"
       :all_above_ceiling(hour, gauge) =>
         "every reading in hour {hour} is above the ceiling, starting with gauge {gauge}'s"
+      :bad_duration(place) => "the duration at place {place} in the list is under 1 hour"
     }
   }
 }

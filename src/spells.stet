@@ -2,19 +2,25 @@
 
 part of rainfall
 
-fn Estimator.report_basins(self, hours: [Estimate?]) -> List<BasinReport> {
+fn Estimator.report_basins(self, hours: [Estimate?], durations: [Int]) -> List<BasinReport> {
   // A long spell would take seconds to merge its hours' lists of gauges.
   used = parallel.map(hours, hour => used_in(hour, @gauge_count))
   parallel.filled_by(@kriging.whole.basin_count, basin => {
-    rains = hours.map(hour => hour?.basins[basin])
-    total = if rains.any(rain => rain is not none) {
-      spell_of(rains, used, 0, rains.size)
-    } else {
-      none
-    }
-
-    BasinReport { total }
+    report_basin(hours.map(hour => hour?.basins[basin]), used, durations)
   })
+}
+
+fn report_basin(rains: [BasinRain?], used: [GaugeSet], durations: [Int]) -> BasinReport {
+  totals = RunningTotals.of(rains.map(rain => rain?.depth_mm))
+    else return BasinReport { total: none, wettest: List<Spell?>.filled(durations.size, none) }
+
+  BasinReport {
+    total: spell_of(rains, used, 0, rains.size),
+    wettest: durations.map(duration => {
+      first = try totals.wettest(duration)
+      spell_of(rains, used, first, first + duration)
+    }),
+  }
 }
 
 fn used_in(hour: Estimate?, gauge_count: Size) -> GaugeSet {
