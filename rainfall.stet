@@ -8,10 +8,11 @@ pub module
 must only panic explicitly
 must terminate
 
-part src/rules, src/runs, src/spells
+part src/clogs, src/rules, src/runs, src/spells
 
 import parallel
 import ./src/equations { Equations }
+import ./src/fit { Fit }
 import ./src/gauge_set { GaugeSet }
 import ./src/grid { Grid }
 import ./src/hour { Hour, is_usable_hour, read_hours }
@@ -70,10 +71,20 @@ pub data BasinReport {
   wettest: List<Spell?>,
 }
 
+// The two totals are over the hours that count for the gauge. In those, it and some other gauge
+// both have readings at or under the ceiling.
+pub data GaugeReport {
+  read_mm: F64,
+  // What the other gauges predict for its place, leaving out each hour's suspects.
+  expected_mm: F64,
+  suspect_hours: Int,
+}
+
 pub data Report {
   // An hour with no estimate is blank.
   hours: List<Estimate?>,
   basins: List<BasinReport>,
+  gauges: List<GaugeReport>,
 }
 
 // Learns how readings differ with distance, from all the pairs of gauges. The hours may be a long
@@ -147,7 +158,7 @@ pub fn Estimator.estimate_hours(
   }
 
   if not options.thresholds.is_valid() { fail :bad_threshold }
-  run_size = hours.size.ceil_div(run_count).clamp(shortest_run, longest_run)
+  run_size = run_size_for(hours.size)
   var estimates = List<Estimate?>.filled(hours.size, none)
   var problems = List<Problem?>.filled(hours.size.ceil_div(run_size), none)
   parallel.each_index(problems.size, run => {
@@ -185,8 +196,9 @@ pub fn Estimator.report(
   if not options.thresholds.is_valid() { fail :bad_threshold }
   if durations.find_where(duration => duration < 1) is some(place) { fail :bad_duration(place) }
   hours = @estimate_hours(record, options)
+  gauges = @report_gauges(record, hours, options.thresholds.ceiling_mm)
   basins = @report_basins(hours, durations)
-  Report { hours, basins }
+  Report { hours, basins, gauges }
 }
 
 // A record is cut into enough runs to keep the cores busy. A run's storms share one pass over the
@@ -195,3 +207,7 @@ const run_count = 48
 const shortest_run = 32
 const longest_run = 2048
 const group_size = 64
+
+inline fn run_size_for(hour_count: Size) -> Int {
+  hour_count.ceil_div(run_count).clamp(shortest_run, longest_run)
+}

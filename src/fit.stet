@@ -222,6 +222,28 @@ pub fn Fit.prediction_error_mm(self, gauge: Int) -> F64 {
   (sill_from(@network, others_mm2, @hour.reading_count - 1) / @removals.diagonal[gauge]).sqrt()
 }
 
+// Returns what the rest of the fit predicts for each gauge, whether it's in the fit or not.
+pub simd fn Fit.cross_predictions(take self) -> List<F64> {
+  proved require @hour.reading_count > 1
+
+  claim result.size == (old self).network.rows.height
+
+  readings = @hour.readings_mm[..@network.rows.height]
+  var predicted = List.filled_by(readings.size, gauge => if readings[gauge].is_nan() {
+    @hour.lowest_mm + @sums[gauge]
+  } else {
+    readings[gauge] - @excess_mm(gauge)
+  })
+
+  // A wild reading, less its excess, would leave nothing but rounding errors.
+  if readings.find(@hour.highest_mm) is some(highest) {
+    var ignored = Rounding(0.0)
+    predicted[highest] = @remove(highest, edit ignored)
+  }
+
+  predicted
+}
+
 // Lists the gauges whose excess is at least so many millimeters and standard errors, either way.
 // Both sides are multiplied out, as dividing would take most of the time.
 pub simd fn Fit.outliers(self, mm: F64, standard_errors: F64) -> List<Int> {

@@ -1,6 +1,8 @@
 // Storm reports, worked in the demo's district. Basin 0 is Mill Creek, and basin 1 is Dry Wash.
 
-import rainfall { Basin, BasinReport, Estimator, Options, Report, Spell, Thresholds, Variogram }
+import rainfall {
+  Basin, BasinReport, Estimator, GaugeReport, Options, Report, Spell, Thresholds, Variogram,
+}
 import ./helpers { changed, demo, demo_gauges }
 import ./weather
 
@@ -104,4 +106,46 @@ test "a bad threshold is refused first, then a duration, and then the record" {
   expect demo().report(record, [0]) fails :bad_duration(0)
   expect demo().report(record, [3, Int.min_value(), 0]) fails :bad_duration(1)
   expect demo().report(record, [1]) fails :bad_reading(2, 3)
+}
+
+// The storm, with other readings for gauge 5.
+fn storm_with(readings: [F64?; 4]) -> List<List<F64?>> {
+  List.filled_by(4, hour => changed(storm[hour], [(5, readings[hour])]))
+}
+
+fn expect_gauge(gauge: GaugeReport, read_mm: F64, expected_mm: F64, suspect_hours: Int = 0) {
+  expect gauge.read_mm.is_near(read_mm, 1e-9) and gauge.suspect_hours == suspect_hours
+  expect gauge.expected_mm.is_near(expected_mm, 0.01)
+}
+
+test "a gauge's own readings have no say in what's expected of it" {
+  expect_gauge(demo().report(storm, []).gauges[5], 54.0, 41.12)
+  gauges = demo().report(storm_with([0.0, 0.0, 0.0, 0.0]), []).gauges
+  expect_gauge(gauges[5], 0.0, 41.12)
+  expect_gauge(gauges[4], 39.0, 15.14)
+}
+
+test "an hour doesn't count for a gauge that's silent or above the ceiling" {
+  expect_gauge(demo().report(storm_with([none, none, 0.0, 0.0]), []).gauges[5], 0.0, 8.75)
+  expect_gauge(demo().report(storm_with([0.0, 0.0, 0.0, 9999.0]), []).gauges[5], 0.0, 40.37, 1)
+}
+
+test "nor does it count for a gauge with no other to judge it by" {
+  lone = changed(silent, [(5, 7.0), (10, each(none, 9999.0))])
+  gauges = demo().report(storm + [lone], []).gauges
+  expect_gauge(gauges[5], 54.0, 41.12)
+  expect gauges[10].read_mm == 26.0
+}
+
+test "a suspect has no say in what's expected of anyone" {
+  record = List.filled(4, changed(even(1.0), [(5, 99.9)]))
+  for number, gauge in demo().report(record, []).gauges {
+    if number == 5 { expect_gauge(gauge, 399.6, 4.0, 4) } else { expect_gauge(gauge, 4.0, 4.0) }
+  }
+}
+
+test "however wild a reading is, it has no say in its own expected total" {
+  options = Options { thresholds: Thresholds { ceiling_mm: F64.infinity() } }
+  pair = changed(silent, [(2, 3.0), (7, each(9999.0, 3.4e38, 1e100))])
+  expect demo().report([pair], [], options).gauges[7].expected_mm.is_near(3.0, 1e-9)
 }

@@ -1,0 +1,78 @@
+// Compares what each gauge read over a whole record with what the others predict for it.
+
+part of rainfall
+
+// `estimates` has the record's suspects, and nothing else of it is used.
+fn Estimator.report_gauges(
+  self,
+  record: [List<F64?>],
+  estimates: [Estimate?],
+  ceiling_mm: F64,
+) -> List<GaugeReport> fails Problem {
+  run_size = run_size_for(record.size)
+  by_run = parallel.filled_by(record.size.ceil_div(run_size), run => {
+    @add_up_run(record.chunk_up_to(run, run_size), estimates.chunk_up_to(run, run_size), ceiling_mm)
+  })
+
+  suspect_hours = count_suspects(estimates, @gauge_count)
+  List.filled_by(@gauge_count, gauge => GaugeReport {
+    read_mm: by_run.sum(totals => totals[gauge].read_mm),
+    expected_mm: by_run.sum(totals => totals[gauge].expected_mm),
+    suspect_hours: suspect_hours[gauge],
+  })
+}
+
+fn count_suspects(estimates: [Estimate?], gauge_count: Size) -> List<Int> {
+  var counts = List.filled(gauge_count, 0)
+  for hour in estimates {
+    estimate = hour else continue
+    for suspect in estimate.suspects { counts[suspect.gauge] += 1 }
+  }
+
+  counts
+}
+
+type GaugeTotals { read_mm: F64 = 0.0, expected_mm: F64 = 0.0 }
+
+fn Estimator.add_up_run(
+  self,
+  record: [List<F64?>],
+  estimates: [Estimate?],
+  ceiling_mm: F64,
+) -> List<GaugeTotals> fails Problem {
+  var totals = List.filled(@gauge_count, GaugeTotals {}), shared: Network? = none
+  for first in 0..record.size by group_size {
+    count = min(group_size, record.size - first)
+    trusted = List.filled_by(count, i => without_suspects(record[first + i], estimates[first + i]))
+    hours = read_hours(trusted, 0, count, @gauge_count)
+    @kriging.share(edit shared, hours)
+    network = shared else @kriging.whole
+    var all_sums = network.sums_of_all(hours)
+    for i, hour in hours {
+      // If an hour has two readings at or under the ceiling, at least two aren't suspect.
+      if hour.reading_count < 2 { continue }
+      predicted_mm = if hour.is_even() {
+        List.filled(@gauge_count, hour.lowest_mm)
+      } else {
+        Fit(network, hour, all_sums[i].take()).cross_predictions()
+      }
+
+      for gauge, reading in record[first + i] {
+        if reading is some(mm) and mm <= ceiling_mm {
+          totals[gauge].read_mm += mm
+          totals[gauge].expected_mm += depth_of(predicted_mm[gauge])
+        }
+      }
+    }
+  }
+
+  totals
+}
+
+fn without_suspects(take readings: List<F64?>, hour: Estimate?) -> List<F64?> {
+  if hour is some(estimate) {
+    for suspect in estimate.suspects { readings[suspect.gauge] = none }
+  }
+
+  readings
+}
