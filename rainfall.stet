@@ -85,6 +85,8 @@ pub data Report {
   hours: List<Estimate?>,
   basins: List<BasinReport>,
   gauges: List<GaugeReport>,
+  // The gauges that read far less than was expected, in order.
+  clogged: List<Int>,
 }
 
 // Learns how readings differ with distance, from all the pairs of gauges. The hours may be a long
@@ -193,12 +195,13 @@ pub fn Estimator.report(
   durations: [Int],
   options: Options = Options {},
 ) -> Report fails Problem {
-  if not options.thresholds.is_valid() { fail :bad_threshold }
+  if not options.thresholds.is_valid_for_report() { fail :bad_threshold }
   if durations.find_where(duration => duration < 1) is some(place) { fail :bad_duration(place) }
   hours = @estimate_hours(record, options)
   gauges = @report_gauges(record, hours, options.thresholds.ceiling_mm)
+  clogged = find_clogged(gauges, options.thresholds)
   basins = @report_basins(hours, durations)
-  Report { hours, basins, gauges }
+  Report { hours, basins, gauges, clogged }
 }
 
 // A record is cut into enough runs to keep the cores busy. A run's storms share one pass over the

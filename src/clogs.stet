@@ -1,6 +1,24 @@
-// Compares what each gauge read over a whole record with what the others predict for it.
+// Finds the clogged gauges, which read far less over a whole record than the others predict for
+// them.
 
 part of rainfall
+
+fn find_clogged(gauges: [GaugeReport], thresholds: Thresholds) -> List<Int> {
+  var clogged = List<Int>()
+  for number, gauge in gauges {
+    if gauge.is_clogged(thresholds) { clogged.push(number) }
+  }
+
+  clogged
+}
+
+// Readings come in steps, so exact ties are common, and rounding mustn't decide them.
+const margin = 1e-6
+
+fn GaugeReport.is_clogged(self, thresholds: Thresholds) -> Bool {
+  @expected_mm > thresholds.clog_mm * (1.0 + margin)
+    and @read_mm / @expected_mm < thresholds.clog_share * (1.0 - margin)
+}
 
 // `estimates` has the record's suspects, and nothing else of it is used.
 fn Estimator.report_gauges(

@@ -30,7 +30,7 @@ Problem is Shown {
       :basin_has_no_cells(basin) => "basin {basin} covers no cell's center: try a smaller cell_km"
       :too_many_cells =>
         "the map, or the box around a basin, has more than max_cells cells: raise that or cell_km"
-      :bad_threshold => "a threshold for suspects, or the ceiling, has to be above 0"
+      :bad_threshold => "a threshold, or the ceiling, has to be above 0, and clog_share at most 1"
       :wrong_reading_count(hour) => "hour {hour} needs one reading, or none, for each gauge"
       :bad_reading(hour, gauge) =>
         "gauge {gauge}'s reading in hour {hour} isn't a depth: use none for a missing one"

@@ -25,10 +25,18 @@ pub data Thresholds {
   mm: F64 = 1.0,
   // Infinity means that there's no ceiling.
   ceiling_mm: F64 = usual_ceiling_mm,
+  // Only a report uses these two. It calls a gauge clogged if more than this depth was expected of
+  // it, and it read less than this share of that. A depth of infinity means that none is clogged.
+  clog_mm: F64 = 25.0,
+  clog_share: F64 = 0.1,
 }
 
 pub fn Thresholds.is_valid(self) -> Bool {
   @standard_errors > 0.0 and @mm > 0.0 and @ceiling_mm > 0.0
+}
+
+pub fn Thresholds.is_valid_for_report(self) -> Bool {
+  @is_valid() and @clog_mm > 0.0 and 0.0 < @clog_share <= 1.0
 }
 
 // Returns the gauges that read above the ceiling, highest first and then by number. `expected_mm`

@@ -101,7 +101,7 @@ test "a spell isn't made of blank hours alone" {
 test "a bad threshold is refused first, then a duration, and then the record" {
   var record = copy storm
   record[2][3] = -999.0
-  bad = Options { thresholds: Thresholds { mm: 0.0 } }
+  bad = Options { thresholds: each(Thresholds { clog_share: 1.5 }, Thresholds { mm: 0.0 }) }
   expect demo().report(record, [0], bad) fails :bad_threshold
   expect demo().report(record, [0]) fails :bad_duration(0)
   expect demo().report(record, [3, Int.min_value(), 0]) fails :bad_duration(1)
@@ -148,4 +148,60 @@ test "however wild a reading is, it has no say in its own expected total" {
   options = Options { thresholds: Thresholds { ceiling_mm: F64.infinity() } }
   pair = changed(silent, [(2, 3.0), (7, each(9999.0, 3.4e38, 1e100))])
   expect demo().report([pair], [], options).gauges[7].expected_mm.is_near(3.0, 1e-9)
+}
+
+const clogged_storm = storm_with([0.0, 0.0, 0.0, 0.0])
+
+fn clogged_in(record: [List<F64?>], thresholds: Thresholds = Thresholds {}) -> List<Int> {
+  demo().report(record, [], Options { exclude_suspects: each(false, true), thresholds }).clogged
+}
+
+test "a gauge that no hour finds suspect is clogged over the storm" {
+  expect demo().estimate_hours(clogged_storm).all(hour => hour?.suspects.is_empty() == true)
+  expect clogged_in(clogged_storm) == [5]
+}
+
+test "a gauge isn't clogged if it read enough, or too little was expected" {
+  (record, thresholds) = each(
+    (storm, Thresholds {}),
+    (storm_with([none, none, 0.0, 0.0]), Thresholds {}),
+    (clogged_storm, Thresholds { clog_mm: 60.0 }),
+    (clogged_storm, Thresholds { clog_mm: F64.infinity() }),
+    (List.filled(4, changed(even(1.0), [(5, 99.9)])), Thresholds {}),
+  )
+
+  expect clogged_in(record, thresholds) == []
+}
+
+test "within a millionth of either threshold, a gauge isn't clogged" {
+  (others_mm, own_mm, is_clogged) = each(
+    (25.0, 0.0, false),
+    (25.00002, 0.0, false),
+    (25.00003, 0.0, true),
+    (30.0, 3.0, false),
+    (30.0, 2.999998, false),
+    (30.0, 2.999996, true),
+  )
+
+  record = [changed(even(others_mm), [(5, own_mm)])]
+  expect clogged_in(record) == if is_clogged { [5] } else { [] }
+}
+
+test "with a share of 1, any shortfall is a clog, but even rain isn't" {
+  (own_mm, is_clogged) = each((0.3, false), (0.29, true))
+  record = List.filled(100, changed(even(0.3), [(5, own_mm)]))
+  expect clogged_in(record, Thresholds { clog_share: 1.0 }).has(5) == is_clogged
+}
+
+test "a bad threshold for clogging is refused by a report, and ignored by estimating" {
+  bad = each(0.0, -1.0, F64.nan())
+  thresholds = each(
+    Thresholds { clog_mm: bad },
+    Thresholds { clog_share: bad },
+    Thresholds { clog_share: 1.0000001 },
+    Thresholds { clog_share: F64.infinity() },
+  )
+
+  expect demo().report([], [], Options { thresholds }) fails :bad_threshold
+  expect demo().estimate_hours(storm, Options { thresholds }) == demo().estimate_hours(storm)
 }
