@@ -197,9 +197,10 @@ pub fn Estimator.report(
 ) -> Report fails Problem {
   if not options.thresholds.is_valid_for_report() { fail :bad_threshold }
   if durations.find_where(duration => duration < 1) is some(place) { fail :bad_duration(place) }
-  hours = @estimate_hours(record, options)
+  var hours = @estimate_hours(record, options)
   gauges = @report_gauges(record, hours, options.thresholds.ceiling_mm)
   clogged = find_clogged(gauges, options.thresholds)
+  if options.exclude_suspects and not clogged.is_empty() { @leave_out(clogged, record, edit hours) }
   basins = @report_basins(hours, durations)
   Report { hours, basins, gauges, clogged }
 }

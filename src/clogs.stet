@@ -26,7 +26,7 @@ fn Estimator.report_gauges(
   record: [List<F64?>],
   estimates: [Estimate?],
   ceiling_mm: F64,
-) -> List<GaugeReport> fails Problem {
+) -> List<GaugeReport> {
   run_size = run_size_for(record.size)
   by_run = parallel.filled_by(record.size.ceil_div(run_size), run => {
     @add_up_run(record.chunk_up_to(run, run_size), estimates.chunk_up_to(run, run_size), ceiling_mm)
@@ -57,12 +57,12 @@ fn Estimator.add_up_run(
   record: [List<F64?>],
   estimates: [Estimate?],
   ceiling_mm: F64,
-) -> List<GaugeTotals> fails Problem {
+) -> List<GaugeTotals> {
   var totals = List.filled(@gauge_count, GaugeTotals {}), shared: Network? = none
   for first in 0..record.size by group_size {
     count = min(group_size, record.size - first)
     trusted = List.filled_by(count, i => without_suspects(record[first + i], estimates[first + i]))
-    hours = read_hours(trusted, 0, count, @gauge_count)
+    hours = read_hours(trusted, 0, count, @gauge_count) catch _ { never }
     @kriging.share(edit shared, hours)
     network = shared else @kriging.whole
     var all_sums = network.sums_of_all(hours)
@@ -85,6 +85,34 @@ fn Estimator.add_up_run(
   }
 
   totals
+}
+
+// Estimates the record again, without the clogged gauges and the suspects that are already listed.
+fn Estimator.leave_out(self, clogged: [Int], record: [List<F64?>], edit estimates: [Estimate?]) {
+  run_size = run_size_for(record.size)
+  parallel.each_index(record.size.ceil_div(run_size), run => {
+    @redo_run(clogged, record.chunk_up_to(run, run_size), edit estimates.chunk_up_to(run, run_size))
+  })
+}
+
+// Nobody is judged again, so no time is spent on looking for suspects.
+const trusting = Options {
+  thresholds: Thresholds { mm: F64.infinity(), ceiling_mm: F64.infinity() },
+}
+
+fn Estimator.redo_run(self, clogged: [Int], record: [List<F64?>], edit estimates: [Estimate?]) {
+  kept = List.filled_by(record.size, hour => {
+    var readings = without_suspects(record[hour], estimates[hour])
+    for gauge in clogged { readings[gauge] = none }
+    readings
+  })
+
+  var redone = List<Estimate?>.filled(kept.size, none)
+  @estimate_run(kept, 0, trusting, edit redone) catch _ { never }
+  for hour, edit estimate in estimates {
+    if edit redone[hour] is some(fresh) { fresh.suspects = estimate?.suspects else never }
+    estimate = redone[hour].take()
+  }
 }
 
 fn without_suspects(take readings: List<F64?>, hour: Estimate?) -> List<F64?> {

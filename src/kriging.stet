@@ -11,7 +11,8 @@ import ./rounding { Rounding }
 import ./suspects { Neighbors, Suspect, Thresholds }
 
 pub data Options {
-  // Suspects are always listed, but their readings are used unless this is set.
+  // Suspects are always listed, but their readings are used unless this is set. The same goes
+  // for a report's clogged gauges.
   exclude_suspects: Bool = false,
   thresholds: Thresholds = Thresholds {},
 }

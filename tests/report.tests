@@ -205,3 +205,71 @@ test "a bad threshold for clogging is refused by a report, and ignored by estima
   expect demo().report([], [], Options { thresholds }) fails :bad_threshold
   expect demo().estimate_hours(storm, Options { thresholds }) == demo().estimate_hours(storm)
 }
+
+const excluding = Options { exclude_suspects: true }
+
+fn expect_depths(report: Report, depths_mm: [F64; 2], blank_hours: [Int] = []) {
+  for basin, total in totals(report) {
+    expect total.depth_mm.is_near(depths_mm[basin], 0.01) and total.blank_hours == blank_hours
+  }
+}
+
+test "a clogged gauge is used unless the caller allows it to be excluded" {
+  kept = demo().report(clogged_storm, [])
+  expect_spell(kept.basins[0].total, 0, (23.26, 5.43, 9.70))
+  expect_spell(kept.basins[1].total, 0, (42.11, 3.75, 7.26))
+  expect totals(kept).all(total => total.used == everyone)
+
+  excluded = demo().report(clogged_storm, [], excluding)
+  expect_spell(excluded.basins[0].total, 0, (38.09, 4.14, 8.01))
+  expect_spell(excluded.basins[1].total, 0, (43.10, 2.92, 5.70))
+  expect excluded.hours.all(hour => hour?.used == everyone.filter(gauge => gauge != 5))
+  expect excluded.clogged == [5] and excluded.gauges == kept.gauges
+}
+
+test "with nobody clogged or suspect, exclusion changes nothing" {
+  options = Options { exclude_suspects: true, thresholds: Thresholds { clog_mm: 60.0 } }
+  expect demo().report(clogged_storm, [2], options)
+    == demo().report(clogged_storm, [2], Options { ..options, exclude_suspects: false })
+}
+
+test "a gauge that read 0 when little was expected stays in" {
+  report = demo().report(storm_with([none, none, 0.0, 0.0]), [], excluding)
+  expect_depths(report, [34.98, 42.89])
+  expect totals(report).all(total => total.used == everyone)
+}
+
+test "a clogged gauge that's left out is still listed as an hour's suspect" {
+  report = demo().report(storm_with([0.0, 0.0, 0.0, 9999.0]), [], excluding)
+  expect report.clogged == [5]
+  expect report.hours[3]?.suspects.map(suspect => suspect.gauge) == [5]
+  expect_depths(report, [38.09, 43.10])
+}
+
+test "an hour that exclusion leaves with no reading is blank" {
+  record = clogged_storm + [changed(silent, [(5, 0.0), (10, 9999.0)])]
+  (kept, excluded) = (demo().report(record, []), demo().report(record, [], excluding))
+  expect_depths(kept, [1729.08, 5893.44])
+  expect_depths(excluded, [38.09, 43.10], [4])
+  for report in [kept, excluded] {
+    expect report.clogged == [5] and report.gauges[10].suspect_hours == 1
+    expect_gauge(report.gauges[5], 0.0, 41.12)
+  }
+}
+
+test "a suspect is left out of the totals only if the caller allows it" {
+  record = List.filled(4, changed(even(1.0), [(5, 99.9)]))
+  expect_depths(demo().report(record, []), [147.24, 13.82])
+  expect_depths(demo().report(record, [], excluding), [4.00, 4.00])
+}
+
+test "nobody is judged again once a clogged gauge is out" {
+  // In the last hour, gauges 5 and 10 hide each other.
+  hiding = changed(even(20.0), [(5, 0.0), (10, 40.0)])
+  expect demo().estimate(hiding, excluding)?.used == everyone
+  expect demo().estimate(changed(hiding, [(5, none)]), excluding)?.used.has(10) == false
+
+  report = demo().report(clogged_storm + [hiding], [], excluding)
+  expect report.clogged == [5] and report.hours[4]?.suspects.is_empty() == true
+  expect report.hours[4]?.used == everyone.filter(gauge => gauge != 5)
+}
