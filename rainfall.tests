@@ -321,3 +321,25 @@ test "at any scale, learning gives a variogram or says that it's too little" (se
     }
   }
 }
+
+test "any floats are either refused or reported on" (
+  places: [(i8, F64); 4],
+  hours: [[F64?; 4]; 3],
+  sizes: [F64; 3],
+  durations: [Int; 2],
+  exclude_suspects: Bool,
+) {
+  gauges = places.map(((x, y)) => at(F64(x), y % 1e6))
+  model = Variogram(sizes[0].abs(), sizes[1].abs(), 0.0) catch _ { return }
+  estimator = Estimator(gauges, [square(0.0, 0.0, 3.0)], model) catch _ { return }
+  record = hours.map(readings => readings.map(reading => reading.map(mm => mm.abs() % 1e100)))
+  options = Options {
+    exclude_suspects,
+    thresholds: Thresholds { ..no_ceiling, clog_mm: sizes[2].abs() },
+  }
+
+  report = estimator.report(record, durations.map(each => max(each, 1)), options) catch _ { return }
+  expect report.gauges.all(gauge => 0.0 <= gauge.expected_mm < F64.infinity())
+  total = report.basins[0].total else return
+  expect [total.depth_mm, total.error_mm, total.greatest_error_mm].all(mm => mm.is_finite())
+}

@@ -2,7 +2,10 @@
 // code. It works with semivariances, drops missing gauges from the list, and solves new equations
 // by Gaussian elimination for every question.
 
-import rainfall { Basin, BasinRain, Estimate, Options, Point, Suspect, Thresholds, Variogram }
+import rainfall {
+  Basin, BasinRain, BasinReport, Estimate, GaugeReport, Options, Report, Spell, Point, Suspect,
+  Thresholds, Variogram,
+}
 
 data Sample { gauge: Int, place: Point, mm: F64 }
 
@@ -16,11 +19,7 @@ pub fn Plain.new(gauges: [Point], basins: [Basin], model: Variogram, cell_km: F6
 }
 
 pub fn Plain.estimate(self, readings: [F64?], options: Options) -> Estimate? {
-  var samples = List<Sample>()
-  for gauge, reading in readings {
-    if reading is some(mm) { samples.push(Sample { gauge, place: @gauges[gauge], mm }) }
-  }
-
+  var samples = @samples(readings)
   if samples.is_empty() { return none }
   ceiling_mm = options.thresholds.ceiling_mm
   possible = samples.filter(sample => sample.mm <= ceiling_mm)
@@ -47,6 +46,97 @@ pub fn Plain.estimate(self, readings: [F64?], options: Options) -> Estimate? {
   })
 
   Estimate { basins, used: samples.map(sample => sample.gauge), suspects }
+}
+
+fn Plain.samples(self, readings: [F64?]) -> List<Sample> {
+  var samples = List<Sample>()
+  for gauge, reading in readings {
+    if reading is some(mm) { samples.push(Sample { gauge, place: @gauges[gauge], mm }) }
+  }
+
+  samples
+}
+
+pub fn Plain.report(self, record: [List<F64?>], durations: [Int], options: Options) -> Report {
+  limits = options.thresholds
+  var hours = record.map(readings => @estimate(readings, options))
+  gauges =
+    List.filled_by(@gauges.size, gauge => @gauge_report(gauge, record, hours, limits.ceiling_mm))
+  clogged = List.filled_by(gauges.size, gauge => gauge).filter(gauge => {
+    GaugeReport { read_mm, expected_mm, .. } = gauges[gauge]
+    expected_mm > tie * limits.clog_mm and tie * read_mm < limits.clog_share * expected_mm
+  })
+
+  for number, edit hour in hours {
+    first = hour else continue
+    if not (options.exclude_suspects and first.used.any(gauge => clogged.has(gauge))) { continue }
+    left = List<F64?>.filled_by(gauges.size, gauge => {
+      if first.used.has(gauge) and not clogged.has(gauge) { record[number][gauge] } else { none }
+    })
+
+    hour = @estimate(left, Options { thresholds: limits })
+      .map(again => Estimate { ..again, suspects: first.suspects })
+  }
+
+  basins = List.filled_by(@cells.size, basin => basin_report(hours, basin, durations))
+  Report { hours, basins, gauges, clogged }
+}
+
+fn Plain.gauge_report(
+  self,
+  gauge: Int,
+  record: [List<F64?>],
+  hours: [Estimate?],
+  ceiling_mm: F64,
+) -> GaugeReport {
+  var report = GaugeReport { read_mm: 0.0, expected_mm: 0.0, suspect_hours: 0 }
+  for hour, readings in record {
+    suspects = hours[hour]?.suspects.map(suspect => suspect.gauge) else continue
+    if suspects.has(gauge) { report.suspect_hours += 1 }
+    possible = @samples(readings).filter(sample => sample.mm <= ceiling_mm)
+    own = possible.first_where(sample => sample.gauge == gauge) else continue
+    if possible.size == 1 { continue }
+    others = possible.filter(sample => sample.gauge != gauge and not suspects.has(sample.gauge))
+    report.read_mm += own.mm
+    report.expected_mm += max(Equations(@model, others).predict([own.place]).mm, 0.0)
+  }
+
+  report
+}
+
+// Adds up every spell afresh.
+pub fn basin_report(hours: [Estimate?], basin: Int, durations: [Int]) -> BasinReport {
+  wettest = durations.map(duration => {
+    spells = List
+      .filled_by(max(hours.size - duration + 1, 0), first => first)
+      .filter_map(first => spell(hours, basin, first, duration))
+    most_mm = spells.map(each => F64(each.depth_mm)).max() else return none
+    copy spells.filter(each => most_mm - each.depth_mm <= tie * 0.001)[0]
+  })
+
+  BasinReport { total: spell(hours, basin, 0, hours.size), wettest }
+}
+
+pub fn spell(hours: [Estimate?], basin: Int, first_hour: Int, duration: Int) -> Spell? {
+  numbers = List.filled_by(duration, i => first_hour + i)
+  estimates = numbers.filter_map(hour => hours[hour])
+  if estimates.is_empty() { return none }
+  rains = estimates.map(estimate => estimate.basins[basin])
+  Spell {
+    first_hour,
+    depth_mm: total(rains, rain => rain.depth_mm),
+    error_mm: total(rains, rain => rain.error_mm.powi(2)).sqrt(),
+    greatest_error_mm: total(rains, rain => rain.error_mm),
+    used: Set.of(estimates.flat_map(estimate => estimate.used)).keys().sorted(),
+    blank_hours: numbers.filter(hour => hours[hour] is none),
+  }
+}
+
+// Whether two spells are the same, but for rounding in their errors' squares.
+pub fn is_same_spell(a: Spell?, b: Spell?) -> Bool {
+  (some(fast), some(slow)) = (a, b) else return a == b
+  fast.error_mm.is_near(slow.error_mm, 1e-10 * slow.error_mm)
+    and Spell { ..fast, error_mm: slow.error_mm } == slow
 }
 
 // Numbers that are within this factor of each other count as equal.
