@@ -68,3 +68,10 @@ fn any_storm(edit rng: Rng) -> Storm {
     weather.thunderstorm(edit rng, side_km)
   }
 }
+
+pub fn timed<T: Owned, E>(job: Str, work: fn() -> T fails E) -> T fails E {
+  start = Clock.monotonic()
+  answer = work()
+  Console.print("{job.pad_end(27)}{Clock.monotonic() - start}")
+  answer
+}

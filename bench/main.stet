@@ -4,7 +4,7 @@
 import parallel
 import rainfall { Estimator, MapOptions, Options }
 import random
-import ./district { Record, side_km }
+import ./district { Record, side_km, timed }
 import ../tests/plain { Plain }
 import ../tests/weather
 
@@ -51,11 +51,4 @@ fn main() -> u8 {
   }
 
   if is_right { 0 } else { 1 }
-}
-
-fn timed<T: Owned, E>(job: Str, work: fn() -> T fails E) -> T fails E {
-  start = Clock.monotonic()
-  answer = work()
-  Console.print("{job.pad_end(27)}{Clock.monotonic() - start}")
-  answer
 }
