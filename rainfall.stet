@@ -8,14 +8,14 @@ pub module
 must only panic explicitly
 must terminate
 
-part src/clogs, src/rules, src/runs, src/spells
+part src/clogs, src/report_rules, src/rules, src/runs, src/spells
 
 import parallel
 import ./src/equations { Equations }
 import ./src/fit { Fit }
-import ./src/gauge_set { GaugeSet }
+import ./src/gauge_set { GaugeSet, is_rising }
 import ./src/grid { Grid }
-import ./src/hour { Hour, is_usable_hour, read_hours }
+import ./src/hour { Hour, is_usable_hour, is_valid_hour, read_hours }
 import ./src/kriging { Kriging, Outcome }
 import ./src/learning
 import ./src/network { Network }
@@ -25,7 +25,7 @@ import ./src/square { Storm, are_for }
 import ./src/suspects
 import ./src/tables { Tables, depth_of }
 import ./src/variogram
-import ./src/wettest { RunningTotals }
+import ./src/wettest { RunningTotals, wettest_is_known }
 
 pub type Point = point.Point
 pub type Basin = grid.Basin
@@ -195,9 +195,28 @@ pub fn Estimator.report(
   durations: [Int],
   options: Options = Options {},
 ) -> Report fails Problem {
+  spec limits = options.thresholds
+  spec has_thresholds =
+    are_above_zero(limits) and limits.clog_mm > 0.0 and 0.0 < limits.clog_share <= 1.0
+  spec has_durations = every duration in durations { duration >= 1 }
+  claim succeeds
+    == (has_thresholds
+      and has_durations
+      and every readings in record { @accepts(readings, options) })
+  claim if not has_thresholds {
+    fails :bad_threshold
+  } else if not has_durations {
+    fails :bad_duration(_)
+  }
+
+  claim if succeeds and @estimate_hours(record, options) returns estimates {
+    @keeps_report_rules(result, estimates, durations, options)
+  }
+
   if not options.thresholds.is_valid_for_report() { fail :bad_threshold }
   if durations.find_where(duration => duration < 1) is some(place) { fail :bad_duration(place) }
   var hours = @estimate_hours(record, options)
+  proof estimates_fit(self, hours, record, options)
   gauges = @report_gauges(record, hours, options.thresholds.ceiling_mm)
   clogged = find_clogged(gauges, options.thresholds)
   if options.exclude_suspects and not clogged.is_empty() { @leave_out(clogged, record, edit hours) }

@@ -4,8 +4,12 @@
 part of rainfall
 
 fn find_clogged(gauges: [GaugeReport], thresholds: Thresholds) -> List<Int> {
+  claim lists_clogged(result, gauges, thresholds)
+
   var clogged = List<Int>()
   for number, gauge in gauges {
+    invariant lists_clogged(clogged, gauges[..number], thresholds)
+
     if gauge.is_clogged(thresholds) { clogged.push(number) }
   }
 
@@ -27,12 +31,16 @@ fn Estimator.report_gauges(
   estimates: [Estimate?],
   ceiling_mm: F64,
 ) -> List<GaugeReport> {
+  proved require @are_for_record(estimates, record)
+
+  claim result.size == @gauge_count and counts_suspects(result, estimates)
+
   run_size = run_size_for(record.size)
   by_run = parallel.filled_by(record.size.ceil_div(run_size), run => {
     @add_up_run(record.chunk_up_to(run, run_size), estimates.chunk_up_to(run, run_size), ceiling_mm)
   })
 
-  suspect_hours = count_suspects(estimates, @gauge_count)
+  suspect_hours = @count_suspects(estimates)
   List.filled_by(@gauge_count, gauge => GaugeReport {
     read_mm: by_run.sum(totals => totals[gauge].read_mm),
     expected_mm: by_run.sum(totals => totals[gauge].expected_mm),
@@ -40,11 +48,29 @@ fn Estimator.report_gauges(
   })
 }
 
-fn count_suspects(estimates: [Estimate?], gauge_count: Size) -> List<Int> {
-  var counts = List.filled(gauge_count, 0)
-  for hour in estimates {
+fn Estimator.count_suspects(self, estimates: [Estimate?]) -> List<Int> {
+  proved require every hour in estimates { @could_give(hour) }
+
+  claim result.size == @gauge_count
+  claim every gauge, count in result {
+    count == estimates.count(hour => is_suspect_in(hour, gauge))
+  }
+
+  var counts = List.filled(@gauge_count, 0)
+  for number, hour in estimates {
+    invariant every gauge, count in counts {
+      count == estimates[..number].count(done => is_suspect_in(done, gauge))
+    }
+
     estimate = hour else continue
-    for suspect in estimate.suspects { counts[suspect.gauge] += 1 }
+    spec before = counts
+    for i, suspect in estimate.suspects {
+      invariant every gauge, count in counts {
+        count == before[gauge] + Int(any done in 0..i { estimate.suspects[done].gauge == gauge })
+      }
+
+      counts[suspect.gauge] += 1
+    }
   }
 
   counts
@@ -58,10 +84,16 @@ fn Estimator.add_up_run(
   estimates: [Estimate?],
   ceiling_mm: F64,
 ) -> List<GaugeTotals> {
+  proved require @are_for_record(estimates, record)
+
+  claim result.size == @gauge_count
+
   var totals = List.filled(@gauge_count, GaugeTotals {}), shared: Network? = none
   for first in 0..record.size by group_size {
+    invariant if shared is some(network) { @kriging.is_source_of(network) }
+
     count = min(group_size, record.size - first)
-    trusted = List.filled_by(count, i => without_suspects(record[first + i], estimates[first + i]))
+    trusted = List.filled_by(count, i => @without_suspects(record[first + i], estimates[first + i]))
     hours = read_hours(trusted, 0, count, @gauge_count) catch _ { never }
     @kriging.share(edit shared, hours)
     network = shared else @kriging.whole
@@ -89,8 +121,23 @@ fn Estimator.add_up_run(
 
 // Estimates the record again, without the clogged gauges and the suspects that are already listed.
 fn Estimator.leave_out(self, clogged: [Int], record: [List<F64?>], edit estimates: [Estimate?]) {
+  proved require @are_for_record(estimates, record), exclude_suspects(estimates, record)
+  proved require every gauge in clogged { 0 <= gauge < @gauge_count }
+
+  claim every hour, estimate in estimates {
+    is_without(estimate, (old estimates)[hour], clogged) and @could_give(estimate)
+  }
+
   run_size = run_size_for(record.size)
   parallel.each_index(record.size.ceil_div(run_size), run => {
+    invariant every hour, estimate in estimates {
+      if hour < run * run_size {
+        is_without(estimate, (old estimates)[hour], clogged) and @could_give(estimate)
+      } else {
+        identical(estimate, (old estimates)[hour])
+      }
+    }
+
     @redo_run(clogged, record.chunk_up_to(run, run_size), edit estimates.chunk_up_to(run, run_size))
   })
 }
@@ -101,24 +148,125 @@ const trusting = Options {
 }
 
 fn Estimator.redo_run(self, clogged: [Int], record: [List<F64?>], edit estimates: [Estimate?]) {
+  proved require @are_for_record(estimates, record), exclude_suspects(estimates, record)
+  proved require every gauge in clogged { 0 <= gauge < @gauge_count }
+
+  claim every hour, estimate in estimates {
+    is_without(estimate, (old estimates)[hour], clogged) and @could_give(estimate)
+  }
+
   kept = List.filled_by(record.size, hour => {
-    var readings = without_suspects(record[hour], estimates[hour])
-    for gauge in clogged { readings[gauge] = none }
-    readings
+    @silenced(@without_suspects(record[hour], estimates[hour]), clogged)
   })
 
+  prove every hour, readings in kept { @has_just_kept(readings, estimates[hour], clogged) }
   var redone = List<Estimate?>.filled(kept.size, none)
   @estimate_run(kept, 0, trusting, edit redone) catch _ { never }
-  for hour, edit estimate in estimates {
-    if edit redone[hour] is some(fresh) { fresh.suspects = estimate?.suspects else never }
-    estimate = redone[hour].take()
+  for hour in 0..estimates.size {
+    invariant every done in 0..hour {
+      is_without(estimates[done], (old estimates)[done], clogged) and @could_give(estimates[done])
+    }
+
+    invariant every later in hour..estimates.size {
+      identical(estimates[later], (old estimates)[later])
+        and keeps_rules(redone[later], kept[later], trusting, @basin_count())
+    }
+
+    proof redone_is_without(self, redone[hour], estimates[hour], kept[hour], clogged)
+    estimates[hour] = with_suspects_of(estimates[hour], redone[hour].take())
   }
 }
 
-fn without_suspects(take readings: List<F64?>, hour: Estimate?) -> List<F64?> {
-  if hour is some(estimate) {
-    for suspect in estimate.suspects { readings[suspect.gauge] = none }
+fn with_suspects_of(before: Estimate?, take after: Estimate?) -> Estimate? {
+  var estimate = try after
+  estimate.suspects = (try before).suspects
+  estimate
+}
+
+fn Estimator.without_suspects(self, readings: [F64?], hour: Estimate?) -> List<F64?> {
+  proved require is_valid_hour(readings, @gauge_count), @could_give(hour)
+
+  claim is_valid_hour(result, @gauge_count)
+  claim every gauge, reading in result {
+    (reading is none) == (readings[gauge] is none or is_suspect_in(hour, gauge))
+  }
+
+  estimate = hour else return copy readings
+  @silenced(copy readings, estimate.suspects.map(suspect => suspect.gauge))
+}
+
+fn Estimator.silenced(self, take readings: List<F64?>, gauges: [Int]) -> List<F64?> {
+  proved require is_valid_hour(readings, @gauge_count)
+  proved require every gauge in gauges { 0 <= gauge < @gauge_count }
+
+  claim is_valid_hour(result, @gauge_count)
+  claim every gauge, reading in result {
+    identical(reading, if gauges.has(gauge) { none } else { (old readings)[gauge] })
+  }
+
+  for i, gauge in gauges {
+    invariant every each, reading in readings {
+      identical(reading, if gauges[..i].has(each) { none } else { (old readings)[each] })
+    }
+
+    readings[gauge] = none
   }
 
   readings
+}
+
+// The rest is for the proofs.
+
+spec fn Estimator.are_for_record(self, estimates: [Estimate?], record: [List<F64?>]) -> Bool {
+  estimates.size == record.size
+    and (every readings in record { is_valid_hour(readings, @gauge_count) })
+    and every hour in estimates { @could_give(hour) }
+}
+
+spec fn exclude_suspects(estimates: [Estimate?], record: [List<F64?>]) -> Bool {
+  estimates.size == record.size and every hour, readings in record {
+    every gauge, reading in readings {
+      uses(estimates[hour], gauge)
+        == (reading is not none and not is_suspect_in(estimates[hour], gauge))
+    }
+  }
+}
+
+spec fn Estimator.has_just_kept(self, readings: [F64?], hour: Estimate?, clogged: [Int]) -> Bool {
+  is_valid_hour(readings, @gauge_count) and every gauge, reading in readings {
+    (reading is not none) == (uses(hour, gauge) and not clogged.has(gauge))
+  }
+}
+
+proof fn estimates_fit(
+  estimator: Estimator,
+  estimates: [Estimate?],
+  record: [List<F64?>],
+  options: Options,
+) {
+  require estimates.size == record.size
+  require every hour, readings in record {
+    estimator.accepts(readings, options)
+      and keeps_rules(estimates[hour], readings, options, estimator.basin_count())
+  }
+
+  claim estimator.are_for_record(estimates, record)
+  claim if options.exclude_suspects { exclude_suspects(estimates, record) }
+
+  prove every hour, readings in record { estimator.could_give(estimates[hour]) } by {
+    unfold keeps_rules(estimates[hour], readings, options, estimator.basin_count())
+  }
+}
+
+proof fn redone_is_without(
+  estimator: Estimator,
+  after: Estimate?,
+  before: Estimate?,
+  kept: [F64?],
+  clogged: [Int],
+) {
+  require keeps_rules(after, kept, trusting, estimator.basin_count())
+  require estimator.could_give(before), estimator.has_just_kept(kept, before, clogged)
+  claim is_without(with_suspects_of(before, after), before, clogged)
+  claim estimator.could_give(with_suspects_of(before, after))
 }

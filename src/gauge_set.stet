@@ -78,7 +78,12 @@ pub inline fn GaugeSet.add_block(edit self, first: Size, bits: u16) {
 pub fn GaugeSet.add_all(edit self, other: GaugeSet) {
   require other.gauge_count == @gauge_count
 
+  claim every gauge in 0..@gauge_count {
+    @has(gauge) == ((old self).has(gauge) or other.has(gauge))
+  }
+
   for number, edit word in @words { word |= other.words[number] }
+  prove every number, word in @words { word == (old @words)[number] | other.words[number] }
 }
 
 pub fn GaugeSet.keep_only(edit self, other: GaugeSet) {
