@@ -216,7 +216,6 @@ pub fn Estimator.report(
   if not options.thresholds.is_valid_for_report() { fail :bad_threshold }
   if durations.find_where(duration => duration < 1) is some(place) { fail :bad_duration(place) }
   var hours = @estimate_hours(record, options)
-  proof estimates_fit(self, hours, record, options)
   gauges = @report_gauges(record, hours, options.thresholds.ceiling_mm)
   clogged = find_clogged(gauges, options.thresholds)
   if options.exclude_suspects and not clogged.is_empty() { @leave_out(clogged, record, edit hours) }

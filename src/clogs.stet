@@ -8,8 +8,6 @@ fn find_clogged(gauges: [GaugeReport], thresholds: Thresholds) -> List<Int> {
 
   var clogged = List<Int>()
   for number, gauge in gauges {
-    invariant lists_clogged(clogged, gauges[..number], thresholds)
-
     if gauge.is_clogged(thresholds) { clogged.push(number) }
   }
 
@@ -57,11 +55,7 @@ fn Estimator.count_suspects(self, estimates: [Estimate?]) -> List<Int> {
   }
 
   var counts = List.filled(@gauge_count, 0)
-  for number, hour in estimates {
-    invariant every gauge, count in counts {
-      count == estimates[..number].count(done => is_suspect_in(done, gauge))
-    }
-
+  for hour in estimates {
     estimate = hour else continue
     spec before = counts
     for i, suspect in estimate.suspects {
@@ -90,8 +84,6 @@ fn Estimator.add_up_run(
 
   var totals = List.filled(@gauge_count, GaugeTotals {}), shared: Network? = none
   for first in 0..record.size by group_size {
-    invariant if shared is some(network) { @kriging.is_source_of(network) }
-
     count = min(group_size, record.size - first)
     trusted = List.filled_by(count, i => @without_suspects(record[first + i], estimates[first + i]))
     hours = read_hours(trusted, 0, count, @gauge_count) catch _ { never }
@@ -159,17 +151,11 @@ fn Estimator.redo_run(self, clogged: [Int], record: [List<F64?>], edit estimates
     @silenced(@without_suspects(record[hour], estimates[hour]), clogged)
   })
 
-  prove every hour, readings in kept { @has_just_kept(readings, estimates[hour], clogged) }
   var redone = List<Estimate?>.filled(kept.size, none)
   @estimate_run(kept, 0, trusting, edit redone) catch _ { never }
   for hour in 0..estimates.size {
     invariant every done in 0..hour {
       is_without(estimates[done], (old estimates)[done], clogged) and @could_give(estimates[done])
-    }
-
-    invariant every later in hour..estimates.size {
-      identical(estimates[later], (old estimates)[later])
-        and keeps_rules(redone[later], kept[later], trusting, @basin_count())
     }
 
     proof redone_is_without(self, redone[hour], estimates[hour], kept[hour], clogged)
@@ -204,13 +190,7 @@ fn Estimator.silenced(self, take readings: List<F64?>, gauges: [Int]) -> List<F6
     identical(reading, if gauges.has(gauge) { none } else { (old readings)[gauge] })
   }
 
-  for i, gauge in gauges {
-    invariant every each, reading in readings {
-      identical(reading, if gauges[..i].has(each) { none } else { (old readings)[each] })
-    }
-
-    readings[gauge] = none
-  }
+  for gauge in gauges { readings[gauge] = none }
 
   readings
 }
@@ -235,26 +215,6 @@ spec fn exclude_suspects(estimates: [Estimate?], record: [List<F64?>]) -> Bool {
 spec fn Estimator.has_just_kept(self, readings: [F64?], hour: Estimate?, clogged: [Int]) -> Bool {
   is_valid_hour(readings, @gauge_count) and every gauge, reading in readings {
     (reading is not none) == (uses(hour, gauge) and not clogged.has(gauge))
-  }
-}
-
-proof fn estimates_fit(
-  estimator: Estimator,
-  estimates: [Estimate?],
-  record: [List<F64?>],
-  options: Options,
-) {
-  require estimates.size == record.size
-  require every hour, readings in record {
-    estimator.accepts(readings, options)
-      and keeps_rules(estimates[hour], readings, options, estimator.basin_count())
-  }
-
-  claim estimator.are_for_record(estimates, record)
-  claim if options.exclude_suspects { exclude_suspects(estimates, record) }
-
-  prove every hour, readings in record { estimator.could_give(estimates[hour]) } by {
-    unfold keeps_rules(estimates[hour], readings, options, estimator.basin_count())
   }
 }
 

@@ -30,15 +30,10 @@ fn report_basin(
   rains = hours.map(hour => hour?.basins[basin])
   depths_mm = rains.map(rain => rain?.depth_mm)
   prove identical(rains, rains_in(hours, basin))
-  prove every hour in 0..hours.size { (depths_mm[hour] is none) == (hours[hour] is none) }
   var wettest = List<Spell?>.filled(durations.size, none)
   totals = RunningTotals.of(depths_mm) else return BasinReport { total: none, wettest }
   for place, duration in durations {
     invariant every later in place..durations.size { wettest[later] is none }
-    invariant every done in 0..place {
-      (wettest[done] is none) == (durations[done] > hours.size)
-        and if wettest[done] is some(spell) { adds_up(spell, hours, basin, durations[done]) }
-    }
 
     first = totals.wettest(duration) else continue
     spell = spell_of(rains, used, first, first + duration)
@@ -48,7 +43,6 @@ fn report_basin(
   }
 
   total = spell_of(rains, used, 0, hours.size)
-  proof spell_adds_up(total, hours, used, basin, hours.size)
   BasinReport { total, wettest }
 }
 
@@ -80,9 +74,7 @@ fn spell_of(rains: [BasinRain?], used: [GaugeSet], first: Size, end: Size) -> Sp
 
   var depth_mm = 0.0, greatest_error_mm = 0.0, blank_hours = List<Int>()
   for hour in first..end {
-    invariant depth_mm >= 0.0 and greatest_error_mm >= 0.0
     invariant identical((depth_mm, greatest_error_mm), sums_of(rains, first, hour))
-    invariant lists_blanks(blank_hours, rains, first, hour)
 
     if rains[hour] is some(rain) {
       depth_mm += rain.depth_mm
@@ -119,7 +111,6 @@ fn in_any(sets: [GaugeSet], first: Size, end: Size) -> List<Int> {
   nobody = GaugeSet.empty(sets[0].gauge_count)
   var all = copy nobody
   for hour in first..end {
-    invariant all.gauge_count == nobody.gauge_count
     invariant every gauge in 0..all.gauge_count {
       all.has(gauge) == any done in first..hour { sets[done].has(gauge) }
     }

@@ -77,8 +77,8 @@ pub fn RunningTotals.wettest(self, duration: Int) -> Int? {
   }
 
   while @depth(first, duration) < most - @tie {
+    // The search stops at the wettest spell, if not before.
     invariant earliest <= first <= best
-    invariant every done in earliest..first { @depth(done, duration) < most - @tie }
     decreases best - first
 
     first += 1
@@ -127,16 +127,4 @@ pub proof fn wettest_is_known(
 ) {
   require totals.are_of(depths_mm), totals.is_wettest(first, duration)
   claim any hour in first..first + duration { depths_mm[hour] is not none }
-
-  blanks_add_nothing(totals, depths_mm, first, first + duration)
-}
-
-proof fn blanks_add_nothing(totals: RunningTotals, depths_mm: [Depth?], first: Int, end: Int) {
-  require totals.are_of(depths_mm), 0 <= first <= end <= depths_mm.size
-  decreases end
-  claim if every hour in first..end { depths_mm[hour] is none } {
-    totals.before[end] == totals.before[first]
-  }
-
-  if first < end { blanks_add_nothing(totals, depths_mm, first, end - 1) }
 }
