@@ -1,21 +1,11 @@
 // Estimates a short storm over two basins, from twelve gauges. In its last hour one gauge is
 // silent, and another is clogged.
 
-import rainfall { Basin, Estimate, Estimator, Options, Point }
-
-const basin_names = ["Mill Creek", "Dry Wash"]
-
-fn points(kms: [(F64, F64)]) -> List<Point> { kms.map(((x_km, y_km)) => Point { x_km, y_km }) }
+import rainfall { Estimate, Estimator, Options }
+import ./district { basin_names }
 
 fn main() {
-  north = points([(1.0, 11.0), (6.0, 12.0), (12.0, 10.0), (17.0, 11.0)])
-  middle = points([(2.0, 6.0), (6.0, 7.0), (11.0, 5.0), (16.0, 6.0)])
-  south = points([(0.0, 1.0), (7.0, 2.0), (12.0, 0.0), (18.0, 2.0)])
-  gauges = north + middle + south
-  basins = [
-    Basin(points([(1.0, 2.0), (9.0, 3.0), (10.0, 9.0), (3.0, 11.0)])),
-    Basin(points([(9.0, 3.0), (17.0, 1.0), (16.0, 10.0), (10.0, 9.0)])),
-  ]
+  (gauges, basins) = (district.gauges(), district.basins())
 
   // Each hour has an entry for each gauge, in millimeters.
   record: List<List<F64?>> = [
