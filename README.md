@@ -1,6 +1,6 @@
 # rainfall
 
-A Stet package that estimates each hour's rainfall over drainage basins from scattered gauges, by ordinary kriging. Each basin gets a depth and a standard error. Each hour lists the gauges that were used, and those that the others predict badly.
+A Stet package that estimates each hour's rainfall over drainage basins from scattered gauges, by ordinary kriging. Each basin gets a depth and a standard error. Each hour lists the gauges that were used, and those that the others predict badly. A storm report adds up the hours, finds the wettest spells, and lists clogged gauges.
 
 Add it to a program with `stet add PATH district/rainfall`, where PATH is this folder.
 
@@ -35,6 +35,7 @@ fn main() {
 | `Estimator(gauges, basins, variogram)` | Builds the tables. Add `MapOptions { cell_km: 0.5 }` for cells other than 1 km. |
 | `estimator.estimate(readings)` | Estimates one hour, or returns none if no gauge reported. |
 | `estimator.estimate_hours(hours)` | Does the same for many hours, on all cores. |
+| `estimator.report(hours, durations)` | Reports on consecutive hours: each basin's total and wettest spells, and the clogged gauges. |
 
 Places are kilometers on a flat map, such as a UTM zone, and not degrees. Gauges and basins are numbered from 0 in the order given. Basins may overlap, and may have holes or several parts. Bad input, such as a reading of -999, fails with a `Problem` that says where it is.
 
@@ -46,7 +47,7 @@ The other gauges are judged as if those had been silent. One is suspect if it mi
 - 1 mm, which is `Options.thresholds.mm`
 - twice the spread of the eight nearest readings, without their highest and lowest. This protects the gauges under a thunderstorm.
 
-Suspects are always listed, but **their readings are used unless you pass `Options { exclude_suspects: true }`** to either estimating call. That goes for a reading above the ceiling too. Allow it with care, since a real shower that hit just one gauge looks the same as a fault.
+Suspects are always listed, but **their readings are used unless you pass `Options { exclude_suspects: true }`** to an estimating call or a report. That goes for a reading above the ceiling too. Allow it with care, since a real shower that hit just one gauge looks the same as a fault.
 
 Under the ceiling, bad gauges can hide each other, since each one widens the others' standard errors. Two of a dozen, or 45 of 300, may go unflagged even if they read 499, and so may three that are side by side. Learning is spoiled too if more than about one gauge in a hundred is stuck under the ceiling. So set the ceiling as low as your climate allows, in both learning and estimating, and pass none for any lower value that your loggers use to mean a fault.
 
@@ -62,6 +63,44 @@ demo/main.stet has one silent gauge and one that's clogged. Build it with `stet 
       Dry Wash: 12.2 ± 0.3 mm
       gauges used: [0, 1, 2, 3, 4, 6, 8, 9, 10, 11]
       gauge 5 read 0.0 mm, where the others predict 10.7 mm
+
+## Storm reports
+```stet
+report = estimator.report(record, [2], Options { exclude_suspects: true })
+if report.basins[0].wettest[0] is some(spell) {
+  Console.print("{spell.depth_mm.to_fixed(1)} mm in the two hours from hour {spell.first_hour}")
+}
+```
+
+demo/report.stet makes that report on five hours. Gauge 5 reads 0 throughout, and nobody reports in hour 3. It prints:
+
+    Mill Creek
+      total: at least 38.1 ± 4.1 mm from hour 0, with hours [3] blank
+      wettest 2 hours: 30.5 ± 3.3 mm from hour 0
+    Dry Wash
+      total: at least 43.1 ± 2.9 mm from hour 0, with hours [3] blank
+      wettest 2 hours: 34.0 ± 2.4 mm from hour 1
+    Gauge 5 is clogged: it read 0.0 mm, where 41.1 mm was expected
+
+| Field | What it has |
+|-|-|
+| `hours` | Each hour's estimate, or none if the hour is blank. |
+| `basins` | For each basin, its `total`, and in `wettest` a spell for each duration, in your order. |
+| `gauges` | For each gauge, `read_mm` and `expected_mm` over the hours that count, and `suspect_hours`. |
+| `clogged` | The clogged gauges, by number. |
+
+A total or a spell has its `first_hour`, its `depth_mm`, the gauges `used` in any of its hours, and its `blank_hours`. **Blank hours add nothing, so with any of them the depth means "at least".** `error_mm` is the root of the sum of the hours' squared errors. `greatest_error_mm` is their plain sum, for when the hours all miss the same way.
+
+A spell is exactly as many hours as its duration, and isn't wholly blank. Of those within 0.001 mm of the wettest, you get the earliest. You get none if the duration is longer than the record, and an empty or wholly blank record has no totals or spells. A bad threshold is refused first, then a duration under 1, with `bad_duration`, and then whatever estimating refuses.
+
+### Clogged gauges
+An hour counts for a gauge if it and some other gauge both have readings at or under the ceiling. Its expected depth is then what the others predict, leaving out all the hour's suspects, and is never below 0. It's clogged if, over those hours, both of these hold by more than a millionth:
+- More than 25 mm was expected. That's `Options.thresholds.clog_mm`, which has to be above 0, and infinity means that nobody is clogged.
+- It read less than a tenth of what was expected. That's `Options.thresholds.clog_share`, which has to be above 0 and at most 1.
+
+`gauges` and `clogged` are the same whether or not you allow exclusion. Without it, the hours are just what `estimate_hours` gives. With it, a clogged gauge is left out of every hour, as well as that hour's suspects. The hour lists the same suspects as before, and is blank if no reading is left.
+
+**A sound gauge beside a small shower may be called clogged,** since its neighbors predict rain that never reached it. **One that clogs partway may be missed,** since what it read before then counts too.
 
 ## Speed
 Vector code solves the kriging equations once, by a blocked Cholesky factoring, and builds the gauge-to-map tables.
@@ -79,12 +118,14 @@ bench/main.stet has 300 gauges, 40,000 cells, 50 basins and ten years of reading
 
 It takes about 1.5 times as long with just AVX2, and 3.5 times on one core. The tables take about 400 bytes a cell there, or 17 MB. They take more where cells are large beside the gaps between gauges. The ten years' results take 280 MB, most of it in their lists of gauges.
 
+A report on those ten years takes about 1.5 times as long as estimating them, or a little over twice as long if it has to leave out clogged gauges (bench/report.stet). A long duration costs little more than a short one, and a hundred durations of up to nine years took three times as long as estimating.
+
 A gauge that's above the ceiling is removed afresh in each hour. With exclusion allowed, the ten years took 0.3 s with two gauges stuck throughout, 1 s with 45, and 21 s with 250.
 
 Building takes time as the square of the number of strips that the map's rows cut one basin into. A compact basin has one or two in a row, which costs little. A comb of 80 teeth and 900 rows took 50 s.
 
 ## Accuracy
-A figure is within a millionth of the largest reading that it comes from, or of 1 mm if that's more, of what plain kriging gives. A basin's figures come from the gauges in `used`, so an excluded 9999 doesn't widen their tolerance. A suspect's expected depth comes from the other gauges that are at or under the ceiling, less any suspects among them that are listed before it.
+A figure is within a millionth of the largest reading that it comes from, or of 1 mm if that's more, of what plain kriging gives. A basin's figures come from the gauges in `used`, so an excluded 9999 doesn't widen their tolerance. A suspect's expected depth comes from the other gauges that are at or under the ceiling, less any suspects among them that are listed before it. In a report, the hours' tolerances add up, and spells are compared in steps of 1e-18 of the basin's total, or of 1 mm if that's more.
 
 The speed uses some of that tolerance, most of all for a basin of one cell in patchy rain. So don't rely on more than six digits. These are the largest differences seen, and aren't bounds:
 
@@ -108,17 +149,26 @@ The difference grows with the number of gauges, and more than 10,000 haven't bee
 - If all the gauges that reported read the same, every basin gets exactly that depth, however many are missing, and nobody is suspect.
 - No depth, error or expected reading is negative. A figure that kriging puts below zero becomes 0, and can't cause a panic.
 
+**Proved,** for every call of `report` that doesn't panic (src/report_rules.stet):
+- The call fails exactly when `estimate_hours` would, a threshold for clogging is out of range, or a duration is under 1. A bad threshold is refused first, and then a duration.
+- Unless you allow exclusion and some gauge is clogged, the hours are exactly what `estimate_hours` gives. Otherwise each hour's `used` is what it was, less the clogged gauges. The hour is blank exactly when that leaves none, and if not it lists the same suspects.
+- With or without exclusion, `clogged` lists in order exactly the gauges whose two totals are beyond both thresholds, and `suspect_hours` counts the hours in which `estimate_hours` lists that gauge. The two totals themselves are only tested.
+- A basin has a total exactly when some hour isn't blank, and then a spell for just those durations that fit in the record.
+- A total covers the whole record. A spell covers exactly its duration, within the record, and isn't wholly blank. That it's the wettest is only tested, apart from the search below.
+- The depth and the greatest error of each total and spell are the sums of the report's own hours. It lists in order exactly its blank hours, and exactly the gauges used in its others.
+
 **Proved of the steps inside,** where the proofs stop short of the arithmetic:
 - `Variogram` refuses just the numbers that are out of range, and keeps the rest, apart from raising a tiny nugget. The check on gauges refuses just an empty list or a place that isn't on Earth. That a good district is accepted as a whole is only tested.
 - When an hour's reading is refused, the gauge that's named has a bad one (src/hour.stet). That it's the record's first, and has the right hour, is only tested. So is what `all_above_ceiling` names.
 - An uneven hour's equations list each gauge that isn't in `used` as taken out, exactly once, and no other (src/fit.stet).
 - A gauge that's listed as taken out for a long gap is off that list for any hour in which it reports (src/kriging.stet).
 - Given the same equations for an hour, its suspects are the same whether or not they may be excluded (src/kriging.stet).
+- Given a basin's running totals, the search finds the earliest spell that ties with the wettest (src/wettest.stet). That those totals match the hours' depths is only tested.
 
-**Proved of the whole package,** including learning and building the tables: every loop ends, and no index, slice, conversion or integer arithmetic goes out of range, apart from a count of a table's rows, which would fill memory first. `stet add` doesn't run the proofs, and counts 3 guards as unproved.
+**Proved of the whole package,** including learning and building the tables: every loop ends, and no index, slice, conversion or integer arithmetic goes out of range, apart from a count of a table's rows, which would fill memory first. `stet add` doesn't run the proofs, and counts 4 guards as unproved.
 
-**Checked as it runs.** The package's code can only panic where it calls `panic`, which it does in 18 places. No input is known to reach one, short of tables that couldn't fit in memory.
-- Estimating checks that no figure is NaN, so that a bug can't pass for a dry hour.
+**Checked as it runs.** The package's code can only panic where it calls `panic`, which it does in 20 places. No input is known to reach one, short of tables that couldn't fit in memory.
+- Estimating checks that no figure is NaN, so that a bug can't pass for a dry hour. A report also checks that its running totals are in range.
 - Learning and building check what they assume about outlines, the tables' layout and the arithmetic, such as that the equations can be solved. Two loops in src/low_rank.stet are only known to end because they panic if they make no progress.
 
 **Only tested:**
@@ -126,6 +176,7 @@ The difference grows with the number of gauges, and more than 10,000 haven't bee
 - That an uneven hour's figures come from its own readings, and that a gauge that's listed as taken out leaves no trace, so that a missing reading never acts as a zero. The same goes for an even hour's errors. An hour is compared with a district in which its unused gauges were never installed.
 - That an excluded reading above the ceiling has no say in a basin's figures or the other suspects. They're the same to the last bit as if its gauge had been silent.
 - An hour comes out the same to the last bit, alone or among others. Its figures are rounded to steps, and it's done again in a standard order if a rounding error could have decided a step or a suspect (src/rounding.stet). The size of those errors is an estimate, and not a proved bound. Tests find it at least ten times too large, and force each kind of close call.
+- A report's `error_mm`, its gauges' totals, and the figures of hours that leave out a clogged gauge. They're compared with a plain version on generated storms of up to nine gauges, and with one hour at a time on longer ones. Tests also find that exclusion has no say in who's clogged, and that an excluded reading above the ceiling has none in a report's basins.
 - Learning, which recovers a known variogram despite gaps, a garbled hour or one stuck gauge in a hundred, and isn't swayed by gauges that never reported, by readings above the ceiling or by the order of the gauges.
 - Cutting basins into cells.
 - Accuracy on made-up thunderstorms and fronts, where over 90% of wet basins are within two standard errors of the truth. It hasn't been tried on real gauge records.
