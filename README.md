@@ -165,7 +165,7 @@ The difference grows with the number of gauges, and more than 10,000 haven't bee
 - Given the same equations for an hour, its suspects are the same whether or not they may be excluded (src/kriging.stet).
 - Given a basin's running totals, the search finds the earliest spell that ties with the wettest (src/wettest.stet). That those totals match the hours' depths is only tested.
 
-**Proved of the whole package,** including learning and building the tables: every loop ends, and no index, slice, conversion or integer arithmetic goes out of range, apart from a count of a table's rows, which would fill memory first. `stet add` doesn't run the proofs, and counts 4 guards as unproved.
+**Proved of the whole package,** including learning and building the tables: every loop ends, and no index, slice, conversion or integer arithmetic goes out of range, apart from counts of a table's rows and of a gauge's suspect hours, which would fill memory first. `stet add` doesn't run the proofs, and counts 4 guards as unproved.
 
 **Checked as it runs.** The package's code can only panic where it calls `panic`, which it does in 20 places. No input is known to reach one, short of tables that couldn't fit in memory.
 - Estimating checks that no figure is NaN, so that a bug can't pass for a dry hour. A report also checks that its running totals are in range.
