@@ -1,11 +1,11 @@
 # Notes
 
 ## Open questions
-None.
+- Should keeping the high suspects also keep a reading above the ceiling? By the ticket's words it's a high suspect, and would be used. But the ticket doesn't name rule 7, and a gauge stuck at 9999 would pass for a flood again. So with exclusion it's left out, even with `keep_high_suspects`. A caller who wants it used can raise the ceiling.
 
 ## Rules that must always hold
 1. A gauge that didn't report is never counted as dry. The hour comes out as if that gauge had never been installed, and so does a variogram that's learned from a record in which it never reported.
-2. Each result lists exactly the gauges that it was worked out from.
+2. Each result lists exactly the gauges that it was worked out from, so a kept suspect is among them.
 3. No basin ever gets a negative depth.
 4. The fast code gives the depths, uncertainties and suspects that plain textbook kriging gives, to within a tolerance.
 5. A suspect gauge is left out only if I've allowed it, and I'm told of it either way.
@@ -14,6 +14,7 @@ None.
 8. The order in which I list my gauges doesn't change what's learned.
 9. Every total and spell is the sum of the report's own hours and names each blank one, so a gap never passes for dry weather.
 10. A clogged gauge is left out only if I've allowed it, and I'm told of it either way.
+11. I'm told of the same suspects, in the same order and with the same expected depths, whether or not I keep the high ones.
 
 ## Other rules
 - A basin is the cells whose centers it holds. Cells are counted from the map's origin, and each cell on a shared border goes to just one side: the east, or the north if the border runs due east. A center that's up to a millionth of a cell west of a border counts as on it.
@@ -26,7 +27,7 @@ None.
 - A basin that has cells below zero gets a depth of exactly 0 if its depth comes out under a ten-millionth of the hour's largest reading. Rarely, the map's error leaves a dry basin just above that, though within the tolerance.
 - The variogram's sill counts as one more reading, so a dry hour or a lone gauge still has an error above zero.
 - A nugget below 0.001 is raised to that, so gauges may share a site.
-- Suspects under the ceiling are found worst first, and each is set aside before the next is looked for, whether or not it will be excluded. So both choices list the same suspects.
+- Suspects under the ceiling are found worst first, and each is set aside before the next is looked for, whether or not it will be excluded. So every choice lists the same suspects, and a high one that's kept has no say in the expected depths of those after it.
 - No reading at or under the ceiling is suspect once fewer than three of those are left.
 - The comparison with the ceiling is exact, but a miss within a millionth of another threshold isn't suspect. Of the suspects under the ceiling that are within a millionth of the worst, the lowest number is taken first.
 - Learning skips hours whose readings are all the same, and weights the rest by the share of gauges that were wet. Of each hour's readings at or under the ceiling, it caps the highest, about one in a hundred, if there are ten or more. So it also skips an hour in which only those few were wet.
