@@ -14,6 +14,9 @@ pub data Options {
   // Suspects are always listed, but their readings are used unless this is set. The same goes
   // for a report's clogged gauges.
   exclude_suspects: Bool = false,
+  // With exclusion, this still uses a suspect that reads above its expected depth, as one under a
+  // small shower does. It doesn't keep a reading above the ceiling, or a report's clogged gauge.
+  keep_high_suspects: Bool = false,
   thresholds: Thresholds = Thresholds {},
 }
 
@@ -133,7 +136,14 @@ fn Kriging.work_out_possible(
 
   is_shared = network.removed.count() > 0
   fit = Fit(network, hour, sums)
-  if options.exclude_suspects {
+  if options.exclude_suspects and options.keep_high_suspects {
+    // Screening takes out every suspect. The copy saves taking out the missing gauges again.
+    var kept = copy fit
+    found = @screen(fit, hour, options.thresholds).found
+    suspects.remove_low(edit kept, found)
+    has_low = kept.hour.reading_count < hour.reading_count
+    Outcome { figures: @figures(kept, is_shared or has_low), suspects: found }
+  } else if options.exclude_suspects {
     Screened { found, rest } = @screen(fit, hour, options.thresholds)
     Outcome { figures: @figures(rest, is_shared or not found.is_empty()), suspects: found }
   } else {

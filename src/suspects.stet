@@ -142,6 +142,17 @@ pub fn remove_all(
   suspects
 }
 
+// Leaves out of the fit just the suspects that don't read above their expected depths.
+pub fn remove_low(edit fit: Fit, suspects: [Suspect]) {
+  // Their expected depths are already settled.
+  var ignored = Rounding(0.0)
+  for suspect in suspects {
+    if suspect.is_low() { _ = fit.remove(suspect.gauge, edit ignored) }
+  }
+}
+
+fn Suspect.is_low(self) -> Bool { @reading_mm <= @expected_mm }
+
 // Each suspect is listed once, with its reading in the hour, and `rest` has all the other readings.
 pub spec fn are_set_aside(suspects: [Suspect], hour: Hour, rest: Hour) -> Bool {
   are_from(suspects, hour)

@@ -1,28 +1,10 @@
 // Readings that are too high to be rain. The worked cases are in the demo's district.
 
-import rainfall { Estimate, Options, Thresholds }
+import rainfall { Options, Thresholds }
 import random
-import ./helpers { changed, demo, demo_gauges }
+import ./helpers { changed, demo, demo_gauges, estimated, expect_basins, expect_suspects }
 
 const wet: List<F64?> = [9.9, 11.2, 12.4, 13.5, 9.7, 10.6, 11.9, none, 8.6, 10.4, 11.4, 12.4]
-
-fn estimated(readings: [F64?], options: Options) -> Estimate {
-  demo().estimate(readings, options) else panic("some gauge reported")
-}
-
-// Each is a gauge and its expected depth.
-fn expect_suspects(estimate: Estimate, suspects: [(Int, F64)]) {
-  expect estimate.suspects.map(suspect => suspect.gauge) == suspects.map(suspect => suspect.0)
-  for i, (_, mm) in suspects { expect estimate.suspects[i].expected_mm.is_near(mm, 0.01) }
-}
-
-// Each is a depth and its error.
-fn expect_basins(estimate: Estimate, basins: [(F64, F64); 2]) {
-  for i, (depth_mm, error_mm) in basins {
-    expect estimate.basins[i].depth_mm.is_near(depth_mm, 0.01)
-    expect estimate.basins[i].error_mm.is_near(error_mm, 0.01)
-  }
-}
 
 const excluding = Options { exclude_suspects: true }
 

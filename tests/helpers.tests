@@ -1,6 +1,6 @@
 // The districts that several files of tests use: the demo's, and drawn ones.
 
-import rainfall { Basin, Estimator, Options, Point, Thresholds, Variogram }
+import rainfall { Basin, Estimate, Estimator, Options, Point, Thresholds, Variogram }
 import random { Rng }
 import ./weather
 
@@ -19,6 +19,24 @@ pub fn demo() -> Estimator {
   ]
 
   Estimator(demo_gauges(), basins, Variogram(2.0, 40.0, 0.001))
+}
+
+pub fn estimated(readings: [F64?], options: Options) -> Estimate {
+  demo().estimate(readings, options) else panic("some gauge reported")
+}
+
+// Each is a gauge and its expected depth.
+pub fn expect_suspects(estimate: Estimate, suspects: [(Int, F64)]) {
+  expect estimate.suspects.map(suspect => suspect.gauge) == suspects.map(suspect => suspect.0)
+  for i, (_, mm) in suspects { expect estimate.suspects[i].expected_mm.is_near(mm, 0.01) }
+}
+
+// Each is a depth and its error.
+pub fn expect_basins(estimate: Estimate, basins: [(F64, F64); 2]) {
+  for i, (depth_mm, error_mm) in basins {
+    expect estimate.basins[i].depth_mm.is_near(depth_mm, 0.01)
+    expect estimate.basins[i].error_mm.is_near(error_mm, 0.01)
+  }
 }
 
 pub fn changed(readings: [F64?], changes: [(Int, F64?)]) -> List<F64?> {
