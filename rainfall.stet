@@ -218,7 +218,10 @@ pub fn Estimator.report(
   var hours = @estimate_hours(record, options)
   gauges = @report_gauges(record, hours, options.thresholds.ceiling_mm)
   clogged = find_clogged(gauges, options.thresholds)
-  if options.exclude_suspects and not clogged.is_empty() { @leave_out(clogged, record, edit hours) }
+  if options.exclude_suspects and not clogged.is_empty() {
+    @leave_out(clogged, record, options, edit hours)
+  }
+
   basins = @report_basins(hours, durations)
   Report { hours, basins, gauges, clogged }
 }

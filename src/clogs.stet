@@ -111,8 +111,14 @@ fn Estimator.add_up_run(
   totals
 }
 
-// Estimates the record again, without the clogged gauges and the suspects that are already listed.
-fn Estimator.leave_out(self, clogged: [Int], record: [List<F64?>], edit estimates: [Estimate?]) {
+// Estimates the record again, without the clogged gauges and the suspects already left out.
+fn Estimator.leave_out(
+  self,
+  clogged: [Int],
+  record: [List<F64?>],
+  options: Options,
+  edit estimates: [Estimate?],
+) {
   proved require @are_for_record(estimates, record), exclude_suspects(estimates, record)
   proved require every gauge in clogged { 0 <= gauge < @gauge_count }
 
@@ -130,7 +136,12 @@ fn Estimator.leave_out(self, clogged: [Int], record: [List<F64?>], edit estimate
       }
     }
 
-    @redo_run(clogged, record.chunk_up_to(run, run_size), edit estimates.chunk_up_to(run, run_size))
+    @redo_run(
+      clogged,
+      record.chunk_up_to(run, run_size),
+      options,
+      edit estimates.chunk_up_to(run, run_size),
+    )
   })
 }
 
@@ -139,7 +150,13 @@ const trusting = Options {
   thresholds: Thresholds { mm: F64.infinity(), ceiling_mm: F64.infinity() },
 }
 
-fn Estimator.redo_run(self, clogged: [Int], record: [List<F64?>], edit estimates: [Estimate?]) {
+fn Estimator.redo_run(
+  self,
+  clogged: [Int],
+  record: [List<F64?>],
+  options: Options,
+  edit estimates: [Estimate?],
+) {
   proved require @are_for_record(estimates, record), exclude_suspects(estimates, record)
   proved require every gauge in clogged { 0 <= gauge < @gauge_count }
 
@@ -148,7 +165,7 @@ fn Estimator.redo_run(self, clogged: [Int], record: [List<F64?>], edit estimates
   }
 
   kept = List.filled_by(record.size, hour => {
-    @silenced(@without_suspects(record[hour], estimates[hour]), clogged)
+    @silenced(@used_readings(record[hour], estimates[hour], options), clogged)
   })
 
   var redone = List<Estimate?>.filled(kept.size, none)
@@ -167,6 +184,18 @@ fn with_suspects_of(before: Estimate?, take after: Estimate?) -> Estimate? {
   var estimate = try after
   estimate.suspects = (try before).suspects
   estimate
+}
+
+// Going by the few suspects is much faster than going by `used`.
+fn Estimator.used_readings(
+  self,
+  readings: [F64?],
+  hour: Estimate?,
+  options: Options,
+) -> List<F64?> {
+  estimate = hour else return copy readings
+  left_out = estimate.suspects.filter(suspect => options.leaves_out(suspect))
+  @silenced(copy readings, left_out.map(suspect => suspect.gauge))
 }
 
 fn Estimator.without_suspects(self, readings: [F64?], hour: Estimate?) -> List<F64?> {

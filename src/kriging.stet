@@ -20,6 +20,11 @@ pub data Options {
   thresholds: Thresholds = Thresholds {},
 }
 
+pub fn Options.leaves_out(self, suspect: Suspect) -> Bool {
+  @exclude_suspects
+    and (not @keep_high_suspects or suspect.is_low() or suspect.reading_mm > @thresholds.ceiling_mm)
+}
+
 pub data Outcome { figures: Figures, suspects: List<Suspect> = [] }
 
 // The figures are from all the gauges that reported, less the suspects if those may be excluded.

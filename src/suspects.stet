@@ -151,7 +151,7 @@ pub fn remove_low(edit fit: Fit, suspects: [Suspect]) {
   }
 }
 
-fn Suspect.is_low(self) -> Bool { @reading_mm <= @expected_mm }
+pub fn Suspect.is_low(self) -> Bool { @reading_mm <= @expected_mm }
 
 // Each suspect is listed once, with its reading in the hour, and `rest` has all the other readings.
 pub spec fn are_set_aside(suspects: [Suspect], hour: Hour, rest: Hour) -> Bool {

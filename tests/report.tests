@@ -273,3 +273,46 @@ test "nobody is judged again once a clogged gauge is out" {
   expect report.clogged == [5] and report.hours[4]?.suspects.is_empty() == true
   expect report.hours[4]?.used == everyone.filter(gauge => gauge != 5)
 }
+
+const keeping_high = Options { ..excluding, keep_high_suspects: true }
+
+fn expect_errors(report: Report, errors_mm: [F64; 2]) {
+  for basin, total in totals(report) { expect total.error_mm.is_near(errors_mm[basin], 0.01) }
+}
+
+test "a shower that's kept counts in the totals and spells, but not in the gauges' figures" {
+  record: List<List<F64?>> = [
+    [9.9, 11.2, 12.4, 13.5, 9.7, 0.0, 11.9, none, 8.6, 10.4, 11.4, 12.4],
+    silent,
+    [1.0, 2.0, 0.5, 0.0, 2.0, 30.0, 1.5, 0.0, 0.5, 1.0, 0.0, 0.0],
+  ]
+
+  kept = demo().report(record, [1], keeping_high)
+  expect_depths(kept, [22.31, 13.56], [1])
+  expect_errors(kept, [5.52, 2.73])
+  expect totals(kept).all(total => total.used == everyone)
+  expect_spell(kept.basins[0].wettest[0], 2, (11.81, 5.51, 5.51))
+
+  excluded = demo().report(record, [1], excluding)
+  expect_depths(excluded, [12.08, 12.86], [1])
+  expect_spell(excluded.basins[0].wettest[0], 0, (10.50, 0.28, 0.28))
+
+  expect kept.clogged == [] and excluded.clogged == [] and kept.gauges == excluded.gauges
+  expect_gauge(kept.gauges[5], 30.0, 12.46, 2)
+}
+
+test "a clogged gauge is left out even as it drains, though another high suspect is kept" {
+  record = clogged_storm + [changed(even(0.0), [(5, 3.0)]), changed(even(0.0), [(7, 20.0)])]
+  kept = demo().report(record, [], keeping_high)
+  expect kept.clogged == [5]
+  expect_gauge(kept.gauges[5], 3.0, 41.12, 1)
+  expect kept.hours[4]?.suspects.map(suspect => suspect.gauge) == [5]
+  expect kept.hours[5]?.suspects.map(suspect => suspect.gauge) == [7]
+  expect kept.hours.all(hour => hour?.used == everyone.filter(gauge => gauge != 5))
+  expect_depths(kept, [38.09, 48.42])
+  expect_errors(kept, [5.00, 4.62])
+
+  excluded = demo().report(record, [], excluding)
+  expect_depths(excluded, [38.09, 43.10])
+  expect_errors(excluded, [4.14, 2.92])
+}
