@@ -141,28 +141,33 @@ fn Kriging.in_standard_order(self, hour: Hour, options: Options) -> Outcome {
     return Outcome { figures: Figures.of_even(@whole, hour, edit rounding) }
   }
 
-  all = Fit(@whole, hour, @whole.sums(hour))
-  var rest = copy all
+  var rest = Fit(@whole, hour, @whole.sums(hour))
   found = suspects.remove_all(edit rest, @neighbors, options.thresholds, edit rounding)
-  figures = if options.exclude_suspects and not found.is_empty() {
-    Fit(@whole, rest.hour, @whole.sums(rest.hour)).figures(edit rounding)
-  } else {
-    all.figures(edit rounding)
+  var used = copy hour
+  for suspect in found {
+    is_kept = options.keep_high_suspects and suspect.reading_mm > suspect.expected_mm
+    if options.exclude_suspects and not is_kept { used.remove(suspect.gauge) }
   }
 
-  Outcome { figures, suspects: found }
+  Outcome { figures: Fit(@whole, used, @whole.sums(used)).figures(edit rounding), suspects: found }
 }
 
 test "the quick way gives exactly what the standard order does" (
   seed: u32,
   count: Count,
   exclude_suspects: Bool,
+  keep_high_suspects: Bool,
 ) {
   var rng = random.new(seed)
   (kriging, gauges) = any_kriging(edit rng, count)
   (absent, set) = any_absent(edit rng, count)
   shared = kriging.whole.without(set)
-  options = Options { exclude_suspects, thresholds: Thresholds { standard_errors: 2.0 } }
+  options = Options {
+    exclude_suspects,
+    keep_high_suspects,
+    thresholds: Thresholds { standard_errors: 2.0 },
+  }
+
   for _ in 0..10 {
     hour = any_hour(edit rng, gauges, absent)
     expect kriging.work_out(shared, hour, shared.sums(hour), options)
@@ -183,6 +188,7 @@ test "a close call is done again in the standard order" {
     .without(set_of(absent, 20))
   options = Options {
     exclude_suspects: each(false, true),
+    keep_high_suspects: each(false, true),
     thresholds: Thresholds { standard_errors: 2.0 },
   }
 
@@ -207,7 +213,7 @@ test "so is one in an hour with readings above the ceiling" {
   kriging = Kriging(Network(rows, diagonal, 3, 1.0, 1e-3), gauges)
   spoiled_rows = Matrix.of(rows.height, rows.width, (i, j) => rows.at(i, j) * (1.0 - 1e-5))
   spoiled = Network(spoiled_rows, diagonal, 3, 1.0, 1e-3).without(set_of(absent, 20))
-  options = Options { exclude_suspects: each(false, true) }
+  options = Options { exclude_suspects: each(false, true), keep_high_suspects: each(false, true) }
 
   var readings = weather.winter_front(edit rng, side_km).readings(edit rng, gauges, 0.0)
   (readings[3], readings[11], readings[5], readings[17]) = (none, none, 9999.0, 999.9)
@@ -228,7 +234,7 @@ test "so is one that's left by taking a suspect out of the whole network" {
 
   hour = Hour.of(readings, 0, 20)
 
-  options = Options { exclude_suspects: true }
+  options = Options { exclude_suspects: true, keep_high_suspects: each(false, true) }
   sums = kriging.whole.sums(hour).map(sum => sum * 1.0001)
   outcome = kriging.work_out(kriging.whole, hour, sums, options)
   expect outcome.suspects[0].gauge == 0

@@ -13,14 +13,21 @@ test "the package agrees with plain kriging" (
   seed: u32,
   count: Count,
   exclude_suspects: Bool,
+  keep_high_suspects: Bool,
   ceiling: Ceiling,
 ) {
-  expect_agreement(seed, count, exclude_suspects, ceiling)
+  expect_agreement(seed, count, exclude_suspects, keep_high_suspects, ceiling)
 }
 
-test "they agree where two suspects tie exactly" { expect_agreement(64, 22, false, :off) }
+test "they agree where two suspects tie exactly" { expect_agreement(64, 22, false, false, :off) }
 
-fn expect_agreement(seed: u32, count: Count, exclude_suspects: Bool, ceiling: Ceiling) {
+fn expect_agreement(
+  seed: u32,
+  count: Count,
+  exclude_suspects: Bool,
+  keep_high_suspects: Bool,
+  ceiling: Ceiling,
+) {
   var rng = random.new(seed)
   District { gauges, basins, model } = any_district(edit rng, count)
   readings = usable(any_hour(edit rng, gauges), ceiling)
@@ -30,7 +37,7 @@ fn expect_agreement(seed: u32, count: Count, exclude_suspects: Bool, ceiling: Ce
     ceiling_mm: depth_mm(ceiling),
   }
 
-  options = Options { exclude_suspects, thresholds }
+  options = Options { exclude_suspects, keep_high_suspects, thresholds }
   fast = Estimator(gauges, basins, model, MapOptions { cell_km }).estimate(readings, options)
   slow = Plain(gauges, basins, model, cell_km).estimate(readings, options)
   expect disagreement(fast, slow, readings, thresholds.ceiling_mm) <= 1.0
@@ -59,7 +66,7 @@ test "they agree on one wild reading among others that are all the same" {
   District { gauges, basins, model } = any_district(edit rng, 12)
   var readings = List<F64?>.filled(12, 5.0)
   readings[7] = 1e12
-  options = options_with(each(Ceiling.all), true)
+  options = options_with(each(Ceiling.all), true, each(false, true))
   fast = Estimator(gauges, basins, model, MapOptions { cell_km }).estimate(readings, options)
   slow = Plain(gauges, basins, model, cell_km).estimate(readings, options)
   expect disagreement(fast, slow, readings) <= 1.0
@@ -92,6 +99,7 @@ test "an hour comes out as if its unused gauges had never been installed" (
   seed: u32,
   count: Count,
   exclude_suspects: Bool,
+  keep_high_suspects: Bool,
   ceiling: Ceiling,
 ) {
   var rng = random.new(seed)
@@ -100,8 +108,10 @@ test "an hour comes out as if its unused gauges had never been installed" (
   readings[rng.below(count)] = [0.0, 30.0, 9999.0, 1e100][rng.below(4)]
   readings = usable(readings, ceiling)
   estimator = Estimator(gauges, basins, model, MapOptions { cell_km })
-  estimate =
-    estimator.estimate(readings, options_with(ceiling, exclude_suspects)) else panic("one reported")
+  estimate = estimator.estimate(
+    readings,
+    options_with(ceiling, exclude_suspects, keep_high_suspects),
+  ) else panic("one reported")
 
   smaller =
     Estimator(estimate.used.map(gauge => gauges[gauge]), basins, model, MapOptions { cell_km })
@@ -114,11 +124,12 @@ test "an hour comes out as if its unused gauges had never been installed" (
 test "however many readings are above the ceiling, they're listed first and have no say" (
   seed: u32,
   count: Count,
+  keep_high_suspects: Bool,
 ) {
   var rng = random.new(seed)
   District { gauges, basins, model } = any_district(edit rng, count)
   ceiling = [Ceiling.usual, Ceiling.low][rng.below(2)]
-  (ceiling_mm, options) = (depth_mm(ceiling), options_with(ceiling, true))
+  (ceiling_mm, options) = (depth_mm(ceiling), options_with(ceiling, true, keep_high_suspects))
   var readings = any_hour(edit rng, gauges)
   if rng.chance(0.2) { readings.fill(0.0) }
   for _ in 0..rng.below(2 * count) {
@@ -152,17 +163,36 @@ test "both choices list the same suspects" (seed: u32, count: Count, ceiling: Ce
   }
 }
 
+test "keeping high suspects has no say in who's suspect, and none at all without exclusion" (
+  seed: u32,
+  count: Count,
+  ceiling: Ceiling,
+) {
+  var rng = random.new(seed)
+  District { gauges, basins, model } = any_district(edit rng, count)
+  estimator = Estimator(gauges, basins, model, MapOptions { cell_km })
+  hours = List.filled_by(10, _ => usable(any_hour(edit rng, gauges), ceiling))
+  usual = estimator.estimate_hours(hours, options_with(ceiling, false))
+  expect estimator.estimate_hours(hours, options_with(ceiling, false, keep_high_suspects: true))
+    == usual
+  keeping_high = options_with(ceiling, true, keep_high_suspects: true)
+  for hour, estimate in estimator.estimate_hours(hours, keeping_high) {
+    expect estimate?.suspects == usual[hour]?.suspects
+  }
+}
+
 test "an hour comes out the same alone or among others" (
   seed: u32,
   count: Count,
   exclude_suspects: Bool,
+  keep_high_suspects: Bool,
   ceiling: Ceiling,
 ) {
   var rng = random.new(seed)
   District { gauges, basins, model } = any_district(edit rng, count)
   estimator = Estimator(gauges, basins, model, MapOptions { cell_km })
   hours = List.filled_by(20, _ => usable(any_hour(edit rng, gauges), ceiling))
-  options = options_with(ceiling, exclude_suspects)
+  options = options_with(ceiling, exclude_suspects, keep_high_suspects)
   expect estimator.estimate_hours(hours, options)
     == hours.map(readings => estimator.estimate(readings, options))
 }
@@ -171,6 +201,7 @@ test "that holds when gauges come and go for days at a time" (
   seed: u32,
   count: Count,
   exclude_suspects: Bool,
+  keep_high_suspects: Bool,
   ceiling: Ceiling,
 ) {
   var rng = random.new(seed)
@@ -187,7 +218,7 @@ test "that holds when gauges come and go for days at a time" (
 
   hours = hours.map(readings => usable(readings, ceiling))
   estimator = Estimator(gauges, basins, model, MapOptions { cell_km })
-  options = options_with(ceiling, exclude_suspects)
+  options = options_with(ceiling, exclude_suspects, keep_high_suspects)
   expect estimator.estimate_hours(hours, options)
     == hours.map(readings => estimator.estimate(readings, options))
 }
@@ -206,7 +237,12 @@ test "that holds for readings so small that their squares lose digits" {
   })
 
   thresholds = Thresholds { standard_errors: 1.0, mm: 5e-324 }
-  options = Options { exclude_suspects: each(false, true), thresholds }
+  options = Options {
+    exclude_suspects: each(false, true),
+    keep_high_suspects: each(false, true),
+    thresholds,
+  }
+
   expect estimator.estimate_hours(hours, options)
     == hours.map(readings => estimator.estimate(readings, options))
 }

@@ -79,13 +79,15 @@ test "a report agrees with the plain version" (
   seed: u32,
   count: Few,
   exclude_suspects: Bool,
+  keep_high_suspects: Bool,
   ceiling: Ceiling,
 ) {
   var rng = random.new(seed)
   hour_count = rng.below(7)
   storm = any_storm(edit rng, count, hour_count, ceiling)
   (District { gauges, basins, model }, record) = (storm.district, storm.record)
-  (durations, options) = ([3, 1, 2, 6], Options { ..storm.options, exclude_suspects })
+  (durations, options) =
+    ([3, 1, 2, 6], Options { ..storm.options, exclude_suspects, keep_high_suspects })
   fast = estimator_of(storm.district).report(record, durations, options)
   slow = Plain(gauges, basins, model, cell_km).report(record, durations, options)
 
@@ -141,12 +143,29 @@ test "exclusion has no say in who's clogged, and without it the hours are today'
   expect kept.hours == estimator.estimate_hours(record, keeping)
 }
 
+test "nor has keeping high suspects, which changes nothing without exclusion" (
+  seed: u32,
+  count: Count,
+  exclude_suspects: Bool,
+  ceiling: Ceiling,
+) {
+  var rng = random.new(seed)
+  Storm { district, record, options } = any_storm(edit rng, count, 40, ceiling)
+  (estimator, off) = (estimator_of(district), Options { ..options, exclude_suspects })
+  usual = estimator.report(record, [3], off)
+  kept = estimator.report(record, [3], Options { ..off, keep_high_suspects: true })
+  expect kept.gauges == usual.gauges and kept.clogged == usual.clogged
+  expect exclude_suspects or kept == usual
+}
+
 test "with exclusion, a reading above the ceiling has no more say than a silent gauge" (
   seed: u32,
   count: Count,
+  keep_high_suspects: Bool,
 ) {
   var rng = random.new(seed)
-  Storm { district, record, options } = any_storm(edit rng, count, 40, :usual)
+  Storm { district, record, options: drawn } = any_storm(edit rng, count, 40, :usual)
+  options = Options { ..drawn, keep_high_suspects }
   silenced = record.map(readings => readings.map(reading => if reading is some(mm) and mm > 500.0 {
     none
   } else {

@@ -101,8 +101,16 @@ pub table depth_mm(ceiling: Ceiling) -> F64 {
   :low   => 6.0
 }
 
-pub fn options_with(ceiling: Ceiling, exclude_suspects: Bool) -> Options {
-  Options { exclude_suspects, thresholds: Thresholds { ceiling_mm: depth_mm(ceiling) } }
+pub fn options_with(
+  ceiling: Ceiling,
+  exclude_suspects: Bool,
+  keep_high_suspects: Bool = false,
+) -> Options {
+  Options {
+    exclude_suspects,
+    keep_high_suspects,
+    thresholds: Thresholds { ceiling_mm: depth_mm(ceiling) },
+  }
 }
 
 // An hour whose readings are all above the ceiling is refused, so this gives it a dry gauge.

@@ -35,7 +35,14 @@ pub fn Plain.estimate(self, readings: [F64?], options: Options) -> Estimate? {
 
   suspects = impossible + find_suspects(@model, possible, options.thresholds)
   if options.exclude_suspects {
-    samples.retain(sample => not suspects.any(suspect => suspect.gauge == sample.gauge))
+    kept = suspects.filter(suspect => {
+      options.keep_high_suspects
+        and suspect.reading_mm > suspect.expected_mm
+        and not impossible.has(suspect)
+    })
+
+    left_out = suspects.filter(suspect => not kept.has(suspect))
+    samples.retain(sample => not left_out.any(suspect => suspect.gauge == sample.gauge))
   }
 
   equations = Equations(@model, samples)
