@@ -7,6 +7,7 @@ import ./district { timed }
 import ../tests/plain
 
 const excluding = Options { exclude_suspects: true }
+const keeping_high = Options { ..excluding, keep_high_suspects: true }
 const clogged = List.filled_by(10, i => 30 * i)
 const short = [3, 6, 24]
 const long = [8760, 43_800, 87_000]
@@ -27,10 +28,12 @@ fn main() -> u8 {
   kept = timed("a report", () => estimator.report(hours, short))
   excluded = timed("with exclusion", () => estimator.report(hours, short, excluding))
   years = timed("and spells of years", () => estimator.report(hours, long, excluding))
+  with_high = timed("keeping high suspects", () => estimator.report(hours, short, keeping_high))
 
   var is_right = kept.hours == estimates and kept.clogged == clogged
   is_right &= excluded.gauges == kept.gauges and excluded.clogged == clogged
-  for basin in excluded.basins {
+  is_right &= with_high.gauges == kept.gauges and with_high.clogged == clogged
+  for basin in excluded.basins + with_high.basins {
     is_right &= basin.total?.used.size == gauges.size - clogged.size
     is_right &= basin.total?.blank_hours.size == hours.size / 1000
   }
