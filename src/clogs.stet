@@ -119,7 +119,7 @@ fn Estimator.leave_out(
   options: Options,
   edit estimates: [Estimate?],
 ) {
-  proved require @are_for_record(estimates, record), exclude_suspects(estimates, record)
+  proved require @are_for_record(estimates, record), exclude_suspects(estimates, record, options)
   proved require every gauge in clogged { 0 <= gauge < @gauge_count }
 
   claim every hour, estimate in estimates {
@@ -157,7 +157,7 @@ fn Estimator.redo_run(
   options: Options,
   edit estimates: [Estimate?],
 ) {
-  proved require @are_for_record(estimates, record), exclude_suspects(estimates, record)
+  proved require @are_for_record(estimates, record), exclude_suspects(estimates, record, options)
   proved require every gauge in clogged { 0 <= gauge < @gauge_count }
 
   claim every hour, estimate in estimates {
@@ -193,6 +193,13 @@ fn Estimator.used_readings(
   hour: Estimate?,
   options: Options,
 ) -> List<F64?> {
+  proved require is_valid_hour(readings, @gauge_count), @could_give(hour)
+
+  claim is_valid_hour(result, @gauge_count)
+  claim every gauge, reading in result {
+    (reading is none) == (readings[gauge] is none or is_left_out_of(hour, gauge, options))
+  }
+
   estimate = hour else return copy readings
   left_out = estimate.suspects.filter(suspect => options.leaves_out(suspect))
   @silenced(copy readings, left_out.map(suspect => suspect.gauge))
@@ -232,13 +239,17 @@ spec fn Estimator.are_for_record(self, estimates: [Estimate?], record: [List<F64
     and every hour in estimates { @could_give(hour) }
 }
 
-spec fn exclude_suspects(estimates: [Estimate?], record: [List<F64?>]) -> Bool {
+spec fn exclude_suspects(estimates: [Estimate?], record: [List<F64?>], options: Options) -> Bool {
   estimates.size == record.size and every hour, readings in record {
     every gauge, reading in readings {
       uses(estimates[hour], gauge)
-        == (reading is not none and not is_suspect_in(estimates[hour], gauge))
+        == (reading is not none and not is_left_out_of(estimates[hour], gauge, options))
     }
   }
+}
+
+spec fn is_left_out_of(hour: Estimate?, gauge: Int, options: Options) -> Bool {
+  hour is some(estimate) and options.leaves_out_gauge(gauge, estimate.suspects)
 }
 
 spec fn Estimator.has_just_kept(self, readings: [F64?], hour: Estimate?, clogged: [Int]) -> Bool {

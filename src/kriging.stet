@@ -21,13 +21,17 @@ pub data Options {
 }
 
 pub fn Options.leaves_out(self, suspect: Suspect) -> Bool {
-  @exclude_suspects
-    and (not @keep_high_suspects or suspect.is_low() or suspect.reading_mm > @thresholds.ceiling_mm)
+  could_be_shower = suspect.is_high() and suspect.reading_mm <= @thresholds.ceiling_mm
+  @exclude_suspects and not (@keep_high_suspects and could_be_shower)
+}
+
+pub spec fn Options.leaves_out_gauge(self, gauge: Int, found: [Suspect]) -> Bool {
+  found.any(suspect => suspect.gauge == gauge and @leaves_out(suspect))
 }
 
 pub data Outcome { figures: Figures, suspects: List<Suspect> = [] }
 
-// The figures are from all the gauges that reported, less the suspects if those may be excluded.
+// The figures are from all the gauges that reported, less the suspects that are left out.
 pub spec fn Outcome.is_for(self, hour: Hour, options: Options, basin_count: Int) -> Bool {
   used = @figures.used
   suspects.are_from(@suspects, hour)
@@ -40,8 +44,7 @@ pub spec fn Outcome.is_for(self, hour: Hour, options: Options, basin_count: Int)
     and not used.is_empty()
     and (every gauge in used { 0 <= gauge < hour.missing.gauge_count })
     and every gauge in 0..hour.missing.gauge_count {
-      used.has(gauge)
-        == (hour.has(gauge) and not (options.exclude_suspects and suspects.names(@suspects, gauge)))
+      used.has(gauge) == (hour.has(gauge) and not options.leaves_out_gauge(gauge, @suspects))
     }
 }
 
@@ -70,7 +73,7 @@ pub fn Kriging.work_out(
 
   claim result.is_for(hour, options, @whole.basin_count)
 
-  // The suspects don't depend on whether they may be excluded.
+  // The suspects don't depend on which of them may be excluded.
   spec limits = options.thresholds
   spec under = hour.up_to(limits.ceiling_mm)
   claim if hour.highest_mm > limits.ceiling_mm {
@@ -130,7 +133,7 @@ fn Kriging.work_out_possible(
 
   claim result.is_for(hour, options, @whole.basin_count)
 
-  // The suspects don't depend on whether they may be excluded.
+  // The suspects don't depend on which of them may be excluded.
   claim hour.is_even()
     or identical(
       result.suspects,
@@ -204,6 +207,7 @@ fn Kriging.screen(self, take fit: Fit, hour: Hour, thresholds: Thresholds) -> Sc
   proved require @is_source_of(fit.network), identical(fit.hour, hour)
 
   claim suspects.are_set_aside(result.found, hour, result.rest.hour)
+  claim result.found.size < hour.reading_count
   claim @is_source_of(result.rest.network)
 
   var rounding = Rounding(@whole.noise)

@@ -25,14 +25,15 @@ spec fn keeps_rules(
     and if outcome is some(estimate) {
       estimate.basins.size == basin_count
         and lists_used(estimate.used, estimate.suspects, readings, options)
+        and uses_no_impossible(estimate.used, readings, options)
         and lists_suspects(estimate.suspects, readings)
         and lists_impossible(estimate.suspects, readings, options.thresholds.ceiling_mm)
         and if is_even(readings) { is_exact(estimate, readings) }
     }
 }
 
-// `used` has, in order and once each, the gauges that reported, less the listed suspects if the
-// caller allowed that. It's never empty.
+// `used` has, in order and once each, the gauges that reported, less the listed suspects that the
+// caller allowed to be left out. It's never empty.
 spec fn lists_used(used: [Int], found: [Suspect], readings: [F64?], options: Options) -> Bool {
   not used.is_empty()
     and (every i in 1..used.size { used[i - 1] < used[i] })
@@ -40,8 +41,23 @@ spec fn lists_used(used: [Int], found: [Suspect], readings: [F64?], options: Opt
     and every gauge, reading in readings {
       used.has(gauge)
         == (reading is not none
-          and not (options.exclude_suspects and found.any(suspect => suspect.gauge == gauge)))
+          and not (options.exclude_suspects
+            and found.any(suspect => suspect.gauge == gauge and not is_kept(suspect, options))))
     }
+}
+
+spec fn is_kept(suspect: Suspect, options: Options) -> Bool {
+  options.keep_high_suspects
+    and suspect.expected_mm < suspect.reading_mm <= options.thresholds.ceiling_mm
+}
+
+// With exclusion, no other option lets a reading above the ceiling pass for a flood.
+spec fn uses_no_impossible(used: [Int], readings: [F64?], options: Options) -> Bool {
+  every gauge, reading in readings {
+    if options.exclude_suspects and reading is some(mm) and mm > options.thresholds.ceiling_mm {
+      not used.has(gauge)
+    }
+  }
 }
 
 // Each suspect reported, and is listed once, with its own reading.

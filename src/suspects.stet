@@ -14,6 +14,8 @@ import ./tables { Depth, depth_of }
 // and for a suspect that isn't above it, any worse suspects too.
 pub data Suspect { gauge: Int, reading_mm: F64, expected_mm: Depth }
 
+pub fn Suspect.is_high(self) -> Bool { @reading_mm > @expected_mm }
+
 // No hour's rain is deeper than this.
 pub const usual_ceiling_mm = 500.0
 
@@ -125,10 +127,12 @@ pub fn remove_all(
 ) -> List<Suspect> {
   proved require neighbors.by_gauge.size == fit.hour.missing.gauge_count
   claim are_set_aside(result, (old fit).hour, fit.hour)
+  claim result.size < (old fit).hour.reading_count
 
   var suspects = List<Suspect>()
   while worst(fit, neighbors, thresholds, edit rounding) is some(gauge) {
     invariant are_set_aside(suspects, (old fit).hour, fit.hour)
+    invariant suspects.size + fit.hour.reading_count == (old fit).hour.reading_count
     decreases fit.hour.reading_count
 
     reading_mm = fit.hour.readings_mm[gauge]
@@ -142,16 +146,29 @@ pub fn remove_all(
   suspects
 }
 
-// Leaves out of the fit just the suspects that don't read above their expected depths.
+// Leaves just the low suspects out of a fit that still has them all.
 pub fn remove_low(edit fit: Fit, suspects: [Suspect]) {
+  proved require are_from(suspects, fit.hour), suspects.size < fit.hour.reading_count
+  claim lacks_low(fit.hour, (old fit).hour, suspects, suspects.size)
+
   // Their expected depths are already settled.
   var ignored = Rounding(0.0)
-  for suspect in suspects {
-    if suspect.is_low() { _ = fit.remove(suspect.gauge, edit ignored) }
+  for i, suspect in suspects {
+    invariant lacks_low(fit.hour, (old fit).hour, suspects, i)
+    invariant suspects.size - i < fit.hour.reading_count
+
+    if not suspect.is_high() { _ = fit.remove(suspect.gauge, edit ignored) }
   }
 }
 
-pub fn Suspect.is_low(self) -> Bool { @reading_mm <= @expected_mm }
+// `rest` has the hour's gauges, less the low ones among the first few suspects.
+pub spec fn lacks_low(rest: Hour, hour: Hour, suspects: [Suspect], count: Int) -> Bool {
+  count <= suspects.size and every gauge in 0..hour.missing.gauge_count {
+    rest.has(gauge)
+      == (hour.has(gauge)
+        and not any i in 0..count { suspects[i].gauge == gauge and not suspects[i].is_high() })
+  }
+}
 
 // Each suspect is listed once, with its reading in the hour, and `rest` has all the other readings.
 pub spec fn are_set_aside(suspects: [Suspect], hour: Hour, rest: Hour) -> Bool {
