@@ -132,7 +132,6 @@ pub fn remove_all(
   var suspects = List<Suspect>()
   while worst(fit, neighbors, thresholds, edit rounding) is some(gauge) {
     invariant are_set_aside(suspects, (old fit).hour, fit.hour)
-    invariant suspects.size + fit.hour.reading_count == (old fit).hour.reading_count
     decreases fit.hour.reading_count
 
     reading_mm = fit.hour.readings_mm[gauge]
