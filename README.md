@@ -47,7 +47,7 @@ The other gauges are judged as if those had been silent. One is suspect if it mi
 - 1 mm, which is `Options.thresholds.mm`
 - twice the spread of the eight nearest readings, without their highest and lowest. This protects the gauges under a thunderstorm.
 
-Suspects are always listed, but **their readings are used unless you pass `Options { exclude_suspects: true }`** to an estimating call or a report. That goes for a reading above the ceiling too. Allow it with care, since a real shower that hit just one gauge looks the same as a fault.
+Suspects are always listed, but **their readings are used unless you pass `Options { exclude_suspects: true }`** to an estimating call or a report. That goes for a reading above the ceiling too. Allow it with care, since a real shower that hit just one gauge looks the same as a fault. To keep such showers, see [Keeping the high suspects](#keeping-the-high-suspects).
 
 Under the ceiling, bad gauges can hide each other, since each one widens the others' standard errors. Two of a dozen, or 45 of 300, may go unflagged even if they read 499, and so may three that are side by side. Learning is spoiled too if more than about one gauge in a hundred is stuck under the ceiling. So set the ceiling as low as your climate allows, in both learning and estimating, and pass none for any lower value that your loggers use to mean a fault.
 
@@ -63,6 +63,15 @@ demo/main.stet has one silent gauge and one that's clogged. Build it with `stet 
       Dry Wash: 12.2 ± 0.3 mm
       gauges used: [0, 1, 2, 3, 4, 6, 8, 9, 10, 11]
       gauge 5 read 0.0 mm, where the others predict 10.7 mm
+
+### Keeping the high suspects
+A suspect is high if its `reading_mm` is above its `expected_mm`, and otherwise it's low. With `Options { exclude_suspects: true, keep_high_suspects: true }`, the low suspects are left out, and the high ones are used and appear in `used`. That goes for one hour, many hours and reports. You're told of the same suspects either way, and nobody is judged again. The option is off by default, and changes nothing without exclusion.
+
+**Choose it if you allow exclusion to be rid of gauges that miss the rain, and your storms have cells small enough to hit just one gauge,** as summer showers do. If one of the demo's gauges reads 30 mm and the rest read 0 to 2, Mill Creek gets about 12 mm with the option, and under 2 mm with exclusion alone.
+
+Leave it off if your gauges may read too much, since one that's stuck at 99.9 is kept just as a shower is. Two kinds of high suspect are still left out:
+- A reading above the ceiling, which can't be rain. So set the ceiling as low as your climate allows.
+- In a report, a clogged gauge, even in the hour when its funnel drains at last.
 
 ## Storm reports
 ```stet
@@ -98,7 +107,7 @@ An hour counts for a gauge if it and some other gauge both have readings at or u
 - More than 25 mm was expected. That's `Options.thresholds.clog_mm`, which has to be above 0, and infinity means that nobody is clogged.
 - It read less than a tenth of what was expected. That's `Options.thresholds.clog_share`, which has to be above 0 and at most 1.
 
-`gauges` and `clogged` are the same whether or not you allow exclusion. Without it, the hours are just what `estimate_hours` gives. With it, a clogged gauge is left out of every hour, as well as that hour's suspects. The hour lists the same suspects as before, and is blank if no reading is left.
+`gauges` and `clogged` are the same whether or not you allow exclusion or keep the high suspects. Without exclusion, the hours are just what `estimate_hours` gives. With it, a clogged gauge is left out of every hour, as well as the suspects that `estimate_hours` leaves out. The hour lists the same suspects as before, and is blank if no reading is left.
 
 **A sound gauge beside a small shower may be called clogged,** since its neighbors predict rain that never reached it. **One that clogs partway may be missed,** since what it read before then counts too.
 
@@ -119,6 +128,8 @@ bench/main.stet has 300 gauges, 40,000 cells, 50 basins and ten years of reading
 It takes about 1.5 times as long with just AVX2, and 3.5 times on one core. The tables take about 400 bytes a cell there, or 17 MB. They take more where cells are large beside the gaps between gauges. The ten years' results take 280 MB, most of it in their lists of gauges.
 
 A report on those ten years takes about 1.5 times as long as estimating them, or a little over twice as long if it has to leave out clogged gauges (bench/report.stet). A long duration costs little more than a short one, and a hundred durations of up to nine years took three times as long as estimating.
+
+Keeping the high suspects took up to a quarter longer than exclusion alone.
 
 A gauge that's above the ceiling is removed afresh in each hour. With exclusion allowed, the ten years took 0.3 s with two gauges stuck throughout, 1 s with 45, and 21 s with 250.
 
@@ -143,9 +154,9 @@ The difference grows with the number of gauges, and more than 10,000 haven't bee
 - The call fails exactly when a threshold or the ceiling isn't above 0, an hour has the wrong number of entries, a reading isn't a number from 0 to 1e100, or an hour has readings and they're all above the ceiling.
 - `estimate_hours` returns one entry for each hour, and an hour has an estimate exactly when some gauge reported.
 - An estimate has one depth and one error for each basin.
-- `used` lists, in order and once each, exactly the gauges that had a reading, less the listed suspects if you allowed those to be excluded. It's never empty.
+- `used` lists, in order and once each, exactly the gauges that had a reading, less the listed suspects if you allowed those to be excluded. With `keep_high_suspects`, it still has those that read above their listed expected depth and not above the ceiling. It's never empty.
 - Each suspect reported, and is listed once, with its own reading.
-- Every reading above the ceiling is listed as suspect, so it isn't in `used` if you allowed exclusion. Those suspects come first, from the highest reading down and then by number.
+- Every reading above the ceiling is listed as suspect, and isn't in `used` if you allowed exclusion, even if you keep the high suspects. Those suspects come first, from the highest reading down and then by number.
 - If all the gauges that reported read the same, every basin gets exactly that depth, however many are missing, and nobody is suspect.
 - No depth, error or expected reading is negative. A figure that kriging puts below zero becomes 0, and can't cause a panic.
 
@@ -162,7 +173,7 @@ The difference grows with the number of gauges, and more than 10,000 haven't bee
 - When an hour's reading is refused, the gauge that's named has a bad one (src/hour.stet). That it's the record's first, and has the right hour, is only tested. So is what `all_above_ceiling` names.
 - An uneven hour's equations list each gauge that isn't in `used` as taken out, exactly once, and no other (src/fit.stet).
 - A gauge that's listed as taken out for a long gap is off that list for any hour in which it reports (src/kriging.stet).
-- Given the same equations for an hour, its suspects are the same whether or not they may be excluded (src/kriging.stet).
+- Given the same equations for an hour, its suspects are the same whether all, none or just the low ones may be excluded (src/kriging.stet).
 - Given a basin's running totals, the search finds the earliest spell that ties with the wettest (src/wettest.stet). That those totals match the hours' depths is only tested.
 
 **Proved of the whole package,** including learning and building the tables: every loop ends, and no index, slice, conversion or integer arithmetic goes out of range, apart from counts of a table's rows and of a gauge's suspect hours, which would fill memory first. `stet add` doesn't run the proofs, and counts 4 guards as unproved.
@@ -176,7 +187,7 @@ The difference grows with the number of gauges, and more than 10,000 haven't bee
 - That an uneven hour's figures come from its own readings, and that a gauge that's listed as taken out leaves no trace, so that a missing reading never acts as a zero. The same goes for an even hour's errors. An hour is compared with a district in which its unused gauges were never installed.
 - That an excluded reading above the ceiling has no say in a basin's figures or the other suspects. They're the same to the last bit as if its gauge had been silent.
 - An hour comes out the same to the last bit, alone or among others. Its figures are rounded to steps, and it's done again in a standard order if a rounding error could have decided a step or a suspect (src/rounding.stet). The size of those errors is an estimate, and not a proved bound. Tests find it at least ten times too large, and force each kind of close call.
-- A report's `error_mm`, its gauges' totals, and the figures of hours that leave out a clogged gauge. They're compared with a plain version on generated storms of up to nine gauges, and with one hour at a time on longer ones. Tests also find that exclusion has no say in who's clogged, and that an excluded reading above the ceiling has none in a report's basins.
+- A report's `error_mm`, its gauges' totals, and the figures of hours that leave out a clogged gauge. They're compared with a plain version on generated storms of up to nine gauges, and with one hour at a time on longer ones. Tests also find that neither exclusion nor keeping the high suspects has a say in the gauges' totals or who's clogged, and that an excluded reading above the ceiling has none in a report's basins.
 - Learning, which recovers a known variogram despite gaps, a garbled hour or one stuck gauge in a hundred, and isn't swayed by gauges that never reported, by readings above the ceiling or by the order of the gauges.
 - Cutting basins into cells.
 - Accuracy on made-up thunderstorms and fronts, where over 90% of wet basins are within two standard errors of the truth. It hasn't been tried on real gauge records.
