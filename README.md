@@ -65,13 +65,13 @@ demo/main.stet has one silent gauge and one that's clogged. Build it with `stet 
       gauge 5 read 0.0 mm, where the others predict 10.7 mm
 
 ### Keeping the high suspects
-A suspect is high if its `reading_mm` is above its `expected_mm`, and otherwise it's low. With `Options { exclude_suspects: true, keep_high_suspects: true }`, the low suspects are left out, and the high ones are used and appear in `used`. That goes for one hour, many hours and reports. You're told of the same suspects either way, and nobody is judged again. The option is off by default, and changes nothing without exclusion.
+A suspect is high if its `reading_mm` is above its `expected_mm`, and otherwise it's low. With `Options { exclude_suspects: true, keep_high_suspects: true }`, the low suspects are left out, and the high ones are used and appear in `used`. That goes for one hour, many hours and reports. You're told of the same suspects either way, except in an hour that a report leaves blank, which lists none. Nobody is judged again. The option is off by default, and changes nothing without exclusion.
 
 **Choose it if you allow exclusion to be rid of gauges that miss the rain, and your storms have cells small enough to hit just one gauge,** as summer showers do. If one of the demo's gauges reads 30 mm and the rest read 0 to 2, Mill Creek gets about 12 mm with the option, and under 2 mm with exclusion alone.
 
 Leave it off if your gauges may read too much, since one that's stuck at 99.9 is kept just as a shower is. Two kinds of high suspect are still left out:
 - A reading above the ceiling, which can't be rain. So set the ceiling as low as your climate allows.
-- In a report, a clogged gauge, even in the hour when its funnel drains at last.
+- In a report, a clogged gauge, even in the hour when its funnel drains at last. But if that brings it up to a tenth of what was expected, it isn't called clogged, and the water is kept as a shower.
 
 ## Storm reports
 ```stet
@@ -129,7 +129,7 @@ It takes about 1.5 times as long with just AVX2, and 3.5 times on one core. The 
 
 A report on those ten years takes about 1.5 times as long as estimating them, or a little over twice as long if it has to leave out clogged gauges (bench/report.stet). A long duration costs little more than a short one, and a hundred durations of up to nine years took three times as long as estimating.
 
-Keeping the high suspects took up to a quarter longer than exclusion alone.
+Keeping the high suspects took up to a quarter longer than exclusion alone, or three to four times as long with one gauge stuck at 99.9 throughout.
 
 A gauge that's above the ceiling is removed afresh in each hour. With exclusion allowed, the ten years took 0.3 s with two gauges stuck throughout, 1 s with 45, and 21 s with 250.
 
@@ -150,11 +150,14 @@ The speed uses some of that tolerance, most of all for a basin of one cell in pa
 The difference grows with the number of gauges, and more than 10,000 haven't been tried. An absurd sill, such as 1e20 mm², gives errors too large to be worked out to within the tolerance.
 
 ## What's proved, and what isn't
+The proofs cover when estimating fails, which gauges are listed in `used`, and how a report adds up its hours. **They don't cover kriging's arithmetic.** So it's only tested that a basin's figures are right and come from just the gauges in `used`, that the expected depths are right, and that the right gauges under the ceiling are suspect.
+
 **Proved,** for every call of `estimate` or `estimate_hours` that doesn't panic (src/rules.stet):
 - The call fails exactly when a threshold or the ceiling isn't above 0, an hour has the wrong number of entries, a reading isn't a number from 0 to 1e100, or an hour has readings and they're all above the ceiling.
 - `estimate_hours` returns one entry for each hour, and an hour has an estimate exactly when some gauge reported.
 - An estimate has one depth and one error for each basin.
-- `used` lists, in order and once each, exactly the gauges that had a reading, less the listed suspects if you allowed those to be excluded. With `keep_high_suspects`, it still has those that read above their listed expected depth and not above the ceiling. It's never empty.
+- `used` is in order, has no repeats and is never empty. Without exclusion, it's exactly the gauges that had a reading.
+- With exclusion, `used` is those gauges less the listed suspects. With `keep_high_suspects` too, a suspect stays in exactly when it read more than its listed expected depth and no more than the ceiling.
 - Each suspect reported, and is listed once, with its own reading.
 - Every reading above the ceiling is listed as suspect, and isn't in `used` if you allowed exclusion, even if you keep the high suspects. Those suspects come first, from the highest reading down and then by number.
 - If all the gauges that reported read the same, every basin gets exactly that depth, however many are missing, and nobody is suspect.
@@ -162,8 +165,9 @@ The difference grows with the number of gauges, and more than 10,000 haven't bee
 
 **Proved,** for every call of `report` that doesn't panic (src/report_rules.stet):
 - The call fails exactly when `estimate_hours` would, a threshold for clogging is out of range, or a duration is under 1. A bad threshold is refused first, and then a duration.
-- Unless you allow exclusion and some gauge is clogged, the hours are exactly what `estimate_hours` gives. Otherwise each hour's `used` is what it was, less the clogged gauges. The hour is blank exactly when that leaves none, and if not it lists the same suspects.
-- With or without exclusion, `clogged` lists in order exactly the gauges whose two totals are beyond both thresholds, and `suspect_hours` counts the hours in which `estimate_hours` lists that gauge. The two totals themselves are only tested.
+- Unless you allow exclusion and some gauge is clogged, the hours are exactly what `estimate_hours` gives. Otherwise each hour's `used` is what `estimate_hours` gives, less the clogged gauges. The hour is blank exactly when that leaves no gauge. A blank hour lists no suspects, and any other lists the same ones as `estimate_hours`.
+- With or without exclusion, `clogged` lists in order exactly the gauges whose `read_mm` and `expected_mm` meet both conditions for clogging. Those two totals are only tested.
+- A gauge's `suspect_hours` counts the hours in which `estimate_hours` lists it as suspect.
 - A basin has a total exactly when some hour isn't blank, and then a spell for just those durations that fit in the record.
 - A total covers the whole record. A spell covers exactly its duration, within the record, and isn't wholly blank. That it's the wettest is only tested, apart from the search below.
 - The depth and the greatest error of each total and spell are the sums of the report's own hours. It lists in order exactly its blank hours, and exactly the gauges used in its others.
@@ -173,17 +177,17 @@ The difference grows with the number of gauges, and more than 10,000 haven't bee
 - When an hour's reading is refused, the gauge that's named has a bad one (src/hour.stet). That it's the record's first, and has the right hour, is only tested. So is what `all_above_ceiling` names.
 - An uneven hour's equations list each gauge that isn't in `used` as taken out, exactly once, and no other (src/fit.stet).
 - A gauge that's listed as taken out for a long gap is off that list for any hour in which it reports (src/kriging.stet).
-- Given the same equations for an hour, its suspects are the same whether all, none or just the low ones may be excluded (src/kriging.stet).
-- Given a basin's running totals, the search finds the earliest spell that ties with the wettest (src/wettest.stet). That those totals match the hours' depths is only tested.
+- The step that finds an hour's suspects ignores `exclude_suspects` and `keep_high_suspects` (src/kriging.stet). That a whole call lists the same suspects whichever you choose is only tested.
+- Given a basin's running totals, the search finds the earliest spell that ties with the wettest (src/wettest.stet). That those totals match the hours' depths, and that a tie means within 0.001 mm, is only tested.
 
 **Proved of the whole package,** including learning and building the tables: every loop ends, and no index, slice, conversion or integer arithmetic goes out of range, apart from counts of a table's rows and of a gauge's suspect hours, which would fill memory first. `stet add` doesn't run the proofs, and counts 4 guards as unproved.
 
-**Checked as it runs.** The package's code can only panic where it calls `panic`, which it does in 20 places. No input is known to reach one, short of tables that couldn't fit in memory.
+**Checked as it runs.** The package's code can only panic where it calls `panic`, which it does in about 20 places. No input is known to reach one, short of tables that couldn't fit in memory.
 - Estimating checks that no figure is NaN, so that a bug can't pass for a dry hour. A report also checks that its running totals are in range.
 - Learning and building check what they assume about outlines, the tables' layout and the arithmetic, such as that the equations can be solved. Two loops in src/low_rank.stet are only known to end because they panic if they make no progress.
 
 **Only tested:**
-- All of the arithmetic, and so which gauges under the ceiling are suspect. Depths, errors and suspects are compared with plain textbook kriging (tests/plain.stet), on generated districts and at full size.
+- Kriging's arithmetic. Depths, errors and suspects are compared with plain textbook kriging (tests/plain.stet), on generated districts and at full size.
 - That an uneven hour's figures come from its own readings, and that a gauge that's listed as taken out leaves no trace, so that a missing reading never acts as a zero. The same goes for an even hour's errors. An hour is compared with a district in which its unused gauges were never installed.
 - That an excluded reading above the ceiling has no say in a basin's figures or the other suspects. They're the same to the last bit as if its gauge had been silent.
 - An hour comes out the same to the last bit, alone or among others. Its figures are rounded to steps, and it's done again in a standard order if a rounding error could have decided a step or a suspect (src/rounding.stet). The size of those errors is an estimate, and not a proved bound. Tests find it at least ten times too large, and force each kind of close call.
