@@ -2,7 +2,9 @@
 
 import rainfall { Options, Thresholds }
 import random
-import ./helpers { changed, demo, demo_gauges, estimated, expect_basins, expect_suspects }
+import ./helpers {
+  changed, demo, demo_gauges, demo_record, estimated, expect_basins, expect_suspects,
+}
 
 const wet: List<F64?> = [9.9, 11.2, 12.4, 13.5, 9.7, 10.6, 11.9, none, 8.6, 10.4, 11.4, 12.4]
 
@@ -82,14 +84,8 @@ test "of a long record's problems, the earliest is given" (seed: u32) {
   }
 }
 
-const record: List<List<F64?>> = [
-  [3.0, 2.0, 0.5, 0.0, 3.5, 2.3, 0.8, 0.0, 2.8, 1.3, 0.3, 0.0],
-  [8.1, 7.4, 4.8, 3.0, 8.9, 7.6, 5.6, 3.3, 7.9, 6.4, 4.3, 2.5],
-  [6.1, 7.9, 8.6, 7.4, 6.6, 8.1, 9.4, 8.1, 5.1, 7.6, 8.4, 6.9],
-]
-
 fn record_with(reading: F64?) -> List<List<F64?>> {
-  record.map(readings => changed(readings, [(5, reading), (10, reading)]))
+  demo_record.map(readings => changed(readings, [(5, reading), (10, reading)]))
 }
 
 test "stuck gauges aren't learned from" {

@@ -12,14 +12,31 @@ pub fn demo_gauges() -> List<Point> {
     + points([(0.0, 1.0), (7.0, 2.0), (12.0, 0.0), (18.0, 2.0)])
 }
 
-pub fn demo() -> Estimator {
-  basins = [
+pub fn demo_basins() -> List<Basin> {
+  [
     Basin(points([(1.0, 2.0), (9.0, 3.0), (10.0, 9.0), (3.0, 11.0)])),
     Basin(points([(9.0, 3.0), (17.0, 1.0), (16.0, 10.0), (10.0, 9.0)])),
   ]
-
-  Estimator(demo_gauges(), basins, Variogram(2.0, 40.0, 0.001))
 }
+
+pub fn demo_model() -> Variogram { Variogram(2.0, 40.0, 0.001) }
+
+pub fn demo() -> Estimator { Estimator(demo_gauges(), demo_basins(), demo_model()) }
+
+pub const demo_record: List<List<F64?>> = [
+  [3.0, 2.0, 0.5, 0.0, 3.5, 2.3, 0.8, 0.0, 2.8, 1.3, 0.3, 0.0],
+  [8.1, 7.4, 4.8, 3.0, 8.9, 7.6, 5.6, 3.3, 7.9, 6.4, 4.3, 2.5],
+  [6.1, 7.9, 8.6, 7.4, 6.6, 8.1, 9.4, 8.1, 5.1, 7.6, 8.4, 6.9],
+]
+
+pub const storm: List<List<F64?>> = [
+  [22.0, 14.0, 3.0, 0.0, 26.0, 18.0, 4.0, 0.0, 12.0, 9.0, 1.0, 0.0],
+  [9.0, 21.0, 17.0, 4.0, 11.0, 27.0, 19.0, 5.0, 3.0, 14.0, 10.0, 2.0],
+  [1.0, 6.0, 20.0, 24.0, 2.0, 8.0, 23.0, 28.0, 0.0, 4.0, 13.0, 15.0],
+  [0.0, 0.0, 4.0, 11.0, 0.0, 1.0, 5.0, 13.0, 0.0, 0.0, 2.0, 7.0],
+]
+
+pub fn even(reading: F64?) -> List<F64?> { List.filled(12, reading) }
 
 pub fn estimated(readings: [F64?], options: Options) -> Estimate {
   demo().estimate(readings, options) else panic("some gauge reported")
@@ -77,14 +94,14 @@ pub fn any_district(edit rng: Rng, count: Count) -> District {
 }
 
 pub fn any_hour(edit rng: Rng, gauges: [Point]) -> List<F64?> {
-  storm = if rng.chance(0.5) {
+  rain = if rng.chance(0.5) {
     weather.thunderstorm(edit rng, side_km)
   } else {
     weather.winter_front(edit rng, side_km)
   }
 
   missing_share = [0.0, 0.1, 0.5, 0.9][rng.below(4)]
-  var readings = storm.readings(edit rng, gauges, missing_share)
+  var readings = rain.readings(edit rng, gauges, missing_share)
   for _ in 0..rng.below(3) {
     readings[rng.below(gauges.size)] = [0.0, 60.0, 9999.0][rng.below(3)] * (1.0 + rng.float())
   }

@@ -3,20 +3,11 @@
 import rainfall {
   Basin, BasinReport, Estimator, GaugeReport, Options, Report, Spell, Thresholds, Variogram,
 }
-import ./helpers { changed, demo, demo_gauges }
+import ./helpers { changed, demo, demo_gauges, even, storm }
 import ./weather
-
-const storm: List<List<F64?>> = [
-  [22.0, 14.0, 3.0, 0.0, 26.0, 18.0, 4.0, 0.0, 12.0, 9.0, 1.0, 0.0],
-  [9.0, 21.0, 17.0, 4.0, 11.0, 27.0, 19.0, 5.0, 3.0, 14.0, 10.0, 2.0],
-  [1.0, 6.0, 20.0, 24.0, 2.0, 8.0, 23.0, 28.0, 0.0, 4.0, 13.0, 15.0],
-  [0.0, 0.0, 4.0, 11.0, 0.0, 1.0, 5.0, 13.0, 0.0, 0.0, 2.0, 7.0],
-]
 
 const everyone = List.filled_by(12, gauge => gauge)
 const silent = even(none)
-
-fn even(reading: F64?) -> List<F64?> { List.filled(12, reading) }
 
 fn found(spell: Spell?) -> Spell { spell else panic("there's no spell") }
 
