@@ -58,7 +58,7 @@ test "a known variogram is learned, whatever else is in the record" {
 fn plainly_scaled(readings: [F64?]) -> (List<F64?>, F64)? {
   depths = readings.filter_map(reading => reading).sorted_by(mm => mm)
   cap = try depths.get(depths.size - 1 - (depths.size + 90) / 100)
-  if cap == depths[0] { return none }
+  if cap - depths[0] <= 1.000001 { return none }
 
   capped = depths.map(mm => min(mm, cap))
   mean = capped.sum() / F64(capped.size)
@@ -225,6 +225,38 @@ test "learning goes as if readings above the ceiling were missing" (seed: u32, c
   }
 
   expect learn(gauges, stuck, ceiling_mm) == model
+}
+
+// Dry weather, drizzle or steady rain that varies by 1 mm at most, but for gauges that are stuck.
+fn any_calm_hour(edit rng: Rng, count: Size) -> List<F64?> {
+  (least_mm, tip_mm) = ([0.0, 0.2, 7.3][rng.below(3)], [0.0, 1e-15, 0.25][rng.below(3)])
+  var readings = List<F64?>.filled_by(count, _ => match rng.below(10) {
+    0 => none
+    1 => 9999.0
+    else => least_mm + tip_mm * F64(rng.between(0, 4))
+  })
+
+  // With ten readings under the ceiling, the highest is capped.
+  if readings.count(reading => reading is some(mm) and mm < 500.0) >= 10 and rng.chance(0.5) {
+    readings[rng.below(count)] = 99.9
+  }
+
+  readings
+}
+
+test "calm hours have no say in what's learned, however many there are" (seed: u32, count: Count) {
+  var rng = random.new(seed)
+  history = any_history(edit rng, count)
+  var longer = copy history
+
+  // The last of these makes a record of several parts.
+  for added in [1, 30, 800] {
+    for _ in 0..added {
+      longer.record.insert(rng.below(longer.record.size + 1), any_calm_hour(edit rng, count))
+    }
+
+    expect_same_lesson(history, longer, are_alike)
+  }
 }
 
 // Gauge i of the result is gauge `order[i]` of the history.
