@@ -15,6 +15,7 @@
 9. Every total and spell is the sum of the report's own hours and names each blank one, so a gap never passes for dry weather.
 10. A clogged gauge is left out only if I've allowed it, and I'm told of it either way.
 11. I'm told of the same suspects, in the same order and with the same expected depths, whether or not I keep the high ones.
+12. Hours that learning skips have no say in what's learned, beyond rounding, however many there are.
 
 ## Other rules
 - A basin is the cells whose centers it holds. Cells are counted from the map's origin, and each cell on a shared border goes to just one side: the east, or the north if the border runs due east. A center that's up to a millionth of a cell west of a border counts as on it.
@@ -30,10 +31,10 @@
 - Suspects under the ceiling are found worst first, and each is set aside before the next is looked for, whether or not it will be excluded. So every choice lists the same suspects, and a high one that's kept has no say in the expected depths of those after it.
 - No reading at or under the ceiling is suspect once fewer than three of those are left.
 - The comparison with the ceiling is exact, but a miss within a millionth of another threshold isn't suspect. Of the suspects under the ceiling that are within a millionth of the worst, the lowest number is taken first.
-- Learning skips hours whose readings are all the same, and weights the rest by the share of gauges that were wet. Of each hour's readings at or under the ceiling, it caps the highest, about one in a hundred, if there are ten or more. So it also skips an hour in which only those few were wet.
+- Learning weights the hours that it doesn't skip by the share of gauges that were wet.
 - In learning, pairs of gauges that are exactly as far apart each count as their average.
 - Of two hours that tie for the middle of a record, learning takes its sill from the calmer. Of curves that fit equally well, it takes a flat one, or else the one with the longest range.
-- Learning fails unless three or more pairs of gauges have reported together in uneven rain, and some of them are apart.
+- Learning fails unless three or more pairs of gauges have reported together in hours that it doesn't skip, and some of them are apart.
 - In a report, "within a millionth" of a threshold for clogging means a millionth of that threshold. The 0.001 mm by which spells tie gets the same allowance, so 5 ties with 5.001.
 - Estimating ignores the two thresholds for clogging, even if they're bad.
 - A total's first hour is 0, even if that hour is blank.

@@ -39,6 +39,11 @@ fn main() {
 
 Places are kilometers on a flat map, such as a UTM zone, and not degrees. Gauges and basins are numbered from 0 in the order given. Basins may overlap, and may have holes or several parts. Bad input, such as a reading of -999, fails with a `Problem` that says where it is.
 
+## Learning
+In each hour, learning drops the readings above the ceiling. If ten or more are left, it caps the highest, about one in a hundred. It then skips the hour if the readings are all within 1 mm of each other, or over that by no more than a millionth. Skipped hours have no say, beyond rounding, so you can pass a whole record with its dry weather and stray tips.
+
+**A record of light drizzle alone can't be learned from.** It fails with `too_little_to_learn`, as a dry one does. Add a storm to it, or make a `Variogram` from numbers that you have.
+
 ## Suspect gauges
 A reading above the ceiling is always suspect. The ceiling is 500 mm unless you set `Options.thresholds.ceiling_mm`, which has to be above 0, and infinity means none. These suspects are listed first, from the highest reading down and then by number. Each one's expected depth is what all the readings at or under the ceiling predict. If an hour has readings and they're all above it, the call fails with `all_above_ceiling`, which names the hour and the first such gauge.
 

@@ -91,7 +91,7 @@ pub data Report {
 
 // Learns how readings differ with distance, from all the pairs of gauges. The hours may be a long
 // record, or just the one that's about to be estimated. A reading above the ceiling counts as
-// missing.
+// missing. An hour is skipped if its readings, with the highest capped, are all within 1 mm.
 pub fn learn_variogram(
   gauges: [Point],
   hours: [List<F64?>],

@@ -313,8 +313,10 @@ test "at any scale, learning gives a variogram or says that it's too little" (se
   var rng = random.new(seed)
   (km, mm) = (any_tiny(edit rng), any_tiny(edit rng))
   gauges = List.filled_by(4, _ => at(km * F64(rng.below(3)), 0.0))
-  for halvings in 0..20 {
-    readings = List<F64?>.filled_by(4, _ => mm.ldexp(-halvings) * F64(rng.below(2)))
+
+  // Learning skips tiny readings, so it takes ordinary ones to try the tiny distances.
+  for wet_mm in List.filled_by(20, halvings => mm.ldexp(-halvings)) + List.filled(5, 2.0) {
+    readings = List<F64?>.filled_by(4, _ => wet_mm * F64(rng.below(2)))
     _ = learn_variogram(gauges, [readings]) catch problem {
       expect problem == :too_little_to_learn
       continue

@@ -16,13 +16,17 @@ pub type ScaledHour {
   weight: F64,
 } where values.size == missing.gauge_count.round_up(tile_width)
 
-// Returns none if the hour's readings don't differ. A missing reading's value is NaN.
+// Scaling would make stray tips, or rounding errors in even drizzle, look as large as a storm. So
+// an hour's readings have to span more than this. The millionth keeps rounding from deciding a tie.
+const calm_range_mm = 1.0 + 1e-6
+
+// Returns none if the hour is calm once it's capped. A missing reading's value is NaN.
 pub simd fn ScaledHour.of(hour: Hour) -> ScaledHour? {
   claim if result is some(scaled) { scaled.missing.gauge_count == hour.missing.gauge_count }
 
-  if hour.is_even() { return none }
+  if hour.range_mm() <= calm_range_mm { return none }
   cap = cap_mm(hour)
-  if cap == hour.lowest_mm { return none }
+  if cap - hour.lowest_mm <= calm_range_mm { return none }
 
   var values = copy hour.readings_mm
   for edit mm in values { mm = lesser(cap, mm) }
@@ -32,9 +36,6 @@ pub simd fn ScaledHour.of(hour: Hour) -> ScaledHour? {
   mean = math.exact_sum(values.map(mm => or_zero(mm))) / F64(hour.reading_count)
   for edit value in values { value -= mean }
   variance_mm2 = math.exact_sum(values.map(mm => or_zero(mm * mm))) / F64(hour.reading_count)
-
-  // A variance that has lost digits could leave the sill as 0.
-  if variance_mm2 < F64.smallest_normal() { return none }
 
   scale = 1.0 / variance_mm2.sqrt()
   for edit value in values { value *= scale }
