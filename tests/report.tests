@@ -307,3 +307,44 @@ test "a clogged gauge is left out even as it drains, though another high suspect
   expect_depths(excluded, [38.09, 43.10])
   expect_errors(excluded, [4.14, 2.92])
 }
+
+test "a funnel that drips after the storm doesn't clear its gauge" {
+  record = clogged_storm + List.filled(20, changed(even(0.0), [(5, 0.25)]))
+  report = demo().report(record, [], excluding)
+  expect report.clogged == [5]
+  expect_gauge(report.gauges[5], 0.0, 41.12)
+  expect_depths(report, [38.09, 43.10])
+  expect_errors(report, [4.15, 2.93])
+}
+
+test "nor does one that drains all at once, even if high suspects are kept" {
+  report = demo().report(clogged_storm + [changed(even(0.0), [(5, 54.0)])], [1], keeping_high)
+  expect report.clogged == [5]
+  expect_gauge(report.gauges[5], 0.0, 41.12, 1)
+  wettest = found(report.basins[0].wettest[0])
+  expect wettest.first_hour == 0 and wettest.depth_mm.is_near(15.36, 0.01)
+}
+
+test "a funnel that drips for a month doesn't get its neighbors called clogged" {
+  record = List.filled(720, changed(even(0.0), [(5, 0.25)])) + [even(2.0)]
+  report = demo().report(record, [], excluding)
+  expect report.clogged == []
+  for gauge in report.gauges { expect_gauge(gauge, 2.0, 2.0) }
+}
+
+test "a gauge isn't called clogged on one stuck gauge's word" {
+  record =
+    List.filled(4, changed(even(1.0), [(5, 99.9)])) + [changed(silent, [(5, 99.9), (6, 1.0)])]
+  report = demo().report(record, [], excluding)
+  expect report.clogged == []
+  expect_gauge(report.gauges[6], 4.0, 4.0)
+  expect_depths(report, [81.61, 18.10])
+  expect_errors(report, [38.66, 51.49])
+}
+
+test "an hour counts for a gauge only if over 0.5 mm and a millionth is expected of it" {
+  (others_mm, expected_mm) = each((0.6, 36.0), (0.5000006, 30.0), (0.5000004, 0.0), (0.5, 0.0))
+  report = demo().report(List.filled(60, changed(even(others_mm), [(5, 0.0)])), [], excluding)
+  expect_gauge(report.gauges[5], 0.0, expected_mm)
+  expect report.clogged == if expected_mm > 0.0 { [5] } else { [] }
+}
