@@ -1,6 +1,8 @@
 // Checks storm reports on generated districts.
 
-import rainfall { Estimate, Estimator, GaugeReport, MapOptions, Options, Report, Thresholds }
+import rainfall {
+  Estimate, Estimator, GaugeReport, MapOptions, Options, Point, Report, Thresholds, Variogram,
+}
 import random { Rng }
 import ./helpers {
   Ceiling, Count, District, any_district, any_hour, cell_km, changed, depth_mm, usable,
@@ -128,6 +130,48 @@ test "a long record's gauges and hours come out as they do one hour at a time" (
       == estimator.estimate(left, Options { thresholds: options.thresholds })
         .map(own => Estimate { ..own, suspects })
   }
+}
+
+// An hour that can't show whether the gauge is clogged, whatever it reads.
+fn any_idle_hour(edit rng: Rng, count: Count, gauge: Int) -> List<F64?> {
+  var readings = List<F64?>.filled_by(count, _ => if rng.chance(0.2) { 9999.0 } else { none })
+  if rng.chance(0.5) {
+    // Too little fell.
+    mm = 0.25 * F64(rng.between(0, 2))
+    for _ in 0..count { readings[rng.below(count)] = mm }
+  } else {
+    // Only one gauge says what fell.
+    readings[rng.below(count)] = 99.9 * rng.float()
+  }
+
+  changed(readings, [(gauge, [0.0, 0.25, 54.0][rng.below(3)])])
+}
+
+test "an hour that can't show a clog has no say in a gauge's totals" (seed: u32, count: Count) {
+  var rng = random.new(seed)
+  Storm { district, record, options } = any_storm(edit rng, count, 6, :usual)
+  gauge = rng.below(count)
+  var longer = copy record
+  for _ in 0..100 {
+    longer.insert(rng.below(longer.size + 1), any_idle_hour(edit rng, count, gauge))
+  }
+
+  estimator = estimator_of(district)
+  (before, after) = (estimator.report(record, [], options), estimator.report(longer, [], options))
+  expect after.clogged.has(gauge) == before.clogged.has(gauge)
+  totals = GaugeReport { ..after.gauges[gauge], suspect_hours: before.gauges[gauge].suspect_hours }
+  expect_near([totals], [before.gauges[gauge]], record, options)
+}
+
+test "rounding doesn't decide whether an hour counts, however wide its range" {
+  // With a nugget of 1, each gauge is expected to read the mean of the others.
+  count = each(90..110)
+  gauges = List.filled_by(count, gauge => Point { x_km: F64(gauge), y_km: 0.0 })
+  var readings = List<F64?>.filled(count, 0.0)
+  readings[..2].fill(0.5 * F64(count - 1))
+  report = Estimator(gauges, [], Variogram(1.0, 1.0, 1.0))
+    .report([readings], [], Options { thresholds: Thresholds { mm: 100.0 } })
+  expect report.gauges[..2].map(gauge => gauge.expected_mm) == [0.0, 0.0]
 }
 
 test "exclusion has no say in who's clogged, and without it the hours are today's" (

@@ -102,10 +102,12 @@ fn Plain.gauge_report(
     if suspects.has(gauge) { report.suspect_hours += 1 }
     possible = @samples(readings).filter(sample => sample.mm <= ceiling_mm)
     own = possible.first_where(sample => sample.gauge == gauge) else continue
-    if possible.size == 1 { continue }
+    if possible.size < 3 { continue }
     others = possible.filter(sample => sample.gauge != gauge and not suspects.has(sample.gauge))
+    expected_mm = Equations(@model, others).predict([own.place]).mm
+    if expected_mm <= tie * 0.5 { continue }
     report.read_mm += own.mm
-    report.expected_mm += max(Equations(@model, others).predict([own.place]).mm, 0.0)
+    report.expected_mm += expected_mm
   }
 
   report
