@@ -16,6 +16,7 @@
 10. A clogged gauge is left out only if I've allowed it, and I'm told of it either way.
 11. I'm told of the same suspects, in the same order and with the same expected depths, whether or not I keep the high ones.
 12. Hours that learning skips have no say in what's learned, beyond rounding, however many there are.
+13. An hour that doesn't count for a gauge has no say in its totals.
 
 ## Other rules
 - A basin is the cells whose centers it holds. Cells are counted from the map's origin, and each cell on a shared border goes to just one side: the east, or the north if the border runs due east. A center that's up to a millionth of a cell west of a border counts as on it.

@@ -76,7 +76,7 @@ A suspect is high if its `reading_mm` is above its `expected_mm`, and otherwise 
 
 Leave it off if your gauges may read too much, since one that's stuck at 99.9 is kept just as a shower is. Two kinds of high suspect are still left out:
 - A reading above the ceiling, which can't be rain. So set the ceiling as low as your climate allows.
-- In a report, a clogged gauge, even in the hour when its funnel drains at last. But if that brings it up to a tenth of what was expected, it isn't called clogged, and the water is kept as a shower.
+- In a report, a clogged gauge, even in the hour when its funnel drains at last. But if it drains in [an hour that counts](#clogged-gauges), and that brings it up to a tenth of what was expected, it isn't called clogged, and the water is kept as a shower.
 
 ## Storm reports
 ```stet
@@ -108,13 +108,17 @@ A total or a spell has its `first_hour`, its `depth_mm`, the gauges `used` in an
 A spell is exactly as many hours as its duration, and isn't wholly blank. Of those within 0.001 mm of the wettest, you get the earliest. You get none if the duration is longer than the record, and an empty or wholly blank record has no totals or spells. A bad threshold is refused first, then a duration under 1, with `bad_duration`, and then whatever estimating refuses.
 
 ### Clogged gauges
-An hour counts for a gauge if it and some other gauge both have readings at or under the ceiling. Its expected depth is then what the others predict, leaving out all the hour's suspects, and is never below 0. It's clogged if, over those hours, both of these hold by more than a millionth:
+A gauge's expected depth in an hour is what the others predict, leaving out all the hour's suspects. The hour counts for the gauge only if that's more than 0.5 mm, by over a millionth of that, and the gauge and at least two others have readings at or under the ceiling. An hour that doesn't count has no say in its `read_mm` or `expected_mm`, though it may be one of its `suspect_hours`.
+
+A gauge is clogged if, over the hours that count for it, both of these hold by more than a millionth:
 - More than 25 mm was expected. That's `Options.thresholds.clog_mm`, which has to be above 0, and infinity means that nobody is clogged.
 - It read less than a tenth of what was expected. That's `Options.thresholds.clog_share`, which has to be above 0 and at most 1.
 
 `gauges` and `clogged` are the same whether or not you allow exclusion or keep the high suspects. Without exclusion, the hours are just what `estimate_hours` gives. With it, a clogged gauge is left out of every hour, as well as the suspects that `estimate_hours` leaves out. The hour lists the same suspects as before, and is blank if no reading is left.
 
 **A sound gauge beside a small shower may be called clogged,** since its neighbors predict rain that never reached it. **One that clogs partway may be missed,** since what it read before then counts too.
+
+**A record of light drizzle alone won't reveal a clogged gauge,** since none of its hours count. **A drip still counts as rain unless its gauge is left out.** A trickle in dry weather doesn't clear a clogged gauge, but without exclusion, or if the gauge is neither clogged nor suspect, it adds to the basins' totals.
 
 ## Speed
 Vector code solves the kriging equations once, by a blocked Cholesky factoring, and builds the gauge-to-map tables.

@@ -71,8 +71,8 @@ pub data BasinReport {
   wettest: List<Spell?>,
 }
 
-// The two totals are over the hours that count for the gauge. In those, it and some other gauge
-// both have readings at or under the ceiling.
+// The two totals are over the hours that count for the gauge. In those, more than 0.5 mm is
+// expected of it, and it and at least two others have readings at or under the ceiling.
 pub data GaugeReport {
   read_mm: F64,
   // What the other gauges predict for its place, leaving out each hour's suspects.

@@ -70,6 +70,10 @@ fn Estimator.count_suspects(self, estimates: [Estimate?]) -> List<Int> {
   counts
 }
 
+// An hour counts for a gauge only if more than this was expected of it. Otherwise a funnel that
+// drips in dry weather would clear its own gauge, and add up against its neighbors.
+const least_expected_mm = 0.5 * (1.0 + margin)
+
 type GaugeTotals { read_mm: F64 = 0.0, expected_mm: F64 = 0.0 }
 
 fn Estimator.add_up_run(
@@ -91,8 +95,11 @@ fn Estimator.add_up_run(
     network = shared else @kriging.whole
     var all_sums = network.sums_of_all(hours)
     for i, hour in hours {
-      // If an hour has two readings at or under the ceiling, at least two aren't suspect.
-      if hour.reading_count < 2 { continue }
+      // If an hour has enough readings at or under the ceiling, at least two aren't suspect.
+      if hour.reading_count < 2 or not has_enough_to_judge(record[first + i], ceiling_mm) {
+        continue
+      }
+
       predicted_mm = if hour.is_even() {
         List.filled(@gauge_count, hour.lowest_mm)
       } else {
@@ -100,15 +107,27 @@ fn Estimator.add_up_run(
       }
 
       for gauge, reading in record[first + i] {
-        if reading is some(mm) and mm <= ceiling_mm {
+        mm = reading else continue
+        expected_mm = depth_of(predicted_mm[gauge])
+        if mm <= ceiling_mm and expected_mm > least_expected_mm {
           totals[gauge].read_mm += mm
-          totals[gauge].expected_mm += depth_of(predicted_mm[gauge])
+          totals[gauge].expected_mm += expected_mm
         }
       }
     }
   }
 
   totals
+}
+
+fn has_enough_to_judge(readings: [F64?], ceiling_mm: F64) -> Bool {
+  var count = 0
+  for reading in readings {
+    if reading is some(mm) and mm <= ceiling_mm { count += 1 }
+    if count == suspects.fewest_gauges { return true }
+  }
+
+  false
 }
 
 // Estimates the record again, without the clogged gauges and the suspects already left out.

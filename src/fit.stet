@@ -238,7 +238,10 @@ pub simd fn Fit.cross_predictions(take self) -> List<F64> {
   // A wild reading, less its excess, would leave nothing but rounding errors.
   if readings.find(@hour.highest_mm) is some(highest) {
     var ignored = Rounding(0.0)
-    predicted[highest] = @remove(highest, edit ignored)
+    _ = @remove(highest, edit ignored)
+
+    // What that returns is rounded to a step, which could take it past a threshold that it ties.
+    predicted[highest] = @hour.lowest_mm + @sums[highest]
   }
 
   predicted

@@ -87,7 +87,7 @@ spec fn is_higher(a: Suspect, b: Suspect) -> Bool {
 }
 
 // Of two gauges that disagree, there's no telling which is wrong.
-const fewest_gauges = 3
+pub const fewest_gauges = 3
 
 // Gauges under a thunderstorm miss their predictions by far more than the dry ones around it do,
 // and setting them aside in turn would erase the storm. So a suspect's miss also has to be this

@@ -113,7 +113,7 @@ test "a gauge's own readings have no say in what's expected of it" {
   expect_gauge(demo().report(storm, []).gauges[5], 54.0, 41.12)
   gauges = demo().report(storm_with([0.0, 0.0, 0.0, 0.0]), []).gauges
   expect_gauge(gauges[5], 0.0, 41.12)
-  expect_gauge(gauges[4], 39.0, 15.14)
+  expect_gauge(gauges[4], 37.0, 15.14)
 }
 
 test "an hour doesn't count for a gauge that's silent or above the ceiling" {
@@ -136,9 +136,11 @@ test "a suspect has no say in what's expected of anyone" {
 }
 
 test "however wild a reading is, it has no say in its own expected total" {
-  options = Options { thresholds: Thresholds { ceiling_mm: F64.infinity() } }
-  pair = changed(silent, [(2, 3.0), (7, each(9999.0, 3.4e38, 1e100))])
-  expect demo().report([pair], [], options).gauges[7].expected_mm.is_near(3.0, 1e-9)
+  // It's suspect by the first of these, and not by the second.
+  mm = each(1.0, F64.infinity())
+  options = Options { thresholds: Thresholds { mm, ceiling_mm: F64.infinity() } }
+  three = changed(silent, [(2, 3.0), (3, 3.0), (7, each(9999.0, 3.4e38, 1e100))])
+  expect demo().report([three], [], options).gauges[7].expected_mm.is_near(3.0, 1e-9)
 }
 
 const clogged_storm = storm_with([0.0, 0.0, 0.0, 0.0])
@@ -179,8 +181,8 @@ test "within a millionth of either threshold, a gauge isn't clogged" {
 }
 
 test "with a share of 1, any shortfall is a clog, but even rain isn't" {
-  (own_mm, is_clogged) = each((0.3, false), (0.29, true))
-  record = List.filled(100, changed(even(0.3), [(5, own_mm)]))
+  (own_mm, is_clogged) = each((0.7, false), (0.69, true))
+  record = List.filled(100, changed(even(0.7), [(5, own_mm)]))
   expect clogged_in(record, Thresholds { clog_share: 1.0 }).has(5) == is_clogged
 }
 
@@ -296,7 +298,7 @@ test "a clogged gauge is left out even as it drains, though another high suspect
   record = clogged_storm + [changed(even(0.0), [(5, 3.0)]), changed(even(0.0), [(7, 20.0)])]
   kept = demo().report(record, [], keeping_high)
   expect kept.clogged == [5]
-  expect_gauge(kept.gauges[5], 3.0, 41.12, 1)
+  expect_gauge(kept.gauges[5], 0.0, 41.12, 1)
   expect kept.hours[4]?.suspects.map(suspect => suspect.gauge) == [5]
   expect kept.hours[5]?.suspects.map(suspect => suspect.gauge) == [7]
   expect kept.hours.all(hour => hour?.used == everyone.filter(gauge => gauge != 5))
