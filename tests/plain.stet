@@ -151,11 +151,13 @@ pub fn is_same_spell(a: Spell?, b: Spell?) -> Bool {
 // Numbers that are within this factor of each other count as equal.
 const tie = 1.000001
 
+data Candidate { sample: Sample, score: F64, expected_mm: F64 }
+
 fn find_suspects(model: Variogram, all: [Sample], thresholds: Thresholds) -> List<Suspect> {
   var samples = copy all, suspects = List<Suspect>()
   while samples.size >= 3 {
     left_out = leave_each_out(model, samples)
-    var candidates = List<(F64, Suspect)>()
+    var candidates = List<Candidate>()
     for i, sample in samples {
       own_square = (sample.mm - left_out[i].mm).powi(2) / left_out[i].variance
 
@@ -167,27 +169,31 @@ fn find_suspects(model: Variogram, all: [Sample], thresholds: Thresholds) -> Lis
       score = miss / (sill * left_out[i].variance).sqrt()
       if score > tie * thresholds.standard_errors
           and miss > tie * max(thresholds.mm, 2.0 * spread(samples, sample)) {
-        candidates.push(
-          (score, Suspect { gauge: sample.gauge, reading_mm: sample.mm, expected_mm })
-        )
+        candidates.push(Candidate { sample, score, expected_mm })
       }
     }
 
-    highest = candidates.map(candidate => candidate.0).max() else break
-    (_, worst) = candidates.filter(candidate => tie * candidate.0 >= highest)[0]
-    suspects.push(worst)
+    highest = candidates.map(candidate => candidate.score).max() else break
+    tied = candidates.filter(candidate => tie * candidate.score >= highest).sorted_by(candidate => {
+      Sample { gauge, place, mm } = candidate.sample
+      (mm, place.x_km, place.y_km, gauge)
+    })
+
+    Candidate { sample: worst, expected_mm, .. } = tied[0]
+    suspects.push(Suspect { gauge: worst.gauge, reading_mm: worst.mm, expected_mm })
     samples.retain(sample => sample.gauge != worst.gauge)
   }
 
   suspects
 }
 
-// The range of the eight nearest readings, without the highest and the lowest.
+// The range of the eight nearest readings and any as near, without the highest and the lowest.
 fn spread(samples: [Sample], around: Sample) -> F64 {
   others = samples
     .filter(other => other.gauge != around.gauge)
     .sorted_by(other => distance(other.place, around.place))
-  nearest = others.first_items(8).map(other => other.mm).sorted_by(mm => mm)
+  eighth_km = distance(others[min(others.size, 8) - 1].place, around.place)
+  nearest = others.filter(other => distance(other.place, around.place) <= tie * eighth_km).map(other => other.mm).sorted_by(mm => mm)
   middle = nearest[1..nearest.size - 1]
   if middle.is_empty() { 0.0 } else { middle[middle.size - 1] - middle[0] }
 }
