@@ -17,6 +17,7 @@
 11. I'm told of the same suspects, in the same order and with the same expected depths, whether or not I keep the high ones.
 12. Hours that learning skips have no say in what's learned, beyond rounding, however many there are.
 13. An hour that doesn't count for a gauge has no say in its totals.
+14. The order of my gauges changes neither who's suspect nor, beyond the tolerance, an hour's estimate. Two with the same place and reading may swap.
 
 ## Other rules
 - A basin is the cells whose centers it holds. Cells are counted from the map's origin, and each cell on a shared border goes to just one side: the east, or the north if the border runs due east. A center that's up to a millionth of a cell west of a border counts as on it.
@@ -31,7 +32,7 @@
 - A nugget below 0.001 is raised to that, so gauges may share a site.
 - Suspects under the ceiling are found worst first, and each is set aside before the next is looked for, whether or not it will be excluded. So every choice lists the same suspects, and a high one that's kept has no say in the expected depths of those after it.
 - No reading at or under the ceiling is suspect once fewer than three of those are left.
-- The comparison with the ceiling is exact, but a miss within a millionth of another threshold isn't suspect. Of the suspects under the ceiling that are within a millionth of the worst, the lowest number is taken first.
+- The comparison with the ceiling is exact, but a miss within a millionth of another threshold isn't suspect.
 - Learning weights the hours that it doesn't skip by the share of gauges that were wet.
 - In learning, pairs of gauges that are exactly as far apart each count as their average.
 - Of two hours that tie for the middle of a record, learning takes its sill from the calmer. Of curves that fit equally well, it takes a flat one, or else the one with the longest range.

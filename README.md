@@ -50,7 +50,9 @@ A reading above the ceiling is always suspect. The ceiling is 500 mm unless you 
 The other gauges are judged as if those had been silent. One is suspect if it misses what all the others predict by more than each of these:
 - 4 standard errors, which is `Options.thresholds.standard_errors`
 - 1 mm, which is `Options.thresholds.mm`
-- twice the spread of the eight nearest readings, without their highest and lowest. This protects the gauges under a thunderstorm.
+- twice the spread of the eight nearest readings, without their highest and lowest. This protects the gauges under a thunderstorm. Every gauge that's as near as the eighth, to within a millionth of its distance, counts among the nearest.
+
+These suspects are found worst first. Of those within a millionth of the worst, the lowest reading is taken first, then the westernmost, then the southernmost, and only then the lowest number. So the order of your gauges changes neither who's suspect nor, beyond the [tolerance](#accuracy), an hour's estimate, though two with the same place and reading may swap.
 
 Suspects are always listed, but **their readings are used unless you pass `Options { exclude_suspects: true }`** to an estimating call or a report. That goes for a reading above the ceiling too. Allow it with care, since a real shower that hit just one gauge looks the same as a fault. To keep such showers, see [Keeping the high suspects](#keeping-the-high-suspects).
 

@@ -240,7 +240,7 @@ test "a long run follows gauges that go silent, all fail and come back" {
   expect run == hours.map(readings => estimator.estimate(readings, options))
 }
 
-test "of suspects that tie with the worst, the lowest number is taken first" {
+test "of suspects that tie with the worst, the lowest reading is taken first" {
   // With a nugget of 1, places don't matter. Gauge 35 ties with 5, and 5 with 0, but not 35 with 0.
   gauges = List.filled_by(36, gauge => at(5.0 * F64(gauge % 6), 5.0 * F64(gauge / 6)))
   var readings = even_rain(0.0)

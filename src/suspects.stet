@@ -95,8 +95,13 @@ pub const fewest_gauges = 3
 const spread_multiple = 2.0
 const neighbor_count = 8
 
-// For each gauge, all the others, nearest first.
-pub type Neighbors { pub readonly by_gauge: List<List<u32>> }
+// Readings come in steps and gauges may be on a lattice, so exact ties are common, and rounding
+// mustn't decide them. Numbers that are within this factor of each other count as equal.
+const tie_factor = 1.0 + 1e-6
+
+// For each gauge, its place, and all the others, nearest first.
+pub type Neighbors { places: List<Point>, pub readonly by_gauge: List<List<u32>> }
+  where places.size == by_gauge.size
   claim every others in @by_gauge {
     every other in others { other < @by_gauge.size }
   }
@@ -113,7 +118,7 @@ pub fn Neighbors.new(gauges: [Point]) -> Neighbors {
     others
   })
 
-  Neighbors { by_gauge }
+  Neighbors { places: copy gauges, by_gauge }
 }
 
 // Returns the suspects, worst first. A bad gauge spoils its neighbors' predictions too, so each
@@ -201,9 +206,16 @@ fn worst(fit: Fit, neighbors: Neighbors, thresholds: Thresholds, edit rounding: 
 
   rounding.allow_for(fit.source_mm / thresholds.mm + fit.magnification(), fit.hour.range_mm())
 
+  // This is the order in which ties are settled. A gauge's number comes last, since it depends on
+  // how the caller listed them.
+  outliers = fit.outliers(thresholds.mm, thresholds.standard_errors).sorted_by(gauge => {
+    place = neighbors.places[gauge]
+    (fit.hour.readings_mm[gauge], place.x_km, place.y_km, gauge)
+  })
+
   // Going backward ends on the first gauge that ties with the highest score.
   var found: Int? = none, highest_score = 0.0
-  for gauge in reverse fit.outliers(thresholds.mm, thresholds.standard_errors) {
+  for gauge in reverse outliers {
     reading_mm = fit.hour.readings_mm[gauge]
     expected_mm = max(reading_mm - fit.excess_mm(gauge), 0.0)
     miss_mm = (reading_mm - expected_mm).abs()
@@ -225,25 +237,28 @@ fn worst(fit: Fit, neighbors: Neighbors, thresholds: Thresholds, edit rounding: 
   found
 }
 
-// Readings come in steps, so exact ties are common, and rounding mustn't decide them. A miss that
-// ties with a threshold isn't suspect, and of gauges that tie, the first is taken.
+// A tie doesn't count, so a miss that ties with a threshold isn't suspect.
 fn exceeds(edit rounding: Rounding, a: F64, b: F64) -> Bool {
-  rounding.is_greater(a, b * (1.0 + 1e-6))
+  rounding.is_greater(a, b * tie_factor)
 }
 
-// The range of the nearest readings. The highest and the lowest are left out, so that two bad
-// gauges side by side don't excuse each other.
+// The range of the nearest readings, and of any that tie with the last of those. The highest and
+// the lowest are left out, so that two bad gauges side by side don't excuse each other.
 fn Neighbors.spread_mm(self, gauge: Int, readings_mm: [F64]) -> F64 {
   require 0 <= gauge < @by_gauge.size <= readings_mm.size
 
   var lowest = F64.infinity(), next_lowest = lowest, highest = 0.0, next_highest = 0.0, count = 0
+  var reach_km: F64? = none
   for other in @by_gauge[gauge] {
     mm = readings_mm[other]
     if mm.is_nan() { continue }
+    if reach_km is some(km) and @places[other].distance_km(@places[gauge]) > km { break }
     (lowest, next_lowest) = (lesser(mm, lowest), lesser(greater(mm, lowest), next_lowest))
     (highest, next_highest) = (greater(mm, highest), greater(lesser(mm, highest), next_highest))
     count += 1
-    if count == neighbor_count { break }
+    if count == neighbor_count {
+      reach_km = tie_factor * @places[other].distance_km(@places[gauge])
+    }
   }
 
   if count < 3 { 0.0 } else { next_highest - next_lowest }

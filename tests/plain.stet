@@ -193,7 +193,10 @@ fn spread(samples: [Sample], around: Sample) -> F64 {
     .filter(other => other.gauge != around.gauge)
     .sorted_by(other => distance(other.place, around.place))
   eighth_km = distance(others[min(others.size, 8) - 1].place, around.place)
-  nearest = others.filter(other => distance(other.place, around.place) <= tie * eighth_km).map(other => other.mm).sorted_by(mm => mm)
+  nearest = others
+    .filter(other => distance(other.place, around.place) <= tie * eighth_km)
+    .map(other => other.mm)
+    .sorted_by(mm => mm)
   middle = nearest[1..nearest.size - 1]
   if middle.is_empty() { 0.0 } else { middle[middle.size - 1] - middle[0] }
 }
