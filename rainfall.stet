@@ -87,6 +87,8 @@ pub data Report {
   gauges: List<GaugeReport>,
   // The gauges that read far less than was expected, in order.
   clogged: List<Int>,
+  // Each hour's suspects, just as estimating lists them, even if exclusion leaves the hour blank.
+  suspects: List<List<Suspect>> = [],
 }
 
 // Learns how readings differ with distance, from all the pairs of gauges. The hours may be a long
@@ -223,7 +225,8 @@ pub fn Estimator.report(
   }
 
   basins = @report_basins(hours, durations)
-  Report { hours, basins, gauges, clogged }
+  suspects_by_hour = hours.map(hour => copy (hour?.suspects else []))
+  Report { hours, basins, gauges, clogged, suspects: suspects_by_hour }
 }
 
 // A record is cut into enough runs to keep the cores busy. A run's storms share one pass over the

@@ -1,7 +1,8 @@
 // Storm reports, worked in the demo's district. Basin 0 is Mill Creek, and basin 1 is Dry Wash.
 
 import rainfall {
-  Basin, BasinReport, Estimator, GaugeReport, Options, Report, Spell, Thresholds, Variogram,
+  Basin, BasinReport, Estimator, GaugeReport, Options, Report, Spell, Suspect, Thresholds,
+  Variogram,
 }
 import ./helpers { changed, demo, demo_gauges, even, storm }
 import ./weather
@@ -349,4 +350,17 @@ test "an hour counts for a gauge only if over 0.5 mm and a millionth is expected
   report = demo().report(List.filled(60, changed(even(others_mm), [(5, 0.0)])), [], excluding)
   expect_gauge(report.gauges[5], 0.0, expected_mm)
   expect report.clogged == if expected_mm > 0.0 { [5] } else { [] }
+}
+
+test "a report names the suspects of an hour that exclusion leaves blank" {
+  missed: List<(Int, F64?)> = [(4, 0.0), (5, 0.0)]
+  record = List.filled(4, changed(even(20.0), missed)) + [changed(silent, missed + [(6, 20.0)])]
+  (excluded, kept) = (demo().report(record, [], excluding), demo().report(record, [], keeping_high))
+  expect excluded.hours[4] is none
+  expect_depths(excluded, [80.0, 80.0], [4])
+  expect_depths(kept, [100.0, 100.0])
+  for report in [excluded, kept] {
+    expect report.clogged == [4, 5]
+    expect report.suspects[4] == [Suspect { gauge: 6, reading_mm: 20.0, expected_mm: 0.0 }]
+  }
 }
