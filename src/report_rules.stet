@@ -16,6 +16,7 @@ spec fn Estimator.keeps_report_rules(
     } else {
       identical(report.hours, estimates)
     })
+    and tells_of_suspects(report.suspects, estimates)
     and report.gauges.size == @gauge_count
     and counts_suspects(report.gauges, estimates)
     and lists_clogged(report.clogged, report.gauges, options.thresholds)
@@ -36,6 +37,17 @@ spec fn is_without(after: Estimate?, before: Estimate?, clogged: [Int]) -> Bool 
     and (every i in 1..again.used.size { again.used[i - 1] < again.used[i] })
     and (every gauge in again.used { first.used.has(gauge) })
     and every gauge in first.used { again.used.has(gauge) == not clogged.has(gauge) }
+}
+
+// Every hour's suspects are given, whatever became of the hour.
+spec fn tells_of_suspects(by_hour: [List<Suspect>], estimates: [Estimate?]) -> Bool {
+  by_hour.size == estimates.size and every hour, listed in by_hour {
+    if estimates[hour] is some(estimate) {
+      identical(listed, estimate.suspects)
+    } else {
+      listed.is_empty()
+    }
+  }
 }
 
 spec fn counts_suspects(gauges: [GaugeReport], estimates: [Estimate?]) -> Bool {

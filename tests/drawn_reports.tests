@@ -96,6 +96,7 @@ test "a report agrees with the plain version" (
   expect_near(fast.gauges, slow.gauges, record, options)
   expect fast.clogged == slow.clogged
   for hour, readings in record {
+    expect fast.suspects[hour].map(plain.named) == slow.suspects[hour].map(plain.named)
     expect disagreement(fast.hours[hour], slow.hours[hour], readings, depth_mm(ceiling)) <= 1.0
   }
 
@@ -200,6 +201,21 @@ test "nor has keeping high suspects, which changes nothing without exclusion" (
   kept = estimator.report(record, [3], Options { ..off, keep_high_suspects: true })
   expect kept.gauges == usual.gauges and kept.clogged == usual.clogged
   expect exclude_suspects or kept == usual
+}
+
+test "whatever is excluded or kept, a report gives the suspects that estimating does" (
+  seed: u32,
+  count: Few,
+  exclude_suspects: Bool,
+  keep_high_suspects: Bool,
+  ceiling: Ceiling,
+) {
+  var rng = random.new(seed)
+  Storm { district, record, options } = any_storm(edit rng, count, 40, ceiling)
+  estimator = estimator_of(district)
+  report = estimator.report(record, [], Options { ..options, exclude_suspects, keep_high_suspects })
+  estimates = estimator.estimate_hours(record, Options { thresholds: options.thresholds })
+  expect report.suspects == estimates.map(hour => copy (hour?.suspects else []))
 }
 
 test "with exclusion, a reading above the ceiling has no more say than a silent gauge" (

@@ -67,6 +67,7 @@ fn Plain.samples(self, readings: [F64?]) -> List<Sample> {
 pub fn Plain.report(self, record: [List<F64?>], durations: [Int], options: Options) -> Report {
   limits = options.thresholds
   var hours = record.map(readings => @estimate(readings, options))
+  suspects = hours.map(hour => copy (hour?.suspects else []))
   gauges =
     List.filled_by(@gauges.size, gauge => @gauge_report(gauge, record, hours, limits.ceiling_mm))
   clogged = List.filled_by(gauges.size, gauge => gauge).filter(gauge => {
@@ -86,7 +87,7 @@ pub fn Plain.report(self, record: [List<F64?>], durations: [Int], options: Optio
   }
 
   basins = List.filled_by(@cells.size, basin => basin_report(hours, basin, durations))
-  Report { hours, basins, gauges, clogged }
+  Report { hours, basins, gauges, clogged, suspects }
 }
 
 fn Plain.gauge_report(
@@ -369,4 +370,4 @@ pub fn disagreement(a: Estimate?, b: Estimate?, readings: [F64?], ceiling_mm: F6
   worst
 }
 
-fn named(suspect: Suspect) -> (Int, F64) { (suspect.gauge, suspect.reading_mm) }
+pub fn named(suspect: Suspect) -> (Int, F64) { (suspect.gauge, suspect.reading_mm) }
