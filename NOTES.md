@@ -18,6 +18,7 @@
 12. Hours that learning skips have no say in what's learned, beyond rounding, however many there are.
 13. An hour that doesn't count for a gauge has no say in its totals.
 14. The order of my gauges changes neither who's suspect nor, beyond the tolerance, an hour's estimate. Two with the same place and reading may swap.
+15. A report tells me of every hour's suspects, even in a blank hour.
 
 ## Other rules
 - A basin is the cells whose centers it holds. Cells are counted from the map's origin, and each cell on a shared border goes to just one side: the east, or the north if the border runs due east. A center that's up to a millionth of a cell west of a border counts as on it.
@@ -40,5 +41,4 @@
 - In a report, "within a millionth" of a threshold for clogging means a millionth of that threshold. The 0.001 mm by which spells tie gets the same allowance, so 5 ties with 5.001.
 - Estimating ignores the two thresholds for clogging, even if they're bad.
 - A total's first hour is 0, even if that hour is blank.
-- A suspect in an hour that exclusion leaves blank shows only in its gauge's count of suspect hours.
 - Of several durations under 1, the first is named, by its place in the list.

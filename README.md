@@ -72,7 +72,7 @@ demo/main.stet has one silent gauge and one that's clogged. Build it with `stet 
       gauge 5 read 0.0 mm, where the others predict 10.7 mm
 
 ### Keeping the high suspects
-A suspect is high if its `reading_mm` is above its `expected_mm`, and otherwise it's low. With `Options { exclude_suspects: true, keep_high_suspects: true }`, the low suspects are left out, and the high ones are used and appear in `used`. That goes for one hour, many hours and reports. You're told of the same suspects either way, except in an hour that a report leaves blank, which lists none. Nobody is judged again. The option is off by default, and changes nothing without exclusion.
+A suspect is high if its `reading_mm` is above its `expected_mm`, and otherwise it's low. With `Options { exclude_suspects: true, keep_high_suspects: true }`, the low suspects are left out, and the high ones are used and appear in `used`. That goes for one hour, many hours and reports. You're told of the same suspects either way. Nobody is judged again. The option is off by default, and changes nothing without exclusion.
 
 **Choose it if you allow exclusion to be rid of gauges that miss the rain, and your storms have cells small enough to hit just one gauge,** as summer showers do. If one of the demo's gauges reads 30 mm and the rest read 0 to 2, Mill Creek gets about 12 mm with the option, and under 2 mm with exclusion alone.
 
@@ -104,6 +104,7 @@ demo/report.stet makes that report on five hours. Gauge 5 reads 0 throughout, an
 | `basins` | For each basin, its `total`, and in `wettest` a spell for each duration, in your order. |
 | `gauges` | For each gauge, `read_mm` and `expected_mm` over the hours that count, and `suspect_hours`. |
 | `clogged` | The clogged gauges, by number. |
+| `suspects` | Each hour's suspects, just as estimating lists them, whatever you exclude or keep, and even if the hour is blank. |
 
 A total or a spell has its `first_hour`, its `depth_mm`, the gauges `used` in any of its hours, and its `blank_hours`. **Blank hours add nothing, so with any of them the depth means "at least".** `error_mm` is the root of the sum of the hours' squared errors. `greatest_error_mm` is their plain sum, for when the hours all miss the same way.
 
@@ -116,7 +117,7 @@ A gauge is clogged if, over the hours that count for it, both of these hold by m
 - More than 25 mm was expected. That's `Options.thresholds.clog_mm`, which has to be above 0, and infinity means that nobody is clogged.
 - It read less than a tenth of what was expected. That's `Options.thresholds.clog_share`, which has to be above 0 and at most 1.
 
-`gauges` and `clogged` are the same whether or not you allow exclusion or keep the high suspects. Without exclusion, the hours are just what `estimate_hours` gives. With it, a clogged gauge is left out of every hour, as well as the suspects that `estimate_hours` leaves out. The hour lists the same suspects as before, and is blank if no reading is left.
+`gauges` and `clogged` are the same whether or not you allow exclusion or keep the high suspects. Without exclusion, the hours are just what `estimate_hours` gives. With it, a clogged gauge is left out of every hour, as well as the suspects that `estimate_hours` leaves out. The hour lists the same suspects as before, unless no reading is left. Then it's blank, and you'll find them in the report's `suspects`.
 
 **A sound gauge beside a small shower may be called clogged,** since its neighbors predict rain that never reached it. **One that clogs partway may be missed,** since what it read before then counts too.
 
@@ -176,7 +177,8 @@ The proofs cover when estimating fails, which gauges are listed in `used`, and h
 
 **Proved,** for every call of `report` that doesn't panic (src/report_rules.stet):
 - The call fails exactly when `estimate_hours` would, a threshold for clogging is out of range, or a duration is under 1. A bad threshold is refused first, and then a duration.
-- Unless you allow exclusion and some gauge is clogged, the hours are exactly what `estimate_hours` gives. Otherwise each hour's `used` is what `estimate_hours` gives, less the clogged gauges. The hour is blank exactly when that leaves no gauge. A blank hour lists no suspects, and any other lists the same ones as `estimate_hours`.
+- Unless you allow exclusion and some gauge is clogged, the hours are exactly what `estimate_hours` gives. Otherwise each hour's `used` is what `estimate_hours` gives, less the clogged gauges. The hour is blank exactly when that leaves no gauge.
+- The report's `suspects` has exactly what `estimate_hours` lists for each hour, even a blank one. An hour that isn't blank lists the same ones itself.
 - With or without exclusion, `clogged` lists in order exactly the gauges whose `read_mm` and `expected_mm` meet both conditions for clogging. Those two totals are only tested.
 - A gauge's `suspect_hours` counts the hours in which `estimate_hours` lists it as suspect.
 - A basin has a total exactly when some hour isn't blank, and then a spell for just those durations that fit in the record.

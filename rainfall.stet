@@ -218,6 +218,7 @@ pub fn Estimator.report(
   if not options.thresholds.is_valid_for_report() { fail :bad_threshold }
   if durations.find_where(duration => duration < 1) is some(place) { fail :bad_duration(place) }
   var hours = @estimate_hours(record, options)
+  suspects_by_hour = hours.map(hour => copy (hour?.suspects else []))
   gauges = @report_gauges(record, hours, options.thresholds.ceiling_mm)
   clogged = find_clogged(gauges, options.thresholds)
   if options.exclude_suspects and not clogged.is_empty() {
@@ -225,7 +226,6 @@ pub fn Estimator.report(
   }
 
   basins = @report_basins(hours, durations)
-  suspects_by_hour = hours.map(hour => copy (hour?.suspects else []))
   Report { hours, basins, gauges, clogged, suspects: suspects_by_hour }
 }
 
