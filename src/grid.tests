@@ -124,3 +124,58 @@ test "basins tile the land wherever each has its corners along their border" (se
   cells = cells_of(Grid(basins, MapOptions { cell_km }))
   expect cells.size == steps * east * steps * north and cells.all(cell => cell.basins.size == 1)
 }
+
+// Whether an outline holds the land just east of a place, or just north of that if it's on a border
+// too. With whole numbers, nothing is rounded.
+fn holds(corners: [(Int, Int)], x: Int, y: Int) -> Bool {
+  var is_inside = false
+  for i, a in corners {
+    b = corners[(i + 1) % corners.size]
+    if (a.1 > y) == (b.1 > y) { continue }
+    to_edge = ((a.0 - x) * (b.1 - a.1) + (y - a.1) * (b.0 - a.0)) * (b.1 - a.1).sign()
+    if to_edge > 0 { is_inside = not is_inside }
+  }
+
+  is_inside
+}
+
+test "whatever a cell's size, rounding doesn't decide which side of a border it's on" (seed: u32) {
+  var rng = random.new(seed)
+  (cell_m, origin) = (10 * rng.between(1, 100), [0, -40, 500_000][rng.below(3)] + rng.below(20))
+
+  // These count half cells. Many corners are on centers, and many edges run due east or north.
+  var corners = List<(Int, Int)>(), x = 0, y = 0
+  for _ in 0..10 {
+    if rng.chance(0.6) { x = rng.below(16) }
+    if rng.chance(0.6) { y = rng.below(16) }
+    corners.push((x, y))
+  }
+
+  held = List
+    .filled_by(64, i => (i / 8, i % 8))
+    .filter(((row, column)) => holds(corners, 2 * column + 1, 2 * row + 1))
+
+  kms = List.filled_by(16, halves => F64((2 * origin + halves) * cell_m) / 2000.0)
+  basin = Basin(ring(corners.map(corner => (kms[corner.0], kms[corner.1]))))
+  runs = shape_of(basin, MapOptions { cell_km: F64(cell_m) / 1000.0 })?.runs else []
+  found = runs.flat_map(run => {
+    List.filled_by(run.end - run.start, i => (run.row - origin, run.start + i - origin))
+  })
+
+  expect found == held
+}
+
+test "a center up to a millionth of a cell south of a border that runs due east is on it" {
+  (y_km, counts) = each((1.5, [4, 12]), (1.5000009, [4, 12]), (1.5000011, [8, 8]))
+  south = ring([(0.0, 0.0), (4.0, 0.0), (4.0, y_km), (0.0, y_km)])
+  north = ring([(0.0, y_km), (1.5, y_km), (4.0, y_km), (4.0, 4.0), (0.0, 4.0)])
+  expect cell_counts([Basin(south), Basin(north)]) == counts
+}
+
+test "where such a border ends beside a center, that still goes to just one basin" {
+  hub = (10.5, 2.5000009)
+  rim = [(20.0, hub.1), (20.0, 5.0), (0.0, 5.0), (0.0, 0.0), (20.0, 0.0)]
+  basins = List.filled_by(5, i => Basin(ring([hub, rim[i], rim[(i + 1) % 5]])))
+  cells = cells_of(Grid(basins, MapOptions {}))
+  expect cells.size == 100 and cells.all(cell => cell.basins.size == 1)
+}

@@ -303,12 +303,15 @@ fn cells_in(basin: Basin, cell_km: F64) -> List<Point> {
   corners = basin.rings.flatten()
   var cells = List<Point>()
   for y_km in centers(corners.map(corner => corner.y_km), cell_km) {
+    // A border that runs just north of these centers runs through them.
+    rings = basin.rings.map(ring => ring.map(corner => {
+      if 0.0 < corner.y_km - y_km <= 1e-6 * cell_km { Point { ..corner, y_km } } else { corner }
+    }))
+
     for x_km in centers(corners.map(corner => corner.x_km), cell_km) {
       // A center that's on a border belongs to the land just east of it.
       beside = Point { x_km: x_km + 1e-6 * cell_km, y_km }
-      if basin.rings.count(ring => encloses(ring, beside)) % 2 == 1 {
-        cells.push(Point { x_km, y_km })
-      }
+      if rings.count(ring => encloses(ring, beside)) % 2 == 1 { cells.push(Point { x_km, y_km }) }
     }
   }
 
