@@ -21,7 +21,7 @@
 15. A report tells me of every hour's suspects, even in a blank hour.
 
 ## Other rules
-- A basin is the cells whose centers it holds. Cells are counted from the map's origin, and each cell on a shared border goes to just one side: the east, or the north if the border runs due east. A center that's up to a millionth of a cell west of a border counts as on it.
+- A basin is the cells whose centers it holds. Cells are counted from the map's origin, and each cell on a shared border goes to just one side: the east, or the north if the border runs due east. A center that's up to a millionth of a cell west of a border counts as on it, and so does one that far south of a border that runs due east. So that basins agree where such a border ends, any corner that far north of a row of centers counts as on that row.
 - A basin that holds no cell's center is refused. So is a map of more than `max_cells` cells, which is a million unless the caller changes it, and a basin with more than that in the box around all its parts.
 - A coordinate beyond a million kilometers is refused.
 - One bad reading fails the whole call, with its hour and gauge. A reading that's infinite or over 1e100 is a bad one, whatever the ceiling, and in learning too.

@@ -37,7 +37,9 @@ fn main() {
 | `estimator.estimate_hours(hours)` | Does the same for many hours, on all cores. |
 | `estimator.report(hours, durations)` | Reports on consecutive hours: each basin's total and wettest spells, and the clogged gauges. |
 
-Places are kilometers on a flat map, such as a UTM zone, and not degrees. Gauges and basins are numbered from 0 in the order given. Basins may overlap, and may have holes or several parts. Bad input, such as a reading of -999, fails with a `Problem` that says where it is.
+Places are kilometers on a flat map, such as a UTM zone, and not degrees. Gauges and basins are numbered from 0 in the order given. Basins may overlap, and may have holes or several parts. A basin is the cells whose centers it holds. A center on a border goes to the east, or to the north if the border runs due east. One that's up to a millionth of a cell west of a border, or south of one that runs due east, counts as on it.
+
+Bad input, such as a reading of -999, fails with a `Problem` that says where it is.
 
 ## Learning
 In each hour, learning drops the readings above the ceiling. If ten or more are left, it caps the highest, about one in a hundred. It then skips the hour if the readings are all within 1 mm of each other, or over that by no more than a millionth. Skipped hours have no say, beyond rounding, so you can pass a whole record with its dry weather and stray tips.

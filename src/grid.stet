@@ -155,7 +155,7 @@ fn shape_of(basin: Basin, options: MapOptions) -> Shape? fails Problem {
 
   var runs = List<Run>(), cell_count = 0
   for row in bottom..top {
-    for pair in crossings(basin, center_km(row, cell_km)).chunks(2) {
+    for pair in crossings(basin, row, cell_km).chunks(2) {
       [west_km, east_km] = pair else panic("a line that enters a ring leaves it")
       (start, end) = (first_cell_from(west_km, cell_km), first_cell_from(east_km, cell_km))
       if start >= end { continue }
@@ -180,17 +180,22 @@ fn span(kms: [F64], cell_km: F64) -> (Line, Line) fails Problem {
   (first_cell_from(low, cell_km) - spare_cells, first_cell_from(high, cell_km) + spare_cells)
 }
 
-// Returns where the outline crosses a line of constant y, from west to east. Each edge is taken
-// from its lower end, so two basins that share it agree exactly, and no cell falls in both or
-// neither.
-fn crossings(basin: Basin, y_km: F64) -> List<F64> {
+// Returns where the outline crosses a row's centers, from west to east. Each edge is taken from its
+// lower end, so two basins that share it agree exactly, and no cell falls in both or neither.
+fn crossings(basin: Basin, row: Int, cell_km: F64) -> List<F64> {
+  // A corner between these two is on the row. Just moving the row north wouldn't do, since that
+  // would take centers off the slanting borders that they're on.
+  y_km = center_km(row, cell_km)
+  reach_km = y_km + border_share * cell_km
+
   var xs = List<F64>()
   for ring in basin.rings {
     for i, from in ring {
       to = ring[if i + 1 == ring.size { 0 } else { i + 1 }]
       (low, high) = if from.y_km < to.y_km { (from, to) } else { (to, from) }
-      if low.y_km <= y_km < high.y_km {
-        xs.push(low.x_km + (y_km - low.y_km) / (high.y_km - low.y_km) * (high.x_km - low.x_km))
+      if low.y_km <= reach_km < high.y_km {
+        rise_km = if low.y_km < y_km { y_km - low.y_km } else { 0.0 }
+        xs.push(low.x_km + rise_km / (high.y_km - low.y_km) * (high.x_km - low.x_km))
       }
     }
   }
