@@ -1,7 +1,7 @@
 # Notes
 
 ## Open questions
-- Should keeping the high suspects also keep a reading above the ceiling? By the ticket's words it's a high suspect, and would be used. But the ticket doesn't name rule 7, and a gauge stuck at 9999 would pass for a flood again. So with exclusion it's left out, even with `keep_high_suspects`. A caller who wants it used can raise the ceiling.
+None.
 
 ## Rules that must always hold
 1. A gauge that didn't report is never counted as dry. The hour comes out as if that gauge had never been installed, and so does a variogram that's learned from a record in which it never reported.
@@ -10,7 +10,7 @@
 4. The fast code gives the depths, uncertainties and suspects that plain textbook kriging gives, to within a tolerance.
 5. A suspect gauge is left out only if I've allowed it, and I'm told of it either way.
 6. In every estimate, each reading above the ceiling is listed as suspect, however many there are.
-7. A reading above the ceiling has no say in what's learned, or in a basin's figures when I've allowed exclusion.
+7. A reading above the ceiling has no say in what's learned, or in a basin's figures when I've allowed exclusion, even if I keep the high suspects.
 8. The order in which I list my gauges doesn't change what's learned.
 9. Every total and spell is the sum of the report's own hours and names each blank one, so a gap never passes for dry weather.
 10. A clogged gauge is left out only if I've allowed it, and I'm told of it either way.
@@ -22,6 +22,7 @@
 
 ## Other rules
 - A basin is the cells whose centers it holds. Cells are counted from the map's origin, and each cell on a shared border goes to just one side: the east, or the north if the border runs due east. A center that's up to a millionth of a cell west of a border counts as on it, and so does one that far south of a border that runs due east. So that basins agree where such a border ends, any corner that far north of a row of centers counts as on that row.
+- Where two parts of a basin overlap, that's a hole.
 - A basin that holds no cell's center is refused. So is a map of more than `max_cells` cells, which is a million unless the caller changes it, and a basin with more than that in the box around all its parts.
 - A coordinate beyond a million kilometers is refused.
 - One bad reading fails the whole call, with its hour and gauge. A reading that's infinite or over 1e100 is a bad one, whatever the ceiling, and in learning too.

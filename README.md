@@ -205,8 +205,9 @@ The proofs cover when estimating fails, which gauges are listed in `used`, and h
 - Kriging's arithmetic. Depths, errors and suspects are compared with plain textbook kriging (tests/plain.stet), on generated districts and at full size.
 - That an uneven hour's figures come from its own readings, and that a gauge that's listed as taken out leaves no trace, so that a missing reading never acts as a zero. The same goes for an even hour's errors. An hour is compared with a district in which its unused gauges were never installed.
 - That an excluded reading above the ceiling has no say in a basin's figures or the other suspects. They're the same to the last bit as if its gauge had been silent.
+- That the order of the gauges has no say in an hour's suspects or figures. It's tried on lattices, where distances and suspects tie.
 - An hour comes out the same to the last bit, alone or among others. Its figures are rounded to steps, and it's done again in a standard order if a rounding error could have decided a step or a suspect (src/rounding.stet). The size of those errors is an estimate, and not a proved bound. Tests find it at least ten times too large, and force each kind of close call.
-- A report's `error_mm`, its gauges' totals, and the figures of hours that leave out a clogged gauge. They're compared with a plain version on generated storms of up to nine gauges, and with one hour at a time on longer ones. Tests also find that neither exclusion nor keeping the high suspects has a say in the gauges' totals or who's clogged, and that an excluded reading above the ceiling has none in a report's basins.
-- Learning, which recovers a known variogram despite gaps, a garbled hour or one stuck gauge in a hundred, and isn't swayed by gauges that never reported, by readings above the ceiling or by the order of the gauges.
+- A report's `error_mm`, its gauges' totals, and the figures of hours that leave out a clogged gauge. They're compared with a plain version on generated storms of up to nine gauges, and with one hour at a time on longer ones. Tests also find that neither exclusion nor keeping the high suspects has a say in the gauges' totals or who's clogged, that an hour that doesn't count for a gauge has none in its totals, and that an excluded reading above the ceiling has none in a report's basins.
+- Learning, which recovers a known variogram despite gaps, a garbled hour or one stuck gauge in a hundred, and isn't swayed by the hours that it skips, by gauges that never reported, by readings above the ceiling or by the order of the gauges.
 - Cutting basins into cells.
 - Accuracy on made-up thunderstorms and fronts, where over 90% of wet basins are within two standard errors of the truth. It hasn't been tried on real gauge records.

@@ -1,4 +1,5 @@
 # Reviews
+Nothing below is still open. The ticket at ba746af had both bugs fixed, and changed the rules behind questions 1, 2, 6 and 7. The owner accepts the behavior in the other questions, and the speed with a stuck gauge.
 
 ## 2027-01-08, at 82efd9d
 One small bug, and one requirement of speed that's missed. No panic, and no figure outside the tolerance.
