@@ -1,12 +1,9 @@
 // A border that runs due east through a row of centers, since 15.5 cells of 0.3 km make 4.65.
 
-import rainfall { Basin, Estimator, MapOptions }
-import ./helpers { box, demo_gauges, demo_model, storm }
+import rainfall { Basin, MapOptions }
+import ./helpers { box, first_hour_in }
 
-fn rain_mm(basin: Basin) -> F64 {
-  estimator = Estimator(demo_gauges(), [basin], demo_model(), MapOptions { cell_km: 0.3 })
-  estimator.estimate(storm[0])?.basins[0].depth_mm else panic("it's wet")
-}
+fn rain_mm(basin: Basin) -> F64 { first_hour_in(basin, MapOptions { cell_km: 0.3 }).depth_mm }
 
 test "the cells on a border that runs due east go to the north" {
   expect rain_mm(box(3.0, 4.65, 6.0, 6.0)).is_near(19.15, 0.01)

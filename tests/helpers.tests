@@ -1,10 +1,13 @@
 // The districts that several files of tests use: the demo's, and drawn ones.
 
-import rainfall { Basin, Estimate, Estimator, Options, Point, Thresholds, Variogram }
+import rainfall {
+  Basin, BasinRain, Estimate, Estimator, GaugeReport, MapOptions, Options, Point, Report, Spell,
+  Thresholds, Variogram,
+}
 import random { Rng }
 import ./weather
 
-fn points(kms: [(F64, F64)]) -> List<Point> { kms.map(((x_km, y_km)) => Point { x_km, y_km }) }
+pub fn points(kms: [(F64, F64)]) -> List<Point> { kms.map(((x_km, y_km)) => Point { x_km, y_km }) }
 
 pub fn box(west: F64, south: F64, east: F64, north: F64) -> Basin {
   Basin(points([(west, south), (east, south), (east, north), (west, north)]))
@@ -40,10 +43,26 @@ pub const storm: List<List<F64?>> = [
   [0.0, 0.0, 4.0, 11.0, 0.0, 1.0, 5.0, 13.0, 0.0, 0.0, 2.0, 7.0],
 ]
 
+// The storm, with other readings for gauge 5.
+pub fn storm_with(readings: [F64?; 4]) -> List<List<F64?>> {
+  List.filled_by(4, hour => changed(storm[hour], [(5, readings[hour])]))
+}
+
+pub const clogged_storm = storm_with([0.0, 0.0, 0.0, 0.0])
+
 pub fn even(reading: F64?) -> List<F64?> { List.filled(12, reading) }
+
+pub const everyone = List.filled_by(12, gauge => gauge)
+pub const silent = even(none)
 
 pub fn estimated(readings: [F64?], options: Options) -> Estimate {
   demo().estimate(readings, options) else panic("some gauge reported")
+}
+
+// Estimates the storm's first hour for some other basin than the demo's.
+pub fn first_hour_in(basin: Basin, map: MapOptions = MapOptions {}) -> BasinRain {
+  estimator = Estimator(demo_gauges(), [basin], demo_model(), map)
+  estimator.estimate(storm[0])?.basins[0] else panic("it's wet")
 }
 
 // Each is a gauge and its expected depth.
@@ -52,12 +71,42 @@ pub fn expect_suspects(estimate: Estimate, suspects: [(Int, F64)]) {
   for i, (_, mm) in suspects { expect estimate.suspects[i].expected_mm.is_near(mm, 0.01) }
 }
 
+pub fn expect_rain(rain: BasinRain, depth_mm: F64, error_mm: F64) {
+  expect rain.depth_mm.is_near(depth_mm, 0.01)
+  expect rain.error_mm.is_near(error_mm, 0.01)
+}
+
 // Each is a depth and its error.
 pub fn expect_basins(estimate: Estimate, basins: [(F64, F64); 2]) {
-  for i, (depth_mm, error_mm) in basins {
-    expect estimate.basins[i].depth_mm.is_near(depth_mm, 0.01)
-    expect estimate.basins[i].error_mm.is_near(error_mm, 0.01)
+  for i, (depth_mm, error_mm) in basins { expect_rain(estimate.basins[i], depth_mm, error_mm) }
+}
+
+pub fn found(spell: Spell?) -> Spell { spell else panic("there's no spell") }
+
+pub fn totals(report: Report) -> List<Spell> { report.basins.map(basin => found(basin.total)) }
+
+// The figures are the depth, the error and the greatest error.
+pub fn expect_spell(spell: Spell?, first_hour: Int, mm: (F64, F64, F64), blank_hours: [Int] = []) {
+  made = found(spell)
+  expect made.first_hour == first_hour and made.blank_hours == blank_hours
+  expect made.depth_mm.is_near(mm.0, 0.01)
+  expect made.error_mm.is_near(mm.1, 0.01)
+  expect made.greatest_error_mm.is_near(mm.2, 0.01)
+}
+
+pub fn expect_depths(report: Report, depths_mm: [F64; 2], blank_hours: [Int] = []) {
+  for basin, total in totals(report) {
+    expect total.depth_mm.is_near(depths_mm[basin], 0.01) and total.blank_hours == blank_hours
   }
+}
+
+pub fn expect_errors(report: Report, errors_mm: [F64; 2]) {
+  for basin, total in totals(report) { expect total.error_mm.is_near(errors_mm[basin], 0.01) }
+}
+
+pub fn expect_gauge(gauge: GaugeReport, read_mm: F64, expected_mm: F64, suspect_hours: Int = 0) {
+  expect gauge.read_mm.is_near(read_mm, 1e-9) and gauge.suspect_hours == suspect_hours
+  expect gauge.expected_mm.is_near(expected_mm, 0.01)
 }
 
 pub fn changed(readings: [F64?], changes: [(Int, F64?)]) -> List<F64?> {

@@ -1,27 +1,11 @@
 // Storm reports, worked in the demo's district. Basin 0 is Mill Creek, and basin 1 is Dry Wash.
 
-import rainfall {
-  Basin, BasinReport, Estimator, GaugeReport, Options, Report, Spell, Suspect, Thresholds,
-  Variogram,
+import rainfall { Basin, BasinReport, Estimator, Options, Suspect, Thresholds, Variogram }
+import ./helpers {
+  changed, clogged_storm, demo, demo_gauges, even, everyone, expect_depths, expect_errors,
+  expect_gauge, expect_spell, found, silent, storm, storm_with, totals,
 }
-import ./helpers { changed, demo, demo_gauges, even, storm }
 import ./weather
-
-const everyone = List.filled_by(12, gauge => gauge)
-const silent = even(none)
-
-fn found(spell: Spell?) -> Spell { spell else panic("there's no spell") }
-
-fn totals(report: Report) -> List<Spell> { report.basins.map(basin => found(basin.total)) }
-
-// The figures are the depth, the error and the greatest error.
-fn expect_spell(spell: Spell?, first_hour: Int, mm: (F64, F64, F64), blank_hours: [Int] = []) {
-  made = found(spell)
-  expect made.first_hour == first_hour and made.blank_hours == blank_hours
-  expect made.depth_mm.is_near(mm.0, 0.01)
-  expect made.error_mm.is_near(mm.1, 0.01)
-  expect made.greatest_error_mm.is_near(mm.2, 0.01)
-}
 
 test "a storm's totals add up today's estimates" {
   report = demo().report(storm, [2, 1, 5])
@@ -100,16 +84,6 @@ test "a bad threshold is refused first, then a duration, and then the record" {
   expect demo().report(record, [1]) fails :bad_reading(2, 3)
 }
 
-// The storm, with other readings for gauge 5.
-fn storm_with(readings: [F64?; 4]) -> List<List<F64?>> {
-  List.filled_by(4, hour => changed(storm[hour], [(5, readings[hour])]))
-}
-
-fn expect_gauge(gauge: GaugeReport, read_mm: F64, expected_mm: F64, suspect_hours: Int = 0) {
-  expect gauge.read_mm.is_near(read_mm, 1e-9) and gauge.suspect_hours == suspect_hours
-  expect gauge.expected_mm.is_near(expected_mm, 0.01)
-}
-
 test "a gauge's own readings have no say in what's expected of it" {
   expect_gauge(demo().report(storm, []).gauges[5], 54.0, 41.12)
   gauges = demo().report(storm_with([0.0, 0.0, 0.0, 0.0]), []).gauges
@@ -143,8 +117,6 @@ test "however wild a reading is, it has no say in its own expected total" {
   three = changed(silent, [(2, 3.0), (3, 3.0), (7, each(9999.0, 3.4e38, 1e100))])
   expect demo().report([three], [], options).gauges[7].expected_mm.is_near(3.0, 1e-9)
 }
-
-const clogged_storm = storm_with([0.0, 0.0, 0.0, 0.0])
 
 fn clogged_in(record: [List<F64?>], thresholds: Thresholds = Thresholds {}) -> List<Int> {
   demo().report(record, [], Options { exclude_suspects: each(false, true), thresholds }).clogged
@@ -201,12 +173,6 @@ test "a bad threshold for clogging is refused by a report, and ignored by estima
 }
 
 const excluding = Options { exclude_suspects: true }
-
-fn expect_depths(report: Report, depths_mm: [F64; 2], blank_hours: [Int] = []) {
-  for basin, total in totals(report) {
-    expect total.depth_mm.is_near(depths_mm[basin], 0.01) and total.blank_hours == blank_hours
-  }
-}
 
 test "a clogged gauge is used unless the caller allows it to be excluded" {
   kept = demo().report(clogged_storm, [])
@@ -269,10 +235,6 @@ test "nobody is judged again once a clogged gauge is out" {
 }
 
 const keeping_high = Options { ..excluding, keep_high_suspects: true }
-
-fn expect_errors(report: Report, errors_mm: [F64; 2]) {
-  for basin, total in totals(report) { expect total.error_mm.is_near(errors_mm[basin], 0.01) }
-}
 
 test "a shower that's kept counts in the totals and spells, but not in the gauges' figures" {
   record: List<List<F64?>> = [
