@@ -8,7 +8,7 @@ pub module
 must only panic explicitly
 must terminate
 
-part src/clogs, src/report_rules, src/rules, src/runs, src/spells
+part src/clogs, src/report_rules, src/rules, src/runs, src/spells, src/without_clogs
 
 import parallel
 import ./src/equations { Equations }
