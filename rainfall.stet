@@ -8,7 +8,13 @@ pub module
 must only panic explicitly
 must terminate
 
-part src/clogs, src/report_rules, src/rules, src/runs, src/spells, src/without_clogs
+part src/clogs
+part src/report_rules
+part src/rules
+part src/runs
+part src/spells
+part src/used_readings
+part src/without_clogs
 
 import parallel
 import ./src/equations { Equations }

@@ -74,6 +74,9 @@ fn Estimator.count_suspects(self, estimates: [Estimate?]) -> List<Int> {
 // drips in dry weather would clear its own gauge, and add up against its neighbors.
 const least_expected_mm = 0.5 * (1.0 + margin)
 
+// No suspect has a say in what's expected of a gauge, whatever the caller's options are.
+const without_any_suspect = Options { exclude_suspects: true }
+
 type GaugeTotals { read_mm: F64 = 0.0, expected_mm: F64 = 0.0 }
 
 fn Estimator.add_up_run(
@@ -89,7 +92,10 @@ fn Estimator.add_up_run(
   var totals = List.filled(@gauge_count, GaugeTotals {}), shared: Network? = none
   for first in 0..record.size by group_size {
     count = min(group_size, record.size - first)
-    trusted = List.filled_by(count, i => @without_suspects(record[first + i], estimates[first + i]))
+    trusted = List.filled_by(count, i => {
+      @used_readings(record[first + i], estimates[first + i], without_any_suspect)
+    })
+
     hours = read_hours(trusted, 0, count, @gauge_count) catch _ { never }
     @kriging.share(edit shared, hours)
     network = shared else @kriging.whole
@@ -128,38 +134,4 @@ fn has_enough_to_judge(readings: [F64?], ceiling_mm: F64) -> Bool {
   }
 
   false
-}
-
-fn Estimator.without_suspects(self, readings: [F64?], hour: Estimate?) -> List<F64?> {
-  proved require is_valid_hour(readings, @gauge_count), @could_give(hour)
-
-  claim is_valid_hour(result, @gauge_count)
-  claim every gauge, reading in result {
-    (reading is none) == (readings[gauge] is none or is_suspect_in(hour, gauge))
-  }
-
-  estimate = hour else return copy readings
-  @silenced(copy readings, estimate.suspects.map(suspect => suspect.gauge))
-}
-
-fn Estimator.silenced(self, take readings: List<F64?>, gauges: [Int]) -> List<F64?> {
-  proved require is_valid_hour(readings, @gauge_count)
-  proved require every gauge in gauges { 0 <= gauge < @gauge_count }
-
-  claim is_valid_hour(result, @gauge_count)
-  claim every gauge, reading in result {
-    identical(reading, if gauges.has(gauge) { none } else { (old readings)[gauge] })
-  }
-
-  for gauge in gauges { readings[gauge] = none }
-
-  readings
-}
-
-// The rest is for the proofs.
-
-spec fn Estimator.are_for_record(self, estimates: [Estimate?], record: [List<F64?>]) -> Bool {
-  estimates.size == record.size
-    and (every readings in record { is_valid_hour(readings, @gauge_count) })
-    and every hour in estimates { @could_give(hour) }
 }

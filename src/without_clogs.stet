@@ -79,25 +79,6 @@ fn with_suspects_of(before: Estimate?, take after: Estimate?) -> Estimate? {
   estimate
 }
 
-// Going by the few suspects is much faster than going by `used`.
-fn Estimator.used_readings(
-  self,
-  readings: [F64?],
-  hour: Estimate?,
-  options: Options,
-) -> List<F64?> {
-  proved require is_valid_hour(readings, @gauge_count), @could_give(hour)
-
-  claim is_valid_hour(result, @gauge_count)
-  claim every gauge, reading in result {
-    (reading is none) == (readings[gauge] is none or is_left_out_of(hour, gauge, options))
-  }
-
-  estimate = hour else return copy readings
-  left_out = estimate.suspects.filter(suspect => options.leaves_out(suspect))
-  @silenced(copy readings, left_out.map(suspect => suspect.gauge))
-}
-
 // The rest is for the proofs.
 
 spec fn use_all_but_left_out(
@@ -111,10 +92,6 @@ spec fn use_all_but_left_out(
         == (reading is not none and not is_left_out_of(estimates[hour], gauge, options))
     }
   }
-}
-
-spec fn is_left_out_of(hour: Estimate?, gauge: Int, options: Options) -> Bool {
-  hour is some(estimate) and options.leaves_out_gauge(gauge, estimate.suspects)
 }
 
 spec fn Estimator.has_just_kept(self, readings: [F64?], hour: Estimate?, clogged: [Int]) -> Bool {
