@@ -24,7 +24,6 @@ import ./src/grid { Grid }
 import ./src/hour { Hour, is_usable_hour, is_valid_hour, read_hours }
 import ./src/kriging { Kriging, Outcome }
 import ./src/learning
-import ./src/network { Network }
 import ./src/point
 import ./src/problem
 import ./src/square { Storm, are_for }
@@ -236,11 +235,10 @@ pub fn Estimator.report(
 }
 
 // A record is cut into enough runs to keep the cores busy. A run's storms share one pass over the
-// map, and a group of its hours, which fits in a core's cache, shares one pass over the network.
+// map.
 const run_count = 48
 const shortest_run = 32
 const longest_run = 2048
-const group_size = 64
 
 inline fn run_size_for(hour_count: Size) -> Int {
   hour_count.ceil_div(run_count).clamp(shortest_run, longest_run)

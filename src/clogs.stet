@@ -89,30 +89,27 @@ fn Estimator.add_up_run(
 
   claim result.size == @gauge_count
 
-  var totals = List.filled(@gauge_count, GaugeTotals {}), shared: Network? = none
-  for first in 0..record.size by group_size {
-    count = min(group_size, record.size - first)
-    trusted = List.filled_by(count, i => {
-      @used_readings(record[first + i], estimates[first + i], without_any_suspect)
-    })
+  var totals = List.filled(@gauge_count, GaugeTotals {})
+  @kriging.each_hour(
+    0,
+    record.size,
+    (first, count) => {
+      trusted = List.filled_by(count, i => {
+        @used_readings(record[first + i], estimates[first + i], without_any_suspect)
+      })
 
-    hours = read_hours(trusted, 0, count, @gauge_count) catch _ { never }
-    @kriging.share(edit shared, hours)
-    network = shared else @kriging.whole
-    var all_sums = network.sums_of_all(hours)
-    for i, hour in hours {
-      // If an hour has enough readings at or under the ceiling, at least two aren't suspect.
-      if hour.reading_count < 2 or not has_enough_to_judge(record[first + i], ceiling_mm) {
-        continue
-      }
+      read_hours(trusted, 0, count, @gauge_count) catch _ { never }
+    },
+    (number, network, hour, take sums) => {
+      if hour.reading_count < 2 or not has_enough_to_judge(record[number], ceiling_mm) { return }
 
       predicted_mm = if hour.is_even() {
         List.filled(@gauge_count, hour.lowest_mm)
       } else {
-        Fit(network, hour, all_sums[i].take()).cross_predictions()
+        Fit(network, hour, sums).cross_predictions()
       }
 
-      for gauge, reading in record[first + i] {
+      for gauge, reading in record[number] {
         mm = reading else continue
         expected_mm = depth_of(predicted_mm[gauge])
         if mm <= ceiling_mm and expected_mm > least_expected_mm {
@@ -120,8 +117,8 @@ fn Estimator.add_up_run(
           totals[gauge].expected_mm += expected_mm
         }
       }
-    }
-  }
+    },
+  )
 
   totals
 }

@@ -22,33 +22,27 @@ fn Estimator.estimate_run(
   }
 
   (end, ceiling_mm) = (start + estimates.size, options.thresholds.ceiling_mm)
-  var storms = List<Storm>(), waiting = List<Waiting>(), shared: Network? = none, first = start
-  while first < end {
-    // An hour keeps the rules even before it gets its dips.
-    invariant @keep_rules(estimates, record, start, first - start, options)
-    invariant every number in start..first { @accepts(record[number], options) }
-    invariant storms.size == waiting.size
-      and are_for(storms, @gauge_count)
-      and @are_uneven(waiting, record, start, estimates.size)
-
-    hours = read_hours(record, first, min(first + group_size, end), @gauge_count, ceiling_mm)
-    @kriging.share(edit shared, hours)
-    network = shared else @kriging.whole
-    var all_sums = network.sums_of_all(hours)
-    for i, hour in hours {
-      invariant @keep_rules(estimates, record, start, first + i - start, options)
+  var storms = List<Storm>(), waiting = List<Waiting>()
+  @kriging.each_hour(
+    start,
+    end,
+    (first, count) => read_hours(record, first, first + count, @gauge_count, ceiling_mm),
+    (number, network, hour, take sums) => {
+      // An hour keeps the rules even before it gets its dips.
+      invariant @keep_rules(estimates, record, start, number - start, options)
+      invariant every done in start..number { @accepts(record[done], options) }
       invariant storms.size == waiting.size
         and are_for(storms, @gauge_count)
         and @are_uneven(waiting, record, start, estimates.size)
 
-      position = first + i - start
-      proof hour_is_like(hour, record[start + position])
+      position = number - start
+      proof hour_is_like(hour, record[number])
       if hour.reading_count == 0 {
         estimates[position] = none
-        continue
+        return
       }
 
-      outcome = @kriging.work_out(network, hour, all_sums[i].take(), options)
+      outcome = @kriging.work_out(network, hour, sums, options)
       if @tables.dips.storm(outcome.figures.filled_mm) is some(storm) {
         storms.push(storm)
         waiting.push(Waiting { position, means_mm: outcome.figures.means_mm })
@@ -56,19 +50,10 @@ fn Estimator.estimate_run(
 
       spec worked = outcome
       estimate = estimate_of(outcome)
-      proof outcome_keeps_rules(
-        estimate,
-        worked,
-        hour,
-        record[start + position],
-        options,
-        @basin_count(),
-      )
+      proof outcome_keeps_rules(estimate, worked, hour, record[number], options, @basin_count())
       estimates[position] = estimate
-    }
-
-    first += hours.size
-  }
+    },
+  )
 
   for i, dips_mm in @tables.dips.find(storms) {
     invariant @keep_rules(estimates, record, start, estimates.size, options)
