@@ -18,12 +18,13 @@ part src/without_clogs
 
 import parallel
 import ./src/equations { Equations }
-import ./src/fit { Fit }
+import ./src/fit { cross_predictions }
 import ./src/gauge_set { GaugeSet, is_rising }
 import ./src/grid { Grid }
 import ./src/hour { Hour, is_usable_hour, is_valid_hour, read_hours }
 import ./src/kriging { Kriging, Outcome }
 import ./src/learning
+import ./src/network { Network }
 import ./src/point
 import ./src/problem
 import ./src/square { Storm, are_for }

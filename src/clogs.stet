@@ -70,10 +70,6 @@ fn Estimator.count_suspects(self, estimates: [Estimate?]) -> List<Int> {
   counts
 }
 
-// An hour counts for a gauge only if more than this was expected of it. Otherwise a funnel that
-// drips in dry weather would clear its own gauge, and add up against its neighbors.
-const least_expected_mm = 0.5 * (1.0 + margin)
-
 // No suspect has a say in what's expected of a gauge, whatever the caller's options are.
 const without_any_suspect = Options { exclude_suspects: true }
 
@@ -101,26 +97,39 @@ fn Estimator.add_up_run(
       read_hours(trusted, 0, count, @gauge_count) catch _ { never }
     },
     (number, network, hour, take sums) => {
-      if hour.reading_count < 2 or not has_enough_to_judge(record[number], ceiling_mm) { return }
-
-      predicted_mm = if hour.is_even() {
-        List.filled(@gauge_count, hour.lowest_mm)
-      } else {
-        Fit(network, hour, sums).cross_predictions()
-      }
-
-      for gauge, reading in record[number] {
-        mm = reading else continue
-        expected_mm = depth_of(predicted_mm[gauge])
-        if mm <= ceiling_mm and expected_mm > least_expected_mm {
-          totals[gauge].read_mm += mm
-          totals[gauge].expected_mm += expected_mm
-        }
-      }
+      add_hour(edit totals, record[number], ceiling_mm, network, hour, sums)
     },
   )
 
   totals
+}
+
+// Without this, a funnel that drips in dry weather would clear its own gauge, and add up against
+// its neighbors.
+const least_expected_mm = 0.5 * (1.0 + margin)
+
+// Adds an hour to the totals of each gauge that it counts for. The gauge and at least two others
+// need readings at or under the ceiling, and more than `least_expected_mm` has to be expected of
+// it. `trusted` is the hour without its suspects, and `sums` are the network's for that.
+inline fn add_hour(
+  edit totals: [GaugeTotals],
+  readings: [F64?],
+  ceiling_mm: F64,
+  network: Network,
+  trusted: Hour,
+  take sums: List<F64>,
+) {
+  if not has_enough_to_judge(readings, ceiling_mm) { return }
+
+  predicted_mm = cross_predictions(network, trusted, sums)
+  for gauge, reading in readings {
+    mm = reading else continue
+    expected_mm = depth_of(predicted_mm[gauge])
+    if mm <= ceiling_mm and expected_mm > least_expected_mm {
+      totals[gauge].read_mm += mm
+      totals[gauge].expected_mm += expected_mm
+    }
+  }
 }
 
 fn has_enough_to_judge(readings: [F64?], ceiling_mm: F64) -> Bool {

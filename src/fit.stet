@@ -3,7 +3,7 @@
 must only panic explicitly
 
 import masks
-import ./hour { Hour }
+import ./hour { Hour, uneven_has_two }
 import ./matrix { greater, row_sum }
 import ./network { Network, Removals }
 import ./rounding { Rounding }
@@ -222,26 +222,31 @@ pub fn Fit.prediction_error_mm(self, gauge: Int) -> F64 {
   (sill_from(@network, others_mm2, @hour.reading_count - 1) / @removals.diagonal[gauge]).sqrt()
 }
 
-// Returns what the rest of the fit predicts for each gauge, whether it's in the fit or not.
-pub simd fn Fit.cross_predictions(take self) -> List<F64> {
-  proved require @hour.reading_count > 1
+// Returns what the hour's other readings predict for each gauge, whether it has one or not. `sums`
+// is what `network.sums_of_all` gives for the hour.
+pub simd fn cross_predictions(network: Network, hour: Hour, take sums: List<F64>) -> List<F64> {
+  proved require network.serves(hour), hour.is_even() or sums.size == network.rows.width
 
-  claim result.size == (old self).network.rows.height
+  claim result.size == network.rows.height
 
-  readings = @hour.readings_mm[..@network.rows.height]
+  if hour.is_even() { return List.filled(network.rows.height, hour.lowest_mm) }
+
+  proof uneven_has_two(hour)
+  var fit = Fit(network, hour, sums)
+  readings = hour.readings_mm[..network.rows.height]
   var predicted = List.filled_by(readings.size, gauge => if readings[gauge].is_nan() {
-    @hour.lowest_mm + @sums[gauge]
+    hour.lowest_mm + fit.sums[gauge]
   } else {
-    readings[gauge] - @excess_mm(gauge)
+    readings[gauge] - fit.excess_mm(gauge)
   })
 
   // A wild reading, less its excess, would leave nothing but rounding errors.
-  if readings.find(@hour.highest_mm) is some(highest) {
+  if readings.find(hour.highest_mm) is some(highest) {
     var ignored = Rounding(0.0)
-    _ = @remove(highest, edit ignored)
+    _ = fit.remove(highest, edit ignored)
 
     // What that returns is rounded to a step, which could take it past a threshold that it ties.
-    predicted[highest] = @hour.lowest_mm + @sums[highest]
+    predicted[highest] = fit.hour.lowest_mm + fit.sums[highest]
   }
 
   predicted

@@ -5,7 +5,7 @@
 
 must only panic explicitly
 
-import ./gauge_set { GaugeSet, block_size }
+import ./gauge_set { GaugeSet, block_size, two_are_outside }
 import ./matrix { are_extremes, extremes, greater, tile_width }
 import ./problem { Problem }
 
@@ -36,6 +36,7 @@ pub type Hour {
     }
   }
   claim if not @readings_mm.is_empty() { are_extremes(@lowest_mm, @highest_mm, @readings_mm) }
+  claim @readings_mm.is_empty() or @reading_count > 0
 
 pub spec fn Hour.has(self, gauge: Int) -> Bool {
   0 <= gauge < @missing.gauge_count and not @missing.has(gauge)
@@ -223,7 +224,7 @@ pub spec fn Hour.is_up_to(self, ceiling_mm: F64, whole: Hour) -> Bool {
 
 // Carries on as if a gauge hadn't reported.
 pub simd fn Hour.remove(edit self, gauge: Int) {
-  proved require @has(gauge), not @readings_mm.is_empty()
+  proved require @has(gauge), not @readings_mm.is_empty(), @reading_count > 1
 
   claim @reading_count == old @reading_count - 1
   claim @is_without(gauge, old self)
@@ -273,4 +274,13 @@ pub spec fn is_usable_hour(readings: [F64?], gauge_count: Int, ceiling_mm: F64) 
   is_valid_hour(readings, gauge_count)
     and ((every reading in readings { reading is none })
       or any reading in readings { reading is some(mm) and mm <= ceiling_mm })
+}
+
+pub proof fn uneven_has_two(hour: Hour) {
+  require not hour.is_even()
+  claim hour.reading_count >= 2
+
+  low = hour.readings_mm.find(hour.lowest_mm) else never
+  high = hour.readings_mm.find(hour.highest_mm) else never
+  two_are_outside(hour.missing, min(low, high), max(low, high))
 }

@@ -118,3 +118,11 @@ proof fn places_rise(set: GaugeSet, gauge: Int, later: Int) {
   require gauge >= 0, not set.has(gauge)
   claim if gauge < later { set.place_of(gauge) < set.place_of(later) }
 }
+
+pub proof fn two_are_outside(set: GaugeSet, first: Int, second: Int) {
+  require 0 <= first < second < set.gauge_count, not set.has(first), not set.has(second)
+  claim set.count_below(set.gauge_count) <= set.gauge_count - 2
+
+  places_rise(set, first, second)
+  places_rise(set, second, set.gauge_count)
+}
