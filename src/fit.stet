@@ -93,8 +93,8 @@ simd fn Fit.add_up_squares(edit self) {
 // once the readings' range has shrunk by this factor.
 const wild_factor = 8.0
 
-// Carries on as if the gauge hadn't reported. Returns what the others predict for it.
-pub simd fn Fit.remove(edit self, gauge: Int, edit rounding: Rounding) -> F64 {
+// Carries on as if the gauge hadn't reported.
+pub simd fn Fit.remove(edit self, gauge: Int) {
   require 0 <= gauge < @hour.readings_mm.size
   proved require @hour.has(gauge), @hour.reading_count > 1
 
@@ -115,6 +115,18 @@ pub simd fn Fit.remove(edit self, gauge: Int, edit rounding: Rounding) -> F64 {
   }
 
   @add_up_squares()
+}
+
+// What the fit predicts for a gauge that isn't in it.
+inline fn Fit.prediction_mm(self, gauge: Int) -> F64 {
+  require 0 <= gauge < @hour.readings_mm.size
+
+  @hour.lowest_mm + @sums[gauge]
+}
+
+pub simd fn Fit.rounded_prediction_mm(self, gauge: Int, edit rounding: Rounding) -> F64 {
+  require 0 <= gauge < @hour.readings_mm.size
+
   var predicted = [@sums[gauge]]
   rounding.round_depths(edit predicted, @hour.range_mm(), @source_mm)
   @hour.lowest_mm + predicted[0]
@@ -222,8 +234,9 @@ pub fn Fit.prediction_error_mm(self, gauge: Int) -> F64 {
   (sill_from(@network, others_mm2, @hour.reading_count - 1) / @removals.diagonal[gauge]).sqrt()
 }
 
-// Returns what the hour's other readings predict for each gauge, whether it has one or not. `sums`
-// is what `network.sums_of_all` gives for the hour.
+// Returns what the hour's other readings predict for each gauge, whether it has one or not. These
+// aren't rounded, since a step could take one past a threshold that it ties. `sums` is what
+// `network.sums_of_all` gives for the hour.
 pub simd fn cross_predictions(network: Network, hour: Hour, take sums: List<F64>) -> List<F64> {
   proved require network.serves(hour), hour.is_even() or sums.size == network.rows.width
 
@@ -235,18 +248,15 @@ pub simd fn cross_predictions(network: Network, hour: Hour, take sums: List<F64>
   var fit = Fit(network, hour, sums)
   readings = hour.readings_mm[..network.rows.height]
   var predicted = List.filled_by(readings.size, gauge => if readings[gauge].is_nan() {
-    hour.lowest_mm + fit.sums[gauge]
+    fit.prediction_mm(gauge)
   } else {
     readings[gauge] - fit.excess_mm(gauge)
   })
 
   // A wild reading, less its excess, would leave nothing but rounding errors.
   if readings.find(hour.highest_mm) is some(highest) {
-    var ignored = Rounding(0.0)
-    _ = fit.remove(highest, edit ignored)
-
-    // What that returns is rounded to a step, which could take it past a threshold that it ties.
-    predicted[highest] = fit.hour.lowest_mm + fit.sums[highest]
+    fit.remove(highest)
+    predicted[highest] = fit.prediction_mm(highest)
   }
 
   predicted

@@ -55,12 +55,12 @@ fn expect_little_noise(seed: u32, count: Size) {
   reported = any_hour(edit rng, gauges, absent)
 
   // Taking out the lowest or the highest reading changes the most.
-  var fit = Fit(shared, reported, shared.sums(reported)), ignored = Rounding(0.0)
+  var fit = Fit(shared, reported, shared.sums(reported))
   end_mm = if rng.chance(0.5) { reported.lowest_mm } else { reported.highest_mm }
   if reported.reading_count > 1
       and rng.chance(0.7)
       and reported.readings_mm.find(end_mm) is some(gauge) {
-    _ = fit.remove(gauge, edit ignored)
+    fit.remove(gauge)
   }
 
   (hour, quick) = (fit.hour, fit.unrounded())
@@ -116,7 +116,6 @@ fn expect_little_noise_throughout(seed: u32, count: Size) {
   }
 
   var quick = Fit(shared, hour, shared.sums(hour)), standard = Fit(whole, hour, whole.sums(hour))
-  var ignored = Rounding(0.0)
   while quick.hour.reading_count >= 3 {
     left = quick.hour.missing.others()
     for gauge in left {
@@ -128,8 +127,8 @@ fn expect_little_noise_throughout(seed: u32, count: Size) {
     }
 
     next = left[rng.below(left.size)]
-    _ = quick.remove(next, edit ignored)
-    _ = standard.remove(next, edit ignored)
+    quick.remove(next)
+    standard.remove(next)
   }
 }
 

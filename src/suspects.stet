@@ -140,11 +140,9 @@ pub fn remove_all(
     decreases fit.hour.reading_count
 
     reading_mm = fit.hour.readings_mm[gauge]
-    suspects.push(Suspect {
-      gauge,
-      reading_mm,
-      expected_mm: depth_of(fit.remove(gauge, edit rounding)),
-    })
+    fit.remove(gauge)
+    expected_mm = depth_of(fit.rounded_prediction_mm(gauge, edit rounding))
+    suspects.push(Suspect { gauge, reading_mm, expected_mm })
   }
 
   suspects
@@ -155,13 +153,11 @@ pub fn remove_low(edit fit: Fit, suspects: [Suspect]) {
   proved require are_from(suspects, fit.hour), suspects.size < fit.hour.reading_count
   claim lacks_low(fit.hour, (old fit).hour, suspects, suspects.size)
 
-  // Their expected depths are already settled.
-  var ignored = Rounding(0.0)
   for i, suspect in suspects {
     invariant lacks_low(fit.hour, (old fit).hour, suspects, i)
     invariant suspects.size - i < fit.hour.reading_count
 
-    if not suspect.is_high() { _ = fit.remove(suspect.gauge, edit ignored) }
+    if not suspect.is_high() { fit.remove(suspect.gauge) }
   }
 }
 
