@@ -61,6 +61,8 @@ pub type Fit {
   pub readonly source_mm: F64,
   // The sum of the squares of the readings' independent departures from their mean.
   squares_mm2: F64 = 0.0,
+  // Whether it's just the whole network, with the hour's missing gauges removed by number.
+  pub readonly is_standard: Bool,
 }
   where sums.size == network.rows.width,
     removals.diagonal.size == sums.size,
@@ -78,7 +80,8 @@ pub fn Fit.new(network: Network, take hour: Hour, take sums: List<F64>) -> Fit {
 
   removals = network.removals_for(hour.missing)
   removals.apply(edit sums, 0)
-  var fit = Fit { network, source_mm: hour.range_mm(), hour, removals, sums }
+  is_standard = not network.is_shared()
+  var fit = Fit { network, source_mm: hour.range_mm(), hour, removals, sums, is_standard }
   fit.add_up_squares()
   fit
 }
@@ -104,6 +107,7 @@ pub simd fn Fit.remove(edit self, gauge: Int) {
   (counted_mm, old_lowest_mm) = (@hour.above_lowest(@hour.readings_mm[gauge]), @hour.lowest_mm)
   @hour.remove(gauge)
   @removals.add(gauge, @network.rows.row(gauge))
+  @is_standard = false
 
   if wild_factor * @hour.range_mm() < @source_mm {
     (@sums, @source_mm) = (@network.sums(@hour), @hour.range_mm())

@@ -101,9 +101,7 @@ pub fn Kriging.work_out(
   impossible = suspects.above_ceiling(hour, ceiling_mm, @predictions(network, rest, rest_sums))
   var outcome = @work_out_possible(network, rest, rest_sums, options)
   outcome.suspects = impossible + outcome.suspects
-  if not options.exclude_suspects {
-    outcome.figures = @figures(Fit(network, hour, sums), network.removed.count() > 0)
-  }
+  if not options.exclude_suspects { outcome.figures = @figures(Fit(network, hour, sums)) }
 
   outcome
 }
@@ -116,7 +114,7 @@ fn Kriging.predictions(self, network: Network, hour: Hour, take sums: List<F64>)
   claim result.size == hour.missing.gauge_count
 
   if hour.is_even() { return List.filled(hour.missing.gauge_count, hour.lowest_mm) }
-  @figures(Fit(network, hour, sums), network.removed.count() > 0).filled_mm
+  @figures(Fit(network, hour, sums)).filled_mm
 }
 
 // Works out an hour that has no reading above the ceiling.
@@ -142,20 +140,18 @@ fn Kriging.work_out_possible(
 
   if hour.is_even() { return Outcome { figures: @even_figures(network, hour) } }
 
-  is_shared = network.removed.count() > 0
   fit = Fit(network, hour, sums)
   if options.exclude_suspects and options.keep_high_suspects {
     // Screening takes out every suspect. The copy saves taking out the missing gauges again.
     var kept = copy fit
     found = @screen(fit, hour, options.thresholds).found
     suspects.remove_low(edit kept, found)
-    has_low = kept.hour.reading_count < hour.reading_count
-    Outcome { figures: @figures(kept, is_shared or has_low), suspects: found }
+    Outcome { figures: @figures(kept), suspects: found }
   } else if options.exclude_suspects {
     Screened { found, rest } = @screen(fit, hour, options.thresholds)
-    Outcome { figures: @figures(rest, is_shared or not found.is_empty()), suspects: found }
+    Outcome { figures: @figures(rest), suspects: found }
   } else {
-    figures = @figures(fit, is_shared)
+    figures = @figures(fit)
     Outcome { figures, suspects: @screen(fit, hour, options.thresholds).found }
   }
 }
@@ -179,21 +175,21 @@ fn Kriging.even_figures(self, network: Network, hour: Hour) -> Figures {
 
   var rounding = Rounding(@whole.noise)
   quick = Figures.of_even(network, hour, edit rounding)
-  if rounding.has_doubt and network.removed.count() > 0 {
+  if rounding.has_doubt and network.is_shared() {
     Figures.of_even(@whole, hour, edit rounding)
   } else {
     quick
   }
 }
 
-fn Kriging.figures(self, fit: Fit, took_shortcut: Bool) -> Figures {
+fn Kriging.figures(self, fit: Fit) -> Figures {
   proved require @is_source_of(fit.network)
 
   claim result.are_from(fit.hour, @whole.basin_count)
 
   var rounding = Rounding(@whole.noise)
   quick = fit.figures(edit rounding)
-  if rounding.has_doubt and took_shortcut {
+  if rounding.has_doubt and not fit.is_standard {
     @standard_fit(fit.hour).figures(edit rounding)
   } else {
     quick
@@ -210,11 +206,10 @@ fn Kriging.screen(self, take fit: Fit, hour: Hour, thresholds: Thresholds) -> Sc
   claim result.found.size < hour.reading_count
   claim @is_source_of(result.rest.network)
 
+  was_standard = fit.is_standard
   var rounding = Rounding(@whole.noise)
   quick = suspects.remove_all(edit fit, @neighbors, thresholds, edit rounding)
-  if not rounding.has_doubt or fit.network.removed.count() == 0 {
-    return Screened { found: quick, rest: fit }
-  }
+  if was_standard or not rounding.has_doubt { return Screened { found: quick, rest: fit } }
 
   var rest = @standard_fit(hour)
   found = suspects.remove_all(edit rest, @neighbors, thresholds, edit rounding)

@@ -50,6 +50,10 @@ pub spec fn Network.is_whole(self) -> Bool {
   every gauge in 0..@rows.height { not @removed.has(gauge) }
 }
 
+// Whether gauges have been taken out ahead of time, for several hours to share. That's a shortcut,
+// since it changes the order of an hour's removals.
+pub fn Network.is_shared(self) -> Bool { @removed.count() > 0 }
+
 // Every gauge that reported in the hour is still in the network.
 pub spec fn Network.serves(self, hour: Hour) -> Bool { @removed.is_within(hour.missing) }
 
