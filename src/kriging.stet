@@ -25,26 +25,53 @@ pub fn Options.leaves_out(self, suspect: Suspect) -> Bool {
   @exclude_suspects and not (@keep_high_suspects and could_be_shower)
 }
 
+// These two say when `leaves_out` is known before the suspects are.
+internal fn Options.leaves_out_none(self) -> Bool {
+  claim if result {
+    every suspect: Suspect { not @leaves_out(suspect) }
+  }
+
+  not @exclude_suspects
+}
+
+internal fn Options.leaves_out_all(self) -> Bool {
+  claim if result {
+    every suspect: Suspect { @leaves_out(suspect) }
+  }
+
+  @exclude_suspects and not @keep_high_suspects
+}
+
 pub spec fn Options.leaves_out_gauge(self, gauge: Int, found: [Suspect]) -> Bool {
   found.any(suspect => suspect.gauge == gauge and @leaves_out(suspect))
 }
 
 pub data Outcome { figures: Figures, suspects: List<Suspect> = [] }
 
-// The figures are from all the gauges that reported, less the suspects that are left out.
 pub spec fn Outcome.is_for(self, hour: Hour, options: Options, basin_count: Int) -> Bool {
-  used = @figures.used
   suspects.are_from(@suspects, hour)
     and suspects.are_led_by_impossible(@suspects, hour, options.thresholds.ceiling_mm)
-    and (@figures.filled_mm.is_empty() or @figures.filled_mm.size == hour.missing.gauge_count)
-    and @figures.means_mm.size == basin_count
-    and @figures.errors_mm.size == basin_count
     and (if hour.is_even() { @figures.are_even(hour.lowest_mm) and @suspects.is_empty() })
+    and use_the_rest(@figures, hour, @suspects, options, basin_count)
+}
+
+// The figures are from all the gauges that reported, less the suspects that are left out.
+spec fn use_the_rest(
+  figures: Figures,
+  hour: Hour,
+  found: [Suspect],
+  options: Options,
+  basin_count: Int,
+) -> Bool {
+  used = figures.used
+  (figures.filled_mm.is_empty() or figures.filled_mm.size == hour.missing.gauge_count)
+    and figures.means_mm.size == basin_count
+    and figures.errors_mm.size == basin_count
     and is_rising(used)
     and not used.is_empty()
     and (every gauge in used { 0 <= gauge < hour.missing.gauge_count })
     and every gauge in 0..hour.missing.gauge_count {
-      used.has(gauge) == (hour.has(gauge) and not options.leaves_out_gauge(gauge, @suspects))
+      used.has(gauge) == (hour.has(gauge) and not options.leaves_out_gauge(gauge, found))
     }
 }
 
@@ -98,12 +125,20 @@ pub fn Kriging.work_out(
   // The sums are added up afresh, or the rounding errors of a wild reading would still have a say.
   rest = hour.up_to(ceiling_mm)
   rest_sums = network.sums(rest)
-  impossible = suspects.above_ceiling(hour, ceiling_mm, @predictions(network, rest, rest_sums))
-  var outcome = @work_out_possible(network, rest, rest_sums, options)
-  outcome.suspects = impossible + outcome.suspects
-  if not options.exclude_suspects { outcome.figures = @figures(Fit(network, hour, sums)) }
+  above = suspects.above_ceiling(hour, ceiling_mm, @predictions(network, rest, rest_sums))
+  if above.all(suspect => options.leaves_out(suspect)) {
+    Outcome { figures, suspects: others } = @work_out_possible(network, rest, rest_sums, options)
+    return Outcome { figures, suspects: above + others }
+  }
 
-  outcome
+  // Options that keep a reading above the ceiling keep every other suspect too.
+  others: List<Suspect> = if rest.is_even() {
+    []
+  } else {
+    @screen(Fit(network, rest, rest_sums), rest, options.thresholds).found
+  }
+
+  Outcome { figures: @figures(Fit(network, hour, sums)), suspects: above + others }
 }
 
 // Returns each gauge's reading, or what the hour's readings predict for it if it has none.
@@ -140,20 +175,44 @@ fn Kriging.work_out_possible(
 
   if hour.is_even() { return Outcome { figures: @even_figures(network, hour) } }
 
-  fit = Fit(network, hour, sums)
-  if options.exclude_suspects and options.keep_high_suspects {
-    // Screening takes out every suspect. The copy saves taking out the missing gauges again.
-    var kept = copy fit
-    found = @screen(fit, hour, options.thresholds).found
-    suspects.remove_low(edit kept, found)
-    Outcome { figures: @figures(kept), suspects: found }
-  } else if options.exclude_suspects {
-    Screened { found, rest } = @screen(fit, hour, options.thresholds)
-    Outcome { figures: @figures(rest), suspects: found }
-  } else {
-    figures = @figures(fit)
-    Outcome { figures, suspects: @screen(fit, hour, options.thresholds).found }
+  // Screening takes every suspect out of the fit, so in general it needs a copy. That would add a
+  // tenth to a small district's time, and isn't needed if the options treat all suspects alike.
+  (fit, thresholds) = (Fit(network, hour, sums), options.thresholds)
+  if options.leaves_out_none() {
+    return Outcome { figures: @figures(fit), suspects: @screen(fit, hour, thresholds).found }
   }
+
+  if options.leaves_out_all() {
+    Screened { found, rest } = @screen(fit, hour, thresholds)
+    return Outcome { figures: @figures(rest), suspects: found }
+  }
+
+  unscreened = copy fit
+  found = @screen(fit, hour, thresholds).found
+  Outcome { figures: @figures_without(unscreened, found, options), suspects: found }
+}
+
+// `fit` has all of its suspects. Returns its figures without those that the options leave out.
+fn Kriging.figures_without(self, take fit: Fit, found: [Suspect], options: Options) -> Figures {
+  proved require @is_source_of(fit.network)
+  proved require suspects.are_from(found, fit.hour), found.size < fit.hour.reading_count
+
+  claim use_the_rest(result, (old fit).hour, found, options, @whole.basin_count)
+
+  spec hour = fit.hour
+  for i, suspect in found {
+    invariant found.size - i < fit.hour.reading_count
+    invariant every gauge in 0..hour.missing.gauge_count {
+      fit.hour.has(gauge)
+        == (hour.has(gauge) and not any done in 0..i {
+          found[done].gauge == gauge and options.leaves_out(found[done])
+        })
+    }
+
+    if options.leaves_out(suspect) { fit.remove(suspect.gauge) }
+  }
+
+  @figures(fit)
 }
 
 pub spec fn Kriging.is_source_of(self, network: Network) -> Bool {

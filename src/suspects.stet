@@ -148,28 +148,6 @@ pub fn remove_all(
   suspects
 }
 
-// Leaves just the low suspects out of a fit that still has them all.
-pub fn remove_low(edit fit: Fit, suspects: [Suspect]) {
-  proved require are_from(suspects, fit.hour), suspects.size < fit.hour.reading_count
-  claim lacks_low(fit.hour, (old fit).hour, suspects, suspects.size)
-
-  for i, suspect in suspects {
-    invariant lacks_low(fit.hour, (old fit).hour, suspects, i)
-    invariant suspects.size - i < fit.hour.reading_count
-
-    if not suspect.is_high() { fit.remove(suspect.gauge) }
-  }
-}
-
-// `rest` has the hour's gauges, less the low ones among the first few suspects.
-pub spec fn lacks_low(rest: Hour, hour: Hour, suspects: [Suspect], count: Int) -> Bool {
-  count <= suspects.size and every gauge in 0..hour.missing.gauge_count {
-    rest.has(gauge)
-      == (hour.has(gauge)
-        and not any i in 0..count { suspects[i].gauge == gauge and not suspects[i].is_high() })
-  }
-}
-
 // Each suspect is listed once, with its reading in the hour, and `rest` has all the other readings.
 pub spec fn are_set_aside(suspects: [Suspect], hour: Hour, rest: Hour) -> Bool {
   are_from(suspects, hour)
