@@ -9,6 +9,7 @@ must only panic explicitly
 must terminate
 
 part src/clogs
+part src/groups
 part src/report_rules
 part src/rules
 part src/runs

@@ -228,10 +228,10 @@ test "any floats are either refused or estimated" (
 }
 
 test "a long run follows gauges that go silent, all fail and come back" {
-  var hours = List.filled(5 * kriging.group_size, sloping_rain())
+  var hours = List.filled(5 * group_size, sloping_rain())
   for number, edit readings in hours {
     readings[number % 36] = 0.0
-    readings[..[3, 9, 36, 9, 2][number / kriging.group_size]].fill(none)
+    readings[..[3, 9, 36, 9, 2][number / group_size]].fill(none)
   }
 
   (estimator, options) = (lattice(), Options { exclude_suspects: each(false, true) })

@@ -86,15 +86,15 @@ fn Estimator.add_up_run(
   claim result.size == @gauge_count
 
   var totals = List.filled(@gauge_count, GaugeTotals {})
-  @kriging.each_hour(
+  @each_hour(
     0,
     record.size,
-    (first, count) => {
-      trusted = List.filled_by(count, i => {
+    (first, group_end) => {
+      trusted = List.filled_by(group_end - first, i => {
         @used_readings(record[first + i], estimates[first + i], without_any_suspect)
       })
 
-      read_hours(trusted, 0, count, @gauge_count) catch _ { never }
+      read_hours(trusted, 0, trusted.size, @gauge_count) catch _ { never }
     },
     (number, network, hour, take sums) => {
       add_hour(edit totals, record[number], ceiling_mm, network, hour, sums)

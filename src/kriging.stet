@@ -275,38 +275,13 @@ fn Kriging.screen(self, take fit: Fit, hour: Hour, thresholds: Thresholds) -> Sc
   Screened { found, rest }
 }
 
-// A group of hours fits in a core's cache, and shares one pass over the network.
-pub const group_size = 64
-
-// Walks through the hours from `start` up to `end`. `read_group` returns so many hours, from the
-// first that it's given. `visit` gets each one's number, and what `work_out` needs for it.
-pub inline fn Kriging.each_hour<E>(
-  self,
-  start: Size,
-  end: Size,
-  read_group: fn(Size, Size) -> List<Hour> fails E,
-  visit: fn(Int, Network, Hour, take List<F64>),
-) fails E {
-  var shared: Network? = none, number = start
-  while number < end {
-    hours = read_group(number, min(group_size, end - number))
-    @share(edit shared, hours)
-    network = shared else @whole
-    var all_sums = network.sums_of_all(hours)
-    for i, hour in hours {
-      visit(number, network, hour, all_sums[i].take())
-      number += 1
-    }
-  }
-}
-
 // Taking gauges out of a network costs about as much as a few dozen wet hours do.
 const fewest_hours_to_share = 32
 const fewest_gauges_to_share = 2
 
 // A gauge that's missing usually stays so for weeks, so it's taken out once for all those hours.
 // Brings `shared` up to date for the next few. If it's left as none, they use the whole network.
-fn Kriging.share(self, edit shared: Network?, hours: [Hour]) {
+pub fn Kriging.share(self, edit shared: Network?, hours: [Hour]) {
   proved require every hour in hours { hour.missing.gauge_count == @whole.rows.height }
   proved require if shared is some(network) { @is_source_of(network) }
 

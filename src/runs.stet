@@ -23,10 +23,10 @@ fn Estimator.estimate_run(
 
   (end, ceiling_mm) = (start + estimates.size, options.thresholds.ceiling_mm)
   var storms = List<Storm>(), waiting = List<Waiting>()
-  @kriging.each_hour(
+  @each_hour(
     start,
     end,
-    (first, count) => read_hours(record, first, first + count, @gauge_count, ceiling_mm),
+    (first, group_end) => read_hours(record, first, group_end, @gauge_count, ceiling_mm),
     (number, network, hour, take sums) => {
       // An hour keeps the rules even before it gets its dips.
       invariant @keep_rules(estimates, record, start, number - start, options)
