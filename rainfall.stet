@@ -18,6 +18,7 @@ part src/used_readings
 part src/without_clogs
 
 import parallel
+import ./src/depth { depth_of }
 import ./src/equations { Equations }
 import ./src/fit { cross_predictions }
 import ./src/gauge_set { GaugeSet, is_rising }
@@ -28,21 +29,22 @@ import ./src/learning
 import ./src/network { Network }
 import ./src/point
 import ./src/problem
+import ./src/settings { usual_ceiling_mm }
 import ./src/square { Storm, are_for }
 import ./src/suspects
-import ./src/tables { Tables, depth_of }
+import ./src/tables { Tables }
 import ./src/variogram
 import ./src/wettest { RunningTotals, wettest_is_known }
 
 pub type Point = point.Point
 pub type Basin = grid.Basin
-pub type MapOptions = grid.MapOptions
+pub type MapOptions = settings.MapOptions
 pub type Variogram = variogram.Variogram
 pub type Problem = problem.Problem
-pub type Depth = tables.Depth
+pub type Depth = depth.Depth
 pub type Suspect = suspects.Suspect
-pub type Thresholds = suspects.Thresholds
-pub type Options = kriging.Options
+pub type Thresholds = settings.Thresholds
+pub type Options = settings.Options
 
 // The mean depth over a basin, and the standard error of that.
 pub data BasinRain { depth_mm: Depth, error_mm: Depth }
@@ -104,7 +106,7 @@ pub data Report {
 pub fn learn_variogram(
   gauges: [Point],
   hours: [List<F64?>],
-  ceiling_mm: F64 = suspects.usual_ceiling_mm,
+  ceiling_mm: F64 = usual_ceiling_mm,
 ) -> Variogram fails Problem {
   check_gauges(gauges)
   if not (ceiling_mm > 0.0) { fail :bad_threshold }

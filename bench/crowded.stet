@@ -8,8 +8,9 @@ import parallel
 import random
 import ./district { side_km }
 import ../src/equations { Equations }
-import ../src/grid { Basin, Grid, MapOptions }
+import ../src/grid { Basin, Grid }
 import ../src/point { Point }
+import ../src/settings { MapOptions }
 import ../src/tables { Tables }
 import ../src/variogram { Variogram }
 import ../tests/weather

@@ -1,7 +1,8 @@
 import math
 import random
-import ./grid { Basin, Grid, MapOptions }
+import ./grid { Basin, Grid }
 import ./helpers { solved }
+import ./settings { MapOptions }
 
 type Count = Int where 1 <= it <= 20
 

@@ -1,7 +1,8 @@
 import random
-import ./grid { Basin, Grid, MapOptions }
+import ./grid { Basin, Grid }
 import ./helpers { solved }
 import ./point { Point }
+import ./settings { MapOptions }
 import ./variogram { Variogram }
 
 type Count = Int where 1 <= it <= 20

@@ -2,19 +2,13 @@
 
 import ./point { Point }
 import ./problem { Problem }
+import ./settings { MapOptions }
 
 // A place is in the basin if it's inside an odd number of the rings, so a further ring is either a
 // hole or a separate part. A ring may run either way, and needn't repeat its first corner.
 pub data Basin { rings: List<List<Point>> }
 
 pub fn Basin.new(outline: [Point]) -> Basin { Basin { rings: [copy outline] } }
-
-pub data MapOptions {
-  cell_km: F64 = 1.0,
-  // Limits the cells in all the basins together, and in the box around any one, so that a mistake
-  // in units is refused before it fills memory.
-  max_cells: Size = 1_000_000,
-}
 
 // The map is kept in square patches, whose cells are numbered by rows from the southwest. A set of
 // them is a mask, with a bit for each.

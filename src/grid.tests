@@ -1,5 +1,6 @@
 import random
 import ./helpers { cells_of }
+import ./settings
 
 fn ring(corners: [(F64, F64)]) -> List<Point> {
   corners.map(((x_km, y_km)) => Point { x_km, y_km })

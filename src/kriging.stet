@@ -8,43 +8,8 @@ import ./hour { Hour }
 import ./network { Network }
 import ./point { Point }
 import ./rounding { Rounding }
-import ./suspects { Neighbors, Suspect, Thresholds }
-
-pub data Options {
-  // Suspects are always listed, but their readings are used unless this is set. The same goes
-  // for a report's clogged gauges.
-  exclude_suspects: Bool = false,
-  // With exclusion, this still uses a suspect that reads above its expected depth, as one under a
-  // small shower does. It doesn't keep a reading above the ceiling, or a report's clogged gauge.
-  keep_high_suspects: Bool = false,
-  thresholds: Thresholds = Thresholds {},
-}
-
-pub fn Options.leaves_out(self, suspect: Suspect) -> Bool {
-  could_be_shower = suspect.is_high() and suspect.reading_mm <= @thresholds.ceiling_mm
-  @exclude_suspects and not (@keep_high_suspects and could_be_shower)
-}
-
-// These two say when `leaves_out` is known before the suspects are.
-internal fn Options.leaves_out_none(self) -> Bool {
-  claim if result {
-    every suspect: Suspect { not @leaves_out(suspect) }
-  }
-
-  not @exclude_suspects
-}
-
-internal fn Options.leaves_out_all(self) -> Bool {
-  claim if result {
-    every suspect: Suspect { @leaves_out(suspect) }
-  }
-
-  @exclude_suspects and not @keep_high_suspects
-}
-
-pub spec fn Options.leaves_out_gauge(self, gauge: Int, found: [Suspect]) -> Bool {
-  found.any(suspect => suspect.gauge == gauge and @leaves_out(suspect))
-}
+import ./settings { Options, Thresholds }
+import ./suspects { Neighbors, Suspect }
 
 pub data Outcome { figures: Figures, suspects: List<Suspect> = [] }
 

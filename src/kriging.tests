@@ -1,8 +1,9 @@
 import random { Rng }
 import ./gauge_set { GaugeSet }
-import ./grid { Grid, MapOptions }
+import ./grid { Grid }
 import ./helpers { solved }
 import ./matrix { Matrix }
+import ./settings { MapOptions }
 import ./variogram { Variogram }
 import ../tests/weather
 

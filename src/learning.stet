@@ -8,7 +8,7 @@ import ./hour { read_hours }
 import ./pair_sums { PairSums, ScaledHour }
 import ./point { Point }
 import ./problem { Problem }
-import ./suspects { usual_ceiling_mm }
+import ./settings { usual_ceiling_mm }
 import ./variogram { Variogram }
 
 // A pair of gauges, or a group of pairs. `weight` counts the hours in which both reported.

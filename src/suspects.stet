@@ -3,43 +3,19 @@
 must only panic explicitly
 
 import parallel
+import ./depth { Depth, depth_of }
 import ./fit { Fit }
 import ./hour { Hour }
 import ./matrix { greater, lesser }
 import ./point { Point }
 import ./rounding { Rounding }
-import ./tables { Depth, depth_of }
+import ./settings { Thresholds }
 
 // `expected_mm` is what the other gauges predict. That leaves out every reading above the ceiling,
 // and for a suspect that isn't above it, any worse suspects too.
 pub data Suspect { gauge: Int, reading_mm: F64, expected_mm: Depth }
 
 pub fn Suspect.is_high(self) -> Bool { @reading_mm > @expected_mm }
-
-// No hour's rain is deeper than this.
-pub const usual_ceiling_mm = 500.0
-
-// A gauge is suspect if it misses its prediction by more than both of the first two, or if it reads
-// above the ceiling.
-pub data Thresholds {
-  standard_errors: F64 = 4.0,
-  // This keeps a tip or two of a bucket from being flagged in an hour that's nearly dry.
-  mm: F64 = 1.0,
-  // Infinity means that there's no ceiling.
-  ceiling_mm: F64 = usual_ceiling_mm,
-  // Only a report uses these two. It calls a gauge clogged if more than this depth was expected of
-  // it, and it read less than this share of that. A depth of infinity means that none is clogged.
-  clog_mm: F64 = 25.0,
-  clog_share: F64 = 0.1,
-}
-
-pub fn Thresholds.is_valid(self) -> Bool {
-  @standard_errors > 0.0 and @mm > 0.0 and @ceiling_mm > 0.0
-}
-
-pub fn Thresholds.is_valid_for_report(self) -> Bool {
-  @is_valid() and @clog_mm > 0.0 and 0.0 < @clog_share <= 1.0
-}
 
 // Returns the gauges that read above the ceiling, highest first and then by number. `expected_mm`
 // has a prediction for each of them.

@@ -2,6 +2,7 @@
 // hour.
 
 import parallel
+import ./depth { Depth, depth_of }
 import ./dips { Dips, Part }
 import ./grid { Grid, Patch, Run, Shape, are_of_basins }
 import ./low_rank { LowRank }
@@ -9,18 +10,6 @@ import ./matrix { Matrix, dot, row_sum }
 import ./point { Point }
 import ./square { Storm }
 import ./variogram { Variogram, covariance_table }
-
-// A NaN doesn't pass this either.
-pub type Depth = F64 where it >= 0.0
-
-// Kriging can put a figure below zero, and that counts as dry. A NaN could only come from a bug,
-// and mustn't pass for dry.
-pub inline fn depth_of(mm: F64) -> Depth {
-  claim result == if mm >= 0.0 { mm } else { 0.0 }
-
-  if mm.is_nan() { panic("a figure is a number") }
-  if mm > 0.0 { mm } else { 0.0 }
-}
 
 // Leaving out patterns moves a basin's depth by at most this share of the hour's largest reading,
 // which is half the tolerance that README.md gives.

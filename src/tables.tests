@@ -1,8 +1,9 @@
 import math
 import random
 import ./equations { Equations }
-import ./grid { Basin, MapOptions }
+import ./grid { Basin }
 import ./helpers { cells_of, solved }
+import ./settings { MapOptions }
 
 fn place(edit rng: random.Rng) -> Point {
   Point { x_km: 12.0 * rng.float(), y_km: 12.0 * rng.float() }
@@ -55,6 +56,7 @@ test "the basin tables are plain averages over cells" (seed: u32) {
 test "that holds for short runs that are far apart" {
   parts = [box(0.0, 0.0, 0.03), box(5.0, 0.0, 0.02), box(9.0, 0.01, 0.05)]
   map = Grid([Basin { rings: parts.map(part => part.rings[0]) }], MapOptions { cell_km: 0.01 })
+
   cells = centers(map, 0)
   expect mean_covariance(map.shapes[0], map.cell_km, Variogram(1.0, 5.0, 0.25))
     .is_near(mean(cells, a => mean(cells, b => covariance(a, b))), 1e-14)

@@ -5,7 +5,7 @@
 
 must only panic explicitly
 
-import ./tables { Depth }
+import ./depth { Depth }
 
 // Spells tie if they're this close. The extra millionth keeps rounding from parting 5 and 5.001.
 const tie_mm = 0.001 * (1.0 + 1e-6)
