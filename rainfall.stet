@@ -33,6 +33,7 @@ import ./src/settings { usual_ceiling_mm }
 import ./src/square { Storm, are_for }
 import ./src/suspects
 import ./src/tables { Tables }
+import ./src/ties { highest_tie, lowest_tie }
 import ./src/variogram
 import ./src/wettest { RunningTotals, wettest_is_known }
 

@@ -14,12 +14,9 @@ fn find_clogged(gauges: [GaugeReport], thresholds: Thresholds) -> List<Int> {
   clogged
 }
 
-// Readings come in steps, so exact ties are common, and rounding mustn't decide them.
-const margin = 1e-6
-
 fn GaugeReport.is_clogged(self, thresholds: Thresholds) -> Bool {
-  @expected_mm > thresholds.clog_mm * (1.0 + margin)
-    and @read_mm / @expected_mm < thresholds.clog_share * (1.0 - margin)
+  @expected_mm > highest_tie(thresholds.clog_mm)
+    and @read_mm / @expected_mm < lowest_tie(thresholds.clog_share)
 }
 
 // `estimates` has the record's suspects, and nothing else of it is used.
@@ -106,7 +103,7 @@ fn Estimator.add_up_run(
 
 // Without this, a funnel that drips in dry weather would clear its own gauge, and add up against
 // its neighbors.
-const least_expected_mm = 0.5 * (1.0 + margin)
+const least_expected_mm = highest_tie(0.5)
 
 // Adds an hour to the totals of each gauge that it counts for. The gauge and at least two others
 // need readings at or under the ceiling, and more than `least_expected_mm` has to be expected of

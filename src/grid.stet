@@ -1,8 +1,10 @@
 // Cuts basins into the square cells of one map. A cell belongs to each basin that holds its center.
+// A center that's within `tie_share` of a cell of a border is on that border.
 
 import ./point { Point }
 import ./problem { Problem }
 import ./settings { MapOptions }
+import ./ties { tie_share }
 
 // A place is in the basin if it's inside an odd number of the rings, so a further ring is either a
 // hole or a separate part. A ring may run either way, and needn't repeat its first corner.
@@ -180,7 +182,7 @@ fn crossings(basin: Basin, row: Int, cell_km: F64) -> List<F64> {
   // A corner between these two is on the row. Just moving the row north wouldn't do, since that
   // would take centers off the slanting borders that they're on.
   y_km = center_km(row, cell_km)
-  reach_km = y_km + border_share * cell_km
+  reach_km = y_km + tie_share * cell_km
 
   var xs = List<F64>()
   for ring in basin.rings {
@@ -201,11 +203,7 @@ fn crossings(basin: Basin, row: Int, cell_km: F64) -> List<F64> {
 // Cells are counted from the map's origin, so adding a basin never moves another's cells.
 fn center_km(cell: Int, cell_km: F64) -> F64 { (F64(cell) + 0.5) * cell_km }
 
-// Borders with round corners often run right through centers, and rounding mustn't decide which
-// side those are on. So a center that's within this share of a cell of a border is on it.
-const border_share = 1e-6
-
 // Returns the first cell whose center is at or after `km`.
 fn first_cell_from(km: F64, cell_km: F64) -> Int fails Problem {
-  (km / cell_km - 0.5 - border_share).ceil().to_int(-last_cell, last_cell) else fail :too_many_cells
+  (km / cell_km - 0.5 - tie_share).ceil().to_int(-last_cell, last_cell) else fail :too_many_cells
 }

@@ -6,6 +6,7 @@ import math
 import ./gauge_set { GaugeSet }
 import ./hour { Hour }
 import ./matrix { Matrix, add_multiple, extremes, lesser, row_sum, tile_width }
+import ./ties { highest_tie }
 
 // One hour, scaled to a mean of 0 and a variance of 1, so that no one hour can swamp the rest. Its
 // weight is the number of gauges that were wet, since a few stray tips say little about rain.
@@ -17,8 +18,8 @@ pub type ScaledHour {
 } where values.size == missing.gauge_count.round_up(tile_width)
 
 // Scaling would make stray tips, or rounding errors in even drizzle, look as large as a storm. So
-// an hour's readings have to span more than this. The millionth keeps rounding from deciding a tie.
-const calm_range_mm = 1.0 + 1e-6
+// an hour's readings have to span more than this.
+const calm_range_mm = highest_tie(1.0)
 
 // Returns none if the hour is calm once it's capped. A missing reading's value is NaN.
 pub simd fn ScaledHour.of(hour: Hour) -> ScaledHour? {

@@ -10,6 +10,7 @@ import ./matrix { greater, lesser }
 import ./point { Point }
 import ./rounding { Rounding }
 import ./settings { Thresholds }
+import ./ties { highest_tie }
 
 // `expected_mm` is what the other gauges predict. That leaves out every reading above the ceiling,
 // and for a suspect that isn't above it, any worse suspects too.
@@ -70,10 +71,6 @@ pub const fewest_gauges = 3
 // many times the spread of its nearest neighbors' readings.
 const spread_multiple = 2.0
 const neighbor_count = 8
-
-// Readings come in steps and gauges may be on a lattice, so exact ties are common, and rounding
-// mustn't decide them. Numbers that are within this factor of each other count as equal.
-const tie_factor = 1.0 + 1e-6
 
 // For each gauge, its place, and all the others, nearest first.
 pub type Neighbors { places: List<Point>, pub readonly by_gauge: List<List<u32>> }
@@ -189,7 +186,7 @@ fn worst(fit: Fit, neighbors: Neighbors, thresholds: Thresholds, edit rounding: 
 
 // A tie doesn't count, so a miss that ties with a threshold isn't suspect.
 fn exceeds(edit rounding: Rounding, a: F64, b: F64) -> Bool {
-  rounding.is_greater(a, b * tie_factor)
+  rounding.is_greater(a, highest_tie(b))
 }
 
 // The range of the nearest readings, and of any that tie with the last of those. The highest and
@@ -207,7 +204,7 @@ fn Neighbors.spread_mm(self, gauge: Int, readings_mm: [F64]) -> F64 {
     (highest, next_highest) = (greater(mm, highest), greater(lesser(mm, highest), next_highest))
     count += 1
     if count == neighbor_count {
-      reach_km = tie_factor * @places[other].distance_km(@places[gauge])
+      reach_km = highest_tie(@places[other].distance_km(@places[gauge]))
     }
   }
 

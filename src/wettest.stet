@@ -6,9 +6,10 @@
 must only panic explicitly
 
 import ./depth { Depth }
+import ./ties { highest_tie }
 
-// Spells tie if they're this close. The extra millionth keeps rounding from parting 5 and 5.001.
-const tie_mm = 0.001 * (1.0 + 1e-6)
+// Spells tie if they're this close.
+const tie_mm = highest_tie(0.001)
 
 // The record's whole depth, or 1 mm if that's more, is this many units.
 const whole_units = 1e18
