@@ -15,7 +15,7 @@ pub data Outcome { figures: Figures, suspects: List<Suspect> = [] }
 
 pub spec fn Outcome.is_for(self, hour: Hour, options: Options, basin_count: Int) -> Bool {
   suspects.are_from(@suspects, hour)
-    and suspects.are_led_by_impossible(@suspects, hour, options.thresholds.ceiling_mm)
+    and suspects.start_with_above_ceiling(@suspects, hour, options.thresholds.ceiling_mm)
     and (if hour.is_even() { @figures.are_even(hour.lowest_mm) and @suspects.is_empty() })
     and use_the_rest(@figures, hour, @suspects, options, basin_count)
 }
@@ -85,14 +85,15 @@ pub fn Kriging.work_out(
   }
 
   ceiling_mm = options.thresholds.ceiling_mm
-  if hour.highest_mm <= ceiling_mm { return @work_out_possible(network, hour, sums, options) }
+  if hour.highest_mm <= ceiling_mm { return @work_out_under_ceiling(network, hour, sums, options) }
 
   // The sums are added up afresh, or the rounding errors of a wild reading would still have a say.
   rest = hour.up_to(ceiling_mm)
   rest_sums = network.sums(rest)
   above = suspects.above_ceiling(hour, ceiling_mm, @predictions(network, rest, rest_sums))
   if above.all(suspect => options.leaves_out(suspect)) {
-    Outcome { figures, suspects: others } = @work_out_possible(network, rest, rest_sums, options)
+    Outcome { figures, suspects: others } =
+      @work_out_under_ceiling(network, rest, rest_sums, options)
     return Outcome { figures, suspects: above + others }
   }
 
@@ -118,7 +119,7 @@ fn Kriging.predictions(self, network: Network, hour: Hour, take sums: List<F64>)
 }
 
 // Works out an hour that has no reading above the ceiling.
-fn Kriging.work_out_possible(
+fn Kriging.work_out_under_ceiling(
   self,
   network: Network,
   hour: Hour,

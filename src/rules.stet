@@ -25,9 +25,9 @@ spec fn keeps_rules(
     and if outcome is some(estimate) {
       estimate.basins.size == basin_count
         and lists_used(estimate.used, estimate.suspects, readings, options)
-        and uses_no_impossible(estimate.used, readings, options)
+        and uses_none_above_ceiling(estimate.used, readings, options)
         and lists_suspects(estimate.suspects, readings)
-        and lists_impossible(estimate.suspects, readings, options.thresholds.ceiling_mm)
+        and lists_above_ceiling(estimate.suspects, readings, options.thresholds.ceiling_mm)
         and if is_even(readings) { is_exact(estimate, readings) }
     }
 }
@@ -52,7 +52,7 @@ spec fn is_kept(suspect: Suspect, options: Options) -> Bool {
 }
 
 // With exclusion, no other option lets a reading above the ceiling pass for a flood.
-spec fn uses_no_impossible(used: [Int], readings: [F64?], options: Options) -> Bool {
+spec fn uses_none_above_ceiling(used: [Int], readings: [F64?], options: Options) -> Bool {
   every gauge, reading in readings {
     if options.exclude_suspects and reading is some(mm) and mm > options.thresholds.ceiling_mm {
       not used.has(gauge)
@@ -70,7 +70,7 @@ spec fn lists_suspects(found: [Suspect], readings: [F64?]) -> Bool {
 }
 
 // Every reading above the ceiling is suspect. Those come first, by depth and then by number.
-spec fn lists_impossible(found: [Suspect], readings: [F64?], ceiling_mm: F64) -> Bool {
+spec fn lists_above_ceiling(found: [Suspect], readings: [F64?], ceiling_mm: F64) -> Bool {
   (every gauge, reading in readings {
     if reading is some(mm) and mm > ceiling_mm { found.any(suspect => suspect.gauge == gauge) }
   })

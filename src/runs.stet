@@ -18,7 +18,7 @@ fn Estimator.estimate_run(
   claim succeeds
     == every number in start..start + estimates.size { @accepts(record[number], options) }
   claim if succeeds {
-    @keep_rules(estimates, record, start, estimates.size, options)
+    @run_keeps_rules(estimates, record, start, estimates.size, options)
   }
 
   (end, ceiling_mm) = (start + estimates.size, options.thresholds.ceiling_mm)
@@ -29,7 +29,7 @@ fn Estimator.estimate_run(
     (first, group_end) => read_hours(record, first, group_end, @gauge_count, ceiling_mm),
     (number, network, hour, take sums) => {
       // An hour keeps the rules even before it gets its dips.
-      invariant @keep_rules(estimates, record, start, number - start, options)
+      invariant @run_keeps_rules(estimates, record, start, number - start, options)
       invariant every done in start..number { @accepts(record[done], options) }
       invariant storms.size == waiting.size
         and are_for(storms, @gauge_count)
@@ -56,7 +56,7 @@ fn Estimator.estimate_run(
   )
 
   for i, dips_mm in @tables.dips.find(storms) {
-    invariant @keep_rules(estimates, record, start, estimates.size, options)
+    invariant @run_keeps_rules(estimates, record, start, estimates.size, options)
 
     position = waiting[i].position
     spec before = estimates[position]
@@ -103,7 +103,7 @@ fn Estimator.add_dips(
 
 // The rest is for the proofs.
 
-spec fn Estimator.keep_rules(
+spec fn Estimator.run_keeps_rules(
   self,
   estimates: [Estimate?],
   record: [List<F64?>],

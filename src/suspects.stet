@@ -23,7 +23,7 @@ pub fn Suspect.is_high(self) -> Bool { @reading_mm > @expected_mm }
 pub fn above_ceiling(hour: Hour, ceiling_mm: F64, expected_mm: [F64]) -> List<Suspect> {
   proved require not hour.readings_mm.is_empty(), expected_mm.size == hour.missing.gauge_count
 
-  claim are_from(result, hour) and are_led_by_impossible(result, hour, ceiling_mm)
+  claim are_from(result, hour) and start_with_above_ceiling(result, hour, ceiling_mm)
   claim every suspect in result { suspect.reading_mm > ceiling_mm }
 
   var found = List<Suspect>()
@@ -48,7 +48,7 @@ pub fn above_ceiling(hour: Hour, ceiling_mm: F64, expected_mm: [F64]) -> List<Su
 }
 
 // Every reading above the ceiling is listed. Those come first, by depth and then by number.
-pub spec fn are_led_by_impossible(suspects: [Suspect], hour: Hour, ceiling_mm: F64) -> Bool {
+pub spec fn start_with_above_ceiling(suspects: [Suspect], hour: Hour, ceiling_mm: F64) -> Bool {
   (every gauge in 0..hour.missing.gauge_count {
     if hour.has_above(gauge, ceiling_mm) { names(suspects, gauge) }
   })

@@ -139,15 +139,15 @@ test "however many readings are above the ceiling, they're listed first and have
   readings[rng.below(count)] = [0.0, ceiling_mm][rng.below(2)]
   silenced =
     readings.map(reading => if reading is some(mm) and mm > ceiling_mm { none } else { reading })
-  impossible = List
+  above_ceiling = List
     .filled_by(count, gauge => gauge)
     .filter(gauge => readings[gauge] != silenced[gauge])
     .sorted_by(gauge => -(readings[gauge] else panic("it was silenced")))
 
   estimator = Estimator(gauges, basins, model, MapOptions { cell_km })
   estimate = estimator.estimate(readings, options) else panic("one reported")
-  first = estimate.suspects.first_items(impossible.size)
-  expect first.map(suspect => suspect.gauge) == impossible
+  first = estimate.suspects.first_items(above_ceiling.size)
+  expect first.map(suspect => suspect.gauge) == above_ceiling
   expect estimator.estimate(silenced, options)
     == Estimate { ..estimate, suspects: copy estimate.suspects[first.size..] }
 }

@@ -57,8 +57,8 @@ fn estimator_of(district: District) -> Estimator {
 // Each hour's expected depth may be off by a millionth of its largest reading under the ceiling.
 fn expect_near(a: [GaugeReport], b: [GaugeReport], record: [List<F64?>], options: Options) {
   allowed_mm = 1e-6 * record.sum(readings => {
-    possible = readings.filter_map(mm => mm).filter(mm => mm <= options.thresholds.ceiling_mm)
-    max(possible.max() else 0.0, 1.0)
+    under_ceiling = readings.filter_map(mm => mm).filter(mm => mm <= options.thresholds.ceiling_mm)
+    max(under_ceiling.max() else 0.0, 1.0)
   })
 
   expect a.size == b.size

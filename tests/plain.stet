@@ -22,23 +22,23 @@ pub fn Plain.estimate(self, readings: [F64?], options: Options) -> Estimate? {
   var samples = @samples(readings)
   if samples.is_empty() { return none }
   ceiling_mm = options.thresholds.ceiling_mm
-  possible = samples.filter(sample => sample.mm <= ceiling_mm)
-  if possible.is_empty() { panic("the package refuses such an hour") }
-  impossible = samples
+  under_ceiling = samples.filter(sample => sample.mm <= ceiling_mm)
+  if under_ceiling.is_empty() { panic("the package refuses such an hour") }
+  above_ceiling = samples
     .filter(sample => sample.mm > ceiling_mm)
     .sorted_by(sample => (-sample.mm, sample.gauge))
     .map(sample => Suspect {
       gauge: sample.gauge,
       reading_mm: sample.mm,
-      expected_mm: max(Equations(@model, possible).predict([sample.place]).mm, 0.0),
+      expected_mm: max(Equations(@model, under_ceiling).predict([sample.place]).mm, 0.0),
     })
 
-  suspects = impossible + find_suspects(@model, possible, options.thresholds)
+  suspects = above_ceiling + find_suspects(@model, under_ceiling, options.thresholds)
   if options.exclude_suspects {
     kept = suspects.filter(suspect => {
       options.keep_high_suspects
         and suspect.reading_mm > suspect.expected_mm
-        and not impossible.has(suspect)
+        and not above_ceiling.has(suspect)
     })
 
     left_out = suspects.filter(suspect => not kept.has(suspect))
@@ -101,10 +101,11 @@ fn Plain.gauge_report(
   for hour, readings in record {
     suspects = hours[hour]?.suspects.map(suspect => suspect.gauge) else continue
     if suspects.has(gauge) { report.suspect_hours += 1 }
-    possible = @samples(readings).filter(sample => sample.mm <= ceiling_mm)
-    own = possible.first_where(sample => sample.gauge == gauge) else continue
-    if possible.size < 3 { continue }
-    others = possible.filter(sample => sample.gauge != gauge and not suspects.has(sample.gauge))
+    under_ceiling = @samples(readings).filter(sample => sample.mm <= ceiling_mm)
+    own = under_ceiling.first_where(sample => sample.gauge == gauge) else continue
+    if under_ceiling.size < 3 { continue }
+    others =
+      under_ceiling.filter(sample => sample.gauge != gauge and not suspects.has(sample.gauge))
     expected_mm = Equations(@model, others).predict([own.place]).mm
     if expected_mm <= tie * 0.5 { continue }
     report.read_mm += own.mm
