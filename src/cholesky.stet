@@ -3,7 +3,7 @@
 must only panic explicitly
 
 import parallel
-import ./matrix { Matrix, add_multiple, add_product, lanes, tile_width }
+import ./matrix { Matrix, add_multiple, add_product, f64_lanes, tile_width }
 
 // An upper triangular matrix U.
 pub type Factor { pub readonly upper: Matrix } where upper.height <= upper.width
@@ -15,10 +15,10 @@ pub simd fn Factor.of(take square: Matrix) -> Factor {
 
   size = square.height
   var upper = Matrix.zeros(0, size)
-  for top in 0..size by lanes {
-    edit strip = square.rows(top, min(top + lanes, size))
+  for top in 0..size by f64_lanes {
+    edit strip = square.rows(top, min(top + f64_lanes, size))
     add_product(edit strip, -1.0, upper, upper, first_row: top, first_column: top)
-    for i in top..min(top + lanes, size) {
+    for i in top..min(top + f64_lanes, size) {
       edit row = strip.chunk(i - top, upper.width)
       for k in top..i {
         add_multiple(edit row[top..], -upper.at(k, i), upper.row(k)[top..])
@@ -62,8 +62,8 @@ simd fn Factor.solve_slab(self, right: Matrix, slab: Int) -> Matrix {
 
   width = min(slab_width, right.width - slab * slab_width)
   var solved = Matrix.zeros(0, width), strip = List<F64>()
-  for top in 0..right.height by lanes {
-    bottom = min(top + lanes, right.height)
+  for top in 0..right.height by f64_lanes {
+    bottom = min(top + f64_lanes, right.height)
     strip.clear()
     for i in top..bottom {
       invariant strip.size == (i - top) * width

@@ -9,13 +9,13 @@ import parallel
 import ./grid { Patch, Share }
 import ./matrix
 import ./square {
-  Amounts, Cells, Lanes, Outline, Square, Storm, are_below, are_for, lanes, narrowed, patch_vectors,
-  patches_per_square, weighted_sum,
+  Amounts, Cells, Lanes, Outline, Square, Storm, are_below, are_for, f32_lanes, narrowed,
+  patch_vectors, patches_per_square, weighted_sum,
 }
 
 // A band's bounds have a lane for each patch, and then a vector with a lane for each square's tail.
 const tail_vector = 3
-const squares_per_band = tail_vector * lanes / patches_per_square
+const squares_per_band = tail_vector * f32_lanes / patches_per_square
 type Bounds = [Lanes; tail_vector + 1]
 
 // Some squares that one core works through together.
@@ -78,8 +78,8 @@ fn empty_band(parts: [Part], gauge_count: Size) -> Band {
   require parts.size <= squares_per_band
   proved require every part in parts { part.is_for(gauge_count) }
 
-  var bounds = List.filled(2 * gauge_count, [[F32(0); lanes]; tail_vector + 1])
-  var shares = List.filled(tail_vector * lanes, List<Share>()), positions = Map<Int, Int>()
+  var bounds = List.filled(2 * gauge_count, [[F32(0); f32_lanes]; tail_vector + 1])
+  var shares = List.filled(tail_vector * f32_lanes, List<Share>()), positions = Map<Int, Int>()
   for number, part in parts {
     for gauge, tail in part.outline.tails[..gauge_count] {
       bounds[2 * gauge][tail_vector][number] = narrowed(tail)
@@ -89,8 +89,9 @@ fn empty_band(parts: [Part], gauge_count: Size) -> Band {
     for i, limits in part.outline.limits {
       patch = number * patches_per_square + i
       for gauge, lowest in limits.lowest[..gauge_count] {
-        bounds[2 * gauge][patch / lanes][patch % lanes] = narrowed(lowest)
-        bounds[2 * gauge + 1][patch / lanes][patch % lanes] = narrowed(limits.highest[gauge])
+        bounds[2 * gauge][patch / f32_lanes][patch % f32_lanes] = narrowed(lowest)
+        bounds[2 * gauge + 1][patch / f32_lanes][patch % f32_lanes] =
+          narrowed(limits.highest[gauge])
       }
 
       for share in part.patches[i].shares {
@@ -146,7 +147,7 @@ simd fn Band.forecast(self, storm: Storm) -> Forecast {
   bounds = weighted_sum(@bounds, storm.terms, rows_per_gauge: 2)
   var patches: u64 = 0
   for v in 0..tail_vector {
-    patches |= u64(masks.bitmask_x16(j => bounds[v][j] < 0.0)) << (v * lanes)
+    patches |= u64(masks.bitmask_x16(j => bounds[v][j] < 0.0)) << (v * f32_lanes)
   }
 
   Forecast { patches, detailed: masks.bitmask_x16(j => bounds[tail_vector][j] > 1.0) }
@@ -177,7 +178,7 @@ simd fn Dips.find_in(self, band: Band, storms: [Storm]) -> List<F64> {
   forecasts = storms.map(storm => band.forecast(storm))
   all = List.filled_by(storms.size, storm => storm)
   var amounts = Amounts(band.squares, storms.size)
-  var totals = List.filled(matrix.area(band.basins.size, storms.size), [F32(0); lanes])
+  var totals = List.filled(matrix.area(band.basins.size, storms.size), [F32(0); f32_lanes])
   var visitors = List<Int>(), simple = List<Int>(), detailed = List<Int>(), chosen = List<Int>()
 
   for number, square in band.squares {
@@ -207,7 +208,7 @@ simd fn Dips.find_in(self, band: Band, storms: [Storm]) -> List<F64> {
   for basin in 0..band.basins.size {
     for number, total in totals.chunk(basin, storms.size) {
       dips[number * band.basins.size + basin] =
-        -storms[number].largest_mm * matrix.row_sum(lanes, j => F64(total[j]))
+        -storms[number].largest_mm * matrix.row_sum(f32_lanes, j => F64(total[j]))
     }
   }
 
@@ -253,10 +254,10 @@ inline fn add_dips<group>(
 ) {
   require storms.size >= group
 
-  var below = [[[F32(0); lanes]; patch_vectors]; group]
+  var below = [[[F32(0); f32_lanes]; patch_vectors]; group]
   for i in 0..group {
     for v in 0..patch_vectors {
-      for j in 0..lanes {
+      for j in 0..f32_lanes {
         below[i][v][j] = if depths[i][v][j] < 0.0 { depths[i][v][j] } else { 0.0 }
       }
     }
@@ -264,11 +265,11 @@ inline fn add_dips<group>(
 
   for share in shares {
     edit row = totals.chunk(share.basin, storm_count)
-    var sums = [[F32(0); lanes]; group]
+    var sums = [[F32(0); f32_lanes]; group]
     for v in 0..patch_vectors {
-      mask = u32(u16.wrap(share.cells >> (v * lanes)))
+      mask = u32(u16.wrap(share.cells >> (v * f32_lanes)))
       for i in 0..group {
-        for j in 0..lanes {
+        for j in 0..f32_lanes {
           sums[i][j] = if (mask >> j) & 1 != 0 { sums[i][j] + below[i][v][j] } else { sums[i][j] }
         }
       }
@@ -276,7 +277,7 @@ inline fn add_dips<group>(
 
     for i in 0..group {
       edit total = row[storms[i]]
-      for j in 0..lanes { total[j] += sums[i][j] }
+      for j in 0..f32_lanes { total[j] += sums[i][j] }
     }
   }
 }

@@ -5,10 +5,11 @@
 
 must only panic explicitly
 
-pub const lanes = 8
+// How many F64s a vector holds.
+pub const f64_lanes = 8
 
-// The kernel works out `lanes` rows of this many columns at a time.
-pub const tile_width = 2 * lanes
+// The kernel works out `f64_lanes` rows of this many columns at a time.
+pub const tile_width = 2 * f64_lanes
 
 // The rows are stored one after another. `width` includes the zeros that pad them to whole tiles.
 pub type Matrix { pub readonly height: Size, pub readonly width: Size, entries: List<F64> }
@@ -122,7 +123,7 @@ pub fn transposed_times(a: Matrix, b: Matrix) -> Matrix {
 
   var product = Matrix.zeros(a.width, b.width)
   if b.width == 0 { return product }
-  product.entries.parallel_chunks(4 * lanes * b.width, (start, edit rows) => {
+  product.entries.parallel_chunks(4 * f64_lanes * b.width, (start, edit rows) => {
     add_product(edit rows, 1.0, a, b, first_row: start / b.width)
   })
 
@@ -160,7 +161,7 @@ pub simd fn add_product(
   first_row: Size = 0,
   first_column: Size = 0,
 ) {
-  require first_row % lanes == 0, b.width == 0 or first_row + sums.size / b.width <= a.width
+  require first_row % f64_lanes == 0, b.width == 0 or first_row + sums.size / b.width <= a.width
   require a.height >= b.height, sign.abs() == 1.0
 
   if b.width == 0 { return }
@@ -169,7 +170,7 @@ pub simd fn add_product(
     end = min(block + rows_per_block, b.height)
     (block_of_a, block_of_b) = (a.rows(block, end), b.rows(block, end))
     for left in first_column / tile_width * tile_width..b.width by tile_width {
-      for top in 0..height by lanes {
+      for top in 0..height by f64_lanes {
         add_tile(
           edit sums[top * b.width..],
           sign,
@@ -187,14 +188,16 @@ type Strip { rows: [F64], height: Size, width: Size, left: Size }
 
 // The tile is in b's columns of the first rows of `sums`, and is cut short if those run out.
 inline fn add_tile(edit sums: [F64], sign: F64, a: Strip, b: Strip) {
-  require a.left + lanes <= a.width, b.left + tile_width <= b.width, a.height == b.height
+  require a.left + f64_lanes <= a.width, b.left + tile_width <= b.width, a.height == b.height
 
-  var tile = [[0.0; lanes]; 2 * lanes]
-  for i in 0..lanes {
+  var tile = [[0.0; f64_lanes]; 2 * f64_lanes]
+  for i in 0..f64_lanes {
     at = i * b.width + b.left
     if at + tile_width <= sums.size {
       for half in 0..2 {
-        for j in 0..lanes { tile[2 * i + half][j] = sign * sums[at + half * lanes + j] }
+        for j in 0..f64_lanes {
+          tile[2 * i + half][j] = sign * sums[at + half * f64_lanes + j]
+        }
       }
     }
   }
@@ -206,13 +209,14 @@ inline fn add_tile(edit sums: [F64], sign: F64, a: Strip, b: Strip) {
   while rest_of_b.size >= b.width {
     invariant rest_of_a.size == left_over * a.width and rest_of_b.size == left_over * b.width
 
-    factors = rest_of_a[..a.width][a.left..a.left + lanes]
+    factors = rest_of_a[..a.width][a.left..a.left + f64_lanes]
     row = rest_of_b[b.left..b.left + tile_width]
-    for half in 0..2 { rest_of_b.prefetch(ahead + half * lanes) }
-    for i in 0..lanes {
+    for half in 0..2 { rest_of_b.prefetch(ahead + half * f64_lanes) }
+    for i in 0..f64_lanes {
       for half in 0..2 {
-        for j in 0..lanes {
-          tile[2 * i + half][j] = factors[i].mul_add(row[half * lanes + j], tile[2 * i + half][j])
+        for j in 0..f64_lanes {
+          tile[2 * i + half][j] =
+            factors[i].mul_add(row[half * f64_lanes + j], tile[2 * i + half][j])
         }
       }
     }
@@ -222,11 +226,13 @@ inline fn add_tile(edit sums: [F64], sign: F64, a: Strip, b: Strip) {
     spec left_over -= 1
   }
 
-  for i in 0..lanes {
+  for i in 0..f64_lanes {
     at = i * b.width + b.left
     if at + tile_width <= sums.size {
       for half in 0..2 {
-        for j in 0..lanes { sums[at + half * lanes + j] = sign * tile[2 * i + half][j] }
+        for j in 0..f64_lanes {
+          sums[at + half * f64_lanes + j] = sign * tile[2 * i + half][j]
+        }
       }
     }
   }
@@ -244,9 +250,9 @@ simd fn add_rows(edit sums: [F64], factors: [F64], rows: [F64]) {
   require rows.size == factors.size * sums.size
 
   var left: Size = 0
-  while left + 8 * lanes <= sums.size {
+  while left + 8 * f64_lanes <= sums.size {
     add_columns<8>(edit sums, factors, rows, left)
-    left += 8 * lanes
+    left += 8 * f64_lanes
   }
 
   match (sums.size - left) / tile_width {
@@ -259,16 +265,16 @@ simd fn add_rows(edit sums: [F64], factors: [F64], rows: [F64]) {
 
 inline fn add_columns<vectors>(edit sums: [F64], factors: [F64], rows: [F64], left: Size) {
   require rows.size == factors.size * sums.size
-  require left + vectors * lanes <= sums.size
+  require left + vectors * f64_lanes <= sums.size
 
-  var totals = [[0.0; lanes]; vectors], rest = rows
+  var totals = [[0.0; f64_lanes]; vectors], rest = rows
   for done, factor in factors {
     invariant rest.size == (factors.size - done) * sums.size
 
-    row = rest[..sums.size][left..left + vectors * lanes]
+    row = rest[..sums.size][left..left + vectors * f64_lanes]
     for v in 0..vectors {
-      for j in 0..lanes {
-        totals[v][j] = factor.mul_add(row[v * lanes + j], totals[v][j])
+      for j in 0..f64_lanes {
+        totals[v][j] = factor.mul_add(row[v * f64_lanes + j], totals[v][j])
       }
     }
 
@@ -276,7 +282,7 @@ inline fn add_columns<vectors>(edit sums: [F64], factors: [F64], rows: [F64], le
   }
 
   for v in 0..vectors {
-    for j in 0..lanes { sums[left + v * lanes + j] += totals[v][j] }
+    for j in 0..f64_lanes { sums[left + v * f64_lanes + j] += totals[v][j] }
   }
 }
 
@@ -296,9 +302,9 @@ pub simd fn Matrix.sum_of_rows(self, factors: [F64]) -> List<F64> {
   while rest.size >= 4 {
     (a, b, c, d) = (@row(rest[0]), @row(rest[1]), @row(rest[2]), @row(rest[3]))
     times = [factors[rest[0]], factors[rest[1]], factors[rest[2]], factors[rest[3]]]
-    for at in 0..@width / lanes {
-      for lane in 0..lanes {
-        j = at * lanes + lane
+    for at in 0..@width / f64_lanes {
+      for lane in 0..f64_lanes {
+        j = at * f64_lanes + lane
         half = times[1].mul_add(b[j], times[0].mul_add(a[j], totals[j]))
         totals[j] = times[3].mul_add(d[j], times[2].mul_add(c[j], half))
       }
@@ -313,13 +319,13 @@ pub simd fn Matrix.sum_of_rows(self, factors: [F64]) -> List<F64> {
 
 // Adds up a term for each place in a row that fills whole tiles.
 pub inline fn row_sum(width: Size, term: fn(Int) -> F64) -> F64 {
-  var low = [0.0; lanes], high = [0.0; lanes]
+  var low = [0.0; f64_lanes], high = [0.0; f64_lanes]
   for tile in 0..width / tile_width {
-    for j in 0..lanes { low[j] += term(tile * tile_width + j) }
-    for j in 0..lanes { high[j] += term(tile * tile_width + lanes + j) }
+    for j in 0..f64_lanes { low[j] += term(tile * tile_width + j) }
+    for j in 0..f64_lanes { high[j] += term(tile * tile_width + f64_lanes + j) }
   }
 
-  for j in 0..lanes { low[j] += high[j] }
+  for j in 0..f64_lanes { low[j] += high[j] }
   ((low[0] + low[4]) + (low[2] + low[6])) + ((low[1] + low[5]) + (low[3] + low[7]))
 }
 
@@ -333,25 +339,27 @@ pub inline fn dot(a: [F64], b: [F64]) -> F64 {
 pub inline fn extremes(numbers: [F64]) -> (F64, F64) {
   claim are_extremes(result.0, result.1, numbers)
 
-  var lows = [F64.infinity(); lanes], highs = [-F64.infinity(); lanes]
-  for vector in 0..numbers.size / lanes {
-    invariant every j in 0..lanes { are_among(lows[j], highs[j], numbers) }
-    invariant every i in 0..vector * lanes {
-      is_between(lows[i % lanes], highs[i % lanes], numbers[i])
+  var lows = [F64.infinity(); f64_lanes], highs = [-F64.infinity(); f64_lanes]
+  for vector in 0..numbers.size / f64_lanes {
+    invariant every j in 0..f64_lanes { are_among(lows[j], highs[j], numbers) }
+    invariant every i in 0..vector * f64_lanes {
+      is_between(lows[i % f64_lanes], highs[i % f64_lanes], numbers[i])
     }
 
-    for j in 0..lanes { lows[j] = lesser(numbers[vector * lanes + j], lows[j]) }
-    for j in 0..lanes { highs[j] = greater(numbers[vector * lanes + j], highs[j]) }
+    for j in 0..f64_lanes { lows[j] = lesser(numbers[vector * f64_lanes + j], lows[j]) }
+    for j in 0..f64_lanes {
+      highs[j] = greater(numbers[vector * f64_lanes + j], highs[j])
+    }
   }
 
   var low = lows[0], high = highs[0]
-  for j in 1..lanes {
+  for j in 1..f64_lanes {
     invariant every done in 0..j { low <= lows[done] and highs[done] <= high }
 
     (low, high) = (lesser(lows[j], low), greater(highs[j], high))
   }
 
-  for i in numbers.size / lanes * lanes..numbers.size {
+  for i in numbers.size / f64_lanes * f64_lanes..numbers.size {
     invariant are_among(low, high, numbers)
 
     (low, high) = (lesser(numbers[i], low), greater(numbers[i], high))
@@ -384,11 +392,11 @@ pub inline fn greater(a: F64, b: F64) -> F64 {
 
 // The rows have to fill whole vectors.
 pub inline fn add_multiple(edit sums: [F64], times: F64, row: [F64]) {
-  require sums.size == row.size, row.size % lanes == 0
+  require sums.size == row.size, row.size % f64_lanes == 0
 
-  for at in 0..row.size / lanes {
-    for j in 0..lanes {
-      sums[at * lanes + j] = times.mul_add(row[at * lanes + j], sums[at * lanes + j])
+  for at in 0..row.size / f64_lanes {
+    for j in 0..f64_lanes {
+      sums[at * f64_lanes + j] = times.mul_add(row[at * f64_lanes + j], sums[at * f64_lanes + j])
     }
   }
 }

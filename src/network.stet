@@ -7,7 +7,7 @@ must only panic explicitly
 
 import ./gauge_set { GaugeSet }
 import ./hour { Hour }
-import ./matrix { Matrix, add_multiple, add_product, lanes, product_rows, tile_width }
+import ./matrix { Matrix, add_multiple, add_product, f64_lanes, product_rows, tile_width }
 
 pub type Network {
   // A row for each gauge, which its reading multiplies. Added up, those give:
@@ -84,7 +84,7 @@ pub simd fn Network.sums_of_all(self, hours: [Hour]) -> List<List<F64>> {
     }
   }
 
-  if together.size % lanes < 3 { together.truncate(together.size / lanes * lanes) }
+  if together.size % f64_lanes < 3 { together.truncate(together.size / f64_lanes * f64_lanes) }
   if not together.is_empty() {
     var factors = Matrix.zeros(@rows.height, together.size)
     for column, number in together { factors.set_column(column, @factors(hours[number])) }
@@ -154,9 +154,9 @@ pub simd fn Removals.add(edit self, gauge: Int, network_row: [F64]) {
 
   edit row = @rows.row(@rows.height - 1)
   edit diagonal = @diagonal[..row.size]
-  for vector in 0..row.size / lanes {
-    for lane in 0..lanes {
-      i = vector * lanes + lane
+  for vector in 0..row.size / f64_lanes {
+    for lane in 0..f64_lanes {
+      i = vector * f64_lanes + lane
       row[i] *= scale
       diagonal[i] -= row[i] * row[i]
     }
@@ -248,10 +248,10 @@ pub simd fn Network.local_means(
   require values.size == counts.size, values.size <= @rows.width
   claim result.size == @basin_count
 
-  var means = List.filled(@basin_count.round_up(lanes), 0.0)
-  for basin in 0..means.size by 4 * lanes {
+  var means = List.filled(@basin_count.round_up(f64_lanes), 0.0)
+  for basin in 0..means.size by 4 * f64_lanes {
     edit part = means[basin..]
-    match part.size / lanes {
+    match part.size / f64_lanes {
       1 => @local_means_from<1>(basin, edit part, removals, values, counts)
       2 => @local_means_from<2>(basin, edit part, removals, values, counts)
       3 => @local_means_from<3>(basin, edit part, removals, values, counts)
@@ -274,22 +274,22 @@ simd fn Network.local_means_from<vectors>(
   values: [F64],
   counts: [F64],
 ) {
-  require means.size >= vectors * lanes, values.size == counts.size, values.size <= @rows.width
-  require @first_basin + basin + vectors * lanes <= @rows.width
+  require means.size >= vectors * f64_lanes, values.size == counts.size, values.size <= @rows.width
+  require @first_basin + basin + vectors * f64_lanes <= @rows.width
 
   (width, left) = (@rows.width, @first_basin + basin)
   updates = removals.rows.rows(0, removals.rows.height)
-  var totals = [[0.0; lanes]; vectors], sizes = [[0.0; lanes]; vectors]
+  var totals = [[0.0; f64_lanes]; vectors], sizes = [[0.0; f64_lanes]; vectors]
   var rows = @rows.rows(0, @rows.height), top: Size = 0
   while rows.size >= width and top + block <= values.size {
-    var changes = [[0.0; lanes]; block * vectors], rest = updates
+    var changes = [[0.0; f64_lanes]; block * vectors], rest = updates
     while rest.size >= width {
-      (by_gauge, by_basin) = (rest[top..top + block], rest[left..left + vectors * lanes])
+      (by_gauge, by_basin) = (rest[top..top + block], rest[left..left + vectors * f64_lanes])
       for i in 0..block {
         for v in 0..vectors {
-          for j in 0..lanes {
+          for j in 0..f64_lanes {
             changes[i * vectors + v][j] =
-              by_gauge[i].mul_add(by_basin[v * lanes + j], changes[i * vectors + v][j])
+              by_gauge[i].mul_add(by_basin[v * f64_lanes + j], changes[i * vectors + v][j])
           }
         }
       }
@@ -300,10 +300,10 @@ simd fn Network.local_means_from<vectors>(
     for i in 0..block {
       if rows.size >= width {
         (before, value, count) =
-          (rows[left..left + vectors * lanes], values[top + i], counts[top + i])
+          (rows[left..left + vectors * f64_lanes], values[top + i], counts[top + i])
         for v in 0..vectors {
-          for j in 0..lanes {
-            size = (changes[i * vectors + v][j] - before[v * lanes + j]).abs()
+          for j in 0..f64_lanes {
+            size = (changes[i * vectors + v][j] - before[v * f64_lanes + j]).abs()
             totals[v][j] = size.mul_add(value, totals[v][j])
             sizes[v][j] = size.mul_add(count, sizes[v][j])
           }
@@ -317,6 +317,6 @@ simd fn Network.local_means_from<vectors>(
   }
 
   for v in 0..vectors {
-    for j in 0..lanes { means[v * lanes + j] = totals[v][j] / sizes[v][j] }
+    for j in 0..f64_lanes { means[v * f64_lanes + j] = totals[v][j] / sizes[v][j] }
   }
 }

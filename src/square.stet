@@ -9,11 +9,12 @@ import ./grid { Patch, patch_cells }
 import ./low_rank { LowRank }
 import ./matrix { Matrix, area, greater, lesser, product_rows, row_sum }
 
-pub const lanes = 16
-pub type Lanes = [F32; lanes]
+// How many F32s a vector holds.
+pub const f32_lanes = 16
+pub type Lanes = [F32; f32_lanes]
 
 // A number for each cell of a patch.
-pub const patch_vectors = patch_cells / lanes
+pub const patch_vectors = patch_cells / f32_lanes
 pub type Cells = [Lanes; patch_vectors]
 
 // An hour that may have dips.
@@ -56,7 +57,7 @@ pub simd fn Storm.new(readings_mm: [F64], largest_mm: F64) -> Storm {
 
 // Most hours need no more than the first patterns.
 const leading_vectors = 2
-const leading_count = leading_vectors * lanes
+const leading_count = leading_vectors * f32_lanes
 
 pub type Square {
   // Each gauge's mix of the first patterns, and then of each further vector of them.
@@ -67,7 +68,7 @@ pub type Square {
 }
   claim @patterns.size <= patches_per_square
   claim every table in @trailing { table.size == @leading.size }
-  claim every own in @patterns { own.size <= leading_count + @trailing.size * lanes }
+  claim every own in @patterns { own.size <= leading_count + @trailing.size * f32_lanes }
 
 pub const patches_per_square = 4
 
@@ -117,8 +118,8 @@ pub simd fn build(weights: LowRank, patches: [Patch], allowance: F64) -> (Square
   square = Square {
     leading: mixes_by_gauge<leading_vectors>(mixes, 0),
     trailing: List.filled_by(
-      max(mixes.height - leading_count, 0).ceil_div(lanes),
-      vector => mixes_by_gauge<1>(mixes, leading_count + vector * lanes),
+      max(mixes.height - leading_count, 0).ceil_div(f32_lanes),
+      vector => mixes_by_gauge<1>(mixes, leading_count + vector * f32_lanes),
     ),
     patterns,
   }
@@ -165,11 +166,11 @@ simd fn limits_of(by_cell: Matrix, lengths: [F64]) -> Limits {
 
 // Puts the values at the cells of a mask, in order.
 inline fn spread_out(values: [F64], mask: u64) -> Cells {
-  var cells = [[F32(0); lanes]; patch_vectors], left = mask
+  var cells = [[F32(0); f32_lanes]; patch_vectors], left = mask
   for value in values {
     if left == 0 { break }
     cell = left.trailing_zeros()
-    cells[cell / lanes][cell % lanes] = narrowed(value)
+    cells[cell / f32_lanes][cell % f32_lanes] = narrowed(value)
     left &= left - 1
   }
 
@@ -179,9 +180,11 @@ inline fn spread_out(values: [F64], mask: u64) -> Cells {
 fn mixes_by_gauge<vectors>(mixes: Matrix, first: Size) -> List<[Lanes; vectors]> {
   claim result.size == mixes.width
 
-  var table = List.filled(mixes.width, [[F32(0); lanes]; vectors])
-  for k in 0..min(vectors * lanes, mixes.height - first) {
-    for gauge, mix in mixes.row(first + k) { table[gauge][k / lanes][k % lanes] = narrowed(mix) }
+  var table = List.filled(mixes.width, [[F32(0); f32_lanes]; vectors])
+  for k in 0..min(vectors * f32_lanes, mixes.height - first) {
+    for gauge, mix in mixes.row(first + k) {
+      table[gauge][k / f32_lanes][k % f32_lanes] = narrowed(mix)
+    }
   }
 
   table
@@ -197,7 +200,7 @@ pub type Amounts { pub readonly storm_count: Size, pub readonly per_storm: Size,
   where values.size == storm_count * per_storm
 
 pub spec fn Amounts.has_room_for(self, square: Square) -> Bool {
-  leading_count + square.trailing.size * lanes <= @per_storm
+  leading_count + square.trailing.size * f32_lanes <= @per_storm
 }
 
 pub spec fn are_below(numbers: [Int], limit: Int) -> Bool {
@@ -219,8 +222,8 @@ pub fn Amounts.new(squares: [Square], storm_count: Size) -> Amounts {
   vectors = leading_vectors + (squares.map(square => square.trailing.size).max() else 0)
   Amounts {
     storm_count,
-    per_storm: vectors * lanes,
-    values: List.filled(area(storm_count, vectors * lanes), F32(0)),
+    per_storm: vectors * f32_lanes,
+    values: List.filled(area(storm_count, vectors * f32_lanes), F32(0)),
   }
 }
 
@@ -246,7 +249,7 @@ pub simd fn Square.mix(
 
   mix_table(@leading, storms, chosen, edit amounts, 0)
   for vector, table in @trailing {
-    mix_table(table, storms, detailed, edit amounts, leading_count + vector * lanes)
+    mix_table(table, storms, detailed, edit amounts, leading_count + vector * f32_lanes)
   }
 }
 
@@ -265,7 +268,7 @@ simd fn mix_table<vectors>(
   edit amounts: Amounts,
   first: Size,
 ) {
-  require amounts.storm_count == storms.size, first + vectors * lanes <= amounts.per_storm
+  require amounts.storm_count == storms.size, first + vectors * f32_lanes <= amounts.per_storm
   proved require fit_in(storms, table.size), are_below(chosen, storms.size)
 
   var rest = chosen
@@ -276,16 +279,16 @@ simd fn mix_table<vectors>(
     for i in 1..mix_group { shares[i] = storms[rest[i]].shares[..count] }
 
     for i in 0..mix_group {
-      amounts.of(rest[i])[first..first + vectors * lanes].fill(0.0)
+      amounts.of(rest[i])[first..first + vectors * f32_lanes].fill(0.0)
     }
 
     for top in 0..count by gauges_per_subtotal {
-      var sums = [[F32(0); lanes]; mix_group * vectors]
+      var sums = [[F32(0); f32_lanes]; mix_group * vectors]
       for gauge in top..min(top + gauges_per_subtotal, count) {
         for i in 0..mix_group {
           share = shares[i][gauge]
           for v in 0..vectors {
-            for j in 0..lanes {
+            for j in 0..f32_lanes {
               sums[i * vectors + v][j] = share.mul_add(rows[gauge][v][j], sums[i * vectors + v][j])
             }
           }
@@ -293,9 +296,9 @@ simd fn mix_table<vectors>(
       }
 
       for i in 0..mix_group {
-        edit own = amounts.of(rest[i])[first..first + vectors * lanes]
+        edit own = amounts.of(rest[i])[first..first + vectors * f32_lanes]
         for v in 0..vectors {
-          for j in 0..lanes { own[v * lanes + j] += sums[i * vectors + v][j] }
+          for j in 0..f32_lanes { own[v * f32_lanes + j] += sums[i * vectors + v][j] }
         }
       }
     }
@@ -304,14 +307,14 @@ simd fn mix_table<vectors>(
   }
 
   for storm in rest {
-    edit own = amounts.of(storm)[first..first + vectors * lanes]
+    edit own = amounts.of(storm)[first..first + vectors * f32_lanes]
     own.fill(0.0)
     var start: Size = 0
     for end in storms[storm].subtotal_ends {
       sums = weighted_sum(table, storms[storm].terms[start..end], rows_per_gauge: 1)
       start = end
       for v in 0..vectors {
-        for j in 0..lanes { own[v * lanes + j] += sums[v][j] }
+        for j in 0..f32_lanes { own[v * f32_lanes + j] += sums[v][j] }
       }
     }
   }
@@ -325,11 +328,11 @@ pub inline fn weighted_sum<vectors>(
 ) -> [Lanes; vectors] {
   proved require every term in terms { 0 <= Int(term.row) * rows_per_gauge / 2 < table.size }
 
-  var sums = [[F32(0); lanes]; vectors]
+  var sums = [[F32(0); f32_lanes]; vectors]
   for term in terms {
     row = Int(term.row) * rows_per_gauge / 2
     for v in 0..vectors {
-      for j in 0..lanes {
+      for j in 0..f32_lanes {
         sums[v][j] = term.share.mul_add(table[row][v][j], sums[v][j])
       }
     }
@@ -356,12 +359,12 @@ pub inline fn Amounts.depths<group>(self, patterns: [Cells], storms: [Int]) -> [
   var own = [@of(storms[0])[..count]; group]
   for i in 1..group { own[i] = @of(storms[i])[..count] }
 
-  var depths = [[[F32(0); lanes]; patch_vectors]; group]
+  var depths = [[[F32(0); f32_lanes]; patch_vectors]; group]
   for k in 0..count {
     for i in 0..group {
       amount = own[i][k]
       for v in 0..patch_vectors {
-        for j in 0..lanes {
+        for j in 0..f32_lanes {
           depths[i][v][j] = amount.mul_add(patterns[k][v][j], depths[i][v][j])
         }
       }
