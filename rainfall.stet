@@ -30,7 +30,7 @@ import ./src/network { Network }
 import ./src/point
 import ./src/problem
 import ./src/settings { usual_ceiling_mm }
-import ./src/square { Storm, are_for }
+import ./src/square { DippingHour, are_for }
 import ./src/suspects
 import ./src/tables { Tables }
 import ./src/ties { highest_tie, lowest_tie }
@@ -239,7 +239,7 @@ pub fn Estimator.report(
   Report { hours, basins, gauges, clogged, suspects: suspects_by_hour }
 }
 
-// A record is cut into enough runs to keep the cores busy. A run's storms share one pass over the
+// A record is cut into enough runs to keep the cores busy. A run's hours share one pass over the
 // map.
 const run_count = 48
 const shortest_run = 32

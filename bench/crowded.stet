@@ -32,13 +32,13 @@ fn main() -> u8 {
   network = equations.network(model, tables)
 
   misses_mm = parallel.map(hours, readings => {
-    storm = tables.dips.storm(readings) else panic("patchy rain has dips")
-    dips_mm = tables.dips.find([storm])[0]
+    dipping = tables.dips.dipping_hour(readings) else panic("patchy rain has dips")
+    dips_mm = tables.dips.find([dipping])[0]
     sums = network.rows.sum_of_rows(readings)
     means_mm = sums[network.first_basin..]
     List.filled_by(cells.size, basin => {
       (
-        tables.depth(basin, means_mm[basin], dips_mm[basin], storm) - max(means_mm[basin], 0.0)
+        tables.depth(basin, means_mm[basin], dips_mm[basin], dipping) - max(means_mm[basin], 0.0)
       ).abs()
     })
   })

@@ -2,7 +2,7 @@
 
 import rainfall { Basin, Point }
 import random { Rng }
-import ../tests/weather { Storm }
+import ../tests/weather { RainField }
 
 pub const side_km = 100.0
 const gauge_count = 300
@@ -43,7 +43,7 @@ pub fn record(edit rng: Rng, places: [Point]) -> Record {
       is_wet = rng.chance(0.2)
       if is_wet { wet_hours.push(hours.size) }
       var readings = if is_wet {
-        any_storm(edit rng).readings(edit rng, places, 0.0)
+        any_rain(edit rng).readings(edit rng, places, 0.0)
       } else {
         List<F64?>.filled(gauge_count, 0.0)
       }
@@ -61,7 +61,7 @@ pub fn record(edit rng: Rng, places: [Point]) -> Record {
   Record { hours, wet_hours }
 }
 
-fn any_storm(edit rng: Rng) -> Storm {
+fn any_rain(edit rng: Rng) -> RainField {
   if rng.chance(0.5) {
     weather.winter_front(edit rng, side_km)
   } else {

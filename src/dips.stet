@@ -9,7 +9,7 @@ import parallel
 import ./grid { Patch, Share }
 import ./matrix
 import ./square {
-  Amounts, Cells, Lanes, Outline, Square, Storm, are_below, are_for, f32_lanes, narrowed,
+  Amounts, Cells, Lanes, Outline, Square, DippingHour, are_below, are_for, f32_lanes, narrowed,
   patch_vectors, patches_per_square, weighted_sum,
 }
 
@@ -45,7 +45,7 @@ pub type Dips {
 } where 2 * gauge_count <= u32.max_value()
   claim every band in @bands { band.is_laid_out_for(@gauge_count, @basin_count) }
 
-// This is checked once, when the tables are built. It's then proved that no storm strays off them.
+// This is checked once, when the tables are built. It's then proved that no hour strays off them.
 fn Band.is_laid_out_for(self, gauge_count: Size, basin_count: Size) -> Bool {
   @squares.size <= squares_per_band
     and @squares.all(square => square.width() >= gauge_count)
@@ -108,30 +108,30 @@ fn empty_band(parts: [Part], gauge_count: Size) -> Band {
 
 // Returns none if no cell can be below zero. A gauge that wasn't used has to be given what the
 // others predict for it, which leaves the map as it would be without that gauge.
-pub simd fn Dips.storm(self, readings_mm: [F64]) -> Storm? {
+pub simd fn Dips.dipping_hour(self, readings_mm: [F64]) -> DippingHour? {
   require readings_mm.is_empty() or readings_mm.size == @gauge_count
-  claim if result is some(storm) { storm.shares.size == @gauge_count }
+  claim if result is some(hour) { hour.shares.size == @gauge_count }
   claim if readings_mm.is_empty() { result is none }
 
   if readings_mm.is_empty() { return none }
   (lowest, highest) = matrix.extremes(readings_mm)
   if lowest >= @undershoot * (highest - lowest) { return none }
-  Storm(readings_mm, max(highest, -lowest))
+  DippingHour(readings_mm, max(highest, -lowest))
 }
 
-// Returns each storm's dip in each basin, which is how far its cells are below zero, added up.
-// Reading the tables takes longer than one storm's arithmetic, so it's much faster to pass many.
+// Returns each hour's dip in each basin, which is how far its cells are below zero, added up.
+// Reading the tables takes longer than one hour's arithmetic, so it's much faster to pass many.
 // That doesn't change any answer.
-pub fn Dips.find(self, storms: [Storm]) -> List<List<F64>> {
-  proved require are_for(storms, @gauge_count)
-  claim result.size == storms.size and every dips in result { dips.size == @basin_count }
+pub fn Dips.find(self, hours: [DippingHour]) -> List<List<F64>> {
+  proved require are_for(hours, @gauge_count)
+  claim result.size == hours.size and every dips in result { dips.size == @basin_count }
 
-  if storms.is_empty() { return [] }
-  var all = List.filled(storms.size, List.filled(@basin_count, 0.0))
-  for number, found in parallel.map(@bands, band => @find_in(band, storms)) {
+  if hours.is_empty() { return [] }
+  var all = List.filled(hours.size, List.filled(@basin_count, 0.0))
+  for number, found in parallel.map(@bands, band => @find_in(band, hours)) {
     basins = @bands[number].basins
-    for storm, edit dips in all {
-      for position, dip in found.chunk(storm, basins.size) { dips[basins[position]] += dip }
+    for hour, edit dips in all {
+      for position, dip in found.chunk(hour, basins.size) { dips[basins[position]] += dip }
     }
   }
 
@@ -141,10 +141,10 @@ pub fn Dips.find(self, storms: [Storm]) -> List<List<F64>> {
 // A bit for each patch that has to be visited, and for each square that needs all its patterns.
 data Forecast { patches: u64, detailed: u64 }
 
-simd fn Band.forecast(self, storm: Storm) -> Forecast {
-  require 2 * storm.shares.size <= @bounds.size
+simd fn Band.forecast(self, hour: DippingHour) -> Forecast {
+  require 2 * hour.shares.size <= @bounds.size
 
-  bounds = weighted_sum(@bounds, storm.terms, rows_per_gauge: 2)
+  bounds = weighted_sum(@bounds, hour.terms, rows_per_gauge: 2)
   var patches: u64 = 0
   for v in 0..tail_vector {
     patches |= u64(masks.bitmask_x16(j => bounds[v][j] < 0.0)) << (v * f32_lanes)
@@ -153,42 +153,42 @@ simd fn Band.forecast(self, storm: Storm) -> Forecast {
   Forecast { patches, detailed: masks.bitmask_x16(j => bounds[tail_vector][j] > 1.0) }
 }
 
-// Lists the storms that pass a test. Which ones will is too random for a branch.
-inline fn choose(edit chosen: List<Int>, storms: [Int], passes: fn(Int) -> Bool) {
-  claim every storm in chosen { storms.has(storm) }
+// Lists the hours that pass a test. Which ones will is too random for a branch.
+inline fn choose(edit chosen: List<Int>, hours: [Int], passes: fn(Int) -> Bool) {
+  claim every hour in chosen { hours.has(hour) }
 
-  chosen.grow_to(storms.size, 0)
+  chosen.grow_to(hours.size, 0)
   var count = 0
-  for i, storm in storms {
-    invariant 0 <= count <= i and every k in 0..count { storms.has(chosen[k]) }
+  for i, hour in hours {
+    invariant 0 <= count <= i and every k in 0..count { hours.has(chosen[k]) }
 
-    chosen[count] = storm
-    count += Int(passes(storm))
+    chosen[count] = hour
+    count += Int(passes(hour))
   }
 
   chosen.truncate(count)
 }
 
-// Returns each storm's dip in each of the band's basins. Every storm is taken through one small
+// Returns each hour's dip in each of the band's basins. Every hour is taken through one small
 // table before the next, so that the table stays in the nearest cache.
-simd fn Dips.find_in(self, band: Band, storms: [Storm]) -> List<F64> {
-  proved require band.is_laid_out_for(@gauge_count, @basin_count), are_for(storms, @gauge_count)
-  claim result.size == storms.size * band.basins.size
+simd fn Dips.find_in(self, band: Band, hours: [DippingHour]) -> List<F64> {
+  proved require band.is_laid_out_for(@gauge_count, @basin_count), are_for(hours, @gauge_count)
+  claim result.size == hours.size * band.basins.size
 
-  forecasts = storms.map(storm => band.forecast(storm))
-  all = List.filled_by(storms.size, storm => storm)
-  var amounts = Amounts(band.squares, storms.size)
-  var totals = List.filled(matrix.area(band.basins.size, storms.size), [F32(0); f32_lanes])
+  forecasts = hours.map(hour => band.forecast(hour))
+  all = List.filled_by(hours.size, hour => hour)
+  var amounts = Amounts(band.squares, hours.size)
+  var totals = List.filled(matrix.area(band.basins.size, hours.size), [F32(0); f32_lanes])
   var visitors = List<Int>(), simple = List<Int>(), detailed = List<Int>(), chosen = List<Int>()
 
   for number, square in band.squares {
     first = number * patches_per_square
     (own_patches, own_bit) = (u64((1 << patches_per_square) - 1) << first, u64(1) << number)
-    choose(edit visitors, all, storm => forecasts[storm].patches & own_patches != 0)
+    choose(edit visitors, all, hour => forecasts[hour].patches & own_patches != 0)
     if visitors.is_empty() { continue }
-    choose(edit simple, visitors, storm => forecasts[storm].detailed & own_bit == 0)
-    choose(edit detailed, visitors, storm => forecasts[storm].detailed & own_bit != 0)
-    square.mix(storms, visitors, detailed, edit amounts)
+    choose(edit simple, visitors, hour => forecasts[hour].detailed & own_bit == 0)
+    choose(edit detailed, visitors, hour => forecasts[hour].detailed & own_bit != 0)
+    square.mix(hours, visitors, detailed, edit amounts)
 
     for patch in 0..square.patch_count() {
       bit = u64(1) << (first + patch)
@@ -196,19 +196,19 @@ simd fn Dips.find_in(self, band: Band, storms: [Storm]) -> List<F64> {
         choose(
           edit chosen,
           if is_detailed { detailed } else { simple },
-          storm => forecasts[storm].patches & bit != 0,
+          hour => forecasts[hour].patches & bit != 0,
         )
         patterns = square.patterns_in(patch, is_detailed)
-        add_patch(edit totals, storms.size, chosen, amounts, patterns, band.shares[first + patch])
+        add_patch(edit totals, hours.size, chosen, amounts, patterns, band.shares[first + patch])
       }
     }
   }
 
   var dips = List.filled(totals.size, 0.0)
   for basin in 0..band.basins.size {
-    for number, total in totals.chunk(basin, storms.size) {
+    for number, total in totals.chunk(basin, hours.size) {
       dips[number * band.basins.size + basin] =
-        -storms[number].largest_mm * matrix.row_sum(f32_lanes, j => F64(total[j]))
+        -hours[number].largest_mm * matrix.row_sum(f32_lanes, j => F64(total[j]))
     }
   }
 
@@ -218,41 +218,41 @@ simd fn Dips.find_in(self, band: Band, storms: [Storm]) -> List<F64> {
 const patch_group = 4
 
 // Adds a patch's negative depths to the totals of the basins that they're in. `totals` has a row
-// for each basin, with a place for each storm.
+// for each basin, with a place for each hour.
 simd fn add_patch(
   edit totals: [Lanes],
-  storm_count: Size,
+  hour_count: Size,
   chosen: [Int],
   amounts: Amounts,
   patterns: [Cells],
   shares: [Share],
 ) {
-  require storm_count == amounts.storm_count, patterns.size <= amounts.per_storm
-  proved require are_below(chosen, storm_count)
+  require hour_count == amounts.hour_count, patterns.size <= amounts.per_hour
+  proved require are_below(chosen, hour_count)
   proved require every share in shares {
-    share.basin >= 0 and (share.basin + 1) * storm_count <= totals.size
+    share.basin >= 0 and (share.basin + 1) * hour_count <= totals.size
   }
 
   var rest = chosen
   while rest.size >= patch_group {
-    add_dips(edit totals, storm_count, rest, amounts.depths<patch_group>(patterns, rest), shares)
+    add_dips(edit totals, hour_count, rest, amounts.depths<patch_group>(patterns, rest), shares)
     rest = rest[patch_group..]
   }
 
   while rest.size >= 1 {
-    add_dips(edit totals, storm_count, rest, amounts.depths<1>(patterns, rest), shares)
+    add_dips(edit totals, hour_count, rest, amounts.depths<1>(patterns, rest), shares)
     rest = rest[1..]
   }
 }
 
 inline fn add_dips<group>(
   edit totals: [Lanes],
-  storm_count: Size,
-  storms: [Int],
+  hour_count: Size,
+  hours: [Int],
   depths: [Cells; group],
   shares: [Share],
 ) {
-  require storms.size >= group
+  require hours.size >= group
 
   var below = [[[F32(0); f32_lanes]; patch_vectors]; group]
   for i in 0..group {
@@ -264,7 +264,7 @@ inline fn add_dips<group>(
   }
 
   for share in shares {
-    edit row = totals.chunk(share.basin, storm_count)
+    edit row = totals.chunk(share.basin, hour_count)
     var sums = [[F32(0); f32_lanes]; group]
     for v in 0..patch_vectors {
       mask = u32(u16.wrap(share.cells >> (v * f32_lanes)))
@@ -276,7 +276,7 @@ inline fn add_dips<group>(
     }
 
     for i in 0..group {
-      edit total = row[storms[i]]
+      edit total = row[hours[i]]
       for j in 0..f32_lanes { total[j] += sums[i][j] }
     }
   }

@@ -1,4 +1,5 @@
-// Estimates a run of hours on one core, and then takes all of its storms over the map together.
+// Estimates a run of hours on one core, and then takes all those that may dip over the map
+// together.
 
 part of rainfall
 
@@ -22,7 +23,7 @@ fn Estimator.estimate_run(
   }
 
   (end, ceiling_mm) = (start + estimates.size, options.thresholds.ceiling_mm)
-  var storms = List<Storm>(), waiting = List<Waiting>()
+  var dipping_hours = List<DippingHour>(), waiting = List<Waiting>()
   @each_hour(
     start,
     end,
@@ -31,8 +32,8 @@ fn Estimator.estimate_run(
       // An hour keeps the rules even before it gets its dips.
       invariant @run_keeps_rules(estimates, record, start, number - start, options)
       invariant every done in start..number { @accepts(record[done], options) }
-      invariant storms.size == waiting.size
-        and are_for(storms, @gauge_count)
+      invariant dipping_hours.size == waiting.size
+        and are_for(dipping_hours, @gauge_count)
         and @are_uneven(waiting, record, start, estimates.size)
 
       position = number - start
@@ -43,8 +44,8 @@ fn Estimator.estimate_run(
       }
 
       outcome = @kriging.work_out(network, hour, sums, options)
-      if @tables.dips.storm(outcome.figures.filled_mm) is some(storm) {
-        storms.push(storm)
+      if @tables.dips.dipping_hour(outcome.figures.filled_mm) is some(dipping) {
+        dipping_hours.push(dipping)
         waiting.push(Waiting { position, means_mm: outcome.figures.means_mm })
       }
 
@@ -55,12 +56,12 @@ fn Estimator.estimate_run(
     },
   )
 
-  for i, dips_mm in @tables.dips.find(storms) {
+  for i, dips_mm in @tables.dips.find(dipping_hours) {
     invariant @run_keeps_rules(estimates, record, start, estimates.size, options)
 
     position = waiting[i].position
     spec before = estimates[position]
-    @add_dips(edit estimates[position], waiting[i].means_mm, dips_mm, storms[i])
+    @add_dips(edit estimates[position], waiting[i].means_mm, dips_mm, dipping_hours[i])
     proof dips_keep_rules(
       before,
       estimates[position],
@@ -89,7 +90,7 @@ fn Estimator.add_dips(
   edit outcome: Estimate?,
   means_mm: [F64],
   dips_mm: [F64],
-  storm: Storm,
+  dipping: DippingHour,
 ) {
   proved require outcome is some(made) and made.basins.size == @basin_count()
   proved require means_mm.size == @basin_count(), dips_mm.size == @basin_count()
@@ -97,7 +98,7 @@ fn Estimator.add_dips(
 
   edit estimate = outcome else never
   for basin, edit rain in estimate.basins {
-    rain.depth_mm = @tables.depth(basin, means_mm[basin], dips_mm[basin], storm)
+    rain.depth_mm = @tables.depth(basin, means_mm[basin], dips_mm[basin], dipping)
   }
 }
 

@@ -17,8 +17,8 @@ pub type Lanes = [F32; f32_lanes]
 pub const patch_vectors = patch_cells / f32_lanes
 pub type Cells = [Lanes; patch_vectors]
 
-// An hour that may have dips.
-pub type Storm {
+// An hour whose rain is so uneven that the map may dip below zero.
+pub type DippingHour {
   pub readonly largest_mm: F64,
   // Each gauge's reading, as a share of the largest, and the same without the dry gauges.
   pub readonly shares: List<F32>,
@@ -33,7 +33,7 @@ pub type Storm {
 // `row` is twice the gauge's number, plus 1 if its share is negative.
 pub data Term { row: u32, share: F32 }
 
-pub simd fn Storm.new(readings_mm: [F64], largest_mm: F64) -> Storm {
+pub simd fn DippingHour.new(readings_mm: [F64], largest_mm: F64) -> DippingHour {
   require 2 * readings_mm.size <= u32.max_value()
   claim result.shares.size == readings_mm.size
 
@@ -52,7 +52,7 @@ pub simd fn Storm.new(readings_mm: [F64], largest_mm: F64) -> Storm {
   }
 
   terms.truncate(count)
-  Storm { largest_mm, shares, terms, subtotal_ends }
+  DippingHour { largest_mm, shares, terms, subtotal_ends }
 }
 
 // Most hours need no more than the first patterns.
@@ -195,61 +195,61 @@ pub inline fn narrowed(number: F64) -> F32 {
   F32(if number.abs() < 1e-15 { 0.0 } else { number })
 }
 
-// How much of each of a square's patterns each storm has.
-pub type Amounts { pub readonly storm_count: Size, pub readonly per_storm: Size, values: List<F32> }
-  where values.size == storm_count * per_storm
+// How much of each of a square's patterns each hour has.
+pub type Amounts { pub readonly hour_count: Size, pub readonly per_hour: Size, values: List<F32> }
+  where values.size == hour_count * per_hour
 
 pub spec fn Amounts.has_room_for(self, square: Square) -> Bool {
-  leading_count + square.trailing.size * f32_lanes <= @per_storm
+  leading_count + square.trailing.size * f32_lanes <= @per_hour
 }
 
 pub spec fn are_below(numbers: [Int], limit: Int) -> Bool {
   every number in numbers { 0 <= number < limit }
 }
 
-pub spec fn are_for(storms: [Storm], gauge_count: Int) -> Bool {
-  every storm in storms { storm.shares.size == gauge_count }
+pub spec fn are_for(hours: [DippingHour], gauge_count: Int) -> Bool {
+  every hour in hours { hour.shares.size == gauge_count }
 }
 
-spec fn fit_in(storms: [Storm], width: Int) -> Bool {
-  storms.is_empty() or (storms[0].shares.size <= width and are_for(storms, storms[0].shares.size))
+spec fn fit_in(hours: [DippingHour], width: Int) -> Bool {
+  hours.is_empty() or (hours[0].shares.size <= width and are_for(hours, hours[0].shares.size))
 }
 
-pub fn Amounts.new(squares: [Square], storm_count: Size) -> Amounts {
-  claim result.storm_count == storm_count
+pub fn Amounts.new(squares: [Square], hour_count: Size) -> Amounts {
+  claim result.hour_count == hour_count
   claim every square in squares { result.has_room_for(square) }
 
   vectors = leading_vectors + (squares.map(square => square.trailing.size).max() else 0)
   Amounts {
-    storm_count,
-    per_storm: vectors * f32_lanes,
-    values: List.filled(area(storm_count, vectors * f32_lanes), F32(0)),
+    hour_count,
+    per_hour: vectors * f32_lanes,
+    values: List.filled(area(hour_count, vectors * f32_lanes), F32(0)),
   }
 }
 
-inline fn Amounts.of(self, storm: Int) -> edit [F32] {
-  require 0 <= storm < @storm_count
+inline fn Amounts.of(self, hour: Int) -> edit [F32] {
+  require 0 <= hour < @hour_count
 
-  @values[storm * @per_storm..][..@per_storm]
+  @values[hour * @per_hour..][..@per_hour]
 }
 
-// Works out the amounts for the chosen storms. Only those that are also in `detailed` get any of
+// Works out the amounts for the chosen hours. Only those that are also in `detailed` get any of
 // the trailing patterns.
 pub simd fn Square.mix(
   self,
-  storms: [Storm],
+  hours: [DippingHour],
   chosen: [Int],
   detailed: [Int],
   edit amounts: Amounts,
 ) {
-  proved require amounts.storm_count == storms.size,
+  proved require amounts.hour_count == hours.size,
     amounts.has_room_for(self),
-    fit_in(storms, @width())
-  proved require are_below(chosen, storms.size), are_below(detailed, storms.size)
+    fit_in(hours, @width())
+  proved require are_below(chosen, hours.size), are_below(detailed, hours.size)
 
-  mix_table(@leading, storms, chosen, edit amounts, 0)
+  mix_table(@leading, hours, chosen, edit amounts, 0)
   for vector, table in @trailing {
-    mix_table(table, storms, detailed, edit amounts, leading_count + vector * f32_lanes)
+    mix_table(table, hours, detailed, edit amounts, leading_count + vector * f32_lanes)
   }
 }
 
@@ -259,24 +259,24 @@ const mix_group = 8
 // than the tolerance.
 const gauges_per_subtotal = 32
 
-// Storms go through the table in groups. The last few go alone, and skip the rows of dry gauges,
+// Hours go through the table in groups. The last few go alone, and skip the rows of dry gauges,
 // which add nothing, so both ways give the same answer.
 simd fn mix_table<vectors>(
   table: [[Lanes; vectors]],
-  storms: [Storm],
+  hours: [DippingHour],
   chosen: [Int],
   edit amounts: Amounts,
   first: Size,
 ) {
-  require amounts.storm_count == storms.size, first + vectors * f32_lanes <= amounts.per_storm
-  proved require fit_in(storms, table.size), are_below(chosen, storms.size)
+  require amounts.hour_count == hours.size, first + vectors * f32_lanes <= amounts.per_hour
+  proved require fit_in(hours, table.size), are_below(chosen, hours.size)
 
   var rest = chosen
   while rest.size >= mix_group {
-    count = storms[rest[0]].shares.size
+    count = hours[rest[0]].shares.size
     rows = table[..count]
-    var shares = [storms[rest[0]].shares[..count]; mix_group]
-    for i in 1..mix_group { shares[i] = storms[rest[i]].shares[..count] }
+    var shares = [hours[rest[0]].shares[..count]; mix_group]
+    for i in 1..mix_group { shares[i] = hours[rest[i]].shares[..count] }
 
     for i in 0..mix_group {
       amounts.of(rest[i])[first..first + vectors * f32_lanes].fill(0.0)
@@ -306,12 +306,12 @@ simd fn mix_table<vectors>(
     rest = rest[mix_group..]
   }
 
-  for storm in rest {
-    edit own = amounts.of(storm)[first..first + vectors * f32_lanes]
+  for hour in rest {
+    edit own = amounts.of(hour)[first..first + vectors * f32_lanes]
     own.fill(0.0)
     var start: Size = 0
-    for end in storms[storm].subtotal_ends {
-      sums = weighted_sum(table, storms[storm].terms[start..end], rows_per_gauge: 1)
+    for end in hours[hour].subtotal_ends {
+      sums = weighted_sum(table, hours[hour].terms[start..end], rows_per_gauge: 1)
       start = end
       for v in 0..vectors {
         for j in 0..f32_lanes { own[v * f32_lanes + j] += sums[v][j] }
@@ -350,14 +350,14 @@ pub fn Square.patterns_in(self, patch: Int, is_detailed: Bool) -> [Cells] {
 
 pub fn Square.patch_count(self) -> Int { @patterns.size }
 
-// Returns the depths in a patch for the first few storms, as shares of their largest readings.
-pub inline fn Amounts.depths<group>(self, patterns: [Cells], storms: [Int]) -> [Cells; group] {
-  require storms.size >= group, patterns.size <= @per_storm
-  proved require are_below(storms, @storm_count)
+// Returns the depths in a patch for the first few hours, as shares of their largest readings.
+pub inline fn Amounts.depths<group>(self, patterns: [Cells], hours: [Int]) -> [Cells; group] {
+  require hours.size >= group, patterns.size <= @per_hour
+  proved require are_below(hours, @hour_count)
 
   count = patterns.size
-  var own = [@of(storms[0])[..count]; group]
-  for i in 1..group { own[i] = @of(storms[i])[..count] }
+  var own = [@of(hours[0])[..count]; group]
+  for i in 1..group { own[i] = @of(hours[i])[..count] }
 
   var depths = [[[F32(0); f32_lanes]; patch_vectors]; group]
   for k in 0..count {

@@ -8,7 +8,7 @@ import ./grid { Grid, Patch, Run, Shape, are_of_basins }
 import ./low_rank { LowRank }
 import ./matrix { Matrix, dot, row_sum }
 import ./point { Point }
-import ./square { Storm }
+import ./square { DippingHour }
 import ./variogram { Variogram, covariance_table }
 
 // Leaving out patterns moves a basin's depth by at most this share of the hour's largest reading,
@@ -253,10 +253,10 @@ fn sum_by_offsets(covariances: [F64], a: Run, b: Run) -> F64 {
 const trace_share = 1e-7
 
 // Returns a basin's depth with its dip counted as dry, given the mean of its cells as they stand.
-pub fn Tables.depth(self, basin: Int, mean_mm: F64, dip_mm: F64, storm: Storm) -> Depth {
+pub fn Tables.depth(self, basin: Int, mean_mm: F64, dip_mm: F64, dipping: DippingHour) -> Depth {
   require 0 <= basin < @dips.basin_count
 
   depth_mm = mean_mm + dip_mm / F64(@cell_counts[basin])
-  least_mm = if dip_mm > 0.0 { trace_share * storm.largest_mm } else { 0.0 }
+  least_mm = if dip_mm > 0.0 { trace_share * dipping.largest_mm } else { 0.0 }
   if depth_mm < least_mm { 0.0 } else { depth_of(depth_mm) }
 }

@@ -118,11 +118,14 @@ fn expect_plain_depths(edit rng: random.Rng, gauge_count: Size, map: Grid) {
       for basin in cell.basins { by_basin[basin].push(depths[number]) }
     }
 
-    storms = [tables.dips.storm(readings)].filter_map(storm => storm)
-    found = tables.dips.find(storms)
+    dipping_hours = [tables.dips.dipping_hour(readings)].filter_map(dipping => dipping)
+    found = tables.dips.find(dipping_hours)
     for basin, own in by_basin {
       var depth = mean(own, mm => mm)
-      for i, storm in storms { depth = tables.depth(basin, depth, found[i][basin], storm) }
+      for i, dipping in dipping_hours {
+        depth = tables.depth(basin, depth, found[i][basin], dipping)
+      }
+
       largest = readings.max() else 0.0
       expect depth.is_near(mean(own, mm => max(mm, 0.0)), map_tolerance * largest)
       if own.all(mm => mm < -1e-4) { expect depth == 0.0 }
@@ -131,17 +134,17 @@ fn expect_plain_depths(edit rng: random.Rng, gauge_count: Size, map: Grid) {
   }
 }
 
-test "a storm's dips are the same alone or in a group" {
+test "an hour's dips are the same alone or in a group" {
   var rng = random.new(2)
   gauges = List.filled_by(120, _ => place(edit rng))
   map = Grid([box(0.0, 0.0, 12.0), box(2.0, 3.0, 5.0)], MapOptions { cell_km: 0.2 })
   (tables, _) = solved(gauges, map, Variogram(1.0, 5.0, 0.25))
-  storms = List.filled_by(40, _ => {
+  dipping_hours = List.filled_by(40, _ => {
     center = place(edit rng)
-    Storm(gauges.map(gauge => max(3.0 - gauge.distance_km(center), 0.0)), 3.0)
+    DippingHour(gauges.map(gauge => max(3.0 - gauge.distance_km(center), 0.0)), 3.0)
   })
 
-  together = tables.dips.find(storms)
+  together = tables.dips.find(dipping_hours)
   expect together.all(dips => dips[0] > 0.0)
-  expect together == storms.map(storm => tables.dips.find([storm])[0])
+  expect together == dipping_hours.map(dipping => tables.dips.find([dipping])[0])
 }

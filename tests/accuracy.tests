@@ -3,7 +3,7 @@
 
 import rainfall { Basin, Estimator, MapOptions, Options, Point }
 import random { Rng }
-import ./weather { Storm }
+import ./weather { RainField }
 
 // Gauges are as close together as 300 would be in 10,000 square kilometers.
 const side_km = 50.0
@@ -35,10 +35,10 @@ fn square(basin: Int) -> Basin {
   )
 }
 
-fn true_depth(storm: Storm, basin: Int) -> F64 {
+fn true_depth(field: RainField, basin: Int) -> F64 {
   var total = 0.0
   for i in 0..25 {
-    total += storm.mm_at(corner(basin, F64(i % 5 * 2 + 1), F64(i / 5 * 2 + 1)))
+    total += field.mm_at(corner(basin, F64(i % 5 * 2 + 1), F64(i / 5 * 2 + 1)))
   }
 
   total / 25.0
@@ -47,19 +47,19 @@ fn true_depth(storm: Storm, basin: Int) -> F64 {
 fn score(season: Season, options: Options) -> Score {
   var rng = random.new(7), total = Score {}
   gauges = List.filled_by(gauge_count, _ => weather.anywhere(edit rng, side_km))
-  storms = List.filled_by(hour_count, _ => match season {
+  fields = List.filled_by(hour_count, _ => match season {
     :summer => weather.thunderstorm(edit rng, side_km)
     :winter => weather.winter_front(edit rng, side_km)
   })
 
-  hours = storms.map(storm => storm.readings(edit rng, gauges, 0.05))
+  hours = fields.map(field => field.readings(edit rng, gauges, 0.05))
   model = rainfall.learn_variogram(gauges, hours)
   estimator = Estimator(gauges, List.filled_by(25, square), model, MapOptions { cell_km: 2.0 })
   for hour, outcome in estimator.estimate_hours(hours, options) {
     estimate = outcome else panic("every hour has readings")
     total.false_alarms += estimate.suspects.size
     for basin, rain in estimate.basins {
-      truth = true_depth(storms[hour], basin)
+      truth = true_depth(fields[hour], basin)
       miss = (rain.depth_mm - truth).abs()
       total.rain_mm += truth
       total.missed_mm += miss

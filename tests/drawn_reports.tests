@@ -12,10 +12,10 @@ import ./plain { Plain, disagreement, is_same_spell }
 // The plain version is slow, and with few gauges it's common for none to be left.
 type Few = Int where 1 <= it <= 9
 
-data Storm { district: District, record: List<List<F64?>>, options: Options }
+data Scenario { district: District, record: List<List<F64?>>, options: Options }
 
 // Some hours are blank, dry or the same as the last. Some gauges are clogged, and some have gaps.
-fn any_storm(edit rng: Rng, count: Count, hour_count: Int, ceiling: Ceiling) -> Storm {
+fn any_scenario(edit rng: Rng, count: Count, hour_count: Int, ceiling: Ceiling) -> Scenario {
   district = any_district(edit rng, count)
   var record = List<List<F64?>>()
   for _ in 0..hour_count {
@@ -43,7 +43,7 @@ fn any_storm(edit rng: Rng, count: Count, hour_count: Int, ceiling: Ceiling) -> 
     clog_share: [0.1, 0.5, 1.0][rng.below(3)],
   }
 
-  Storm {
+  Scenario {
     district,
     record: record.map(readings => usable(readings, ceiling)),
     options: Options { exclude_suspects: true, thresholds },
@@ -86,11 +86,11 @@ test "a report agrees with the plain version" (
 ) {
   var rng = random.new(seed)
   hour_count = rng.below(7)
-  storm = any_storm(edit rng, count, hour_count, ceiling)
-  (District { gauges, basins, model }, record) = (storm.district, storm.record)
+  scenario = any_scenario(edit rng, count, hour_count, ceiling)
+  (District { gauges, basins, model }, record) = (scenario.district, scenario.record)
   (durations, options) =
-    ([3, 1, 2, 6], Options { ..storm.options, exclude_suspects, keep_high_suspects })
-  fast = estimator_of(storm.district).report(record, durations, options)
+    ([3, 1, 2, 6], Options { ..scenario.options, exclude_suspects, keep_high_suspects })
+  fast = estimator_of(scenario.district).report(record, durations, options)
   slow = Plain(gauges, basins, model, cell_km).report(record, durations, options)
 
   expect_near(fast.gauges, slow.gauges, record, options)
@@ -109,7 +109,7 @@ test "a long record's gauges and hours come out as they do one hour at a time" (
   ceiling: Ceiling,
 ) {
   var rng = random.new(seed)
-  Storm { district, record, options } = any_storm(edit rng, count, 100, ceiling)
+  Scenario { district, record, options } = any_scenario(edit rng, count, 100, ceiling)
   estimator = estimator_of(district)
   report = estimator.report(record, [2, 97], options)
   expect_sums_of_own_hours(report, [2, 97])
@@ -150,7 +150,7 @@ fn any_idle_hour(edit rng: Rng, count: Count, gauge: Int) -> List<F64?> {
 
 test "an hour that can't show a clog has no say in a gauge's totals" (seed: u32, count: Count) {
   var rng = random.new(seed)
-  Storm { district, record, options } = any_storm(edit rng, count, 6, :usual)
+  Scenario { district, record, options } = any_scenario(edit rng, count, 6, :usual)
   gauge = rng.below(count)
   var longer = copy record
   for _ in 0..100 {
@@ -181,7 +181,7 @@ test "exclusion has no say in who's clogged, and without it the hours are today'
   ceiling: Ceiling,
 ) {
   var rng = random.new(seed)
-  Storm { district, record, options } = any_storm(edit rng, count, 40, ceiling)
+  Scenario { district, record, options } = any_scenario(edit rng, count, 40, ceiling)
   (estimator, keeping) = (estimator_of(district), Options { ..options, exclude_suspects: false })
   (kept, excluded) = (estimator.report(record, [], keeping), estimator.report(record, [], options))
   expect kept.gauges == excluded.gauges and kept.clogged == excluded.clogged
@@ -195,7 +195,7 @@ test "nor has keeping high suspects, which changes nothing without exclusion" (
   ceiling: Ceiling,
 ) {
   var rng = random.new(seed)
-  Storm { district, record, options } = any_storm(edit rng, count, 40, ceiling)
+  Scenario { district, record, options } = any_scenario(edit rng, count, 40, ceiling)
   (estimator, off) = (estimator_of(district), Options { ..options, exclude_suspects })
   usual = estimator.report(record, [3], off)
   kept = estimator.report(record, [3], Options { ..off, keep_high_suspects: true })
@@ -211,7 +211,7 @@ test "whatever is excluded or kept, a report gives the suspects that estimating 
   ceiling: Ceiling,
 ) {
   var rng = random.new(seed)
-  Storm { district, record, options } = any_storm(edit rng, count, 40, ceiling)
+  Scenario { district, record, options } = any_scenario(edit rng, count, 40, ceiling)
   estimator = estimator_of(district)
   report = estimator.report(record, [], Options { ..options, exclude_suspects, keep_high_suspects })
   estimates = estimator.estimate_hours(record, Options { thresholds: options.thresholds })
@@ -224,7 +224,7 @@ test "with exclusion, a reading above the ceiling has no more say than a silent 
   keep_high_suspects: Bool,
 ) {
   var rng = random.new(seed)
-  Storm { district, record, options: drawn } = any_storm(edit rng, count, 40, :usual)
+  Scenario { district, record, options: drawn } = any_scenario(edit rng, count, 40, :usual)
   options = Options { ..drawn, keep_high_suspects }
   silenced = record.map(readings => readings.map(reading => if reading is some(mm) and mm > 500.0 {
     none

@@ -41,31 +41,33 @@ pub fn surveyed_basin(edit rng: Rng, center: Point, radius_km: F64) -> Basin {
 }
 
 pub data Shower { center: Point, radius_km: F64, peak_mm: F64 }
-pub data Storm { steady_mm: F64, showers: List<Shower> }
+
+// One hour's rain, at every place.
+pub data RainField { steady_mm: F64, showers: List<Shower> }
 
 // A few heavy showers, with dry land between them.
-pub fn thunderstorm(edit rng: Rng, side_km: F64) -> Storm {
+pub fn thunderstorm(edit rng: Rng, side_km: F64) -> RainField {
   showers = List.filled_by(rng.between(1, 5), _ => Shower {
     center: anywhere(edit rng, side_km),
     radius_km: 4.0 + 6.0 * rng.float(),
     peak_mm: 5.0 + 35.0 * rng.float(),
   })
 
-  Storm { steady_mm: 0.0, showers }
+  RainField { steady_mm: 0.0, showers }
 }
 
 // Rain everywhere, with broad bands that are heavier.
-pub fn winter_front(edit rng: Rng, side_km: F64) -> Storm {
+pub fn winter_front(edit rng: Rng, side_km: F64) -> RainField {
   showers = List.filled_by(30, _ => Shower {
     center: anywhere(edit rng, side_km),
     radius_km: 5.0 + 15.0 * rng.float(),
     peak_mm: 2.0 * rng.float(),
   })
 
-  Storm { steady_mm: 3.0 + 3.0 * rng.float(), showers }
+  RainField { steady_mm: 3.0 + 3.0 * rng.float(), showers }
 }
 
-pub fn Storm.mm_at(self, place: Point) -> F64 {
+pub fn RainField.mm_at(self, place: Point) -> F64 {
   var mm = @steady_mm
   for shower in @showers {
     radii =
@@ -77,7 +79,7 @@ pub fn Storm.mm_at(self, place: Point) -> F64 {
 }
 
 // What tipping buckets would report: about 5% off, in steps of 0.25 mm, and sometimes nothing.
-pub fn Storm.readings(self, edit rng: Rng, gauges: [Point], missing_share: F64) -> List<F64?> {
+pub fn RainField.readings(self, edit rng: Rng, gauges: [Point], missing_share: F64) -> List<F64?> {
   List<F64?>.filled_by(gauges.size, gauge => {
     caught = @mm_at(gauges[gauge]) * (0.05 * rng.normal()).exp()
     if rng.chance(missing_share) { none } else { (4.0 * caught).round() / 4.0 }
