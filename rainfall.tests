@@ -1,15 +1,5 @@
 import random
-
-fn at(x_km: F64, y_km: F64) -> Point { Point { x_km, y_km } }
-
-fn square(x_km: F64, y_km: F64, side: F64) -> Basin {
-  Basin([
-    at(x_km, y_km),
-    at(x_km + side, y_km),
-    at(x_km + side, y_km + side),
-    at(x_km, y_km + side),
-  ])
-}
+import ./tests/common { at, square }
 
 // Gauges 5 km apart in six rows of six, so gauge 14 is at (10, 10). Basin 0 is the whole district,
 // and basin 1 is just the land around gauge 14.

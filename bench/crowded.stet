@@ -8,11 +8,11 @@ import parallel
 import random
 import ./district { side_km }
 import ../src/equations { Equations }
-import ../src/grid { Basin, Grid }
-import ../src/point { Point }
+import ../src/grid { Grid }
 import ../src/settings { MapOptions }
 import ../src/tables { Tables }
 import ../src/variogram { Variogram }
+import ../tests/common { square }
 import ../tests/weather
 
 const cell_km = 2.0
@@ -23,7 +23,7 @@ fn main() -> u8 {
   gauges = List.filled_by(1500, _ => weather.anywhere(edit rng, side_km))
   cells =
     List.filled_by(600, _ => weather.cell_around(weather.anywhere(edit rng, side_km), cell_km))
-  whole = Basin(weather.square(Point { x_km: 0.0, y_km: 0.0 }, side_km))
+  whole = square(0.0, 0.0, side_km)
   hours = List.filled_by(2000, _ => gauges.map(_ => if rng.chance(0.6) { wet_mm } else { 0.0 }))
 
   model = Variogram(2.0, 30.0, 0.0)

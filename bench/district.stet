@@ -2,6 +2,7 @@
 
 import rainfall { Basin, Point }
 import random { Rng }
+import ../tests/common { square }
 import ../tests/weather { RainField }
 
 pub const side_km = 100.0
@@ -15,8 +16,7 @@ pub fn gauges(edit rng: Rng) -> List<Point> {
 
 // The whole district, and 49 overlapping basins within it.
 pub fn basins(edit rng: Rng) -> List<Basin> {
-  corners = [(0.0, 0.0), (side_km, 0.0), (side_km, side_km), (0.0, side_km)]
-  var all: List<Basin> = [Basin(corners.map(((x_km, y_km)) => Point { x_km, y_km }))]
+  var all: List<Basin> = [square(0.0, 0.0, side_km)]
   for i in 0..49 {
     center = Point { x_km: 11.0 + 13.0 * F64(i % 7), y_km: 11.0 + 13.0 * F64(i / 7) }
     all.push(weather.surveyed_basin(edit rng, center, 11.0))

@@ -5,9 +5,10 @@
 // figure uses more than half of the tolerance.
 
 import parallel
-import rainfall { Basin, Estimator, MapOptions, Options, Point, Variogram }
+import rainfall { Estimator, MapOptions, Options, Variogram }
 import random
 import ./district { side_km }
+import ../tests/common { square }
 import ../tests/plain { Plain }
 import ../tests/weather
 
@@ -27,7 +28,7 @@ fn disagreement(seed: u32) -> F64 {
   gauges = district.gauges(edit rng)
   places = gauges[..150] + List.filled_by(150, _ => weather.anywhere(edit rng, side_km))
   cells = places.map(place => weather.cell_around(place, cell_km))
-  whole = Basin(weather.square(Point { x_km: 0.0, y_km: 0.0 }, side_km))
+  whole = square(0.0, 0.0, side_km)
   model = Variogram(2.0, 30.0, 0.0)
   readings = List<F64?>.filled_by(gauges.size, _ => choices[rng.below(4)])
 

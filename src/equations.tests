@@ -1,22 +1,21 @@
 import math
 import random
-import ./grid { Basin, Grid }
+import ./grid { Grid }
 import ./helpers { solved }
 import ./settings { MapOptions }
+import ../tests/common { square }
 
 type Count = Int where 1 <= it <= 20
-
-fn box(x_km: F64, side: F64) -> Basin {
-  corners = [(x_km, 0.0), (x_km + side, 0.0), (x_km + side, side), (x_km, side)]
-  Basin(corners.map(((x, y_km)) => Point { x_km: x, y_km }))
-}
 
 test "a basin's weights solve the kriging equations" (seed: u32, count: Count) {
   var rng = random.new(seed)
   gauges = List.filled_by(count, _ => Point { x_km: 30.0 * rng.float(), y_km: 9.0 * rng.float() })
   model = Variogram(1.0, 10.0, 0.1)
-  (tables, network) =
-    solved(gauges, Grid(List.filled_by(9, i => box(3.0 * F64(i), 3.0)), MapOptions {}), model)
+  (tables, network) = solved(
+    gauges,
+    Grid(List.filled_by(9, i => square(3.0 * F64(i), 0.0, 3.0)), MapOptions {}),
+    model,
+  )
   between = covariance_table(model, gauges, gauges)
 
   for number in 0..9 {

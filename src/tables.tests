@@ -4,6 +4,7 @@ import ./equations { Equations }
 import ./grid { Basin }
 import ./helpers { cells_of, solved }
 import ./settings { MapOptions }
+import ../tests/common
 
 fn place(edit rng: random.Rng) -> Point {
   Point { x_km: 12.0 * rng.float(), y_km: 12.0 * rng.float() }
@@ -54,8 +55,12 @@ test "the basin tables are plain averages over cells" (seed: u32) {
 }
 
 test "that holds for short runs that are far apart" {
-  parts = [box(0.0, 0.0, 0.03), box(5.0, 0.0, 0.02), box(9.0, 0.01, 0.05)]
-  map = Grid([Basin { rings: parts.map(part => part.rings[0]) }], MapOptions { cell_km: 0.01 })
+  parts = [
+    common.square(0.0, 0.0, 0.03),
+    common.square(5.0, 0.0, 0.02),
+    common.square(9.0, 0.01, 0.05),
+  ]
+  map = Grid([common.joined(parts)], MapOptions { cell_km: 0.01 })
 
   cells = centers(map, 0)
   expect mean_covariance(map.shapes[0], map.cell_km, Variogram(1.0, 5.0, 0.25))
@@ -71,9 +76,9 @@ test "a basin's depth is the mean of its cells, with none below zero" (seed: u32
 }
 
 test "that holds over several bands, and for basins of one cell" {
-  var rng = random.new(1), basins: List<Basin> = [box(0.0, 0.0, 12.0)]
+  var rng = random.new(1), basins: List<Basin> = [common.square(0.0, 0.0, 12.0)]
   for _ in 0..6 {
-    basins.push(box(0.2 * F64(rng.below(60)), 0.2 * F64(rng.below(60)), 0.2))
+    basins.push(common.square(0.2 * F64(rng.below(60)), 0.2 * F64(rng.below(60)), 0.2))
   }
 
   expect_plain_depths(edit rng, 120, Grid(basins, MapOptions { cell_km: 0.2 }))
@@ -81,12 +86,9 @@ test "that holds over several bands, and for basins of one cell" {
 
 test "that holds where gauges outnumber cells, and nothing can be left out" {
   var rng = random.new(1)
-  expect_plain_depths(edit rng, 120, Grid([box(0.0, 0.0, 12.0)], MapOptions { cell_km: 1.5 }))
-}
-
-fn box(x: F64, y: F64, side: F64) -> Basin {
-  corners = [(x, y), (x + side, y), (x + side, y + side), (x, y + side)]
-  Basin(corners.map(((x_km, y_km)) => Point { x_km, y_km }))
+  expect_plain_depths(edit rng, 120, Grid([common.square(0.0, 0.0, 12.0)], MapOptions {
+    cell_km: 1.5,
+  }))
 }
 
 fn expect_plain_depths(edit rng: random.Rng, gauge_count: Size, map: Grid) {
@@ -137,7 +139,10 @@ fn expect_plain_depths(edit rng: random.Rng, gauge_count: Size, map: Grid) {
 test "an hour's dips are the same alone or in a group" {
   var rng = random.new(2)
   gauges = List.filled_by(120, _ => place(edit rng))
-  map = Grid([box(0.0, 0.0, 12.0), box(2.0, 3.0, 5.0)], MapOptions { cell_km: 0.2 })
+  map = Grid([common.square(0.0, 0.0, 12.0), common.square(2.0, 3.0, 5.0)], MapOptions {
+    cell_km: 0.2,
+  })
+
   (tables, _) = solved(gauges, map, Variogram(1.0, 5.0, 0.25))
   dipping_hours = List.filled_by(40, _ => {
     center = place(edit rng)

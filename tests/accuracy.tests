@@ -3,6 +3,7 @@
 
 import rainfall { Basin, Estimator, MapOptions, Options, Point }
 import random { Rng }
+import ./common { square }
 import ./weather { RainField }
 
 // Gauges are as close together as 300 would be in 10,000 square kilometers.
@@ -26,13 +27,9 @@ fn corner(basin: Int, east_km: F64, north_km: F64) -> Point {
   Point { x_km: F64(basin % 5 * basin_km) + east_km, y_km: F64(basin / 5 * basin_km) + north_km }
 }
 
-fn square(basin: Int) -> Basin {
-  side = F64(basin_km)
-  Basin(
-    [(0.0, 0.0), (side, 0.0), (side, side), (0.0, side)].map(
-      ((east, north)) => corner(basin, east, north)
-    )
-  )
+fn numbered_basin(basin: Int) -> Basin {
+  southwest = corner(basin, 0.0, 0.0)
+  square(southwest.x_km, southwest.y_km, F64(basin_km))
 }
 
 fn true_depth(field: RainField, basin: Int) -> F64 {
@@ -54,7 +51,8 @@ fn score(season: Season, options: Options) -> Score {
 
   hours = fields.map(field => field.readings(edit rng, gauges, 0.05))
   model = rainfall.learn_variogram(gauges, hours)
-  estimator = Estimator(gauges, List.filled_by(25, square), model, MapOptions { cell_km: 2.0 })
+  estimator =
+    Estimator(gauges, List.filled_by(25, numbered_basin), model, MapOptions { cell_km: 2.0 })
   for hour, outcome in estimator.estimate_hours(hours, options) {
     estimate = outcome else panic("every hour has readings")
     total.false_alarms += estimate.suspects.size

@@ -2,6 +2,7 @@
 
 import rainfall { Basin, Estimate, Estimator, MapOptions, Options, Point, Thresholds, Variogram }
 import random
+import ./common { joined, square }
 import ./helpers {
   Ceiling, Count, District, any_district, any_hour, cell_km, depth_mm, options_with, side_km,
   usable,
@@ -74,8 +75,7 @@ test "they agree on one wild reading among others that are all the same" {
 
 test "they agree on a basin whose parts are tiny and far apart" {
   var rng = random.new(1)
-  corners = [0.0, each(300.0, 3e4, 4.5e5)].map(x_km => Point { x_km, y_km: 0.0 })
-  basins = [Basin { rings: corners.map(corner => weather.square(corner, cell_km)) }]
+  basins = [joined([0.0, each(300.0, 3e4, 4.5e5)].map(west => square(west, 0.0, cell_km)))]
   gauges = List.filled_by(24, _ => weather.anywhere(edit rng, side_km))
   readings = List<F64?>.filled_by(24, _ => rng.float())
   model = Variogram(1.0, 1e9, 0.0)

@@ -1,7 +1,8 @@
 // A border that runs due east through a row of centers, since 15.5 cells of 0.3 km make 4.65.
 
 import rainfall { Basin, MapOptions }
-import ./helpers { box, first_hour_in }
+import ./common { box }
+import ./helpers { first_hour_in }
 
 fn rain_mm(basin: Basin) -> F64 { first_hour_in(basin, MapOptions { cell_km: 0.3 }).depth_mm }
 

@@ -5,13 +5,8 @@ import rainfall {
   Thresholds, Variogram,
 }
 import random { Rng }
+import ./common { points }
 import ./weather
-
-pub fn points(kms: [(F64, F64)]) -> List<Point> { kms.map(((x_km, y_km)) => Point { x_km, y_km }) }
-
-pub fn box(west: F64, south: F64, east: F64, north: F64) -> Basin {
-  Basin(points([(west, south), (east, south), (east, north), (west, north)]))
-}
 
 pub fn demo_gauges() -> List<Point> {
   points([(1.0, 11.0), (6.0, 12.0), (12.0, 10.0), (17.0, 11.0)])

@@ -2,10 +2,11 @@
 // They're worked in the demo's district, where basin 0 is Mill Creek and basin 1 is Dry Wash.
 
 import rainfall { Basin, Estimator, MapOptions, Options }
+import ./common { box, joined, points }
 import ./helpers {
-  box, changed, clogged_storm, demo, demo_basins, demo_gauges, demo_model, estimated, even,
-  everyone, expect_basins, expect_depths, expect_errors, expect_gauge, expect_rain, expect_suspects,
-  first_hour_in, points, silent, storm, storm_with,
+  changed, clogged_storm, demo, demo_basins, demo_gauges, demo_model, estimated, even, everyone,
+  expect_basins, expect_depths, expect_errors, expect_gauge, expect_rain, expect_suspects,
+  first_hour_in, silent, storm, storm_with,
 }
 
 const excluding = Options { exclude_suspects: true }
@@ -75,9 +76,9 @@ test "learning from one hour can flatten its storm" {
 }
 
 test "where two parts of a basin overlap, that's a hole" {
-  overlapping = box(1.0, 2.0, 9.0, 10.0).rings + box(3.0, 2.0, 17.0, 10.0).rings
-  apart = box(1.0, 2.0, 3.0, 10.0).rings + box(9.0, 2.0, 17.0, 10.0).rings
-  expect_rain(first_hour_in(Basin { rings: each(overlapping, apart) }), 6.50, 0.99)
+  overlapping = joined([box(1.0, 2.0, 9.0, 10.0), box(3.0, 2.0, 17.0, 10.0)])
+  apart = joined([box(1.0, 2.0, 3.0, 10.0), box(9.0, 2.0, 17.0, 10.0)])
+  expect_rain(first_hour_in(each(overlapping, apart)), 6.50, 0.99)
   expect_rain(first_hour_in(box(1.0, 2.0, 17.0, 10.0)), 9.77, 0.88)
 }
 

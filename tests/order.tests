@@ -2,8 +2,9 @@
 
 import rainfall { Estimate, Estimator, Options, Point, Thresholds, Variogram }
 import random { Rng }
+import ./common { box }
 import ./helpers {
-  Count, District, any_district, box, changed, demo_basins, demo_gauges, demo_model, even,
+  Count, District, any_district, changed, demo_basins, demo_gauges, demo_model, even,
   expect_suspects,
 }
 import ./plain { Plain, disagreement }

@@ -1,11 +1,11 @@
 // Storm reports, worked in the demo's district. Basin 0 is Mill Creek, and basin 1 is Dry Wash.
 
-import rainfall { Basin, BasinReport, Estimator, Options, Suspect, Thresholds, Variogram }
+import rainfall { BasinReport, Estimator, Options, Suspect, Thresholds, Variogram }
+import ./common { square }
 import ./helpers {
   changed, clogged_storm, demo, demo_gauges, even, everyone, expect_depths, expect_errors,
   expect_gauge, expect_spell, found, silent, storm, storm_with, totals,
 }
-import ./weather
 
 test "a storm's totals add up today's estimates" {
   report = demo().report(storm, [2, 1, 5])
@@ -48,7 +48,7 @@ test "a total lists the gauges of any of its hours" {
 }
 
 test "errors add up even if their squares are too large or too small for a float" {
-  basin = Basin(weather.square(demo_gauges()[0], 2.0))
+  basin = square(1.0, 11.0, 2.0)
   estimator = Estimator(demo_gauges(), [basin], Variogram(each(1e-322, 1.7e308), 40.0, 0.001))
   report = estimator.report(List.filled(100, changed(silent, [(11, 1.0)])), [])
   hour_mm = report.hours[0]?.basins[0].error_mm else panic("it's wet")

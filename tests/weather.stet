@@ -3,22 +3,16 @@
 import math { tau }
 import rainfall { Basin, Point }
 import random { Rng }
+import ./common { square }
 
 pub fn anywhere(edit rng: Rng, side_km: F64) -> Point {
   Point { x_km: side_km * rng.float(), y_km: side_km * rng.float() }
 }
 
-pub fn square(corner: Point, side_km: F64) -> List<Point> {
-  [(0.0, 0.0), (side_km, 0.0), (side_km, side_km), (0.0, side_km)].map(((east, north)) => Point {
-    x_km: corner.x_km + east,
-    y_km: corner.y_km + north,
-  })
-}
-
 // A basin of just the cell that a place is in.
 pub fn cell_around(place: Point, cell_km: F64) -> Basin {
   (column, row) = ((place.x_km / cell_km).floor(), (place.y_km / cell_km).floor())
-  Basin(square(Point { x_km: column * cell_km, y_km: row * cell_km }, cell_km))
+  square(column * cell_km, row * cell_km, cell_km)
 }
 
 // A ragged outline that stays between half the radius and all of it.
