@@ -2,15 +2,14 @@
 // It then checks some of the answers, and exits with 1 if any is wrong.
 
 import parallel
-import rainfall { Estimator, MapOptions, Options }
+import rainfall { Estimator, MapOptions }
 import random
 import ./district { Record, side_km, timed }
+import ../tests/common { excluding, keeping_high }
 import ../tests/plain { Plain }
 import ../tests/weather
 
 const cell_km = 0.5
-const excluding = Options { exclude_suspects: true }
-const keeping_high = Options { ..excluding, keep_high_suspects: true }
 
 fn main() -> u8 {
   var rng = random.new(1)

@@ -1,13 +1,12 @@
 // Times storm reports on ten years of a full-size district, in which ten gauges are always clogged.
 // It then checks the answers, and exits with 1 if any is wrong.
 
-import rainfall { Estimator, MapOptions, Options, Report }
+import rainfall { Estimator, MapOptions, Report }
 import random
 import ./district { timed }
+import ../tests/common { excluding, keeping_high }
 import ../tests/plain
 
-const excluding = Options { exclude_suspects: true }
-const keeping_high = Options { ..excluding, keep_high_suspects: true }
 const clogged = List.filled_by(10, i => 30 * i)
 const short = [3, 6, 24]
 const long = [8760, 43_800, 87_000]

@@ -2,7 +2,7 @@
 
 import rainfall { Basin, Estimate, Estimator, MapOptions, Options, Point, Thresholds, Variogram }
 import random
-import ./common { joined, square }
+import ./common { excluding, joined, square }
 import ./helpers {
   Ceiling, Count, District, any_district, any_hour, cell_km, depth_mm, options_with, side_km,
   usable,
@@ -43,8 +43,6 @@ fn expect_agreement(
   slow = Plain(gauges, basins, model, cell_km).estimate(readings, options)
   expect disagreement(fast, slow, readings, thresholds.ceiling_mm) <= 1.0
 }
-
-const excluding = Options { exclude_suspects: true }
 
 test "an excluded 9999 doesn't hide a slip of a ten-thousandth of a millimeter" {
   var rng = random.new(1)

@@ -2,13 +2,12 @@
 
 import rainfall { Options, Thresholds }
 import random
+import ./common { excluding }
 import ./helpers {
   changed, demo, demo_gauges, demo_record, estimated, expect_basins, expect_suspects,
 }
 
 const wet: List<F64?> = [9.9, 11.2, 12.4, 13.5, 9.7, 10.6, 11.9, none, 8.6, 10.4, 11.4, 12.4]
-
-const excluding = Options { exclude_suspects: true }
 
 test "two stuck gauges don't pass for a flood" {
   readings = changed(wet, [(5, 9999.0), (10, 9999.0)])

@@ -1,6 +1,9 @@
 // Small helpers that the tests and the benchmarks share.
 
-import rainfall { Basin, Point }
+import rainfall { Basin, Options, Point }
+
+pub const excluding = Options { exclude_suspects: true }
+pub const keeping_high = Options { ..excluding, keep_high_suspects: true }
 
 pub fn at(x_km: F64, y_km: F64) -> Point { Point { x_km, y_km } }
 

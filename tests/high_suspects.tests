@@ -1,10 +1,8 @@
 // Keeping the suspects that read high. The worked cases are in the demo's district.
 
 import rainfall { Options, Thresholds }
+import ./common { excluding, keeping_high }
 import ./helpers { changed, estimated, expect_basins, expect_suspects }
-
-const excluding = Options { exclude_suspects: true }
-const keeping_high = Options { ..excluding, keep_high_suspects: true }
 
 // Gauge 5 is under a shower in the first, and misses the rain in the second.
 const shower: List<F64?> = [1.0, 2.0, 0.5, 0.0, 2.0, 30.0, 1.5, 0.0, 0.5, 1.0, 0.0, 0.0]

@@ -2,15 +2,12 @@
 // They're worked in the demo's district, where basin 0 is Mill Creek and basin 1 is Dry Wash.
 
 import rainfall { Basin, Estimator, MapOptions, Options }
-import ./common { box, joined, points }
+import ./common { box, excluding, joined, keeping_high, points }
 import ./helpers {
   changed, clogged_storm, demo, demo_basins, demo_gauges, demo_model, estimated, even, everyone,
   expect_basins, expect_depths, expect_errors, expect_gauge, expect_rain, expect_suspects,
   first_hour_in, silent, storm, storm_with,
 }
-
-const excluding = Options { exclude_suspects: true }
-const keeping_high = Options { ..excluding, keep_high_suspects: true }
 
 test "a funnel that drains in an hour that counts clears its gauge, and passes for a shower" {
   record = storm_with([0.0, 0.0, 0.0, 54.0])

@@ -2,14 +2,12 @@
 
 import rainfall { Estimate, Estimator, Options, Point, Thresholds, Variogram }
 import random { Rng }
-import ./common { box }
+import ./common { box, excluding }
 import ./helpers {
   Count, District, any_district, changed, demo_basins, demo_gauges, demo_model, even,
   expect_suspects,
 }
 import ./plain { Plain, disagreement }
-
-const excluding = Options { exclude_suspects: true }
 
 // Estimates with gauge `order[i]` listed as number i, and then gives each its own number back.
 fn in_order(

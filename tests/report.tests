@@ -1,7 +1,7 @@
 // Storm reports, worked in the demo's district. Basin 0 is Mill Creek, and basin 1 is Dry Wash.
 
 import rainfall { BasinReport, Estimator, Options, Suspect, Thresholds, Variogram }
-import ./common { square }
+import ./common { excluding, keeping_high, square }
 import ./helpers {
   changed, clogged_storm, demo, demo_gauges, even, everyone, expect_depths, expect_errors,
   expect_gauge, expect_spell, found, silent, storm, storm_with, totals,
@@ -172,8 +172,6 @@ test "a bad threshold for clogging is refused by a report, and ignored by estima
   expect demo().estimate_hours(storm, Options { thresholds }) == demo().estimate_hours(storm)
 }
 
-const excluding = Options { exclude_suspects: true }
-
 test "a clogged gauge is used unless the caller allows it to be excluded" {
   kept = demo().report(clogged_storm, [])
   expect_spell(kept.basins[0].total, 0, (23.26, 5.43, 9.70))
@@ -233,8 +231,6 @@ test "nobody is judged again once a clogged gauge is out" {
   expect report.clogged == [5] and report.hours[4]?.suspects.is_empty() == true
   expect report.hours[4]?.used == everyone.filter(gauge => gauge != 5)
 }
-
-const keeping_high = Options { ..excluding, keep_high_suspects: true }
 
 test "a shower that's kept counts in the totals and spells, but not in the gauges' figures" {
   record: List<List<F64?>> = [
