@@ -13,7 +13,7 @@ fn even_rain(mm: F64?) -> List<F64?> { List.filled(36, mm) }
 // With this, a wild reading is left to the test against the other gauges.
 const no_ceiling = Thresholds { ceiling_mm: F64.infinity() }
 
-fn estimated(readings: [F64?], thresholds: Thresholds = Thresholds {}) -> Estimate {
+fn lattice_estimate(readings: [F64?], thresholds: Thresholds = Thresholds {}) -> Estimate {
   lattice().estimate(readings, Options { thresholds }) else panic("no estimate")
 }
 
@@ -32,20 +32,21 @@ test "two gauges, worked by hand" {
 
 test "even rain, or none at all, is estimated exactly" {
   mm = each(0.0, 2.54)
-  expect estimated(even_rain(mm)).basins.all(rain => rain.depth_mm == mm and rain.error_mm > 0.0)
+  expect lattice_estimate(even_rain(mm)).basins
+    .all(rain => rain.depth_mm == mm and rain.error_mm > 0.0)
 }
 
 test "a missing reading isn't a dry one" {
   var readings = even_rain(10.0)
-  complete = estimated(readings)
+  complete = lattice_estimate(readings)
   readings[14] = none
-  missing = estimated(readings)
+  missing = lattice_estimate(readings)
   expect missing.basins[1].depth_mm == 10.0
   expect missing.basins[1].error_mm > complete.basins[1].error_mm
   expect missing.used == complete.used.filter(gauge => gauge != 14)
 
   readings[14] = 0.0
-  dry = estimated(readings)
+  dry = lattice_estimate(readings)
   expect dry.basins[1].depth_mm < 5.0 and dry.used == List.filled_by(36, gauge => gauge)
 }
 
@@ -58,7 +59,7 @@ test "an hour with no readings has no estimate, and doesn't spoil the others" {
 test "a lone reading stands for everywhere, but not with confidence" {
   var readings = even_rain(none)
   readings[35] = 7.0
-  estimate = estimated(readings)
+  estimate = lattice_estimate(readings)
   expect estimate.used == [35]
   expect estimate.basins.all(rain => rain.depth_mm == 7.0 and rain.error_mm > 1.5)
 }
@@ -66,7 +67,7 @@ test "a lone reading stands for everywhere, but not with confidence" {
 test "land that dry gauges screen from a storm gets no rain, and not less than none" {
   var readings = even_rain(0.0)
   readings[16] = 80.0
-  expect estimated(readings).basins[1].depth_mm == 0.0
+  expect lattice_estimate(readings).basins[1].depth_mm == 0.0
 }
 
 test "a reading that isn't a depth is refused" {
@@ -113,7 +114,7 @@ fn cleaned(readings: [F64?], thresholds: Thresholds = Thresholds {}) -> Estimate
 }
 
 fn flagged(readings: [F64?], thresholds: Thresholds = Thresholds {}) -> List<Int> {
-  estimated(readings, thresholds).suspects.map(suspect => suspect.gauge)
+  lattice_estimate(readings, thresholds).suspects.map(suspect => suspect.gauge)
 }
 
 fn sloping_rain() -> List<F64?> {
@@ -132,19 +133,19 @@ test "however wild a reading is, it has no say in what was expected" {
   var readings = even_rain(8.0)
   readings[14] = each(99.0, 3.4e38)
   thresholds = each(Thresholds {}, no_ceiling)
-  expect estimated(readings, thresholds).suspects[0].expected_mm.is_near(8.0, 1e-9)
+  expect lattice_estimate(readings, thresholds).suspects[0].expected_mm.is_near(8.0, 1e-9)
 }
 
 test "a suspect is used unless the caller allows it to be excluded" {
   var readings = sloping_rain()
   readings[14] = 0.0
-  kept = estimated(readings)
+  kept = lattice_estimate(readings)
   expect kept.used.size == 36 and kept.basins[1].depth_mm < 5.0
   expect kept.suspects[0].reading_mm == 0.0 and kept.suspects[0].expected_mm.is_near(8.5, 0.05)
 
   excluded = cleaned(readings)
   readings[14] = none
-  expect excluded == Estimate { ..estimated(readings), suspects: kept.suspects }
+  expect excluded == Estimate { ..lattice_estimate(readings), suspects: kept.suspects }
 }
 
 test "two bad gauges side by side are both flagged, and the worse comes first" {
@@ -168,7 +169,7 @@ test "excluding suspects doesn't erase a storm that several gauges saw" {
     readings[gauge] = mm
   }
 
-  expect cleaned(readings) == estimated(readings)
+  expect cleaned(readings) == lattice_estimate(readings)
 }
 
 test "of just two gauges, neither is blamed" {

@@ -3,7 +3,7 @@
 import rainfall { Basin, Estimate, Estimator, MapOptions, Options, Point, Thresholds, Variogram }
 import random
 import ./common { excluding, joined, square }
-import ./helpers {
+import ./drawn {
   Ceiling, Count, District, any_district, any_hour, cell_km, depth_mm, options_with, side_km,
   usable,
 }

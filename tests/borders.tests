@@ -2,7 +2,7 @@
 
 import rainfall { Basin, MapOptions }
 import ./common { box }
-import ./helpers { first_hour_in }
+import ./worked { first_hour_in }
 
 fn rain_mm(basin: Basin) -> F64 { first_hour_in(basin, MapOptions { cell_km: 0.3 }).depth_mm }
 

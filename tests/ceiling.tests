@@ -2,21 +2,21 @@
 
 import rainfall { Options, Thresholds }
 import random
-import ./common { excluding }
-import ./helpers {
-  changed, demo, demo_gauges, demo_record, estimated, expect_basins, expect_suspects,
+import ./common { changed, excluding }
+import ./worked {
+  demo, demo_estimate, demo_gauges, demo_record, expect_basins, expect_suspects, silent,
 }
 
 const wet: List<F64?> = [9.9, 11.2, 12.4, 13.5, 9.7, 10.6, 11.9, none, 8.6, 10.4, 11.4, 12.4]
 
 test "two stuck gauges don't pass for a flood" {
   readings = changed(wet, [(5, 9999.0), (10, 9999.0)])
-  excluded = estimated(readings, excluding)
+  excluded = demo_estimate(readings, excluding)
   expect_suspects(excluded, [(5, 10.72), (10, 11.37)])
   expect_basins(excluded, [(10.50, 0.29), (12.23, 0.27)])
   expect excluded.used == [0, 1, 2, 3, 4, 6, 8, 9, 11]
 
-  kept = estimated(readings, Options {})
+  kept = demo_estimate(readings, Options {})
   expect kept.suspects == excluded.suspects and kept.used.size == 11
   expect_basins(kept, [(3560.38, 2144.01), (1263.13, 1914.73)])
 }
@@ -27,13 +27,13 @@ fn under(ceiling_mm: F64, exclude_suspects: Bool) -> Options {
 
 test "with no ceiling, they hide each other" {
   readings = changed(wet, [(5, 9999.0), (10, 9999.0)])
-  estimate = estimated(readings, under(F64.infinity(), each(false, true)))
+  estimate = demo_estimate(readings, under(F64.infinity(), each(false, true)))
   expect_suspects(estimate, [])
   expect_basins(estimate, [(3560.38, 2144.01), (1263.13, 1914.73)])
 }
 
 test "the highest reading comes first, and a clogged gauge is still found" {
-  estimate = estimated(changed(wet, [(2, 999.9), (10, 9999.0), (5, 0.0)]), excluding)
+  estimate = demo_estimate(changed(wet, [(2, 999.9), (10, 9999.0), (5, 0.0)]), excluding)
   expect_suspects(estimate, [(10, 12.00), (2, 11.09), (5, 10.72)])
   expect_basins(estimate, [(10.50, 0.32), (12.23, 0.32)])
   expect estimate.used == [0, 1, 3, 4, 6, 8, 9, 11]
@@ -41,19 +41,17 @@ test "the highest reading comes first, and a clogged gauge is still found" {
 
 test "the caller may set another ceiling" {
   (ceiling_mm, expected_mm) = each((50.0, 10.72), (500.0, 7.45))
-  estimate = estimated(changed(wet, [(5, 99.9), (10, 99.9)]), under(ceiling_mm, true))
+  estimate = demo_estimate(changed(wet, [(5, 99.9), (10, 99.9)]), under(ceiling_mm, true))
   expect_suspects(estimate, [(5, expected_mm), (10, 11.37)])
   expect_basins(estimate, [(10.50, 0.29), (12.23, 0.27)])
 }
 
-const silent = List<F64?>.filled(12, none)
-
 test "a reading equal to the ceiling is ordinary, and one above it is suspect even among two" {
-  equal = estimated(changed(silent, [(0, 5.0), (1, 500.0)]), excluding)
+  equal = demo_estimate(changed(silent, [(0, 5.0), (1, 500.0)]), excluding)
   expect_suspects(equal, [])
   expect_basins(equal, [(283.55, 384.64), (391.18, 586.43)])
 
-  above = estimated(changed(silent, [(0, 5.0), (1, 500.1)]), excluding)
+  above = demo_estimate(changed(silent, [(0, 5.0), (1, 500.1)]), excluding)
   expect_suspects(above, [(1, 5.00)])
   expect_basins(above, [(5.00, 0.67), (5.00, 0.99)])
   expect above.used == [0]

@@ -23,3 +23,10 @@ pub fn square(west: F64, south: F64, side_km: F64) -> Basin {
 
 // One basin with all the rings of these.
 pub fn joined(parts: [Basin]) -> Basin { Basin { rings: parts.flat_map(part => part.rings) } }
+
+// Each change is a gauge and its new reading.
+pub fn changed(readings: [F64?], changes: [(Int, F64?)]) -> List<F64?> {
+  var hour = copy readings
+  for (gauge, reading) in changes { hour[gauge] = reading }
+  hour
+}

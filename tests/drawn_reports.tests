@@ -4,9 +4,8 @@ import rainfall {
   Estimate, Estimator, GaugeReport, MapOptions, Options, Point, Report, Thresholds, Variogram,
 }
 import random { Rng }
-import ./helpers {
-  Ceiling, Count, District, any_district, any_hour, cell_km, changed, depth_mm, usable,
-}
+import ./common { changed }
+import ./drawn { Ceiling, Count, District, any_district, any_hour, cell_km, depth_mm, usable }
 import ./plain { Plain, disagreement, is_same_spell }
 
 // The plain version is slow, and with few gauges it's common for none to be left.
@@ -224,8 +223,8 @@ test "with exclusion, a reading above the ceiling has no more say than a silent 
   keep_high_suspects: Bool,
 ) {
   var rng = random.new(seed)
-  Scenario { district, record, options: drawn } = any_scenario(edit rng, count, 40, :usual)
-  options = Options { ..drawn, keep_high_suspects }
+  Scenario { district, record, options: usual } = any_scenario(edit rng, count, 40, :usual)
+  options = Options { ..usual, keep_high_suspects }
   silenced = record.map(readings => readings.map(reading => if reading is some(mm) and mm > 500.0 {
     none
   } else {

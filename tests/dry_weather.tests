@@ -1,7 +1,8 @@
 // The hours that learning skips, worked in the demo's district.
 
 import rainfall { Estimator, Variogram }
-import ./helpers { changed, demo_basins, demo_gauges, demo_record, even, expect_basins, storm }
+import ./common { changed }
+import ./worked { demo_basins, demo_gauges, demo_record, even, expect_basins, storm }
 
 fn learned(record: [List<F64?>]) -> Variogram { rainfall.learn_variogram(demo_gauges(), record) }
 

@@ -1,8 +1,8 @@
 // Keeping the suspects that read high. The worked cases are in the demo's district.
 
 import rainfall { Options, Thresholds }
-import ./common { excluding, keeping_high }
-import ./helpers { changed, estimated, expect_basins, expect_suspects }
+import ./common { changed, excluding, keeping_high }
+import ./worked { demo_estimate, expect_basins, expect_suspects }
 
 // Gauge 5 is under a shower in the first, and misses the rain in the second.
 const shower: List<F64?> = [1.0, 2.0, 0.5, 0.0, 2.0, 30.0, 1.5, 0.0, 0.5, 1.0, 0.0, 0.0]
@@ -14,7 +14,7 @@ fn all_but(gauges: [Int]) -> List<Int> {
 }
 
 test "a gauge under a shower is suspect, and is used if high suspects are kept" {
-  (kept, excluded) = (estimated(shower, keeping_high), estimated(shower, excluding))
+  (kept, excluded) = (demo_estimate(shower, keeping_high), demo_estimate(shower, excluding))
   expect_suspects(kept, [(5, 1.74)])
   expect_basins(kept, [(11.81, 5.51), (1.33, 2.71)])
   expect kept.used == all_but([])
@@ -24,43 +24,45 @@ test "a gauge under a shower is suspect, and is used if high suspects are kept" 
 }
 
 test "a gauge that misses the rain is still left out" {
-  estimate = estimated(missed, keeping_high)
+  estimate = demo_estimate(missed, keeping_high)
   expect_suspects(estimate, [(5, 10.72)])
   expect_basins(estimate, [(10.50, 0.28), (12.23, 0.25)])
-  expect estimate.used == all_but([5, 7]) and estimate == estimated(missed, excluding)
+  expect estimate.used == all_but([5, 7]) and estimate == demo_estimate(missed, excluding)
 }
 
 test "a high suspect is kept though it was set aside before a low one" {
-  estimate = estimated(both, keeping_high)
+  estimate = demo_estimate(both, keeping_high)
   expect_suspects(estimate, [(7, 12.90), (5, 10.72)])
   expect_basins(estimate, [(10.08, 6.63), (24.76, 8.44)])
   expect estimate.used == all_but([5])
 }
 
 test "so is one that was found after a low one" {
-  estimate = estimated(changed(List<F64?>.filled(12, 40.0), [(5, 0.0), (7, 46.0)]), keeping_high)
+  estimate =
+    demo_estimate(changed(List<F64?>.filled(12, 40.0), [(5, 0.0), (7, 46.0)]), keeping_high)
   expect_suspects(estimate, [(5, 39.91), (7, 40.00)])
   expect_basins(estimate, [(39.95, 0.84), (41.59, 1.07)])
   expect estimate.used == all_but([5])
 }
 
 test "without exclusion, keeping high suspects changes nothing" {
-  estimate = estimated(both, Options { keep_high_suspects: true })
+  estimate = demo_estimate(both, Options { keep_high_suspects: true })
   expect_suspects(estimate, [(7, 12.90), (5, 10.72)])
   expect_basins(estimate, [(6.45, 4.27), (24.52, 8.26)])
-  expect estimate.used == all_but([]) and estimate == estimated(both, Options {})
+  expect estimate.used == all_but([]) and estimate == demo_estimate(both, Options {})
 }
 
 test "a reading above the ceiling isn't kept, though a shower in the same hour is" {
-  estimate = estimated(changed(shower, [(10, each(500.1, 9999.0, 1e100))]), keeping_high)
+  estimate = demo_estimate(changed(shower, [(10, each(500.1, 9999.0, 1e100))]), keeping_high)
   expect estimate.suspects.map(suspect => suspect.gauge) == [10, 5]
   expect estimate.used == all_but([10])
-  expect estimate.basins == estimated(changed(shower, [(10, none)]), keeping_high).basins
+  expect estimate.basins == demo_estimate(changed(shower, [(10, none)]), keeping_high).basins
 }
 
 test "a high suspect is kept right up to the caller's ceiling" {
   (ceiling_mm, is_kept) = each((29.9, false), (30.0, true), (F64.infinity(), true))
-  estimate = estimated(shower, Options { ..keeping_high, thresholds: Thresholds { ceiling_mm } })
+  estimate =
+    demo_estimate(shower, Options { ..keeping_high, thresholds: Thresholds { ceiling_mm } })
   expect_suspects(estimate, [(5, 1.74)])
   expect estimate.used.has(5) == is_kept
 }

@@ -2,9 +2,9 @@
 // They're worked in the demo's district, where basin 0 is Mill Creek and basin 1 is Dry Wash.
 
 import rainfall { Basin, Estimator, MapOptions, Options }
-import ./common { box, excluding, joined, keeping_high, points }
-import ./helpers {
-  changed, clogged_storm, demo, demo_basins, demo_gauges, demo_model, estimated, even, everyone,
+import ./common { box, changed, excluding, joined, keeping_high, points }
+import ./worked {
+  clogged_storm, demo, demo_basins, demo_estimate, demo_gauges, demo_model, even, everyone,
   expect_basins, expect_depths, expect_errors, expect_gauge, expect_rain, expect_suspects,
   first_hour_in, silent, storm, storm_with,
 }
@@ -53,7 +53,7 @@ test "an hour in which only distant, dry gauges report passes for dry, and isn't
 
 test "a shower can hide a gauge that misses the rain" {
   readings: List<F64?> = [9.9, 11.2, 12.4, 13.5, 9.7, 0.0, 11.9, 25.0, 8.6, 10.4, 11.4, 12.4]
-  estimate = estimated(readings, keeping_high)
+  estimate = demo_estimate(readings, keeping_high)
   expect_suspects(estimate, [])
   expect estimate.used == everyone
   expect_basins(estimate, [(6.57, 2.10), (15.23, 2.15)])
@@ -68,7 +68,7 @@ test "learning from one hour can flatten its storm" {
   expect_basins(flat, [(11.25, 5.44), (11.25, 5.44)])
   expect_suspects(flat, [(5, 6.45)])
 
-  usual = estimated(readings, Options {}).basins
+  usual = demo_estimate(readings, Options {}).basins
   expect usual[0].depth_mm.is_near(33.01, 0.01) and usual[1].depth_mm.is_near(4.92, 0.01)
 }
 

@@ -2,12 +2,10 @@
 
 import rainfall { Estimate, Estimator, Options, Point, Thresholds, Variogram }
 import random { Rng }
-import ./common { box, excluding }
-import ./helpers {
-  Count, District, any_district, changed, demo_basins, demo_gauges, demo_model, even,
-  expect_suspects,
-}
+import ./common { box, changed, excluding }
+import ./drawn { Count, District, any_district }
 import ./plain { Plain, disagreement }
+import ./worked { demo_basins, demo_gauges, demo_model, even, expect_suspects }
 
 // Estimates with gauge `order[i]` listed as number i, and then gives each its own number back.
 fn in_order(

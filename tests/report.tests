@@ -1,10 +1,10 @@
 // Storm reports, worked in the demo's district. Basin 0 is Mill Creek, and basin 1 is Dry Wash.
 
 import rainfall { BasinReport, Estimator, Options, Suspect, Thresholds, Variogram }
-import ./common { excluding, keeping_high, square }
-import ./helpers {
-  changed, clogged_storm, demo, demo_gauges, even, everyone, expect_depths, expect_errors,
-  expect_gauge, expect_spell, found, silent, storm, storm_with, totals,
+import ./common { changed, excluding, keeping_high, square }
+import ./worked {
+  clogged_storm, demo, demo_gauges, even, everyone, expect_depths, expect_errors, expect_gauge,
+  expect_spell, found, silent, storm, storm_with, totals,
 }
 
 test "a storm's totals add up today's estimates" {

@@ -1,25 +1,16 @@
-// The districts that several files of tests use: the demo's, and drawn ones.
+// What the worked cases share. They're in the demo's district, where basin 0 is Mill Creek and
+// basin 1 is Dry Wash. Their figures are checked to within 0.01 mm.
 
 import rainfall {
   Basin, BasinRain, Estimate, Estimator, GaugeReport, MapOptions, Options, Point, Report, Spell,
-  Thresholds, Variogram,
+  Variogram,
 }
-import random { Rng }
-import ./common { points }
-import ./weather
+import ./common { changed }
+import ../demo/district
 
-pub fn demo_gauges() -> List<Point> {
-  points([(1.0, 11.0), (6.0, 12.0), (12.0, 10.0), (17.0, 11.0)])
-    + points([(2.0, 6.0), (6.0, 7.0), (11.0, 5.0), (16.0, 6.0)])
-    + points([(0.0, 1.0), (7.0, 2.0), (12.0, 0.0), (18.0, 2.0)])
-}
+pub fn demo_gauges() -> List<Point> { district.gauges() }
 
-pub fn demo_basins() -> List<Basin> {
-  [
-    Basin(points([(1.0, 2.0), (9.0, 3.0), (10.0, 9.0), (3.0, 11.0)])),
-    Basin(points([(9.0, 3.0), (17.0, 1.0), (16.0, 10.0), (10.0, 9.0)])),
-  ]
-}
+pub fn demo_basins() -> List<Basin> { district.basins() }
 
 pub fn demo_model() -> Variogram { Variogram(2.0, 40.0, 0.001) }
 
@@ -50,7 +41,7 @@ pub fn even(reading: F64?) -> List<F64?> { List.filled(12, reading) }
 pub const everyone = List.filled_by(12, gauge => gauge)
 pub const silent = even(none)
 
-pub fn estimated(readings: [F64?], options: Options) -> Estimate {
+pub fn demo_estimate(readings: [F64?], options: Options) -> Estimate {
   demo().estimate(readings, options) else panic("some gauge reported")
 }
 
@@ -102,87 +93,4 @@ pub fn expect_errors(report: Report, errors_mm: [F64; 2]) {
 pub fn expect_gauge(gauge: GaugeReport, read_mm: F64, expected_mm: F64, suspect_hours: Int = 0) {
   expect gauge.read_mm.is_near(read_mm, 1e-9) and gauge.suspect_hours == suspect_hours
   expect gauge.expected_mm.is_near(expected_mm, 0.01)
-}
-
-pub fn changed(readings: [F64?], changes: [(Int, F64?)]) -> List<F64?> {
-  var hour = copy readings
-  for (gauge, reading) in changes { hour[gauge] = reading }
-  hour
-}
-
-// That's up to three panels, so each blocked step has a first, a middle and a last.
-pub type Count = Int where 1 <= it <= 24
-
-pub const side_km = 30.0
-pub const cell_km = 1.5
-
-pub data District { gauges: List<Point>, basins: List<Basin>, model: Variogram }
-
-// Some gauges share a site. The variograms run from pure noise to nearly singular.
-pub fn any_district(edit rng: Rng, count: Count) -> District {
-  var gauges = List<Point>()
-  for _ in 0..count {
-    gauges.push(
-      if rng.chance(0.15) and rng.choice(gauges) is some(twin) {
-        twin
-      } else {
-        weather.anywhere(edit rng, side_km)
-      }
-    )
-  }
-
-  basins = List.filled_by(3, _ => {
-    center = weather.anywhere(edit rng, side_km)
-    weather.ragged_basin(edit rng, center, 3.0 + 3.0 * rng.float())
-  })
-
-  range_km = [0.01, 3.0, 15.0, 60.0, 1e5][rng.below(5)]
-  nugget = [0.0, 0.02, 0.3, 1.0][rng.below(4)]
-  District { gauges, basins, model: Variogram(0.1 + rng.float(), range_km, nugget) }
-}
-
-pub fn any_hour(edit rng: Rng, gauges: [Point]) -> List<F64?> {
-  rain = if rng.chance(0.5) {
-    weather.thunderstorm(edit rng, side_km)
-  } else {
-    weather.winter_front(edit rng, side_km)
-  }
-
-  missing_share = [0.0, 0.1, 0.5, 0.9][rng.below(4)]
-  var readings = rain.readings(edit rng, gauges, missing_share)
-  for _ in 0..rng.below(3) {
-    readings[rng.below(gauges.size)] = [0.0, 60.0, 9999.0][rng.below(3)] * (1.0 + rng.float())
-  }
-
-  readings
-}
-
-// A low ceiling cuts through ordinary storms.
-pub type Ceiling = off | usual | low
-
-pub table depth_mm(ceiling: Ceiling) -> F64 {
-  :off   => F64.infinity()
-  :usual => 500.0
-  :low   => 6.0
-}
-
-pub fn options_with(
-  ceiling: Ceiling,
-  exclude_suspects: Bool,
-  keep_high_suspects: Bool = false,
-) -> Options {
-  Options {
-    exclude_suspects,
-    keep_high_suspects,
-    thresholds: Thresholds { ceiling_mm: depth_mm(ceiling) },
-  }
-}
-
-// An hour whose readings are all above the ceiling is refused, so this gives it a dry gauge.
-pub fn usable(take readings: List<F64?>, ceiling: Ceiling) -> List<F64?> {
-  if readings.filter_map(reading => reading).min() is some(mm) and mm > depth_mm(ceiling) {
-    readings[0] = 0.0
-  }
-
-  readings
 }
