@@ -4,36 +4,24 @@ import ./grid { Grid }
 import ./helpers { solved }
 import ./matrix { Matrix }
 import ./settings { MapOptions }
-import ./variogram { Variogram }
+import ../tests/drawn { District, any_district, any_rain, cell_km, side_km }
 import ../tests/weather
 
 type Count = Int where 4 <= it <= 40
 
-const side_km = 30.0
-
-// Some gauges share a site, and the variograms run from pure noise to nearly singular.
 fn any_kriging(edit rng: Rng, count: Size) -> (Kriging, List<Point>) {
-  var gauges = List.filled_by(count, _ => weather.anywhere(edit rng, side_km))
-  for _ in 0..rng.below(4) { gauges[rng.below(count)] = gauges[rng.below(count)] }
-  basins = List.filled_by(3, i => weather.ragged_basin(edit rng, gauges[i], 4.0))
-  model =
-    Variogram(1.0, [0.01, 3.0, 15.0, 60.0, 1e5][rng.below(5)], [0.0, 0.02, 0.3, 1.0][rng.below(4)])
-  (_, whole) = solved(gauges, Grid(basins, MapOptions { cell_km: 2.0 }), model)
+  District { gauges, basins, model } = any_district(edit rng, count)
+  (_, whole) = solved(gauges, Grid(basins, MapOptions { cell_km }), model)
   (Kriging(whole, gauges), gauges)
 }
 
-// Gauge 0 always reports. One gauge is clogged, and one reads far too much.
-fn any_hour(edit rng: Rng, gauges: [Point], absent: [Int]) -> Hour {
-  storm = if rng.chance(0.5) {
-    weather.thunderstorm(edit rng, side_km)
-  } else {
-    weather.winter_front(edit rng, side_km)
-  }
-
-  var readings = storm.readings(edit rng, gauges, 0.1)
+// Gauge 0 always reports, and is wet. One gauge is clogged, and one reads far too much.
+fn any_faulty_hour(edit rng: Rng, gauges: [Point], absent: [Int]) -> Hour {
+  rain = any_rain(edit rng)
+  var readings = rain.readings(edit rng, gauges, 0.1)
   for mm in [0.0, 50.0 * rng.float()] { readings[rng.below(gauges.size)] = mm }
   for gauge in absent { readings[gauge] = none }
-  readings[0] = storm.mm_at(gauges[0]) + 0.25
+  readings[0] = rain.mm_at(gauges[0]) + 0.25
   Hour.of(readings, 0, gauges.size)
 }
 
@@ -53,7 +41,7 @@ fn expect_little_noise(seed: u32, count: Size) {
   (kriging, gauges) = any_kriging(edit rng, count)
   (absent, set) = any_absent(edit rng, count)
   (whole, shared) = (kriging.whole, kriging.whole.without(set))
-  reported = any_hour(edit rng, gauges, absent)
+  reported = any_faulty_hour(edit rng, gauges, absent)
 
   // Taking out the lowest or the highest reading changes the most.
   var fit = Fit(shared, reported, shared.sums(reported))
@@ -95,7 +83,9 @@ test "that holds for dry hours and for suspects, after gauges have gone a few at
 }
 
 test "that holds where suspects leave far smaller squares behind" {
-  expect_little_noise_throughout(3170356604, 32)
+  // This seed fails if `Fit.magnification` leaves out `source_mm`. Find another that does if you
+  // change how districts or hours are drawn.
+  expect_little_noise_throughout(4009586061, 27)
 }
 
 fn expect_little_noise_throughout(seed: u32, count: Size) {
@@ -109,7 +99,7 @@ fn expect_little_noise_throughout(seed: u32, count: Size) {
     shared = shared.without(gone)
   }
 
-  hour = any_hour(edit rng, gauges, absent)
+  hour = any_faulty_hour(edit rng, gauges, absent)
   allowed = whole.noise / 10.0
   variances = whole.basin_diagonal(hour.missing)
   for basin, variance in shared.basin_diagonal(hour.missing) {
@@ -169,7 +159,7 @@ test "the quick way gives exactly what the standard order does" (
   }
 
   for _ in 0..10 {
-    hour = any_hour(edit rng, gauges, absent)
+    hour = any_faulty_hour(edit rng, gauges, absent)
     expect kriging.work_out(shared, hour, shared.sums(hour), options)
       == kriging.in_standard_order(hour, options)
   }
@@ -193,7 +183,7 @@ test "a close call is done again in the standard order" {
   }
 
   for _ in 0..100 {
-    wet = any_hour(edit rng, gauges, absent)
+    wet = any_faulty_hour(edit rng, gauges, absent)
     sums = spoiled.sums(wet).map(sum => sum * (1.0 + noise / 10.0))
     expect kriging.work_out(spoiled, wet, sums, options) == kriging.in_standard_order(wet, options)
 

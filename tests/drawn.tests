@@ -2,7 +2,7 @@
 
 import rainfall { Basin, Options, Point, Thresholds, Variogram }
 import random { Rng }
-import ./weather
+import ./weather { RainField }
 
 // That's up to three panels, so each blocked step has a first, a middle and a last.
 pub type Count = Int where 1 <= it <= 24
@@ -13,7 +13,7 @@ pub const cell_km = 1.5
 pub data District { gauges: List<Point>, basins: List<Basin>, model: Variogram }
 
 // Some gauges share a site. The variograms run from pure noise to nearly singular.
-pub fn any_district(edit rng: Rng, count: Count) -> District {
+pub fn any_district(edit rng: Rng, count: Size) -> District {
   var gauges = List<Point>()
   for _ in 0..count {
     gauges.push(
@@ -35,13 +35,17 @@ pub fn any_district(edit rng: Rng, count: Count) -> District {
   District { gauges, basins, model: Variogram(0.1 + rng.float(), range_km, nugget) }
 }
 
-pub fn any_hour(edit rng: Rng, gauges: [Point]) -> List<F64?> {
-  rain = if rng.chance(0.5) {
+pub fn any_rain(edit rng: Rng) -> RainField {
+  if rng.chance(0.5) {
     weather.thunderstorm(edit rng, side_km)
   } else {
     weather.winter_front(edit rng, side_km)
   }
+}
 
+// Some readings are missing, and up to two are wrong.
+pub fn any_hour(edit rng: Rng, gauges: [Point]) -> List<F64?> {
+  rain = any_rain(edit rng)
   missing_share = [0.0, 0.1, 0.5, 0.9][rng.below(4)]
   var readings = rain.readings(edit rng, gauges, missing_share)
   for _ in 0..rng.below(3) {
