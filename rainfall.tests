@@ -273,9 +273,12 @@ test "gauges so close that the squares of their distances vanish are still estim
   expect (estimator.estimate([1.0, 2.0, 3.0])?.basins[0].depth_mm else 0.0).is_near(2.0, 1e-9)
 }
 
-test "readings so close that their variance vanishes are too little to learn from" {
+test "learning skips an hour whose readings are so close that their variance would vanish" {
   gauges = [at(0.0, 0.0), at(1.0, 0.0), at(2.0, 0.0), at(0.0, 0.0)]
-  expect learn_variogram(gauges, [[0.0, 0.0, 5e-162, 0.0]]) fails :too_little_to_learn
+  close: List<F64?> = [0.0, 0.0, 5e-162, 0.0]
+  wet: List<F64?> = [1.0, 2.0, 5.0, 1.5]
+  expect learn_variogram(gauges, [close]) fails :too_little_to_learn
+  expect learn_variogram(gauges, [close, wet]) == learn_variogram(gauges, [wet])
 }
 
 // Numbers go wrong where they, or their squares, are at the end of what a float can hold.

@@ -161,7 +161,9 @@ test "a silent gauge doesn't choose between two curves that fit equally well" {
   )
 }
 
-data History { gauges: List<Point>, record: List<List<F64?>> }
+data History { gauges: List<Point>, record: List<List<F64?>>, ceiling_mm: F64 = usual_ceiling_mm }
+
+fn History.lesson(self) -> Variogram { learn(@gauges, @record, @ceiling_mm) }
 
 // Few hours, coarse readings and gauges on a lattice make ties of every kind common.
 fn any_history(edit rng: Rng, count: Size) -> History {
@@ -180,12 +182,12 @@ fn any_history(edit rng: Rng, count: Size) -> History {
 }
 
 fn expect_same_lesson(a: History, b: History, are_same: fn(Variogram, Variogram) -> Bool) {
-  model = learn(a.gauges, a.record) catch _ {
-    expect learn(b.gauges, b.record) fails :too_little_to_learn
+  model = a.lesson() catch _ {
+    expect b.lesson() fails :too_little_to_learn
     return
   }
 
-  expect are_same(learn(b.gauges, b.record), model)
+  expect are_same(b.lesson(), model)
 }
 
 test "learning goes as if gauges that never reported had never been installed" (
@@ -205,7 +207,7 @@ test "learning goes as if gauges that never reported had never been installed" (
 
 test "learning goes as if readings above the ceiling were missing" (seed: u32, count: Count) {
   var rng = random.new(seed)
-  History { gauges, record } = any_history(edit rng, count)
+  History { gauges, record, .. } = any_history(edit rng, count)
 
   // The low ceiling is equal to the record's highest readings.
   ceiling_mm = [2.25, 500.0][rng.below(2)]
@@ -262,6 +264,7 @@ test "calm hours have no say in what's learned, however many there are" (seed: u
 // Gauge i of the result is gauge `order[i]` of the history.
 fn History.reordered(self, order: [Int]) -> History {
   History {
+    ..self,
     gauges: order.map(gauge => @gauges[gauge]),
     record: @record.map(readings => order.map(gauge => readings[gauge])),
   }
@@ -275,7 +278,7 @@ fn expect_same_lesson_in_every_order(history: History) {
     })
   }
 
-  expect learn(history.gauges, history.record) succeeds
+  expect history.lesson() succeeds
   for order in orders {
     expect_same_lesson(history, history.reordered(order), (a, b) => a == b)
   }
@@ -286,17 +289,29 @@ test "six gauges in a row learn the same in all 720 orders" {
   expect_same_lesson_in_every_order(History { gauges, record: [[9.0, 4.0, 2.0, 0.0, 8.0, 0.0]] })
 }
 
-test "so do gauges whose readings differ only in their last bits" {
+// Learning skips an hour that varies by under 1 mm. This takes even a reading's last bit above
+// that, and since it's a power of two, it changes none of the bits.
+fn History.magnified(self) -> History {
+  factor = F64.ldexp(1.0, 60)
+  History {
+    gauges: @gauges,
+    record: @record.map(readings => readings.map(reading => reading.map(mm => factor * mm))),
+    ceiling_mm: factor * @ceiling_mm,
+  }
+}
+
+test "gauges whose readings differ only in their last bits learn the same in every order" {
   // No two pairs are as far apart. Each hour's depth is the rise in a logger's running total.
   gauges = on_a_line([0.0, 1.0, 4.0, 9.0, 15.0])
   readings: List<F64?> = [0.1, 0.2, 0.3, 0.4, 0.5].map(total => some(total + 0.2 - total))
-  expect_same_lesson_in_every_order(History {
-    gauges,
-    record: [[1.0, 2.0, 4.0, 3.0, 6.0], readings],
-  })
+
+  // Learning from that hour alone shows that it isn't skipped.
+  others: List<List<F64?>> = each([], [[1.0, 2.0, 4.0, 3.0, 6.0]])
+  expect_same_lesson_in_every_order(History { gauges, record: others + [readings] }.magnified())
 }
 
-// Some hours are even but for their last bits, and some readings are above the ceiling.
+// Some hours are even but for their last bits, and some readings are above the ceiling. Learning
+// skips the even hours until they're magnified, so this tries both.
 fn expect_order_is_ignored(seed: u32, count: Size) {
   var rng = random.new(seed)
   var history = any_history(edit rng, count)
@@ -311,7 +326,9 @@ fn expect_order_is_ignored(seed: u32, count: Size) {
   var order = List.filled_by(count, gauge => gauge)
   for _ in 0..4 {
     rng.shuffle(edit order)
-    expect_same_lesson(history, history.reordered(order), (a, b) => a == b)
+    for tried in [history, history.magnified()] {
+      expect_same_lesson(tried, tried.reordered(order), (a, b) => a == b)
+    }
   }
 }
 
