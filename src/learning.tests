@@ -134,7 +134,7 @@ test "nothing is learned from even rain, two gauges or one site" {
   gauges = scatter(edit rng, 4)
   expect learn(gauges, []) fails :too_little_to_learn
   expect learn(gauges, [[0.0, 0.0, 0.0, 0.0], [0.1, 0.1, none, 0.1]]) fails :too_little_to_learn
-  expect learn(gauges, [[1.0, 2.0, none, none]]) fails :too_little_to_learn
+  expect learn(gauges, [[1.0, each(2.0, 9.0), none, none]]) fails :too_little_to_learn
   expect learn(List.filled(4, gauges[0]), [[1.0, 2.0, 3.0, 4.0]]) fails :too_little_to_learn
 }
 
