@@ -92,7 +92,7 @@ test "an hour needs an entry for each gauge" {
   expect lattice().estimate(List<F64?>.filled(each(0, 35, 37), 1.0)) fails :wrong_reading_count(0)
 }
 
-test "learning checks its input too" {
+test "learning refuses a bad reading, ceiling, count of readings or gauge" {
   gauges = [at(0.0, 0.0), at(1.0, 0.0), at(0.0, 3.0)]
   expect learn_variogram(gauges, [[1.0, 2.0, 4.0]]) succeeds
   expect learn_variogram(gauges, [[1.0, -999.0, 4.0]]) fails :bad_reading(0, 1)

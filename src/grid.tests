@@ -165,7 +165,7 @@ test "a center up to a millionth of a cell south of a border that runs due east 
   expect cell_counts([Basin(south), Basin(north)]) == counts
 }
 
-test "where such a border ends beside a center, that still goes to just one basin" {
+test "a center beside the end of a border that runs due east goes to just one basin" {
   hub = (10.5, 2.5000009)
   rim = [(20.0, hub.1), (20.0, 5.0), (0.0, 5.0), (0.0, 0.0), (20.0, 0.0)]
   basins = List.filled_by(5, i => Basin(points([hub, rim[i], rim[(i + 1) % 5]])))

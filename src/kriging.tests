@@ -73,16 +73,18 @@ test "the order of removals changes a figure by under a tenth of the noise allow
   expect_little_noise(seed, count)
 }
 
-test "that holds at full size" { expect_little_noise(u32(each(0..4)), 300) }
+test "with 300 gauges, the order of removals stays under a tenth of the noise allowed for" {
+  expect_little_noise(u32(each(0..4)), 300)
+}
 
-test "that holds for dry hours and for suspects, after gauges have gone a few at a time" (
+test "removing gauges a few at a time adds little noise to dry hours or to suspects' scores" (
   seed: u32,
   count: Count,
 ) {
   expect_little_noise_throughout(seed, count)
 }
 
-test "that holds where suspects leave far smaller squares behind" {
+test "the noise allowed for is enough where suspects leave far smaller squares behind" {
   // This seed fails if `Fit.magnification` leaves out `source_mm`. Find another that does if you
   // change how districts or hours are drawn.
   expect_little_noise_throughout(4009586061, 27)
@@ -196,7 +198,7 @@ test "a close call is done again in the standard order" {
   }
 }
 
-test "so is one in an hour with readings above the ceiling" {
+test "a close call is done again in an hour with readings above the ceiling" {
   var rng = random.new(u32(each(0..4)))
   (exact, gauges) = any_kriging(edit rng, 20)
   (rows, diagonal, absent) = (exact.whole.rows, exact.whole.diagonal, [3, 11])
@@ -212,7 +214,7 @@ test "so is one in an hour with readings above the ceiling" {
     == kriging.work_out(kriging.whole, hour, kriging.whole.sums(hour), options)
 }
 
-test "so is one that's left by taking a suspect out of the whole network" {
+test "a close call is done again after a suspect is taken out of the whole network" {
   var rng = random.new(u32(each(0..4)))
   (exact, gauges) = any_kriging(edit rng, 20)
   kriging = Kriging(Network(exact.whole.rows, exact.whole.diagonal, 3, 1.0, 1e-3), gauges)
@@ -231,7 +233,7 @@ test "so is one that's left by taking a suspect out of the whole network" {
   expect outcome.figures == kriging.in_standard_order(hour, options).figures
 }
 
-test "finding no suspects is in doubt too, if the noise could have hidden one" {
+test "finding no suspects is in doubt if the noise could have hidden one" {
   var rng = random.new(1)
   (kriging, gauges) = any_kriging(edit rng, 20)
   hour = Hour.of(List<F64?>.filled_by(20, _ => 0.1 * rng.float()), 0, 20)

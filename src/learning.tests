@@ -71,7 +71,7 @@ test "each pair's semivariance matches a plain loop over the hours" (seed: u32, 
   expect_plain_pairs(seed, count, 5)
 }
 
-test "that holds for a record in several parts, and for many gauges" {
+test "semivariances match a plain loop for a record in several parts, and for many gauges" {
   expect_plain_pairs(1, 12, 3000)
   expect_plain_pairs(1, 215, 7)
 }
@@ -336,4 +336,4 @@ test "the same gauges learn the same in any order" (seed: u32, count: Count) {
   expect_order_is_ignored(seed, count)
 }
 
-test "that holds at full size" { expect_order_is_ignored(u32(each(0..4)), 300) }
+test "300 gauges learn the same in any order" { expect_order_is_ignored(u32(each(0..4)), 300) }

@@ -33,7 +33,7 @@ fn is_orthonormal(rows: Matrix) -> Bool {
   true
 }
 
-test "the errors stay within the allowance" (
+test "a table's patterns give it back to within the allowance" (
   seed: u32,
   height: Side,
   columns: Side,

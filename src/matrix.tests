@@ -41,7 +41,7 @@ test "one row of a product is the same when it's worked out alone" (
   expect b.sum_of_rows(sparse.transposed().row(0)[..rows]) == product_rows(sparse, b, 1).row(0)
 }
 
-test "that holds for a matrix of several blocks" {
+test "one row of a product of several blocks is the same when it's worked out alone" {
   var rng = random.new(1)
   rows = 2 * rows_per_block + 7
   (a, b) = (random_matrix(edit rng, rows, 9), random_matrix(edit rng, rows, 20))

@@ -54,7 +54,7 @@ test "the basin tables are plain averages over cells" (seed: u32) {
   }
 }
 
-test "that holds for short runs that are far apart" {
+test "the covariance within a basin of small, distant parts is a plain average over its cells" {
   parts = [
     common.square(0.0, 0.0, 0.03),
     common.square(5.0, 0.0, 0.02),
@@ -75,7 +75,7 @@ test "a basin's depth is the mean of its cells, with none below zero" (seed: u32
   expect_plain_depths(edit rng, count, tangled_grid(edit rng))
 }
 
-test "that holds over several bands, and for basins of one cell" {
+test "a basin's depth is the mean of its cells over several bands, and if it has just one" {
   var rng = random.new(1), basins: List<Basin> = [common.square(0.0, 0.0, 12.0)]
   for _ in 0..6 {
     basins.push(common.square(0.2 * F64(rng.below(60)), 0.2 * F64(rng.below(60)), 0.2))
@@ -84,7 +84,7 @@ test "that holds over several bands, and for basins of one cell" {
   expect_plain_depths(edit rng, 120, Grid(basins, MapOptions { cell_km: 0.2 }))
 }
 
-test "that holds where gauges outnumber cells, and nothing can be left out" {
+test "a basin's depth is the mean of its cells where gauges outnumber them" {
   var rng = random.new(1)
   expect_plain_depths(edit rng, 120, Grid([common.square(0.0, 0.0, 12.0)], MapOptions {
     cell_km: 1.5,

@@ -5,7 +5,10 @@ fn start_of(depths_mm: [Depth?], duration: Int) -> Int? {
 // In steps of 0.0005 mm, so that many spells tie, and some only just.
 type Steps = Int where 0 <= it <= 4
 
-test "it agrees with adding up every spell" (hours: List<Steps?>, base: u8) {
+test "the search for the wettest spell agrees with adding up every spell" (
+  hours: List<Steps?>,
+  base: u8,
+) {
   steps = hours.map(hour => hour.map(count => count + 2000 * Int(base % 8)))
   depths_mm =
     List<Depth?>.filled_by(steps.size, hour => steps[hour].map(count => depth(0.0005 * F64(count))))

@@ -20,7 +20,9 @@ test "the package agrees with plain kriging" (
   expect_agreement(seed, count, exclude_suspects, keep_high_suspects, ceiling)
 }
 
-test "they agree where two suspects tie exactly" { expect_agreement(64, 22, false, false, :off) }
+test "plain kriging agrees where two suspects tie exactly" {
+  expect_agreement(64, 22, false, false, :off)
+}
 
 fn expect_agreement(
   seed: u32,
@@ -60,7 +62,7 @@ test "an excluded 9999 doesn't hide a slip of a ten-thousandth of a millimeter" 
   expect disagreement(wrong, right, readings) > 1.0
 }
 
-test "they agree on one wild reading among others that are all the same" {
+test "plain kriging agrees on one wild reading among others that are all the same" {
   var rng = random.new(u32(each(0..8)))
   District { gauges, basins, model } = any_district(edit rng, 12)
   var readings = List<F64?>.filled(12, 5.0)
@@ -71,7 +73,7 @@ test "they agree on one wild reading among others that are all the same" {
   expect disagreement(fast, slow, readings) <= 1.0
 }
 
-test "they agree on a basin whose parts are tiny and far apart" {
+test "plain kriging agrees on a basin whose parts are tiny and far apart" {
   var rng = random.new(1)
   basins = [joined([0.0, each(300.0, 3e4, 4.5e5)].map(west => square(west, 0.0, cell_km)))]
   gauges = List.filled_by(24, _ => weather.anywhere(edit rng, side_km))
@@ -82,7 +84,7 @@ test "they agree on a basin whose parts are tiny and far apart" {
   expect disagreement(fast, slow, readings) <= 1.0
 }
 
-test "they agree on a basin whose edges run through cells' centers" (seed: u32) {
+test "plain kriging agrees on a basin whose edges run through cells' centers" (seed: u32) {
   var rng = random.new(seed)
   District { gauges, model, .. } = any_district(edit rng, 8)
   corners = [(0, 0), (rng.between(5, 25), rng.below(5)), (rng.below(5), rng.between(5, 25))]
@@ -150,18 +152,7 @@ test "however many readings are above the ceiling, they're listed first and have
     == Estimate { ..estimate, suspects: copy estimate.suspects[first.size..] }
 }
 
-test "both choices list the same suspects" (seed: u32, count: Count, ceiling: Ceiling) {
-  var rng = random.new(seed)
-  District { gauges, basins, model } = any_district(edit rng, count)
-  estimator = Estimator(gauges, basins, model, MapOptions { cell_km })
-  hours = List.filled_by(10, _ => usable(any_hour(edit rng, gauges), ceiling))
-  excluded = estimator.estimate_hours(hours, options_with(ceiling, true))
-  for hour, kept in estimator.estimate_hours(hours, options_with(ceiling, false)) {
-    expect kept?.suspects == excluded[hour]?.suspects
-  }
-}
-
-test "keeping high suspects has no say in who's suspect, and none at all without exclusion" (
+test "every choice lists the same suspects, and keeping high ones does nothing without exclusion" (
   seed: u32,
   count: Count,
   ceiling: Ceiling,
@@ -173,9 +164,11 @@ test "keeping high suspects has no say in who's suspect, and none at all without
   usual = estimator.estimate_hours(hours, options_with(ceiling, false))
   expect estimator.estimate_hours(hours, options_with(ceiling, false, keep_high_suspects: true))
     == usual
-  keeping_high = options_with(ceiling, true, keep_high_suspects: true)
-  for hour, estimate in estimator.estimate_hours(hours, keeping_high) {
-    expect estimate?.suspects == usual[hour]?.suspects
+  for keep_high_suspects in [false, true] {
+    options = options_with(ceiling, true, keep_high_suspects)
+    for hour, estimate in estimator.estimate_hours(hours, options) {
+      expect estimate?.suspects == usual[hour]?.suspects
+    }
   }
 }
 
@@ -195,7 +188,7 @@ test "an hour comes out the same alone or among others" (
     == hours.map(readings => estimator.estimate(readings, options))
 }
 
-test "that holds when gauges come and go for days at a time" (
+test "an hour is the same alone or among others when gauges come and go for days at a time" (
   seed: u32,
   count: Count,
   exclude_suspects: Bool,
@@ -221,7 +214,7 @@ test "that holds when gauges come and go for days at a time" (
     == hours.map(readings => estimator.estimate(readings, options))
 }
 
-test "that holds for readings so small that their squares lose digits" {
+test "an hour is the same alone or among others when its readings' squares lose digits" {
   var rng = random.new(u32(each(0..4)))
   District { gauges, basins, .. } = any_district(edit rng, 20)
   estimator = Estimator(gauges, basins, Variogram(5e-324, 15.0, 0.02), MapOptions { cell_km })
@@ -247,7 +240,7 @@ test "that holds for readings so small that their squares lose digits" {
 
 // Each removal adds rounding error, so this is the worst case: 300 gauges whose equations are
 // nearly singular, with almost all of them removed.
-test "they agree when a full-size network is down to a few gauges" {
+test "plain kriging agrees when a full-size network is down to a few gauges" {
   var rng = random.new(3)
   gauges = List.filled_by(300, _ => weather.anywhere(edit rng, side_km))
   basins = [weather.ragged_basin(edit rng, gauges[0], 5.0)]

@@ -11,6 +11,6 @@ test "the cells on a border that runs due east go to the north" {
   expect rain_mm(box(3.0, 3.0, 6.0, 4.65)).is_near(16.33, 0.01)
 }
 
-test "a basin whose only cell is on such a border is accepted" {
+test "a basin whose only cell is on its southern border is accepted" {
   expect rain_mm(box(0.0, 4.65, 0.3, 4.8)).is_near(21.17, 0.01)
 }

@@ -25,7 +25,7 @@ fn under(ceiling_mm: F64, exclude_suspects: Bool) -> Options {
   Options { exclude_suspects, thresholds: Thresholds { ceiling_mm } }
 }
 
-test "with no ceiling, they hide each other" {
+test "with no ceiling, two stuck gauges hide each other" {
   readings = changed(wet, [(5, 9999.0), (10, 9999.0)])
   estimate = demo_estimate(readings, under(F64.infinity(), each(false, true)))
   expect_suspects(estimate, [])

@@ -174,7 +174,7 @@ test "rounding doesn't decide whether an hour counts, however wide its range" {
   expect report.gauges[..2].map(gauge => gauge.expected_mm) == [0.0, 0.0]
 }
 
-test "exclusion has no say in who's clogged, and without it the hours are today's" (
+test "exclusion has no say in who's clogged, and without it the hours are as estimated" (
   seed: u32,
   count: Count,
   ceiling: Ceiling,
@@ -187,7 +187,7 @@ test "exclusion has no say in who's clogged, and without it the hours are today'
   expect kept.hours == estimator.estimate_hours(record, keeping)
 }
 
-test "nor has keeping high suspects, which changes nothing without exclusion" (
+test "keeping high suspects has no say in who's clogged, or in a report without exclusion" (
   seed: u32,
   count: Count,
   exclude_suspects: Bool,

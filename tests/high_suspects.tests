@@ -23,7 +23,7 @@ test "a gauge under a shower is suspect, and is used if high suspects are kept" 
   expect excluded.used == all_but([5]) and excluded.suspects == kept.suspects
 }
 
-test "a gauge that misses the rain is still left out" {
+test "a gauge that misses the rain is left out even if high suspects are kept" {
   estimate = demo_estimate(missed, keeping_high)
   expect_suspects(estimate, [(5, 10.72)])
   expect_basins(estimate, [(10.50, 0.28), (12.23, 0.25)])
@@ -37,7 +37,7 @@ test "a high suspect is kept though it was set aside before a low one" {
   expect estimate.used == all_but([5])
 }
 
-test "so is one that was found after a low one" {
+test "a high suspect is kept though it was found after a low one" {
   estimate =
     demo_estimate(changed(List<F64?>.filled(12, 40.0), [(5, 0.0), (7, 46.0)]), keeping_high)
   expect_suspects(estimate, [(5, 39.91), (7, 40.00)])

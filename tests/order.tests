@@ -42,7 +42,7 @@ test "every gauge that's as near as the eighth nearest counts among the nearest"
   expect rain.depth_mm.is_near(8.97, 0.01) and rain.error_mm.is_near(5.27, 0.01)
 }
 
-test "so does one that's farther by up to a millionth" {
+test "a gauge that's up to a millionth farther than the eighth counts among the nearest" {
   (stretch, suspects) = each((1.0000009, List<Int>()), (1.0000011, [1]))
   var gauges = copy lattice
   gauges[7] = Point { x_km: 5.0 + 10.0 * stretch, y_km: 5.0 * stretch }

@@ -7,7 +7,7 @@ import ./worked {
   expect_spell, found, silent, storm, storm_with, totals,
 }
 
-test "a storm's totals add up today's estimates" {
+test "a storm's totals add up its hours' estimates" {
   report = demo().report(storm, [2, 1, 5])
   expect report.hours == demo().estimate_hours(storm)
   expect_spell(report.basins[0].total, 0, (42.75, 2.87, 5.43))
@@ -96,7 +96,7 @@ test "an hour doesn't count for a gauge that's silent or above the ceiling" {
   expect_gauge(demo().report(storm_with([0.0, 0.0, 0.0, 9999.0]), []).gauges[5], 0.0, 40.37, 1)
 }
 
-test "nor does it count for a gauge with no other to judge it by" {
+test "an hour doesn't count for a gauge with no other to judge it by" {
   lone = changed(silent, [(5, 7.0), (10, each(none, 9999.0))])
   gauges = demo().report(storm + [lone], []).gauges
   expect_gauge(gauges[5], 54.0, 41.12)
@@ -278,7 +278,7 @@ test "a funnel that drips after the storm doesn't clear its gauge" {
   expect_errors(report, [4.15, 2.93])
 }
 
-test "nor does one that drains all at once, even if high suspects are kept" {
+test "a funnel that drains in dry weather doesn't clear its gauge, even if high suspects are kept" {
   report = demo().report(clogged_storm + [changed(even(0.0), [(5, 54.0)])], [1], keeping_high)
   expect report.clogged == [5]
   expect_gauge(report.gauges[5], 0.0, 41.12, 1)
