@@ -7,13 +7,10 @@ fn cell_counts(basins: [Basin]) -> List<Int> {
 }
 
 test "a further ring is a hole or a separate part" {
-  expect cell_counts([box(-5.0, -5.0, 5.0, 5.0)]) == [100]
-  expect cell_counts([
-    Basin { rings: [box_ring(-5.0, -5.0, 5.0, 5.0), box_ring(-1.0, -1.0, 1.0, 1.0)] },
-  ]) == [96]
-  expect cell_counts([
-    Basin { rings: [box_ring(-5.0, -5.0, 5.0, 5.0), box_ring(20.0, 20.0, 22.0, 22.0)] },
-  ]) == [104]
+  outer = box(-5.0, -5.0, 5.0, 5.0)
+  expect cell_counts([outer]) == [100]
+  expect cell_counts([joined([outer, box(-1.0, -1.0, 1.0, 1.0)])]) == [96]
+  expect cell_counts([joined([outer, box(20.0, 20.0, 22.0, 22.0)])]) == [104]
 }
 
 test "a ring may run either way, and may be closed" {

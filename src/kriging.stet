@@ -17,11 +17,11 @@ pub spec fn Outcome.is_for(self, hour: Hour, options: Options, basin_count: Int)
   suspects.are_from(@suspects, hour)
     and suspects.start_with_above_ceiling(@suspects, hour, options.thresholds.ceiling_mm)
     and (if hour.is_even() { @figures.are_even(hour.lowest_mm) and @suspects.is_empty() })
-    and use_the_rest(@figures, hour, @suspects, options, basin_count)
+    and are_from_kept(@figures, hour, @suspects, options, basin_count)
 }
 
 // The figures are from all the gauges that reported, less the suspects that are left out.
-spec fn use_the_rest(
+spec fn are_from_kept(
   figures: Figures,
   hour: Hour,
   found: [Suspect],
@@ -163,7 +163,7 @@ fn Kriging.figures_without(self, take fit: Fit, found: [Suspect], options: Optio
   proved require @is_source_of(fit.network)
   proved require suspects.are_from(found, fit.hour), found.size < fit.hour.reading_count
 
-  claim use_the_rest(result, (old fit).hour, found, options, @whole.basin_count)
+  claim are_from_kept(result, (old fit).hour, found, options, @whole.basin_count)
 
   spec hour = fit.hour
   for i, suspect in found {
