@@ -108,7 +108,7 @@ const least_expected_mm = highest_tie(0.5)
 // Adds an hour to the totals of each gauge that it counts for. The gauge and at least two others
 // need readings at or under the ceiling, and more than `least_expected_mm` has to be expected of
 // it. `trusted` is the hour without its suspects, and `sums` are the network's for that.
-inline fn add_hour(
+fn add_hour(
   edit totals: [GaugeTotals],
   readings: [F64?],
   ceiling_mm: F64,
@@ -116,6 +116,9 @@ inline fn add_hour(
   trusted: Hour,
   take sums: List<F64>,
 ) {
+  proved require totals.size == network.rows.height, readings.size == network.rows.height
+  proved require trusted.is_even() or (network.serves(trusted) and sums.size == network.rows.width)
+
   if not has_enough_to_judge(readings, ceiling_mm) { return }
 
   predicted_mm = cross_predictions(network, trusted, sums)

@@ -166,6 +166,7 @@ pub simd fn Fit.unrounded(self) -> Figures {
 
 pub simd fn Fit.figures(self, edit rounding: Rounding) -> Figures {
   claim result.are_from(@hour, @network.basin_count)
+  claim result.filled_mm.size == @hour.missing.gauge_count
   claim every gauge in 0..@network.rows.height {
     result.used.has(gauge) == not (@network.removed.has(gauge) or @removals.has(gauge))
   }
@@ -242,7 +243,7 @@ pub fn Fit.prediction_error_mm(self, gauge: Int) -> F64 {
 // aren't rounded, since a step could take one past a threshold that it ties. `sums` is what
 // `network.sums_of_all` gives for the hour.
 pub simd fn cross_predictions(network: Network, hour: Hour, take sums: List<F64>) -> List<F64> {
-  proved require network.serves(hour), hour.is_even() or sums.size == network.rows.width
+  proved require hour.is_even() or (network.serves(hour) and sums.size == network.rows.width)
 
   claim result.size == network.rows.height
 

@@ -16,8 +16,6 @@ inline fn Estimator.each_hour<E>(
 ) fails E {
   var shared: Network? = none, number = start
   while number < end {
-    invariant start <= number
-
     hours = read_group(number, min(number + group_size, end))
     @kriging.share(edit shared, hours)
     network = shared else @kriging.whole

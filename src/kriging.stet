@@ -211,6 +211,7 @@ fn Kriging.figures(self, fit: Fit) -> Figures {
   proved require @is_source_of(fit.network)
 
   claim result.are_from(fit.hour, @whole.basin_count)
+  claim result.filled_mm.size == fit.hour.missing.gauge_count
 
   var rounding = Rounding(@whole.noise)
   quick = fit.figures(edit rounding)

@@ -31,7 +31,7 @@ fn Estimator.estimate_run(
     (number, network, hour, take sums) => {
       // An hour keeps the rules even before it gets its dips.
       invariant @run_keeps_rules(estimates, record, start, number - start, options)
-      invariant every done in start..number { @accepts(record[done], options) }
+      invariant start <= number and every done in start..number { @accepts(record[done], options) }
       invariant dipping_hours.size == waiting.size
         and are_for(dipping_hours, @gauge_count)
         and @are_uneven(waiting, record, start, estimates.size)
