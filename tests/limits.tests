@@ -1,4 +1,4 @@
-// Answers that follow the rules and could still mislead a user. The owner accepts each of them.
+// Answers that follow the rules and could still mislead a user. README.md lists them as limits.
 // They're worked in the demo's district, where basin 0 is Mill Creek and basin 1 is Dry Wash.
 
 import rainfall { Basin, Estimator, MapOptions, Options }
