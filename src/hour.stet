@@ -127,6 +127,8 @@ inline fn visit(
 
   for gauge in first..readings.size {
     invariant has_gaps_up_to(missing, readings, gauge)
+
+    // The last few gauges carry on where the blocks left off.
     invariant is_copied_up_to(kept, old kept, readings, gauge)
 
     if readings[gauge] is some(mm) {

@@ -69,6 +69,8 @@ pub fn RunningTotals.wettest(self, duration: Int) -> Int? {
   spec var best = first
   for other in first..@before.size - duration {
     invariant earliest <= best < @before.size - duration and most == @depth(best, duration)
+
+    // No spell so far is wetter than that one.
     invariant every done in earliest..other { @depth(done, duration) <= most }
 
     if @depth(other, duration) > most {

@@ -123,6 +123,7 @@ pub proof fn two_are_outside(set: GaugeSet, first: Int, second: Int) {
   require 0 <= first < second < set.gauge_count, not set.has(first), not set.has(second)
   claim set.count_below(set.gauge_count) <= set.gauge_count - 2
 
+  // Each has a place of its own in the list of the gauges that aren't in the set.
   places_rise(set, first, second)
   places_rise(set, second, set.gauge_count)
 }
