@@ -100,7 +100,7 @@ The examples here use the twelve gauges and two basins of demo/district.stet, an
 ### Faulty gauges
 - **A real shower that hits just one gauge looks like a fault,** so exclusion drops it. If you keep the high suspects, a gauge that's stuck at 99.9 is kept just as a shower is.
 - **Bad gauges can hide each other under the ceiling,** since each one widens the others' standard errors. Two of a dozen, or 45 of 300, may go unflagged even if they read 499, and so may three that are side by side. So set the ceiling as low as your climate allows, and pass none for any lower value that your loggers use to mean a fault.
-- **A shower can hide a gauge that misses the rain.** If one gauge reads 25 mm and another reads 0, among others that read about 11, neither is suspect. Mill Creek then gets 6.57 mm, where about 10 fell.
+- **A shower can hide a gauge that misses the rain.** If one gauge reads 25 mm and another reads 0, among others that read about 11, neither is suspect. Mill Creek then gets 6.57 mm, though its other gauges read about 10.
 - **Two clogged gauges side by side can clear each other,** since each predicts the other's zeros. With a second one 100 m from the first, neither is clogged or suspect, and Mill Creek's storm total falls from 38.09 mm to 22.98.
 - **A sound gauge beside a small shower may be called clogged,** since its neighbors predict rain that never reached it.
 - **A gauge that clogs partway through a record may be missed,** since what it read before then counts too.
@@ -248,7 +248,7 @@ The speed uses some of that tolerance, most of all for a basin of one cell in pa
 | 3,000 to 10,000 such gauges | 0.69 |
 
 ## Working on the package
-`stet test` runs the quick tests. A change has to pass `stet prove --thorough`, and then `stet test --thorough --scripts`. NOTES.md has the rules that it must keep.
+`stet test` runs the quick tests. A change has to pass `stet prove --thorough`, and then `stet test --thorough --scripts`. NOTES.md has the rules that it must keep. Run slow/readme.sh from this folder to check the first example above.
 
 | Job | Where it starts |
 |-|-|
