@@ -55,6 +55,8 @@ For a real record, use `stet build` and run tmp/main, since `stet run` doesn't o
 ## What you can rely on
 The proofs cover which calls fail, which gauges are listed, and how a report adds up. **They don't cover kriging's arithmetic,** so it's only tested that the figures themselves are right.
 
+Below, *exclusion* is the option that lets the package leave out suspect and clogged gauges, and it's off by default. The *ceiling* is the most rain that could fall in an hour, which is usually 500 mm. A *blank* hour is one with no estimate.
+
 ### Proved
 These hold for every estimate, unless the call panics. src/rules.stet states them exactly.
 - No depth, error or expected depth is negative.
@@ -141,7 +143,7 @@ Different basins may overlap, and a basin may have holes or several parts. A bas
 In each hour, learning drops the readings above the ceiling. If ten or more are left, it caps the highest, about one in a hundred. It then skips the hour if the readings are all within 1 mm of each other, or over that by no more than a millionth. Skipped hours have no say, beyond rounding, so you can pass a whole record with its dry weather and stray tips.
 
 ## Suspect gauges
-The *ceiling* is the most rain that could fall in an hour, so a reading above it is always suspect. It's 500 mm unless you set `Options.thresholds.ceiling_mm`, which has to be above 0, and infinity means none. These suspects are listed first, from the highest reading down and then by number. Each one's expected depth is what all the readings at or under the ceiling predict. If an hour has readings and they're all above it, the call fails with `all_above_ceiling`, which names the hour and the first such gauge.
+A reading above the ceiling is always suspect. The ceiling is 500 mm unless you set `Options.thresholds.ceiling_mm`, which has to be above 0, and infinity means none. These suspects are listed first, from the highest reading down and then by number. Each one's expected depth is what all the readings at or under the ceiling predict. If an hour has readings and they're all above it, the call fails with `all_above_ceiling`, which names the hour and the first such gauge.
 
 The other gauges are judged as if those had been silent. One is suspect if it misses what all the others predict by more than each of these:
 - 4 standard errors, which is `Options.thresholds.standard_errors`
@@ -173,7 +175,7 @@ A suspect is high if its `reading_mm` is above its `expected_mm`, and otherwise 
 Leave it off if your gauges may read too much. Even with the option, a reading above the ceiling is left out. So is a report's clogged gauge, even in the hour when its funnel drains at last.
 
 ## Storm reports
-A report takes consecutive hours, and the durations of the spells that you want. An hour with no estimate is *blank*.
+A report takes consecutive hours, and the durations of the spells that you want.
 
 ```stet
 report = estimator.report(record, [2], Options { exclude_suspects: true })
